@@ -1,0 +1,131 @@
+// Exact fractions of any size, for exponents and conversion ratios.
+import big { Integer, Nat }
+
+// A fraction in lowest terms, so `==` compares values.
+pub type Fraction { pub readonly numerator: Integer, pub readonly denominator: Integer }
+  claim @denominator.value() > 0
+
+// Says that this fraction is exactly `numerator / denominator`.
+pub spec fn Fraction.is_exactly(self, numerator: Int, denominator: Int) -> Bool {
+  @numerator.value() * denominator == numerator * @denominator.value()
+}
+
+pub fn Fraction.whole(number: Int) -> Fraction {
+  claim result.is_exactly(number, 1)
+
+  Fraction { numerator: Integer.from_int(number), denominator: Integer.from_int(1) }
+}
+
+pub fn Fraction.reduced(numerator: Integer, denominator: Integer) -> Fraction {
+  require denominator.sign() > 0
+  claim result.is_exactly(numerator.value(), denominator.value())
+
+  if denominator.to_int() == 1 { return Fraction { numerator, denominator } }
+  common = numerator.magnitude.gcd(denominator.magnitude).to_integer()
+  Fraction {
+    numerator: divide_evenly(numerator, common),
+    denominator: divide_evenly(denominator, common),
+  }
+}
+
+fn divide_evenly(number: Integer, divisor: Integer) -> Integer {
+  claim result.value() * divisor.value() == number.value() and divisor.value() != 0
+
+  division = number.div_rem_truncated(divisor) else panic("a common divisor isn't zero")
+  if not division.remainder.is_zero() { panic("a common divisor leaves no remainder") }
+  division.quotient
+}
+
+pub fn Fraction.is_zero(self) -> Bool {
+  claim result == (@numerator.value() == 0)
+
+  @numerator.is_zero()
+}
+
+pub fn Fraction.is_negative(self) -> Bool { @numerator.negative }
+pub fn Fraction.is_whole(self) -> Bool { @denominator.to_int() == 1 }
+
+pub fn Fraction.to_int(self) -> Int? {
+  if @is_whole() { @numerator.to_int() } else { none }
+}
+
+pub fn Fraction.negated(self) -> Fraction {
+  claim result.is_exactly(-@numerator.value(), @denominator.value())
+
+  Fraction { numerator: @numerator.neg(), denominator: @denominator }
+}
+
+pub fn Fraction.abs(self) -> Fraction {
+  if @is_negative() { @negated() } else { self }
+}
+
+pub fn Fraction.plus(self, other: Fraction) -> Fraction {
+  claim result.is_exactly(
+    @numerator.value() * other.denominator.value() + other.numerator.value() * @denominator.value(),
+    @denominator.value() * other.denominator.value(),
+  )
+
+  Fraction.reduced(
+    @numerator.mul(other.denominator).add(other.numerator.mul(@denominator)),
+    @denominator.mul(other.denominator),
+  )
+}
+
+pub fn Fraction.minus(self, other: Fraction) -> Fraction { @plus(other.negated()) }
+
+pub fn Fraction.times(self, other: Fraction) -> Fraction {
+  claim result.is_exactly(
+    @numerator.value() * other.numerator.value(),
+    @denominator.value() * other.denominator.value(),
+  )
+
+  Fraction.reduced(@numerator.mul(other.numerator), @denominator.mul(other.denominator))
+}
+
+// Returns none for zero.
+pub fn Fraction.inverse(self) -> Fraction? {
+  claim (result is none) == (@numerator.value() == 0)
+  claim if result is some(inverse) { inverse.is_exactly(@denominator.value(), @numerator.value()) }
+
+  if @is_zero() { return none }
+  numerator = if @is_negative() { @denominator.neg() } else { @denominator }
+  Fraction { numerator, denominator: @numerator.abs() }
+}
+
+pub fn Fraction.over(self, divisor: Fraction) -> Fraction? { @times(try divisor.inverse()) }
+pub fn Fraction.is_less_than(self, other: Fraction) -> Bool { @minus(other).is_negative() }
+
+// A few characters, such as 9 ** 9 ** 9, can name a number that would fill the memory.
+const max_power_bits = 65_536
+
+// Returns none if the result would be irrational, infinite or too long to write out.
+pub fn Fraction.power(self, exponent: Fraction) -> Fraction? {
+  count = try Size.of(try exponent.abs().to_int())
+  base = if exponent.is_negative() { try @inverse() } else { self }
+  if count > max_power_bits / max(base.bit_length(), 1) { return none }
+  Fraction.reduced(base.numerator.pow(count), base.denominator.pow(count))
+}
+
+fn Fraction.bit_length(self) -> Int {
+  max(@numerator.magnitude.bit_length(), @denominator.magnitude.bit_length())
+}
+
+// Reads an unsigned decimal such as 12, 0.3048 or 1e-3, with no rounding.
+pub fn Fraction.parse(text: Str) -> Fraction? {
+  lowered = text.lower_ascii()
+  (mantissa, exponent_text) = lowered.cut('e')
+  (whole, after_point) = mantissa.cut('.')
+  decimals = after_point else ""
+  digits = "{whole}{decimals}"
+  if not digits.bytes.all(byte => byte.is_digit()) { return none }
+
+  exponent = try (try (exponent_text else "0").to_int()).checked_sub(decimals.size)
+  number = (try Nat.parse_decimal(digits)).to_integer()
+  scale = try Fraction.whole(10).power(Fraction.whole(exponent))
+  Fraction.reduced(number, Integer.from_int(1)).times(scale)
+}
+
+// Writes the exact value, as in 3 or -1/2.
+pub fn Fraction.exact_text(self) -> Text {
+  if @is_whole() { "{@numerator}" } else { "{@numerator}/{@denominator}" }
+}
