@@ -1,0 +1,115 @@
+// The engineers' table of units, name suffixes and constants.
+import scan { Scanner }
+import ./amounts { read_amount, read_name }
+import ./fraction { Fraction }
+import ./powers { Powers }
+import ./units { Definition, Unit, Units }
+
+pub data Suffix { text: Text, unit: Unit }
+
+// A conversion, such as PSI_PER_BAR, is a constant whose value follows exactly from its unit.
+pub data Constant { name: Text, value: Fraction, unit: Unit, is_conversion: Bool, line: Int }
+
+pub type UnitTable {
+  pub readonly units: Units,
+  pub readonly suffixes: List<Suffix>,
+  pub readonly constants: Map<Text, Constant>,
+}
+
+pub data TableError { line: Int, message: Text }
+
+type Draft {
+  definitions: List<Definition> = [],
+  positions: Map<Text, Int> = Map(),
+  suffixes: List<Suffix> = [],
+  constants: Map<Text, Constant> = Map(),
+}
+
+pub fn UnitTable.parse(text: Str) -> UnitTable {
+  var draft = Draft {}
+  for index, content in text.trim_prefix("\u{feff}").lines() {
+    line = index + 1
+    var input = scan.new(content.cut('#').0)
+    if input.skip_to_token() is none { continue }
+    draft.read_line(edit input, line) catch e {
+      fail match e {
+        scan.ParseError(error) => TableError { line, message: error.message }
+        TooDeep(_) => TableError { line, message: "the parentheses are nested too deeply" }
+      }
+    }
+  }
+
+  units = Units(draft.definitions)
+  for _, edit constant in draft.constants {
+    if constant.is_conversion { constant.value = exact_value(units, constant) }
+  }
+
+  UnitTable { units, suffixes: draft.suffixes, constants: draft.constants }
+}
+
+fn Draft.read_line(edit self, edit input: Scanner, line: Int) {
+  match read_name(edit input) {
+    "unit" => @read_unit(edit input)
+    "suffix" => @read_suffix(edit input)
+    "conversion" => @read_constant(edit input, line, is_conversion: true)
+    "constant" => @read_constant(edit input, line, is_conversion: false)
+    else => fail input.error("expected unit, suffix, conversion or constant")
+  }
+
+  input.expect_end()
+}
+
+fn Draft.read_unit(edit self, edit input: Scanner) {
+  name = read_name(edit input)
+  if @positions.has(name) { fail input.error("the unit {name} is declared twice") }
+  amount = if input.eat_token("=") { some(read_amount(edit input, @positions)) } else { none }
+  @positions[name] = @definitions.size
+  @definitions.push(Definition { name, amount })
+}
+
+fn Draft.read_suffix(edit self, edit input: Scanner) {
+  text = read_name(edit input)
+  if not text.starts_with("_") or text == "_" {
+    fail input.error("a suffix is an underscore and a word, such as _bar")
+  }
+
+  if @suffixes.any(suffix => suffix.text == text) {
+    fail input.error("the suffix {text} is declared twice")
+  }
+
+  input.expect_token("=")
+  amount = read_amount(edit input, @positions)
+  if amount.number.to_int() != 1 {
+    fail input.error("a suffix stands for a unit, with no number")
+  }
+
+  @suffixes.push(Suffix { text, unit: amount.unit })
+}
+
+fn Draft.read_constant(edit self, edit input: Scanner, line: Int, is_conversion: Bool) {
+  name = read_name(edit input)
+  if @constants.has(name) { fail input.error("the constant {name} is declared twice") }
+  input.expect_token("=")
+  amount = read_amount(edit input, @positions)
+  @constants[name] = Constant { name, value: amount.number, unit: amount.unit, is_conversion, line }
+}
+
+// A conversion's value may be left out or rounded, but it mustn't contradict the units.
+fn exact_value(units: Units, conversion: Constant) -> Fraction {
+  (line, unit) = (conversion.line, units.written(conversion.unit))
+  exact = units.ratio(Powers.one(), conversion.unit)
+    else fail TableError { line, message: "{unit} isn't an exact ratio of two units of one kind" }
+
+  if conversion.value.to_int() != 1 and not is_written_for(conversion.value, exact) {
+    fail TableError { line, message: "the units make this {exact.exact_text()} {unit}" }
+  }
+
+  exact
+}
+
+// Says whether `written` is how someone might write `exact`, as 14.5 is for 14.50377…. It has to
+// be within 0.1%, and nobody rounds a whole number.
+pub fn is_written_for(written: Fraction, exact: Fraction) -> Bool {
+  if exact.is_whole() { return written == exact }
+  written.minus(exact).abs().times(Fraction.whole(1000)).is_less_than(exact)
+}

@@ -1,0 +1,58 @@
+import ./samples { sample_table }
+
+fn value_of(name: Str) -> Text? { sample_table().constants.get(name)?.value.exact_text() }
+
+// These are the definitions in NIST's Special Publication 811, multiplied out.
+test "a conversion's value is exact, however the table rounds it" {
+  expect value_of("PSI_PER_BAR") == "129032000000000/8896443230521"
+  expect value_of("BBL_PER_M3") == "62500000000/9936705933"
+  expect value_of("PA_PER_BAR") == "100000"
+  expect value_of("G") == "196133/20000"
+}
+
+fn suffix_unit(text: Str) -> Text {
+  parsed = UnitTable.parse("\u{feff}unit m\r\nunit µs # a comment\n\nsuffix _x = {text}")
+  parsed.units.written(parsed.suffixes[0].unit)
+}
+
+test "units are multiplied, divided and raised" {
+  expect suffix_unit("m / µs / µs") == "m/µs^2"
+  expect suffix_unit("m**2 * µs^-1") == "m^2/µs"
+  expect suffix_unit("(m/µs)^(-2/3)") == "µs^(2/3)/m^(2/3)"
+  expect suffix_unit("1/m^1.852") == "1/m^(463/250)"
+  expect suffix_unit("1") == "1"
+}
+
+fn refusal(line: Str) -> Text {
+  _ = UnitTable.parse("unit m\nunit ft = 0.3048 m\nsuffix _m = m\nconstant K = 2\n{line}") catch e {
+    return "{e.line}: {e.message}"
+  }
+
+  "accepted"
+}
+
+test "a mistake in the table is refused with its line" {
+  expect refusal("units s") == "5: expected unit, suffix, conversion or constant"
+  expect refusal("unit m") == "5: the unit m is declared twice"
+  expect refusal("suffix _m = ft") == "5: the suffix _m is declared twice"
+  expect refusal("constant K = 3") == "5: the constant K is declared twice"
+  expect refusal("unit x = 2 x") == "5: no unit named x is declared above this line"
+  expect refusal("unit x = 0 m") == "5: an amount can't be zero"
+  expect refusal("unit x = 1 000 m") == "5: expected * or / between two numbers"
+  expect refusal("unit x = m^(1/0)") == "5: an exponent can't divide by zero"
+  expect refusal("unit x = 9^999999 m")
+    == "5: this power of a number is too long, or isn't a fraction"
+  expect refusal("unit x = {"(".repeat(300)}") == "5: the parentheses are nested too deeply"
+  expect refusal("suffix ft = ft") == "5: a suffix is an underscore and a word, such as _bar"
+  expect refusal("suffix _km = 1000 m") == "5: a suffix stands for a unit, with no number"
+  expect refusal("conversion C = m") == "5: m isn't an exact ratio of two units of one kind"
+  expect refusal("conversion C = 0.3048 ft/m") == "5: the units make this 1250/381 ft/m"
+  expect refusal(each("unit x = m ft", "unit x = 0,3 m", "unit x = -1 m", "unit"))
+    .starts_with("5: ")
+}
+
+test "a damaged table is read or refused, with no panic" (position: u16, byte: u8) {
+  var bytes = copy samples.table_bytes
+  bytes[Int(position) % samples.table_bytes.size] = byte
+  _ = UnitTable.parse(bytes.utf8_lossy()) catch _ {}
+}
