@@ -1,0 +1,1 @@
+# The Python side uses only the standard library.

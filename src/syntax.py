@@ -1,0 +1,130 @@
+"""The Python side of syntax.stet. It translates the ast module's tree, and knows nothing of units."""
+
+import ast
+import importlib.util
+import sys
+import warnings
+from decimal import Decimal
+
+from stet import Expression, Form, Operator, Script, Span, Statement, Unparsable
+
+# Python warns about things such as "\d" in a string, which have nothing to do with units.
+warnings.simplefilter("ignore")
+
+# Python runs scripts that nest about 3,000 deep, and translating takes several calls for each level.
+sys.setrecursionlimit(15_000)
+
+OPERATORS = {
+    ast.Add: Operator.add,
+    ast.Sub: Operator.subtract,
+    ast.Mult: Operator.multiply,
+    ast.MatMult: Operator.multiply,
+    ast.Div: Operator.divide,
+    ast.FloorDiv: Operator.divide,
+    ast.Mod: Operator.remainder,
+    ast.Pow: Operator.power,
+}
+
+
+def parse(source):
+    try:
+        # Parsing the decoded text makes the columns count UTF-8 bytes, whatever the file's encoding.
+        text = importlib.util.decode_source(source)
+        translator = Translator()
+        body = translator.block(ast.parse(text).body)
+        return Script(text.split("\n"), translator.expressions, translator.blocks, body)
+    except SyntaxError as error:
+        raise Unparsable(error.lineno or None, valid(error.msg))
+    except UnicodeDecodeError as error:
+        line = error.object.count(b"\n", 0, error.start) + 1
+        raise Unparsable(line, f"this isn't valid {error.encoding}, so name the encoding in a coding comment")
+    except (ValueError, LookupError) as error:
+        raise Unparsable(None, valid(str(error)))
+    except (RecursionError, MemoryError):
+        raise Unparsable(None, "it is nested too deeply")
+
+
+def valid(text):
+    """A Python string may hold half of a surrogate pair, which UTF-8 can't."""
+    return text.encode("utf-8", "replace").decode("utf-8")
+
+
+def span(node):
+    return Span(node.lineno, node.col_offset, node.end_lineno, node.end_col_offset)
+
+
+class Translator:
+    def __init__(self):
+        self.expressions = []
+        self.blocks = []
+
+    def block(self, nodes):
+        self.blocks.append(self.sequence(nodes))
+        return len(self.blocks) - 1
+
+    def sequence(self, nodes):
+        return [statement for node in nodes for statement in self.statements(node)]
+
+    def statements(self, node):
+        match node:
+            case ast.Assign(targets, value):
+                return [Statement.assign(self.each(targets), self.expression(value))]
+            case ast.AnnAssign(target, _, value) if value:
+                return [Statement.assign(self.each([target]), self.expression(value))]
+            case ast.AugAssign(target, operator, value):
+                combined = self.add(node, self.binary(target, operator, value))
+                return [Statement.assign(self.each([target]), combined)]
+            case ast.expr():
+                return [Statement.evaluate(self.expression(node))]
+        return self.sequence(ast.iter_child_nodes(node))
+
+    def add(self, node, form):
+        self.expressions.append(Expression(span(node), form))
+        return len(self.expressions) - 1
+
+    def expression(self, node):
+        return self.add(node, self.form(node))
+
+    def each(self, nodes):
+        return [self.expression(node) for node in nodes]
+
+    def form(self, node):
+        match node:
+            case ast.Constant(None):
+                return Form.nothing
+            case ast.Constant(str() as text):
+                return Form.text(valid(text))
+            case ast.Constant(number) if type(number) in (int, float):
+                # A float's shortest decimal is what was written, so 0.3048 is exactly that.
+                return Form.number(repr(number) if type(number) is float else str(Decimal(number)))
+            case ast.Name(name):
+                return Form.variable(name)
+            case ast.UnaryOp(ast.USub(), operand):
+                return Form.negative(self.expression(operand))
+            case ast.UnaryOp(ast.UAdd(), operand):
+                return self.form(operand)
+            case ast.BinOp(left, operator, right):
+                return self.binary(left, operator, right)
+            case ast.Compare(left, operators, rights):
+                return self.comparison([left, *rights], operators)
+        return Form.opaque(self.inside(node))
+
+    def binary(self, left, operator, right):
+        if type(operator) not in OPERATORS:
+            return Form.opaque(self.each([left, right]))
+        return Form.binary(self.expression(left), OPERATORS[type(operator)], self.expression(right))
+
+    def comparison(self, operands, operators):
+        """Splits a chain at `is` and `in`, which don't compare amounts."""
+        runs = [[operands[0]]]
+        for operator, operand in zip(operators, operands[1:]):
+            if isinstance(operator, (ast.Is, ast.IsNot, ast.In, ast.NotIn)):
+                runs.append([])
+            runs[-1].append(operand)
+        return Form.comparison([self.each(run) for run in runs])
+
+    def inside(self, node):
+        found = []
+        for child in ast.iter_child_nodes(node):
+            found += [self.expression(child)] if isinstance(child, ast.expr) else self.inside(child)
+        return found

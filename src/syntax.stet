@@ -1,0 +1,54 @@
+// A script as Python's ast module reads it, cut down to what matters for units. syntax.py answers
+// the port. It only parses, and never runs a script.
+//
+// The parts refer to each other by position, since a value that crosses from Python can't nest as
+// deeply as a long sum or a chain of `elif` does.
+
+pub type Node = Size   // a position in Script.expressions
+pub type Block = Size  // a position in Script.blocks
+
+pub data Script {
+  lines: List<Text>,
+  expressions: List<Expression>,
+  blocks: List<List<Statement>>,
+  body: Block,
+}
+
+// Lines count from 1, and columns count bytes from 0, as they do in Python.
+pub data Span { line: Size, column: Size, end_line: Size, end_column: Size }
+
+pub data Expression { span: Span, form: Form }
+pub type Operator = add | subtract | multiply | divide | remainder | power
+
+pub type Form =
+  | number(Text)  // the value in decimal
+  | text(Text)
+  | nothing  // None
+  | variable(Text)
+  | negative(Node)
+  | binary(Node, Operator, Node)
+  | comparison(List<List<Node>>)  // in each list, every operand is compared with the next
+  | opaque(List<Node>)            // anything else, with the expressions inside it
+
+pub type Statement = evaluate(Node) | assign(targets: List<Node>, value: Node)
+
+// `line` is none if Python didn't say where.
+pub data Unparsable { line: Int?, message: Text }
+
+pub port Python {
+  // Takes bytes, since a script may name its own encoding.
+  parse(source: [u8]) readonly -> Script fails Unparsable
+}
+
+// Returns the code of an expression, joined into one line.
+pub fn Script.excerpt(self, span: Span) -> Text {
+  var parts = List<Text>()
+  for line in span.line..=span.end_line {
+    bytes = @lines[line - 1].bytes
+    start = if line == span.line { span.column } else { 0 }
+    end = if line == span.end_line { span.end_column } else { bytes.size }
+    parts.push(bytes[start..end].trim().utf8_lossy())
+  }
+
+  parts.join(" ")
+}
