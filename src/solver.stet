@@ -1,0 +1,132 @@
+// Solves for unknown units, one equation at a time.
+//
+// Units multiply, so equations between them are linear in their exponents, and this is Gaussian
+// elimination over exact fractions. An equation that contradicts the earlier ones is a clash, and
+// teaches nothing.
+import ./evidence { Evidence, Fact, Reason }
+import ./fraction { Fraction }
+import ./powers { Powers }
+import ./units { Unit, Units }
+
+// The unit of a value: a product of unknowns and of the table's units.
+pub data Quantity { unknowns: Powers, unit: Unit, reason: Reason = none }
+
+pub fn Quantity.of(take unit: Unit, reason: Reason = none) -> Quantity {
+  Quantity { unknowns: Powers.one(), unit, reason }
+}
+
+pub fn Quantity.raised(self, exponent: Fraction) -> Quantity {
+  Quantity { unknowns: @unknowns.raised(exponent), unit: @unit.raised(exponent), reason: @reason }
+}
+
+// Two sides that can't be equal, whatever their unknowns turn out to be.
+pub data Mismatch { left: Quantity, right: Quantity }
+
+// `depth` counts the functions around the code that the unknown comes from.
+type Unknown { depth: Size, solution: Quantity? = none }
+
+pub type Solver { unknowns: List<Unknown>, pub evidence: Evidence }
+
+pub fn Solver.new() -> Solver { Solver { unknowns: [], evidence: Evidence() } }
+
+pub fn Solver.fresh(edit self, depth: Size) -> Quantity {
+  @unknowns.push(Unknown { depth })
+  Quantity { unknowns: Powers.of(@unknowns.size - 1), unit: Powers.one() }
+}
+
+// Returns `left` times `right` to the power `exponent`.
+pub fn Solver.product(
+  edit self,
+  take left: Quantity,
+  right: Quantity,
+  exponent: Fraction,
+) -> Quantity {
+  left.unknowns.multiply(right.unknowns, exponent)
+  left.unit.multiply(right.unit, exponent)
+  left.reason = @evidence.both(left.reason, right.reason)
+  left
+}
+
+// Replaces every unknown that has been solved.
+pub fn Solver.resolve(edit self, quantity: Quantity) -> Quantity {
+  claim if quantity.unknowns.is_one() { identical(result, quantity) }
+
+  if quantity.unknowns.is_one() { return quantity }
+
+  // A solution may name unknowns that were solved later. Those are brought up to date first, with
+  // no recursion, since a chain of them can be as long as the script.
+  var pending = @solved_in(quantity).map(key => (key, false))
+  while pending.pop() is some((key, is_ready)) {
+    solution = @unknowns[key].solution else panic("only solved unknowns are pending")
+    stale = @solved_in(solution)
+    if stale.is_empty() { continue }
+    if is_ready {
+      @unknowns[key].solution = @substitute(copy solution)
+    } else {
+      pending.push((key, true))
+      pending.extend(stale.map(inner => (inner, false)))
+    }
+  }
+
+  @substitute(quantity)
+}
+
+fn Solver.solved_in(self, quantity: Quantity) -> List<Int> {
+  quantity.unknowns.exponents.keys().filter(key => @unknowns[key].solution is not none)
+}
+
+fn Solver.substitute(edit self, quantity: Quantity) -> Quantity {
+  var result = Quantity.of(quantity.unit, quantity.reason)
+  for key, exponent in quantity.unknowns.exponents {
+    if @unknowns[key].solution is some(solution) {
+      result = @product(result, solution, exponent)
+    } else {
+      result.unknowns.multiply_by(key, exponent)
+    }
+  }
+
+  result
+}
+
+// Returns the quantity's unit, or none if the equations so far allow more than one.
+pub fn Solver.known_unit(edit self, quantity: Quantity) -> Unit? {
+  resolved = @resolve(quantity)
+  if resolved.unknowns.is_one() { resolved.unit } else { none }
+}
+
+// Records that two quantities have the same unit, because of `fact`, unless they can't.
+pub fn Solver.equate(
+  edit self,
+  units: Units,
+  left: Quantity,
+  right: Quantity,
+  fact: Fact,
+) -> Mismatch? {
+  // Units that are the same are never reported.
+  claim if result is some(sides) { not units.are_same(sides.left.unit, sides.right.unit) }
+
+  // Two known units that differ always are.
+  claim if left.unknowns.is_one() and right.unknowns.is_one() {
+    (result is none) == units.are_same(left.unit, right.unit)
+  }
+
+  sides = Mismatch { left: @resolve(left), right: @resolve(right) }
+  if sides.left.unknowns == sides.right.unknowns {
+    return if units.are_same(sides.left.unit, sides.right.unit) { none } else { sides }
+  }
+
+  @solve(@product(sides.left, sides.right, Fraction.whole(-1)), fact)
+  none
+}
+
+// Takes `ratio` to be 1, and solves that for one of its unknowns.
+fn Solver.solve(edit self, take ratio: Quantity, fact: Fact) {
+  // Choosing the deepest keeps a function's own unknowns out of the solutions for those around it.
+  pivot = ratio.unknowns.exponents.entry_list()
+      .max_by(entry => (@unknowns[entry.key].depth, entry.key))
+    else panic("the two sides' unknowns differ")
+  ratio.unknowns.multiply_by(pivot.key, pivot.value.negated())
+  ratio.reason = @evidence.note(fact, ratio.reason)
+  root = pivot.value.negated().inverse() else panic("an exponent in a product isn't zero")
+  @unknowns[pivot.key].solution = ratio.raised(root)
+}
