@@ -1,4 +1,7 @@
-// The example table, which most tests use.
+// The example table, and a quick way to check a script against it.
+import ./checker
+import ./findings { Source }
+import ./syntax { Python }
 import ./unit_table { UnitTable }
 
 pub const table_bytes: [u8] = embed "../examples/units.txt"
@@ -6,4 +9,16 @@ pub const table_bytes: [u8] = embed "../examples/units.txt"
 // `more` is added at the end of the table.
 pub fn sample_table(more: Str = "") -> UnitTable {
   UnitTable.parse("{table_bytes.utf8_lossy()}{more}") catch e { panic("{e.message}") }
+}
+
+pub fn source(code: Str, path: Str = "a.py") -> Source {
+  Source { path, script: Python.parse(code) catch e { panic("line {e.line else 0}: {e.message}") } }
+}
+
+// Returns each clash as its line and headline, such as "2: adds psi to bar".
+pub fn clashes(code: Str, more_table: Str = "") -> List<Text> {
+  (known, parsed) = (sample_table(more_table), source(code))
+  checker.analyze(known, [parsed]).clashes.map(clash => {
+    "{parsed.script.expressions[clash.right.place.node].span.line}: {clash.headline(known)}"
+  })
 }

@@ -20,7 +20,7 @@ OPERATORS = {
     ast.Mult: Operator.multiply,
     ast.MatMult: Operator.multiply,
     ast.Div: Operator.divide,
-    ast.FloorDiv: Operator.divide,
+    ast.FloorDiv: Operator.floor_divide,
     ast.Mod: Operator.remainder,
     ast.Pow: Operator.power,
 }
@@ -53,6 +53,12 @@ def span(node):
     return Span(node.lineno, node.col_offset, node.end_lineno, node.end_col_offset)
 
 
+def binary(left, operator, right):
+    if type(operator) not in OPERATORS:
+        return Form.opaque([left, right])
+    return Form.binary(left, OPERATORS[type(operator)], right)
+
+
 class Translator:
     def __init__(self):
         self.expressions = []
@@ -72,8 +78,9 @@ class Translator:
             case ast.AnnAssign(target, _, value) if value:
                 return [Statement.assign(self.each([target]), self.expression(value))]
             case ast.AugAssign(target, operator, value):
-                combined = self.add(node, self.binary(target, operator, value))
-                return [Statement.assign(self.each([target]), combined)]
+                changed = self.expression(target)
+                combined = self.add(node, binary(changed, operator, self.expression(value)))
+                return [Statement.assign([changed], combined)]
             case ast.expr():
                 return [Statement.evaluate(self.expression(node))]
         return self.sequence(ast.iter_child_nodes(node))
@@ -104,15 +111,10 @@ class Translator:
             case ast.UnaryOp(ast.UAdd(), operand):
                 return self.form(operand)
             case ast.BinOp(left, operator, right):
-                return self.binary(left, operator, right)
+                return binary(self.expression(left), operator, self.expression(right))
             case ast.Compare(left, operators, rights):
                 return self.comparison([left, *rights], operators)
         return Form.opaque(self.inside(node))
-
-    def binary(self, left, operator, right):
-        if type(operator) not in OPERATORS:
-            return Form.opaque(self.each([left, right]))
-        return Form.binary(self.expression(left), OPERATORS[type(operator)], self.expression(right))
 
     def comparison(self, operands, operators):
         """Splits a chain at `is` and `in`, which don't compare amounts."""

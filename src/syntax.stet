@@ -18,7 +18,7 @@ pub data Script {
 pub data Span { line: Size, column: Size, end_line: Size, end_column: Size }
 
 pub data Expression { span: Span, form: Form }
-pub type Operator = add | subtract | multiply | divide | remainder | power
+pub type Operator = add | subtract | multiply | divide | floor_divide | remainder | power
 
 pub type Form =
   | number(Text)  // the value in decimal

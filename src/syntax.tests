@@ -8,7 +8,7 @@ fn excerpts(source: [u8]) -> List<Text> {
 test "arithmetic is read, with the code of each part" {
   expect excerpts("x = (a +\r\n     2.50)") == ["x", "a", "2.50", "a + 2.50"]
   expect Python.parse("x -= 1_0.5e1").expressions.map(expression => expression.form)
-    == [:variable("x"), :number("105.0"), :binary(0, :subtract, 1), :variable("x")]
+    == [:variable("x"), :number("105.0"), :binary(0, :subtract, 1)]
 }
 
 test "a script may name its encoding, or begin with a byte-order mark" {

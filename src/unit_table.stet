@@ -94,6 +94,13 @@ fn Draft.read_constant(edit self, edit input: Scanner, line: Int, is_conversion:
   @constants[name] = Constant { name, value: amount.number, unit: amount.unit, is_conversion, line }
 }
 
+// Returns the way that the table would write this unit, such as Pa for kg/(m*s^2).
+pub fn UnitTable.simplest(self, unit: Unit) -> Unit {
+  spellings = [Powers.one()] + @units.named() + @suffixes.map(suffix => suffix.unit)
+  if spellings.has(unit) { return unit }
+  spellings.first_where(spelling => @units.are_same(spelling, unit)) else unit
+}
+
 // A conversion's value may be left out or rounded, but it mustn't contradict the units.
 fn exact_value(units: Units, conversion: Constant) -> Fraction {
   (line, unit) = (conversion.line, units.written(conversion.unit))

@@ -65,4 +65,5 @@ pub fn Units.ratio_text(self, from: Unit, to: Unit) -> Text {
   @basis.exact_text(@meaning(from.over(to)).size)
 }
 
+pub fn Units.named(self) -> List<Unit> { List.filled_by(@names.size, key => Powers.of(key)) }
 pub fn Units.written(self, unit: Unit) -> Text { unit.written(key => @names[key]) }

@@ -1,0 +1,40 @@
+// What the checker finds.
+import ./solver { Quantity }
+import ./syntax { Node, Script }
+import ./unit_table { UnitTable }
+
+pub data Source { path: Text, script: Script }
+
+// An expression in one of the sources.
+pub data Place { script: Size, node: Node }
+
+// What a script does that needs two units to be the same.
+pub table Action | verb: Str              | preposition: Str {
+  add            | "adds"                 | "to"
+  subtract       | "subtracts"            | "from"
+  remainder      | "takes a remainder by" | "of"
+  compare        | "compares"             | "with"
+  assign         | "assigns"              | "to"
+}
+
+pub data Side { place: Place, quantity: Quantity }
+
+// The right side is the one that arrives: the term that's added, or the value that's assigned.
+pub data Clash { action: Action, left: Side, right: Side }
+
+pub fn Clash.headline(self, known: UnitTable) -> Text {
+  (left, right) = (unit_text(known, @left.quantity), unit_text(known, @right.quantity))
+  "{@action.verb} {right} {@action.preposition} {left}"
+}
+
+// An unknown part is written as ?, as in ?*m.
+pub fn unit_text(known: UnitTable, quantity: Quantity) -> Text {
+  unit = known.simplest(quantity.unit)
+  written = known.units.written(unit)
+  if quantity.unknowns.is_one() {
+    return if unit.is_one() { "a pure number" } else { written }
+  }
+
+  if unit.is_one() { return "?" }
+  if written.strip_prefix("1/") is some(divisor) { "?/{divisor}" } else { "?*{written}" }
+}
