@@ -46,10 +46,9 @@ pub fn Powers.multiply(edit self, other: Powers, exponent: Fraction) {
   for key, inner in other.exponents { @multiply_by(key, inner.times(exponent)) }
 }
 
-pub fn Powers.times(self, other: Powers) -> Powers {
-  var product = self
-  for key, exponent in other.exponents { product.multiply_by(key, exponent) }
-  product
+pub fn Powers.times(take self, other: Powers) -> Powers {
+  for key, exponent in other.exponents { @multiply_by(key, exponent) }
+  self
 }
 
 pub fn Powers.over(self, other: Powers) -> Powers {

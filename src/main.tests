@@ -1,0 +1,65 @@
+// These tests run the real main, with the real Python, on a fake disk.
+import system { FakeDisk, FakeEnv, FakeLog, FakeStdout }
+import ./samples
+
+fn disk() -> FakeDisk {
+  var made = FakeDisk.new()
+  made.files["units"] = copy samples.table_bytes
+  made.files["good.py"] = copy "a_m = b_m\n".bytes
+  made.files["old.py"] = copy "x = 1\nprint 'old'\n".bytes
+  made
+}
+
+with Env = FakeEnv.new(), Fs, Disk = disk(), Log = FakeLog.new(), Stdout, Console = FakeStdout.new()
+
+fn run(arguments: Str, code: Str = "") -> u8 {
+  Fs.files["a.py"] = copy code.bytes
+  Env.arguments = arguments.words().map(word => "{word}")
+  main()
+}
+
+test "a clash comes with the lines that established both sides" {
+  code = """
+    inlet = reading_bar
+    other = inlet * 2
+    limit = 3000
+    if limit < alarm_psi:
+        print(inlet > limit)
+    """
+  expect run("--table units a.py good.py", code) == 1
+  expect Stdout.out == """
+    a.py:5: compares psi with bar
+        print(inlet > limit)
+      `inlet` is bar
+        a.py:1: inlet = reading_bar
+        a.py:1: reading_bar has the suffix _bar
+      `limit` is psi
+        a.py:4: if limit < alarm_psi:
+        a.py:4: alarm_psi has the suffix _psi
+
+    1 clash in 2 scripts
+
+    """
+}
+
+test "a clean script exits with 0" {
+  expect run("-t units good.py a.py") == 0 and Stdout.out == "0 clashes in 2 scripts\n"
+}
+
+test "a script that can't be read never passes, and the others are still checked" {
+  expect run("-t units old.py missing.py a.py", "a_m + b_s") == 2
+  expect Log.lines[0].starts_with("unitcheck: old.py:2: Missing parentheses")
+  expect Log.lines[1] == "unitcheck: missing.py: no such file or folder"
+  expect Stdout.out.ends_with("1 clash in 1 script\n")
+}
+
+test "a bad table stops the check" {
+  expect run("-t a.py good.py", "unit m\nunit m") == 2 and Stdout.out == ""
+  expect Log.lines == ["unitcheck: a.py:2: the unit m is declared twice"]
+}
+
+test "a table and a script are both required" { expect run(each("good.py", "-t units")) == 2 }
+
+test "a script can't send control characters to the terminal" {
+  expect run("-t units a.py", "a_m + b_s  # \x1b[2J") == 1 and not Stdout.out.has(0x1b)
+}

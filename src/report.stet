@@ -1,0 +1,59 @@
+// Words the findings for the engineer.
+import printf
+import ./checker { Analysis }
+import ./evidence { Evidence, Reason }
+import ./findings { Clash, Place, Side, Source, unit_text }
+import ./unit_table { UnitTable }
+
+type Writer { known: read UnitTable, sources: [Source], evidence: read Evidence }
+
+// Returns a paragraph for each clash, in the order of the scripts' lines.
+pub fn of_findings(known: UnitTable, sources: [Source], analysis: Analysis) -> List<Text> {
+  writer = Writer { known, sources, evidence: analysis.solver.evidence }
+  analysis.clashes
+    .sorted_by(clash => writer.position(clash.right.place))
+    .map(clash => writer.clash(clash))
+}
+
+fn Writer.clash(self, clash: Clash) -> Text {
+  place = clash.right.place
+  opening = ["{@location(place)}: {clash.headline(@known)}", "    {@line_of(place)}"]
+  paragraph(opening + @side(clash.left) + @side(clash.right))
+}
+
+// A script's text mustn't be able to control the terminal.
+fn paragraph(lines: [Text]) -> Text {
+  lines.map(line => "{printf.replace_control_chars(line.replace("\t", " "))}\n").join("")
+}
+
+fn Writer.side(self, side: Side) -> List<Text> {
+  heading = "  `{@code(side.place)}` is {unit_text(@known, side.quantity)}"
+  [heading] + @lines_behind(side.quantity.reason)
+}
+
+// Quotes each line of evidence, unless a remark already says what matters about it.
+fn Writer.lines_behind(self, reason: Reason) -> List<Text> {
+  @evidence.facts(reason).map(fact => {
+    source = @sources[fact.script]
+    "    {source.path}:{fact.line}: {fact.remark else source.script.lines[fact.line - 1].trim()}"
+  })
+}
+
+fn Writer.position(self, place: Place) -> (Size, Size, Size) {
+  span = @sources[place.script].script.expressions[place.node].span
+  (place.script, span.line, span.column)
+}
+
+fn Writer.location(self, place: Place) -> Text {
+  "{@sources[place.script].path}:{@position(place).1}"
+}
+
+fn Writer.line_of(self, place: Place) -> Str {
+  @sources[place.script].script.lines[@position(place).1 - 1].trim()
+}
+
+fn Writer.code(self, place: Place) -> Text {
+  script = @sources[place.script].script
+  expression = script.expressions[place.node]
+  if expression.form is :variable(name) { name } else { script.excerpt(expression.span) }
+}
