@@ -129,3 +129,11 @@ pub fn Fraction.parse(text: Str) -> Fraction? {
 pub fn Fraction.exact_text(self) -> Text {
   if @is_whole() { "{@numerator}" } else { "{@numerator}/{@denominator}" }
 }
+
+// Rounds to six digits, for a reader. Returns none for zero, or a number that's very large or
+// small.
+pub fn Fraction.rounded_text(self) -> Text? {
+  float = try @numerator.divide_to_float(@denominator)
+  magnitude = try float.abs().log10().floor().to_int(-20, 20)
+  float.to_fixed(max(5 - magnitude, 0)).to_float()?.without_exponent()
+}

@@ -39,3 +39,6 @@ test "equal values are equal, however they were reached" (
   if c != 0 { expect first.times(second).over(second) == first }
   expect first.is_less_than(second) == (i128(a) * d < i128(c) * b)
 }
+
+expect ratio(-2, 30).rounded_text() == "-0.0666667"
+expect ratio(381, 1250).rounded_text() == "0.3048"

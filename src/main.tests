@@ -36,6 +36,8 @@ test "a clash comes with the lines that established both sides" {
       `limit` is psi
         a.py:4: if limit < alarm_psi:
         a.py:4: alarm_psi has the suffix _psi
+      suggestion: multiply `limit` by 1 / PSI_PER_BAR
+        that factor is exactly 8896443230521/129032000000000, or about 0.0689476
 
     1 clash in 2 scripts
 
@@ -62,4 +64,12 @@ test "a table and a script are both required" { expect run(each("good.py", "-t u
 
 test "a script can't send control characters to the terminal" {
   expect run("-t units a.py", "a_m + b_s  # \x1b[2J") == 1 and not Stdout.out.has(0x1b)
+}
+
+test "with no known conversion, the report says what the table lacks or that there's none" {
+  expect run("-t units a.py", "a_pa + b_kpa\na_m + b_bar\na_bar ** 0.5 + b_pa ** 0.5") == 1
+  expect Stdout.out.contains("add `conversion NAME = Pa/kPa` to the table, and multiply `b_kpa`")
+  expect Stdout.out.contains("that factor is exactly 1000\n")
+  expect Stdout.out.contains("no conversion exists, since these measure different things")
+  expect Stdout.out.contains("multiply `b_pa ** 0.5` by 1 / PA_PER_BAR ** (1 / 2)\n")
 }

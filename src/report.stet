@@ -1,9 +1,11 @@
 // Words the findings for the engineer.
 import printf
 import ./checker { Analysis }
+import ./conversions
 import ./evidence { Evidence, Reason }
 import ./findings { Clash, Place, Side, Source, unit_text }
 import ./unit_table { UnitTable }
+import ./units { Unit }
 
 type Writer { known: read UnitTable, sources: [Source], evidence: read Evidence }
 
@@ -18,7 +20,34 @@ pub fn of_findings(known: UnitTable, sources: [Source], analysis: Analysis) -> L
 fn Writer.clash(self, clash: Clash) -> Text {
   place = clash.right.place
   opening = ["{@location(place)}: {clash.headline(@known)}", "    {@line_of(place)}"]
-  paragraph(opening + @side(clash.left) + @side(clash.right))
+  paragraph(opening + @side(clash.left) + @side(clash.right) + @advice(clash))
+}
+
+fn Writer.advice(self, clash: Clash) -> List<Text> {
+  (from, to) = (clash.right.quantity.unit, clash.left.quantity.unit)
+  if not @known.units.are_convertible(from, to) {
+    return ["  no conversion exists, since these measure different things"]
+  }
+
+  code = @code(clash.right.place)
+  suggestion = if conversions.find(@known, from, to) is some(steps) {
+    "multiply `{code}` by {conversions.python_text(steps)}"
+  } else {
+    unit = @known.units.written(@known.simplest(to).over(@known.simplest(from)))
+    "add `conversion NAME = {unit}` to the table, and multiply `{code}` by NAME"
+  }
+
+  ["  suggestion: {suggestion}", "    that factor is {@ratio(from, to)}"]
+}
+
+fn Writer.ratio(self, from: Unit, to: Unit) -> Text {
+  exact = "exactly {@known.units.ratio_text(from, to)}"
+  ratio = @known.units.ratio(from, to) else return exact
+  if not ratio.is_whole() and ratio.rounded_text() is some(rounded) {
+    "{exact}, or about {rounded}"
+  } else {
+    exact
+  }
 }
 
 // A script's text mustn't be able to control the terminal.

@@ -14,11 +14,17 @@ pub data Definition { name: Text, amount: Amount? }
 // A unit in terms of the base units: what it measures, and how many of them it holds.
 data Meaning { dimension: Powers, size: Powers }
 
-pub type Units { names: List<Text>, meanings: List<Meaning>, basis: Basis }
+pub type Units { names: List<Text>, meanings: List<Meaning>, expansions: List<Unit>, basis: Basis }
 
 pub fn Units.new(definitions: [Definition]) -> Units {
   basis = Basis.of(definitions.filter_map(definition => definition.amount?.number))
-  var units = Units { names: definitions.map(definition => definition.name), meanings: [], basis }
+  var units = Units {
+    names: definitions.map(definition => definition.name),
+    meanings: [],
+    expansions: [],
+    basis,
+  }
+
   for key, definition in definitions {
     meaning = if definition.amount is some(amount) {
       inner = units.meaning(amount.unit)
@@ -28,6 +34,13 @@ pub fn Units.new(definitions: [Definition]) -> Units {
     }
 
     units.meanings.push(meaning)
+    units.expansions.push(
+      if definition.amount is some(amount) and amount.number.to_int() == 1 {
+        units.without_aliases(amount.unit)
+      } else {
+        Powers.of(key)
+      }
+    )
   }
 
   units
@@ -41,6 +54,13 @@ fn Units.meaning(self, unit: Unit) -> Meaning {
   }
 
   Meaning { dimension, size }
+}
+
+// Spells out each unit that's only another name for a product, as bpd may be for bbl/d.
+pub fn Units.without_aliases(self, unit: Unit) -> Unit {
+  var expanded = Powers.one()
+  for key, exponent in unit.exponents { expanded.multiply(@expansions[key], exponent) }
+  expanded
 }
 
 // Says whether numbers in these two units can be added. Pa and N/m^2 can, but bar and psi can't.

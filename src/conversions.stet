@@ -1,0 +1,51 @@
+// Finds the table's conversions that turn one unit into another.
+import ./fraction { Fraction }
+import ./powers { Powers }
+import ./unit_table { UnitTable }
+import ./units { Unit }
+
+// Multiply by the conversion with this name, raised to this power.
+pub data Step { name: Text, exponent: Fraction }
+
+// A longer chain than this would be no help to read, and slow to find.
+const max_steps = 4
+
+// Returns the fewest steps. It goes by the units' names and not their sizes, so that it never
+// offers litres per cubic metre for turning kPa into Pa.
+pub fn find(known: UnitTable, from: Unit, to: Unit) -> List<Step>? {
+  choices = known.constants.values()
+    .filter(constant => constant.is_conversion)
+    .map(constant => { (constant.name, known.units.without_aliases(constant.unit)) })
+
+  needed = known.units.without_aliases(to.over(from))
+  for count in 1..=max_steps {
+    if search(choices, needed, count) is some(steps) { return steps }
+  }
+
+  none
+}
+
+// Some step has to cancel the first unit that's left, so only those are tried.
+fn search(choices: [(Text, Unit)], needed: Unit, count: Int) -> List<Step>? {
+  if needed.is_one() { return [] }
+  if count == 0 { return none }
+  first = needed.exponents.entry_list()[0]
+  for (name, unit) in choices {
+    exponent = first.value.over(unit.exponents.get(first.key) else continue) else continue
+    rest = search(choices, needed.over(unit.raised(exponent)), count - 1) else continue
+    return [Step { name, exponent }] + rest
+  }
+
+  none
+}
+
+// Writes the steps as a factor in Python, such as `BBL_PER_M3 / HOURS_PER_DAY`.
+pub fn python_text(steps: [Step]) -> Text {
+  var product = Powers.one()
+  for key, step in steps { product.multiply_by(key, step.exponent) }
+  product
+    .written(key => steps[key].name)
+    .replace("*", " * ")
+    .replace("/", " / ")
+    .replace("^", " ** ")
+}

@@ -1,0 +1,49 @@
+import ./labels
+import ./samples { clashes, sample_table }
+
+fn unit_of(known: UnitTable, name: Str) -> Unit {
+  labels.of_value(known, name)?.unit else panic("the name has a suffix")
+}
+
+fn factor(from: Str, to: Str, more: Str = "") -> Text? {
+  known = sample_table(more)
+  python_text(try find(known, unit_of(known, from), unit_of(known, to)))
+}
+
+test "conversions are inverted, raised and chained" {
+  expect factor("_bar", "_psi") == "PSI_PER_BAR"
+  expect factor("_psi", "_bar") == "1 / PSI_PER_BAR"
+  expect factor("_ft2", "_m2") == "M_PER_FT ** 2"
+  expect factor("_m3h", "_bpd") == "BBL_PER_M3 * HOURS_PER_DAY"
+  expect factor("_psi", "_pa") == "PA_PER_BAR / PSI_PER_BAR"
+  expect factor("_bar", "_m") is none
+}
+
+test "an alias is seen through, but a conversion of another kind isn't borrowed" {
+  expect factor("_sm3d", "_bpd", "unit sm3d = m^3/d\nsuffix _sm3d = sm3d") == "BBL_PER_M3"
+  expect factor("_kpa", "_pa", "unit L = 0.001 m^3\nconversion L_PER_M3 = L/m^3") is none
+}
+
+test "every suggestion has the exact ratio, and applying it removes the clash" {
+  known = sample_table()
+  var suggested = 0
+  for from in known.suffixes {
+    for to in known.suffixes {
+      steps = find(known, from.unit, to.unit) else continue
+      if steps.is_empty() { continue }
+      var value = Fraction.whole(1)
+      for step in steps {
+        conversion = known.constants.get(step.name) else panic("it's in the table")
+        value = value.times(conversion.value.power(step.exponent) else panic("a whole power"))
+      }
+
+      expect known.units.ratio(from.unit, to.unit) == value
+      expect clashes("a{to.text} + b{from.text}").size == 1
+      expect clashes("a{to.text} + b{from.text} * ({python_text(steps)})") == []
+      suggested += 1
+    }
+  }
+
+  // The ordered pairs of 4 pressures, 3 times, 3 rates, and 2 lengths, areas and volumes.
+  expect suggested == 12 + 6 + 6 + 2 + 2 + 2
+}
