@@ -1,20 +1,18 @@
 // How units pass through Python's operators.
 part of checker
 
-// A number that's written out, or worked out from such numbers. `value` is none if it isn't an
-// exact fraction.
-type Number { value: Fraction? }
-
-fn negated(value: Value) -> Value {
-  :number(number) = value else return value
-  :number(Number { ..number, value: number.value?.negated() })
-}
-
-fn Checker.binary(edit self, left: Operand, operator: Operator, right: Operand) -> Value {
+fn Checker.binary(
+  edit self,
+  left: Operand,
+  operator: Operator,
+  right: Operand,
+  place: Place,
+) -> Value {
   // These join, repeat or format a string.
   if left.value is :text or right.value is :text { return :text }
   if left.value is :number(a) and right.value is :number(b) {
-    return :number(Number { value: fold(a.value, operator, b.value) })
+    is_sum = operator is :add | :subtract | :remainder
+    if not is_sum or (a.own is none and b.own is none) { return @fold(a, operator, b, place) }
   }
 
   match operator {
@@ -27,30 +25,22 @@ fn Checker.binary(edit self, left: Operand, operator: Operator, right: Operand) 
   }
 }
 
-fn fold(left: Fraction?, operator: Operator, right: Fraction?) -> Fraction? {
-  (a, b) = (try left, try right)
-  match operator {
-    :add => a.plus(b)
-    :subtract => a.minus(b)
-    :multiply => a.times(b)
-    :divide => a.over(b)
-    :power => a.power(b)
-    :floor_divide | :remainder => none
-  }
-}
-
 // Requires one unit of all the operands. After a clash the result has the first one's unit, so
 // that later lines are still checked.
 fn Checker.combine_all(edit self, action: Action, operands: [Operand]) -> Value {
   measured = operands.filter(operand => quantity_of(operand.value) is not none)
   first = measured.first() else return :unknown
   for at in 1..measured.size { @require_same(action, measured[at - 1], measured[at]) }
-  first.value
+  if first.value is :number(number) {
+    :number(Number { ..number, value: none })
+  } else {
+    first.value
+  }
 }
 
 // Returns the unit that a value brings to a product.
 fn factor_of(value: Value) -> Quantity? {
-  if value is :number(_) { Quantity.of(Powers.one()) } else { quantity_of(value) }
+  if value is :number(number) { number.factor } else { quantity_of(value) }
 }
 
 fn Checker.product(edit self, left: Value, right: Value, exponent: Int) -> Value {

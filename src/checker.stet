@@ -1,5 +1,5 @@
 // Walks through the scripts, and tells the solver which units have to be the same.
-part arithmetic, variables
+part arithmetic, numbers, variables
 
 import ./evidence { Fact, Reason }
 import ./findings { Action, Clash, Place, Side, Source }
@@ -42,6 +42,11 @@ fn Checker.place(self, node: Node) -> Place { Place { script: @script(), node } 
 fn Checker.form(self, node: Node) -> Form { @sources[@script()].script.expressions[node].form }
 fn Checker.fresh(edit self) -> Quantity { @solver.fresh(@scopes[@current].depth) }
 
+fn Checker.excerpt(self, place: Place) -> Text {
+  script = @sources[place.script].script
+  script.excerpt(script.expressions[place.node].span)
+}
+
 fn Checker.fact(self, place: Place, take remark: Text? = none) -> Fact {
   line = @sources[place.script].script.expressions[place.node].span.line
   Fact { script: place.script, line, remark }
@@ -64,12 +69,12 @@ fn Checker.execute(edit self, statement: Statement) {
 fn Checker.evaluate(edit self, node: Node) -> Operand {
   place = @place(node)
   value: Value = match @form(node) {
-    :number(digits) => :number(Number { value: Fraction.parse(digits) })
+    :number(digits) => @literal(digits, place)
     :text(_) => :text
     :nothing => :unknown
     :variable(name) => @read_variable(name, place)
     :negative(inner) => negated(@evaluate(inner).value)
-    :binary(left, operator, right) => @binary(@evaluate(left), operator, @evaluate(right))
+    :binary(left, operator, right) => @binary(@evaluate(left), operator, @evaluate(right), place)
     :comparison(runs) => {
       for run in runs { _ = @combine_all(:compare, @evaluate_all(run)) }
       :unknown
@@ -91,7 +96,8 @@ fn Checker.evaluate_all(edit self, nodes: [Node]) -> List<Operand> {
 fn quantity_of(value: Value) -> Quantity? {
   match value {
     :quantity(quantity) => quantity
-    :unknown | :text | :number(_) => none
+    :number(number) => number.own
+    :unknown | :text => none
   }
 }
 

@@ -1,5 +1,6 @@
-// What a name says about its unit.
-import ./unit_table { Suffix, UnitTable }
+// What a name, or a number's value, says about its unit.
+import ./fraction { Fraction }
+import ./unit_table { Suffix, UnitTable, is_written_for }
 import ./units { Unit }
 
 // `reason` completes a sentence that begins with the name.
@@ -54,4 +55,27 @@ fn longest_suffix(known: UnitTable, name: Str) -> Suffix? {
   longest = fitting.filter(suffix => suffix.text.size == size)
   if longest.all(suffix => known.units.are_same(suffix.unit, longest[0].unit)) { return longest[0] }
   longest.first_where(suffix => name.ends_with(suffix.text))
+}
+
+// Returns a label for each constant that a script could mean by this number.
+pub fn of_number(known: UnitTable, number: Fraction) -> List<Label> {
+  var found = List<Label>()
+  for name, constant in known.constants {
+    if stands_for(number, constant.value) {
+      found.push(Label { unit: constant.unit, reason: "is read as {name}" })
+    } else if constant.is_conversion
+        and constant.value.inverse() is some(inverse)
+        and stands_for(number, inverse) {
+      found.push(Label { unit: constant.unit.inverse(), reason: "is read as 1 / {name}" })
+    }
+  }
+
+  found
+}
+
+// Near 1 a match has to be closer, or a 2% margin would be taken for 1.0197 kgf/cm² per bar.
+fn stands_for(number: Fraction, exact: Fraction) -> Bool {
+  if not is_written_for(number, exact) { return false }
+  error = number.minus(exact).abs()
+  error.times(Fraction.whole(100)).is_less_than(exact.minus(Fraction.whole(1)).abs())
 }

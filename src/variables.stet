@@ -12,14 +12,15 @@ fn Checker.new_scope(edit self, take scope: Scope) -> ScopeId {
   @scopes.size - 1
 }
 
-fn Checker.from_label(edit self, name: Str, label: Label, place: Place) -> Value {
-  reason = @solver.evidence.note(@fact(place, "{name} {label.reason}"))
-  :quantity(Quantity.of(label.unit, reason))
+fn Checker.from_label(edit self, name: Str, label: Label, place: Place) -> Quantity {
+  Quantity.of(label.unit, @solver.evidence.note(@fact(place, "{name} {label.reason}")))
 }
 
 // Returns the value that a name stands for, if the table labels it.
 fn Checker.labeled(edit self, name: Str, place: Place) -> Value? {
-  @from_label(name, try labels.of_value(@known, name), place)
+  quantity = @from_label(name, try labels.of_value(@known, name), place)
+  constant = @known.constants.get(name) else return :quantity(quantity)
+  :number(Number { value: constant.value, factor: quantity, own: quantity })
 }
 
 fn Checker.read_variable(edit self, name: Str, place: Place) -> Value {
@@ -52,7 +53,8 @@ fn Checker.assign(edit self, target: Node, operand: Operand) {
 // Returns what an unlabeled variable holds once it's given this value.
 fn Checker.stored(edit self, value: Value, place: Place) -> Value {
   match value {
-    :unknown | :number(_) => :quantity(@fresh())
+    :unknown => :quantity(@fresh())
+    :number(number) => @named_number(number, place)
     :quantity(quantity) => :quantity(@noted(quantity, place))
     :text => value
   }

@@ -1,0 +1,78 @@
+// Bare numbers. One takes the unit of whatever it's added to, compared with or stored in. As a
+// factor it has no unit, unless it's the value of one of the table's constants, as 14.5038 is.
+part of checker
+
+type Number {
+  value: Fraction?,                              // none if it isn't an exact fraction
+  factor: Quantity = Quantity.of(Powers.one()),  // what it brings to a product
+  own: Quantity? = none,                         // its unit outside a product, if it has a name
+}
+
+// `otherwise` is its factor if the table has no constant with this value.
+fn Checker.number(edit self, value: Fraction?, place: Place, take otherwise: Quantity) -> Number {
+  readings = if value is some(exact) { labels.of_number(@known, exact) } else { [] }
+  label = readings.first() else return Number { value, factor: otherwise }
+
+  // If 1000 could be a density or a conversion, there's too little evidence to choose.
+  if readings.any(other => not @known.units.are_same(other.unit, label.unit)) {
+    return Number { value, factor: @fresh() }
+  }
+
+  Number { value, factor: @from_label(@excerpt(place), label, place) }
+}
+
+fn Checker.literal(edit self, digits: Str, place: Place) -> Value {
+  :number(@number(Fraction.parse(digits), place, Quantity.of(Powers.one())))
+}
+
+fn negated(value: Value) -> Value {
+  :number(number) = value else return value
+  :number(Number { ..number, value: number.value?.negated() })
+}
+
+// The result is a bare number again, so `200 * PSI_PER_BAR` may be a pressure or a factor.
+fn Checker.fold(edit self, left: Number, operator: Operator, right: Number, place: Place) -> Value {
+  factor = match operator {
+    :multiply => @solver.product(left.factor, right.factor, Fraction.whole(1))
+    :divide | :floor_divide => @solver.product(left.factor, right.factor, Fraction.whole(-1))
+    :power => if right.value is some(exponent) {
+      left.factor.raised(exponent)
+    } else {
+      Quantity.of(Powers.one())
+    }
+    :add | :subtract | :remainder => Quantity.of(Powers.one())
+  }
+
+  :number(@number(exact_result(left.value, operator, right.value), place, factor))
+}
+
+fn exact_result(left: Fraction?, operator: Operator, right: Fraction?) -> Fraction? {
+  (a, b) = (try left, try right)
+  match operator {
+    :add => a.plus(b)
+    :subtract => a.minus(b)
+    :multiply => a.times(b)
+    :divide => a.over(b)
+    :power => a.power(b)
+    :floor_divide | :remainder => none
+  }
+}
+
+// Returns what an unlabeled variable holds once it's given this number: an unknown to solve for.
+fn Checker.named_number(edit self, number: Number, place: Place) -> Value {
+  if number.own is some(own) {
+    return :number(Number {
+      ..number,
+      factor: @noted(number.factor, place),
+      own: @noted(own, place),
+    })
+  }
+
+  own = @fresh()
+  value = number.value else return :quantity(own)
+  if labels.of_number(@known, value).is_empty() { return :quantity(own) }
+
+  // As a factor, `k = 14.5038` is the table's conversion. But `n = 24` could be anything.
+  factor = if value.is_whole() { own } else { @noted(number.factor, place) }
+  :number(Number { value, factor, own })
+}
