@@ -83,3 +83,9 @@ test "a script's own name for a constant works like the table's" {
     == ["4: assigns m*h/d to ft"]
   expect clashes("PSI_PER_BAR + M_PER_FT") == ["1: adds m/ft to psi/bar"]
 }
+
+test "a product of named constants has a unit" {
+  expect clashes("a_ft_per_s_per_s = G / M_PER_FT\na_m + M_PER_FT ** 2")
+    == ["2: adds m^2/ft^2 to m"]
+  expect clashes("a_ft_per_s_per_s = G * M_PER_FT") == ["1: assigns m^2/(s^2*ft) to ft/s^2"]
+}

@@ -30,20 +30,26 @@ fn negated(value: Value) -> Value {
   :number(Number { ..number, value: number.value?.negated() })
 }
 
-// The result is a bare number again, so `200 * PSI_PER_BAR` may be a pressure or a factor.
+// With a bare number in it the result is bare too, so `200 * PSI_PER_BAR` may be a pressure.
 fn Checker.fold(edit self, left: Number, operator: Operator, right: Number, place: Place) -> Value {
-  factor = match operator {
-    :multiply => @solver.product(left.factor, right.factor, Fraction.whole(1))
-    :divide | :floor_divide => @solver.product(left.factor, right.factor, Fraction.whole(-1))
-    :power => if right.value is some(exponent) {
-      left.factor.raised(exponent)
-    } else {
-      Quantity.of(Powers.one())
-    }
-    :add | :subtract | :remainder => Quantity.of(Powers.one())
-  }
+  factor = @operate(left.factor, operator, right.factor, right.value) else Quantity.of(Powers.one())
+  own = @operate(left.own, operator, right.own, right.value)
+  :number(Number { ..@number(exact_result(left.value, operator, right.value), place, factor), own })
+}
 
-  :number(@number(exact_result(left.value, operator, right.value), place, factor))
+fn Checker.operate(
+  edit self,
+  left: Quantity?,
+  operator: Operator,
+  right: Quantity?,
+  right_value: Fraction?,
+) -> Quantity? {
+  match operator {
+    :multiply => @solver.product(try left, try right, Fraction.whole(1))
+    :divide | :floor_divide => @solver.product(try left, try right, Fraction.whole(-1))
+    :power => (try left).raised(try right_value)
+    :add | :subtract | :remainder => none
+  }
 }
 
 fn exact_result(left: Fraction?, operator: Operator, right: Fraction?) -> Fraction? {
