@@ -1,13 +1,13 @@
 // Walks through the scripts, and tells the solver which units have to be the same.
-part arithmetic, numbers, variables
+part arithmetic, flow, numbers, variables
 
 import ./evidence { Fact, Reason }
 import ./findings { Action, Clash, Place, Side, Source }
 import ./fraction { Fraction }
 import ./labels { Label }
 import ./powers { Powers }
-import ./solver { Quantity, Solver }
-import ./syntax { Block, Form, Node, Operator, Statement }
+import ./solver { Mismatch, Quantity, Solver }
+import ./syntax { Block, Form, Loop, Node, Operator, Statement }
 import ./unit_table { UnitTable }
 
 // What the checker knows about the value of an expression.
@@ -21,6 +21,7 @@ type Checker {
   sources: [Source],
   solver: Solver = Solver(),
   clashes: Map<(Place, Place), Clash> = Map(),
+  slots: List<Slot> = [],
   scopes: List<Scope> = [],
   current: ScopeId = 0,
 }
@@ -63,6 +64,11 @@ fn Checker.execute(edit self, statement: Statement) {
       operand = @evaluate(node)
       for target in targets { @assign(target, operand) }
     }
+    :branch(blocks) => @branch(blocks)
+    :repeat(repeated) => @repeat(repeated)
+    :break_loop => @jump(is_break: true)
+    :continue_loop => @jump(is_break: false)
+    :raise => @scopes[@current].is_reachable = false
   }
 }
 
@@ -78,6 +84,14 @@ fn Checker.evaluate(edit self, node: Node) -> Operand {
     :comparison(runs) => {
       for run in runs { _ = @combine_all(:compare, @evaluate_all(run)) }
       :unknown
+    }
+    :choice(conditions, options) => {
+      _ = @evaluate_all(conditions)
+      @merge(@evaluate_all(options))?.value else :unknown
+    }
+    :named(target, inner) => {
+      @assign(target, @evaluate(inner))
+      @evaluate(target).value
     }
     :opaque(parts) => {
       _ = @evaluate_all(parts)
@@ -103,9 +117,16 @@ fn quantity_of(value: Value) -> Quantity? {
 
 // Every rule about units comes down to this one: the two have to be the same, or they clash.
 fn Checker.require_same(edit self, action: Action, left: Operand, right: Operand) {
-  expected = quantity_of(left.value) else return
-  found = quantity_of(right.value) else return
-  sides = @solver.equate(@known.units, expected, found, @fact(right.place)) else return
+  if @mismatch(left, right) is some(sides) { @report(action, left, right, sides) }
+}
+
+// Gives the two the same unit, or returns why they can't have it.
+fn Checker.mismatch(edit self, left: Operand, right: Operand) -> Mismatch? {
+  (expected, found) = (try quantity_of(left.value), try quantity_of(right.value))
+  @solver.equate(@known.units, expected, found, @fact(right.place))
+}
+
+fn Checker.report(edit self, action: Action, left: Operand, right: Operand, sides: Mismatch) {
   @clashes[(left.place, right.place)] = Clash {
     action,
     left: Side { place: left.place, quantity: sides.left },

@@ -15,6 +15,7 @@ pub table Action | verb: Str              | preposition: Str {
   remainder      | "takes a remainder by" | "of"
   compare        | "compares"             | "with"
   assign         | "assigns"              | "to"
+  choose         | "may give"             | "in place of"
 }
 
 pub data Side { place: Place, quantity: Quantity }

@@ -6,7 +6,7 @@ import sys
 import warnings
 from decimal import Decimal
 
-from stet import Expression, Form, Operator, Script, Span, Statement, Unparsable
+from stet import Each, Expression, Form, Loop, Operator, Script, Span, Statement, Unparsable
 
 # Python warns about things such as "\d" in a string, which have nothing to do with units.
 warnings.simplefilter("ignore")
@@ -81,9 +81,38 @@ class Translator:
                 changed = self.expression(target)
                 combined = self.add(node, binary(changed, operator, self.expression(value)))
                 return [Statement.assign([changed], combined)]
+            case ast.If(test, body, otherwise):
+                return [*self.statements(test), self.branch([body, otherwise])]
+            case ast.Try() | ast.TryStar():
+                paths = [node.body + node.orelse, *(handler.body for handler in node.handlers)]
+                return [self.branch(paths), *self.sequence(node.finalbody)]
+            case ast.Match(subject, cases):
+                return [*self.statements(subject), self.branch([[case] for case in cases] + [[]])]
+            case ast.MatchAs(name=str() as name) | ast.MatchStar(str() as name):
+                return [Statement.assign([self.add(node, Form.variable(name))], self.add(node, Form.nothing))]
+            case ast.withitem(context, target) if target:
+                return [Statement.assign(self.each([target]), self.add(context, Form.opaque(self.each([context]))))]
+            case ast.For(target, source, body) | ast.AsyncFor(target, source, body):
+                return [self.loop(node, Each(self.expression(target), self.expression(source)), body, False)]
+            case ast.While(test, body):
+                return [self.loop(node, None, [test, *body], isinstance(test, ast.Constant) and bool(test.value))]
+            case ast.Break():
+                return [Statement.break_loop]
+            case ast.Continue():
+                return [Statement.continue_loop]
+            case ast.Raise():
+                return [*self.sequence(ast.iter_child_nodes(node)), Statement.raise_]
             case ast.expr():
                 return [Statement.evaluate(self.expression(node))]
         return self.sequence(ast.iter_child_nodes(node))
+
+    def branch(self, paths):
+        return Statement.branch([self.block(path) for path in paths])
+
+    def loop(self, node, each, body, is_endless):
+        names = (inner for inner in ast.walk(node) if isinstance(inner, ast.Name))
+        assigned = sorted({name.id for name in names if isinstance(name.ctx, ast.Store)})
+        return Statement.repeat(Loop(each, self.block(body), self.block(node.orelse), assigned, is_endless))
 
     def add(self, node, form):
         self.expressions.append(Expression(span(node), form))
@@ -114,6 +143,12 @@ class Translator:
                 return binary(self.expression(left), operator, self.expression(right))
             case ast.Compare(left, operators, rights):
                 return self.comparison([left, *rights], operators)
+            case ast.IfExp(test, body, otherwise):
+                return Form.choice(self.each([test]), self.each([body, otherwise]))
+            case ast.BoolOp(ast.Or(), [value, ast.Constant() as default]):
+                return Form.choice([], self.each([value, default]))
+            case ast.NamedExpr(target, value):
+                return Form.named(self.expression(target), self.expression(value))
         return Form.opaque(self.inside(node))
 
     def comparison(self, operands, operators):

@@ -28,9 +28,29 @@ pub type Form =
   | negative(Node)
   | binary(Node, Operator, Node)
   | comparison(List<List<Node>>)  // in each list, every operand is compared with the next
-  | opaque(List<Node>)            // anything else, with the expressions inside it
+  | choice(conditions: List<Node>, options: List<Node>)  // a if c else b
+  | named(target: Node, value: Node)  // x := e
+  | opaque(List<Node>)  // anything else, with the expressions inside it
 
-pub type Statement = evaluate(Node) | assign(targets: List<Node>, value: Node)
+pub type Statement =
+  | evaluate(Node)
+  | assign(targets: List<Node>, value: Node)
+  | branch(List<Block>)  // exactly one of them runs
+  | repeat(Loop)
+  | break_loop
+  | continue_loop
+  | raise
+
+// A `for` has an `each`, and a `while` has its condition at the start of its body.
+pub data Loop {
+  each: Each?,
+  body: Block,
+  otherwise: Block,      // its `else`
+  assigned: List<Text>,  // the variables that are set anywhere in it
+  is_endless: Bool,      // as `while True` is
+}
+
+pub data Each { target: Node, source: Node }
 
 // `line` is none if Python didn't say where.
 pub data Unparsable { line: Int?, message: Text }

@@ -4,8 +4,23 @@ part of checker
 
 type ScopeId = Size  // a position in Checker.scopes
 
-// `depth` counts the functions around the scope's code.
-type Scope { script: Size, depth: Size, variables: Map<Text, Value> = Map() }
+type Scope {
+  script: Size,
+  depth: Size,                       // how many functions are around its code
+  layers: List<Bindings> = [Map()],  // one more for each branch that's open
+  is_reachable: Bool = true,
+  loops: List<OpenLoop> = [],
+}
+
+fn Scope.lookup(self, name: Str) -> SlotId? {
+  @layers.last_where(layer => layer.has(name))?.get(name)
+}
+
+fn Scope.bind(edit self, name: Str, slot: SlotId) { @layers[@layers.size - 1][name] = slot }
+
+fn Scope.bindings_of(self, names: [Text]) -> Bindings {
+  Map.of_pairs(names.filter_map(name => (name, try @lookup(name))))
+}
 
 fn Checker.new_scope(edit self, take scope: Scope) -> ScopeId {
   @scopes.push(scope)
@@ -25,11 +40,12 @@ fn Checker.labeled(edit self, name: Str, place: Place) -> Value? {
 
 fn Checker.read_variable(edit self, name: Str, place: Place) -> Value {
   if @labeled(name, place) is some(value) { return value }
-  if @scopes[@current].variables.get(name) is some(value) { return value }
+  if @scopes[@current].lookup(name) is some(slot) { return @settle(slot, @current, place).value }
 
   // The script doesn't define this name, but each use of it still means the same thing.
   value = Value.quantity(@fresh())
-  @scopes[@current].variables[name] = value
+  slot = @new_slot(:holds(Operand { value, place }))
+  @scopes[@current].layers[0][name] = slot
   value
 }
 
@@ -45,9 +61,18 @@ fn Checker.assign(edit self, target: Node, operand: Operand) {
   }
 
   // A line such as `total += x` leaves the unit as it was, and isn't evidence for it.
-  if @scopes[@current].variables.get(name) == operand.value { return }
-  stored = @stored(operand.value, place)
-  @scopes[@current].variables[name] = stored
+  if @scopes[@current].lookup(name) is some(slot)
+      and @slots[slot] is :holds(held)
+      and held.value == operand.value {
+    return
+  }
+
+  @bind(name, Operand { value: @stored(operand.value, place), place })
+}
+
+fn Checker.bind(edit self, name: Str, take operand: Operand) {
+  slot = @new_slot(:holds(operand))
+  @scopes[@current].bind(name, slot)
 }
 
 // Returns what an unlabeled variable holds once it's given this value.

@@ -1,0 +1,48 @@
+import ./samples { clashes }
+
+test "a unit that's set in a branch is known after it" {
+  expect clashes("if c:\n p = a_bar\nelse:\n p = 0\np + b_psi") == ["5: adds psi to bar"]
+  expect clashes("p = None\ntry:\n p = a_bar\nexcept E:\n pass\np + b_psi")
+    == ["6: adds psi to bar"]
+  expect clashes("(a_bar {each("if c else", "or")} 0) + b_psi") == ["1: adds psi to bar"]
+  expect clashes("if (p := a_bar) > 0:\n p + b_psi") == ["2: adds psi to bar"]
+}
+
+test "paths that leave different units clash only if the variable is read" {
+  both = "if c:\n p = a_bar\nelif d:\n p = b_psi\n"
+  expect clashes("{both}p = c_m\np + d_m") == []
+  expect clashes("{both}p * 2\np * 3") == ["4: may give psi in place of bar"]
+  expect clashes("a_bar if c else b_psi") == ["1: may give psi in place of bar"]
+  expect clashes("p = a_m\nmatch c:\n case 1:\n  p = b_ft\np * 2")
+    == ["4: may give ft in place of m"]
+}
+
+test "one branch doesn't see another's values, nor does the code after a raise" {
+  expect clashes("p = a_bar\nif c:\n p = b_psi\nelse:\n p + c_bar") == []
+  expect clashes("p = a_bar\nif c:\n p = b_psi\n raise E\np + c_bar") == []
+  expect clashes("if a_bar or b_m:\n pass") == []
+}
+
+test "a value of unknown unit may be converted on one path" {
+  expect clashes("if imperial:\n p = p / PSI_PER_BAR\nelse:\n p = p\nx_bar = p") == []
+  expect clashes("p = raw\nif imperial:\n p = p / PSI_PER_BAR\nx_bar = p") == []
+}
+
+test "a loop carries a value to its next iteration" {
+  code = "last = None\nwhile c:\n last + a_bar\n last = b_psi\n {each("pass", "continue")}"
+  expect clashes(code) == ["4: may give psi in place of bar"]
+  expect clashes("t = 0\nfor x in xs_m:\n t += x\nt + a_ft") == ["4: adds ft to m"]
+  expect clashes("p = a_bar\nwhile c:\n p = p * PSI_PER_BAR") == ["3: may give psi in place of bar"]
+}
+
+test "loops may reuse a variable" {
+  expect clashes("for x in xs_m:\n t = x\n t = t / M_PER_FT\nfor x in xs_bar:\n t = x\n t + a_bar")
+    == []
+  expect clashes("p = a_bar\nwhile True:\n p = b_psi\n break\np + c_psi") == []
+  expect clashes("p = a_m\nwith f() as p:\n p + b_ft") == []
+}
+
+test "a break and a loop's else both reach the code after it" {
+  code = "for x in xs:\n if x:\n  p = a_bar\n  break\nelse:\n p = b_psi\np * 2"
+  expect clashes(code) == ["6: may give psi in place of bar"]
+}
