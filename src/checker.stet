@@ -1,17 +1,17 @@
 // Walks through the scripts, and tells the solver which units have to be the same.
-part arithmetic, flow, numbers, variables
+part arithmetic, calls, flow, numbers, variables
 
 import ./evidence { Fact, Reason }
 import ./findings { Action, Clash, Place, Side, Source }
 import ./fraction { Fraction }
 import ./labels { Label }
 import ./powers { Powers }
-import ./solver { Mismatch, Quantity, Solver }
-import ./syntax { Block, Form, Loop, Node, Operator, Statement }
+import ./solver { Mismatch, Quantity, Renaming, Solver }
+import ./syntax { Block, Call, Form, Function, Loop, Node, Operator, Statement }
 import ./unit_table { UnitTable }
 
 // What the checker knows about the value of an expression.
-type Value = unknown | text | number(Number) | quantity(Quantity)
+type Value = unknown | text | number(Number) | quantity(Quantity) | function(RoutineId)
 
 // A value, and the code that it comes from.
 type Operand { value: Value, place: Place }
@@ -22,6 +22,7 @@ type Checker {
   solver: Solver = Solver(),
   clashes: Map<(Place, Place), Clash> = Map(),
   slots: List<Slot> = [],
+  routines: List<Routine> = [],
   scopes: List<Scope> = [],
   current: ScopeId = 0,
 }
@@ -32,7 +33,7 @@ pub fn analyze(known: UnitTable, sources: [Source]) -> Analysis {
   var checker = Checker { known, sources }
   for script, source in sources {
     checker.current = checker.new_scope(Scope { script, depth: 0 })
-    checker.run(source.script.body)
+    checker.run_scope(source.script.body)
   }
 
   Analysis { clashes: checker.clashes.values(), solver: checker.solver }
@@ -42,6 +43,13 @@ fn Checker.script(self) -> Size { @scopes[@current].script }
 fn Checker.place(self, node: Node) -> Place { Place { script: @script(), node } }
 fn Checker.form(self, node: Node) -> Form { @sources[@script()].script.expressions[node].form }
 fn Checker.fresh(edit self) -> Quantity { @solver.fresh(@scopes[@current].depth) }
+
+fn Checker.name_at(self, place: Place) -> Text? {
+  match @sources[place.script].script.expressions[place.node].form {
+    :variable(name) | :attribute(_, name) => name
+    else => none
+  }
+}
 
 fn Checker.excerpt(self, place: Place) -> Text {
   script = @sources[place.script].script
@@ -68,7 +76,7 @@ fn Checker.execute(edit self, statement: Statement) {
     :repeat(repeated) => @repeat(repeated)
     :break_loop => @jump(is_break: true)
     :continue_loop => @jump(is_break: false)
-    :raise => @scopes[@current].is_reachable = false
+    :leave => @scopes[@current].is_reachable = false
   }
 }
 
@@ -93,6 +101,16 @@ fn Checker.evaluate(edit self, node: Node) -> Operand {
       @assign(target, @evaluate(inner))
       @evaluate(target).value
     }
+    :attribute(owner, name) => {
+      _ = @evaluate(owner)
+      @labeled(name, place) else :unknown
+    }
+    :call(call) => @call(call, place)
+    :function(function) => @define(function)
+    :result(inner) => {
+      @add_result(@evaluate(inner))
+      :unknown
+    }
     :opaque(parts) => {
       _ = @evaluate_all(parts)
       :unknown
@@ -111,8 +129,27 @@ fn quantity_of(value: Value) -> Quantity? {
   match value {
     :quantity(quantity) => quantity
     :number(number) => number.own
-    :unknown | :text => none
+    :unknown | :text | :function(_) => none
   }
+}
+
+// Returns the value with each quantity in it replaced.
+fn with_quantities(value: Value, change: fn(Quantity) -> Quantity) -> Value {
+  match value {
+    :quantity(quantity) => :quantity(change(quantity))
+    :number(number) =>
+      :number(Number { ..number, factor: change(number.factor), own: number.own.map(change) })
+    :unknown | :text | :function(_) => value
+  }
+}
+
+// Adds the line of `place` to the evidence for a value's unit.
+fn Checker.noted_value(edit self, value: Value, place: Place) -> Value {
+  with_quantities(value, quantity => @noted(quantity, place))
+}
+
+fn Checker.noted(edit self, quantity: Quantity, place: Place) -> Quantity {
+  Quantity { ..quantity, reason: @solver.evidence.note(@fact(place), quantity.reason) }
 }
 
 // Every rule about units comes down to this one: the two have to be the same, or they clash.

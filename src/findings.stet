@@ -16,6 +16,8 @@ pub table Action | verb: Str              | preposition: Str {
   compare        | "compares"             | "with"
   assign         | "assigns"              | "to"
   choose         | "may give"             | "in place of"
+  pass           | "passes"               | "for"
+  give_back      | "returns"              | "as"
 }
 
 pub data Side { place: Place, quantity: Quantity }

@@ -73,3 +73,18 @@ test "with no known conversion, the report says what the table lacks or that the
   expect Stdout.out.contains("no conversion exists, since these measure different things")
   expect Stdout.out.contains("multiply `b_pa ** 0.5` by 1 / PA_PER_BAR ** (1 / 2)\n")
 }
+
+test "evidence is followed through a call" {
+  code = "def head(depth):\n  p = depth * rho_kg_m3 * G\n  return p\n\nx = head(a_m)\nx > top_bar"
+  expect run("-t units a.py", code) == 1
+  expect Stdout.out.lines()[2..10] == [
+    "  `x` is Pa",
+    "    a.py:2: p = depth * rho_kg_m3 * G",
+    "    a.py:2: G is declared on line 55 of the table",
+    "    a.py:2: rho_kg_m3 has the suffix _kg_m3",
+    "    a.py:3: return p",
+    "    a.py:5: x = head(a_m)",
+    "    a.py:5: a_m has the suffix _m",
+    "  `top_bar` is bar",
+  ]
+}

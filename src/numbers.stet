@@ -66,14 +66,7 @@ fn exact_result(left: Fraction?, operator: Operator, right: Fraction?) -> Fracti
 
 // Returns what an unlabeled variable holds once it's given this number: an unknown to solve for.
 fn Checker.named_number(edit self, number: Number, place: Place) -> Value {
-  if number.own is some(own) {
-    return :number(Number {
-      ..number,
-      factor: @noted(number.factor, place),
-      own: @noted(own, place),
-    })
-  }
-
+  if number.own is not none { return @noted_value(:number(number), place) }
   own = @fresh()
   value = number.value else return :quantity(own)
   if labels.of_number(@known, value).is_empty() { return :quantity(own) }

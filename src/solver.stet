@@ -130,3 +130,23 @@ fn Solver.solve(edit self, take ratio: Quantity, fact: Fact) {
   root = pivot.value.negated().inverse() else panic("an exponent in a product isn't zero")
   @unknowns[pivot.key].solution = ratio.raised(root)
 }
+
+// The unknowns that stand in for a function's own, in one call that's made at `depth`.
+pub data Renaming { deeper_than: Size, depth: Size, copies: Map<Int, Powers> = Map() }
+
+pub fn Solver.instantiate(edit self, quantity: Quantity, edit renaming: Renaming) -> Quantity {
+  resolved = @resolve(quantity)
+  var unknowns = Powers.one()
+  for key, exponent in resolved.unknowns.exponents {
+    if @unknowns[key].depth > renaming.deeper_than {
+      unknowns.multiply(
+        renaming.copies.get_or_insert_by(key, () => @fresh(renaming.depth).unknowns),
+        exponent,
+      )
+    } else {
+      unknowns.multiply_by(key, exponent)
+    }
+  }
+
+  Quantity { ..resolved, unknowns }
+}

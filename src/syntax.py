@@ -2,11 +2,13 @@
 
 import ast
 import importlib.util
+import itertools
 import sys
 import warnings
 from decimal import Decimal
 
-from stet import Each, Expression, Form, Loop, Operator, Script, Span, Statement, Unparsable
+from stet import Call, Each, Expression, Form, Function, Keyword, Loop, Operator, Parameter
+from stet import Script, Span, Statement, Unparsable
 
 # Python warns about things such as "\d" in a string, which have nothing to do with units.
 warnings.simplefilter("ignore")
@@ -63,6 +65,7 @@ class Translator:
     def __init__(self):
         self.expressions = []
         self.blocks = []
+        self.outer_names = []
 
     def block(self, nodes):
         self.blocks.append(self.sequence(nodes))
@@ -101,7 +104,16 @@ class Translator:
             case ast.Continue():
                 return [Statement.continue_loop]
             case ast.Raise():
-                return [*self.sequence(ast.iter_child_nodes(node)), Statement.raise_]
+                return [*self.sequence(ast.iter_child_nodes(node)), Statement.leave]
+            case ast.Return(value):
+                return [*([self.result(value)] if value else []), Statement.leave]
+            case ast.FunctionDef() | ast.AsyncFunctionDef():
+                name = self.add(node, Form.variable(node.name))
+                function = self.add(node, self.function(name, node.args, node.body))
+                return [*self.sequence(node.decorator_list), Statement.assign([name], function)]
+            case ast.Global(names) | ast.Nonlocal(names):
+                self.outer_names += names
+                return []
             case ast.expr():
                 return [Statement.evaluate(self.expression(node))]
         return self.sequence(ast.iter_child_nodes(node))
@@ -113,6 +125,34 @@ class Translator:
         names = (inner for inner in ast.walk(node) if isinstance(inner, ast.Name))
         assigned = sorted({name.id for name in names if isinstance(name.ctx, ast.Store)})
         return Statement.repeat(Loop(each, self.block(body), self.block(node.orelse), assigned, is_endless))
+
+    def result(self, value):
+        return Statement.evaluate(self.add(value, Form.result(self.expression(value))))
+
+    def function(self, name, arguments, body):
+        positional = arguments.posonlyargs + arguments.args
+        gathering = [argument for argument in (arguments.vararg, arguments.kwarg) if argument]
+        required = [None] * (len(positional) - len(arguments.defaults))
+        defaults = required + arguments.defaults + arguments.kw_defaults + [None] * len(gathering)
+        parameters = [
+            Parameter(self.add(argument, Form.variable(argument.arg)), default and self.expression(default))
+            for argument, default in zip(positional + arguments.kwonlyargs + gathering, defaults)
+        ]
+
+        enclosing, self.outer_names = self.outer_names, []
+        block = self.block(body)
+        outer_names, self.outer_names = self.outer_names, enclosing
+        return Form.function(Function(name, parameters, len(positional), outer_names, block))
+
+    def call(self, callee, arguments, keywords):
+        placed = list(itertools.takewhile(lambda argument: not isinstance(argument, ast.Starred), arguments))
+        unpacked = arguments[len(placed) :] + [keyword.value for keyword in keywords if not keyword.arg]
+        named = [
+            Keyword(self.add(keyword, Form.variable(keyword.arg)), self.expression(keyword.value))
+            for keyword in keywords
+            if keyword.arg
+        ]
+        return Form.call(Call(self.expression(callee), self.each(placed), named, self.each(unpacked)))
 
     def add(self, node, form):
         self.expressions.append(Expression(span(node), form))
@@ -149,6 +189,16 @@ class Translator:
                 return Form.choice([], self.each([value, default]))
             case ast.NamedExpr(target, value):
                 return Form.named(self.expression(target), self.expression(value))
+            case ast.Attribute(owner, name):
+                return Form.attribute(self.expression(owner), name)
+            case ast.Call(callee, arguments, keywords):
+                return self.call(callee, arguments, keywords)
+            case ast.Lambda(arguments, body):
+                return self.function(self.add(node, Form.nothing), arguments, [ast.Return(body)])
+            case ast.Yield(value) | ast.YieldFrom(value) if value:
+                return Form.result(self.expression(value))
+            case ast.Await(value):
+                return self.form(value)
         return Form.opaque(self.inside(node))
 
     def comparison(self, operands, operators):

@@ -30,7 +30,30 @@ pub type Form =
   | comparison(List<List<Node>>)  // in each list, every operand is compared with the next
   | choice(conditions: List<Node>, options: List<Node>)  // a if c else b
   | named(target: Node, value: Node)  // x := e
+  | attribute(Node, Text)
+  | call(Call)
+  | function(Function)  // a lambda, or what a `def` assigns to its name
+  | result(Node)        // the value of a `return` or a `yield`
   | opaque(List<Node>)  // anything else, with the expressions inside it
+
+pub data Call {
+  callee: Node,
+  arguments: List<Node>,
+  keywords: List<Keyword>,
+  unpacked: List<Node>,  // **x, and everything from the first *x on, whose positions aren't known
+}
+
+pub data Keyword { name: Node, value: Node }
+
+pub data Function {
+  name: Node,  // :nothing for a lambda
+  parameters: List<Parameter>,
+  positional_count: Size,   // how many of the parameters can be passed by position
+  outer_names: List<Text>,  // those that it declares `global` or `nonlocal`
+  body: Block,
+}
+
+pub data Parameter { name: Node, default: Node? }
 
 pub type Statement =
   | evaluate(Node)
@@ -39,7 +62,7 @@ pub type Statement =
   | repeat(Loop)
   | break_loop
   | continue_loop
-  | raise
+  | leave  // by `return` or `raise`
 
 // A `for` has an `each`, and a `while` has its condition at the start of its body.
 pub data Loop {

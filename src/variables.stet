@@ -6,11 +6,19 @@ type ScopeId = Size  // a position in Checker.scopes
 
 type Scope {
   script: Size,
-  depth: Size,                       // how many functions are around its code
+  depth: Size,  // how many functions are around its code
+  parent: ScopeId? = none,
+  outer_names: List<Text> = [],
   layers: List<Bindings> = [Map()],  // one more for each branch that's open
   is_reachable: Bool = true,
   loops: List<OpenLoop> = [],
+  defined: List<RoutineId> = [],
+  results: List<Operand> = [],
+  captures: Captures = Map(),
 }
+
+// The variables of outer scopes that a function has read, and the slot that each had then.
+type Captures = Map<(ScopeId, Text), SlotId>
 
 fn Scope.lookup(self, name: Str) -> SlotId? {
   @layers.last_where(layer => layer.has(name))?.get(name)
@@ -38,26 +46,63 @@ fn Checker.labeled(edit self, name: Str, place: Place) -> Value? {
   :number(Number { value: constant.value, factor: quantity, own: quantity })
 }
 
-fn Checker.read_variable(edit self, name: Str, place: Place) -> Value {
-  if @labeled(name, place) is some(value) { return value }
-  if @scopes[@current].lookup(name) is some(slot) { return @settle(slot, @current, place).value }
+// Returns the nearest scope that has this variable, or else the script's outermost.
+fn Checker.owner_of(self, name: Str) -> ScopeId {
+  var id = @current
+  while @scopes[id].parent is some(parent)
+      and (@scopes[id].lookup(name) is none or @scopes[id].outer_names.has(name)) {
+    id = parent
+  }
 
-  // The script doesn't define this name, but each use of it still means the same thing.
-  value = Value.quantity(@fresh())
-  slot = @new_slot(:holds(Operand { value, place }))
-  @scopes[@current].layers[0][name] = slot
+  id
+}
+
+fn Checker.read_variable(edit self, name: Str, place: Place) -> Value {
+  @read_from(@owner_of(name), name, place)
+}
+
+fn Checker.read_from(edit self, owner: ScopeId, name: Str, place: Place) -> Value {
+  slot = @slot_in(owner, name, place)
+  value = @settle(slot, owner, place).value
+  if is_definition(value) { return value }
+  if @labeled(name, place) is some(labeled) { return labeled }
+  if owner != @current { @scopes[@current].captures[(owner, name)] = slot }
   value
 }
 
+// A name that nothing has defined still means the same thing each time that it's used.
+fn Checker.slot_in(edit self, owner: ScopeId, name: Str, place: Place) -> SlotId {
+  if @scopes[owner].lookup(name) is some(slot) { return slot }
+  value = Value.quantity(@solver.fresh(@scopes[owner].depth))
+  slot = @new_slot(:holds(Operand { value, place }))
+  @scopes[owner].layers[0][name] = slot
+  slot
+}
+
+// A suffix on a function's name is about its result, and doesn't make the function a quantity.
+fn is_definition(value: Value) -> Bool { value is :function(_) }
+
+// A function is only checked once, so what it reads from outside has to keep its unit.
+fn Checker.recheck(edit self, captures: Captures) {
+  for (owner, name), slot in captures {
+    if owner != @current { @scopes[@current].captures[(owner, name)] = slot }
+    latest = @scopes[owner].lookup(name) else continue
+    if latest == slot { continue }
+    captured = @settled(slot)
+    _ = @paths_agree(captured, @settle(latest, owner, captured.place))
+  }
+}
+
 fn Checker.assign(edit self, target: Node, operand: Operand) {
-  :variable(name) = @form(target) else {
-    _ = @evaluate(target)
-    return
+  :variable(name) = @form(target) else return @require_same(:assign, @evaluate(target), operand)
+  place = @place(target)
+  if @scopes[@current].outer_names.has(name) {
+    return @assign_shared(@owner_of(name), name, place, operand)
   }
 
-  place = @place(target)
-  if @labeled(name, place) is some(value) {
-    return @require_same(:assign, Operand { value, place }, operand)
+  if not is_definition(operand.value) and @labeled(name, place) is some(value) {
+    @require_same(:assign, Operand { value, place }, operand)
+    return @bind(name, Operand { value: :unknown, place })
   }
 
   // A line such as `total += x` leaves the unit as it was, and isn't evidence for it.
@@ -70,6 +115,11 @@ fn Checker.assign(edit self, target: Node, operand: Operand) {
   @bind(name, Operand { value: @stored(operand.value, place), place })
 }
 
+// Any function might set such a variable at any time, so it has one unit throughout.
+fn Checker.assign_shared(edit self, owner: ScopeId, name: Str, place: Place, operand: Operand) {
+  @require_same(:assign, Operand { value: @read_from(owner, name, place), place }, operand)
+}
+
 fn Checker.bind(edit self, name: Str, take operand: Operand) {
   slot = @new_slot(:holds(operand))
   @scopes[@current].bind(name, slot)
@@ -80,11 +130,6 @@ fn Checker.stored(edit self, value: Value, place: Place) -> Value {
   match value {
     :unknown => :quantity(@fresh())
     :number(number) => @named_number(number, place)
-    :quantity(quantity) => :quantity(@noted(quantity, place))
-    :text => value
+    else => @noted_value(value, place)
   }
-}
-
-fn Checker.noted(edit self, quantity: Quantity, place: Place) -> Quantity {
-  Quantity { ..quantity, reason: @solver.evidence.note(@fact(place), quantity.reason) }
 }

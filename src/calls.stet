@@ -1,0 +1,180 @@
+// Functions. Each is checked once, and what its body leaves unknown is solved afresh at each call,
+// so one `average` can serve both pressures and depths.
+part of checker
+
+type RoutineId = Size  // a position in Checker.routines
+
+// A function, and the scope that defines it.
+type Routine {
+  function: Function,
+  name: Place,
+  parent: ScopeId,
+  defaults: List<Operand?>,
+  progress: Progress = :waiting,
+}
+
+type Progress = waiting | checking | checked(Signature)
+type Signature { parameters: List<Operand>, result: Value, captures: Captures }
+
+type Arguments { positional: List<Operand>, keywords: List<(Place, Operand)> }
+
+fn Checker.define(edit self, function: Function) -> Value {
+  var defaults = List<Operand?>()
+  for parameter in function.parameters {
+    default = parameter.default.map(node => @evaluate(node))
+    if default is some(given) { @pass_by_label(@place(parameter.name), given) }
+    defaults.push(default)
+  }
+
+  id = @routines.size
+  routine = Routine { function, name: @place(function.name), parent: @current, defaults }
+  @routines.push(routine)
+
+  // A `def` waits for its first call, as it may use variables that are set further down.
+  if @name_at(routine.name) is none {
+    @check_routine(id)
+  } else {
+    @scopes[@current].defined.push(id)
+  }
+
+  :function(id)
+}
+
+// Runs the current scope's code, and then checks the functions in it that nothing has called.
+fn Checker.run_scope(edit self, body: Block) {
+  @run(body)
+  for id in copy @scopes[@current].defined { @check_routine(id) }
+}
+
+fn Checker.check_routine(edit self, id: RoutineId) {
+  if @routines[id].progress is not :waiting { return }
+  @routines[id].progress = :checking
+  (function, name, parent) = (@routines[id].function, @routines[id].name, @routines[id].parent)
+  caller = @current
+  @current = @new_scope(Scope {
+    script: name.script,
+    depth: @scopes[parent].depth + 1,
+    parent,
+    outer_names: function.outer_names,
+  })
+
+  parameters = function.parameters.map(parameter => @declare(@place(parameter.name)))
+  @run_scope(function.body)
+  result = @result_of(name, copy @scopes[@current].results)
+  @routines[id].progress =
+    :checked(Signature { parameters, result, captures: @scopes[@current].captures })
+  @current = caller
+}
+
+fn Checker.declare(edit self, place: Place) -> Operand {
+  name = @name_at(place) else panic("a parameter has a name")
+  parameter = Operand { value: @labeled(name, place) else :quantity(@fresh()), place }
+  @bind(name, parameter)
+  parameter
+}
+
+// Records a value that the current function returns or yields.
+fn Checker.add_result(edit self, operand: Operand) {
+  value = @noted_value(operand.value, operand.place)
+  @scopes[@current].results.push(Operand { ..operand, value })
+}
+
+fn Checker.result_of(edit self, name: Place, results: [Operand]) -> Value {
+  value = @labeled_result(name) else return @merge(results)?.value else :unknown
+  expected = Operand { value, place: name }
+  for result in results { @require_same(:give_back, expected, result) }
+  expected.value
+}
+
+fn Checker.labeled_result(edit self, place: Place) -> Value? {
+  name = try @name_at(place)
+  :quantity(@from_label(name, try labels.of_result(@known, name), place))
+}
+
+fn Checker.call(edit self, call: Call, place: Place) -> Value {
+  callee = @evaluate(call.callee)
+  var arguments = Arguments { positional: @evaluate_all(call.arguments), keywords: [] }
+  _ = @evaluate_all(call.unpacked)
+  for keyword in call.keywords {
+    arguments.keywords.push((@place(keyword.name), @evaluate(keyword.value)))
+  }
+
+  result = if callee.value is :function(id) {
+    @call_routine(id, arguments, place)
+  } else {
+    @call_unseen(arguments)
+  }
+
+  @labeled_result(callee.place) else result
+}
+
+// Of a function that's in none of the scripts, only the names in the call say anything.
+fn Checker.call_unseen(edit self, arguments: Arguments) -> Value {
+  for (name, argument) in arguments.keywords { @pass_by_label(name, argument) }
+  :unknown
+}
+
+fn Checker.pass_by_label(edit self, place: Place, argument: Operand) {
+  value = @labeled(@name_at(place) else return, place) else return
+  @require_same(:pass, Operand { value, place }, argument)
+}
+
+fn Checker.call_routine(edit self, id: RoutineId, arguments: Arguments, place: Place) -> Value {
+  @check_routine(id)
+  passed = @match_arguments(id, arguments)
+  :checked(signature) = copy @routines[id].progress else {
+    // A recursive call comes before the function's units are solved, so it has just the labels.
+    for at, parameter in copy @routines[id].function.parameters {
+      name = Place { script: @routines[id].name.script, node: parameter.name }
+      if passed[at] is some(argument) { @pass_by_label(name, argument) }
+    }
+
+    return :unknown
+  }
+
+  @recheck(signature.captures)
+  var renaming = Renaming {
+    deeper_than: @scopes[@routines[id].parent].depth,
+    depth: @scopes[@current].depth,
+  }
+
+  for at, parameter in signature.parameters {
+    argument = passed[at] else continue
+    value = @instantiate(parameter.value, edit renaming)
+    @require_same(:pass, Operand { ..parameter, value }, argument)
+  }
+
+  @noted_value(@instantiate(signature.result, edit renaming), place)
+}
+
+// Returns the argument or the default for each parameter.
+fn Checker.match_arguments(edit self, id: RoutineId, arguments: Arguments) -> List<Operand?> {
+  (function, script) = (@routines[id].function, @routines[id].name.script)
+  var passed = @routines[id].defaults
+  for at, argument in arguments.positional.first_items(function.positional_count) {
+    passed[at] = argument
+  }
+
+  names = function.parameters.map(parameter => @name_at(Place { script, node: parameter.name }))
+  for (name, argument) in arguments.keywords {
+    if names.find(@name_at(name)) is some(at) {
+      passed[at] = argument
+    } else {
+      @pass_by_label(name, argument)
+    }
+  }
+
+  passed
+}
+
+// Returns a value of a function's signature, as one call sees it.
+fn Checker.instantiate(edit self, value: Value, edit renaming: Renaming) -> Value {
+  if not @outlives(value, renaming.deeper_than) { return :unknown }
+  with_quantities(value, quantity => @solver.instantiate(quantity, edit renaming))
+}
+
+// An inner function's units depend on those of the call that made it, so it can't be followed out.
+fn Checker.outlives(self, value: Value, depth: Size) -> Bool {
+  :function(id) = value else return true
+  @scopes[@routines[id].parent].depth <= depth
+}
