@@ -10,6 +10,17 @@ fn Checker.binary(
 ) -> Value {
   // These join, repeat or format a string.
   if left.value is :text or right.value is :text { return :text }
+
+  // And these join or repeat lists.
+  lists = [left, right].filter(operand => members_of(operand.value) is not none)
+  if not lists.is_empty() {
+    return match operator {
+      :add => @joined([left, right])
+      :multiply if lists.size == 1 => slice_of(lists[0].value)
+      else => :unknown
+    }
+  }
+
   if left.value is :number(a) and right.value is :number(b) {
     is_sum = operator is :add | :subtract | :remainder
     if not is_sum or (a.own is none and b.own is none) { return @fold(a, operator, b, place) }
@@ -28,6 +39,13 @@ fn Checker.binary(
 // Requires one unit of all the operands. After a clash the result has the first one's unit, so
 // that later lines are still checked.
 fn Checker.combine_all(edit self, action: Action, operands: [Operand]) -> Value {
+  if columns_of(operands) is some(columns) {
+    return :tuple(columns.map(column => Operand {
+      ..column[0],
+      value: @combine_all(action, column),
+    }))
+  }
+
   measured = operands.filter(operand => quantity_of(operand.value) is not none)
   first = measured.first() else return :unknown
   for at in 1..measured.size { @require_same(action, measured[at - 1], measured[at]) }

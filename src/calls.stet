@@ -22,7 +22,7 @@ fn Checker.define(edit self, function: Function) -> Value {
   var defaults = List<Operand?>()
   for parameter in function.parameters {
     default = parameter.default.map(node => @evaluate(node))
-    if default is some(given) { @pass_by_label(@place(parameter.name), given) }
+    if default is some(given) { @require_label(:pass, @place(parameter.name), given) }
     defaults.push(default)
   }
 
@@ -110,13 +110,8 @@ fn Checker.call(edit self, call: Call, place: Place) -> Value {
 
 // Of a function that's in none of the scripts, only the names in the call say anything.
 fn Checker.call_unseen(edit self, arguments: Arguments) -> Value {
-  for (name, argument) in arguments.keywords { @pass_by_label(name, argument) }
+  for (name, argument) in arguments.keywords { @require_label(:pass, name, argument) }
   :unknown
-}
-
-fn Checker.pass_by_label(edit self, place: Place, argument: Operand) {
-  value = @labeled(@name_at(place) else return, place) else return
-  @require_same(:pass, Operand { value, place }, argument)
 }
 
 fn Checker.call_routine(edit self, id: RoutineId, arguments: Arguments, place: Place) -> Value {
@@ -126,7 +121,7 @@ fn Checker.call_routine(edit self, id: RoutineId, arguments: Arguments, place: P
     // A recursive call comes before the function's units are solved, so it has just the labels.
     for at, parameter in copy @routines[id].function.parameters {
       name = Place { script: @routines[id].name.script, node: parameter.name }
-      if passed[at] is some(argument) { @pass_by_label(name, argument) }
+      if passed[at] is some(argument) { @require_label(:pass, name, argument) }
     }
 
     return :unknown
@@ -160,7 +155,7 @@ fn Checker.match_arguments(edit self, id: RoutineId, arguments: Arguments) -> Li
     if names.find(@name_at(name)) is some(at) {
       passed[at] = argument
     } else {
-      @pass_by_label(name, argument)
+      @require_label(:pass, name, argument)
     }
   }
 
@@ -175,6 +170,10 @@ fn Checker.instantiate(edit self, value: Value, edit renaming: Renaming) -> Valu
 
 // An inner function's units depend on those of the call that made it, so it can't be followed out.
 fn Checker.outlives(self, value: Value, depth: Size) -> Bool {
+  if members_of(value) is some(members) {
+    return members.all(member => @outlives(member.value, depth))
+  }
+
   :function(id) = value else return true
   @scopes[@routines[id].parent].depth <= depth
 }

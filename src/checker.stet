@@ -1,5 +1,5 @@
 // Walks through the scripts, and tells the solver which units have to be the same.
-part arithmetic, calls, flow, numbers, variables
+part arithmetic, calls, containers, flow, numbers, variables
 
 import ./evidence { Fact, Reason }
 import ./findings { Action, Clash, Place, Side, Source }
@@ -7,11 +7,18 @@ import ./fraction { Fraction }
 import ./labels { Label }
 import ./powers { Powers }
 import ./solver { Mismatch, Quantity, Renaming, Solver }
-import ./syntax { Block, Call, Form, Function, Loop, Node, Operator, Statement }
+import ./syntax { Block, Call, Comprehension, Form, Function, Loop, Node, Operator, Statement }
 import ./unit_table { UnitTable }
 
 // What the checker knows about the value of an expression.
-type Value = unknown | text | number(Number) | quantity(Quantity) | function(RoutineId)
+type Value =
+  | unknown
+  | text
+  | number(Number)
+  | quantity(Quantity)
+  | tuple(List<Operand>)  // a tuple or a list, whose members are in order
+  | bag(List<Operand>)    // a list that has any number of members like these
+  | function(RoutineId)
 
 // A value, and the code that it comes from.
 type Operand { value: Value, place: Place }
@@ -20,7 +27,7 @@ type Checker {
   known: read UnitTable,
   sources: [Source],
   solver: Solver = Solver(),
-  clashes: Map<(Place, Place), Clash> = Map(),
+  clashes: Map<(Place, Place, Place), Clash> = Map(),
   slots: List<Slot> = [],
   routines: List<Routine> = [],
   scopes: List<Scope> = [],
@@ -46,7 +53,7 @@ fn Checker.fresh(edit self) -> Quantity { @solver.fresh(@scopes[@current].depth)
 
 fn Checker.name_at(self, place: Place) -> Text? {
   match @sources[place.script].script.expressions[place.node].form {
-    :variable(name) | :attribute(_, name) => name
+    :variable(name) | :attribute(_, name) | :text(name) => name
     else => none
   }
 }
@@ -105,6 +112,26 @@ fn Checker.evaluate(edit self, node: Node) -> Operand {
       _ = @evaluate(owner)
       @labeled(name, place) else :unknown
     }
+    :sequence(nodes) => {
+      members = @evaluate_all(nodes)
+      is_spread = nodes.any(member => @form(member) is :starred(_))
+      if is_spread { @joined(members.map(shallow)) } else { tuple_of(members) }
+    }
+    :starred(inner) => @evaluate(inner).value
+    :dictionary(entries) => {
+      for entry in entries {
+        (key, entered) = (@evaluate(entry.name), @evaluate(entry.value))
+        if @form(entry.name) is :text(_) { @require_label(:assign, key.place, entered) }
+      }
+
+      :unknown
+    }
+    :item(container, index) => @item(@evaluate(container).value, index, place)
+    :slice(container, bounds) => {
+      _ = @evaluate_all(bounds)
+      slice_of(@evaluate(container).value)
+    }
+    :comprehension(comprehension) => @comprehension(comprehension)
     :call(call) => @call(call, place)
     :function(function) => @define(function)
     :result(inner) => {
@@ -129,7 +156,7 @@ fn quantity_of(value: Value) -> Quantity? {
   match value {
     :quantity(quantity) => quantity
     :number(number) => number.own
-    :unknown | :text | :function(_) => none
+    else => none
   }
 }
 
@@ -139,7 +166,15 @@ fn with_quantities(value: Value, change: fn(Quantity) -> Quantity) -> Value {
     :quantity(quantity) => :quantity(change(quantity))
     :number(number) =>
       :number(Number { ..number, factor: change(number.factor), own: number.own.map(change) })
-    :unknown | :text | :function(_) => value
+    :tuple(members) => :tuple(members.map(member => Operand {
+      ..member,
+      value: with_quantities(member.value, change),
+    }))
+    :bag(members) => :bag(members.map(member => Operand {
+      ..member,
+      value: with_quantities(member.value, change),
+    }))
+    else => value
   }
 }
 
@@ -152,9 +187,31 @@ fn Checker.noted(edit self, quantity: Quantity, place: Place) -> Quantity {
   Quantity { ..quantity, reason: @solver.evidence.note(@fact(place), quantity.reason) }
 }
 
-// Every rule about units comes down to this one: the two have to be the same, or they clash.
-fn Checker.require_same(edit self, action: Action, left: Operand, right: Operand) {
-  if @mismatch(left, right) is some(sides) { @report(action, left, right, sides) }
+// Every rule about units comes down to this one: the two have to be the same, or they clash. `at`
+// is where that happens, if `right` is a member of a list that was built somewhere else.
+fn Checker.require_same(
+  edit self,
+  action: Action,
+  left: Operand,
+  right: Operand,
+  at: Place? = none,
+) {
+  if members_of(right.value) is some(members) {
+    expected = quantity_of(left.value) else return
+    if @solver.known_unit(expected) is none {
+      return @require_same(action, left, Operand { ..right, value: @element_of(right.value) }, at)
+    }
+
+    for member in members { @require_same(action, left, member, at else right.place) }
+  } else if @mismatch(left, right) is some(sides) {
+    @report(action, left, right, sides, at else right.place)
+  }
+}
+
+// If the name at `place` has a label, requires that unit of `operand`.
+fn Checker.require_label(edit self, action: Action, place: Place, operand: Operand) {
+  value = @labeled(@name_at(place) else return, place) else return
+  @require_same(action, Operand { value, place }, operand)
 }
 
 // Gives the two the same unit, or returns why they can't have it.
@@ -163,8 +220,16 @@ fn Checker.mismatch(edit self, left: Operand, right: Operand) -> Mismatch? {
   @solver.equate(@known.units, expected, found, @fact(right.place))
 }
 
-fn Checker.report(edit self, action: Action, left: Operand, right: Operand, sides: Mismatch) {
-  @clashes[(left.place, right.place)] = Clash {
+fn Checker.report(
+  edit self,
+  action: Action,
+  left: Operand,
+  right: Operand,
+  sides: Mismatch,
+  at: Place,
+) {
+  @clashes[(at, left.place, right.place)] = Clash {
+    at,
     action,
     left: Side { place: left.place, quantity: sides.left },
     right: Side { place: right.place, quantity: sides.right },

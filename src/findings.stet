@@ -23,7 +23,7 @@ pub table Action | verb: Str              | preposition: Str {
 pub data Side { place: Place, quantity: Quantity }
 
 // The right side is the one that arrives: the term that's added, or the value that's assigned.
-pub data Clash { action: Action, left: Side, right: Side }
+pub data Clash { at: Place, action: Action, left: Side, right: Side }
 
 pub fn Clash.headline(self, known: UnitTable) -> Text {
   (left, right) = (unit_text(known, @left.quantity), unit_text(known, @right.quantity))

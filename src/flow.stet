@@ -52,6 +52,14 @@ fn Checker.merge(edit self, options: [Operand]) -> Operand? {
   informative = options.filter(option => option.value is not :unknown)
   first = try informative.first()
   if informative.all(option => option.value == first.value) { return first }
+  if columns_of(informative) is some(columns) {
+    merged = columns.map(column => @merge(column) else Operand { ..column[0], value: :unknown })
+    return Operand { ..first, value: :tuple(merged) }
+  }
+
+  if informative.any(option => members_of(option.value) is not none) {
+    return Operand { ..first, value: @joined(informative) }
+  }
 
   measured = informative.filter(option => quantity_of(option.value) is not none)
   chosen = try measured.first()
@@ -64,7 +72,7 @@ fn Checker.merge(edit self, options: [Operand]) -> Operand? {
 // both of their units are known.
 fn Checker.paths_agree(edit self, first: Operand, other: Operand) -> Bool {
   sides = @mismatch(first, other) else return true
-  if sides.left.unknowns.is_one() { @report(:choose, first, other, sides) }
+  if sides.left.unknowns.is_one() { @report(:choose, first, other, sides, other.place) }
   false
 }
 
@@ -108,7 +116,7 @@ fn Checker.repeat(edit self, repeated: Loop) {
 
   heads = @scopes[@current].bindings_of(assigned)
   @scopes[@current].loops.push(OpenLoop { assigned })
-  if repeated.each is some(each) and source is some(items) { @assign(each.target, items) }
+  if repeated.each is some(each) and source is some(items) { @assign_element(each.target, items) }
   @run(repeated.body)
   @jump(is_break: false)
   ends = @scopes[@current].loops.pop() else panic("this loop was pushed")

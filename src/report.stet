@@ -12,13 +12,11 @@ type Writer { known: read UnitTable, sources: [Source], evidence: read Evidence 
 // Returns a paragraph for each clash, in the order of the scripts' lines.
 pub fn of_findings(known: UnitTable, sources: [Source], analysis: Analysis) -> List<Text> {
   writer = Writer { known, sources, evidence: analysis.solver.evidence }
-  analysis.clashes
-    .sorted_by(clash => writer.position(clash.right.place))
-    .map(clash => writer.clash(clash))
+  analysis.clashes.sorted_by(clash => writer.position(clash.at)).map(clash => writer.clash(clash))
 }
 
 fn Writer.clash(self, clash: Clash) -> Text {
-  place = clash.right.place
+  place = clash.at
   opening = ["{@location(place)}: {clash.headline(@known)}", "    {@line_of(place)}"]
   paragraph(opening + @side(clash.left) + @side(clash.right) + @advice(clash))
 }

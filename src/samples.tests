@@ -19,6 +19,6 @@ pub fn source(code: Str, path: Str = "a.py") -> Source {
 pub fn clashes(code: Str, more_table: Str = "") -> List<Text> {
   (known, parsed) = (sample_table(more_table), source(code))
   checker.analyze(known, [parsed]).clashes.map(clash => {
-    "{parsed.script.expressions[clash.right.place.node].span.line}: {clash.headline(known)}"
+    "{parsed.script.expressions[clash.at.node].span.line}: {clash.headline(known)}"
   })
 }

@@ -7,8 +7,8 @@ import sys
 import warnings
 from decimal import Decimal
 
-from stet import Call, Each, Expression, Form, Function, Keyword, Loop, Operator, Parameter
-from stet import Script, Span, Statement, Unparsable
+from stet import Call, Clause, Comprehension, Each, Expression, Form, Function, Keyword, Loop
+from stet import Operator, Parameter, Script, Span, Statement, Unparsable
 
 # Python warns about things such as "\d" in a string, which have nothing to do with units.
 warnings.simplefilter("ignore")
@@ -53,6 +53,11 @@ def valid(text):
 
 def span(node):
     return Span(node.lineno, node.col_offset, node.end_lineno, node.end_col_offset)
+
+
+def assigned(node):
+    names = (inner for inner in ast.walk(node) if isinstance(inner, ast.Name))
+    return sorted({name.id for name in names if isinstance(name.ctx, ast.Store)})
 
 
 def binary(left, operator, right):
@@ -122,9 +127,7 @@ class Translator:
         return Statement.branch([self.block(path) for path in paths])
 
     def loop(self, node, each, body, is_endless):
-        names = (inner for inner in ast.walk(node) if isinstance(inner, ast.Name))
-        assigned = sorted({name.id for name in names if isinstance(name.ctx, ast.Store)})
-        return Statement.repeat(Loop(each, self.block(body), self.block(node.orelse), assigned, is_endless))
+        return Statement.repeat(Loop(each, self.block(body), self.block(node.orelse), assigned(node), is_endless))
 
     def result(self, value):
         return Statement.evaluate(self.add(value, Form.result(self.expression(value))))
@@ -191,6 +194,22 @@ class Translator:
                 return Form.named(self.expression(target), self.expression(value))
             case ast.Attribute(owner, name):
                 return Form.attribute(self.expression(owner), name)
+            case ast.Tuple(members) | ast.List(members) | ast.Set(members):
+                return Form.sequence(self.each(members))
+            case ast.Starred(inner):
+                return Form.starred(self.expression(inner))
+            case ast.Dict(keys, values):
+                names = [self.expression(key) if key else self.add(node, Form.nothing) for key in keys]
+                return Form.dictionary([Keyword(*entry) for entry in zip(names, self.each(values))])
+            case ast.Subscript(container, ast.Slice() as bounds):
+                return Form.slice(self.expression(container), self.inside(bounds))
+            case ast.Subscript(container, index):
+                return Form.item(self.expression(container), self.expression(index))
+            case ast.ListComp(element) | ast.SetComp(element) | ast.GeneratorExp(element):
+                return self.comprehension(node, self.expression(element))
+            case ast.DictComp(key, value):
+                entry = self.add(node, Form.opaque(self.each([key, value])))
+                return self.comprehension(node, entry)
             case ast.Call(callee, arguments, keywords):
                 return self.call(callee, arguments, keywords)
             case ast.Lambda(arguments, body):
@@ -200,6 +219,13 @@ class Translator:
             case ast.Await(value):
                 return self.form(value)
         return Form.opaque(self.inside(node))
+
+    def comprehension(self, node, element):
+        clauses = [
+            Clause(Each(self.expression(clause.target), self.expression(clause.iter)), self.each(clause.ifs))
+            for clause in node.generators
+        ]
+        return Form.comprehension(Comprehension(element, clauses, assigned(node)))
 
     def comparison(self, operands, operators):
         """Splits a chain at `is` and `in`, which don't compare amounts."""

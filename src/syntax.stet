@@ -31,10 +31,19 @@ pub type Form =
   | choice(conditions: List<Node>, options: List<Node>)  // a if c else b
   | named(target: Node, value: Node)  // x := e
   | attribute(Node, Text)
+  | sequence(List<Node>)  // a tuple, a list or a set
+  | starred(Node)
+  | dictionary(List<Keyword>)
+  | item(container: Node, index: Node)
+  | slice(container: Node, bounds: List<Node>)
+  | comprehension(Comprehension)
   | call(Call)
   | function(Function)  // a lambda, or what a `def` assigns to its name
   | result(Node)        // the value of a `return` or a `yield`
   | opaque(List<Node>)  // anything else, with the expressions inside it
+
+pub data Comprehension { element: Node, clauses: List<Clause>, assigned: List<Text> }
+pub data Clause { each: Each, conditions: List<Node> }
 
 pub data Call {
   callee: Node,

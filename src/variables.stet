@@ -94,8 +94,17 @@ fn Checker.recheck(edit self, captures: Captures) {
 }
 
 fn Checker.assign(edit self, target: Node, operand: Operand) {
-  :variable(name) = @form(target) else return @require_same(:assign, @evaluate(target), operand)
   place = @place(target)
+  match @form(target) {
+    :variable(name) => @assign_variable(name, place, operand)
+    :sequence(targets) => @unpack(targets, operand)
+    :starred(inner) => @assign(inner, operand)
+    :item(container, index) => @assign_item(container, index, place, operand)
+    else => @require_same(:assign, @evaluate(target), operand)
+  }
+}
+
+fn Checker.assign_variable(edit self, name: Str, place: Place, operand: Operand) {
   if @scopes[@current].outer_names.has(name) {
     return @assign_shared(@owner_of(name), name, place, operand)
   }
@@ -130,6 +139,7 @@ fn Checker.stored(edit self, value: Value, place: Place) -> Value {
   match value {
     :unknown => :quantity(@fresh())
     :number(number) => @named_number(number, place)
+    :tuple(members) | :bag(members) => @stored_list(value, members, place)
     else => @noted_value(value, place)
   }
 }

@@ -1,0 +1,168 @@
+// Tuples, lists and arrays. A quantity stands for a number or for an array of them, while a list
+// that the script builds keeps a unit for each member, since a row may hold anything.
+part of checker
+
+fn members_of(value: Value) -> List<Operand>? {
+  match value {
+    :tuple(members) | :bag(members) => members
+    else => none
+  }
+}
+
+// Keeps two levels, enough for a list of rows. Otherwise `x = (x, x)` could double on every line.
+fn shallow(operand: Operand) -> Operand {
+  flat = (members_of(operand.value) else return operand).map(member => {
+    if members_of(member.value) is none { member } else { Operand { ..member, value: :unknown } }
+  })
+
+  Operand { ..operand, value: if operand.value is :tuple(_) { :tuple(flat) } else { :bag(flat) } }
+}
+
+fn tuple_of(members: [Operand]) -> Value { :tuple(members.map(shallow)) }
+
+// Returns a list that has the members of all of these, in no order.
+fn Checker.joined(edit self, lists: [Operand]) -> Value {
+  var distinct = List<Operand>()
+  for member in lists.flat_map(list => members_of(list.value) else [list]) {
+    if not distinct.any(other => @are_alike(other.value, member.value)) { distinct.push(member) }
+  }
+
+  :bag(distinct)
+}
+
+// Says whether two values are already known to have the same unit.
+fn Checker.are_alike(edit self, first: Value, second: Value) -> Bool {
+  if first is :number(a) and second is :number(b) and a.own is none and b.own is none {
+    return true
+  }
+
+  (some(a), some(b)) = (quantity_of(first), quantity_of(second)) else return first == second
+  (left, right) = (@solver.resolve(a), @solver.resolve(b))
+  left.unknowns == right.unknowns and @known.units.are_same(left.unit, right.unit)
+}
+
+// If these are all tuples of one size, returns their first members, their second, and so on.
+fn columns_of(rows: [Operand]) -> List<List<Operand>>? {
+  :tuple(first) = (try rows.first()).value else return none
+  var columns = first.map(_ => List<Operand>())
+  for row in rows {
+    :tuple(members) = row.value else return none
+    if members.size != columns.size { return none }
+    for at, member in members { columns[at].push(member) }
+  }
+
+  columns
+}
+
+// Returns what a loop over this value is given. Mixed members say nothing, and don't clash.
+fn Checker.element_of(edit self, value: Value) -> Value {
+  @common_to(members_of(value) else return value)
+}
+
+fn Checker.common_to(edit self, members: [Operand]) -> Value {
+  if columns_of(members) is some(columns) {
+    return :tuple(columns.map(column => Operand { ..column[0], value: @common_to(column) }))
+  }
+
+  informative = members.filter(member => member.value is not :number(Number { own: none, .. }))
+  first = informative.first() else return :unknown
+  if informative.all(member => @are_alike(first.value, member.value)) {
+    first.value
+  } else {
+    :unknown
+  }
+}
+
+// Returns one field of what may be a record. Its fields share a unit only if that unit is known.
+fn Checker.field_of(edit self, value: Value) -> Value {
+  quantity = quantity_of(value) else return @element_of(value)
+  if @solver.known_unit(quantity) is none { :unknown } else { value }
+}
+
+fn Checker.item(edit self, container: Value, index: Node, place: Place) -> Value {
+  if @form(index) is :text(key) { return @labeled(key, place) else :unknown }
+  position = @evaluate(index).value
+  if container is :tuple(members)
+      and position is :number(number)
+      and number.value?.to_int() is some(at) {
+    return members.get(if at < 0 { members.size + at } else { at })?.value else :unknown
+  }
+
+  if @is_running(index) { @element_of(container) } else { @field_of(container) }
+}
+
+// Says whether an index moves with a loop, as in xs[i - 1], and so passes over all the items.
+fn Checker.is_running(self, index: Node) -> Bool {
+  match @form(index) {
+    :variable(name) => @scopes[@current].loops.any(open => open.assigned.has(name))
+    :binary(left, _, right) => @is_running(left) or @is_running(right)
+    else => false
+  }
+}
+
+fn slice_of(container: Value) -> Value {
+  if container is :tuple(members) { :bag(members) } else { container }
+}
+
+fn Checker.comprehension(edit self, comprehension: Comprehension) -> Value {
+  @scopes[@current].layers.push(Map())
+  @scopes[@current].loops.push(OpenLoop { assigned: comprehension.assigned })
+  for clause in comprehension.clauses {
+    @assign_element(clause.each.target, @evaluate(clause.each.source))
+    _ = @evaluate_all(clause.conditions)
+  }
+
+  element = @evaluate(comprehension.element)
+  _ = @scopes[@current].loops.pop()
+  _ = @scopes[@current].layers.pop()
+  :bag([shallow(element)])
+}
+
+fn Checker.assign_element(edit self, target: Node, source: Operand) {
+  @assign(target, Operand { ..source, value: @element_of(source.value) })
+}
+
+fn Checker.unpack(edit self, targets: [Node], operand: Operand) {
+  if operand.value is :tuple(members) and members.size == targets.size {
+    for at, target in targets { @assign(target, members[at]) }
+    return
+  }
+
+  field = Operand { ..operand, value: @field_of(operand.value) }
+  for target in targets { @assign(target, field) }
+}
+
+// Does `container[index] = operand`. An unlabeled array may be converted in place.
+fn Checker.assign_item(edit self, container: Node, index: Node, place: Place, operand: Operand) {
+  whole = @evaluate(container)
+  target = Operand { value: @item(whole.value, index, place), place }
+  if @form(index) is :text(_) or @is_labeled(whole.place) {
+    return @require_same(:assign, target, operand)
+  }
+
+  if members_of(whole.value) is not none {
+    @update(container, @joined([whole, Operand { ..operand, value: tuple_of([operand]) }]))
+  } else if @mismatch(target, operand) is not none {
+    @update(container, :unknown)
+  }
+}
+
+fn Checker.is_labeled(self, place: Place) -> Bool {
+  @name_at(place) is some(name) and labels.of_value(@known, name) is not none
+}
+
+// Records what a container holds now, if it's one of this scope's variables.
+fn Checker.update(edit self, container: Node, value: Value) {
+  if @form(container) is :variable(name) and @owner_of(name) == @current {
+    place = @place(container)
+    @bind(name, Operand { value, place })
+  }
+}
+
+// Returns what an unlabeled variable holds once it's given this list.
+fn Checker.stored_list(edit self, list: Value, members: [Operand], place: Place) -> Value {
+  is_numbers = members.all(member => member.value is :number(Number { own: none, .. }))
+  if is_numbers and not members.is_empty() { return :quantity(@fresh()) }
+  kept = members.map(member => Operand { ..member, value: @stored(member.value, place) })
+  if list is :tuple(_) { :tuple(kept) } else { :bag(kept) }
+}
