@@ -38,22 +38,26 @@ fn Checker.binary(
 
 // Requires one unit of all the operands. After a clash the result has the first one's unit, so
 // that later lines are still checked.
-fn Checker.combine_all(edit self, action: Action, operands: [Operand]) -> Value {
+fn Checker.combine_all(edit self, action: Action, operands: [Operand], at: Place? = none) -> Value {
   if columns_of(operands) is some(columns) {
     return :tuple(columns.map(column => Operand {
       ..column[0],
-      value: @combine_all(action, column),
+      value: @combine_all(action, column, at),
     }))
   }
 
   measured = operands.filter(operand => quantity_of(operand.value) is not none)
   first = measured.first() else return :unknown
-  for at in 1..measured.size { @require_same(action, measured[at - 1], measured[at]) }
-  if first.value is :number(number) {
-    :number(Number { ..number, value: none })
-  } else {
-    first.value
+  for next in 1..measured.size {
+    @require_same(action, measured[next - 1], measured[next], at)
   }
+
+  :number(number) = first.value else return first.value
+  if operands.all(operand => operand.value is :number(_)) {
+    return :number(Number { ..number, value: none })
+  }
+
+  :quantity(number.own else panic("it was measured"))
 }
 
 // Returns the unit that a value brings to a product.

@@ -92,26 +92,47 @@ fn Checker.labeled_result(edit self, place: Place) -> Value? {
 }
 
 fn Checker.call(edit self, call: Call, place: Place) -> Value {
-  callee = @evaluate(call.callee)
+  var owner: Operand? = none
+  callee = if @form(call.callee) is :attribute(node, name) {
+    evaluated = @evaluate(node)
+    owner = evaluated
+    @attribute(evaluated.value, name, @place(call.callee))
+  } else {
+    @evaluate(call.callee).value
+  }
+
   var arguments = Arguments { positional: @evaluate_all(call.arguments), keywords: [] }
   _ = @evaluate_all(call.unpacked)
   for keyword in call.keywords {
     arguments.keywords.push((@place(keyword.name), @evaluate(keyword.value)))
   }
 
-  result = if callee.value is :function(id) {
+  result = if callee is :function(id) {
     @call_routine(id, arguments, place)
   } else {
-    @call_unseen(arguments)
+    @call_unseen(callee, @name_at(@place(call.callee)), owner, arguments, place)
   }
 
-  @labeled_result(callee.place) else result
+  @labeled_result(@place(call.callee)) else result
 }
 
 // Of a function that's in none of the scripts, only the names in the call say anything.
-fn Checker.call_unseen(edit self, arguments: Arguments) -> Value {
+fn Checker.call_unseen(
+  edit self,
+  callee: Value,
+  called: Text?,
+  owner: Operand?,
+  arguments: Arguments,
+  place: Place,
+) -> Value {
   for (name, argument) in arguments.keywords { @require_label(:pass, name, argument) }
-  :unknown
+  if callee is :library(name) { return @call_builtin(name, arguments, place) }
+  name = called else return :unknown
+  if owner is some(receiver) {
+    @call_method(receiver, name, arguments, place)
+  } else {
+    @call_builtin(name, arguments, place)
+  }
 }
 
 fn Checker.call_routine(edit self, id: RoutineId, arguments: Arguments, place: Place) -> Value {

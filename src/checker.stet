@@ -1,5 +1,5 @@
 // Walks through the scripts, and tells the solver which units have to be the same.
-part arithmetic, calls, containers, flow, numbers, variables
+part arithmetic, builtins, calls, containers, flow, numbers, variables
 
 import ./evidence { Fact, Reason }
 import ./findings { Action, Clash, Place, Side, Source }
@@ -19,6 +19,7 @@ type Value =
   | tuple(List<Operand>)  // a tuple or a list, whose members are in order
   | bag(List<Operand>)    // a list that has any number of members like these
   | function(RoutineId)
+  | library(Text)  // a module such as math, or something in one, by its own name
 
 // A value, and the code that it comes from.
 type Operand { value: Value, place: Place }
@@ -108,10 +109,8 @@ fn Checker.evaluate(edit self, node: Node) -> Operand {
       @assign(target, @evaluate(inner))
       @evaluate(target).value
     }
-    :attribute(owner, name) => {
-      _ = @evaluate(owner)
-      @labeled(name, place) else :unknown
-    }
+    :module(name) => if libraries.has(name.cut('.').0) { :library(name) } else { :unknown }
+    :attribute(owner, name) => @attribute(@evaluate(owner).value, name, place)
     :sequence(nodes) => {
       members = @evaluate_all(nodes)
       is_spread = nodes.any(member => @form(member) is :starred(_))
@@ -145,6 +144,12 @@ fn Checker.evaluate(edit self, node: Node) -> Operand {
   }
 
   Operand { value, place }
+}
+
+fn Checker.attribute(edit self, owner: Value, name: Str, place: Place) -> Value {
+  if owner is :library(_) { return @library_member(name) }
+  if owner is :quantity(_) and name is "values" | "iloc" | "loc" { return owner }
+  @labeled(name, place) else :unknown
 }
 
 fn Checker.evaluate_all(edit self, nodes: [Node]) -> List<Operand> {

@@ -59,6 +59,10 @@ fn Checker.element_of(edit self, value: Value) -> Value {
   @common_to(members_of(value) else return value)
 }
 
+fn Checker.element(edit self, list: Operand) -> Operand {
+  Operand { ..list, value: @element_of(list.value) }
+}
+
 fn Checker.common_to(edit self, members: [Operand]) -> Value {
   if columns_of(members) is some(columns) {
     return :tuple(columns.map(column => Operand { ..column[0], value: @common_to(column) }))
@@ -108,7 +112,7 @@ fn Checker.comprehension(edit self, comprehension: Comprehension) -> Value {
   @scopes[@current].layers.push(Map())
   @scopes[@current].loops.push(OpenLoop { assigned: comprehension.assigned })
   for clause in comprehension.clauses {
-    @assign_element(clause.each.target, @evaluate(clause.each.source))
+    @assign(clause.each.target, @element(@evaluate(clause.each.source)))
     _ = @evaluate_all(clause.conditions)
   }
 
@@ -116,10 +120,6 @@ fn Checker.comprehension(edit self, comprehension: Comprehension) -> Value {
   _ = @scopes[@current].loops.pop()
   _ = @scopes[@current].layers.pop()
   :bag([shallow(element)])
-}
-
-fn Checker.assign_element(edit self, target: Node, source: Operand) {
-  @assign(target, Operand { ..source, value: @element_of(source.value) })
 }
 
 fn Checker.unpack(edit self, targets: [Node], operand: Operand) {

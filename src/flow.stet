@@ -116,7 +116,7 @@ fn Checker.repeat(edit self, repeated: Loop) {
 
   heads = @scopes[@current].bindings_of(assigned)
   @scopes[@current].loops.push(OpenLoop { assigned })
-  if repeated.each is some(each) and source is some(items) { @assign_element(each.target, items) }
+  if repeated.each is some(each) and source is some(items) { @assign(each.target, @element(items)) }
   @run(repeated.body)
   @jump(is_break: false)
   ends = @scopes[@current].loops.pop() else panic("this loop was pushed")

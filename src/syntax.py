@@ -116,6 +116,10 @@ class Translator:
                 name = self.add(node, Form.variable(node.name))
                 function = self.add(node, self.function(name, node.args, node.body))
                 return [*self.sequence(node.decorator_list), Statement.assign([name], function)]
+            case ast.Import(aliases):
+                return [self.import_module(alias) for alias in aliases]
+            case ast.ImportFrom(module, aliases):
+                return [self.import_member(module or "", alias) for alias in aliases]
             case ast.Global(names) | ast.Nonlocal(names):
                 self.outer_names += names
                 return []
@@ -128,6 +132,15 @@ class Translator:
 
     def loop(self, node, each, body, is_endless):
         return Statement.repeat(Loop(each, self.block(body), self.block(node.orelse), assigned(node), is_endless))
+
+    def import_module(self, alias):
+        module = alias.name if alias.asname else alias.name.partition(".")[0]
+        name = self.add(alias, Form.variable(alias.asname or module))
+        return Statement.assign([name], self.add(alias, Form.module(module)))
+
+    def import_member(self, module, alias):
+        member = self.add(alias, Form.attribute(self.add(alias, Form.module(module)), alias.name))
+        return Statement.assign([self.add(alias, Form.variable(alias.asname or alias.name))], member)
 
     def result(self, value):
         return Statement.evaluate(self.add(value, Form.result(self.expression(value))))

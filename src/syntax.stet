@@ -30,6 +30,7 @@ pub type Form =
   | comparison(List<List<Node>>)  // in each list, every operand is compared with the next
   | choice(conditions: List<Node>, options: List<Node>)  // a if c else b
   | named(target: Node, value: Node)  // x := e
+  | module(Text)  // what an `import` assigns, by its dotted name
   | attribute(Node, Text)
   | sequence(List<Node>)  // a tuple, a list or a set
   | starred(Node)

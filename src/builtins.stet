@@ -1,0 +1,157 @@
+// What Python's own functions, and those of math, numpy and pandas, do to units.
+part of checker
+
+const libraries: List<Text> = ["math", "cmath", "statistics", "numpy", "scipy", "pylab"]
+
+type Builtin =
+  | copies_list
+  | keeps_unit
+  | adds_members
+  | compares_all
+  | adds_all
+  | spans_two
+  | tests_two
+  | chooses
+  | interpolates
+  | root(Int)
+  | square
+  | power
+  | pure_number
+  | zip
+  | enumerate
+
+fn builtin_named(name: Str) -> Builtin? {
+  match name {
+    "list" | "tuple" | "set" | "sorted" | "reversed" | "tolist" => :copies_list
+    "abs" | "fabs" | "round" | "floor" | "ceil" | "trunc" | "int" | "float" | "copysign" =>
+      :keeps_unit
+    "array" | "asarray" | "astype" | "copy" | "values" | "diff" | "percentile" => :keeps_unit
+    "sum" | "fsum" | "nansum" | "cumsum" | "mean" | "nanmean" | "average" => :adds_members
+    "median" | "std" | "stdev" => :adds_members
+    "min" | "max" | "amin" | "amax" | "nanmin" | "nanmax" => :compares_all
+    "minimum" | "maximum" | "clip" | "range" | "arange" => :compares_all
+    "hypot" | "add" | "subtract" => :adds_all
+    "linspace" => :spans_two
+    "isclose" | "allclose" | "atan2" | "arctan2" => :tests_two
+    "where" => :chooses
+    "interp" => :interpolates
+    "sqrt" => :root(2)
+    "cbrt" => :root(3)
+    "square" => :square
+    "pow" | "power" => :power
+
+    // Empirical correlations take logarithms of pressures, so these arguments aren't checked.
+    "len" | "sin" | "cos" | "tan" | "exp" | "log" | "log2" | "log10" => :pure_number
+    "zip" => :zip
+    "enumerate" => :enumerate
+    else => none
+  }
+}
+
+// As a factor it has no unit, but like a bare number it may stand for an amount of anything.
+fn Checker.pure_number(edit self) -> Value { :number(Number { value: none, own: @fresh() }) }
+
+fn Checker.library_member(edit self, name: Str) -> Value {
+  match name {
+    "pi" | "e" | "tau" => @pure_number()
+    "inf" | "nan" => :unknown
+    else => :library(name)
+  }
+}
+
+fn Checker.call_builtin(edit self, name: Str, arguments: Arguments, place: Place) -> Value {
+  builtin = builtin_named(name) else return :unknown
+  given = arguments.positional
+  first = given.first() else return :unknown
+  has_key = arguments.keywords.any(((keyword, _)) => @name_at(keyword) == "key")
+  match builtin {
+    :copies_list => slice_of(first.value)
+    :keeps_unit => @as_array(first.value)
+    :adds_members => @combine_members(:add, first, place)
+    :compares_all if has_key => if given.size == 1 {
+      @element_of(first.value)
+    } else {
+      @common_to(given)
+    }
+    :compares_all if given.size == 1 => @combine_members(:compare, first, place)
+    :compares_all => @combine_all(:compare, @as_arrays(given))
+    :adds_all => @combine_all(:add, @as_arrays(given))
+    :spans_two => @combine_all(:compare, given.first_items(2))
+    :tests_two => {
+      _ = @combine_all(:compare, @as_arrays(given.first_items(2)))
+      :unknown
+    }
+    :chooses => @merge(given[1..])?.value else :unknown
+    :interpolates => {
+      _ = @combine_all(:compare, @as_arrays(given.first_items(2)))
+      @as_array(given.get(2)?.value else :unknown)
+    }
+    :root(degree) => @raise(first, Fraction.whole(degree).inverse(), place)
+    :square => @raise(first, Fraction.whole(2), place)
+    :power => @raise(
+      first,
+      if given.get(1)?.value is some(:number(number)) { number.value } else { none },
+      place,
+    )
+    :pure_number => @pure_number()
+    :zip => :bag([Operand { value: tuple_of(given.map(list => @element(list))), place }])
+    :enumerate => {
+      index = Operand { value: :unknown, place }
+      :bag([Operand { value: tuple_of([index, @element(first)]), place }])
+    }
+  }
+}
+
+// A list whose members share a unit becomes an array in that unit.
+fn Checker.as_array(edit self, value: Value) -> Value {
+  element = @element_of(value)
+  if element is :quantity(_) | :number(_) { return element }
+  if members_of(value) is none { :unknown } else { slice_of(value) }
+}
+
+fn Checker.as_arrays(edit self, operands: [Operand]) -> List<Operand> {
+  operands.map(operand => Operand { ..operand, value: @as_array(operand.value) })
+}
+
+fn Checker.combine_members(edit self, action: Action, list: Operand, place: Place) -> Value {
+  @combine_all(action, members_of(list.value) else [list], place)
+}
+
+fn Checker.raise(edit self, base: Operand, exponent: Fraction?, place: Place) -> Value {
+  array = Operand { ..base, value: @as_array(base.value) }
+  @binary(array, :power, Operand { value: :number(Number { value: exponent }), place }, place)
+}
+
+// Calls a method of a list, a dictionary or an array.
+fn Checker.call_method(
+  edit self,
+  owner: Operand,
+  name: Str,
+  arguments: Arguments,
+  place: Place,
+) -> Value {
+  given = arguments.positional
+  if name == "get" and given.first() is some(key) and @form(key.place.node) is :text(text) {
+    return @labeled(text, place) else :unknown
+  }
+
+  is_addition = name is "append" | "insert" | "extend"
+    or (name == "add" and members_of(owner.value) is not none)
+  if is_addition and given.last() is some(added) {
+    list = if name == "extend" { added } else { Operand { ..added, value: tuple_of([added]) } }
+    if @is_labeled(owner.place) {
+      @require_same(:assign, owner, list)
+    } else {
+      @update(owner.place.node, @joined([owner, list]))
+    }
+
+    return :unknown
+  }
+
+  if builtin_named(name)
+      is some(:copies_list | :keeps_unit | :adds_members | :compares_all | :adds_all) {
+    return @call_builtin(name, Arguments { ..arguments, positional: [owner] + given }, place)
+  }
+
+  :unknown
+}

@@ -1,0 +1,55 @@
+import ./samples
+
+// The imports share the first line, so they don't move the line numbers.
+fn clashes(code: Str) -> List<Text> { samples.clashes("import math, numpy as np; {code}") }
+
+test "min, max, sum and their like combine their arguments" {
+  expect clashes(
+    "{each("max", "min", "np.maximum", "math.isclose", "range", "np.linspace")}(a_m, b_ft)"
+  ) == ["1: compares ft with m"]
+  expect clashes("{each("sum", "np.mean", "math.fsum")}([a_bar, 2, b_psi])")
+    == ["1: adds psi to bar"]
+  expect clashes("np.clip(a_m, 0, b_ft)") == ["1: compares ft with m"]
+  expect clashes("math.hypot(a_m, b_ft)\na_m.add(b_ft)") == ["1: adds ft to m", "2: adds ft to m"]
+  expect clashes("np.where(c, a_m, b_ft)") == ["1: may give ft in place of m"]
+  expect clashes("max([a_m, b_ft], key=f)") == []
+}
+
+test "a result keeps its argument's unit" {
+  expect clashes("a_psi = {each("abs", "float", "np.array", "sorted", "max", "sum")}(xs_bar)")
+    == ["1: assigns bar to psi"]
+  expect clashes("a_psi = round(frame['p_bar'].values.mean(), digits)") == ["1: assigns bar to psi"]
+  expect clashes("a_psi = row.get('p_bar', 0)") == ["1: assigns bar to psi"]
+  expect clashes("a_psi = np.interp(d_ft, ds_m, ps_bar)")
+    == ["1: compares m with ft", "1: assigns bar to psi"]
+}
+
+test "roots and powers are exact" {
+  expect clashes("v_m_s = math.sqrt(2 * G * h_m)\na_m = np.cbrt(b_m3)\nc_m2 = pow(a_m, 2)") == []
+  expect clashes("from math import sqrt as root, pi\na_m = root(b_ft2 / pi)")
+    == ["2: assigns ft to m"]
+  expect clashes("a_m = math.pi * np.square(b_m)") == ["1: assigns m^2 to m"]
+}
+
+test "counts and logarithms are pure numbers, which can also stand alone" {
+  expect clashes("n = len(xs)\na_psi = sum(xs_bar) / (n - 1)") == ["2: assigns bar to psi"]
+  expect clashes("a_bar = math.exp(math.log(b_psi))\nfor t_s in range(len(xs)):\n pass") == []
+}
+
+test "zip and enumerate keep each list's unit" {
+  expect clashes("\nfor i, (p, d) in enumerate(zip(ps_bar, ds_m)):\n i + a_s\n p + d")
+    == ["4: adds m to bar"]
+}
+
+test "a list has the units of what's appended to it" {
+  expect clashes("ps = []\nfor x in xs_bar:\n if x:\n  ps.append(x)\nmax(ps) > a_psi")
+    == ["5: compares psi with bar"]
+  row = "row = []\nrow.append(a_bar)\nrow.extend([b_psi])\n"
+  expect clashes("{row}row[0] + c_m") == []
+  expect clashes("{row}sum(row)") == ["4: adds psi to bar"]
+  expect clashes("ps_bar.append(a_psi)") == ["1: assigns psi to bar"]
+}
+
+test "a script's own function comes before a builtin" {
+  expect clashes("pass\ndef max(a, b):\n return a\nmax(a_m, b_s)\nother.sqrt(a_m) + b_s") == []
+}
