@@ -9,6 +9,7 @@ type Routine {
   function: Function,
   name: Place,
   parent: ScopeId,
+  class: ScopeId?,  // if it's a method
   defaults: List<Operand?>,
   progress: Progress = :waiting,
 }
@@ -27,15 +28,13 @@ fn Checker.define(edit self, function: Function) -> Value {
   }
 
   id = @routines.size
-  routine = Routine { function, name: @place(function.name), parent: @current, defaults }
+  parent = @outside_classes()
+  class = if parent == @current { none } else { some(@current) }
+  routine = Routine { function, name: @place(function.name), parent, class, defaults }
   @routines.push(routine)
 
   // A `def` waits for its first call, as it may use variables that are set further down.
-  if @name_at(routine.name) is none {
-    @check_routine(id)
-  } else {
-    @scopes[@current].defined.push(id)
-  }
+  if @name_at(routine.name) is none { @check_routine(id) } else { @scopes[parent].defined.push(id) }
 
   :function(id)
 }
@@ -59,6 +58,11 @@ fn Checker.check_routine(edit self, id: RoutineId) {
   })
 
   parameters = function.parameters.map(parameter => @declare(@place(parameter.name)))
+  if receiver_of(function.kind, @routines[id].class) is some(value)
+      and parameters.first() is some(first) {
+    @assign(first.place.node, Operand { ..first, value })
+  }
+
   @run_scope(function.body)
   result = @result_of(name, copy @scopes[@current].results)
   @routines[id].progress =
@@ -107,10 +111,11 @@ fn Checker.call(edit self, call: Call, place: Place) -> Value {
     arguments.keywords.push((@place(keyword.name), @evaluate(keyword.value)))
   }
 
-  result = if callee is :function(id) {
-    @call_routine(id, arguments, place)
-  } else {
-    @call_unseen(callee, @name_at(@place(call.callee)), owner, arguments, place)
+  result = match callee {
+    :function(id) => @call_routine(id, arguments, place)
+    :method(id) => @call_bound(id, arguments, place)
+    :class(class) => @construct(class, arguments, place)
+    else => @call_unseen(callee, @name_at(@place(call.callee)), owner, arguments, place)
   }
 
   @labeled_result(@place(call.callee)) else result
@@ -191,10 +196,10 @@ fn Checker.instantiate(edit self, value: Value, edit renaming: Renaming) -> Valu
 
 // An inner function's units depend on those of the call that made it, so it can't be followed out.
 fn Checker.outlives(self, value: Value, depth: Size) -> Bool {
-  if members_of(value) is some(members) {
-    return members.all(member => @outlives(member.value, depth))
+  match value {
+    :tuple(members) | :bag(members) => members.all(member => @outlives(member.value, depth))
+    :function(id) | :method(id) => @scopes[@routines[id].parent].depth <= depth
+    :class(class) | :instance(class) => @scopes[class].depth <= depth
+    else => true
   }
-
-  :function(id) = value else return true
-  @scopes[@routines[id].parent].depth <= depth
 }

@@ -1,5 +1,5 @@
 // Walks through the scripts, and tells the solver which units have to be the same.
-part arithmetic, builtins, calls, containers, flow, numbers, variables
+part arithmetic, builtins, calls, containers, flow, numbers, objects, variables
 
 import ./evidence { Fact, Reason }
 import ./findings { Action, Clash, Place, Side, Source }
@@ -7,7 +7,9 @@ import ./fraction { Fraction }
 import ./labels { Label }
 import ./powers { Powers }
 import ./solver { Mismatch, Quantity, Renaming, Solver }
-import ./syntax { Block, Call, Comprehension, Form, Function, Loop, Node, Operator, Statement }
+import ./syntax {
+  Block, Call, Class, Comprehension, Form, Function, FunctionKind, Loop, Node, Operator, Statement,
+}
 import ./unit_table { UnitTable }
 
 // What the checker knows about the value of an expression.
@@ -19,6 +21,9 @@ type Value =
   | tuple(List<Operand>)  // a tuple or a list, whose members are in order
   | bag(List<Operand>)    // a list that has any number of members like these
   | function(RoutineId)
+  | method(RoutineId)  // a function that has its first argument already
+  | class(ScopeId)
+  | instance(ScopeId)
   | library(Text)  // a module such as math, or something in one, by its own name
 
 // A value, and the code that it comes from.
@@ -133,6 +138,7 @@ fn Checker.evaluate(edit self, node: Node) -> Operand {
     :comprehension(comprehension) => @comprehension(comprehension)
     :call(call) => @call(call, place)
     :function(function) => @define(function)
+    :class(class) => @define_class(class)
     :result(inner) => {
       @add_result(@evaluate(inner))
       :unknown
@@ -144,12 +150,6 @@ fn Checker.evaluate(edit self, node: Node) -> Operand {
   }
 
   Operand { value, place }
-}
-
-fn Checker.attribute(edit self, owner: Value, name: Str, place: Place) -> Value {
-  if owner is :library(_) { return @library_member(name) }
-  if owner is :quantity(_) and name is "values" | "iloc" | "loc" { return owner }
-  @labeled(name, place) else :unknown
 }
 
 fn Checker.evaluate_all(edit self, nodes: [Node]) -> List<Operand> {

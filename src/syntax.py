@@ -7,8 +7,8 @@ import sys
 import warnings
 from decimal import Decimal
 
-from stet import Call, Clause, Comprehension, Each, Expression, Form, Function, Keyword, Loop
-from stet import Operator, Parameter, Script, Span, Statement, Unparsable
+from stet import Call, Class, Clause, Comprehension, Each, Expression, Form, Function, FunctionKind
+from stet import Keyword, Loop, Operator, Parameter, Script, Span, Statement, Unparsable
 
 # Python warns about things such as "\d" in a string, which have nothing to do with units.
 warnings.simplefilter("ignore")
@@ -25,6 +25,13 @@ OPERATORS = {
     ast.FloorDiv: Operator.floor_divide,
     ast.Mod: Operator.remainder,
     ast.Pow: Operator.power,
+}
+
+DECORATORS = {
+    "staticmethod": FunctionKind.static_method,
+    "classmethod": FunctionKind.class_method,
+    "property": FunctionKind.property,
+    "cached_property": FunctionKind.property,
 }
 
 
@@ -58,6 +65,11 @@ def span(node):
 def assigned(node):
     names = (inner for inner in ast.walk(node) if isinstance(inner, ast.Name))
     return sorted({name.id for name in names if isinstance(name.ctx, ast.Store)})
+
+
+def function_kind(decorators):
+    names = (decorator.id for decorator in decorators if isinstance(decorator, ast.Name))
+    return next((DECORATORS[name] for name in names if name in DECORATORS), FunctionKind.plain)
 
 
 def binary(left, operator, right):
@@ -114,8 +126,12 @@ class Translator:
                 return [*([self.result(value)] if value else []), Statement.leave]
             case ast.FunctionDef() | ast.AsyncFunctionDef():
                 name = self.add(node, Form.variable(node.name))
-                function = self.add(node, self.function(name, node.args, node.body))
+                function = self.add(node, self.function(name, function_kind(node.decorator_list), node.args, node.body))
                 return [*self.sequence(node.decorator_list), Statement.assign([name], function)]
+            case ast.ClassDef(name, bases, _, body):
+                fields = [member.target for member in body if isinstance(member, ast.AnnAssign) and member.simple]
+                defined = self.add(node, Form.class_(Class(self.each(bases), self.each(fields), self.block(body))))
+                return [Statement.assign([self.add(node, Form.variable(name))], defined)]
             case ast.Import(aliases):
                 return [self.import_module(alias) for alias in aliases]
             case ast.ImportFrom(module, aliases):
@@ -145,7 +161,7 @@ class Translator:
     def result(self, value):
         return Statement.evaluate(self.add(value, Form.result(self.expression(value))))
 
-    def function(self, name, arguments, body):
+    def function(self, name, kind, arguments, body):
         positional = arguments.posonlyargs + arguments.args
         gathering = [argument for argument in (arguments.vararg, arguments.kwarg) if argument]
         required = [None] * (len(positional) - len(arguments.defaults))
@@ -158,7 +174,7 @@ class Translator:
         enclosing, self.outer_names = self.outer_names, []
         block = self.block(body)
         outer_names, self.outer_names = self.outer_names, enclosing
-        return Form.function(Function(name, parameters, len(positional), outer_names, block))
+        return Form.function(Function(name, kind, parameters, len(positional), outer_names, block))
 
     def call(self, callee, arguments, keywords):
         placed = list(itertools.takewhile(lambda argument: not isinstance(argument, ast.Starred), arguments))
@@ -226,7 +242,7 @@ class Translator:
             case ast.Call(callee, arguments, keywords):
                 return self.call(callee, arguments, keywords)
             case ast.Lambda(arguments, body):
-                return self.function(self.add(node, Form.nothing), arguments, [ast.Return(body)])
+                return self.function(self.add(node, Form.nothing), FunctionKind.plain, arguments, [ast.Return(body)])
             case ast.Yield(value) | ast.YieldFrom(value) if value:
                 return Form.result(self.expression(value))
             case ast.Await(value):

@@ -40,6 +40,7 @@ pub type Form =
   | comprehension(Comprehension)
   | call(Call)
   | function(Function)  // a lambda, or what a `def` assigns to its name
+  | class(Class)
   | result(Node)        // the value of a `return` or a `yield`
   | opaque(List<Node>)  // anything else, with the expressions inside it
 
@@ -57,13 +58,18 @@ pub data Keyword { name: Node, value: Node }
 
 pub data Function {
   name: Node,  // :nothing for a lambda
+  kind: FunctionKind,
   parameters: List<Parameter>,
   positional_count: Size,   // how many of the parameters can be passed by position
   outer_names: List<Text>,  // those that it declares `global` or `nonlocal`
   body: Block,
 }
 
+pub type FunctionKind = plain | static_method | class_method | property
 pub data Parameter { name: Node, default: Node? }
+
+// `fields` are the names that its body annotates, as a dataclass's does.
+pub data Class { bases: List<Node>, fields: List<Node>, body: Block }
 
 pub type Statement =
   | evaluate(Node)

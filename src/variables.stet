@@ -8,6 +8,7 @@ type Scope {
   script: Size,
   depth: Size,  // how many functions are around its code
   parent: ScopeId? = none,
+  class: ClassDetails? = none,
   outer_names: List<Text> = [],
   layers: List<Bindings> = [Map()],  // one more for each branch that's open
   is_reachable: Bool = true,
@@ -80,7 +81,9 @@ fn Checker.slot_in(edit self, owner: ScopeId, name: Str, place: Place) -> SlotId
 }
 
 // A suffix on a function's name is about its result, and doesn't make the function a quantity.
-fn is_definition(value: Value) -> Bool { value is :function(_) | :library(_) }
+fn is_definition(value: Value) -> Bool {
+  value is :function(_) | :method(_) | :class(_) | :instance(_) | :library(_)
+}
 
 // A function is only checked once, so what it reads from outside has to keep its unit.
 fn Checker.recheck(edit self, captures: Captures) {
@@ -100,6 +103,7 @@ fn Checker.assign(edit self, target: Node, operand: Operand) {
     :sequence(targets) => @unpack(targets, operand)
     :starred(inner) => @assign(inner, operand)
     :item(container, index) => @assign_item(container, index, place, operand)
+    :attribute(owner, _) => @assign_attribute(@evaluate(owner).value, place, operand)
     else => @require_same(:assign, @evaluate(target), operand)
   }
 }
@@ -126,6 +130,11 @@ fn Checker.assign_variable(edit self, name: Str, place: Place, operand: Operand)
 
 // Any function might set such a variable at any time, so it has one unit throughout.
 fn Checker.assign_shared(edit self, owner: ScopeId, name: Str, place: Place, operand: Operand) {
+  if is_definition(operand.value) and @outlives(operand.value, @scopes[owner].depth) {
+    slot = @new_slot(:holds(operand))
+    return @scopes[owner].bind(name, slot)
+  }
+
   @require_same(:assign, Operand { value: @read_from(owner, name, place), place }, operand)
 }
 

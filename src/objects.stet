@@ -1,0 +1,114 @@
+// Classes and attributes. An attribute has one unit in all the instances of its class.
+part of checker
+
+// What the scope of a class has beyond its variables. `fields` are a dataclass's, in order.
+type ClassDetails { bases: List<ScopeId>, fields: List<Place> }
+
+fn Checker.define_class(edit self, class: Class) -> Value {
+  bases = @evaluate_all(class.bases)
+    .filter_map(base => if base.value is :class(id) { some(id) } else { none })
+  fields =
+    bases.flat_map(base => @class_details(base).fields) + class.fields.map(node => @place(node))
+  outer = @current
+  id = @new_scope(Scope {
+    script: @script(),
+    depth: @scopes[outer].depth,
+    parent: @outside_classes(),
+    class: ClassDetails { bases, fields },
+  })
+
+  @current = id
+  @run(class.body)
+  @current = outer
+  :class(id)
+}
+
+fn Checker.class_details(self, id: ScopeId) -> ClassDetails {
+  @scopes[id].class else panic("this scope is a class's")
+}
+
+// A method can't see its class's variables, so its names are looked up from this scope.
+fn Checker.outside_classes(self) -> ScopeId {
+  if @scopes[@current].class is none { return @current }
+  @scopes[@current].parent else panic("a class is defined in some scope")
+}
+
+// Returns the class, or the nearest of its bases, that has this attribute.
+fn Checker.class_with(self, class: ScopeId, name: Str) -> ScopeId? {
+  var candidates: List<ScopeId> = [class], next = 0
+  while candidates.get(next) is some(id) {
+    if @scopes[id].lookup(name) is not none { return id }
+    next += 1
+    for base in @class_details(id).bases { candidates.push_unique(base) }
+  }
+
+  none
+}
+
+fn Checker.attribute(edit self, owner: Value, name: Str, place: Place) -> Value {
+  match owner {
+    :library(_) => @library_member(name)
+    :class(class) => @member(class, name, place, is_of_instance: false)
+    :instance(class) => @member(class, name, place, is_of_instance: true)
+    :quantity(_) if name is "values" | "iloc" | "loc" => owner
+    else => @labeled(name, place) else :unknown
+  }
+}
+
+fn Checker.member(
+  edit self,
+  class: ScopeId,
+  name: Str,
+  place: Place,
+  is_of_instance: Bool,
+) -> Value {
+  value = @read_from(@class_with(class, name) else class, name, place)
+  :function(id) = value else return value
+  match @routines[id].function.kind {
+    :static_method => value
+    :class_method => :method(id)
+    :plain => if is_of_instance { :method(id) } else { value }
+    :property => @call_bound(id, Arguments { positional: [], keywords: [] }, place)
+  }
+}
+
+fn Checker.call_bound(edit self, id: RoutineId, arguments: Arguments, place: Place) -> Value {
+  receiver = Operand { value: :unknown, place }
+  @call_routine(id, Arguments { ..arguments, positional: [receiver] + arguments.positional }, place)
+}
+
+// Returns what a function's first parameter is, if it's a method of `class`.
+fn receiver_of(kind: FunctionKind, class: ScopeId?) -> Value? {
+  match kind {
+    :static_method => none
+    :class_method => :class(try class)
+    :plain | :property => :instance(try class)
+  }
+}
+
+fn Checker.construct(edit self, class: ScopeId, arguments: Arguments, place: Place) -> Value {
+  if @class_with(class, "__init__") is some(owner)
+      and @read_from(owner, "__init__", place) is :function(id) {
+    _ = @call_bound(id, arguments, place)
+    return :instance(class)
+  }
+
+  for at, field in @class_details(class).fields.first_items(arguments.positional.size) {
+    @set_field(class, field, arguments.positional[at])
+  }
+
+  for (field, argument) in arguments.keywords { @set_field(class, field, argument) }
+  :instance(class)
+}
+
+fn Checker.set_field(edit self, class: ScopeId, field: Place, operand: Operand) {
+  name = @name_at(field) else panic("a field has a name")
+  @assign_shared(@class_with(class, name) else class, name, field, operand)
+}
+
+fn Checker.assign_attribute(edit self, owner: Value, place: Place, operand: Operand) {
+  match owner {
+    :class(class) | :instance(class) => @set_field(class, place, operand)
+    else => @require_label(:assign, place, operand)
+  }
+}

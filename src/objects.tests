@@ -1,0 +1,47 @@
+import ./samples { clashes }
+
+const well = """
+  class Well:
+    def __init__(self, depth):
+      self.depth = depth
+    def below(self, level):
+      return level > self.depth
+    @property
+    def half(self):
+      return self.depth / 2
+    @staticmethod
+    def check(p_bar):
+      pass
+    @classmethod
+    def make(cls, depth):
+      return cls(depth)
+
+  """
+
+test "an attribute carries its unit from one method to another" {
+  expect clashes("{well}w = Well(a_m)\nw.below(b_m)\nw.below(b_ft)") == ["17: passes ft for m"]
+  expect clashes("{well}Well.make(a_m).half + b_ft") == ["15: adds ft to m"]
+  expect clashes("{well}w = Well(3)\nw.depth = a_m\nWell.below(w, b_ft)") == ["17: passes ft for m"]
+  expect clashes("{well}Well(1).check(a_psi)") == ["15: passes psi for bar"]
+}
+
+test "all the instances of a class share each attribute's unit" {
+  expect clashes("{well}Well(a_m)\nWell(b_ft)") == ["16: passes ft for m"]
+  expect clashes("{well}class Deep(Well):\n  pass\nDeep(a_m).depth + b_ft") == ["17: adds ft to m"]
+}
+
+test "an attribute may hold another object" {
+  code = "class Rig:\n def __init__(self):\n  self.well = Well(a_m)\nRig().well.depth + b_ft"
+  expect clashes("{well}{code}") == ["18: adds ft to m"]
+}
+
+test "a dataclass's fields are set by position or by name" {
+  reading = "@dataclass\nclass Reading:\n p_bar: float\n depth: float = 0\n"
+  expect clashes("{reading}Reading(a_psi)") == ["5: assigns psi to bar"]
+  expect clashes("{reading}Reading(1, depth=a_m).depth + b_ft") == ["5: adds ft to m"]
+}
+
+test "a method doesn't see its class's variables by their bare names" {
+  expect clashes("x = a_m\nclass C:\n x = b_s\n def f(self):\n  return x + c_m + self.x")
+    == ["5: adds s to m"]
+}
