@@ -1,5 +1,5 @@
 // Walks through the scripts, and tells the solver which units have to be the same.
-part arithmetic, builtins, calls, containers, flow, numbers, objects, variables
+part arithmetic, builtins, calls, containers, flow, modules, numbers, objects, variables
 
 import ./evidence { Fact, Reason }
 import ./findings { Action, Clash, Place, Side, Source }
@@ -24,7 +24,8 @@ type Value =
   | method(RoutineId)  // a function that has its first argument already
   | class(ScopeId)
   | instance(ScopeId)
-  | library(Text)  // a module such as math, or something in one, by its own name
+  | module(ScopeId)  // one of the scripts
+  | library(Text)    // a module such as math, or something in one, by its own name
 
 // A value, and the code that it comes from.
 type Operand { value: Value, place: Place }
@@ -37,6 +38,7 @@ type Checker {
   slots: List<Slot> = [],
   routines: List<Routine> = [],
   scopes: List<Scope> = [],
+  modules: Map<Size, ScopeId> = Map(),  // the outermost scope of each script that has begun
   current: ScopeId = 0,
 }
 
@@ -44,11 +46,7 @@ pub data Analysis { clashes: List<Clash>, solver: Solver }
 
 pub fn analyze(known: UnitTable, sources: [Source]) -> Analysis {
   var checker = Checker { known, sources }
-  for script, source in sources {
-    checker.current = checker.new_scope(Scope { script, depth: 0 })
-    checker.run_scope(source.script.body)
-  }
-
+  for script in 0..sources.size { _ = checker.load(script) }
   Analysis { clashes: checker.clashes.values(), solver: checker.solver }
 }
 
@@ -87,6 +85,7 @@ fn Checker.execute(edit self, statement: Statement) {
     }
     :branch(blocks) => @branch(blocks)
     :repeat(repeated) => @repeat(repeated)
+    :import_all(module) => @import_all(module)
     :break_loop => @jump(is_break: true)
     :continue_loop => @jump(is_break: false)
     :leave => @scopes[@current].is_reachable = false
@@ -114,7 +113,8 @@ fn Checker.evaluate(edit self, node: Node) -> Operand {
       @assign(target, @evaluate(inner))
       @evaluate(target).value
     }
-    :module(name) => if libraries.has(name.cut('.').0) { :library(name) } else { :unknown }
+    :module(name) => @module_named(name)
+    :imported(module, name) => @imported(module, name, place)
     :attribute(owner, name) => @attribute(@evaluate(owner).value, name, place)
     :sequence(nodes) => {
       members = @evaluate_all(nodes)

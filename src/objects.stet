@@ -48,6 +48,7 @@ fn Checker.class_with(self, class: ScopeId, name: Str) -> ScopeId? {
 fn Checker.attribute(edit self, owner: Value, name: Str, place: Place) -> Value {
   match owner {
     :library(_) => @library_member(name)
+    :module(id) => @read_from(id, name, place)
     :class(class) => @member(class, name, place, is_of_instance: false)
     :instance(class) => @member(class, name, place, is_of_instance: true)
     :quantity(_) if name is "values" | "iloc" | "loc" => owner
@@ -106,9 +107,10 @@ fn Checker.set_field(edit self, class: ScopeId, field: Place, operand: Operand) 
   @assign_shared(@class_with(class, name) else class, name, field, operand)
 }
 
-fn Checker.assign_attribute(edit self, owner: Value, place: Place, operand: Operand) {
+fn Checker.assign_attribute(edit self, owner: Value, name: Str, place: Place, operand: Operand) {
   match owner {
     :class(class) | :instance(class) => @set_field(class, place, operand)
+    :module(id) => @assign_shared(id, name, place, operand)
     else => @require_label(:assign, place, operand)
   }
 }

@@ -155,7 +155,9 @@ class Translator:
         return Statement.assign([name], self.add(alias, Form.module(module)))
 
     def import_member(self, module, alias):
-        member = self.add(alias, Form.attribute(self.add(alias, Form.module(module)), alias.name))
+        if alias.name == "*":
+            return Statement.import_all(module)
+        member = self.add(alias, Form.imported(module, alias.name))
         return Statement.assign([self.add(alias, Form.variable(alias.asname or alias.name))], member)
 
     def result(self, value):

@@ -31,6 +31,7 @@ pub type Form =
   | choice(conditions: List<Node>, options: List<Node>)  // a if c else b
   | named(target: Node, value: Node)  // x := e
   | module(Text)  // what an `import` assigns, by its dotted name
+  | imported(module: Text, name: Text)
   | attribute(Node, Text)
   | sequence(List<Node>)  // a tuple, a list or a set
   | starred(Node)
@@ -76,6 +77,7 @@ pub type Statement =
   | assign(targets: List<Node>, value: Node)
   | branch(List<Block>)  // exactly one of them runs
   | repeat(Loop)
+  | import_all(Text)
   | break_loop
   | continue_loop
   | leave  // by `return` or `raise`

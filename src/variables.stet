@@ -82,7 +82,7 @@ fn Checker.slot_in(edit self, owner: ScopeId, name: Str, place: Place) -> SlotId
 
 // A suffix on a function's name is about its result, and doesn't make the function a quantity.
 fn is_definition(value: Value) -> Bool {
-  value is :function(_) | :method(_) | :class(_) | :instance(_) | :library(_)
+  value is :function(_) | :method(_) | :class(_) | :instance(_) | :module(_) | :library(_)
 }
 
 // A function is only checked once, so what it reads from outside has to keep its unit.
@@ -103,7 +103,7 @@ fn Checker.assign(edit self, target: Node, operand: Operand) {
     :sequence(targets) => @unpack(targets, operand)
     :starred(inner) => @assign(inner, operand)
     :item(container, index) => @assign_item(container, index, place, operand)
-    :attribute(owner, _) => @assign_attribute(@evaluate(owner).value, place, operand)
+    :attribute(owner, name) => @assign_attribute(@evaluate(owner).value, name, place, operand)
     else => @require_same(:assign, @evaluate(target), operand)
   }
 }

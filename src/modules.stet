@@ -1,0 +1,45 @@
+// Imports. A script that's named on the command line is checked when it's first imported, and no
+// other file is read.
+part of checker
+
+// Returns the script's outermost scope, after checking it if that hasn't begun.
+fn Checker.load(edit self, script: Size) -> ScopeId {
+  if @modules.get(script) is some(id) { return id }
+  importer = @current
+  id = @new_scope(Scope { script, depth: 0 })
+  @modules[script] = id
+  @current = id
+  @run_scope(@sources[script].script.body)
+  @current = importer
+  id
+}
+
+fn Checker.module_named(edit self, name: Str) -> Value {
+  if find_script(@sources, @script(), name) is some(script) { return :module(@load(script)) }
+  if libraries.has(name.cut('.').0) { :library(name) } else { :unknown }
+}
+
+// A script beside the importer comes first, as in Python. Any other has to be the only one that
+// fits.
+fn find_script(sources: [Source], importer: Size, module: Str) -> Size? {
+  ending = "/{module.replace(".", "/")}.py"
+  paths = sources.map(source => "/{source.path.trim_prefix("./")}")
+  beside = "{paths[importer].cut_last('/').0}{ending}"
+  if paths.find(beside) is some(script) { return script }
+  if paths.count(path => path.ends_with(ending)) != 1 { return none }
+  paths.find_where(path => path.ends_with(ending))
+}
+
+// Returns what `from module import name` gives, which may be a script in a folder.
+fn Checker.imported(edit self, module: Str, name: Str, place: Place) -> Value {
+  inner = if module.is_empty() { "{name}" } else { "{module}.{name}" }
+  if find_script(@sources, @script(), inner) is some(script) { return :module(@load(script)) }
+  @attribute(@module_named(module), name, place)
+}
+
+fn Checker.import_all(edit self, module: Str) {
+  :module(id) = @module_named(module) else return
+  for name, slot in copy @scopes[id].layers[0] {
+    if not name.starts_with("_") { @scopes[@current].bind(name, slot) }
+  }
+}
