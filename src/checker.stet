@@ -1,8 +1,9 @@
 // Walks through the scripts, and tells the solver which units have to be the same.
 part arithmetic, builtins, calls, containers, flow, modules, numbers, objects, variables
 
+import ./conversions
 import ./evidence { Fact, Reason }
-import ./findings { Action, Clash, Place, Side, Source }
+import ./findings { Action, Clash, Place, Side, Source, WrongFactor }
 import ./fraction { Fraction }
 import ./labels { Label }
 import ./powers { Powers }
@@ -10,7 +11,7 @@ import ./solver { Mismatch, Quantity, Renaming, Solver }
 import ./syntax {
   Block, Call, Class, Comprehension, Form, Function, FunctionKind, Loop, Node, Operator, Statement,
 }
-import ./unit_table { UnitTable }
+import ./unit_table { UnitTable, is_written_for }
 
 // What the checker knows about the value of an expression.
 type Value =
@@ -35,6 +36,7 @@ type Checker {
   sources: [Source],
   solver: Solver = Solver(),
   clashes: Map<(Place, Place, Place), Clash> = Map(),
+  possible_factors: List<WrongFactor> = [],
   slots: List<Slot> = [],
   routines: List<Routine> = [],
   scopes: List<Scope> = [],
@@ -42,12 +44,13 @@ type Checker {
   current: ScopeId = 0,
 }
 
-pub data Analysis { clashes: List<Clash>, solver: Solver }
+pub data Analysis { clashes: List<Clash>, wrong_factors: List<WrongFactor>, solver: Solver }
 
 pub fn analyze(known: UnitTable, sources: [Source]) -> Analysis {
   var checker = Checker { known, sources }
   for script in 0..sources.size { _ = checker.load(script) }
-  Analysis { clashes: checker.clashes.values(), solver: checker.solver }
+  wrong_factors = checker.wrong_factors()
+  Analysis { clashes: checker.clashes.values(), wrong_factors, solver: checker.solver }
 }
 
 fn Checker.script(self) -> Size { @scopes[@current].script }

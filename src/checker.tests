@@ -89,3 +89,13 @@ test "a product of named constants has a unit" {
     == ["2: adds m^2/ft^2 to m"]
   expect clashes("a_ft_per_s_per_s = G * M_PER_FT") == ["1: assigns m^2/(s^2*ft) to ft/s^2"]
 }
+
+test "a number that's solved as a conversion has to have its value" {
+  expect clashes("margin = 1.1\na_psi = a_bar * margin")
+    == ["1: uses 1.1 as the conversion psi/bar"]
+  expect clashes("k = 24\na_m3h = a_m3d * k") == ["1: uses 24 as the conversion d/h"]
+  expect clashes("BBL_PER_M3 = 0.159") == ["1: uses 0.159 as the conversion bbl/m^3"]
+  expect clashes("BAR_TO_PSI = 14.7") == ["1: uses 14.7 as the conversion psi/bar"]
+  expect clashes("BAR_TO_PSI = 14.5\nPSI_PER_BAR = 1 / 0.0689476\nonline_h_per_days = 20") == []
+  expect clashes("gor = 500\na_scf = a_bbl * gor", "unit scf = ft^3\nsuffix _scf = scf") == []
+}

@@ -1,4 +1,5 @@
 // What the checker finds.
+import ./fraction { Fraction }
 import ./solver { Quantity }
 import ./syntax { Node, Script }
 import ./unit_table { UnitTable }
@@ -28,6 +29,15 @@ pub data Clash { at: Place, action: Action, left: Side, right: Side }
 pub fn Clash.headline(self, known: UnitTable) -> Text {
   (left, right) = (unit_text(known, @left.quantity), unit_text(known, @right.quantity))
   "{@action.verb} {right} {@action.preposition} {left}"
+}
+
+// A variable that's given the number `value`, and that the script uses as a conversion which has
+// another value. `margin = 1.1` is one if the script then says `a_psi = a_bar * margin`.
+pub data WrongFactor { variable: Side, value: Fraction }
+
+pub fn WrongFactor.headline(self, known: UnitTable) -> Text {
+  number = @value.rounded_text() else @value.exact_text()
+  "uses {number} as the conversion {known.units.written(@variable.quantity.unit)}"
 }
 
 // An unknown part is written as ?, as in ?*m.

@@ -4,12 +4,13 @@ import ./unit_table { Suffix, UnitTable, is_written_for }
 import ./units { Unit }
 
 // `reason` completes a sentence that begins with the name.
-pub data Label { unit: Unit, reason: Text }
+pub data Label { unit: Unit, reason: Text, is_conversion: Bool = false }
 
 // Returns the unit of a variable, a parameter, an attribute or a key with this name.
 pub fn of_value(known: UnitTable, name: Str) -> Label? {
   if known.constants.get(name) is some(constant) {
-    return Label { unit: constant.unit, reason: "is declared on line {constant.line} of the table" }
+    reason = "is declared on line {constant.line} of the table"
+    return Label { unit: constant.unit, reason, is_conversion: constant.is_conversion }
   }
 
   // BAR_TO_PSI is a factor, and not a pressure.
@@ -17,7 +18,8 @@ pub fn of_value(known: UnitTable, name: Str) -> Label? {
       and before_word(name, to, "to") is some(head)
       and longest_suffix(known, "_{head}") is some(from)
       and known.units.are_convertible(from.unit, to.unit) {
-    return Label { unit: to.unit.over(from.unit), reason: "reads as {from.text} to {to.text}" }
+    reason = "reads as {from.text} to {to.text}"
+    return Label { unit: to.unit.over(from.unit), reason, is_conversion: true }
   }
 
   of_result(known, name)

@@ -88,3 +88,19 @@ test "evidence is followed through a call" {
     "  `top_bar` is bar",
   ]
 }
+
+test "a wrong conversion is reported with the lines that make it one" {
+  expect run("-t units a.py", "k = 14.7\na_psi = a_bar * k") == 1
+  expect Stdout.out == """
+    a.py:1: uses 14.7 as the conversion psi/bar
+        k = 14.7
+      `k` is psi/bar
+        a.py:2: a_psi = a_bar * k
+        a.py:2: a_bar has the suffix _bar
+        a.py:2: a_psi has the suffix _psi
+      that conversion is exactly 129032000000000/8896443230521, or about 14.5038
+
+    1 clash in 1 script
+
+    """
+}

@@ -69,9 +69,37 @@ fn Checker.named_number(edit self, number: Number, place: Place) -> Value {
   if number.own is not none { return @noted_value(:number(number), place) }
   own = @fresh()
   value = number.value else return :quantity(own)
+  @possible_factors.push(WrongFactor { variable: Side { place, quantity: own }, value })
   if labels.of_number(@known, value).is_empty() { return :quantity(own) }
 
   // As a factor, `k = 14.5038` is the table's conversion. But `n = 24` could be anything.
   factor = if value.is_whole() { own } else { @noted(number.factor, place) }
   :number(Number { value, factor, own })
+}
+
+// Notes the number that a script gives to a name such as PSI_PER_BAR.
+fn Checker.note_conversion(edit self, name: Str, place: Place, assigned: Value) {
+  label = labels.of_value(@known, name) else return
+  if label.is_conversion and assigned is :number(Number { value: some(value), .. }) {
+    quantity = @from_label(name, label, place)
+    @possible_factors.push(WrongFactor { variable: Side { place, quantity }, value })
+  }
+}
+
+// Solving would otherwise hide a clash, by making any nearby number the missing conversion.
+fn Checker.wrong_factors(edit self) -> List<WrongFactor> {
+  var wrong = List<WrongFactor>()
+  for factor in copy @possible_factors {
+    quantity = @solver.resolve(factor.variable.quantity)
+    if factor.value.is_zero() or not quantity.unknowns.is_one() { continue }
+    exact = @known.units.ratio(Powers.one(), quantity.unit) else continue
+    if exact.to_int() == 1 or is_written_for(factor.value.abs(), exact) { continue }
+
+    // Only the table's own conversions count. A chain of them would take in real ratios, such as
+    // cubic feet of gas per barrel of oil.
+    if conversions.find(@known, Powers.one(), quantity.unit) is not some([_]) { continue }
+    wrong.push(WrongFactor { ..factor, variable: Side { ..factor.variable, quantity } })
+  }
+
+  wrong
 }

@@ -3,7 +3,8 @@ import printf
 import ./checker { Analysis }
 import ./conversions
 import ./evidence { Evidence, Reason }
-import ./findings { Clash, Place, Side, Source, unit_text }
+import ./findings { Clash, Place, Side, Source, WrongFactor, unit_text }
+import ./powers { Powers }
 import ./unit_table { UnitTable }
 import ./units { Unit }
 
@@ -12,13 +13,24 @@ type Writer { known: read UnitTable, sources: [Source], evidence: read Evidence 
 // Returns a paragraph for each clash, in the order of the scripts' lines.
 pub fn of_findings(known: UnitTable, sources: [Source], analysis: Analysis) -> List<Text> {
   writer = Writer { known, sources, evidence: analysis.solver.evidence }
-  analysis.clashes.sorted_by(clash => writer.position(clash.at)).map(clash => writer.clash(clash))
+  clashes = analysis.clashes.map(clash => (clash.at, writer.clash(clash)))
+  factors = analysis.wrong_factors.map(wrong => (wrong.variable.place, writer.wrong_factor(wrong)))
+  (clashes + factors).sorted_by(((place, _)) => writer.position(place)).map(((_, text)) => text)
+}
+
+fn Writer.opening(self, place: Place, headline: Str) -> List<Text> {
+  ["{@location(place)}: {headline}", "    {@line_of(place)}"]
 }
 
 fn Writer.clash(self, clash: Clash) -> Text {
-  place = clash.at
-  opening = ["{@location(place)}: {clash.headline(@known)}", "    {@line_of(place)}"]
+  opening = @opening(clash.at, clash.headline(@known))
   paragraph(opening + @side(clash.left) + @side(clash.right) + @advice(clash))
+}
+
+fn Writer.wrong_factor(self, wrong: WrongFactor) -> Text {
+  opening = @opening(wrong.variable.place, wrong.headline(@known))
+  correction = "  that conversion is {@ratio(Powers.one(), wrong.variable.quantity.unit)}"
+  paragraph(opening + @side(wrong.variable) + [correction])
 }
 
 fn Writer.advice(self, clash: Clash) -> List<Text> {

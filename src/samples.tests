@@ -18,7 +18,8 @@ pub fn source(code: Str, path: Str = "a.py") -> Source {
 // Returns each clash as its line and headline, such as "2: adds psi to bar".
 pub fn clashes(code: Str, more_table: Str = "") -> List<Text> {
   (known, parsed) = (sample_table(more_table), source(code))
-  checker.analyze(known, [parsed]).clashes.map(clash => {
-    "{parsed.script.expressions[clash.at.node].span.line}: {clash.headline(known)}"
-  })
+  analysis = checker.analyze(known, [parsed])
+  found = analysis.clashes.map(clash => (clash.at, clash.headline(known)))
+    + analysis.wrong_factors.map(wrong => (wrong.variable.place, wrong.headline(known)))
+  found.map(((place, headline)) => "{parsed.script.expressions[place.node].span.line}: {headline}")
 }

@@ -115,6 +115,7 @@ fn Checker.assign_variable(edit self, name: Str, place: Place, operand: Operand)
 
   if not is_definition(operand.value) and @labeled(name, place) is some(value) {
     @require_same(:assign, Operand { value, place }, operand)
+    @note_conversion(name, place, operand.value)
     return @bind(name, Operand { value: :unknown, place })
   }
 
