@@ -15,7 +15,7 @@ type Routine {
 }
 
 type Progress = waiting | checking | checked(Signature)
-type Signature { parameters: List<Operand>, result: Value, captures: Captures }
+type Signature { parameters: List<Operand>, result: Value, scope: ScopeId }
 
 type Arguments { positional: List<Operand>, keywords: List<(Place, Operand)> }
 
@@ -57,22 +57,22 @@ fn Checker.check_routine(edit self, id: RoutineId) {
     outer_names: function.outer_names,
   })
 
-  parameters = function.parameters.map(parameter => @declare(@place(parameter.name)))
-  if receiver_of(function.kind, @routines[id].class) is some(value)
-      and parameters.first() is some(first) {
-    @assign(first.place.node, Operand { ..first, value })
+  var parameters = List<Operand>()
+  for at, parameter in function.parameters {
+    receiver = if at == 0 { receiver_of(function.kind, @routines[id].class) } else { none }
+    parameters.push(@declare(@place(parameter.name), receiver))
   }
 
   @run_scope(function.body)
   result = @result_of(name, copy @scopes[@current].results)
-  @routines[id].progress =
-    :checked(Signature { parameters, result, captures: @scopes[@current].captures })
+  @routines[id].progress = :checked(Signature { parameters, result, scope: @current })
   @current = caller
 }
 
-fn Checker.declare(edit self, place: Place) -> Operand {
+fn Checker.declare(edit self, place: Place, receiver: Value?) -> Operand {
   name = @name_at(place) else panic("a parameter has a name")
-  parameter = Operand { value: @labeled(name, place) else :quantity(@fresh()), place }
+  parameter = Operand { value: receiver else @labeled(name, place) else :quantity(@fresh()), place }
+  @sight(parameter)
   @bind(name, parameter)
   parameter
 }
@@ -153,7 +153,7 @@ fn Checker.call_routine(edit self, id: RoutineId, arguments: Arguments, place: P
     return :unknown
   }
 
-  @recheck(signature.captures)
+  @recheck(copy @scopes[signature.scope].captures)
   var renaming = Renaming {
     deeper_than: @scopes[@routines[id].parent].depth,
     depth: @scopes[@current].depth,
@@ -165,7 +165,9 @@ fn Checker.call_routine(edit self, id: RoutineId, arguments: Arguments, place: P
     @require_same(:pass, Operand { ..parameter, value }, argument)
   }
 
-  @noted_value(@instantiate(signature.result, edit renaming), place)
+  result = @instantiate(signature.result, edit renaming)
+  @scopes[signature.scope].calls.push(renaming)
+  @noted_value(result, place)
 }
 
 // Returns the argument or the default for each parameter.

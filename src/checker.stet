@@ -1,9 +1,9 @@
 // Walks through the scripts, and tells the solver which units have to be the same.
-part arithmetic, builtins, calls, containers, flow, modules, numbers, objects, variables
+part arithmetic, builtins, calls, containers, flow, inventory, modules, numbers, objects, variables
 
 import ./conversions
 import ./evidence { Fact, Reason }
-import ./findings { Action, Clash, Place, Side, Source, WrongFactor }
+import ./findings { Action, Clash, Place, Side, Source, Variable, Verdict, WrongFactor }
 import ./fraction { Fraction }
 import ./labels { Label }
 import ./powers { Powers }
@@ -12,6 +12,7 @@ import ./syntax {
   Block, Call, Class, Comprehension, Form, Function, FunctionKind, Loop, Node, Operator, Statement,
 }
 import ./unit_table { UnitTable, is_written_for }
+import ./units { Unit }
 
 // What the checker knows about the value of an expression.
 type Value =
@@ -37,6 +38,7 @@ type Checker {
   solver: Solver = Solver(),
   clashes: Map<(Place, Place, Place), Clash> = Map(),
   possible_factors: List<WrongFactor> = [],
+  sightings: List<Sighting> = [],
   slots: List<Slot> = [],
   routines: List<Routine> = [],
   scopes: List<Scope> = [],
@@ -44,13 +46,19 @@ type Checker {
   current: ScopeId = 0,
 }
 
-pub data Analysis { clashes: List<Clash>, wrong_factors: List<WrongFactor>, solver: Solver }
+pub data Analysis {
+  clashes: List<Clash>,
+  wrong_factors: List<WrongFactor>,
+  variables: List<Variable>,
+  solver: Solver,
+}
 
-pub fn analyze(known: UnitTable, sources: [Source]) -> Analysis {
+pub fn analyze(known: UnitTable, sources: [Source], lists_variables: Bool = false) -> Analysis {
   var checker = Checker { known, sources }
   for script in 0..sources.size { _ = checker.load(script) }
   wrong_factors = checker.wrong_factors()
-  Analysis { clashes: checker.clashes.values(), wrong_factors, solver: checker.solver }
+  variables = if lists_variables { checker.inventory() } else { [] }
+  Analysis { clashes: checker.clashes.values(), wrong_factors, variables, solver: checker.solver }
 }
 
 fn Checker.script(self) -> Size { @scopes[@current].script }

@@ -3,6 +3,7 @@ import ./fraction { Fraction }
 import ./solver { Quantity }
 import ./syntax { Node, Script }
 import ./unit_table { UnitTable }
+import ./units { Unit }
 
 pub data Source { path: Text, script: Script }
 
@@ -38,6 +39,23 @@ pub data WrongFactor { variable: Side, value: Fraction }
 pub fn WrongFactor.headline(self, known: UnitTable) -> Text {
   number = @value.rounded_text() else @value.exact_text()
   "uses {number} as the conversion {known.units.written(@variable.quantity.unit)}"
+}
+
+// A variable where it's assigned, or a parameter.
+pub data Variable { place: Place, verdict: Verdict }
+
+// In a function, a unit may depend on the arguments. Those that its calls give it are listed.
+pub type Verdict = known(Unit) | set_by_calls(List<Unit>) | unknown
+
+pub fn Verdict.words(self, known: UnitTable) -> Text {
+  match self {
+    :known(unit) => unit_text(known, Quantity.of(unit))
+    :set_by_calls(units) => {
+      written = units.map(unit => unit_text(known, Quantity.of(unit)))
+      "set by each call: {written.join(", ")}"
+    }
+    :unknown => "unknown"
+  }
 }
 
 // An unknown part is written as ?, as in ?*m.

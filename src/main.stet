@@ -11,6 +11,7 @@ import ./unit_table { UnitTable }
 // Finds the places where Python scripts combine different units.
 data Options {
   table_file: cli.File,  // the table of units, suffixes and constants
+  units: Bool,           // also list the unit of each variable
   scripts: Scripts,
 }
 
@@ -60,10 +61,11 @@ fn main() -> u8 {
     sources.push(source)
   }
 
-  analysis = checker.analyze(known, sources)
+  analysis = checker.analyze(known, sources, lists_variables: options.units)
   paragraphs = report.of_findings(known, sources, analysis)
   summary = "{paragraphs.size.with_noun("clash", "clashes")} in {sources.size.with_noun("script", "scripts")}\n"
-  io.write_stdout((paragraphs + [summary]).join("\n")) catch e {
+  sections = [report.of_variables(known, sources, analysis)] + paragraphs + [summary]
+  io.write_stdout(sections.filter(section => not section.is_empty()).join("\n")) catch e {
     return complain("the report is incomplete: {e}")
   }
 

@@ -43,3 +43,7 @@ fn Checker.import_all(edit self, module: Str) {
     if not name.starts_with("_") { @scopes[@current].bind(name, slot) }
   }
 }
+
+fn Checker.is_import(self, place: Place) -> Bool {
+  @sources[place.script].script.expressions[place.node].form is :module(_) | :imported(_, _)
+}

@@ -3,7 +3,7 @@ import printf
 import ./checker { Analysis }
 import ./conversions
 import ./evidence { Evidence, Reason }
-import ./findings { Clash, Place, Side, Source, WrongFactor, unit_text }
+import ./findings { Clash, Place, Side, Source, Variable, WrongFactor, unit_text }
 import ./powers { Powers }
 import ./unit_table { UnitTable }
 import ./units { Unit }
@@ -16,6 +16,17 @@ pub fn of_findings(known: UnitTable, sources: [Source], analysis: Analysis) -> L
   clashes = analysis.clashes.map(clash => (clash.at, writer.clash(clash)))
   factors = analysis.wrong_factors.map(wrong => (wrong.variable.place, writer.wrong_factor(wrong)))
   (clashes + factors).sorted_by(((place, _)) => writer.position(place)).map(((_, text)) => text)
+}
+
+// Returns a line for each variable, in the order of the scripts' lines.
+pub fn of_variables(known: UnitTable, sources: [Source], analysis: Analysis) -> Text {
+  writer = Writer { known, sources, evidence: analysis.solver.evidence }
+  variables = analysis.variables.sorted_by(variable => writer.position(variable.place))
+  paragraph(Set.of(variables.map(variable => writer.variable(variable))).keys())
+}
+
+fn Writer.variable(self, variable: Variable) -> Text {
+  "{@location(variable.place)}: {@code(variable.place)} is {variable.verdict.words(@known)}"
 }
 
 fn Writer.opening(self, place: Place, headline: Str) -> List<Text> {

@@ -16,6 +16,7 @@ type Scope {
   defined: List<RoutineId> = [],
   results: List<Operand> = [],
   captures: Captures = Map(),
+  calls: List<Renaming> = [],  // one for each call, if it's a function's
 }
 
 // The variables of outer scopes that a function has read, and the slot that each had then.
@@ -115,6 +116,7 @@ fn Checker.assign_variable(edit self, name: Str, place: Place, operand: Operand)
 
   if not is_definition(operand.value) and @labeled(name, place) is some(value) {
     @require_same(:assign, Operand { value, place }, operand)
+    @sight(Operand { value, place })
     @note_conversion(name, place, operand.value)
     return @bind(name, Operand { value: :unknown, place })
   }
@@ -126,7 +128,9 @@ fn Checker.assign_variable(edit self, name: Str, place: Place, operand: Operand)
     return
   }
 
-  @bind(name, Operand { value: @stored(operand.value, place), place })
+  stored = Operand { value: @stored(operand.value, place), place }
+  if not @is_import(operand.place) { @sight(stored) }
+  @bind(name, stored)
 }
 
 // Any function might set such a variable at any time, so it has one unit throughout.
@@ -136,7 +140,9 @@ fn Checker.assign_shared(edit self, owner: ScopeId, name: Str, place: Place, ope
     return @scopes[owner].bind(name, slot)
   }
 
-  @require_same(:assign, Operand { value: @read_from(owner, name, place), place }, operand)
+  target = Operand { value: @read_from(owner, name, place), place }
+  @sight(target)
+  @require_same(:assign, target, operand)
 }
 
 fn Checker.bind(edit self, name: Str, take operand: Operand) {

@@ -1,0 +1,40 @@
+// The unit that was inferred for each variable.
+part of checker
+
+// An assignment or a parameter.
+type Sighting { operand: Operand, scope: ScopeId }
+
+fn Checker.sight(edit self, take operand: Operand) {
+  @sightings.push(Sighting { operand, scope: @current })
+}
+
+fn Checker.inventory(edit self) -> List<Variable> {
+  var variables = List<Variable>()
+  for sighting in copy @sightings {
+    value = @element_of(sighting.operand.value)
+    if value is :text or is_definition(value) { continue }
+    variables.push(Variable {
+      place: sighting.operand.place,
+      verdict: @verdict(value, sighting.scope),
+    })
+  }
+
+  variables
+}
+
+fn Checker.verdict(edit self, value: Value, scope: ScopeId) -> Verdict {
+  quantity = quantity_of(value) else return :unknown
+  if @solver.known_unit(quantity) is some(unit) { return :known(unit) }
+  if value is :number(number) and @solver.known_unit(number.factor) is some(unit) {
+    return :known(unit)
+  }
+
+  var units = List<Unit>()
+  for call in copy @scopes[scope].calls {
+    var renaming = copy call
+    unit = @solver.known_unit(@solver.instantiate(quantity, edit renaming)) else continue
+    if not units.any(other => @known.units.are_same(other, unit)) { units.push(unit) }
+  }
+
+  if units.is_empty() { :unknown } else { :set_by_calls(units) }
+}
