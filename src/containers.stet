@@ -23,8 +23,18 @@ fn tuple_of(members: [Operand]) -> Value { :tuple(members.map(shallow)) }
 // Returns a list that has the members of all of these, in no order.
 fn Checker.joined(edit self, lists: [Operand]) -> Value {
   var distinct = List<Operand>()
-  for member in lists.flat_map(list => members_of(list.value) else [list]) {
-    if not distinct.any(other => @are_alike(other.value, member.value)) { distinct.push(member) }
+  for list in lists {
+    members = members_of(list.value) else [list]
+    if distinct.is_empty() {
+      distinct = members
+      continue
+    }
+
+    // Where paths meet, their lists mostly begin alike, and those members needn't be searched for.
+    for at, member in members {
+      if distinct.get(at) == member { continue }
+      if not distinct.any(other => @are_alike(other.value, member.value)) { distinct.push(member) }
+    }
   }
 
   :bag(distinct)

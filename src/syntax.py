@@ -1,6 +1,7 @@
 """The Python side of syntax.stet. It translates the ast module's tree, and knows nothing of units."""
 
 import ast
+import gc
 import importlib.util
 import itertools
 import sys
@@ -15,6 +16,9 @@ warnings.simplefilter("ignore")
 
 # Python runs scripts that nest about 3,000 deep, and translating takes several calls for each level.
 sys.setrecursionlimit(15_000)
+
+# The trees have no cycles, and searching them for some takes most of the time on a long script.
+gc.disable()
 
 OPERATORS = {
     ast.Add: Operator.add,

@@ -1,0 +1,24 @@
+#!/bin/sh
+# Runs the built program on long scripts, each with one clash at the end of a long chain of evidence.
+set -e
+printf 'unit bar\nunit psi = 0.0689476 bar\nsuffix _bar = bar\nsuffix _psi = psi\n' > units
+
+# Writes `first`, then `step` for each number below `count`, and then `last`.
+check() {
+  awk -v count="$1" -v first="$2" -v step="$3" -v last="$4" 'BEGIN {
+    print first
+    for (i = 0; i < count; i++) { line = step; gsub(/THIS/, i, line); gsub(/NEXT/, i + 1, line); print line }
+    gsub(/THIS/, count, last)
+    print last
+  }' > long.py
+  status=0
+  "$PROGRAM" --table units long.py > report || status=$?
+  test "$status" = 1
+  test "$(tail -n 1 report)" = '1 clash in 1 script'
+}
+
+check 50000 'x0 = a_bar' 'xNEXT = xTHIS * 1.5 + yTHIS' 'xTHIS + b_psi'
+check 10000 'x = a_bar' 'if cTHIS: x = yTHIS' 'x + b_psi'
+check 2000 'if c: x = a_bar' 'elif cTHIS: x = yTHIS' 'x + b_psi'
+check 1000 'def f0(p): return p + a_bar' 'def fNEXT(p): return fTHIS(p) + kTHIS' 'fTHIS(b_psi)'
+check 1000 'xs = [a_bar]' 'if cTHIS: xs.append(yTHIS)' 'max(xs) + b_psi'
