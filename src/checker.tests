@@ -21,6 +21,11 @@ test "strings, `is` and `in` have no units" {
   expect clashes("f'\{a_m + b_ft}'") == ["1: adds ft to m"]
 }
 
+test "`in` compares with each member of a list that's written out" {
+  expect clashes("a_m in (1, b_m, c_ft)") == ["1: compares ft with m"]
+  expect clashes("a_m + b_ft not in []") == ["1: adds ft to m"]
+}
+
 test "a bare number takes the unit of what it meets" {
   expect clashes("a_bar = 200\n2 * a_bar + 1.5 > -3 * 4") == []
   expect clashes("2 * a_bar + 1 > b_psi") == ["1: compares psi with bar"]
