@@ -49,6 +49,7 @@ conversion KGFCM2_PER_BAR = kgfcm2/bar
 conversion M_PER_FT = 0.3048 m/ft
 conversion BBL_PER_M3 = 6.2898 bbl/m^3
 conversion HOURS_PER_DAY = 24 h/d
+conversion SECONDS_PER_MINUTE = 60 s/min
 conversion SECONDS_PER_HOUR = 3600 s/h
 conversion SECONDS_PER_DAY = 86400 s/d
 

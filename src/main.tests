@@ -80,7 +80,7 @@ test "evidence is followed through a call" {
   expect Stdout.out.lines()[2..10] == [
     "  `x` is Pa",
     "    a.py:2: p = depth * rho_kg_m3 * G",
-    "    a.py:2: G is declared on line 55 of the table",
+    "    a.py:2: G is declared on line 56 of the table",
     "    a.py:2: rho_kg_m3 has the suffix _kg_m3",
     "    a.py:3: return p",
     "    a.py:5: x = head(a_m)",
