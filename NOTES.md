@@ -13,3 +13,34 @@
 5. A clash comes with the lines that established both sides.
 6. A suggested conversion goes the right way, and applying it removes the clash.
 7. Checking a script never runs it or changes a file, and a script that couldn't be read never passes as clean.
+
+## Other rules
+Names
+- The longest suffix that fits a name labels it, in any case. Case only matters between suffixes such as `_mPa` and `_MPa`.
+- Labels apply to variables, parameters, attributes, keyword arguments, string keys and, by a function's name, its result.
+- `x_bar_per_m` is bar/m, `psi_from_bar` is psi, and the variable `BAR_TO_PSI` is psi/bar. `cost_per_bbl` has no label.
+
+Numbers
+- A number stands for a constant, or for a conversion's inverse, if it's within 0.1% of it. A whole value has to be exact, and one near 1 has to be closer, so that 1.02 stays a margin.
+- A number that fits two constants with different units is unknown.
+- A number that's passed to a function takes whatever unit the call needs, so it can hide a clash unless the parameter is labeled.
+- A variable that's given a number, and is then solved as one of the table's conversions, is reported unless it has that value. So is a wrong value for a name such as `PSI_PER_BAR`. These count as clashes.
+- An exponent has to be written in numbers, and is taken exactly: `1 / 3` is a cube root, and `0.333` isn't. Any other exponent gives an unknown unit, as does a power of over 65,536 bits, which the table refuses.
+
+Variables
+- A labeled variable always has its label's unit. Any other has the unit of its latest value.
+- Paths that leave a variable in different known units clash if it's read afterward. So do a function's results.
+- After a clash, a sum has its left side's unit.
+- An `except` block sees the variables as they were before its `try`.
+- An attribute has one unit in all instances of its class, and so does an outer variable that a function reads or sets.
+- An unlabeled key, or an unlabeled attribute of an object whose class isn't known, is unknown each time it's read.
+- A list or a tuple may mix units until it's summed, compared or given to a labeled name.
+
+Calls
+- A function is solved afresh for each call. A recursive call, or a call of a function that's in none of the scripts, is checked only by labels.
+- The usual builtins and functions of math, numpy and pandas are known. `log`, `exp` and `sin` accept any unit.
+- A chain of many thousands of nested calls, far more than Python runs, stops the checker with a stack overflow.
+
+Scripts
+- A script has to parse in the Python that the program was built with. One that isn't UTF-8 needs a coding comment, as Python requires.
+- A script that can't be read is named on standard error, and the others are still checked.
