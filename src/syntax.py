@@ -219,9 +219,9 @@ class Translator:
                 return self.form(operand)
             case ast.BinOp(left, operator, right):
                 return binary(self.expression(left), operator, self.expression(right))
-            case ast.Compare(left, [ast.In() | ast.NotIn()], [ast.Tuple(members) | ast.List(members) | ast.Set(members)]):
+            case ast.Compare(left, [ast.In() | ast.NotIn()], [ast.Tuple() | ast.List() | ast.Set() as listed]):
                 sought = self.expression(left)
-                return Form.comparison([[sought, member] for member in self.each(members)] or [[sought]])
+                return Form.comparison([[sought, member] for member in self.each(listed.elts)] or [[sought]])
             case ast.Compare(left, operators, rights):
                 return self.comparison([left, *rights], operators)
             case ast.IfExp(test, body, otherwise):
