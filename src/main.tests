@@ -133,3 +133,90 @@ test "--units lists what was inferred, and a variable with too little evidence s
 
     """
 }
+
+// The table that the engineers use. It names fewer conversions than the example does.
+const vessel_table = """
+  unit kg
+  unit m
+  unit s
+  unit in = 0.0254 m
+  unit min = 60 s
+  unit h = 60 min
+  unit d = 24 h
+  unit Pa = kg/(m*s^2)
+  unit kPa = 1000 Pa
+  unit bar = 100 kPa
+  unit psi = 0.45359237 * 9.80665 kg*m/(s^2*in^2)
+  unit bbl = 42 * 231 in^3
+  suffix _m = m
+  suffix _kpa = kPa
+  suffix _bar = bar
+  suffix _psi = psi
+  suffix _m3d = m^3/d
+  suffix _m3h = m^3/h
+  suffix _bpd = bbl/d
+  conversion PSI_PER_BAR = psi/bar
+  conversion BBL_PER_M3 = bbl/m^3
+  conversion HOURS_PER_DAY = h/d
+  conversion SECONDS_PER_MINUTE = s/min
+  """
+
+fn run_on_vessel(code: Str) -> u8 {
+  Fs.files["vessel"] = copy vessel_table.bytes
+  run("--table vessel a.py", code)
+}
+
+test "a cleaned column keeps its unit, and a count doesn't" {
+  code = """
+    import pandas as pd
+    df = pd.read_csv("well.csv")
+    whp = df["whp_bar"].dropna().rolling(3).mean()
+    alarm = whp.max() > rating_psi
+    enough = df["whp_bar"].count() > df["line_psi"].count()
+    """
+  expect run_on_vessel(code) == 1
+  expect Stdout.out == """
+    a.py:4: compares psi with bar
+        alarm = whp.max() > rating_psi
+      `whp.max()` is bar
+        a.py:3: whp = df["whp_bar"].dropna().rolling(3).mean()
+        a.py:3: whp_bar has the suffix _bar
+      `rating_psi` is psi
+        a.py:4: rating_psi has the suffix _psi
+      suggestion: multiply `rating_psi` by 1 / PSI_PER_BAR
+        that factor is exactly 8896443230521/129032000000000, or about 0.0689476
+
+    1 clash in 1 script
+
+    """
+}
+
+test "a column that's filled or selected is checked, by an operator or a method" {
+  code = """
+    drop = df["whp_bar"].fillna(0).to_numpy() - line_psi
+    high = df.loc[ok, "whp_bar"].gt(rating_psi)
+    """
+  expect run_on_vessel(code) == 1
+  expect Stdout.out == """
+    a.py:1: subtracts psi from bar
+        drop = df["whp_bar"].fillna(0).to_numpy() - line_psi
+      `df["whp_bar"].fillna(0).to_numpy()` is bar
+        a.py:1: whp_bar has the suffix _bar
+      `line_psi` is psi
+        a.py:1: line_psi has the suffix _psi
+      suggestion: multiply `line_psi` by 1 / PSI_PER_BAR
+        that factor is exactly 8896443230521/129032000000000, or about 0.0689476
+
+    a.py:2: compares psi with bar
+        high = df.loc[ok, "whp_bar"].gt(rating_psi)
+      `df.loc[ok, "whp_bar"]` is bar
+        a.py:2: whp_bar has the suffix _bar
+      `rating_psi` is psi
+        a.py:2: rating_psi has the suffix _psi
+      suggestion: multiply `rating_psi` by 1 / PSI_PER_BAR
+        that factor is exactly 8896443230521/129032000000000, or about 0.0689476
+
+    2 clashes in 1 script
+
+    """
+}
