@@ -1,0 +1,124 @@
+import ./samples
+
+// The imports share the first line, so they don't move the line numbers.
+fn clashes(code: Str) -> List<Text> { samples.clashes("import numpy as np, pandas as pd; {code}") }
+
+// `$` stands for the data, and `?` for another value that needs its unit.
+const steps: List<Text> = [
+  "$.dropna()",
+  "$.fillna(0)",
+  "$.ffill()",
+  "$.bfill(limit=n)",
+  "$.interpolate('time')",
+  "$.shift(n)",
+  "$.head(n)",
+  "$.tail(n)",
+  "$.sort_values()",
+  "$.quantile(level)",
+  "$.cummax()",
+  "$.cummin()",
+  "$.to_numpy()",
+  "pd.to_numeric($, errors='coerce')",
+  "pd.Series($, ts_s)",
+  "pd.Series(data=$)",
+  "np.nan_to_num($)",
+  "np.quantile($, level)",
+  "$.rolling(n).mean()",
+  "$.rolling(window_s).sum()",
+  "$.resample('1h').min()",
+  "$.resample(rule).max()",
+  "$.resample('1h').agg('mean')",
+  "$.ewm(span=n).mean()",
+  "$.expanding().median()",
+  "$.drop_duplicates()",
+  "$.sort_index()",
+  "$.reset_index(drop=True)",
+  "$.nlargest(n)",
+  "$.replace(-999, np.nan)",
+  "$.where(ok)",
+  "$.clip(lower=0)",
+  "$.loc[ok]",
+  "$.iloc[1:]",
+  "np.sort($)",
+  "pd.concat([$])",
+  "$.groupby(wells).last()",
+]
+
+const uses: List<Text> = [
+  "$ + ?",
+  "$ > ?",
+  "$.add(?)",
+  "$.add(other=?)",
+  "$.sub(?)",
+  "$.sub(other=?, axis=n)",
+  "$.gt(?)",
+  "$.ge(?)",
+  "$.lt(?)",
+  "$.le(?)",
+  "$.eq(?)",
+  "$.ne(other=?)",
+  "$.between(?, 9)",
+  "$.between(0, ?)",
+  "$.between(left=0, right=?)",
+  "$.fillna(?)",
+  "$.fillna(value=?)",
+  "$.shift(1, fill_value=?)",
+  "$.add(1, fill_value=?)",
+  "$.to_numpy(na_value=?)",
+  "$.where(ok, ?)",
+  "$.mask(bad, other=?)",
+  "$.replace(-999, ?)",
+  "np.nan_to_num($, nan=?)",
+  "np.nan_to_num($, True, 0, ?)",
+  "$.clip(?)",
+  "$.clip(lower=?)",
+  "$.clip(0, upper=?)",
+  "np.clip($, a_min=0, a_max=?)",
+  "np.clip($, max=?)",
+  "sum($, ?)",
+  "sum($, start=?)",
+  "np.sum($, initial=?)",
+]
+
+type Suffix = bar | psi | m
+type Column = by_key | by_rows | by_variable | by_function
+
+test "after any cleaning, a column clashes with just the values in another unit" (
+  column: Column,
+  chain: [u8; 3],
+  used: u8,
+  pair: (Suffix, Suffix),
+  is_counted: Bool,
+) {
+  (own, other) = (pair.0.name, pair.1.name)
+  cleaning = chain.map(at => steps[Int(at) % steps.size])
+  var data: Text = match column {
+    :by_key => "df['p_{own}']"
+    :by_rows => "df.loc[ok, 'p_{own}']"
+    :by_variable | :by_function => "p"
+  }
+
+  for step in cleaning { data = step.replace("$", data) }
+  if is_counted { data += ".count()" }
+  opening = if column is :by_function {
+    "\ndef clean(p): return {data}\nx = clean(p_{own})"
+  } else {
+    "\np = p_{own}\nx = {data}"
+  }
+
+  use = uses[Int(used) % uses.size].replace("$", "x").replace("?", "v_{other}")
+  found = clashes("{opening}\n{use}")
+  expect found.size == if own == other or is_counted { 0 } else { 1 }
+  expect found.all(clash => clash.starts_with("4: "))
+}
+
+test "each step keeps the unit, and each use checks it" {
+  for step in steps {
+    expect clashes("a_psi = {step.replace("$", "b_bar")}") == ["1: assigns bar to psi"]
+  }
+
+  for use in uses {
+    expect clashes(use.replace("$", "a_bar").replace("?", "b_psi")).size == 1
+    expect clashes(use.replace("$", "a_bar").replace("?", "b_bar")) == []
+  }
+}
