@@ -1,12 +1,10 @@
 # Notes
 
 ## Open questions
-- The spec doesn't say what a bare number is. Here it takes the unit of what it's added to, compared with or stored in. As a factor it has no unit, unless it's the value of one of the table's constants. So `p_bar = 0.0981 * depth_m` is reported until that gradient has a name.
-- Is `Pa` a different unit from `kg/(m*s^2)`? Here it isn't: two units are the same if they measure the same thing and have exactly the same size.
-- Units with an offset (°C and K, gauge and absolute pressure) aren't in the spec. The table has only ratios, so they either share a unit or have no conversion.
+None.
 
 ## Rules that must always hold
-1. Adding or comparing different units is always reported, even when both measure pressure.
+1. Adding or comparing different units is always reported, even when both measure pressure, and whether the values came through cleaning steps, a loop or neither.
 2. A script whose units agree gets no report.
 3. Exponents and conversion ratios are exact fractions, and are never rounded.
 4. A variable with too little evidence stays unknown.
@@ -21,6 +19,7 @@ Names
 - `x_bar_per_m` is bar/m, `psi_from_bar` is psi, and the variable `BAR_TO_PSI` is psi/bar. `cost_per_bbl` has no label.
 
 Numbers
+- A bare number takes the unit of what it's added to, compared with or stored in. As a factor it has no unit, unless it's the value of one of the table's constants. So `p_bar = 0.0981 * depth_m` is reported until that gradient has a name.
 - A number stands for a constant, or for a conversion's inverse, if it's within 0.1% of it. A whole value has to be exact, and one near 1 has to be closer, so that 1.02 stays a margin.
 - A number that fits two constants with different units is unknown.
 - A number that's passed to a function takes whatever unit the call needs, so it can hide a clash unless the parameter is labeled.
@@ -40,6 +39,12 @@ Calls
 - A function is solved afresh for each call. A recursive call, or a call of a function that's in none of the scripts, is checked only by labels.
 - The usual builtins and functions of math, numpy and pandas are known. `log`, `exp` and `sin` accept any unit.
 - A chain of many thousands of nested calls, far more than Python runs, stops the checker with a stack overflow.
+
+Cleaning
+- A step that only drops, fills, orders, selects, smooths or repackages values keeps the unit, as does a mean, sum, minimum or maximum after `rolling`, `resample` or `groupby`. src/cleaning.stet lists the steps. A `count` has an unknown unit.
+- The key of `df.loc[rows, "whp_bar"]` is a label, whether it's read or assigned.
+- `add`, `sub`, `gt`, `ge`, `lt`, `le`, `eq`, `ne` and `between` are checked like their operators.
+- A filling value, each limit of `clip` and the start of a `sum` need the data's unit, by position or by keyword.
 
 Scripts
 - A script has to parse in the Python that the program was built with. One that isn't UTF-8 needs a coding comment, as Python requires.

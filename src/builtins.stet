@@ -1,11 +1,16 @@
 // What Python's own functions, and those of math, numpy and pandas, do to units.
 part of checker
 
-const libraries: List<Text> = ["math", "cmath", "statistics", "numpy", "scipy", "pylab"]
+const libraries: List<Text> = ["math", "cmath", "statistics", "numpy", "pandas", "scipy", "pylab"]
 
 type Builtin =
   | copies_list
   | keeps_unit
+  | cleans(Parameters)
+  | concatenates
+  | clips
+  | operates(Action, Parameters)
+  | sums
   | adds_members
   | compares_all
   | adds_all
@@ -26,10 +31,14 @@ fn builtin_named(name: Str) -> Builtin? {
     "abs" | "fabs" | "round" | "floor" | "ceil" | "trunc" | "int" | "float" | "copysign" =>
       :keeps_unit
     "array" | "asarray" | "astype" | "copy" | "values" | "diff" | "percentile" => :keeps_unit
-    "sum" | "fsum" | "nansum" | "cumsum" | "mean" | "nanmean" | "average" => :adds_members
+    "Series" | "to_numeric" => :cleans(fillers)
+    "nan_to_num" => :cleans("_ nan posinf neginf")
+    "clip" => :clips
+    "sum" => :sums
+    "fsum" | "nansum" | "cumsum" | "mean" | "nanmean" | "average" => :adds_members
     "median" | "std" | "stdev" => :adds_members
     "min" | "max" | "amin" | "amax" | "nanmin" | "nanmax" => :compares_all
-    "minimum" | "maximum" | "clip" | "range" | "arange" => :compares_all
+    "minimum" | "maximum" | "range" | "arange" => :compares_all
     "hypot" | "add" | "subtract" => :adds_all
     "linspace" => :spans_two
     "isclose" | "allclose" | "atan2" | "arctan2" => :tests_two
@@ -54,20 +63,35 @@ fn Checker.pure_number(edit self) -> Value { :number(Number { value: none, own: 
 fn Checker.library_member(edit self, name: Str) -> Value {
   match name {
     "pi" | "e" | "tau" => @pure_number()
-    "inf" | "nan" => :unknown
+    "inf" | "nan" | "NA" | "NaT" => :unknown
     else => :library(name)
   }
 }
 
-fn Checker.call_builtin(edit self, name: Str, arguments: Arguments, place: Place) -> Value {
-  builtin = builtin_named(name) else return :unknown
+fn Checker.call_builtin(edit self, called: Builtin?, arguments: Arguments, place: Place) -> Value {
+  builtin = called else return :unknown
   given = arguments.positional
-  first = given.first() else return :unknown
-  has_key = arguments.keywords.any(((keyword, _)) => @name_at(keyword) == "key")
+  data_names = if builtin is :cleans(_) | :clips { "* data arg a x" } else { "" }
+  first = given.first() else @arguments_for(arguments, data_names).first() else return :unknown
+  has_key = @keyword(arguments, "key") is not none
   match builtin {
     :copies_list => slice_of(first.value)
     :keeps_unit => @as_array(first.value)
-    :adds_members => @combine_members(:add, first, place)
+    :cleans(parameters) => @require_of_arguments(:choose, first, arguments, parameters)
+
+    // Along another axis, the parts stay columns of their own.
+    :concatenates if given.size > 1 or @keyword(arguments, "axis") is not none => :unknown
+    :concatenates => @as_array(first.value)
+    :clips => @require_of_arguments(:compare, first, arguments, "lower upper * a_min a_max min max")
+    :operates(action, parameters) => {
+      value = @require_of_arguments(action, first, arguments, parameters)
+      if action is :compare { :unknown } else { value }
+    }
+    :sums | :adds_members => {
+      total = Operand { ..first, value: @combine_members(:add, first, place) }
+      starts = @arguments_for(arguments, if builtin is :sums { "start" } else { "* initial" })
+      if starts.is_empty() { total.value } else { @combine_all(:add, [total] + starts) }
+    }
     :compares_all if has_key => if given.size == 1 {
       @element_of(first.value)
     } else {
@@ -148,10 +172,6 @@ fn Checker.call_method(
     return :unknown
   }
 
-  if builtin_named(name)
-      is some(:copies_list | :keeps_unit | :adds_members | :compares_all | :adds_all) {
-    return @call_builtin(name, Arguments { ..arguments, positional: [owner] + given }, place)
-  }
-
-  :unknown
+  step = @step_of(name, arguments)
+  @call_builtin(step, Arguments { ..arguments, positional: [owner] + given }, place)
 }

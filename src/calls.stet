@@ -131,12 +131,17 @@ fn Checker.call_unseen(
   place: Place,
 ) -> Value {
   for (name, argument) in arguments.keywords { @require_label(:pass, name, argument) }
-  if callee is :library(name) { return @call_builtin(name, arguments, place) }
+  if callee is :library(name) {
+    return @call_builtin(library_function_named(name), arguments, place)
+  }
+
   name = called else return :unknown
-  if owner is some(receiver) {
+
+  // A builtin that cleans is never a method, so its owner is pandas or numpy by another name.
+  if owner is some(receiver) and builtin_named(name) is not some(:cleans(_)) {
     @call_method(receiver, name, arguments, place)
   } else {
-    @call_builtin(name, arguments, place)
+    @call_builtin(builtin_named(name), arguments, place)
   }
 }
 

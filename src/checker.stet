@@ -1,5 +1,6 @@
 // Walks through the scripts, and tells the solver which units have to be the same.
-part arithmetic, builtins, calls, containers, flow, inventory, modules, numbers, objects, variables
+part arithmetic, builtins, calls, cleaning, containers, flow, inventory, modules, numbers, objects
+part variables
 
 import ./conversions
 import ./evidence { Fact, Reason }
@@ -28,6 +29,7 @@ type Value =
   | instance(ScopeId)
   | module(ScopeId)  // one of the scripts
   | library(Text)    // a module such as math, or something in one, by its own name
+  | other_module     // any other, which has no unit though its functions may be named like methods
 
 // A value, and the code that it comes from.
 type Operand { value: Value, place: Place }
@@ -141,7 +143,7 @@ fn Checker.evaluate(edit self, node: Node) -> Operand {
 
       :unknown
     }
-    :item(container, index) => @item(@evaluate(container).value, index, place)
+    :item(container, index) => @item(@evaluate(container), index, place)
     :slice(container, bounds) => {
       _ = @evaluate_all(bounds)
       slice_of(@evaluate(container).value)

@@ -21,6 +21,7 @@ const steps: List<Text> = [
   "pd.to_numeric($, errors='coerce')",
   "pd.Series($, ts_s)",
   "pd.Series(data=$)",
+  "$.agg('max')",
   "np.nan_to_num($)",
   "np.quantile($, level)",
   "$.rolling(n).mean()",
@@ -37,7 +38,8 @@ const steps: List<Text> = [
   "$.replace(-999, np.nan)",
   "$.where(ok)",
   "$.clip(lower=0)",
-  "$.loc[ok]",
+  "$.loc[ok & (t > 0)]",
+  "$[~np.isnan(t)]",
   "$.iloc[1:]",
   "np.sort($)",
   "pd.concat([$])",
@@ -121,4 +123,41 @@ test "each step keeps the unit, and each use checks it" {
     expect clashes(use.replace("$", "a_bar").replace("?", "b_psi")).size == 1
     expect clashes(use.replace("$", "a_bar").replace("?", "b_bar")) == []
   }
+}
+
+test "a method is worded like its operator, and the value that it's given is the one that arrives" {
+  expect clashes("a_bar.sub(b_psi) + c_m") == ["1: subtracts psi from bar", "1: adds m to bar"]
+  expect clashes("a_bar.between(b_psi, c_bar) + d_m") == ["1: compares psi with bar"]
+  expect clashes("a_bar.clip(b_psi, c_bar)") == ["1: compares psi with bar"]
+  expect clashes("import operator; operator.add(a_bar, b_psi)") == ["1: adds psi to bar"]
+  expect clashes("a_bar.fillna(b_psi)") == ["1: may give psi in place of bar"]
+  expect clashes("sum([a_bar, b_bar], c_psi)") == ["1: adds psi to bar"]
+}
+
+test "only a labeled column of loc has a unit, which an assignment needs too" {
+  expect clashes("df.loc[{each("ok", ":", "1:3")}, 'p_bar'] = a_psi") == ["1: assigns psi to bar"]
+  expect clashes("df.at[i, 'p_bar'] + a_psi") == ["1: adds psi to bar"]
+  expect clashes("df.loc[ok, 'p'] + a_psi; df.loc[ok, ['p_bar', 'd_m']] + a_psi") == []
+  expect clashes("df.loc[a_m > b_ft, 'p_bar']") == ["1: compares ft with m"]
+}
+
+test "an index that may name a record's field keeps only a unit that's known" {
+  expect clashes("a_bar.loc[ok] + b_psi") == ["1: adds psi to bar"]
+  expect clashes("row.loc[first] + a_bar; row.loc[second] + b_m") == []
+}
+
+test "what isn't the data, or an amount of it, says nothing of its unit" {
+  expect clashes("a_bar.rolling(3).{each("count", "var", "size")}() + b_m") == []
+  expect clashes("a_bar.{each("gt(0)", "isna()", "agg('count')")}.sum() + b_m") == []
+  expect clashes("np.sum(a_bar, axis); np.sum(b_m, axis); a_bar.sum(axis); b_m.sum(axis)") == []
+  expect clashes("pd.concat([a_bar, b_m], axis=1).mean(); a_bar.reset_index().iloc[0] + b_m") == []
+  expect clashes("\nfor depth, part in a_bar.groupby(ds_m):\n depth > b_m") == []
+}
+
+test "a call that only has a step's name isn't one" {
+  call = each("head($)", "pump.head($)", "curve.interpolate($)", "pattern.sub(blank, $)")
+  expect clashes(
+    "import pump; a_m = {call.replace("$", "q_m3h")}; b_ft = {call.replace("$", "q_bpd")}"
+  ) == []
+  expect clashes("a_bar = float(line.replace('P', '')); b_m = float(line.replace('D', ''))") == []
 }

@@ -70,7 +70,8 @@ fn Checker.element_of(edit self, value: Value) -> Value {
 }
 
 fn Checker.element(edit self, list: Operand) -> Operand {
-  Operand { ..list, value: @element_of(list.value) }
+  value = if @is_grouping(list.place.node) { :unknown } else { @element_of(list.value) }
+  Operand { ..list, value }
 }
 
 fn Checker.common_to(edit self, members: [Operand]) -> Value {
@@ -93,16 +94,25 @@ fn Checker.field_of(edit self, value: Value) -> Value {
   if @solver.known_unit(quantity) is none { :unknown } else { value }
 }
 
-fn Checker.item(edit self, container: Value, index: Node, place: Place) -> Value {
+fn Checker.item(edit self, whole: Operand, index: Node, place: Place) -> Value {
   if @form(index) is :text(key) { return @labeled(key, place) else :unknown }
-  position = @evaluate(index).value
+  (container, position) = (whole.value, @evaluate(index).value)
+  if @column_named(whole, index) is some(key) { return @labeled(key, place) else :unknown }
   if container is :tuple(members)
       and position is :number(number)
       and number.value?.to_int() is some(at) {
     return members.get(if at < 0 { members.size + at } else { at })?.value else :unknown
   }
 
-  if @is_running(index) { @element_of(container) } else { @field_of(container) }
+  if @is_running(index) or @is_mask(index) { @element_of(container) } else { @field_of(container) }
+}
+
+// Returns the labeled key of df.loc[rows, "whp_bar"].
+fn Checker.column_named(self, whole: Operand, index: Node) -> Text? {
+  :attribute(_, "loc" | "at") = @form(whole.place.node) else return none
+  :sequence([_, column]) = @form(index) else return none
+  :text(key) = @form(column) else return none
+  if @is_labeled(@place(column)) { key } else { none }
 }
 
 // Says whether an index moves with a loop, as in xs[i - 1], and so passes over all the items.
@@ -145,10 +155,9 @@ fn Checker.unpack(edit self, targets: [Node], operand: Operand) {
 // Does `container[index] = operand`. An unlabeled array may be converted in place.
 fn Checker.assign_item(edit self, container: Node, index: Node, place: Place, operand: Operand) {
   whole = @evaluate(container)
-  target = Operand { value: @item(whole.value, index, place), place }
-  if @form(index) is :text(_) or @is_labeled(whole.place) {
-    return @require_same(:assign, target, operand)
-  }
+  target = Operand { value: @item(whole, index, place), place }
+  is_keyed = @form(index) is :text(_) or @column_named(whole, index) is not none
+  if is_keyed or @is_labeled(whole.place) { return @require_same(:assign, target, operand) }
 
   if members_of(whole.value) is not none {
     @update(container, @joined([whole, Operand { ..operand, value: tuple_of([operand]) }]))

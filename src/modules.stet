@@ -16,7 +16,7 @@ fn Checker.load(edit self, script: Size) -> ScopeId {
 
 fn Checker.module_named(edit self, name: Str) -> Value {
   if find_script(@sources, @script(), name) is some(script) { return :module(@load(script)) }
-  if libraries.has(name.cut('.').0) { :library(name) } else { :unknown }
+  if libraries.has(name.cut('.').0) { :library(name) } else { :other_module }
 }
 
 // A script beside the importer comes first, as in Python. Any other has to be the only one that

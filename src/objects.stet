@@ -51,7 +51,7 @@ fn Checker.attribute(edit self, owner: Value, name: Str, place: Place) -> Value 
     :module(id) => @read_from(id, name, place)
     :class(class) => @member(class, name, place, is_of_instance: false)
     :instance(class) => @member(class, name, place, is_of_instance: true)
-    :quantity(_) if name is "values" | "iloc" | "loc" => owner
+    :quantity(_) if name is "values" | "iloc" | "loc" | "iat" | "at" => owner
     else => @labeled(name, place) else :unknown
   }
 }

@@ -83,7 +83,13 @@ fn Checker.slot_in(edit self, owner: ScopeId, name: Str, place: Place) -> SlotId
 
 // A suffix on a function's name is about its result, and doesn't make the function a quantity.
 fn is_definition(value: Value) -> Bool {
-  value is :function(_) | :method(_) | :class(_) | :instance(_) | :module(_) | :library(_)
+  value is :function(_)
+    | :method(_)
+    | :class(_)
+    | :instance(_)
+    | :module(_)
+    | :library(_)
+    | :other_module
 }
 
 // A function is only checked once, so what it reads from outside has to keep its unit.
