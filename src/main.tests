@@ -220,3 +220,42 @@ test "a column that's filled or selected is checked, by an operator or a method"
 
     """
 }
+
+test "a loop that adds different units names the items, and cites its own line" {
+  code = """
+    losses = [choke_bar, riser_psi]
+    total = 0
+    for loss in losses:
+        total += loss
+    """
+  expect run_on_vessel(code) == 1
+  expect Stdout.out == """
+    a.py:4: adds psi to bar
+        total += loss
+      `choke_bar` is bar
+        a.py:1: losses = [choke_bar, riser_psi]
+        a.py:1: choke_bar has the suffix _bar
+        a.py:3: for loss in losses:
+      `riser_psi` is psi
+        a.py:1: losses = [choke_bar, riser_psi]
+        a.py:1: riser_psi has the suffix _psi
+        a.py:3: for loss in losses:
+      suggestion: multiply `riser_psi` by 1 / PSI_PER_BAR
+        that factor is exactly 8896443230521/129032000000000, or about 0.0689476
+
+    1 clash in 1 script
+
+    """
+}
+
+test "a loop may print mixed items, compare them with a number or convert each" {
+  code = """
+    for reading in [choke_bar, riser_psi, depth_m]:
+        if reading < 0:
+            print("bad sensor", reading)
+    total_psi = 0
+    for p, factor in [(choke_bar, PSI_PER_BAR), (riser_psi, 1)]:
+        total_psi += p * factor
+    """
+  expect run_on_vessel(code) == 0 and Stdout.out == "0 clashes in 1 script\n"
+}
