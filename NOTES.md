@@ -35,6 +35,11 @@ Variables
 - An unlabeled key, or an unlabeled attribute of an object whose class isn't known, is unknown each time it's read.
 - A list or a tuple may mix units until it's summed, compared or given to a labeled name.
 
+Loops
+- A loop or a comprehension over items that don't share a unit is checked as if it were written out for each item, also through `zip`, `enumerate` and `range(len(xs))`. `--units` calls a variable unknown if its unit differs between the passes.
+- Where such loops nest and would take over 1,000 passes, each item of each is still checked, but not each combination of them.
+- The values of a dictionary, and the items of a mixed list that's passed to a function, are unknown, as they are for `sum`.
+
 Calls
 - A function is solved afresh for each call. A recursive call, or a call of a function that's in none of the scripts, is checked only by labels.
 - The usual builtins and functions of math, numpy and pandas are known. `log`, `exp` and `sin` accept any unit.

@@ -118,11 +118,8 @@ fn Checker.call_builtin(edit self, called: Builtin?, arguments: Arguments, place
       place,
     )
     :pure_number => @pure_number()
-    :zip => :bag([Operand { value: tuple_of(given.map(list => @element(list))), place }])
-    :enumerate => {
-      index = Operand { value: :unknown, place }
-      :bag([Operand { value: tuple_of([index, @element(first)]), place }])
-    }
+    :zip => @zipped(given, place)
+    :enumerate => @enumerated(first, @arguments_for(arguments, "start").first(), place)
   }
 }
 

@@ -1,6 +1,6 @@
 // Walks through the scripts, and tells the solver which units have to be the same.
 part arithmetic, builtins, calls, cleaning, containers, flow, inventory, modules, numbers, objects
-part variables
+part passes, variables
 
 import ./conversions
 import ./evidence { Fact, Reason }
@@ -10,7 +10,8 @@ import ./labels { Label }
 import ./powers { Powers }
 import ./solver { Mismatch, Quantity, Renaming, Solver }
 import ./syntax {
-  Block, Call, Class, Comprehension, Form, Function, FunctionKind, Loop, Node, Operator, Statement,
+  Block, Call, Class, Comprehension, Each, Form, Function, FunctionKind, Loop, Node, Operator,
+  Statement,
 }
 import ./unit_table { UnitTable, is_written_for }
 import ./units { Unit }
@@ -65,7 +66,12 @@ pub fn analyze(known: UnitTable, sources: [Source], lists_variables: Bool = fals
 
 fn Checker.script(self) -> Size { @scopes[@current].script }
 fn Checker.place(self, node: Node) -> Place { Place { script: @script(), node } }
-fn Checker.form(self, node: Node) -> Form { @sources[@script()].script.expressions[node].form }
+fn Checker.form(self, node: Node) -> Form { @form_at(@place(node)) }
+
+fn Checker.form_at(self, place: Place) -> Form {
+  @sources[place.script].script.expressions[place.node].form
+}
+
 fn Checker.fresh(edit self) -> Quantity { @solver.fresh(@scopes[@current].depth) }
 
 fn Checker.name_at(self, place: Place) -> Text? {

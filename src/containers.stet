@@ -64,7 +64,7 @@ fn columns_of(rows: [Operand]) -> List<List<Operand>>? {
   columns
 }
 
-// Returns what a loop over this value is given. Mixed members say nothing, and don't clash.
+// Returns one value that stands for every item of this one. Mixed members say nothing.
 fn Checker.element_of(edit self, value: Value) -> Value {
   @common_to(members_of(value) else return value)
 }
@@ -98,13 +98,14 @@ fn Checker.item(edit self, whole: Operand, index: Node, place: Place) -> Value {
   if @form(index) is :text(key) { return @labeled(key, place) else :unknown }
   (container, position) = (whole.value, @evaluate(index).value)
   if @column_named(whole, index) is some(key) { return @labeled(key, place) else :unknown }
+  level = @loop_of(index)
   if container is :tuple(members)
-      and position is :number(number)
-      and number.value?.to_int() is some(at) {
+      and (whole_number(position) else @position_of(index)) is some(at) {
     return members.get(if at < 0 { members.size + at } else { at })?.value else :unknown
   }
 
-  if @is_running(index) or @is_mask(index) { @element_of(container) } else { @field_of(container) }
+  if level is some(moving) { return @entry_of(container, moving) }
+  if @is_mask(index) { @element_of(container) } else { @field_of(container) }
 }
 
 // Returns the labeled key of df.loc[rows, "whp_bar"].
@@ -115,12 +116,13 @@ fn Checker.column_named(self, whole: Operand, index: Node) -> Text? {
   if @is_labeled(@place(column)) { key } else { none }
 }
 
-// Says whether an index moves with a loop, as in xs[i - 1], and so passes over all the items.
-fn Checker.is_running(self, index: Node) -> Bool {
+// Returns the innermost loop that an index moves with, as in xs[i - 1], so that it passes over all
+// the items.
+fn Checker.loop_of(self, index: Node) -> Size? {
   match @form(index) {
-    :variable(name) => @scopes[@current].loops.any(open => open.assigned.has(name))
-    :binary(left, _, right) => @is_running(left) or @is_running(right)
-    else => false
+    :variable(name) => @scopes[@current].loops.find_last_where(open => open.assigned.has(name))
+    :binary(left, _, right) => [left, right].filter_map(part => @loop_of(part)).max()
+    else => none
   }
 }
 
@@ -130,16 +132,9 @@ fn slice_of(container: Value) -> Value {
 
 fn Checker.comprehension(edit self, comprehension: Comprehension) -> Value {
   @scopes[@current].layers.push(Map())
-  @scopes[@current].loops.push(OpenLoop { assigned: comprehension.assigned })
-  for clause in comprehension.clauses {
-    @assign(clause.each.target, @element(@evaluate(clause.each.source)))
-    _ = @evaluate_all(clause.conditions)
-  }
-
-  element = @evaluate(comprehension.element)
-  _ = @scopes[@current].loops.pop()
+  (members, is_ordered) = @generate(comprehension, 0)
   _ = @scopes[@current].layers.pop()
-  :bag([shallow(element)])
+  if is_ordered { :tuple(members) } else { :bag(members) }
 }
 
 fn Checker.unpack(edit self, targets: [Node], operand: Operand) {

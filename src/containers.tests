@@ -22,7 +22,7 @@ test "every member of a labeled list has its unit" {
 test "the fields of an unlabeled record needn't agree" {
   expect clashes("row[0] + a_bar\nrow[1] + b_m\nrow[DEPTH] + c_ft\nrow['t'] + d_s") == []
   expect clashes("p, d = row\np + a_bar\nd + b_m") == []
-  expect clashes("row = [a_bar] + [b_m]\nfor x in row:\n x + c_s") == []
+  expect clashes("row = [a_bar] + [b_m]\nfor x in row:\n x + c_bar").size == 1
   expect clashes("row = ('a', 0.098)\np_bar = row[1] * depth_m") == []
 }
 

@@ -9,7 +9,12 @@ type Slot = holds(Operand) | one_of(List<SlotId>)
 type Bindings = Map<Text, SlotId>
 
 // The paths that have reached the end of a loop's body, and those that have left by `break`.
-type OpenLoop { assigned: List<Text>, repeats: List<Bindings> = [], breaks: List<Bindings> = [] }
+type OpenLoop {
+  assigned: List<Text>,
+  pass: Pass? = none,
+  repeats: List<Bindings> = [],
+  breaks: List<Bindings> = [],
+}
 
 fn Checker.new_slot(edit self, take slot: Slot) -> SlotId {
   @slots.push(slot)
@@ -104,6 +109,10 @@ fn Checker.join(edit self, paths: [Bindings]) {
 
 fn Checker.repeat(edit self, repeated: Loop) {
   source = repeated.each.map(each => @evaluate(each.source))
+  if repeated.each is some(each) and source is some(list) and @passes_over(list) is some(passes) {
+    return @write_out(repeated, each, passes)
+  }
+
   assigned = repeated.assigned
   entry = @scopes[@current].bindings_of(assigned)
   was_reachable = @scopes[@current].is_reachable
@@ -117,20 +126,29 @@ fn Checker.repeat(edit self, repeated: Loop) {
   heads = @scopes[@current].bindings_of(assigned)
   @scopes[@current].loops.push(OpenLoop { assigned })
   if repeated.each is some(each) and source is some(items) { @assign(each.target, @element(items)) }
-  @run(repeated.body)
-  @jump(is_break: false)
-  ends = @scopes[@current].loops.pop() else panic("this loop was pushed")
+  ends = @run_body(repeated)
   for path in ends.repeats { @carry_over(path, heads) }
 
   @join(if was_reachable and not repeated.is_endless { [entry] + ends.repeats } else { [] })
+  @leave_loop(repeated, ends.breaks)
+}
+
+// Runs the innermost loop's body once, and closes the loop.
+fn Checker.run_body(edit self, repeated: Loop) -> OpenLoop {
+  @run(repeated.body)
+  @jump(is_break: false)
+  @scopes[@current].loops.pop() else panic("this loop was pushed")
+}
+
+fn Checker.leave_loop(edit self, repeated: Loop, breaks: [Bindings]) {
   @run(repeated.otherwise)
   finished: List<Bindings> = if @scopes[@current].is_reachable {
-    [@scopes[@current].bindings_of(assigned)]
+    [@scopes[@current].bindings_of(repeated.assigned)]
   } else {
     []
   }
 
-  @join(finished + ends.breaks)
+  @join(finished + breaks)
 }
 
 // What one iteration leaves has to suit what the next one reads.

@@ -9,17 +9,18 @@ fn Checker.sight(edit self, take operand: Operand) {
 }
 
 fn Checker.inventory(edit self) -> List<Variable> {
-  var variables = List<Variable>()
+  var variables = Map<Place, Variable>()
   for sighting in copy @sightings {
-    value = @element_of(sighting.operand.value)
+    (value, place) = (@element_of(sighting.operand.value), sighting.operand.place)
     if value is :text or is_definition(value) { continue }
-    variables.push(Variable {
-      place: sighting.operand.place,
-      verdict: @verdict(value, sighting.scope),
-    })
+    verdict = @verdict(value, sighting.scope)
+
+    // In a loop over mixed items, a variable may have another unit in each pass.
+    edit variable = variables.get_or_insert(place, Variable { place, verdict })
+    if variable.verdict != verdict { variable.verdict = :unknown }
   }
 
-  variables
+  variables.values()
 }
 
 fn Checker.verdict(edit self, value: Value, scope: ScopeId) -> Verdict {

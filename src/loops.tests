@@ -58,3 +58,57 @@ test "a comprehension clashes just as its list would" (readings: [Reading; 3]) {
   expect lines_of("sum({element} for x in [{items.join(", ")}, far_ft])")
     == lines_of("sum([{listed}, {element.replace("x", "far_ft")}])")
 }
+
+const losses = "losses = [choke_bar, riser_psi]; total = 0\n"
+
+test "a mixed list is followed however it's built, nested or walked" {
+  code = each(
+    "for x in sorted(losses):\n total += x",
+    "xs = []; xs.append(a_bar); xs.append(b_psi)\nfor x in xs: total += x",
+    "for xs in [[a_bar], [b_bar, c_psi]]:\n for x in xs: total += x",
+    "for name, x in [('choke', a_bar), ('riser', b_psi)]:\n total += x",
+    "for i in range(1, len(losses)):\n losses[i] - losses[i - 1]",
+    "for i, _ in enumerate(losses, start=1):\n total += losses[i - 1]",
+    "for x, top in zip(losses, tops_bar):\n x > top",
+    "for x in [read(), choke_bar]:\n x > top_psi",
+    "pass\nmax(x for xs in [losses] for x in xs if x > 0)",
+    "pass\nfor p_bar in losses: pass",
+    "def add(a, b): return sum(x for x in (a, b))\nadd(a_bar, b_psi)",
+  )
+
+  expect lines_of("{losses}{code}") == [3]
+}
+
+test "each item may be converted by its own factor" {
+  code = each(
+    "for p, k in [(choke_bar, 14.5038), (riser_psi, 1)]: total += p * k",
+    "for p, k in zip(losses, [PSI_PER_BAR, 1]): total_psi += p * k",
+    "ks = [14.5038, 1]\nfor p, k in zip(losses, ks): total_psi += p * k",
+    "for i, p in enumerate(losses): total_psi += p * ks[i]",
+    "for name, p in zip(names, losses): total_psi += p * ks[name]",
+    "ks = [PSI_PER_BAR, 1]\ntotal_psi = sum(losses[i] * ks[i] for i in range(len(losses)))",
+    "for p, top in zip(losses, [top_bar, top_psi]): p > top",
+  )
+
+  expect clashes("{losses}{code}") == []
+}
+
+test "a wrong factor, and a clash that no item causes, are each reported once" {
+  expect clashes("for p, k in [(a_bar, 14.7), (b_psi, 1)]: total_psi += p * k")
+    == ["1: uses 14.7 as the conversion psi/bar"]
+  expect clashes("{losses}for x in losses: k = 1.1; a_psi = b_bar * k; a_m + b_ft")
+    == ["2: adds ft to m", "2: uses 1.1 as the conversion psi/bar"]
+  expect clashes("{losses}for i, x in enumerate(losses): ys[i] + a_m; ys[i] + b_ft")
+    == ["2: adds ft to m"]
+}
+
+test "break and continue end a pass as they would in Python" {
+  expect clashes("{losses}for x in losses:\n total += x\n break") == []
+  expect clashes("{losses}for x in losses:\n if x < 0: break\nprint(x)") == []
+  expect lines_of("{losses}for x in losses:\n if x < 0: continue\n x > top_bar") == [4]
+}
+
+test "deeply nested loops don't take a pass for every combination" {
+  clauses = List.filled_by(30, level => "for x{level} in losses").join(" ")
+  expect lines_of("{losses}[x29 > top_bar {clauses}]") == [2]
+}

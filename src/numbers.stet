@@ -89,6 +89,7 @@ fn Checker.note_conversion(edit self, name: Str, place: Place, assigned: Value) 
 // Solving would otherwise hide a clash, by making any nearby number the missing conversion.
 fn Checker.wrong_factors(edit self) -> List<WrongFactor> {
   var wrong = List<WrongFactor>()
+  var seen = Set<(Place, Text)>()
   for factor in copy @possible_factors {
     quantity = @solver.resolve(factor.variable.quantity)
     if factor.value.is_zero() or not quantity.unknowns.is_one() { continue }
@@ -98,6 +99,11 @@ fn Checker.wrong_factors(edit self) -> List<WrongFactor> {
     // Only the table's own conversions count. A chain of them would take in real ratios, such as
     // cubic feet of gas per barrel of oil.
     if conversions.find(@known, Powers.one(), quantity.unit) is not some([_]) { continue }
+
+    // Each pass of a loop finds the same one again.
+    key = (factor.variable.place, factor.value.exact_text())
+    if seen.has(key) { continue }
+    seen.add(key)
     wrong.push(WrongFactor { ..factor, variable: Side { ..factor.variable, quantity } })
   }
 

@@ -260,10 +260,10 @@ class Translator:
 
     def comprehension(self, node, element):
         clauses = [
-            Clause(Each(self.expression(clause.target), self.expression(clause.iter)), self.each(clause.ifs))
+            Clause(Each(*self.each([clause.target, clause.iter])), self.each(clause.ifs), assigned(clause))
             for clause in node.generators
         ]
-        return Form.comprehension(Comprehension(element, clauses, assigned(node)))
+        return Form.comprehension(Comprehension(element, clauses))
 
     def comparison(self, operands, operators):
         """Splits a chain at `is` and `in`, which don't compare amounts."""

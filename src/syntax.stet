@@ -45,8 +45,8 @@ pub type Form =
   | result(Node)        // the value of a `return` or a `yield`
   | opaque(List<Node>)  // anything else, with the expressions inside it
 
-pub data Comprehension { element: Node, clauses: List<Clause>, assigned: List<Text> }
-pub data Clause { each: Each, conditions: List<Node> }
+pub data Comprehension { element: Node, clauses: List<Clause> }
+pub data Clause { each: Each, conditions: List<Node>, assigned: List<Text> }
 
 pub data Call {
   callee: Node,
