@@ -1,16 +1,16 @@
 // Walks through the scripts, and tells the solver which units have to be the same.
-part arithmetic, builtins, calls, cleaning, containers, flow, inventory, modules, numbers, objects
-part passes, variables
+part arithmetic, builtins, calls, cleaning, containers, flow, inventory, items, modules, numbers
+part objects, passes, variables
 
 import ./conversions
 import ./evidence { Fact, Reason }
-import ./findings { Action, Clash, Place, Side, Source, Variable, Verdict, WrongFactor }
+import ./findings { Action, Clash, Place, Remedy, Side, Source, Variable, Verdict, WrongFactor }
 import ./fraction { Fraction }
 import ./labels { Label }
 import ./powers { Powers }
-import ./solver { Mismatch, Quantity, Renaming, Solver }
+import ./solver { Mismatch, Quantity, Renaming, Solver, Trace }
 import ./syntax {
-  Block, Call, Class, Comprehension, Each, Form, Function, FunctionKind, Loop, Node, Operator,
+  Block, Call, Class, Comprehension, Each, Form, Function, FunctionKind, Loop, Node, Operator, Span,
   Statement,
 }
 import ./unit_table { UnitTable, is_written_for }
@@ -39,9 +39,10 @@ type Checker {
   known: read UnitTable,
   sources: [Source],
   solver: Solver = Solver(),
-  clashes: Map<(Place, Place, Place), Clash> = Map(),
+  clashes: Map<(Place, Place, Place, Place), Clash> = Map(),
   possible_factors: List<WrongFactor> = [],
   sightings: List<Sighting> = [],
+  items: List<Item> = [],
   slots: List<Slot> = [],
   routines: List<Routine> = [],
   scopes: List<Scope> = [],
@@ -72,6 +73,10 @@ fn Checker.form_at(self, place: Place) -> Form {
   @sources[place.script].script.expressions[place.node].form
 }
 
+fn Checker.span_at(self, place: Place) -> Span {
+  @sources[place.script].script.expressions[place.node].span
+}
+
 fn Checker.fresh(edit self) -> Quantity { @solver.fresh(@scopes[@current].depth) }
 
 fn Checker.name_at(self, place: Place) -> Text? {
@@ -82,13 +87,11 @@ fn Checker.name_at(self, place: Place) -> Text? {
 }
 
 fn Checker.excerpt(self, place: Place) -> Text {
-  script = @sources[place.script].script
-  script.excerpt(script.expressions[place.node].span)
+  @sources[place.script].script.excerpt(@span_at(place))
 }
 
 fn Checker.fact(self, place: Place, take remark: Text? = none) -> Fact {
-  line = @sources[place.script].script.expressions[place.node].span.line
-  Fact { script: place.script, line, remark }
+  Fact { script: place.script, line: @span_at(place).line, remark }
 }
 
 fn Checker.run(edit self, block: Block) {
@@ -154,7 +157,7 @@ fn Checker.evaluate(edit self, node: Node) -> Operand {
       _ = @evaluate_all(bounds)
       slice_of(@evaluate(container).value)
     }
-    :comprehension(comprehension) => @comprehension(comprehension)
+    :comprehension(comprehension) => @comprehension(comprehension, @span_at(place))
     :call(call) => @call(call, place)
     :function(function) => @define(function)
     :class(class) => @define_class(class)
@@ -252,10 +255,13 @@ fn Checker.report(
   sides: Mismatch,
   at: Place,
 ) {
-  @clashes[(at, left.place, right.place)] = Clash {
+  clash = @in_terms_of_items(Clash {
     at,
     action,
     left: Side { place: left.place, quantity: sides.left },
     right: Side { place: right.place, quantity: sides.right },
-  }
+    remedy: Remedy { place: right.place, from: sides.right.unit, to: sides.left.unit },
+  })
+
+  @clashes[(at, left.place, right.place, clash.remedy.place)] = clash
 }

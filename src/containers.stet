@@ -101,7 +101,11 @@ fn Checker.item(edit self, whole: Operand, index: Node, place: Place) -> Value {
   level = @loop_of(index)
   if container is :tuple(members)
       and (whole_number(position) else @position_of(index)) is some(at) {
-    return members.get(if at < 0 { members.size + at } else { at })?.value else :unknown
+    member = members.get(if at < 0 { members.size + at } else { at }) else return :unknown
+    pass =
+      copy @scopes[@current].loops[level else return member.value].pass else return member.value
+    if not @are_mixed(members) { return member.value }
+    return @traced(member, at.floor_mod(members.size), pass.walk).value
   }
 
   if level is some(moving) { return @entry_of(container, moving) }
@@ -130,9 +134,9 @@ fn slice_of(container: Value) -> Value {
   if container is :tuple(members) { :bag(members) } else { container }
 }
 
-fn Checker.comprehension(edit self, comprehension: Comprehension) -> Value {
+fn Checker.comprehension(edit self, comprehension: Comprehension, span: Span) -> Value {
   @scopes[@current].layers.push(Map())
-  (members, is_ordered) = @generate(comprehension, 0)
+  (members, is_ordered) = @generate(comprehension, span, 0)
   _ = @scopes[@current].layers.pop()
   if is_ordered { :tuple(members) } else { :bag(members) }
 }

@@ -7,13 +7,19 @@ pub data Fact { script: Size, line: Size, remark: Text? = none }
 // A position in Evidence.steps, or none if nothing has been established.
 pub type Reason = Size?
 
-type Step { fact: Fact?, earlier: [Reason; 2] }
+type Step { fact: Fact?, earlier: [Reason; 2], is_withdrawal: Bool = false }
 pub type Evidence { steps: List<Step> }
 
 pub fn Evidence.new() -> Evidence { Evidence { steps: [] } }
 
 pub fn Evidence.note(edit self, take fact: Fact, earlier: Reason = none) -> Reason {
   @steps.push(Step { fact, earlier: [earlier, none] })
+  @steps.size - 1
+}
+
+// Returns a reason that has all the facts of `earlier` but this one.
+pub fn Evidence.without(edit self, take fact: Fact, earlier: Reason) -> Reason {
+  @steps.push(Step { fact, earlier: [earlier, none], is_withdrawal: true })
   @steps.size - 1
 }
 
@@ -26,14 +32,20 @@ pub fn Evidence.both(edit self, first: Reason, second: Reason) -> Reason {
 
 // Returns each fact behind a reason once, in the order of the scripts' lines.
 pub fn Evidence.facts(self, reason: Reason) -> List<Fact> {
-  var facts = Set<Fact>(), seen = Set<Size>(), pending: List<Reason> = [reason]
+  var facts = Set<Fact>(), withdrawn = Set<Fact>()
+  var seen = Set<Size>(), pending: List<Reason> = [reason]
   while pending.pop() is some(next) {
     at = next else continue
     if seen.has(at) { continue }
     seen.add(at)
-    if @steps[at].fact is some(fact) { facts.add(fact) }
+    if @steps[at].fact is some(fact) {
+      if @steps[at].is_withdrawal { withdrawn.add(fact) } else { facts.add(fact) }
+    }
+
     pending.extend(@steps[at].earlier)
   }
 
-  facts.keys().sorted_by(fact => (fact.script, fact.line, fact.remark else ""))
+  facts.difference(withdrawn)
+    .keys()
+    .sorted_by(fact => (fact.script, fact.line, fact.remark else ""))
 }

@@ -24,8 +24,11 @@ pub table Action | verb: Str              | preposition: Str {
 
 pub data Side { place: Place, quantity: Quantity }
 
+// The code to convert, which removes a clash if these two units measure the same thing.
+pub data Remedy { place: Place, from: Unit, to: Unit }
+
 // The right side is the one that arrives: the term that's added, or the value that's assigned.
-pub data Clash { at: Place, action: Action, left: Side, right: Side }
+pub data Clash { at: Place, action: Action, left: Side, right: Side, remedy: Remedy }
 
 pub fn Clash.headline(self, known: UnitTable) -> Text {
   (left, right) = (unit_text(known, @left.quantity), unit_text(known, @right.quantity))

@@ -109,7 +109,10 @@ fn Checker.join(edit self, paths: [Bindings]) {
 
 fn Checker.repeat(edit self, repeated: Loop) {
   source = repeated.each.map(each => @evaluate(each.source))
-  if repeated.each is some(each) and source is some(list) and @passes_over(list) is some(passes) {
+  if repeated.each is some(each)
+      and source is some(list)
+      and @passes_over(list, Walk { target: @place(each.target), span: repeated.span })
+        is some(passes) {
     return @write_out(repeated, each, passes)
   }
 

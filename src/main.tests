@@ -259,3 +259,30 @@ test "a loop may print mixed items, compare them with a number or convert each" 
     """
   expect run_on_vessel(code) == 0 and Stdout.out == "0 clashes in 1 script\n"
 }
+
+test "the odd item is the one to convert, on either side and through a power" {
+  code = each(
+    "for x in losses:\n  x > limit_bar",
+    "for x in losses:\n  limit_bar < x",
+    "for x in losses:\n  x - limit_bar",
+    "for x in losses:\n  force = x * area_m2; total += force",
+    "for i in range(len(losses)):\n  total += losses[i]",
+    "for x in losses:\n  total_psi += x * PSI_PER_BAR",
+    "for y in [2 * x for x in losses]:\n  total += y",
+    "pass\nsum(abs(x) for x in losses)",
+    "pass\nsum(x ** 2 for x in losses)",
+    "pass\nmax(1 / x for x in losses)",
+  )
+
+  expect run("-t units a.py", "losses = [choke_bar, riser_psi]; total = 0\n{code}") == 1
+  expect Stdout.out.starts_with("a.py:3: ") and Stdout.out.ends_with("\n1 clash in 1 script\n")
+  expect Stdout.out.contains("suggestion: multiply `riser_psi` by 1 / PSI_PER_BAR\n")
+  expect Stdout.out.contains(": {code.lines().first_where(line => line.contains("for")) else ""}\n")
+}
+
+test "after its loop a total is named as itself, and the loop's variable has no one unit" {
+  code = "total = 0\nfor x in [a_bar, b_m]:\n  total += x\ntotal + c_psi"
+  expect run("-t units --units a.py", code) == 1
+  expect Stdout.out.starts_with("a.py:1: total is bar\na.py:2: x is unknown\n")
+  expect Stdout.out.contains("  `total` is bar\n")
+}

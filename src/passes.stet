@@ -3,7 +3,7 @@
 part of checker
 
 // One of the `count` passes of a loop. `entries` has what it has read from lists of unknown unit.
-type Pass { count: Size, is_first: Bool, entries: List<(Powers, Quantity)> = [] }
+type Pass { walk: Walk, count: Size, is_first: Bool, entries: List<(Powers, Quantity)> = [] }
 
 // The passes of nested loops multiply. Past this many, an inner loop is only written out in the
 // first pass of those around it, and otherwise takes just its first item.
@@ -31,21 +31,31 @@ fn Checker.mixed_members(edit self, list: Value) -> List<Operand>? {
 }
 
 // The item of each pass, and whether the loop is sure to take just these, in this order.
-type Passes { items: List<Operand>, is_exact: Bool }
+type Passes { walk: Walk, items: List<Operand>, is_exact: Bool }
+
+fn Passes.pass(self, position: Size) -> Pass {
+  Pass { walk: @walk, count: @items.size, is_first: position == 0 }
+}
 
 // Returns none if one pass can stand for them all.
-fn Checker.passes_over(edit self, source: Operand) -> Passes? {
-  items = try (@mixed_members(source.value) else @positions_in(source.place))
+fn Checker.passes_over(edit self, source: Operand, walk: Walk) -> Passes? {
+  members = @mixed_members(source.value)
+  items = if members is some(mixed) {
+    @traced_members(mixed, walk)
+  } else {
+    try @positions_in(source.place)
+  }
+
   outer = @scopes[@current].loops.filter_map(open => open.pass)
   var total = items.size
   for pass in outer {
     total *= pass.count
     if total <= max_nested_passes { continue }
     if outer.all(each => each.is_first) { break }
-    return Passes { items: [items[0]], is_exact: false }
+    return Passes { walk, items: [items[0]], is_exact: false }
   }
 
-  Passes { items, is_exact: source.value is not :bag(_) }
+  Passes { walk, items, is_exact: source.value is not :bag(_) }
 }
 
 // Returns the positions that `range(len(xs))` or the like gives, if xs is a list of mixed items.
@@ -135,7 +145,7 @@ fn Checker.enumerated(edit self, list: Operand, start: Operand?, place: Place) -
 fn Checker.write_out(edit self, repeated: Loop, each: Each, passes: Passes) {
   var breaks = List<Bindings>()
   for at, item in passes.items {
-    pass = Pass { count: passes.items.size, is_first: at == 0 }
+    pass = passes.pass(at)
     @scopes[@current].loops.push(OpenLoop { assigned: repeated.assigned, pass })
     @assign(each.target, item)
     ends = @run_body(repeated)
@@ -154,19 +164,24 @@ fn Checker.write_out(edit self, repeated: Loop, each: Each, passes: Passes) {
 
 // Returns the values that a comprehension makes, from the clause at `depth` inward, and whether
 // that's all of them in their order.
-fn Checker.generate(edit self, comprehension: Comprehension, depth: Size) -> (List<Operand>, Bool) {
+fn Checker.generate(
+  edit self,
+  comprehension: Comprehension,
+  span: Span,
+  depth: Size,
+) -> (List<Operand>, Bool) {
   clause =
     comprehension.clauses.get(depth) else return ([shallow(@evaluate(comprehension.element))], true)
   source = @evaluate(clause.each.source)
-  passes = @passes_over(source)
+  passes = @passes_over(source, Walk { target: @place(clause.each.target), span })
   items = passes?.items else [@element(source)]
   var made = List<Operand>(), is_ordered = passes?.is_exact == true and clause.conditions.is_empty()
   for at, item in items {
-    pass = passes.map(_ => Pass { count: items.size, is_first: at == 0 })
+    pass = passes?.pass(at)
     @scopes[@current].loops.push(OpenLoop { assigned: clause.assigned, pass })
     @assign(clause.each.target, item)
     _ = @evaluate_all(clause.conditions)
-    (values, is_whole) = @generate(comprehension, depth + 1)
+    (values, is_whole) = @generate(comprehension, span, depth + 1)
     made.append(values)
     is_ordered = is_ordered and is_whole
     _ = @scopes[@current].loops.pop()

@@ -3,7 +3,7 @@ import printf
 import ./checker { Analysis }
 import ./conversions
 import ./evidence { Evidence, Reason }
-import ./findings { Clash, Place, Side, Source, Variable, WrongFactor, unit_text }
+import ./findings { Clash, Place, Remedy, Side, Source, Variable, WrongFactor, unit_text }
 import ./powers { Powers }
 import ./unit_table { UnitTable }
 import ./units { Unit }
@@ -35,7 +35,7 @@ fn Writer.opening(self, place: Place, headline: Str) -> List<Text> {
 
 fn Writer.clash(self, clash: Clash) -> Text {
   opening = @opening(clash.at, clash.headline(@known))
-  paragraph(opening + @side(clash.left) + @side(clash.right) + @advice(clash))
+  paragraph(opening + @side(clash.left) + @side(clash.right) + @advice(clash.remedy))
 }
 
 fn Writer.wrong_factor(self, wrong: WrongFactor) -> Text {
@@ -44,13 +44,13 @@ fn Writer.wrong_factor(self, wrong: WrongFactor) -> Text {
   paragraph(opening + @side(wrong.variable) + [correction])
 }
 
-fn Writer.advice(self, clash: Clash) -> List<Text> {
-  (from, to) = (clash.right.quantity.unit, clash.left.quantity.unit)
+fn Writer.advice(self, remedy: Remedy) -> List<Text> {
+  (from, to) = (remedy.from, remedy.to)
   if not @known.units.are_convertible(from, to) {
     return ["  no conversion exists, since these measure different things"]
   }
 
-  code = @code(clash.right.place)
+  code = @code(remedy.place)
   suggestion = if conversions.find(@known, from, to) is some(steps) {
     "multiply `{code}` by {conversions.python_text(steps)}"
   } else {

@@ -9,14 +9,35 @@ import ./powers { Powers }
 import ./units { Unit, Units }
 
 // The unit of a value: a product of unknowns and of the table's units.
-pub data Quantity { unknowns: Powers, unit: Unit, reason: Reason = none }
+pub data Quantity { unknowns: Powers, unit: Unit, reason: Reason = none, trace: Trace? = none }
+
+// Says that a value is a multiple of one of a loop's items, raised to this power. Solving ignores
+// it.
+pub data Trace { item: Size, exponent: Fraction }
+
+fn Trace.raised(self, exponent: Fraction) -> Trace? {
+  if exponent.is_zero() { none } else { Trace { item: @item, exponent: @exponent.times(exponent) } }
+}
+
+// A product of two items is traced to the first.
+fn trace_of_product(left: Trace?, right: Trace?) -> Trace? {
+  (some(a), some(b)) = (left, right) else return left else right
+  if a.item != b.item { return a }
+  exponent = a.exponent.plus(b.exponent)
+  if exponent.is_zero() { none } else { Trace { item: a.item, exponent } }
+}
 
 pub fn Quantity.of(take unit: Unit, reason: Reason = none) -> Quantity {
   Quantity { unknowns: Powers.one(), unit, reason }
 }
 
 pub fn Quantity.raised(self, exponent: Fraction) -> Quantity {
-  Quantity { unknowns: @unknowns.raised(exponent), unit: @unit.raised(exponent), reason: @reason }
+  Quantity {
+    unknowns: @unknowns.raised(exponent),
+    unit: @unit.raised(exponent),
+    reason: @reason,
+    trace: @trace?.raised(exponent),
+  }
 }
 
 // Two sides that can't be equal, whatever their unknowns turn out to be.
@@ -44,6 +65,7 @@ pub fn Solver.product(
   left.unknowns.multiply(right.unknowns, exponent)
   left.unit.multiply(right.unit, exponent)
   left.reason = @evidence.both(left.reason, right.reason)
+  left.trace = trace_of_product(left.trace, right.trace?.raised(exponent))
   left
 }
 
@@ -76,7 +98,7 @@ fn Solver.solved_in(self, quantity: Quantity) -> List<Int> {
 }
 
 fn Solver.substitute(edit self, quantity: Quantity) -> Quantity {
-  var result = Quantity.of(quantity.unit, quantity.reason)
+  var result = Quantity { ..quantity, unknowns: Powers.one() }
   for key, exponent in quantity.unknowns.exponents {
     if @unknowns[key].solution is some(solution) {
       result = @product(result, solution, exponent)

@@ -151,7 +151,8 @@ class Translator:
         return Statement.branch([self.block(path) for path in paths])
 
     def loop(self, node, each, body, is_endless):
-        return Statement.repeat(Loop(each, self.block(body), self.block(node.orelse), assigned(node), is_endless))
+        blocks = self.block(body), self.block(node.orelse)
+        return Statement.repeat(Loop(span(node), each, *blocks, assigned(node), is_endless))
 
     def import_module(self, alias):
         module = alias.name if alias.asname else alias.name.partition(".")[0]

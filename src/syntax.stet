@@ -17,6 +17,11 @@ pub data Script {
 // Lines count from 1, and columns count bytes from 0, as they do in Python.
 pub data Span { line: Size, column: Size, end_line: Size, end_column: Size }
 
+pub fn Span.contains(self, inner: Span) -> Bool {
+  (@line, @column) <= (inner.line, inner.column)
+    and (inner.end_line, inner.end_column) <= (@end_line, @end_column)
+}
+
 pub data Expression { span: Span, form: Form }
 pub type Operator = add | subtract | multiply | divide | floor_divide | remainder | power
 
@@ -84,6 +89,7 @@ pub type Statement =
 
 // A `for` has an `each`, and a `while` has its condition at the start of its body.
 pub data Loop {
+  span: Span,
   each: Each?,
   body: Block,
   otherwise: Block,      // its `else`
