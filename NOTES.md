@@ -38,6 +38,8 @@ Variables
 Loops
 - A loop or a comprehension over items that don't share a unit is checked as if it were written out for each item, also through `zip`, `enumerate` and `range(len(xs))`. `--units` calls a variable unknown if its unit differs between the passes.
 - A clash in a pass is reported for each odd item, cites the loop's line, and suggests converting that item. A side that has its item's unit is named as the item. Of two items, the later is the odd one.
+- A pass skips a branch that its item's literals rule out, as in `if unit == "bar"`, `if i in (0, 1)` or `if not is_metric`. Under any other condition, every item may take either branch.
+- A slice with fixed bounds has just the members that it selects. A loop treats a member that may have been replaced or removed as unknown.
 - Where such loops nest and would take over 1,000 passes, each item of each is still checked, but not each combination of them.
 - The values of a dictionary, and the items of a mixed list that's passed to a function, are unknown, as they are for `sum`.
 

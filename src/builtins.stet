@@ -156,6 +156,7 @@ fn Checker.call_method(
     return @labeled(text, place) else :unknown
   }
 
+  if name is "pop" | "remove" | "clear" { @forget_members(owner.value) }
   is_addition = name is "append" | "insert" | "extend"
     or (name == "add" and members_of(owner.value) is not none)
   if is_addition and given.last() is some(added) {

@@ -1,6 +1,6 @@
 // Walks through the scripts, and tells the solver which units have to be the same.
-part arithmetic, builtins, calls, cleaning, containers, flow, inventory, items, modules, numbers
-part objects, passes, variables
+part arithmetic, builtins, calls, cleaning, containers, flow, inventory, items, literals, modules
+part numbers, objects, passes, variables
 
 import ./conversions
 import ./evidence { Fact, Reason }
@@ -43,6 +43,8 @@ type Checker {
   possible_factors: List<WrongFactor> = [],
   sightings: List<Sighting> = [],
   items: List<Item> = [],
+  literals: Map<SlotId, Literal> = Map(),  // what passes have assigned
+  replaced: Set<Place> = Set(),            // members that may no longer be in their list
   slots: List<Slot> = [],
   routines: List<Routine> = [],
   scopes: List<Scope> = [],
@@ -95,7 +97,18 @@ fn Checker.fact(self, place: Place, take remark: Text? = none) -> Fact {
 }
 
 fn Checker.run(edit self, block: Block) {
-  for statement in copy @sources[@script()].script.blocks[block] { @execute(statement) }
+  var is_hidden = false
+  for statement in copy @sources[@script()].script.blocks[block] {
+    // After `if unit == "bar": continue`, the rest of the block isn't for that item.
+    if not is_hidden and not @scopes[@current].is_reachable and @is_in_pass() {
+      @hide_items()
+      is_hidden = true
+    }
+
+    @execute(statement)
+  }
+
+  if is_hidden { @show_items() }
 }
 
 fn Checker.execute(edit self, statement: Statement) {
@@ -105,8 +118,9 @@ fn Checker.execute(edit self, statement: Statement) {
       operand = @evaluate(node)
       for target in targets { @assign(target, operand) }
     }
-    :branch(blocks) => @branch(blocks)
+    :branch(conditions, blocks) => @branch(conditions, blocks)
     :repeat(repeated) => @repeat(repeated)
+    :remove_from(node) => @forget_members(@evaluate(node).value)
     :import_all(module) => @import_all(module)
     :break_loop => @jump(is_break: true)
     :continue_loop => @jump(is_break: false)
@@ -119,7 +133,7 @@ fn Checker.evaluate(edit self, node: Node) -> Operand {
   value: Value = match @form(node) {
     :number(digits) => @literal(digits, place)
     :text(_) => :text
-    :nothing => :unknown
+    :nothing | :flag(_) => :unknown
     :variable(name) => @read_variable(name, place)
     :negative(inner) => negated(@evaluate(inner).value)
     :binary(left, operator, right) => @binary(@evaluate(left), operator, @evaluate(right), place)
@@ -127,10 +141,11 @@ fn Checker.evaluate(edit self, node: Node) -> Operand {
       for run in runs { _ = @combine_all(:compare, @evaluate_all(run)) }
       :unknown
     }
-    :choice(conditions, options) => {
-      _ = @evaluate_all(conditions)
-      @merge(@evaluate_all(options))?.value else :unknown
+    :equality(equality) => {
+      _ = @evaluate(equality.subject)
+      :unknown
     }
+    :choice(conditions, options) => @choose(conditions, options)
     :named(target, inner) => {
       @assign(target, @evaluate(inner))
       @evaluate(target).value
@@ -155,7 +170,7 @@ fn Checker.evaluate(edit self, node: Node) -> Operand {
     :item(container, index) => @item(@evaluate(container), index, place)
     :slice(container, bounds) => {
       _ = @evaluate_all(bounds)
-      slice_of(@evaluate(container).value)
+      @slice(@evaluate(container).value, bounds)
     }
     :comprehension(comprehension) => @comprehension(comprehension, @span_at(place))
     :call(call) => @call(call, place)

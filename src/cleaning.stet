@@ -112,7 +112,7 @@ fn Checker.step_of(self, name: Str, arguments: Arguments) -> Builtin? {
 // Says whether an index selects rows, as in xs[xs > 0], and so can't name one field of a record.
 fn Checker.is_mask(self, index: Node) -> Bool {
   match @form(index) {
-    :comparison(_) => true
+    :comparison(_) | :equality(_) => true
     :opaque(parts) => parts.any(part => @is_mask(part))
     :call(call) => @name_at(@place(call.callee))
       is some("notna" | "notnull" | "isna" | "isnull" | "isnan" | "isfinite" | "between")

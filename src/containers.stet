@@ -33,7 +33,14 @@ fn Checker.joined(edit self, lists: [Operand]) -> Value {
     // Where paths meet, their lists mostly begin alike, and those members needn't be searched for.
     for at, member in members {
       if distinct.get(at) == member { continue }
-      if not distinct.any(other => @are_alike(other.value, member.value)) { distinct.push(member) }
+      alike = distinct.find_where(other => @are_alike(other.value, member.value)) else {
+        distinct.push(member)
+        continue
+      }
+
+      if @replaced.has(distinct[alike].place) and not @replaced.has(member.place) {
+        distinct[alike] = member
+      }
     }
   }
 
@@ -134,6 +141,41 @@ fn slice_of(container: Value) -> Value {
   if container is :tuple(members) { :bag(members) } else { container }
 }
 
+// Returns just the members that are selected, if the bounds are fixed.
+fn Checker.slice(edit self, container: Value, bounds: [Node]) -> Value {
+  :tuple(members) = container else return container
+  var fixed: List<Int> = [0, members.size, 1]
+  for at, bound in bounds {
+    if @form(bound) is not :nothing { fixed[at] = @position_of(bound) else return :bag(members) }
+  }
+
+  if fixed[2] < 1 { return :bag(members) }
+  (start, end) = (slice_bound(fixed[0], members.size), slice_bound(fixed[1], members.size))
+  var selected = List<Operand>()
+  for at in start..end {
+    if (at - start) % fixed[2] == 0 { selected.push(members[at]) }
+  }
+
+  :tuple(selected)
+}
+
+// Python counts a negative bound from the end, and stops any bound at the ends.
+fn slice_bound(bound: Int, size: Size) -> Int {
+  if bound < 0 { max(size + bound, 0) } else { min(bound, size) }
+}
+
+// A list keeps a member that may have been replaced or removed, but a loop doesn't count on it.
+fn Checker.forget_members(edit self, list: Value, index: Node? = none) {
+  members = members_of(list) else return
+  if list is :tuple(_) and index is some(node) and @position_of(node) is some(at) {
+    if members.get(if at < 0 { members.size + at } else { at }) is some(member) {
+      @replaced.add(member.place)
+    }
+  } else {
+    @replaced.extend(members.map(member => member.place))
+  }
+}
+
 fn Checker.comprehension(edit self, comprehension: Comprehension, span: Span) -> Value {
   @scopes[@current].layers.push(Map())
   (members, is_ordered) = @generate(comprehension, span, 0)
@@ -159,6 +201,7 @@ fn Checker.assign_item(edit self, container: Node, index: Node, place: Place, op
   if is_keyed or @is_labeled(whole.place) { return @require_same(:assign, target, operand) }
 
   if members_of(whole.value) is not none {
+    @forget_members(whole.value, index)
     @update(container, @joined([whole, Operand { ..operand, value: tuple_of([operand]) }]))
   } else if @mismatch(target, operand) is not none {
     @update(container, :unknown)

@@ -82,13 +82,13 @@ fn Checker.paths_agree(edit self, first: Operand, other: Operand) -> Bool {
 }
 
 // Runs blocks of which exactly one is taken.
-fn Checker.branch(edit self, blocks: [Block]) {
+fn Checker.branch(edit self, conditions: [Node], blocks: [Block]) {
   was_reachable = @scopes[@current].is_reachable
   var paths = List<Bindings>()
-  for block in blocks {
-    @scopes[@current].is_reachable = was_reachable
-    @scopes[@current].layers.push(Map())
-    @run(block)
+  for at, is_possible in @possible(conditions, blocks.size) {
+    @scopes[@current].is_reachable = was_reachable and is_possible
+    if is_possible { @scopes[@current].layers.push(Map()) } else { @hide_items() }
+    @run(blocks[at])
     changes = @scopes[@current].layers.pop() else panic("this branch pushed a layer")
     if @scopes[@current].is_reachable { paths.push(changes) }
   }

@@ -70,6 +70,7 @@ test "a mixed list is followed however it's built, nested or walked" {
     "for i in range(1, len(losses)):\n losses[i] - losses[i - 1]",
     "for i, _ in enumerate(losses, start=1):\n total += losses[i - 1]",
     "for x, top in zip(losses, tops_bar):\n x > top",
+    "for x in [-a_bar, -b_psi]:\n total += x",
     "for x in [read(), choke_bar]:\n x > top_psi",
     "pass\nmax(x for xs in [losses] for x in xs if x > 0)",
     "pass\nfor p_bar in losses: pass",
@@ -111,4 +112,50 @@ test "break and continue end a pass as they would in Python" {
 test "deeply nested loops don't take a pass for every combination" {
   clauses = List.filled_by(30, level => "for x{level} in losses").join(" ")
   expect lines_of("{losses}[x29 > top_bar {clauses}]") == [2]
+}
+
+const rows = "rows = [(choke_bar, 'bar', True), (riser_psi, 'psi', False)]; total = 0\n"
+
+test "each item may be converted on a branch of its own" {
+  body = each(
+    "if unit == 'bar': p = p * PSI_PER_BAR\n total_psi += p",
+    "if unit not in ('psi', 'psig'): total += p * 14.5038\n else: total += p",
+    "total += p * PSI_PER_BAR if is_metric else p",
+    "if not is_metric: continue\n total_bar += p",
+    "if i != 0: p /= PSI_PER_BAR\n total += p",
+    "match unit:\n  case 'bar': q = p * PSI_PER_BAR\n  case _: q = p\n total += q",
+  )
+
+  expect clashes("{rows}for i, (p, unit, is_metric) in enumerate(rows):\n {body}") == []
+  expect clashes("{rows}sum(p for p, unit, _ in rows if unit == 'bar')") == []
+}
+
+test "a branch is checked for the items that may take it, and even if none does" {
+  header = "{rows}for p, unit, _ in rows:\n"
+  expect lines_of(
+    "{header} if {each("unit == 'psi'", "unit in wanted", "unit != 0")}: total_bar += p"
+  ) == [3]
+  expect lines_of("{header} if unit == 'kpa': a_m + b_ft; total += p") == [3]
+  expect lines_of("{header} unit = read()\n if unit == 'bar': total_bar += p") == [4]
+  expect lines_of("{header} n = 0; n += k\n if n == 1: total_bar += p") == [4]
+  expect lines_of("{rows}[a_m + b_ft for p, unit, _ in rows if unit == 'kpa']") == [2]
+}
+
+test "a loop doesn't see the items that were sliced off, replaced or removed" {
+  code = each(
+    "xs = [d_m, a_bar, b_bar, t_s][1:-1]",
+    "xs = [a_bar, b_psi]; xs = xs[:1]",
+    "xs = [a_bar, d_m, b_bar][::2]",
+    "xs = [a_bar, b_psi]; xs[1] /= PSI_PER_BAR",
+    "xs = [a_psi, b_psi]\nfor i in range(2): xs[i] = xs[i] / PSI_PER_BAR",
+    "xs = [a_bar, b_psi]\nfor i, x in enumerate(xs): xs[i] = x * ks[i]",
+    "xs = [d_m, a_bar]; {each("xs.pop(0)", "xs.remove(d_m)", "del xs[0]")}",
+  )
+
+  expect clashes("{code}\nfor {each("x in xs", "i, x in enumerate(xs)")}: total_bar += x") == []
+}
+
+test "but it sees those that are left" {
+  code = each("xs = xs[1:]", "xs = xs[::-1]", "xs = xs[n:]", "xs[0] = c_bar", "xs[i] = c_psi")
+  expect lines_of("xs = [a_bar, b_psi, b_bar]; {code}\nfor x in xs: total_bar += x") == [2]
 }

@@ -20,13 +20,26 @@ fn Checker.are_mixed(edit self, members: [Operand]) -> Bool {
   members.any(member => @is_measured(member)) and @common_to(members) is :unknown
 }
 
-// A number that's written in a list has a unit to solve for, but is no evidence of one.
+// A literal in a list has a unit to solve for, but is no evidence of one.
 fn Checker.is_measured(self, member: Operand) -> Bool {
-  quantity_of(member.value) is not none and @form_at(member.place) is not :number(_) | :negative(_)
+  var form = @form_at(member.place)
+  if form is :negative(inner) { form = @form_at(Place { ..member.place, node: inner }) }
+  quantity_of(member.value) is not none and form is not :number(_) | :flag(_) | :nothing
+}
+
+// Returns a list's members as a loop finds them.
+fn Checker.items_of(self, list: Value) -> List<Operand>? {
+  members_of(list)?.map(member => {
+    if @replaced.has(member.place) {
+      Operand { value: :unknown, place: member.place }
+    } else {
+      member
+    }
+  })
 }
 
 fn Checker.mixed_members(edit self, list: Value) -> List<Operand>? {
-  members = try members_of(list)
+  members = try @items_of(list)
   if @are_mixed(members) { members } else { none }
 }
 
@@ -113,7 +126,7 @@ fn Checker.zipped(edit self, lists: [Operand], place: Place) -> Value {
   var columns = List<List<Operand>>()
   count = members_of(lists[lead].value)?.size else panic("a mixed list has members")
   for at, list in lists {
-    if members_of(list.value) is some(members)
+    if @items_of(list.value) is some(members)
         and (at == lead or (is_ordered and list.value is :tuple(_))) {
       columns.push(members)
     } else {
@@ -181,8 +194,10 @@ fn Checker.generate(
     @scopes[@current].loops.push(OpenLoop { assigned: clause.assigned, pass })
     @assign(clause.each.target, item)
     _ = @evaluate_all(clause.conditions)
+    is_skipped = clause.conditions.any(condition => @outcome_of(condition) == false)
+    if is_skipped { @hide_items() }
     (values, is_whole) = @generate(comprehension, span, depth + 1)
-    made.append(values)
+    if is_skipped { @show_items() } else { made.append(values) }
     is_ordered = is_ordered and is_whole
     _ = @scopes[@current].loops.pop()
   }

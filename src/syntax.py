@@ -8,8 +8,8 @@ import sys
 import warnings
 from decimal import Decimal
 
-from stet import Call, Class, Clause, Comprehension, Each, Expression, Form, Function, FunctionKind
-from stet import Keyword, Loop, Operator, Parameter, Script, Span, Statement, Unparsable
+from stet import Call, Class, Clause, Comprehension, Each, Equality, Expression, Form, Function
+from stet import FunctionKind, Keyword, Loop, Operator, Parameter, Script, Span, Statement, Unparsable
 
 # Python warns about things such as "\d" in a string, which have nothing to do with units.
 warnings.simplefilter("ignore")
@@ -106,12 +106,14 @@ class Translator:
                 combined = self.add(node, binary(changed, operator, self.expression(value)))
                 return [Statement.assign([changed], combined)]
             case ast.If(test, body, otherwise):
-                return [*self.statements(test), self.branch([body, otherwise])]
+                condition = self.expression(test)
+                return [Statement.evaluate(condition), self.branch([condition], [body, otherwise])]
             case ast.Try() | ast.TryStar():
                 paths = [node.body + node.orelse, *(handler.body for handler in node.handlers)]
-                return [self.branch(paths), *self.sequence(node.finalbody)]
+                return [self.branch([], paths), *self.sequence(node.finalbody)]
             case ast.Match(subject, cases):
-                return [*self.statements(subject), self.branch([[case] for case in cases] + [[]])]
+                conditions = [self.add(case.pattern, self.matches(subject, case)) for case in cases]
+                return [*self.statements(subject), self.branch(conditions, [[case] for case in cases] + [[]])]
             case ast.MatchAs(name=str() as name) | ast.MatchStar(str() as name):
                 return [Statement.assign([self.add(node, Form.variable(name))], self.add(node, Form.nothing))]
             case ast.withitem(context, target) if target:
@@ -120,6 +122,9 @@ class Translator:
                 return [self.loop(node, Each(self.expression(target), self.expression(source)), body, False)]
             case ast.While(test, body):
                 return [self.loop(node, None, [test, *body], isinstance(test, ast.Constant) and bool(test.value))]
+            case ast.Delete(targets):
+                lists = [target.value for target in targets if isinstance(target, ast.Subscript)]
+                return [*self.sequence(targets), *map(Statement.remove_from, self.each(lists))]
             case ast.Break():
                 return [Statement.break_loop]
             case ast.Continue():
@@ -147,8 +152,19 @@ class Translator:
                 return [Statement.evaluate(self.expression(node))]
         return self.sequence(ast.iter_child_nodes(node))
 
-    def branch(self, paths):
-        return Statement.branch([self.block(path) for path in paths])
+    def branch(self, conditions, paths):
+        return Statement.branch(conditions, [self.block(path) for path in paths])
+
+    def matches(self, subject, case):
+        match subject, case:
+            case ast.Name(), ast.match_case(ast.MatchValue(literal), None):
+                return self.equality(subject, [literal], False)
+            case _, ast.match_case(ast.MatchAs(None), None):
+                return Form.flag(True)
+        return Form.nothing
+
+    def equality(self, subject, options, is_negated):
+        return Form.equality(Equality(self.expression(subject), self.each(options), is_negated))
 
     def loop(self, node, each, body, is_endless):
         blocks = self.block(body), self.block(node.orelse)
@@ -207,6 +223,8 @@ class Translator:
         match node:
             case ast.Constant(None):
                 return Form.nothing
+            case ast.Constant(bool() as flag):
+                return Form.flag(flag)
             case ast.Constant(str() as text):
                 return Form.text(valid(text))
             case ast.Constant(number) if type(number) in (int, float):
@@ -218,9 +236,15 @@ class Translator:
                 return Form.negative(self.expression(operand))
             case ast.UnaryOp(ast.UAdd(), operand):
                 return self.form(operand)
+            case ast.UnaryOp(ast.Not(), ast.Name() as name):
+                return self.equality(name, [ast.copy_location(ast.Constant(False), node)], False)
             case ast.BinOp(left, operator, right):
                 return binary(self.expression(left), operator, self.expression(right))
-            case ast.Compare(left, [ast.In() | ast.NotIn()], [ast.Tuple() | ast.List() | ast.Set() as listed]):
+            case ast.Compare(ast.Name() as name, [ast.Eq() | ast.NotEq() as test], [ast.Constant() as literal]):
+                return self.equality(name, [literal], isinstance(test, ast.NotEq))
+            case ast.Compare(left, [ast.In() | ast.NotIn() as test], [ast.Tuple() | ast.List() | ast.Set() as listed]):
+                if isinstance(left, ast.Name) and all(isinstance(member, ast.Constant) for member in listed.elts):
+                    return self.equality(left, listed.elts, isinstance(test, ast.NotIn))
                 sought = self.expression(left)
                 return Form.comparison([[sought, member] for member in self.each(listed.elts)] or [[sought]])
             case ast.Compare(left, operators, rights):
@@ -240,8 +264,9 @@ class Translator:
             case ast.Dict(keys, values):
                 names = [self.expression(key) if key else self.add(node, Form.nothing) for key in keys]
                 return Form.dictionary([Keyword(*entry) for entry in zip(names, self.each(values))])
-            case ast.Subscript(container, ast.Slice() as bounds):
-                return Form.slice(self.expression(container), self.inside(bounds))
+            case ast.Subscript(container, ast.Slice(start, end, step)):
+                bounds = [bound or ast.copy_location(ast.Constant(None), node) for bound in (start, end, step)]
+                return Form.slice(self.expression(container), self.each(bounds))
             case ast.Subscript(container, index):
                 return Form.item(self.expression(container), self.expression(index))
             case ast.ListComp(element) | ast.SetComp(element) | ast.GeneratorExp(element):

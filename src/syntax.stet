@@ -28,11 +28,13 @@ pub type Operator = add | subtract | multiply | divide | floor_divide | remainde
 pub type Form =
   | number(Text)  // the value in decimal
   | text(Text)
+  | flag(Bool)
   | nothing  // None
   | variable(Text)
   | negative(Node)
   | binary(Node, Operator, Node)
   | comparison(List<List<Node>>)  // in each list, every operand is compared with the next
+  | equality(Equality)
   | choice(conditions: List<Node>, options: List<Node>)  // a if c else b
   | named(target: Node, value: Node)  // x := e
   | module(Text)  // what an `import` assigns, by its dotted name
@@ -42,6 +44,7 @@ pub type Form =
   | starred(Node)
   | dictionary(List<Keyword>)
   | item(container: Node, index: Node)
+  // a start, an end and a step, each of which may be :nothing
   | slice(container: Node, bounds: List<Node>)
   | comprehension(Comprehension)
   | call(Call)
@@ -49,6 +52,9 @@ pub type Form =
   | class(Class)
   | result(Node)        // the value of a `return` or a `yield`
   | opaque(List<Node>)  // anything else, with the expressions inside it
+
+// A variable that's compared with literals, as in `unit == "bar"`, `i not in (0, 1)` or `not done`.
+pub data Equality { subject: Node, options: List<Node>, is_negated: Bool }
 
 pub data Comprehension { element: Node, clauses: List<Clause> }
 pub data Clause { each: Each, conditions: List<Node>, assigned: List<Text> }
@@ -80,8 +86,10 @@ pub data Class { bases: List<Node>, fields: List<Node>, body: Block }
 pub type Statement =
   | evaluate(Node)
   | assign(targets: List<Node>, value: Node)
-  | branch(List<Block>)  // exactly one of them runs
+  // exactly one runs, and the first few may have a condition
+  | branch(conditions: List<Node>, List<Block>)
   | repeat(Loop)
+  | remove_from(Node)  // del xs[i]
   | import_all(Text)
   | break_loop
   | continue_loop

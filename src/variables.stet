@@ -128,15 +128,19 @@ fn Checker.assign_variable(edit self, name: Str, place: Place, operand: Operand)
   }
 
   // A line such as `total += x` leaves the unit as it was, and isn't evidence for it.
+  literal = if @is_in_pass() { @literal_of(operand) } else { none }
   if @scopes[@current].lookup(name) is some(slot)
       and @slots[slot] is :holds(held)
-      and held.value == operand.value {
+      and held.value == operand.value
+      and literal == @literals.get(slot) {
     return
   }
 
   stored = Operand { value: @stored(operand.value, place), place }
   if not @is_import(operand.place) { @sight(stored) }
-  @bind(name, stored)
+  slot = @new_slot(:holds(stored))
+  @scopes[@current].bind(name, slot)
+  if literal is some(assigned) { @literals[slot] = assigned }
 }
 
 // Any function might set such a variable at any time, so it has one unit throughout.
