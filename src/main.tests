@@ -286,3 +286,14 @@ test "after its loop a total is named as itself, and the loop's variable has no 
   expect Stdout.out.starts_with("a.py:1: total is bar\na.py:2: x is unknown\n")
   expect Stdout.out.contains("  `total` is bar\n")
 }
+
+test "a number that's just the ratio needed is the conversion" {
+  code = """
+    p_kpa = p_bar * 100
+    back_bar = p_kpa / 100
+    q_bpd = q_m3h * 150.96
+    rate = test_m3h * 150.96
+    total_bpd = rate + export_bpd
+    """
+  expect run_on_vessel(code) == 0 and Stdout.out == "0 clashes in 1 script\n"
+}
