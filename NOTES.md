@@ -5,7 +5,7 @@ None.
 
 ## Rules that must always hold
 1. Adding or comparing different units is always reported, even when both measure pressure, and whether the values came through cleaning steps, a loop or neither.
-2. A script whose units agree gets no report.
+2. A script whose units agree, or that converts by the right number, gets no report, and so no advice to convert again.
 3. Exponents and conversion ratios are exact fractions, and are never rounded.
 4. A variable with too little evidence stays unknown.
 5. A clash comes with the lines that established both sides.
@@ -21,6 +21,9 @@ Names
 Numbers
 - A bare number takes the unit of what it's added to, compared with or stored in. As a factor it has no unit, unless it's the value of one of the table's constants. So `p_bar = 0.0981 * depth_m` is reported until that gradient has a name.
 - A number stands for a constant, or for a conversion's inverse, if it's within 0.1% of it. A whole value has to be exact, and one near 1 has to be closer, so that 1.02 stays a margin.
+- Where two sides would clash, a bare factor that's just the ratio needed, by the same closeness, is the conversion, whether or not the table names it. So are several whose product is, as in `p_bar * 100 * 1000`. Any other number stays a plain factor, and a suggestion leaves it in.
+- The first unit that a product meets and can agree with is its unit from then on. A function's product is read afresh in each call only if its unit depends on the arguments.
+- Of a product's bare factors, only the six furthest from 1 can be read in these ways, and at most four at once.
 - A number that fits two constants with different units is unknown.
 - A number that's passed to a function takes whatever unit the call needs, so it can hide a clash unless the parameter is labeled.
 - A variable that's given a number, and is then solved as one of the table's conversions, is reported unless it has that value. So is a wrong value for a name such as `PSI_PER_BAR`. These count as clashes.

@@ -8,7 +8,7 @@ import ./findings { Action, Clash, Place, Remedy, Side, Source, Variable, Verdic
 import ./fraction { Fraction }
 import ./labels { Label }
 import ./powers { Powers }
-import ./solver { Mismatch, Quantity, Renaming, Solver, Trace }
+import ./solver { Mismatch, Numeral, Quantity, Renaming, Solver, Trace }
 import ./syntax {
   Block, Call, Class, Comprehension, Each, Form, Function, FunctionKind, Loop, Node, Operator, Span,
   Statement,
@@ -259,7 +259,7 @@ fn Checker.require_label(edit self, action: Action, place: Place, operand: Opera
 // Gives the two the same unit, or returns why they can't have it.
 fn Checker.mismatch(edit self, left: Operand, right: Operand) -> Mismatch? {
   (expected, found) = (try quantity_of(left.value), try quantity_of(right.value))
-  @solver.equate(@known.units, expected, found, @fact(right.place))
+  @solver.reconcile(@known, expected, found, @fact(right.place))
 }
 
 fn Checker.report(

@@ -33,13 +33,18 @@ fn Checker.joined(edit self, lists: [Operand]) -> Value {
     // Where paths meet, their lists mostly begin alike, and those members needn't be searched for.
     for at, member in members {
       if distinct.get(at) == member { continue }
-      alike = distinct.find_where(other => @are_alike(other.value, member.value)) else {
+      alike = distinct.find_where(
+        other => @are_alike(other.value, member.value)
+          and not @may_differ(other.value, member.value)
+      ) else {
         distinct.push(member)
         continue
       }
 
       if @replaced.has(distinct[alike].place) and not @replaced.has(member.place) {
         distinct[alike] = member
+      } else {
+        distinct[alike].value = @shared(distinct[alike].value, member.value)
       }
     }
   }
@@ -54,8 +59,19 @@ fn Checker.are_alike(edit self, first: Value, second: Value) -> Bool {
   }
 
   (some(a), some(b)) = (quantity_of(first), quantity_of(second)) else return first == second
-  (left, right) = (@solver.resolve(a), @solver.resolve(b))
+  (left, right) = (@solver.settle(a), @solver.settle(b))
   left.unknowns == right.unknowns and @known.units.are_same(left.unit, right.unit)
+}
+
+// Of two values that are alike, says whether a bare number may yet turn out to convert just one.
+fn Checker.may_differ(edit self, first: Value, second: Value) -> Bool {
+  first is :quantity(a) and second is :quantity(b) and @solver.may_differ(@known, a, b)
+}
+
+// Of two values that are alike, returns the first without any bare number that only it has.
+fn Checker.shared(edit self, first: Value, second: Value) -> Value {
+  (:quantity(a), some(b)) = (first, quantity_of(second)) else return first
+  :quantity(@solver.shared(@known, a, b))
 }
 
 // If these are all tuples of one size, returns their first members, their second, and so on.
@@ -88,11 +104,10 @@ fn Checker.common_to(edit self, members: [Operand]) -> Value {
 
   informative = members.filter(member => member.value is not :number(Number { own: none, .. }))
   first = informative.first() else return :unknown
-  if informative.all(member => @are_alike(first.value, member.value)) {
-    first.value
-  } else {
-    :unknown
-  }
+  if not informative.all(member => @are_alike(first.value, member.value)) { return :unknown }
+  var common = first.value
+  for member in informative[1..] { common = @shared(common, member.value) }
+  common
 }
 
 // Returns one field of what may be a record. Its fields share a unit only if that unit is known.

@@ -130,6 +130,11 @@ pub fn Fraction.exact_text(self) -> Text {
   if @is_whole() { "{@numerator}" } else { "{@numerator}/{@denominator}" }
 }
 
+// Returns about the logarithm of a positive fraction, for ranking.
+pub fn Fraction.rough_logarithm(self) -> F64 {
+  (@numerator.divide_to_float(@denominator) else F64.infinity()).ln()
+}
+
 // Rounds to six digits, for a reader. Returns none for zero, or a number that's very large or
 // small.
 pub fn Fraction.rounded_text(self) -> Text? {

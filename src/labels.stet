@@ -76,7 +76,7 @@ pub fn of_number(known: UnitTable, number: Fraction) -> List<Label> {
 }
 
 // Near 1 a match has to be closer, or a 2% margin would be taken for 1.0197 kgf/cm² per bar.
-fn stands_for(number: Fraction, exact: Fraction) -> Bool {
+pub fn stands_for(number: Fraction, exact: Fraction) -> Bool {
   if not is_written_for(number, exact) { return false }
   error = number.minus(exact).abs()
   error.times(Fraction.whole(100)).is_less_than(exact.minus(Fraction.whole(1)).abs())

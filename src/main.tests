@@ -297,3 +297,15 @@ test "a number that's just the ratio needed is the conversion" {
     """
   expect run_on_vessel(code) == 0 and Stdout.out == "0 clashes in 1 script\n"
 }
+
+test "a later clash cites the line that made a number a conversion" {
+  expect run("-t units a.py", "x = p_bar * 100\nx + a_kpa\nx + b_bar") == 1
+  expect Stdout.out.lines()[2..8] == [
+    "  `x` is kPa",
+    "    a.py:1: x = p_bar * 100",
+    "    a.py:1: 100 is read as the conversion kPa/bar",
+    "    a.py:1: p_bar has the suffix _bar",
+    "    a.py:2: x + a_kpa",
+    "    a.py:2: a_kpa has the suffix _kpa",
+  ]
+}

@@ -1,5 +1,6 @@
 // Bare numbers. One takes the unit of whatever it's added to, compared with or stored in. As a
-// factor it has no unit, unless it's the value of one of the table's constants, as 14.5038 is.
+// factor it has no unit, unless it's the value of one of the table's constants, as 14.5038 is, or
+// the solver finds that it's a conversion.
 part of checker
 
 type Number {
@@ -8,21 +9,31 @@ type Number {
   own: Quantity? = none,                         // its unit outside a product, if it has a name
 }
 
-// `otherwise` is its factor if the table has no constant with this value.
-fn Checker.number(edit self, value: Fraction?, place: Place, take otherwise: Quantity) -> Number {
-  readings = if value is some(exact) { labels.of_number(@known, exact) } else { [] }
-  label = readings.first() else return Number { value, factor: otherwise }
+// Returns what a number brings to a product, if it's the value of one of the table's constants.
+fn Checker.as_constant(edit self, value: Fraction, place: Place) -> Quantity? {
+  readings = labels.of_number(@known, value)
+  label = try readings.first()
 
   // If 1000 could be a density or a conversion, there's too little evidence to choose.
-  if readings.any(other => not @known.units.are_same(other.unit, label.unit)) {
-    return Number { value, factor: @fresh() }
-  }
+  if readings.any(other => not @known.units.are_same(other.unit, label.unit)) { return @fresh() }
 
-  Number { value, factor: @from_label(@excerpt(place), label, place) }
+  fact = @fact(place, "{@excerpt(place)} {label.reason}")
+  numeral = Numeral { value, unit: label.unit, fact, depth: @scopes[@current].depth }
+  @solver.open(numeral, @solver.evidence.note(fact))
+}
+
+fn Checker.as_plain_factor(edit self, value: Fraction, place: Place) -> Quantity {
+  @solver.open(Numeral {
+    value: value.abs(),
+    unit: Powers.one(),
+    fact: @fact(place),
+    depth: @scopes[@current].depth,
+  })
 }
 
 fn Checker.literal(edit self, digits: Str, place: Place) -> Value {
-  :number(@number(Fraction.parse(digits), place, Quantity.of(Powers.one())))
+  value = Fraction.parse(digits) else return :number(Number { value: none })
+  :number(Number { value, factor: @as_constant(value, place) else @as_plain_factor(value, place) })
 }
 
 fn negated(value: Value) -> Value {
@@ -32,9 +43,21 @@ fn negated(value: Value) -> Value {
 
 // With a bare number in it the result is bare too, so `200 * PSI_PER_BAR` may be a pressure.
 fn Checker.fold(edit self, left: Number, operator: Operator, right: Number, place: Place) -> Value {
-  factor = @operate(left.factor, operator, right.factor, right.value) else Quantity.of(Powers.one())
+  var factor =
+    @operate(left.factor, operator, right.factor, right.value) else Quantity.of(Powers.one())
   own = @operate(left.own, operator, right.own, right.value)
-  :number(Number { ..@number(exact_result(left.value, operator, right.value), place, factor), own })
+  value = exact_result(left.value, operator, right.value)
+    else return :number(Number { value: none, factor, own })
+  if @as_constant(value, place) is some(constant) {
+    factor = constant
+  } else if operator is not :multiply | :divide
+      and factor.unknowns.is_one()
+      and factor.unit.is_one() {
+    // `10 ** 3` is one number, while either part of `0.9 * 100` may be the conversion.
+    factor = @as_plain_factor(value, place)
+  }
+
+  :number(Number { value, factor, own })
 }
 
 fn Checker.operate(
@@ -91,10 +114,17 @@ fn Checker.wrong_factors(edit self) -> List<WrongFactor> {
   var wrong = List<WrongFactor>()
   var seen = Set<(Place, Text)>()
   for factor in copy @possible_factors {
-    quantity = @solver.resolve(factor.variable.quantity)
+    quantity = @solver.settle(factor.variable.quantity)
     if factor.value.is_zero() or not quantity.unknowns.is_one() { continue }
     exact = @known.units.ratio(Powers.one(), quantity.unit) else continue
     if exact.to_int() == 1 or is_written_for(factor.value.abs(), exact) { continue }
+
+    // In `a_pa = a_bar * 100 * 1000 * margin`, the conversion is in the other numbers.
+    if not quantity.numerals.is_one() {
+      (place, alone) =
+        (factor.variable.place, @as_plain_factor(factor.value, factor.variable.place))
+      if @solver.reconcile(@known, quantity, alone, @fact(place)) is none { continue }
+    }
 
     // Only the table's own conversions count. A chain of them would take in real ratios, such as
     // cubic feet of gas per barrel of oil.

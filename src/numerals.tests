@@ -50,3 +50,55 @@ test "a product passes as a unit if its number is the right ratio, and then as n
     }
   }
 }
+
+test "the closeness rules are those of the table's own conversions" {
+  expect clashes("a_kpa = b_psi * {each("6.895", "6.89", "(1 / 0.145)")}") == []
+  expect clashes("a_kpa = b_bar * {each("100.05", "99.99", "0.01", "10")}")
+    == ["1: assigns bar to kPa"]
+  near_one = "unit atm = 101325 Pa\nsuffix _atm = atm"
+  expect clashes("a_bar = b_atm * 1.01325", near_one) == []
+  expect clashes("a_bar = b_atm * 1.014", near_one) == ["1: assigns atm to bar"]
+  expect clashes("a_bar = 0.0981 * depth_m") == ["1: assigns m to bar"]
+}
+
+test "a conversion may be raised, split in parts or written on both sides" {
+  code = each(
+    "a_pa = b_kpa * 10 ** 3",
+    "a_kpa = b_psi / 14.5038 * 100",
+    "a_kpa = rho_kg_m3 * 9.81 * d_m / 1000",
+    "a_kpa = ((b_bar * 100) ** 2 + (c_bar * 100) ** 2) ** 0.5",
+    "x = b_bar * 100; y_pa = x * 1000; x + c_kpa",
+    "x = b_bar * 100; y_bar = x / 100; x + c_kpa",
+    "a_kpa = b_bar * 100 + c_psi * 6.895",
+    "a_bpd = b_m3h * 150.96 + c_m3h * 151",
+    "a_kpa = b_bar * 100 if c else d_kpa",
+    "a_kpa = x * 100; x + b_bar",
+    "margin = 1.1; a_pa = b_bar * 100 * 1000 * margin",
+    "x = b_bar * 100\n{"x = x * 1.01\n".repeat(20)}a_kpa = x",
+  )
+
+  expect clashes(code) == []
+  expect clashes("a_pa = b_kpa * 1000", "constant WATER = 1000 kg/m^3") == []
+}
+
+test "a product that has been read keeps its unit, and passes it on" {
+  expect clashes("x = a_bar * 100; y_pa = x * 1000; x + b_bar") == ["1: adds bar to kPa"]
+  expect clashes("x = a_bar * 100; y = x * 0.9; y + b_bar; x + c_kpa") == ["1: adds kPa to bar"]
+  expect clashes("a_kpa = b_bar * 100 + c_bar") == ["1: assigns bar to kPa"]
+  expect clashes("def f(p_bar): return p_bar * 100\nf(a_bar) + b_kpa; f(a_bar) + c_bar")
+    == ["2: adds bar to kPa"]
+  expect clashes("def to_kpa(p): return p * 100\nto_kpa(a_bar); to_kpa(b_kpa)")
+    == ["2: passes kPa for bar"]
+  expect clashes("def f(x): return x * 100\na_kpa = f(b_bar); c_m = f(d_m)") == []
+}
+
+test "one member's conversion doesn't cover another's" {
+  code = each(
+    "a_kpa = [b_bar * 100, c_bar]",
+    "a_kpa = np.array([b_bar * 100, c_bar])",
+    "xs = [b_bar * 100]; xs.append(c_bar); a_kpa = xs",
+    "for x in [b_bar * 100, c_bar]: a_kpa = x",
+  )
+
+  expect clashes("import numpy as np\n{code}") == ["2: assigns bar to kPa"]
+}

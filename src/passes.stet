@@ -17,7 +17,8 @@ fn Checker.are_mixed(edit self, members: [Operand]) -> Bool {
     return @are_mixed(members.flat_map(member => members_of(member.value) else [copy member]))
   }
 
-  members.any(member => @is_measured(member)) and @common_to(members) is :unknown
+  first = members.first_where(member => @is_measured(member)) else return false
+  @common_to(members) is :unknown or members.any(member => @may_differ(first.value, member.value))
 }
 
 // A literal in a list has a unit to solve for, but is no evidence of one.

@@ -3,13 +3,24 @@
 // Units multiply, so equations between them are linear in their exponents, and this is Gaussian
 // elimination over exact fractions. An equation that contradicts the earlier ones is a clash, and
 // teaches nothing.
+part numerals
+
 import ./evidence { Evidence, Fact, Reason }
 import ./fraction { Fraction }
+import ./labels
 import ./powers { Powers }
+import ./unit_table { UnitTable, is_written_for }
 import ./units { Unit, Units }
 
 // The unit of a value: a product of unknowns and of the table's units.
-pub data Quantity { unknowns: Powers, unit: Unit, reason: Reason = none, trace: Trace? = none }
+// the bare numbers that it's a multiple of
+pub data Quantity {
+  unknowns: Powers,
+  unit: Unit,
+  numerals: Powers = Powers.one(),
+  reason: Reason = none,
+  trace: Trace? = none,
+}
 
 // Says that a value is a multiple of one of a loop's items, raised to this power. Solving ignores
 // it.
@@ -35,6 +46,7 @@ pub fn Quantity.raised(self, exponent: Fraction) -> Quantity {
   Quantity {
     unknowns: @unknowns.raised(exponent),
     unit: @unit.raised(exponent),
+    numerals: @numerals.raised(exponent),
     reason: @reason,
     trace: @trace?.raised(exponent),
   }
@@ -46,9 +58,9 @@ pub data Mismatch { left: Quantity, right: Quantity }
 // `depth` counts the functions around the code that the unknown comes from.
 type Unknown { depth: Size, solution: Quantity? = none }
 
-pub type Solver { unknowns: List<Unknown>, pub evidence: Evidence }
+pub type Solver { unknowns: List<Unknown>, readings: List<Reading>, pub evidence: Evidence }
 
-pub fn Solver.new() -> Solver { Solver { unknowns: [], evidence: Evidence() } }
+pub fn Solver.new() -> Solver { Solver { unknowns: [], readings: [], evidence: Evidence() } }
 
 pub fn Solver.fresh(edit self, depth: Size) -> Quantity {
   @unknowns.push(Unknown { depth })
@@ -64,9 +76,10 @@ pub fn Solver.product(
 ) -> Quantity {
   left.unknowns.multiply(right.unknowns, exponent)
   left.unit.multiply(right.unit, exponent)
+  left.numerals.multiply(right.numerals, exponent)
   left.reason = @evidence.both(left.reason, right.reason)
   left.trace = trace_of_product(left.trace, right.trace?.raised(exponent))
-  left
+  @trimmed(left)
 }
 
 // Replaces every unknown that has been solved.
@@ -98,7 +111,12 @@ fn Solver.solved_in(self, quantity: Quantity) -> List<Int> {
 }
 
 fn Solver.substitute(edit self, quantity: Quantity) -> Quantity {
-  var result = Quantity { ..quantity, unknowns: Powers.one() }
+  var result = Quantity {
+    ..Quantity.of(quantity.unit, quantity.reason),
+    numerals: quantity.numerals,
+    trace: quantity.trace,
+  }
+
   for key, exponent in quantity.unknowns.exponents {
     if @unknowns[key].solution is some(solution) {
       result = @product(result, solution, exponent)
@@ -112,7 +130,7 @@ fn Solver.substitute(edit self, quantity: Quantity) -> Quantity {
 
 // Returns the quantity's unit, or none if the equations so far allow more than one.
 pub fn Solver.known_unit(edit self, quantity: Quantity) -> Unit? {
-  resolved = @resolve(quantity)
+  resolved = @settle(quantity)
   if resolved.unknowns.is_one() { resolved.unit } else { none }
 }
 
@@ -153,11 +171,16 @@ fn Solver.solve(edit self, take ratio: Quantity, fact: Fact) {
   @unknowns[pivot.key].solution = ratio.raised(root)
 }
 
-// The unknowns that stand in for a function's own, in one call that's made at `depth`.
-pub data Renaming { deeper_than: Size, depth: Size, copies: Map<Int, Powers> = Map() }
+// The unknowns and numerals that stand in for a function's own, in one call that's made at `depth`.
+pub data Renaming {
+  deeper_than: Size,
+  depth: Size,
+  copies: Map<Int, Powers> = Map(),
+  numerals: Map<Int, Int> = Map(),
+}
 
 pub fn Solver.instantiate(edit self, quantity: Quantity, edit renaming: Renaming) -> Quantity {
-  resolved = @resolve(quantity)
+  resolved = @settle(quantity)
   var unknowns = Powers.one()
   for key, exponent in resolved.unknowns.exponents {
     if @unknowns[key].depth > renaming.deeper_than {
@@ -170,5 +193,12 @@ pub fn Solver.instantiate(edit self, quantity: Quantity, edit renaming: Renaming
     }
   }
 
-  Quantity { ..resolved, unknowns }
+  // A product whose unit doesn't depend on the call is the same product in every call.
+  if unknowns == resolved.unknowns { return resolved }
+  var numerals = Powers.one()
+  for key, exponent in resolved.numerals.exponents {
+    numerals.multiply_by(@numeral_in_call(key, edit renaming), exponent)
+  }
+
+  Quantity { ..resolved, unknowns, numerals }
 }

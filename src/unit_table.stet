@@ -94,9 +94,13 @@ fn Draft.read_constant(edit self, edit input: Scanner, line: Int, is_conversion:
   @constants[name] = Constant { name, value: amount.number, unit: amount.unit, is_conversion, line }
 }
 
+pub fn UnitTable.spellings(self) -> List<Unit> {
+  [Powers.one()] + @units.named() + @suffixes.map(suffix => suffix.unit)
+}
+
 // Returns the way that the table would write this unit, such as Pa for kg/(m*s^2).
 pub fn UnitTable.simplest(self, unit: Unit) -> Unit {
-  spellings = [Powers.one()] + @units.named() + @suffixes.map(suffix => suffix.unit)
+  spellings = @spellings()
   if spellings.has(unit) { return unit }
   spellings.first_where(spelling => @units.are_same(spelling, unit)) else unit
 }

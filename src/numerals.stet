@@ -1,0 +1,239 @@
+// Bare numbers in products. The 100 in `p_bar * 100` may be a margin or a conversion, so it stays
+// open until the product meets another unit. The first reading that makes them agree is final.
+part of solver
+
+// `unit` is what it brings to a product unless it's read otherwise, and `fact` is where it's
+// written.
+pub data Numeral { value: Fraction, unit: Unit, fact: Fact, depth: Size }
+
+// Once a numeral has been read, `correction` takes its place in each product.
+// `distance` is how far it is from 1, which only serves to rank it.
+type Reading { numeral: Numeral, distance: F64, correction: Quantity? = none }
+
+// An open numeral, by its position in Solver.readings, and its power in a product.
+type Factor = MapEntry<Int, Fraction>
+
+// A long chain of products would otherwise take quadratic time, and a clash exponential time.
+const max_open_numerals = 6
+const max_reread_numerals = 4
+
+// Returns what a bare number brings to a product.
+pub fn Solver.open(edit self, take numeral: Numeral, reason: Reason = none) -> Quantity {
+  var quantity = Quantity.of(numeral.unit, reason)
+  if numeral.value.is_zero() or numeral.value.to_int() == 1 { return quantity }
+  @readings.push(Reading { distance: numeral.value.rough_logarithm().abs(), numeral })
+  quantity.numerals = Powers.of(@readings.size - 1)
+  quantity
+}
+
+// Replaces every unknown that has been solved, and every numeral that has been read.
+pub fn Solver.settle(edit self, quantity: Quantity) -> Quantity { @corrected(@resolve(quantity)) }
+
+fn Solver.corrected(edit self, take quantity: Quantity) -> Quantity {
+  while quantity.numerals.exponents.keys().first_where(key => @readings[key].correction is not none)
+      is some(key) {
+    exponent = quantity.numerals.exponents.get(key) else panic("it's one of the keys")
+    correction = @readings[key].correction else panic("it has been read")
+    quantity.numerals.multiply_by(key, exponent.negated())
+    quantity.numerals.multiply(correction.numerals, exponent)
+    quantity.unit.multiply(correction.unit, exponent)
+    quantity.reason = @evidence.both(quantity.reason, correction.reason)
+  }
+
+  quantity
+}
+
+// Keeps the numerals that are furthest from 1, since those nearest are the likeliest margins.
+fn Solver.trimmed(edit self, take quantity: Quantity) -> Quantity {
+  if quantity.numerals.exponents.size <= max_open_numerals { return quantity }
+  var kept = @corrected(quantity)
+  while kept.numerals.exponents.size > max_open_numerals {
+    nearest = kept.numerals.exponents.entry_list().min_by(factor => @readings[factor.key].distance)
+      else panic("there are too many")
+    kept.numerals.multiply_by(nearest.key, nearest.value.negated())
+  }
+
+  kept
+}
+
+// Is `equate`, but first reads the sides' numerals so that they agree, if they can.
+pub fn Solver.reconcile(
+  edit self,
+  known: UnitTable,
+  left: Quantity,
+  right: Quantity,
+  fact: Fact,
+) -> Mismatch? {
+  sides = Mismatch { left: @settle(left), right: @settle(right) }
+  if sides.left.unknowns != sides.right.unknowns or sides.left.numerals == sides.right.numerals {
+    return @equate(known.units, sides.left, sides.right, fact)
+  }
+
+  open = factors_of(sides.right.numerals.over(sides.left.numerals))
+  for count in 0..=min(open.size, max_reread_numerals) {
+    chosen = @search(known, sides, open, [], count) else continue
+    @reread(known, sides, chosen, fact)
+    @close(known, open.filter(factor => @readings[factor.key].correction is none))
+    break
+  }
+
+  @equate(known.units, @corrected(sides.left), @corrected(sides.right), fact)
+}
+
+fn factors_of(numerals: Powers) -> List<Factor> {
+  numerals.exponents.entry_list().sorted_by(factor => factor.key)
+}
+
+// Returns `chosen` with `count` more of the open numerals, if rereading those removes the clash.
+fn Solver.search(
+  self,
+  known: UnitTable,
+  sides: Mismatch,
+  open: [Factor],
+  chosen: [Factor],
+  count: Int,
+) -> List<Factor>? {
+  if count == 0 {
+    return if @explains(known, sides, chosen) { copy chosen } else { none }
+  }
+
+  for at, factor in open {
+    found = @search(known, sides, open[at + 1..], chosen + [copy factor], count - 1)
+    if found is not none { return found }
+  }
+
+  none
+}
+
+// Says whether these numerals together are just the ratio between the sides.
+fn Solver.explains(self, known: UnitTable, sides: Mismatch, chosen: [Factor]) -> Bool {
+  last = chosen.last() else return known.units.are_same(sides.left.unit, sides.right.unit)
+  needed = root(@gap(sides, chosen), last.value)
+  exact = known.units.ratio(Powers.one(), needed) else return false
+  var value = Fraction.whole(1)
+  for factor in chosen {
+    exponent = factor.value.over(last.value) else panic("an exponent in a product isn't zero")
+    value = value.times(@readings[factor.key].numeral.value.power(exponent) else return false)
+  }
+
+  labels.stands_for(value, exact)
+}
+
+// Returns the unit that these numerals have to bring, to turn the right side into the left.
+fn Solver.gap(self, sides: Mismatch, chosen: [Factor]) -> Unit {
+  var gap = sides.left.unit.over(sides.right.unit)
+  for factor in chosen {
+    gap.multiply(@readings[factor.key].numeral.unit, factor.value)
+  }
+
+  gap
+}
+
+fn root(unit: Unit, exponent: Fraction) -> Unit {
+  unit.raised(exponent.inverse() else panic("an exponent in a product isn't zero"))
+}
+
+// Each conversion leads to a unit that the table spells if it can, and the last closes the gap.
+fn Solver.reread(edit self, known: UnitTable, sides: Mismatch, chosen: [Factor], fact: Fact) {
+  if chosen.is_empty() { return }
+  reason = @evidence.note(fact, @evidence.both(sides.left.reason, sides.right.reason))
+  for at, factor in chosen {
+    now = Mismatch { left: @corrected(sides.left), right: @corrected(sides.right) }
+    side = if now.left.numerals.exponents.has(factor.key) { now.left } else { now.right }
+    unit = if at == chosen.size - 1 {
+      root(@gap(now, [copy factor]), factor.value)
+    } else {
+      @spelled_conversion(known, side, factor.key) else Powers.one()
+    }
+
+    @read_as(factor.key, unit, "the conversion {known.units.written(unit)}", reason)
+  }
+}
+
+fn Solver.read_as(edit self, key: Int, unit: Unit, words: Str, reason: Reason) {
+  numeral = copy @readings[key].numeral
+  number = numeral.value.rounded_text() else numeral.value.exact_text()
+  var noted = @evidence.note(Fact { ..numeral.fact, remark: "{number} is read as {words}" }, reason)
+  if numeral.fact.remark is not none { noted = @evidence.without(numeral.fact, noted) }
+  @readings[key].correction = Quantity.of(unit.over(numeral.unit), noted)
+}
+
+// Returns the conversion that one of a product's numerals is, if it turns the product into a unit
+// that the table spells.
+fn Solver.spelled_conversion(self, known: UnitTable, product: Quantity, key: Int) -> Unit? {
+  (numeral, exponent) = (@readings[key].numeral, try product.numerals.exponents.get(key))
+  plain = product.unit.over(numeral.unit.raised(exponent))
+  known.spellings().map(spelling => root(spelling.over(plain), exponent)).first_where(unit => {
+    known.units.ratio(Powers.one(), unit) is some(exact) and labels.stands_for(numeral.value, exact)
+  })
+}
+
+// Makes these numerals' present reading final. Two that cancel stay open as one, so that
+// `a_bar * 100 + b_bar * 100` may still turn out to be kPa.
+fn Solver.close(edit self, known: UnitTable, factors: [Factor]) {
+  var single = List<Factor>()
+  for factor in factors {
+    at = single.find_where(other => @cancel(known, other, factor)) else {
+      single.push(factor)
+      continue
+    }
+
+    // As with unknowns, a function's own numeral mustn't stand in for one from outside it.
+    var kept = single.remove(at), linked = factor
+    if @readings[kept.key].numeral.depth > @readings[linked.key].numeral.depth {
+      swap(edit kept, edit linked)
+    }
+
+    numerals = root(Powers.of(kept.key).raised(kept.value), linked.value.negated())
+    @readings[linked.key].correction = Quantity { ..Quantity.of(Powers.one()), numerals }
+  }
+
+  for factor in single { @readings[factor.key].correction = Quantity.of(Powers.one()) }
+}
+
+fn Solver.cancel(self, known: UnitTable, first: Factor, second: Factor) -> Bool {
+  if first.value.abs() != second.value.abs() { return false }
+  (a, b) = (@readings[first.key].numeral, @readings[second.key].numeral)
+  sign = Fraction.whole(if first.value == second.value { -1 } else { 1 })
+  other = b.value.power(sign) else return false
+  (is_written_for(a.value, other) or is_written_for(other, a.value))
+    and known.units.are_same(a.unit, b.unit.raised(sign))
+}
+
+fn Solver.numeral_in_call(edit self, key: Int, edit renaming: Renaming) -> Int {
+  if @readings[key].numeral.depth <= renaming.deeper_than { return key }
+  renaming.numerals.get_or_insert_by(key, () => {
+    var reading = @readings[key]
+    reading.numeral.depth = renaming.depth
+    @readings.push(reading)
+    @readings.size - 1
+  })
+}
+
+// Returns `first` with only the numerals that `other` has too, so that it can stand for both.
+pub fn Solver.shared(edit self, known: UnitTable, first: Quantity, other: Quantity) -> Quantity {
+  var kept = @settle(first)
+  if kept.numerals.is_one() { return first }
+  var others = factors_of(@settle(other).numerals.inverse())
+  for factor in factors_of(kept.numerals) {
+    if others.find_where(each => @cancel(known, factor, each)) is some(at) {
+      _ = others.remove(at)
+    } else {
+      kept.numerals.multiply_by(factor.key, factor.value.negated())
+    }
+  }
+
+  kept
+}
+
+// Says whether one of two products in the same unit looks converted, and the other doesn't.
+pub fn Solver.may_differ(edit self, known: UnitTable, first: Quantity, second: Quantity) -> Bool {
+  (a, b) = (@settle(first), @settle(second))
+  [(a, b), (b, a)].any(((one, other)) => {
+    unshared = one.numerals.over(@shared(known, one, other).numerals)
+    unshared.exponents.keys().any(key => {
+      @spelled_conversion(known, one, key) is some(unit)
+        and not known.units.are_same(unit, @readings[key].numeral.unit)
+    })
+  })
+}
