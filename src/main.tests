@@ -309,3 +309,43 @@ test "a later clash cites the line that made a number a conversion" {
     "    a.py:2: a_kpa has the suffix _kpa",
   ]
 }
+
+test "a whole number may be a count" {
+  code = """
+    string_m = 60 * joint_m
+    pump_bar = 24 * stage_bar
+    q_m3d = q_m3h * 24
+    """
+  expect run_on_vessel(code) == 0 and Stdout.out == "0 clashes in 1 script\n"
+}
+
+test "a margin stays in the suggestion, and a rate per day isn't converted again" {
+  code = """
+    limit_psi = 0.9 * rating_bar
+    daily_m3d = 24 * q_m3d
+    """
+  expect run_on_vessel(code) == 1
+  expect Stdout.out == """
+    a.py:1: assigns bar to psi
+        limit_psi = 0.9 * rating_bar
+      `limit_psi` is psi
+        a.py:1: limit_psi has the suffix _psi
+      `0.9 * rating_bar` is bar
+        a.py:1: rating_bar has the suffix _bar
+      suggestion: multiply `0.9 * rating_bar` by PSI_PER_BAR
+        that factor is exactly 129032000000000/8896443230521, or about 14.5038
+
+    a.py:2: assigns m^3*h/d^2 to m^3/d
+        daily_m3d = 24 * q_m3d
+      `daily_m3d` is m^3/d
+        a.py:2: daily_m3d has the suffix _m3d
+      `24 * q_m3d` is m^3*h/d^2
+        a.py:2: 24 is read as HOURS_PER_DAY
+        a.py:2: q_m3d has the suffix _m3d
+      suggestion: multiply `24 * q_m3d` by 1 / HOURS_PER_DAY
+        that factor is exactly 1/24, or about 0.0416667
+
+    2 clashes in 1 script
+
+    """
+}
