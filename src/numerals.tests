@@ -102,3 +102,32 @@ test "one member's conversion doesn't cover another's" {
 
   expect clashes("import numpy as np\n{code}") == ["2: assigns bar to kPa"]
 }
+
+test "a whole conversion is a count of anything that isn't written with its units" {
+  (number, above, below) = each(
+    ("24", "h", "d"),
+    ("60", "s", "min"),
+    ("3600", "s", "h"),
+    ("86400", "s", "d"),
+    ("1e5", "Pa", "bar"),
+  )
+
+  known = samples.sample_table()
+  for suffix in known.suffixes {
+    written = known.units.written(suffix.unit)
+    names = written.split_in(ascii_set("*/^()")).list()
+    expected = if names.has(above) or names.has(below) { 1 } else { 0 }
+    (whole, part) = ("a{suffix.text}", "b{suffix.text}")
+    for code in [
+      "{whole} = {number} * {part}",
+      "{part} = {whole} / {number}",
+      "{part} = 1 / {number} * {whole}",
+      "x = 2 * {number} * {part}; x > {whole}",
+      "def f(v): return v * {number}\n{whole} = f({part})",
+      "{whole} = {number} * {part} + {number} * {part}",
+      "{whole} = {number} * x; x + {part}",
+    ] {
+      expect (code, clashes(code).size) == (code, expected)
+    }
+  }
+}
