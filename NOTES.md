@@ -1,7 +1,7 @@
 # Notes
 
 ## Open questions
-None.
+- Should a number be a count even where the sides then still clash? The ticket says that it isn't. So `pump_psi = 24 * stage_bar` is rightly reported, but its suggestion also divides by HOURS_PER_DAY, and `--units` gives h*bar/d for a `24 * stage_bar` that never meets another unit.
 
 ## Rules that must always hold
 1. Adding or comparing different units is always reported, even when both measure pressure, and whether the values came through cleaning steps, a loop or neither.
@@ -22,6 +22,7 @@ Numbers
 - A bare number takes the unit of what it's added to, compared with or stored in. As a factor it has no unit, unless it's the value of one of the table's constants. So `p_bar = 0.0981 * depth_m` is reported until that gradient has a name.
 - A number stands for a constant, or for a conversion's inverse, if it's within 0.1% of it. A whole value has to be exact, and one near 1 has to be closer, so that 1.02 stays a margin.
 - Where two sides would clash, a bare factor that's just the ratio needed, by the same closeness, is the conversion, whether or not the table names it. So are several whose product is, as in `p_bar * 100 * 1000`. Any other number stays a plain factor, and a suggestion leaves it in.
+- A whole number that's read as a conversion is a plain count instead if the sides then agree, and their unit is written with neither of that conversion's two units. So `24 * stage_bar` may be bar, while `daily_m3d = 24 * q_m3d` is reported. A unit that's another name for a rate, as `bpd` may be for bbl/d, counts as written with its divisor.
 - The first unit that a product meets and can agree with is its unit from then on. A function's product is read afresh in each call only if its unit depends on the arguments.
 - Of a product's bare factors, only the six furthest from 1 can be read in these ways, and at most four at once.
 - A number that fits two constants with different units is unknown.

@@ -70,14 +70,21 @@ fn Checker.merge(edit self, options: [Operand]) -> Operand? {
   chosen = try measured.first()
   agreeing = measured[1..].filter(other => @paths_agree(chosen, other))
   if agreeing.size < measured.size - 1 { return none }
-  Operand { ..chosen, value: :quantity(try quantity_of(chosen.value)) }
+  quantities = measured.filter_map(option => quantity_of(option.value))
+  Operand { ..chosen, value: :quantity(@solver.any_of(quantities)) }
 }
 
 // `if imperial: p = p / PSI_PER_BAR` is how a script accepts either unit, so paths only clash if
 // both of their units are known.
 fn Checker.paths_agree(edit self, first: Operand, other: Operand) -> Bool {
+  (some(a), some(b)) = (quantity_of(first.value), quantity_of(other.value)) else return true
+  unknowns = @solver.resolve(a).unknowns
+  if not unknowns.is_one() and unknowns == @solver.resolve(b).unknowns {
+    return @are_alike(first.value, other.value)
+  }
+
   sides = @mismatch(first, other) else return true
-  if sides.left.unknowns.is_one() { @report(:choose, first, other, sides, other.place) }
+  @report(:choose, first, other, sides, other.place)
   false
 }
 

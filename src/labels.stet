@@ -64,11 +64,19 @@ pub fn of_number(known: UnitTable, number: Fraction) -> List<Label> {
   var found = List<Label>()
   for name, constant in known.constants {
     if stands_for(number, constant.value) {
-      found.push(Label { unit: constant.unit, reason: "is read as {name}" })
+      found.push(Label {
+        unit: constant.unit,
+        reason: "is read as {name}",
+        is_conversion: constant.is_conversion,
+      })
     } else if constant.is_conversion
         and constant.value.inverse() is some(inverse)
         and stands_for(number, inverse) {
-      found.push(Label { unit: constant.unit.inverse(), reason: "is read as 1 / {name}" })
+      found.push(Label {
+        unit: constant.unit.inverse(),
+        reason: "is read as 1 / {name}",
+        is_conversion: true,
+      })
     }
   }
 

@@ -349,3 +349,10 @@ test "a margin stays in the suggestion, and a rate per day isn't converted again
 
     """
 }
+
+test "a number that's found to be a count is no longer cited as a conversion" {
+  expect run("-t units --units a.py", "x = 60 * joint_m\nx + a_m\nx + b_ft") == 1
+  expect Stdout.out.starts_with("a.py:1: x is m\n")
+  expect Stdout.out.contains("a.py:1: 60 is read as a count\n")
+  expect not Stdout.out.contains("SECONDS_PER_MINUTE")
+}

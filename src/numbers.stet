@@ -1,6 +1,6 @@
 // Bare numbers. One takes the unit of whatever it's added to, compared with or stored in. As a
 // factor it has no unit, unless it's the value of one of the table's constants, as 14.5038 is, or
-// the solver finds that it's a conversion.
+// the solver finds that it's a conversion or a count.
 part of checker
 
 type Number {
@@ -10,7 +10,12 @@ type Number {
 }
 
 // Returns what a number brings to a product, if it's the value of one of the table's constants.
-fn Checker.as_constant(edit self, value: Fraction, place: Place) -> Quantity? {
+fn Checker.as_constant(
+  edit self,
+  value: Fraction,
+  place: Place,
+  is_bare: Bool = true,
+) -> Quantity? {
   readings = labels.of_number(@known, value)
   label = try readings.first()
 
@@ -18,7 +23,8 @@ fn Checker.as_constant(edit self, value: Fraction, place: Place) -> Quantity? {
   if readings.any(other => not @known.units.are_same(other.unit, label.unit)) { return @fresh() }
 
   fact = @fact(place, "{@excerpt(place)} {label.reason}")
-  numeral = Numeral { value, unit: label.unit, fact, depth: @scopes[@current].depth }
+  may_be_count = is_bare and value.is_whole() and readings.any(other => other.is_conversion)
+  numeral = Numeral { value, unit: label.unit, fact, depth: @scopes[@current].depth, may_be_count }
   @solver.open(numeral, @solver.evidence.note(fact))
 }
 
@@ -48,8 +54,10 @@ fn Checker.fold(edit self, left: Number, operator: Operator, right: Number, plac
   own = @operate(left.own, operator, right.own, right.value)
   value = exact_result(left.value, operator, right.value)
     else return :number(Number { value: none, factor, own })
-  if @as_constant(value, place) is some(constant) {
-    factor = constant
+  if @as_constant(value, place, is_bare: left.own is none and right.own is none) is some(constant) {
+    // The 24 in `1 / 24` may still be a count.
+    is_same = not value.is_whole() and factor.unit == constant.unit and constant.unknowns.is_one()
+    factor = if is_same { Quantity { ..constant, numerals: factor.numerals } } else { constant }
   } else if operator is not :multiply | :divide
       and factor.unknowns.is_one()
       and factor.unit.is_one() {

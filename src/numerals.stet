@@ -1,10 +1,17 @@
-// Bare numbers in products. The 100 in `p_bar * 100` may be a margin or a conversion, so it stays
-// open until the product meets another unit. The first reading that makes them agree is final.
+// Bare numbers in products. The 100 in `p_bar * 100` may be a margin or a conversion, and the 60 in
+// `60 * joint_m` a conversion or a count, so each stays open until its product meets another unit.
+// The first reading that makes them agree is final.
 part of solver
 
 // `unit` is what it brings to a product unless it's read otherwise, and `fact` is where it's
 // written.
-pub data Numeral { value: Fraction, unit: Unit, fact: Fact, depth: Size }
+pub data Numeral {
+  value: Fraction,
+  unit: Unit,
+  fact: Fact,
+  depth: Size,
+  may_be_count: Bool = false,
+}
 
 // Once a numeral has been read, `correction` takes its place in each product.
 // `distance` is how far it is from 1, which only serves to rank it.
@@ -12,6 +19,9 @@ type Reading { numeral: Numeral, distance: F64, correction: Quantity? = none }
 
 // An open numeral, by its position in Solver.readings, and its power in a product.
 type Factor = MapEntry<Int, Fraction>
+
+// The numerals to read otherwise, and the sides once the counts have lost their units.
+type Plan { sides: Mismatch, counts: List<Factor> = [], conversions: List<Factor> = [] }
 
 // A long chain of products would otherwise take quadratic time, and a clash exponential time.
 const max_open_numerals = 6
@@ -65,14 +75,19 @@ pub fn Solver.reconcile(
   fact: Fact,
 ) -> Mismatch? {
   sides = Mismatch { left: @settle(left), right: @settle(right) }
+  if sides.left.unknowns != sides.right.unknowns {
+    @rule_out_counts(known, sides.left, sides.right)
+    @rule_out_counts(known, sides.right, sides.left)
+  }
+
   if sides.left.unknowns != sides.right.unknowns or sides.left.numerals == sides.right.numerals {
     return @equate(known.units, sides.left, sides.right, fact)
   }
 
   open = factors_of(sides.right.numerals.over(sides.left.numerals))
   for count in 0..=min(open.size, max_reread_numerals) {
-    chosen = @search(known, sides, open, [], count) else continue
-    @reread(known, sides, chosen, fact)
+    plan = @search(known, Plan { sides: copy sides }, open, count) else continue
+    @reread(known, sides, plan, fact)
     @close(known, open.filter(factor => @readings[factor.key].correction is none))
     break
   }
@@ -84,25 +99,55 @@ fn factors_of(numerals: Powers) -> List<Factor> {
   numerals.exponents.entry_list().sorted_by(factor => factor.key)
 }
 
-// Returns `chosen` with `count` more of the open numerals, if rereading those removes the clash.
-fn Solver.search(
-  self,
-  known: UnitTable,
-  sides: Mismatch,
-  open: [Factor],
-  chosen: [Factor],
-  count: Int,
-) -> List<Factor>? {
+// Returns the plan with `count` more of the open numerals, if rereading those removes the clash.
+fn Solver.search(self, known: UnitTable, take plan: Plan, open: [Factor], count: Int) -> Plan? {
   if count == 0 {
-    return if @explains(known, sides, chosen) { copy chosen } else { none }
+    is_possible = @explains(known, plan.sides, plan.conversions) and plan.counts.all(factor => {
+      conversion = @readings[factor.key].numeral.unit
+      not known.is_written_with(plan.sides.left.unit, conversion)
+        and not known.is_written_with(plan.sides.right.unit, conversion)
+    })
+
+    return if is_possible { plan } else { none }
   }
 
   for at, factor in open {
-    found = @search(known, sides, open[at + 1..], chosen + [copy factor], count - 1)
-    if found is not none { return found }
+    for next in @extended(plan, factor) {
+      if @search(known, next, open[at + 1..], count - 1) is some(found) { return found }
+    }
   }
 
   none
+}
+
+// Returns a plan for each other way of reading this numeral.
+fn Solver.extended(self, plan: Plan, factor: Factor) -> List<Plan> {
+  converted = Plan { ..plan, conversions: plan.conversions + [factor] }
+  if not @readings[factor.key].numeral.may_be_count { return [converted] }
+  sides = Mismatch {
+    left: @counted(plan.sides.left, factor.key),
+    right: @counted(plan.sides.right, factor.key),
+  }
+
+  [Plan { ..plan, sides, counts: plan.counts + [factor] }, converted]
+}
+
+fn Solver.counted(self, product: Quantity, key: Int) -> Quantity {
+  exponent = product.numerals.exponents.get(key) else return product
+  Quantity { ..product, unit: product.unit.over(@readings[key].numeral.unit.raised(exponent)) }
+}
+
+// In `daily_m3d = 24 * q_m3d * margin` an unknown makes the sides agree, and 24 still isn't a
+// count.
+fn Solver.rule_out_counts(edit self, known: UnitTable, product: Quantity, other: Quantity) {
+  is_open = other.numerals.exponents.any((key, _) => @readings[key].numeral.may_be_count)
+  if is_open or not other.unknowns.is_one() { return }
+  for key, _ in product.numerals.exponents {
+    edit numeral = @readings[key].numeral
+    if numeral.may_be_count and known.is_written_with(other.unit, numeral.unit) {
+      numeral.may_be_count = false
+    }
+  }
 }
 
 // Says whether these numerals together are just the ratio between the sides.
@@ -134,13 +179,14 @@ fn root(unit: Unit, exponent: Fraction) -> Unit {
 }
 
 // Each conversion leads to a unit that the table spells if it can, and the last closes the gap.
-fn Solver.reread(edit self, known: UnitTable, sides: Mismatch, chosen: [Factor], fact: Fact) {
-  if chosen.is_empty() { return }
+fn Solver.reread(edit self, known: UnitTable, sides: Mismatch, plan: Plan, fact: Fact) {
+  if plan.counts.is_empty() and plan.conversions.is_empty() { return }
   reason = @evidence.note(fact, @evidence.both(sides.left.reason, sides.right.reason))
-  for at, factor in chosen {
+  for factor in plan.counts { @read_as(factor.key, Powers.one(), "a count", reason) }
+  for at, factor in plan.conversions {
     now = Mismatch { left: @corrected(sides.left), right: @corrected(sides.right) }
     side = if now.left.numerals.exponents.has(factor.key) { now.left } else { now.right }
-    unit = if at == chosen.size - 1 {
+    unit = if at == plan.conversions.size - 1 {
       root(@gap(now, [copy factor]), factor.value)
     } else {
       @spelled_conversion(known, side, factor.key) else Powers.one()
@@ -208,6 +254,24 @@ fn Solver.numeral_in_call(edit self, key: Int, edit renaming: Renaming) -> Int {
     @readings.push(reading)
     @readings.size - 1
   })
+}
+
+// Returns one product for paths that agree. If its unit is unknown, any of their plain factors may
+// yet convert it, as in `if is_bar: p = p * 100`.
+pub fn Solver.any_of(edit self, paths: [Quantity]) -> Quantity {
+  var merged = paths[0]
+  if @known_unit(merged) is not none { return merged }
+  for other in paths[1..] {
+    present = @settle(merged).numerals
+    for key, exponent in @settle(other).numerals.exponents {
+      is_plain = @readings[key].numeral.unit.is_one()
+      if is_plain and not present.exponents.has(key) { merged.numerals.multiply_by(key, exponent) }
+    }
+
+    merged = @trimmed(merged)
+  }
+
+  merged
 }
 
 // Returns `first` with only the numerals that `other` has too, so that it can stand for both.

@@ -131,3 +131,40 @@ test "a whole conversion is a count of anything that isn't written with its unit
     }
   }
 }
+
+test "a count may stand beside a conversion, or another count" {
+  code = each(
+    "a_kpa = 24 * b_bar * 100",
+    "a_ft = 60 * b_m / 0.3048",
+    "a_m = 24 * 60 * b_m + 3600 * c_m",
+    "a_m = 60 * b_m + 60 * t_min * v_m_s",
+    "stands = 3; a_m = stands * 60 * b_m",
+    "for x in [24 * b_bar, c_bar]: a_bar += x",
+  )
+
+  expect clashes(code, "suffix _min = min") == []
+}
+
+test "only a bare conversion is a count, and only if the sides then agree" {
+  expect clashes("a_bar = HOURS_PER_DAY * {each("", "1 * ")}b_bar").size == 1
+  expect clashes("a_m = 1000 * b_m", "constant WATER = 1000 kg/m^3").size == 1
+  expect clashes("a_bar = 14.5038 * b_bar\na_psi = 24 * b_bar").size == 2
+  expect clashes("margin = 0.9; a_m3d = 24 * b_m3d * margin")
+    == ["1: uses 0.9 as the conversion d/h"]
+  expect clashes("x = 24 * a_bar; x + b_bar; x + c_bar * HOURS_PER_DAY")
+    == ["1: adds h*bar/d to bar"]
+}
+
+test "another name for a rate is written with its divisor, and a length isn't with a volume" {
+  expect clashes("a_sm3d = 24 * b_sm3d", "unit sm3d = m^3/d\nsuffix _sm3d = sm3d").size == 1
+  litres = "unit L = 0.001 m^3\nconversion L_PER_M3 = L/m^3"
+  expect clashes("a_m = 1000 * b_m\na_m3 = 1000 * b_m3", litres) == ["2: assigns L to m^3"]
+}
+
+test "a value of unknown unit may be converted on one path, by any number" {
+  function = "def f(x, c):\n if c: x = x * NUMBER\n return x\n"
+  expect clashes("{function.replace("NUMBER", "24")}a_m3d = f(b_m3h, c)") == []
+  expect clashes("{function.replace("NUMBER", "100")}a_kpa = f(b_bar, c) + f(b_kpa, c)") == []
+  expect clashes("{function.replace("NUMBER", "1.1")}a_kpa = f(b_bar, c)")
+    == ["4: assigns bar to kPa"]
+}

@@ -111,12 +111,9 @@ fn Solver.solved_in(self, quantity: Quantity) -> List<Int> {
 }
 
 fn Solver.substitute(edit self, quantity: Quantity) -> Quantity {
-  var result = Quantity {
-    ..Quantity.of(quantity.unit, quantity.reason),
-    numerals: quantity.numerals,
-    trace: quantity.trace,
-  }
-
+  var result = Quantity.of(copy quantity.unit, quantity.reason)
+  result.numerals = copy quantity.numerals
+  result.trace = copy quantity.trace
   for key, exponent in quantity.unknowns.exponents {
     if @unknowns[key].solution is some(solution) {
       result = @product(result, solution, exponent)

@@ -105,6 +105,25 @@ pub fn UnitTable.simplest(self, unit: Unit) -> Unit {
   spellings.first_where(spelling => @units.are_same(spelling, unit)) else unit
 }
 
+// Says whether a unit is written with either of a conversion's units, as m^3/d is with h/d.
+pub fn UnitTable.is_written_with(self, unit: Unit, conversion: Unit) -> Bool {
+  parts = @written_parts(@simplest(unit))
+  @written_parts(conversion).any(part => parts.any(other => {
+    // A length isn't written with m^3.
+    other.key == part.key
+      and (part.value.abs().to_int() == 1 or other.value.over(part.value)?.is_whole() == true)
+  }))
+}
+
+// Another name for a rate, as bpd may be for bbl/d, is written with its parts too. Pa isn't one.
+fn UnitTable.written_parts(self, unit: Unit) -> List<MapEntry<Int, Fraction>> {
+  unit.exponents.entry_list() + unit.exponents.keys().flat_map(key => {
+    parts = @units.without_aliases(Powers.of(key)).exponents.entry_list()
+    divisors = parts.filter(part => part.value.is_negative())
+    if divisors is [divisor] and divisor.value.to_int() == -1 { divisors } else { [] }
+  })
+}
+
 // A conversion's value may be left out or rounded, but it mustn't contradict the units.
 fn exact_value(units: Units, conversion: Constant) -> Fraction {
   (line, unit) = (conversion.line, units.written(conversion.unit))
