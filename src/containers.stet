@@ -195,6 +195,12 @@ fn Checker.comprehension(edit self, comprehension: Comprehension, span: Span) ->
   @scopes[@current].layers.push(Map())
   (members, is_ordered) = @generate(comprehension, span, 0)
   _ = @scopes[@current].layers.pop()
+
+  // Otherwise `xs = [x for x in xs for y in xs]` could double on every line.
+  if comprehension.clauses.size > 1 and members.size > max_nested_passes {
+    return @joined(members.map(member => Operand { ..member, value: :bag([member]) }))
+  }
+
   if is_ordered { :tuple(members) } else { :bag(members) }
 }
 

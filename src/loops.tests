@@ -110,8 +110,11 @@ test "break and continue end a pass as they would in Python" {
 }
 
 test "deeply nested loops don't take a pass for every combination" {
+  set_time_limit(120s)
   clauses = List.filled_by(30, level => "for x{level} in losses").join(" ")
   expect lines_of("{losses}[x29 > top_bar {clauses}]") == [2]
+  squares = "losses = [x for x in losses for y in losses]; ".repeat(12)
+  expect Set.of(lines_of("{losses}{squares}sum(losses)")) == Set.of([2])
 }
 
 const rows = "rows = [(choke_bar, 'bar', True), (riser_psi, 'psi', False)]; total = 0\n"
