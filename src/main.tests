@@ -356,3 +356,8 @@ test "a number that's found to be a count is no longer cited as a conversion" {
   expect Stdout.out.contains("a.py:1: 60 is read as a count\n")
   expect not Stdout.out.contains("SECONDS_PER_MINUTE")
 }
+
+test "scaling a variable isn't evidence for its unit, though the number may convert it" {
+  expect run("-t units --units a.py", "p = a_bar\np *= 2\np + b_psi\np *= 100\np + c_kpa") == 1
+  expect not Stdout.out.contains("a.py:2") and Stdout.out.ends_with("\n1 clash in 1 script\n")
+}

@@ -127,13 +127,17 @@ fn Checker.assign_variable(edit self, name: Str, place: Place, operand: Operand)
     return @bind(name, Operand { value: :unknown, place })
   }
 
-  // A line such as `total += x` leaves the unit as it was, and isn't evidence for it.
+  // A line such as `total += x` or `p *= 2` leaves the unit as it was, and isn't evidence for it.
   literal = if @is_in_pass() { @literal_of(operand) } else { none }
   if @scopes[@current].lookup(name) is some(slot)
       and @slots[slot] is :holds(held)
-      and held.value == operand.value
       and literal == @literals.get(slot) {
-    return
+    if held.value == operand.value { return }
+    if held.value is :quantity(before)
+        and operand.value is :quantity(after)
+        and Quantity { ..before, numerals: after.numerals } == after {
+      return @bind(name, Operand { value: operand.value, place: held.place })
+    }
   }
 
   stored = Operand { value: @stored(operand.value, place), place }
