@@ -45,7 +45,7 @@ Loops
 - A pass skips a branch that its item's literals rule out, as in `if unit == "bar"`, `if i in (0, 1)` or `if not is_metric`. Under any other condition, every item may take either branch.
 - A slice with fixed bounds has just the members that it selects. A loop treats a member that may have been replaced or removed as unknown.
 - Where such loops nest and would take over 1,000 passes, each item of each is still checked, but not each combination of them.
-- The values of a dictionary, and the items of a mixed list that's passed to a function, are unknown, as they are for `sum`.
+- A function is checked again for each mixed list that it's given, so a loop or a `sum` in it sees the items. The values of a dictionary, and of `*args`, are unknown.
 
 Calls
 - A function is solved afresh for each call. A recursive call, or a call of a function that's in none of the scripts, is checked only by labels.

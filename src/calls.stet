@@ -48,6 +48,12 @@ fn Checker.run_scope(edit self, body: Block) {
 fn Checker.check_routine(edit self, id: RoutineId) {
   if @routines[id].progress is not :waiting { return }
   @routines[id].progress = :checking
+  signature = @run_routine(id, [])
+  @routines[id].progress = :checked(signature)
+}
+
+// Each of `lists` is what the parameter at its position holds, if that isn't left to solve for.
+fn Checker.run_routine(edit self, id: RoutineId, lists: [Operand?]) -> Signature {
   (function, name, parent) = (@routines[id].function, @routines[id].name, @routines[id].parent)
   caller = @current
   @current = @new_scope(Scope {
@@ -60,18 +66,51 @@ fn Checker.check_routine(edit self, id: RoutineId) {
   var parameters = List<Operand>()
   for at, parameter in function.parameters {
     receiver = if at == 0 { receiver_of(function.kind, @routines[id].class) } else { none }
-    parameters.push(@declare(@place(parameter.name), receiver))
+    place = @place(parameter.name)
+    given = if lists.get(at) is some(some(list)) {
+      some(@noted_value(list.value, list.place))
+    } else {
+      receiver
+    }
+
+    parameters.push(@declare(place, given))
   }
 
   @run_scope(function.body)
   result = @result_of(name, copy @scopes[@current].results)
-  @routines[id].progress = :checked(Signature { parameters, result, scope: @current })
+  signature = Signature { parameters, result, scope: @current }
   @current = caller
+  signature
 }
 
-fn Checker.declare(edit self, place: Place, receiver: Value?) -> Operand {
+// A parameter has one unit, which can't stand for a list of mixed items. So the function is checked
+// again for each such list that it's given.
+fn Checker.follow_lists(edit self, id: RoutineId, passed: [Operand?]) {
+  lists = passed.map(argument => {
+    list = try argument
+    members = try @mixed_members(list.value)
+    if members.any(member => @has_known_unit(member.value)) { list } else { none }
+  })
+
+  places = lists.flat_map(
+    list => (members_of(list?.value else :unknown) else []).map(member => member.place)
+  )
+  if places.is_empty() or @followed.has((id, places)) { return }
+  @followed.add((id, places))
+  (sighted, progress) = (@sightings.size, replace(edit @routines[id].progress, :checking))
+  _ = @run_routine(id, lists)
+  @routines[id].progress = progress
+  @sightings.truncate(sighted)
+}
+
+fn Checker.has_known_unit(edit self, value: Value) -> Bool {
+  if quantity_of(value) is some(quantity) { return @solver.known_unit(quantity) is not none }
+  (members_of(value) else []).any(member => @has_known_unit(member.value))
+}
+
+fn Checker.declare(edit self, place: Place, given: Value?) -> Operand {
   name = @name_at(place) else panic("a parameter has a name")
-  parameter = Operand { value: receiver else @labeled(name, place) else :quantity(@fresh()), place }
+  parameter = Operand { value: given else @labeled(name, place) else :quantity(@fresh()), place }
   @sight(parameter)
   @bind(name, parameter)
   parameter
@@ -170,6 +209,7 @@ fn Checker.call_routine(edit self, id: RoutineId, arguments: Arguments, place: P
     @require_same(:pass, Operand { ..parameter, value }, argument)
   }
 
+  @follow_lists(id, passed)
   result = @instantiate(signature.result, edit renaming)
   @scopes[signature.scope].calls.push(renaming)
   @noted_value(result, place)

@@ -47,6 +47,8 @@ type Checker {
   replaced: Set<Place> = Set(),            // members that may no longer be in their list
   slots: List<Slot> = [],
   routines: List<Routine> = [],
+  // each function, with the mixed items it was given
+  followed: Set<(RoutineId, List<Place>)> = Set(),
   scopes: List<Scope> = [],
   modules: Map<Size, ScopeId> = Map(),  // the outermost scope of each script that has begun
   current: ScopeId = 0,

@@ -162,3 +162,19 @@ test "but it sees those that are left" {
   code = each("xs = xs[1:]", "xs = xs[::-1]", "xs = xs[n:]", "xs[0] = c_bar", "xs[i] = c_psi")
   expect lines_of("xs = [a_bar, b_psi, b_bar]; {code}\nfor x in xs: total_bar += x") == [2]
 }
+
+test "a function's loop sees the mixed items that it's given" {
+  adding = "{losses}def add(xs):\n for x in xs: total += x\n"
+  expect clashes("{adding}add(losses); add([a_bar, b_bar]); add([a_m, b_m])")
+    == ["3: adds psi to bar"]
+  expect clashes("{adding}def outer(ys): add(xs=ys)\nouter(losses)") == ["3: adds psi to bar"]
+  expect clashes("{losses}def show(xs):\n for x in xs: print(x)\nshow(losses)") == []
+  expect clashes("{losses}def f(xs_bar):\n for x in xs_bar: x + a_bar\nf(losses)")
+    == ["4: passes psi for bar"]
+}
+
+test "following a list into a function ends, even if it recurs or the calls fan out" {
+  expect clashes("{losses}def f(xs): return f(xs + [a_m]) or f(xs[1:])\nf(losses)") == []
+  calls = List.filled_by(40, n => "def f{n + 1}(xs): f{n}(xs); f{n}(xs)").join("\n")
+  expect clashes("{losses}def f0(xs): sum(xs)\n{calls}\nf40(losses)") == ["2: adds psi to bar"]
+}
