@@ -33,10 +33,7 @@ fn Checker.joined(edit self, lists: [Operand]) -> Value {
     // Where paths meet, their lists mostly begin alike, and those members needn't be searched for.
     for at, member in members {
       if distinct.get(at) == member { continue }
-      alike = distinct.find_where(
-        other => @are_alike(other.value, member.value)
-          and not @may_differ(other.value, member.value)
-      ) else {
+      alike = distinct.find_where(other => @stands_for(other, member)) else {
         distinct.push(member)
         continue
       }
@@ -50,6 +47,20 @@ fn Checker.joined(edit self, lists: [Operand]) -> Value {
   }
 
   :bag(distinct)
+}
+
+// Says whether a list that has `kept` needs no place for `added`. Two rows have to come from the
+// same code, as they do when paths meet, since their texts and numbers may differ too.
+fn Checker.stands_for(edit self, kept: Operand, added: Operand) -> Bool {
+  (:tuple(first) | :bag(first), :tuple(second) | :bag(second)) = (kept.value, added.value)
+    else return @are_alike(kept.value, added.value) and not @may_differ(kept.value, added.value)
+
+  if kept.place != added.place or first.size != second.size { return false }
+  for at, member in first {
+    if not @stands_for(member, second[at]) { return false }
+  }
+
+  true
 }
 
 // Says whether two values are already known to have the same unit.

@@ -163,6 +163,12 @@ test "but it sees those that are left" {
   expect lines_of("xs = [a_bar, b_psi, b_bar]; {code}\nfor x in xs: total_bar += x") == [2]
 }
 
+test "rows that are gathered under a condition don't double in each pass" {
+  items = "a_bar, b_psi, ".repeat(30)
+  gathering = "rows = []\nfor x in [{items}]:\n if x: rows += [('p', x)]\n"
+  expect lines_of("{gathering}for _, p in rows: total_bar += p") == [4]
+}
+
 test "a function's loop sees the mixed items that it's given" {
   adding = "{losses}def add(xs):\n for x in xs: total += x\n"
   expect clashes("{adding}add(losses); add([a_bar, b_bar]); add([a_m, b_m])")
