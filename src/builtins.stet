@@ -71,6 +71,7 @@ fn Checker.library_member(edit self, name: Str) -> Value {
 fn Checker.call_builtin(edit self, called: Builtin?, arguments: Arguments, place: Place) -> Value {
   builtin = called else return :unknown
   given = arguments.positional
+  if builtin is :copies_list and given.is_empty() { return :bag([]) }
   data_names = if builtin is :cleans(_) | :clips { "* data arg a x" } else { "" }
   first = given.first() else @arguments_for(arguments, data_names).first() else return :unknown
   has_key = @keyword(arguments, "key") is not none

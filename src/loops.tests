@@ -103,6 +103,12 @@ test "a wrong factor, and a clash that no item causes, are each reported once" {
     == ["2: adds ft to m"]
 }
 
+test "a loop may collect mixed items in a set" {
+  collecting = "{losses}seen = set()\nfor x in losses: seen.add(x)\n"
+  expect clashes(collecting) == []
+  expect clashes("{collecting}sum(seen)") == ["4: adds psi to bar"]
+}
+
 test "break and continue end a pass as they would in Python" {
   expect clashes("{losses}for x in losses:\n total += x\n break") == []
   expect clashes("{losses}for x in losses:\n if x < 0: break\nprint(x)") == []
