@@ -22,3 +22,5 @@ check 10000 'x = a_bar' 'if cTHIS: x = yTHIS' 'x + b_psi'
 check 2000 'if c: x = a_bar' 'elif cTHIS: x = yTHIS' 'x + b_psi'
 check 1000 'def f0(p): return p + a_bar' 'def fNEXT(p): return fTHIS(p) + kTHIS' 'fTHIS(b_psi)'
 check 1000 'xs = [a_bar]' 'if cTHIS: xs.append(yTHIS)' 'max(xs) + b_psi'
+check 20000 'x = a_bar' 'x = x * 1.NEXT' 'x + b_psi'
+check 10000 'xs = [' 'aTHIS_bar,' 'b_psi]\nfor x in xs: total += x'
