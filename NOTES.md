@@ -23,7 +23,7 @@ Numbers
 - A number stands for a constant, or for a conversion's inverse, if it's within 0.1% of it. A whole value has to be exact, and one near 1 has to be closer, so that 1.02 stays a margin.
 - Where two sides would clash, a bare factor that's just the ratio needed, by the same closeness, is the conversion, whether or not the table names it. So are several whose product is, as in `p_bar * 100 * 1000`. Any other number stays a plain factor, and a suggestion leaves it in.
 - A whole number that's read as a conversion is a plain count instead if the sides then agree, and their unit is written with neither of that conversion's two units. So `24 * stage_bar` may be bar, while `daily_m3d = 24 * q_m3d` is reported. A unit that's another name for a rate, as `bpd` may be for bbl/d, counts as written with its divisor.
-- The first unit that a product meets and can agree with is its unit from then on. A function's product is read afresh in each call only if its unit depends on the arguments.
+- The first unit that a product meets and can agree with is its unit from then on. A function's product is one product in all the calls whose arguments give it the same unit.
 - Of a product's bare factors, only the six furthest from 1 can be read in these ways, and at most four at once.
 - A number that fits two constants with different units is unknown.
 - A number that's passed to a function takes whatever unit the call needs, so it can hide a clash unless the parameter is labeled.

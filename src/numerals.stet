@@ -13,9 +13,13 @@ pub data Numeral {
   may_be_count: Bool = false,
 }
 
-// Once a numeral has been read, `correction` takes its place in each product.
-// `distance` is how far it is from 1, which only serves to rank it.
-type Reading { numeral: Numeral, distance: F64, correction: Quantity? = none }
+type Reading {
+  numeral: Numeral,
+  distance: F64,                 // how far it is from 1, which only serves to rank it
+  correction: Quantity? = none,  // what takes its place in each product, once it has been read
+  // in a function, what stands in for it when its product has this unit
+  copies: List<(Unit, Int)> = [],
+}
 
 // An open numeral, by its position in Solver.readings, and its power in a product.
 type Factor = MapEntry<Int, Fraction>
@@ -246,14 +250,25 @@ fn Solver.cancel(self, known: UnitTable, first: Factor, second: Factor) -> Bool 
     and known.units.are_same(a.unit, b.unit.raised(sign))
 }
 
-fn Solver.numeral_in_call(edit self, key: Int, edit renaming: Renaming) -> Int {
-  if @readings[key].numeral.depth <= renaming.deeper_than { return key }
-  renaming.numerals.get_or_insert_by(key, () => {
-    var reading = @readings[key]
-    reading.numeral.depth = renaming.depth
-    @readings.push(reading)
-    @readings.size - 1
-  })
+// Calls that give a function's product the same unit share one reading of its numeral.
+fn Solver.numeral_in_call(edit self, key: Int, product: Unit?, edit renaming: Renaming) -> Int {
+  numeral = copy @readings[key].numeral
+  if numeral.depth <= renaming.deeper_than { return key }
+  if renaming.numerals.get(key) is some(earlier) { return earlier }
+  found = @readings[key].copies.first_where(((unit, _)) => unit == product)?.1
+  stand_in = found else @readings.size
+  if found is none {
+    depth = if product is none { renaming.depth } else { 0 }
+    @readings.push(Reading {
+      numeral: Numeral { ..numeral, depth },
+      distance: @readings[key].distance,
+    })
+
+    if product is some(unit) { @readings[key].copies.push((unit, stand_in)) }
+  }
+
+  renaming.numerals[key] = stand_in
+  stand_in
 }
 
 // Returns one product for paths that agree. If its unit is unknown, any of their plain factors may

@@ -89,7 +89,9 @@ test "a product that has been read keeps its unit, and passes it on" {
     == ["2: adds bar to kPa"]
   expect clashes("def to_kpa(p): return p * 100\nto_kpa(a_bar); to_kpa(b_kpa)")
     == ["2: passes kPa for bar"]
-  expect clashes("def f(x): return x * 100\na_kpa = f(b_bar); c_m = f(d_m)") == []
+  scaling = "def f(x): return x * 100\na_kpa = f(b_bar)\n"
+  expect clashes("{scaling}c_m = f(d_m); c_kpa = f(d_bar)") == []
+  expect clashes("{scaling}c_bar = f(d_bar)") == ["3: assigns kPa to bar"]
 }
 
 test "one member's conversion doesn't cover another's" {

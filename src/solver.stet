@@ -192,9 +192,10 @@ pub fn Solver.instantiate(edit self, quantity: Quantity, edit renaming: Renaming
 
   // A product whose unit doesn't depend on the call is the same product in every call.
   if unknowns == resolved.unknowns { return resolved }
+  product = @known_unit(Quantity { ..Quantity.of(resolved.unit), unknowns })
   var numerals = Powers.one()
   for key, exponent in resolved.numerals.exponents {
-    numerals.multiply_by(@numeral_in_call(key, edit renaming), exponent)
+    numerals.multiply_by(@numeral_in_call(key, product, edit renaming), exponent)
   }
 
   Quantity { ..resolved, unknowns, numerals }
