@@ -1,5 +1,6 @@
 // Exact fractions of any size, for exponents and conversion ratios.
 import big { Integer, Nat }
+import ./math/rational { Rational }
 
 // A fraction in lowest terms, so `==` compares values.
 pub type Fraction { pub readonly numerator: Integer, pub readonly denominator: Integer }
@@ -10,8 +11,39 @@ pub spec fn Fraction.is_exactly(self, numerator: Int, denominator: Int) -> Bool 
   @numerator.value() * denominator == numerator * @denominator.value()
 }
 
+pub spec fn Fraction.value(self) -> Rational {
+  opaque
+
+  claim result.is_ratio(@numerator.value(), @denominator.value())
+
+  Rational.of(@numerator.value(), @denominator.value())
+}
+
+proof fn Fraction.has_value(self, value: Rational, numerator: Int, denominator: Int) {
+  require @is_exactly(numerator, denominator), value.is_ratio(numerator, denominator)
+  claim @value() == value
+
+  rational.compare(
+    @value(),
+    @numerator.value(),
+    @denominator.value(),
+    value,
+    numerator,
+    denominator,
+  )
+}
+
+pub proof fn Fraction.zero_value(self) {
+  claim (@value() == rational.zero()) == (@numerator.value() == 0)
+
+  rational.compare(@value(), @numerator.value(), @denominator.value(), rational.zero(), 0, 1)
+}
+
 pub fn Fraction.whole(number: Int) -> Fraction {
   claim result.is_exactly(number, 1)
+  claim result.value() == Rational.whole(number) by {
+    result.has_value(Rational.whole(number), number, 1)
+  }
 
   Fraction { numerator: Integer.from_int(number), denominator: Integer.from_int(1) }
 }
@@ -38,6 +70,7 @@ fn divide_evenly(number: Integer, divisor: Integer) -> Integer {
 
 pub fn Fraction.is_zero(self) -> Bool {
   claim result == (@numerator.value() == 0)
+  claim result == (@value() == rational.zero()) by { @zero_value() }
 
   @numerator.is_zero()
 }
@@ -51,6 +84,11 @@ pub fn Fraction.to_int(self) -> Int? {
 
 pub fn Fraction.negated(self) -> Fraction {
   claim result.is_exactly(-@numerator.value(), @denominator.value())
+  claim result.value() == rational.minus_one().times(@value()) by {
+    (p, q) = (@numerator.value(), @denominator.value())
+    rational.product_of_ratios(rational.minus_one(), -1, 1, @value(), p, q)
+    result.has_value(rational.minus_one().times(@value()), -p, q)
+  }
 
   Fraction { numerator: @numerator.neg(), denominator: @denominator }
 }
@@ -64,6 +102,12 @@ pub fn Fraction.plus(self, other: Fraction) -> Fraction {
     @numerator.value() * other.denominator.value() + other.numerator.value() * @denominator.value(),
     @denominator.value() * other.denominator.value(),
   )
+  claim result.value() == @value().plus(other.value()) by {
+    (p, q) = (@numerator.value(), @denominator.value())
+    (r, s) = (other.numerator.value(), other.denominator.value())
+    rational.sum_of_ratios(@value(), p, q, other.value(), r, s)
+    result.has_value(@value().plus(other.value()), p * s + r * q, q * s)
+  }
 
   Fraction.reduced(
     @numerator.mul(other.denominator).add(other.numerator.mul(@denominator)),
@@ -78,14 +122,33 @@ pub fn Fraction.times(self, other: Fraction) -> Fraction {
     @numerator.value() * other.numerator.value(),
     @denominator.value() * other.denominator.value(),
   )
+  claim result.value() == @value().times(other.value()) by {
+    (p, q) = (@numerator.value(), @denominator.value())
+    (r, s) = (other.numerator.value(), other.denominator.value())
+    rational.product_of_ratios(@value(), p, q, other.value(), r, s)
+    result.has_value(@value().times(other.value()), p * r, q * s)
+  }
 
   Fraction.reduced(@numerator.mul(other.numerator), @denominator.mul(other.denominator))
+}
+
+proof fn Fraction.undoes(self, other: Fraction) {
+  require @is_exactly(other.denominator.value(), other.numerator.value())
+  claim @value().times(other.value()) == rational.one()
+
+  (p, q) = (@numerator.value(), @denominator.value())
+  (r, s) = (other.numerator.value(), other.denominator.value())
+  rational.product_of_ratios(@value(), p, q, other.value(), r, s)
+  rational.compare(@value().times(other.value()), p * r, q * s, rational.one(), 1, 1)
 }
 
 // Returns none for zero.
 pub fn Fraction.inverse(self) -> Fraction? {
   claim (result is none) == (@numerator.value() == 0)
   claim if result is some(inverse) { inverse.is_exactly(@denominator.value(), @numerator.value()) }
+  claim if result is some(inverse) { inverse.value().times(@value()) == rational.one() } by {
+    if result is some(inverse) { inverse.undoes(self) }
+  }
 
   if @is_zero() { return none }
   numerator = if @is_negative() { @denominator.neg() } else { @denominator }
