@@ -1,5 +1,6 @@
 // Exact fractions of any size, for exponents and conversion ratios.
 import big { Integer, Nat }
+import ./math/primes { Prime }
 import ./math/rational { Rational }
 
 // A fraction in lowest terms, so `==` compares values.
@@ -37,6 +38,24 @@ pub proof fn Fraction.zero_value(self) {
   claim (@value() == rational.zero()) == (@numerator.value() == 0)
 
   rational.compare(@value(), @numerator.value(), @denominator.value(), rational.zero(), 0, 1)
+}
+
+// The exponent of a prime in this fraction. In 12/5, that of 2 is 2, and that of 5 is -1.
+pub spec fn Fraction.count_of(self, prime: Prime) -> Int {
+  prime.count_in(@numerator.magnitude.value()) - prime.count_in(@denominator.value())
+}
+
+pub spec fn Fraction.is_positive(self) -> Bool { @numerator.value() > 0 }
+
+pub proof fn Fraction.counts_as(self, numerator: Int, denominator: Int, prime: Prime) {
+  require @is_exactly(numerator, denominator), numerator > 0, denominator > 0
+  claim @is_positive()
+  claim @count_of(prime) == prime.count_in(numerator) - prime.count_in(denominator)
+
+  prove @is_positive()
+
+  prime.count_in_product(@numerator.value(), denominator)
+  prime.count_in_product(numerator, @denominator.value())
 }
 
 pub fn Fraction.whole(number: Int) -> Fraction {
@@ -129,6 +148,19 @@ pub fn Fraction.times(self, other: Fraction) -> Fraction {
     result.has_value(@value().times(other.value()), p * r, q * s)
   }
 
+  claim if @is_positive() and other.is_positive() { result.is_positive() }
+  claim every prime: Prime {
+    if @is_positive() and other.is_positive() {
+      result.count_of(prime) == @count_of(prime) + other.count_of(prime)
+    }
+  } by {
+    (p, q) = (@numerator.value(), @denominator.value())
+    (r, s) = (other.numerator.value(), other.denominator.value())
+    result.counts_as(p * r, q * s, prime)
+    prime.count_in_product(p, r)
+    prime.count_in_product(q, s)
+  }
+
   Fraction.reduced(@numerator.mul(other.numerator), @denominator.mul(other.denominator))
 }
 
@@ -163,10 +195,39 @@ const max_power_bits = 65_536
 
 // Returns none if the result would be irrational, infinite or too long to write out.
 pub fn Fraction.power(self, exponent: Fraction) -> Fraction? {
+  claim if result is some(raised) and @is_positive() { raised.is_positive() }
+  claim every prime: Prime {
+    if result is some(raised) and @is_positive() {
+      Rational.whole(raised.count_of(prime))
+        == exponent.value().times(Rational.whole(@count_of(prime)))
+    }
+  } by {
+    rational.whole_numbers(exponent.numerator.value(), @count_of(prime))
+    exponent.has_value(Rational.whole(exponent.numerator.value()), exponent.numerator.value(), 1)
+  }
+
   count = try Size.of(try exponent.abs().to_int())
   base = if exponent.is_negative() { try @inverse() } else { self }
   if count > max_power_bits / max(base.bit_length(), 1) { return none }
-  Fraction.reduced(base.numerator.pow(count), base.denominator.pow(count))
+  raised = Fraction.reduced(base.numerator.pow(count), base.denominator.pow(count))
+  prove if @is_positive() { base.is_positive() and raised.is_positive() }
+  prove every prime: Prime {
+    if @is_positive() {
+      raised.count_of(prime) == exponent.numerator.value() * @count_of(prime)
+    }
+  } by {
+    (p, q) = (base.numerator.value(), base.denominator.value())
+    if exponent.is_negative() {
+      base.counts_as(@denominator.value(), @numerator.value(), prime)
+    }
+
+    raised.counts_as(big.power(p, count), big.power(q, count), prime)
+    prime.count_in_power(p, count)
+    prime.count_in_power(q, count)
+    prove raised.count_of(prime) == count * base.count_of(prime)
+  }
+
+  raised
 }
 
 fn Fraction.bit_length(self) -> Int {

@@ -160,12 +160,32 @@ proof fn Weights.first_of_step(
 }
 
 // A loop over a product's keys takes one at a time out of what's left.
-pub proof fn Weights.of_rest(self, product: SpecMap<Int, Fraction>, key: Int) {
+proof fn Weights.of_rest(self, product: SpecMap<Int, Fraction>, key: Int) {
   require product.has(key)
   claim @of(product) == @of(product.without(key)).plus(exponent_of(product, key).times(@at(key)))
 
   identities(exponent_of(product, key))
   @of_step(product, product.without(key), key, exponent_of(product, key))
+}
+
+// So what's done and what's left weigh the same together, after each key.
+pub proof fn Weights.of_next(self, left: SpecMap<Int, Fraction>, key: Int, done: Rational) {
+  require left.has(key)
+  claim done.plus(exponent_of(left, key).times(@at(key))).plus(@of(left.without(key)))
+    == done.plus(@of(left))
+
+  term = exponent_of(left, key).times(@at(key))
+  @of_rest(left, key)
+  regroup_sum(done, term, @of(left.without(key)))
+  commute(term, @of(left.without(key)))
+}
+
+pub proof fn Weights.of_none_left(self, left: SpecMap<Int, Fraction>, done: Rational) {
+  require every key: Int { not left.has(key) }
+  claim done.plus(@of(left)) == done
+
+  @of_weightless(left)
+  identities(done)
 }
 
 // Only the weights of a product's own keys matter.
