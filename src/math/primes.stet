@@ -112,3 +112,25 @@ pub proof fn Prime.count_in_power(self, base: Int, count: Int) {
 pub spec fn share_no_prime(a: Int, b: Int) -> Bool {
   every prime: Prime { prime.count_in(a) == 0 or prime.count_in(b) == 0 }
 }
+
+// Returns a prime that divides one number more often than the other. So a number's primes say just
+// which number it is.
+pub spec fn Prime.telling_apart(a: Int, b: Int) -> Prime {
+  opaque
+
+  require a > 0, b > 0, a != b
+  claim result.count_in(a) != result.count_in(b)
+
+  found = euclid(a, b)
+  prove found.a_part > 0, found.b_part > 0, found.a_part != found.b_part
+  prime = Prime.in_number(max(found.a_part, found.b_part))
+  proof {
+    prime.count_in_product(found.common, found.a_part)
+    prime.count_in_product(found.common, found.b_part)
+    if divides(prime.value, found.a_part) and divides(prime.value, found.b_part) {
+      divides_combination(prime.value, found.a_part, found.x, found.b_part, found.y)
+    }
+  }
+
+  prime
+}

@@ -253,6 +253,17 @@ pub proof fn difference_is_zero(a: Rational, b: Rational) {
   compare(a, p, q, b, r, s)
 }
 
+pub proof fn adding_changes(a: Rational, b: Rational) {
+  claim (a.plus(b) == a) == (b == zero())
+
+  (p, q, r, s) = (a.numerator, a.denominator, b.numerator, b.denominator)
+  spelling(a)
+  spelling(b)
+  sum_of_ratios(a, p, q, b, r, s)
+  compare(a.plus(b), p * s + r * q, q * s, a, p, q)
+  compare(b, r, s, zero(), 0, 1)
+}
+
 pub proof fn product_is_zero(a: Rational, b: Rational) {
   claim (a.times(b) == zero()) == (a == zero() or b == zero())
 
