@@ -41,30 +41,89 @@ pub fn Solver.open(edit self, take numeral: Numeral, reason: Reason = none) -> Q
 }
 
 // Replaces every unknown that has been solved, and every numeral that has been read.
-pub fn Solver.settle(edit self, quantity: Quantity) -> Quantity { @corrected(@resolve(quantity)) }
+pub fn Solver.settle(edit self, quantity: Quantity) -> Quantity {
+  claim @is_tidied_from(old self), @identifies(result, quantity), @is_settled(result)
+  claim if quantity.unknowns.is_one() and are_open(@readings, quantity.numerals) {
+    identical(result, quantity)
+  }
+
+  @corrected(@resolve(quantity))
+}
 
 fn Solver.corrected(edit self, take quantity: Quantity) -> Quantity {
-  while quantity.numerals.exponents.keys().first_where(key => @readings[key].correction is not none)
-      is some(key) {
+  claim @has_records_of(old self)
+  claim identical(result.unknowns, quantity.unknowns), are_open(@readings, result.numerals)
+  claim if are_open(@readings, quantity.numerals) { identical(result, quantity) }
+  claim every world: World {
+    if world.fits_readings(@readings) { result.known_weight(world) == quantity.known_weight(world) }
+  }
+
+  while @first_read(quantity) is some(key) {
+    invariant @has_records_of(old self), identical(quantity.unknowns, (old quantity).unknowns)
+    invariant if are_open(@readings, (old quantity).numerals) { identical(quantity, old quantity) }
+    invariant every world: World {
+      if world.fits_readings(old @readings) {
+        quantity.known_weight(world) == (old quantity).known_weight(world)
+      }
+    }
+
+    spec before = quantity
     exponent = quantity.numerals.exponents.get(key) else panic("it's one of the keys")
     correction = @readings[key].correction else panic("it has been read")
     quantity.numerals.multiply_by(key, exponent.negated())
     quantity.numerals.multiply(correction.numerals, exponent)
     quantity.unit.multiply(correction.unit, exponent)
+    prove every world: World {
+      if world.fits_readings(old @readings) {
+        quantity.known_weight(world) == before.known_weight(world)
+      }
+    } by {
+      prove world.numerals.at(key) == correction.known_weight(world)
+      swap_for_parts(
+        before.unit.weight(world.units),
+        before.numerals.weight(world.numerals),
+        correction.unit.weight(world.units),
+        correction.numerals.weight(world.numerals),
+        exponent.value(),
+      )
+    }
+
     quantity.reason = @evidence.both(quantity.reason, correction.reason)
   }
 
   quantity
 }
 
+fn Solver.first_read(self, quantity: Quantity) -> Int? {
+  claim (result is none) == are_open(@readings, quantity.numerals)
+
+  quantity.numerals.exponents.keys().first_where(key => @readings[key].correction is not none)
+}
+
 // Keeps the numerals that are furthest from 1, since those nearest are the likeliest margins.
 fn Solver.trimmed(edit self, take quantity: Quantity) -> Quantity {
+  claim @has_records_of(old self), identical(result.unknowns, quantity.unknowns)
+  claim every world: World {
+    if world.fits_readings(@readings) { result.known_weight(world) == quantity.known_weight(world) }
+  }
+
   if quantity.numerals.exponents.size <= max_open_numerals { return quantity }
   var kept = @corrected(quantity)
+  spec whole = kept
   while kept.numerals.exponents.size > max_open_numerals {
+    invariant identical(kept.unknowns, whole.unknowns), identical(kept.unit, whole.unit)
+    invariant are_open(@readings, kept.numerals)
+
     nearest = kept.numerals.exponents.entry_list().min_by(factor => @readings[factor.key].distance)
       else panic("there are too many")
     kept.numerals.multiply_by(nearest.key, nearest.value.negated())
+  }
+
+  prove every world: World {
+    if world.fits_readings(@readings) { kept.known_weight(world) == whole.known_weight(world) }
+  } by {
+    world.weight_when_open(@readings, kept)
+    world.weight_when_open(@readings, whole)
   }
 
   kept
@@ -96,7 +155,7 @@ pub fn Solver.reconcile(
     break
   }
 
-  @equate(known.units, @corrected(sides.left), @corrected(sides.right), fact)
+  @equate(known.units, sides.left, sides.right, fact)
 }
 
 fn factors_of(numerals: Powers) -> List<Factor> {

@@ -3,14 +3,19 @@
 // Units multiply, so equations between them are linear in their exponents, and this is Gaussian
 // elimination over exact fractions. An equation that contradicts the earlier ones is a clash, and
 // teaches nothing.
-part numerals
+part numerals, worlds
 
 import ./evidence { Evidence, Fact, Reason }
 import ./fraction { Fraction }
 import ./labels
+import ./math/rational {
+  Rational, adding_changes, cancel_term, commute, difference_is_zero, distribute, identities,
+  minus_one, one, product_is_zero, regroup_product, regroup_sum, whole_numbers, zero,
+}
+import ./math/weights { Weights, collect_terms, swap_terms }
 import ./powers { Powers }
 import ./unit_table { UnitTable, is_written_for }
-import ./units { Unit, Units }
+import ./units { Atom, Unit, Units }
 
 // The unit of a value: a product of unknowns and of the table's units.
 // the bare numbers that it's a multiple of
@@ -43,6 +48,17 @@ pub fn Quantity.of(take unit: Unit, reason: Reason = none) -> Quantity {
 }
 
 pub fn Quantity.raised(self, exponent: Fraction) -> Quantity {
+  claim every key: Int {
+    not result.unknowns.exponents.has(key) or @unknowns.exponents.has(key)
+  }
+
+  claim every world: World {
+    result.weight(world) == exponent.value().times(@weight(world))
+  } by {
+    distribute(exponent.value(), @unknowns.weight(world.unknowns), @known_weight(world))
+    distribute(exponent.value(), @unit.weight(world.units), @numerals.weight(world.numerals))
+  }
+
   Quantity {
     unknowns: @unknowns.raised(exponent),
     unit: @unit.raised(exponent),
@@ -74,60 +90,213 @@ pub fn Solver.product(
   right: Quantity,
   exponent: Fraction,
 ) -> Quantity {
+  claim @has_records_of(old self)
+  claim result.unknowns.has_keys_from(left.unknowns, right.unknowns)
+  claim every world: World {
+    if world.fits_readings(@readings) {
+      result.weight(world) == left.weight(world).plus(exponent.value().times(right.weight(world)))
+    }
+  }
+
   left.unknowns.multiply(right.unknowns, exponent)
   left.unit.multiply(right.unit, exponent)
   left.numerals.multiply(right.numerals, exponent)
   left.reason = @evidence.both(left.reason, right.reason)
   left.trace = trace_of_product(left.trace, right.trace?.raised(exponent))
+  prove every world: World {
+    left.weight(world) == (old left).weight(world).plus(exponent.value().times(right.weight(world)))
+  } by {
+    world.weight_of_product(left, old left, right, exponent.value())
+  }
+
   @trimmed(left)
 }
 
 // Replaces every unknown that has been solved.
 pub fn Solver.resolve(edit self, quantity: Quantity) -> Quantity {
   claim if quantity.unknowns.is_one() { identical(result, quantity) }
+  claim @is_tidied_from(old self), @identifies(result, quantity)
+  claim are_unsolved(@unknowns, result.unknowns)
 
   if quantity.unknowns.is_one() { return quantity }
 
   // A solution may name unknowns that were solved later. Those are brought up to date first, with
   // no recursion, since a chain of them can be as long as the script.
-  var pending = @solved_in(quantity).map(key => (key, false))
-  while pending.pop() is some((key, is_ready)) {
-    solution = @unknowns[key].solution else panic("only solved unknowns are pending")
-    stale = @solved_in(solution)
-    if stale.is_empty() { continue }
-    if is_ready {
-      @unknowns[key].solution = @substitute(copy solution)
-    } else {
-      pending.push((key, true))
-      pending.extend(stale.map(inner => (inner, false)))
-    }
+  var pending = List<Task>()
+  push_all(edit pending, @solved_in(quantity))
+  while not pending.is_empty() {
+    invariant @is_tidied_from(old self)
+    invariant are_awaited(@unknowns, quantity.unknowns, pending, 0)
+    invariant are_in_order(@unknowns, pending)
+
+    @take_task(edit pending)
   }
 
   @substitute(quantity)
 }
 
+// An unknown whose solution is to be brought up to date, and whether those that it names have been.
+type Task { key: Int, is_ready: Bool }
+
+fn push_all(edit pending: List<Task>, keys: [Int]) {
+  claim pending.size == old pending.size + keys.size
+  claim every at in 0..old pending.size { pending[at] == (old pending)[at] }
+  claim every at in old pending.size..pending.size { not pending[at].is_ready }
+  claim every key in keys { is_pending(pending, key, old pending.size) }
+
+  pending.extend(keys.map(key => Task { key, is_ready: false }))
+  prove every at in 0..keys.size { pending[old pending.size + at].key == keys[at] }
+}
+
+fn Solver.take_task(edit self, edit pending: List<Task>) {
+  proved require are_in_order(@unknowns, pending)
+  claim @is_tidied_from(old self), are_in_order(@unknowns, pending)
+  claim makes_progress(old @unknowns, old pending, @unknowns, pending)
+
+  Task { key, is_ready } = pending.pop() else panic("a task is pending")
+  solution = @unknowns[key].solution else panic("only solved unknowns are pending")
+  stale = @solved_in(solution)
+  if not stale.is_empty() {
+    if is_ready {
+      prove not is_current(@unknowns, key) by { prove stale.has(stale[0]) }
+      @update(key)
+    } else {
+      pending.push(Task { key, is_ready: true })
+      push_all(edit pending, stale)
+      prove pending[old pending.size - 1].key == key
+      prove are_awaited(@unknowns, solution.unknowns, pending, old pending.size)
+    }
+  }
+
+  prove makes_progress(old @unknowns, old pending, @unknowns, pending)
+}
+
+// Replaces the solved unknowns in one solution.
+fn Solver.update(edit self, key: Int) {
+  proved require solution_of(@unknowns, key) is some(solution)
+    and are_current(@unknowns, solution.unknowns)
+  proved require not is_current(@unknowns, key)
+  claim @is_tidied_from(old self), is_current(@unknowns, key)
+  claim every other: Int {
+    other == key or identical(solution_of(@unknowns, other), solution_of(old @unknowns, other))
+  }
+
+  solution = copy @unknowns[key].solution else panic("it has been solved")
+  @unknowns[key].solution = @substitute(solution)
+  spec updated = solution_of(@unknowns, key) else solution
+  prove every other: Int {
+    other == key or identical(solution_of(@unknowns, other), solution_of(old @unknowns, other))
+  }
+
+  prove every world: World { @allows(world) == (old self).allows(world) } by {
+    prove if @allows(world) or (old self).allows(world) {
+      world.fits_solutions_of(old @unknowns, solution.unknowns)
+    }
+
+    prove if @allows(world) or (old self).allows(world) {
+      updated.weight(world) == solution.weight(world)
+    }
+
+    prove identical(solution_of(@unknowns, key), some(updated))
+  }
+}
+
 fn Solver.solved_in(self, quantity: Quantity) -> List<Int> {
+  claim every key: Int {
+    result.has(key)
+      == (quantity.unknowns.exponents.has(key) and solution_of(@unknowns, key) is not none)
+  }
+
   quantity.unknowns.exponents.keys().filter(key => @unknowns[key].solution is not none)
 }
 
 fn Solver.substitute(edit self, quantity: Quantity) -> Quantity {
-  var result = Quantity.of(copy quantity.unit, quantity.reason)
-  result.numerals = copy quantity.numerals
-  result.trace = copy quantity.trace
-  for key, exponent in quantity.unknowns.exponents {
-    if @unknowns[key].solution is some(solution) {
-      result = @product(result, solution, exponent)
-    } else {
-      result.unknowns.multiply_by(key, exponent)
+  claim @has_records_of(old self)
+  claim every world: World {
+    if world.fits_readings(@readings) and world.fits_solutions_of(@unknowns, quantity.unknowns) {
+      result.weight(world) == quantity.weight(world)
     }
   }
 
-  result
+  claim if are_current(@unknowns, quantity.unknowns) { are_unsolved(@unknowns, result.unknowns) }
+
+  var done = Quantity.of(copy quantity.unit, quantity.reason)
+  done.numerals = copy quantity.numerals
+  done.trace = copy quantity.trace
+  spec var left = quantity.unknowns.entries()
+  prove every world: World { world.is_partway(done, left, quantity) } by {
+    identities(quantity.known_weight(world))
+    commute(quantity.known_weight(world), world.unknowns.of(left))
+  }
+
+  for key, exponent in quantity.unknowns.exponents {
+    invariant @has_records_of(old self)
+    invariant every at: Int { left.get(at) == _rest.get(at) }
+    invariant if are_current(@unknowns, quantity.unknowns) {
+      are_unsolved(@unknowns, done.unknowns)
+    }
+
+    invariant every world: World {
+      if world.fits_readings(old @readings)
+          and world.fits_solutions_of(old @unknowns, quantity.unknowns) {
+        world.is_partway(done, left, quantity)
+      }
+    }
+
+    spec before = done
+    if @unknowns[key].solution is some(solution) {
+      done = @product(done, solution, exponent)
+    } else {
+      done.unknowns.multiply_by(key, exponent)
+    }
+
+    prove every world: World {
+      if world.fits_readings(old @readings)
+          and world.fits_solutions_of(old @unknowns, quantity.unknowns) {
+        world.is_partway(done, left.without(key), quantity)
+      }
+    } by {
+      term = exponent.value().times(world.unknowns.at(key))
+      swap_terms(before.unknowns.weight(world.unknowns), term, before.known_weight(world))
+      prove done.weight(world) == before.weight(world).plus(term)
+      prove weights.exponent_of(left, key) == exponent.value()
+      world.unknowns.of_next(left, key, before.weight(world))
+    }
+
+    spec left = left.without(key)
+  }
+
+  prove every world: World {
+    if world.is_partway(done, left, quantity) { done.weight(world) == quantity.weight(world) }
+  } by {
+    world.unknowns.of_none_left(left, done.weight(world))
+  }
+
+  done
 }
 
 // Returns the quantity's unit, or none if the equations so far allow more than one.
 pub fn Solver.known_unit(edit self, quantity: Quantity) -> Unit? {
+  claim @is_tidied_from(old self)
+
+  // It never guesses: the quantity has that unit in every world that the solver allows.
+  claim every world: World {
+    if result is some(unit) and @allows(world) {
+      quantity.weight(world) == unit.weight(world.units)
+    }
+  }
+
   resolved = @settle(quantity)
+  prove every world: World {
+    if resolved.unknowns.is_one() and @allows(world) {
+      resolved.weight(world) == resolved.unit.weight(world.units)
+    }
+  } by {
+    world.weight_when_open(@readings, resolved)
+    resolved.unknowns.weighs_nothing(world.unknowns)
+    identities(resolved.known_weight(world))
+  }
+
   if resolved.unknowns.is_one() { resolved.unit } else { none }
 }
 
@@ -143,29 +312,98 @@ pub fn Solver.equate(
   claim if result is some(sides) { not units.are_same(sides.left.unit, sides.right.unit) }
 
   // Two known units that differ always are.
-  claim if left.unknowns.is_one() and right.unknowns.is_one() {
-    (result is none) == units.are_same(left.unit, right.unit)
+  claim if left.unknowns.is_one()
+      and right.unknowns.is_one()
+      and are_open(old @readings, left.numerals)
+      and are_open(old @readings, right.numerals) {
+    (result is none) == units.agree(left.unit, right.unit)
   }
 
-  sides = Mismatch { left: @resolve(left), right: @resolve(right) }
+  // A clash is real whatever the unknowns are, has the sides that were given, and teaches nothing.
+  claim if result is some(sides) {
+    (old self).must_differ(units, left, right)
+      and @identifies(sides.left, left)
+      and @identifies(sides.right, right)
+      and @is_tidied_from(old self)
+  }
+
+  // Otherwise the sides agree from then on, and that's all that the solver has learned.
+  claim if result is none { @has_learned(old self, units, left, right) }
+  claim identical(@readings, old @readings)
+
+  sides = Mismatch { left: @settle(left), right: @settle(right) }
+  prove @is_tidied_from(old self), @identifies(sides.left, left), @identifies(sides.right, right)
+  prove @is_settled(sides.left), @is_settled(sides.right)
   if sides.left.unknowns == sides.right.unknowns {
+    prove every world: World {
+      if @allows(world) {
+        (left.weight(world) == right.weight(world))
+          == (sides.left.unit.weight(world.units) == sides.right.unit.weight(world.units))
+      }
+    } by {
+      world.compare_settled(@readings, sides)
+    }
+
+    prove every atom: Atom {
+      units.agree_in(sides.left.unit, sides.right.unit, atom)
+        or (old self).must_differ_in(units, left, right, atom)
+    }
+
     return if units.are_same(sides.left.unit, sides.right.unit) { none } else { sides }
   }
 
-  @solve(@product(sides.left, sides.right, Fraction.whole(-1)), fact)
+  ratio = @product(sides.left, sides.right, Fraction.whole(-1))
+  prove every world: World {
+    if (old self).allows(world) {
+      (ratio.weight(world) == zero()) == (left.weight(world) == right.weight(world))
+    }
+  } by {
+    difference_is_zero(left.weight(world), right.weight(world))
+  }
+
+  @solve(ratio, fact)
   none
 }
 
 // Takes `ratio` to be 1, and solves that for one of its unknowns.
 fn Solver.solve(edit self, take ratio: Quantity, fact: Fact) {
+  proved require are_unsolved(@unknowns, ratio.unknowns)
+  claim identical(@readings, old @readings)
+  claim every world: World {
+    @allows(world) == ((old self).allows(world) and ratio.weight(world) == zero())
+  }
+
   // Choosing the deepest keeps a function's own unknowns out of the solutions for those around it.
   pivot = ratio.unknowns.exponents.entry_list()
       .max_by(entry => (@unknowns[entry.key].depth, entry.key))
     else panic("the two sides' unknowns differ")
+  prove ratio.unknowns.exponents.get(pivot.key) == pivot.value
   ratio.unknowns.multiply_by(pivot.key, pivot.value.negated())
   ratio.reason = @evidence.note(fact, ratio.reason)
   root = pivot.value.negated().inverse() else panic("an exponent in a product isn't zero")
-  @unknowns[pivot.key].solution = ratio.raised(root)
+  solution = ratio.raised(root)
+  prove every world: World {
+    (world.unknowns.at(pivot.key) == solution.weight(world))
+      == ((old ratio).weight(world) == zero())
+  } by {
+    term = minus_one().times(pivot.value.value()).times(world.unknowns.at(pivot.key))
+    swap_terms((old ratio).unknowns.weight(world.unknowns), term, ratio.known_weight(world))
+    isolate(
+      (old ratio).weight(world),
+      world.unknowns.at(pivot.key),
+      pivot.value.value(),
+      root.value(),
+    )
+  }
+
+  spec stored = solution
+  @unknowns[pivot.key].solution = solution
+  prove identical(solution_of(@unknowns, pivot.key), some(stored)),
+    solution_of(old @unknowns, pivot.key) is none
+  prove every other: Int {
+    other == pivot.key
+      or identical(solution_of(@unknowns, other), solution_of(old @unknowns, other))
+  }
 }
 
 // The unknowns and numerals that stand in for a function's own, in one call that's made at `depth`.

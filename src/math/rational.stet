@@ -253,15 +253,23 @@ pub proof fn difference_is_zero(a: Rational, b: Rational) {
   compare(a, p, q, b, r, s)
 }
 
+pub proof fn cancel_term(a: Rational, b: Rational, c: Rational) {
+  claim (a.plus(b) == a.plus(c)) == (b == c)
+
+  opposite = minus_one().times(a)
+  difference_is_zero(a, a)
+  commute(a, opposite)
+  regroup_sum(opposite, a, b)
+  regroup_sum(opposite, a, c)
+  identities(b)
+  identities(c)
+}
+
 pub proof fn adding_changes(a: Rational, b: Rational) {
   claim (a.plus(b) == a) == (b == zero())
 
-  (p, q, r, s) = (a.numerator, a.denominator, b.numerator, b.denominator)
-  spelling(a)
-  spelling(b)
-  sum_of_ratios(a, p, q, b, r, s)
-  compare(a.plus(b), p * s + r * q, q * s, a, p, q)
-  compare(b, r, s, zero(), 0, 1)
+  cancel_term(a, b, zero())
+  identities(a)
 }
 
 pub proof fn product_is_zero(a: Rational, b: Rational) {

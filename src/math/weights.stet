@@ -188,6 +188,17 @@ pub proof fn Weights.of_none_left(self, left: SpecMap<Int, Fraction>, done: Rati
   identities(done)
 }
 
+// The order of a product's keys doesn't matter.
+pub proof fn Weights.of_equal(self, a: SpecMap<Int, Fraction>, b: SpecMap<Int, Fraction>) {
+  require every key: Int { a.get(key) == b.get(key) }
+  claim @of(a) == @of(b)
+
+  identities(exponent_of(a, 0))
+  identities(@at(0))
+  identities(@of(b))
+  @of_step(a, b, 0, zero())
+}
+
 // Only the weights of a product's own keys matter.
 pub proof fn Weights.agree_on(self, other: Weights, product: SpecMap<Int, Fraction>) {
   require every key: Int { not product.has(key) or @at(key) == other.at(key) }
