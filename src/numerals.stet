@@ -36,6 +36,7 @@ pub fn Solver.open(edit self, take numeral: Numeral, reason: Reason = none) -> Q
   var quantity = Quantity.of(numeral.unit, reason)
   if numeral.value.is_zero() or numeral.value.to_int() == 1 { return quantity }
   @readings.push(Reading { distance: numeral.value.rough_logarithm().abs(), numeral })
+  prove has_same_corrections(@readings, old @readings)
   quantity.numerals = Powers.of(@readings.size - 1)
   quantity
 }
@@ -159,6 +160,9 @@ pub fn Solver.reconcile(
 }
 
 fn factors_of(numerals: Powers) -> List<Factor> {
+  claim are_distinct(result)
+  claim every factor in result { numerals.exponents.get(factor.key) == factor.value }
+
   numerals.exponents.entry_list().sorted_by(factor => factor.key)
 }
 
@@ -264,7 +268,25 @@ fn Solver.read_as(edit self, key: Int, unit: Unit, words: Str, reason: Reason) {
   number = numeral.value.rounded_text() else numeral.value.exact_text()
   var noted = @evidence.note(Fact { ..numeral.fact, remark: "{number} is read as {words}" }, reason)
   if numeral.fact.remark is not none { noted = @evidence.without(numeral.fact, noted) }
-  @readings[key].correction = Quantity.of(unit.over(numeral.unit), noted)
+  @correct(key, Quantity.of(unit.over(numeral.unit), noted))
+}
+
+fn Solver.correct(edit self, key: Int, take correction: Quantity) {
+  proved require are_open(@readings, correction.numerals),
+    not correction.numerals.exponents.has(key)
+  claim identical(@unknowns, old @unknowns),
+    identical(correction_of(@readings, key), some(correction))
+  claim every other: Int {
+    other == key or identical(correction_of(@readings, other), correction_of(old @readings, other))
+  }
+
+  proof next_turn(@reading_order, key)
+  @reading_order = proof_only(@reading_order + [key])
+  @readings[key].correction = correction
+  prove identical(correction_of(@readings, key), some(old correction))
+  prove every other: Int {
+    other == key or identical(correction_of(@readings, other), correction_of(old @readings, other))
+  }
 }
 
 // Returns the conversion that one of a product's numerals is, if it turns the product into a unit
@@ -280,8 +302,16 @@ fn Solver.spelled_conversion(self, known: UnitTable, product: Quantity, key: Int
 // Makes these numerals' present reading final. Two that cancel stay open as one, so that
 // `a_bar * 100 + b_bar * 100` may still turn out to be kPa.
 fn Solver.close(edit self, known: UnitTable, factors: [Factor]) {
+  proved require are_distinct(factors), are_all_open(@readings, factors)
+
   var single = List<Factor>()
-  for factor in factors {
+  for done, factor in factors {
+    invariant are_distinct(single), are_all_open(@readings, single)
+    invariant every later in done..factors.size {
+      correction_of(@readings, factors[later].key) is none
+        and every other in single { other.key != factors[later].key }
+    }
+
     at = single.find_where(other => @cancel(known, other, factor)) else {
       single.push(factor)
       continue
@@ -294,10 +324,10 @@ fn Solver.close(edit self, known: UnitTable, factors: [Factor]) {
     }
 
     numerals = root(Powers.of(kept.key).raised(kept.value), linked.value.negated())
-    @readings[linked.key].correction = Quantity { ..Quantity.of(Powers.one()), numerals }
+    @correct(linked.key, Quantity { ..Quantity.of(Powers.one()), numerals })
   }
 
-  for factor in single { @readings[factor.key].correction = Quantity.of(Powers.one()) }
+  for factor in single { @correct(factor.key, Quantity.of(Powers.one())) }
 }
 
 fn Solver.cancel(self, known: UnitTable, first: Factor, second: Factor) -> Bool {

@@ -12,6 +12,7 @@ import ./math/rational {
   Rational, adding_changes, cancel_term, commute, difference_is_zero, distribute, identities,
   minus_one, one, product_is_zero, regroup_product, regroup_sum, whole_numbers, zero,
 }
+import ./math/systems { Rule, has_no_cycle, next_turn, rule_for, turn }
 import ./math/weights { Weights, collect_terms, swap_terms }
 import ./powers { Powers }
 import ./unit_table { UnitTable, is_written_for }
@@ -74,12 +75,25 @@ pub data Mismatch { left: Quantity, right: Quantity }
 // `depth` counts the functions around the code that the unknown comes from.
 type Unknown { depth: Size, solution: Quantity? = none }
 
-pub type Solver { unknowns: List<Unknown>, readings: List<Reading>, pub evidence: Evidence }
+pub type Solver {
+  unknowns: List<Unknown>,
+  readings: List<Reading>,
+  pub evidence: Evidence,
+  solving_order: ProofOnly<List<Int>> = proof_only([]),
+  reading_order: ProofOnly<List<Int>> = proof_only([]),
+}
+  // Nothing is ever solved or read in terms of itself, so what's recorded can't be contradictory.
+  claim are_solved_in_order(@unknowns, @solving_order)
+  claim are_read_in_order(@readings, @reading_order)
 
 pub fn Solver.new() -> Solver { Solver { unknowns: [], readings: [], evidence: Evidence() } }
 
 pub fn Solver.fresh(edit self, depth: Size) -> Quantity {
   @unknowns.push(Unknown { depth })
+  prove every key: Int {
+    identical(solution_of(@unknowns, key), solution_of(old @unknowns, key))
+  }
+
   Quantity { unknowns: Powers.of(@unknowns.size - 1), unit: Powers.one() }
 }
 
@@ -319,7 +333,12 @@ pub fn Solver.equate(
     (result is none) == units.agree(left.unit, right.unit)
   }
 
-  // A clash is real whatever the unknowns are, has the sides that were given, and teaches nothing.
+  // Sides that can't agree, whatever their unknowns turn out to be, always clash.
+  claim if (old self).must_differ(units, left, right) { result is not none } by {
+    if result is none { @can_agree(old self, units, left, right) }
+  }
+
+  // No others do. A clash has the sides that were given, and teaches nothing.
   claim if result is some(sides) {
     (old self).must_differ(units, left, right)
       and @identifies(sides.left, left)
@@ -380,6 +399,11 @@ fn Solver.solve(edit self, take ratio: Quantity, fact: Fact) {
   prove ratio.unknowns.exponents.get(pivot.key) == pivot.value
   ratio.unknowns.multiply_by(pivot.key, pivot.value.negated())
   ratio.reason = @evidence.note(fact, ratio.reason)
+  prove not ratio.unknowns.exponents.has(pivot.key) by {
+    ratio.unknowns.has_key(pivot.key)
+    difference_is_zero(pivot.value.value(), pivot.value.value())
+  }
+
   root = pivot.value.negated().inverse() else panic("an exponent in a product isn't zero")
   solution = ratio.raised(root)
   prove every world: World {
@@ -397,6 +421,8 @@ fn Solver.solve(edit self, take ratio: Quantity, fact: Fact) {
   }
 
   spec stored = solution
+  proof next_turn(@solving_order, pivot.key)
+  @solving_order = proof_only(@solving_order + [pivot.key])
   @unknowns[pivot.key].solution = solution
   prove identical(solution_of(@unknowns, pivot.key), some(stored)),
     solution_of(old @unknowns, pivot.key) is none

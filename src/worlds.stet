@@ -102,6 +102,128 @@ spec fn Solver.must_differ_in(self, units: Units, a: Quantity, b: Quantity, atom
   }
 }
 
+spec fn are_solved_in_order(unknowns: [Unknown], order: [Int]) -> Bool {
+  every key: Int {
+    every named: Int {
+      if solution_of(unknowns, key) is some(solution) and solution.unknowns.exponents.has(named) {
+        solution_of(unknowns, named) is none or turn(order, named) > turn(order, key)
+      }
+    }
+  }
+}
+
+spec fn are_read_in_order(readings: [Reading], order: [Int]) -> Bool {
+  every key: Int {
+    every named: Int {
+      if correction_of(readings, key) is some(correction)
+          and correction.numerals.exponents.has(named) {
+        correction_of(readings, named) is none or turn(order, named) > turn(order, key)
+      }
+    }
+  }
+}
+
+// There's always a world that the solver allows, so a claim about all of them is never empty.
+pub spec fn Solver.some_world(self, units: Weights) -> World {
+  opaque
+
+  claim @allows(result), identical(result.units, units)
+
+  numerals = fitting_numerals(@readings, @reading_order, units)
+  known = World { unknowns: Weights { values: [] }, units, numerals }
+  world = World { ..known, unknowns: fitting_unknowns(@unknowns, @solving_order, known) }
+  world
+}
+
+spec fn reading_rule(reading: Reading, units: Weights) -> Rule? {
+  correction = reading.correction else return none
+  Rule { product: correction.numerals.entries(), offset: correction.unit.weight(units) }
+}
+
+spec fn fitting_numerals(readings: [Reading], order: [Int], units: Weights) -> Weights {
+  opaque
+
+  require are_read_in_order(readings, order)
+  claim World { unknowns: Weights { values: [] }, units, numerals: result }.fits_readings(readings)
+
+  rules = readings.map(reading => reading_rule(reading, units))
+  prove every key: Int {
+    (rule_for(rules, key) is none) == (correction_of(readings, key) is none)
+  }
+
+  prove has_no_cycle(rules, order)
+  numerals = systems.solved(rules, order, -1)
+  world = World { unknowns: Weights { values: [] }, units, numerals }
+  prove every key: Int {
+    numerals.at(key)
+      == if correction_of(readings, key) is some(correction) {
+        correction.known_weight(world)
+      } else {
+        zero()
+      }
+  } by {
+    prove systems.follows_rule(numerals, rules, key)
+    if correction_of(readings, key) is some(correction) {
+      commute(correction.unit.weight(units), correction.numerals.weight(numerals))
+    }
+  }
+
+  numerals
+}
+
+spec fn solution_rule(unknown: Unknown, known: World) -> Rule? {
+  solution = unknown.solution else return none
+  Rule { product: solution.unknowns.entries(), offset: solution.known_weight(known) }
+}
+
+spec fn fitting_unknowns(unknowns: [Unknown], order: [Int], known: World) -> Weights {
+  opaque
+
+  require are_solved_in_order(unknowns, order)
+  claim World { ..known, unknowns: result }.fits_solutions(unknowns)
+
+  rules = unknowns.map(unknown => solution_rule(unknown, known))
+  prove every key: Int {
+    (rule_for(rules, key) is none) == (solution_of(unknowns, key) is none)
+  }
+
+  prove has_no_cycle(rules, order)
+  found = systems.solved(rules, order, -1)
+  world = World { ..known, unknowns: found }
+  prove every key: Int {
+    if solution_of(unknowns, key) is some(solution) { found.at(key) == solution.weight(world) }
+  } by {
+    prove systems.follows_rule(found, rules, key)
+  }
+
+  found
+}
+
+// If the solver could learn that two quantities agree, nothing before said that they can't.
+proof fn Solver.can_agree(self, before: Solver, units: Units, a: Quantity, b: Quantity) {
+  require @has_learned(before, units, a, b)
+  claim not before.must_differ(units, a, b)
+
+  prove every atom: Atom { not before.must_differ_in(units, a, b, atom) } by {
+    world = @some_world(units.scale(atom))
+    prove world.is_for(units, atom), before.allows(world), a.weight(world) == b.weight(world)
+  }
+}
+
+spec fn has_same_corrections(a: [Reading], b: [Reading]) -> Bool {
+  every key: Int { identical(correction_of(a, key), correction_of(b, key)) }
+}
+
+spec fn are_distinct(factors: [Factor]) -> Bool {
+  every i in 0..factors.size {
+    every j in 0..factors.size { i == j or factors[i].key != factors[j].key }
+  }
+}
+
+spec fn are_all_open(readings: [Reading], factors: [Factor]) -> Bool {
+  every factor in factors { correction_of(readings, factor.key) is none }
+}
+
 spec fn are_unsolved(unknowns: [Unknown], keys: Powers) -> Bool {
   every key: Int {
     not keys.exponents.has(key) or solution_of(unknowns, key) is none
