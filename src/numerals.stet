@@ -25,7 +25,12 @@ type Reading {
 type Factor = MapEntry<Int, Fraction>
 
 // The numerals to read otherwise, and the sides once the counts have lost their units.
-type Plan { sides: Mismatch, counts: List<Factor> = [], conversions: List<Factor> = [] }
+type Plan {
+  sides: Mismatch,
+  counts: List<Factor> = [],
+  conversions: List<Factor> = [],
+  start: ProofOnly<Mismatch>,
+}
 
 // A long chain of products would otherwise take quadratic time, and a clash exponential time.
 const max_open_numerals = 6
@@ -44,6 +49,12 @@ pub fn Solver.open(edit self, take numeral: Numeral, reason: Reason = none) -> Q
 // Replaces every unknown that has been solved, and every numeral that has been read.
 pub fn Solver.settle(edit self, quantity: Quantity) -> Quantity {
   claim @is_tidied_from(old self), @identifies(result, quantity), @is_settled(result)
+  claim every world: World {
+    if quantity.unknowns.is_one() and world.fits_corrections(@readings) {
+      result.weight(world) == quantity.weight(world)
+    }
+  }
+
   claim if quantity.unknowns.is_one() and are_open(@readings, quantity.numerals) {
     identical(result, quantity)
   }
@@ -56,14 +67,16 @@ fn Solver.corrected(edit self, take quantity: Quantity) -> Quantity {
   claim identical(result.unknowns, quantity.unknowns), are_open(@readings, result.numerals)
   claim if are_open(@readings, quantity.numerals) { identical(result, quantity) }
   claim every world: World {
-    if world.fits_readings(@readings) { result.known_weight(world) == quantity.known_weight(world) }
+    if world.fits_corrections(@readings) {
+      result.known_weight(world) == quantity.known_weight(world)
+    }
   }
 
   while @first_read(quantity) is some(key) {
     invariant @has_records_of(old self), identical(quantity.unknowns, (old quantity).unknowns)
     invariant if are_open(@readings, (old quantity).numerals) { identical(quantity, old quantity) }
     invariant every world: World {
-      if world.fits_readings(old @readings) {
+      if world.fits_corrections(old @readings) {
         quantity.known_weight(world) == (old quantity).known_weight(world)
       }
     }
@@ -75,7 +88,7 @@ fn Solver.corrected(edit self, take quantity: Quantity) -> Quantity {
     quantity.numerals.multiply(correction.numerals, exponent)
     quantity.unit.multiply(correction.unit, exponent)
     prove every world: World {
-      if world.fits_readings(old @readings) {
+      if world.fits_corrections(old @readings) {
         quantity.known_weight(world) == before.known_weight(world)
       }
     } by {
@@ -138,25 +151,129 @@ pub fn Solver.reconcile(
   right: Quantity,
   fact: Fact,
 ) -> Mismatch? {
+  // A clash is real, and leaves every numeral as it was. So one is only read if that does some
+  // good.
+  claim if result is some(sides) {
+    (old self).must_differ(known.units, left, right)
+      and @identifies(sides.left, left)
+      and @identifies(sides.right, right)
+      and has_same_corrections(@readings, old @readings)
+  }
+
+  // Unless it reads a numeral, it does just what `equate` does.
+  claim if result is none and has_same_corrections(@readings, old @readings) {
+    @has_learned(old self, known.units, left, right)
+  }
+
+  // It only takes a clash away if the sides then agree. Where they have unknowns, that's claimed of
+  // their settled forms below, as settling may trim some numerals.
+  claim if result is none and left.unknowns.is_one() and right.unknowns.is_one() {
+    @must_agree(known.units, left, right)
+  }
+
+  // A reading is final.
+  claim keeps_corrections(@readings, old @readings)
+
   sides = Mismatch { left: @settle(left), right: @settle(right) }
+  prove @is_tidied_from(old self), @identifies(sides.left, left), @identifies(sides.right, right)
+  spec settled = self
+  clash = @reconcile_settled(known, sides, fact)
+  prove every world: World {
+    if @allows(world) { world.fits_corrections(old @readings) }
+  }
+
+  prove if clash is not none {
+    every atom: Atom {
+      if settled.must_differ_in(known.units, sides.left, sides.right, atom) {
+        (old self).must_differ_in(known.units, left, right, atom)
+      }
+    }
+  }
+
+  clash
+}
+
+fn Solver.reconcile_settled(edit self, known: UnitTable, sides: Mismatch, fact: Fact) -> Mismatch? {
+  proved require @is_settled(sides.left), @is_settled(sides.right)
+  claim if result is none { @must_agree(known.units, sides.left, sides.right) }
+  claim if result is some(found) {
+    (old self).must_differ(known.units, sides.left, sides.right)
+      and @identifies(found.left, sides.left)
+      and @identifies(found.right, sides.right)
+      and has_same_corrections(@readings, old @readings)
+      and @allows_same_as(old self)
+  }
+
+  claim if result is none and has_same_corrections(@readings, old @readings) {
+    @has_learned(old self, known.units, sides.left, sides.right)
+  }
+
+  claim keeps_corrections(@readings, old @readings)
+
   if sides.left.unknowns != sides.right.unknowns {
     @rule_out_counts(known, sides.left, sides.right)
     @rule_out_counts(known, sides.right, sides.left)
+  } else if sides.left.numerals != sides.right.numerals {
+    @read_numerals(known, sides, fact)
   }
 
-  if sides.left.unknowns != sides.right.unknowns or sides.left.numerals == sides.right.numerals {
-    return @equate(known.units, sides.left, sides.right, fact)
+  spec before = self
+  prove has_same_corrections(@readings, old @readings)
+    or @must_agree(known.units, sides.left, sides.right)
+  proof {
+    if @must_agree(known.units, sides.left, sides.right) {
+      @cannot_differ(known.units, sides.left, sides.right)
+    }
   }
 
-  open = factors_of(sides.right.numerals.over(sides.left.numerals))
-  for count in 0..=min(open.size, max_reread_numerals) {
-    plan = @search(known, Plan { sides: copy sides }, open, count) else continue
-    @reread(known, sides, plan, fact)
-    @close(known, open.filter(factor => @readings[factor.key].correction is none))
-    break
+  prove if has_same_corrections(@readings, old @readings) { @allows_same_as(old self) }
+  prove every atom: Atom {
+    if @allows_same_as(old self) and @must_differ_in(known.units, sides.left, sides.right, atom) {
+      (old self).must_differ_in(known.units, sides.left, sides.right, atom)
+    }
   }
 
   @equate(known.units, sides.left, sides.right, fact)
+}
+
+// Reads the fewest numerals that make the sides agree, or none if no reading does.
+fn Solver.read_numerals(edit self, known: UnitTable, sides: Mismatch, fact: Fact) {
+  proved require @is_settled(sides.left), @is_settled(sides.right)
+  proved require sides.left.unknowns == sides.right.unknowns
+  claim identical(@unknowns, old @unknowns), keeps_corrections(@readings, old @readings)
+  claim identical(@readings, old @readings) or @must_agree(known.units, sides.left, sides.right)
+
+  open = factors_of(sides.right.numerals.over(sides.left.numerals))
+  plan = @shortest_plan(known, sides, open) else return
+  @reread(known, sides, plan, fact)
+  spec reread = @readings
+  @close(known, @still_open(open))
+  prove every world: World {
+    sides.left.unknowns.weight(world.unknowns) == sides.right.unknowns.weight(world.unknowns)
+  } by {
+    world.unknowns.of_equal(sides.left.unknowns.entries(), sides.right.unknowns.entries())
+  }
+
+  prove @must_agree(known.units, sides.left, sides.right)
+}
+
+fn Solver.still_open(self, factors: [Factor]) -> List<Factor> {
+  claim if are_distinct(factors) { are_distinct(result) }
+  claim are_all_open(@readings, result)
+
+  factors.filter(factor => @readings[factor.key].correction is none)
+}
+
+fn Solver.shortest_plan(self, known: UnitTable, sides: Mismatch, open: [Factor]) -> Plan? {
+  proved require @is_settled(sides.left), @is_settled(sides.right), are_all_open(@readings, open)
+  claim if result is some(plan) { plan.is_complete(known.units, @readings, sides) }
+
+  for count in 0..=min(open.size, max_reread_numerals) {
+    empty = Plan { sides: copy sides, start: proof_only(sides) }
+    if @search(known, empty, open, count) is some(plan) { return plan }
+  }
+
+  none
 }
 
 fn factors_of(numerals: Powers) -> List<Factor> {
@@ -168,6 +285,9 @@ fn factors_of(numerals: Powers) -> List<Factor> {
 
 // Returns the plan with `count` more of the open numerals, if rereading those removes the clash.
 fn Solver.search(self, known: UnitTable, take plan: Plan, open: [Factor], count: Int) -> Plan? {
+  proved require plan.is_sound(@readings), are_all_open(@readings, open)
+  claim if result is some(found) { found.is_complete(known.units, @readings, plan.start) }
+
   if count == 0 {
     is_possible = @explains(known, plan.sides, plan.conversions) and plan.counts.all(factor => {
       conversion = @readings[factor.key].numeral.unit
@@ -189,6 +309,11 @@ fn Solver.search(self, known: UnitTable, take plan: Plan, open: [Factor], count:
 
 // Returns a plan for each other way of reading this numeral.
 fn Solver.extended(self, plan: Plan, factor: Factor) -> List<Plan> {
+  proved require plan.is_sound(@readings), correction_of(@readings, factor.key) is none
+  claim every next in result {
+    next.is_sound(@readings) and identical(next.start, plan.start)
+  }
+
   converted = Plan { ..plan, conversions: plan.conversions + [factor] }
   if not @readings[factor.key].numeral.may_be_count { return [converted] }
   sides = Mismatch {
@@ -196,17 +321,60 @@ fn Solver.extended(self, plan: Plan, factor: Factor) -> List<Plan> {
     right: @counted(plan.sides.right, factor.key),
   }
 
-  [Plan { ..plan, sides, counts: plan.counts + [factor] }, converted]
+  counted = Plan { ..plan, sides, counts: plan.counts + [factor] }
+  prove every world: World {
+    if world.counts_all(@readings, counted.counts) {
+      world.counts(@readings, factor.key) and world.counts_all(@readings, plan.counts)
+    }
+  } by {
+    prove counted.counts[plan.counts.size].key == factor.key
+  }
+
+  [counted, converted]
 }
 
+// Returns the product without this numeral, or the unit that it brought.
 fn Solver.counted(self, product: Quantity, key: Int) -> Quantity {
+  claim every other: Int {
+    not result.numerals.exponents.has(other)
+      or (other != key and product.numerals.exponents.has(other))
+  }
+
+  claim every world: World {
+    if world.counts(@readings, key) { result.known_weight(world) == product.known_weight(world) }
+  }
+
   exponent = product.numerals.exponents.get(key) else return product
-  Quantity { ..product, unit: product.unit.over(@readings[key].numeral.unit.raised(exponent)) }
+  var plain = Quantity {
+    ..product,
+    unit: product.unit.over(@readings[key].numeral.unit.raised(exponent)),
+  }
+
+  plain.numerals.multiply_by(key, exponent.negated())
+  prove not plain.numerals.exponents.has(key) by {
+    plain.numerals.has_key(key)
+    difference_is_zero(exponent.value(), exponent.value())
+  }
+
+  prove every world: World {
+    if world.counts(@readings, key) { plain.known_weight(world) == product.known_weight(world) }
+  } by {
+    drop_count(
+      product.unit.weight(world.units),
+      product.numerals.weight(world.numerals),
+      @readings[key].numeral.unit.weight(world.units),
+      exponent.value(),
+    )
+  }
+
+  plain
 }
 
 // In `daily_m3d = 24 * q_m3d * margin` an unknown makes the sides agree, and 24 still isn't a
 // count.
 fn Solver.rule_out_counts(edit self, known: UnitTable, product: Quantity, other: Quantity) {
+  claim identical(@unknowns, old @unknowns), has_same_corrections(@readings, old @readings)
+
   is_open = other.numerals.exponents.any((key, _) => @readings[key].numeral.may_be_count)
   if is_open or not other.unknowns.is_one() { return }
   for key, _ in product.numerals.exponents {
@@ -219,6 +387,8 @@ fn Solver.rule_out_counts(edit self, known: UnitTable, product: Quantity, other:
 
 // Says whether these numerals together are just the ratio between the sides.
 fn Solver.explains(self, known: UnitTable, sides: Mismatch, chosen: [Factor]) -> Bool {
+  claim if result and chosen.is_empty() { known.units.agree(sides.left.unit, sides.right.unit) }
+
   last = chosen.last() else return known.units.are_same(sides.left.unit, sides.right.unit)
   needed = root(@gap(sides, chosen), last.value)
   exact = known.units.ratio(Powers.one(), needed) else return false
@@ -242,28 +412,117 @@ fn Solver.gap(self, sides: Mismatch, chosen: [Factor]) -> Unit {
 }
 
 fn root(unit: Unit, exponent: Fraction) -> Unit {
-  unit.raised(exponent.inverse() else panic("an exponent in a product isn't zero"))
+  claim every key: Int { not result.exponents.has(key) or unit.exponents.has(key) }
+  claim every scale: Weights {
+    exponent.value().times(result.weight(scale)) == unit.weight(scale)
+  }
+
+  inverse = exponent.inverse() else panic("an exponent in a product isn't zero")
+  prove every scale: Weights {
+    exponent.value().times(inverse.value().times(unit.weight(scale))) == unit.weight(scale)
+  } by {
+    regroup_product(exponent.value(), inverse.value(), unit.weight(scale))
+    commute(exponent.value(), inverse.value())
+    identities(unit.weight(scale))
+  }
+
+  unit.raised(inverse)
 }
 
 // Each conversion leads to a unit that the table spells if it can, and the last closes the gap.
 fn Solver.reread(edit self, known: UnitTable, sides: Mismatch, plan: Plan, fact: Fact) {
-  if plan.counts.is_empty() and plan.conversions.is_empty() { return }
+  proved require plan.is_complete(known.units, @readings, sides)
+  claim identical(@unknowns, old @unknowns), keeps_corrections(@readings, old @readings)
+  claim are_reconciled(known.units, @readings, sides)
+
+  if plan.counts.is_empty() and plan.conversions.is_empty() {
+    proof plan.is_done(known.units, @readings, @readings)
+    return
+  }
+
   reason = @evidence.note(fact, @evidence.both(sides.left.reason, sides.right.reason))
-  for factor in plan.counts { @read_as(factor.key, Powers.one(), "a count", reason) }
-  for at, factor in plan.conversions {
+  @read_counts(plan.counts, reason)
+  last = plan.conversions.last() else {
+    proof plan.is_done(known.units, old @readings, @readings)
+    return
+  }
+
+  for factor in plan.conversions[..plan.conversions.size - 1] {
+    invariant identical(@unknowns, old @unknowns), keeps_corrections(@readings, old @readings)
+
     now = Mismatch { left: @corrected(sides.left), right: @corrected(sides.right) }
     side = if now.left.numerals.exponents.has(factor.key) { now.left } else { now.right }
-    unit = if at == plan.conversions.size - 1 {
-      root(@gap(now, [copy factor]), factor.value)
-    } else {
-      @spelled_conversion(known, side, factor.key) else Powers.one()
-    }
-
+    unit = @spelled_conversion(known, side, factor.key) else Powers.one()
     @read_as(factor.key, unit, "the conversion {known.units.written(unit)}", reason)
+  }
+
+  @close_gap(known, sides, last.key, reason)
+}
+
+fn Solver.read_counts(edit self, counts: [Factor], reason: Reason) {
+  claim identical(@unknowns, old @unknowns), has_counted(@readings, old @readings, counts)
+
+  for at, factor in counts {
+    invariant identical(@unknowns, old @unknowns), has_same_units(@readings, old @readings)
+    invariant has_counted(@readings, old @readings, counts[..at])
+
+    @read_as(factor.key, Powers.one(), "a count", reason)
+    prove is_count(@readings, old @readings, factor.key) by {
+      prove every scale: Weights {
+        zero().minus(unit_weight(old @readings, factor.key, scale))
+          == minus_one().times(unit_weight(old @readings, factor.key, scale))
+      } by {
+        identities(minus_one().times(unit_weight(old @readings, factor.key, scale)))
+      }
+    }
+  }
+}
+
+// Reads this numeral as whatever conversion makes the sides agree.
+fn Solver.close_gap(edit self, known: UnitTable, sides: Mismatch, key: Int, reason: Reason) {
+  claim identical(@unknowns, old @unknowns), keeps_corrections(@readings, old @readings)
+  claim are_reconciled(known.units, @readings, sides)
+
+  now = Mismatch { left: @corrected(sides.left), right: @corrected(sides.right) }
+  numerals = now.right.numerals.over(now.left.numerals)
+  exponent = numerals.exponents.get(key) else panic("a plan reads each numeral once")
+  missing = root(now.left.unit.over(now.right.unit), exponent)
+  unit = @readings[key].numeral.unit.times(missing)
+  @read_as(key, unit, "the conversion {known.units.written(unit)}", reason)
+  prove correction_of(old @readings, key) is none
+  prove every world: World {
+    if world.fits_readings(@readings) {
+      sides.left.known_weight(world) == sides.right.known_weight(world)
+    }
+  } by {
+    prove world.fits_corrections(old @readings)
+    own = unit_weight(old @readings, key, world.units)
+    world.weight_of_read(@readings, key)
+    add_and_take(own, missing.weight(world.units))
+    prove world.numerals.at(key) == missing.weight(world.units)
+    world.numerals.of_only(now.left.numerals.entries(), key)
+    world.numerals.of_only(now.right.numerals.entries(), key)
+    prove exponent.value()
+      == now.right.numerals.exponent(key).minus(now.left.numerals.exponent(key))
+    balance(
+      now.left.unit.weight(world.units),
+      now.left.numerals.exponent(key),
+      now.right.unit.weight(world.units),
+      now.right.numerals.exponent(key),
+      missing.weight(world.units),
+    )
   }
 }
 
 fn Solver.read_as(edit self, key: Int, unit: Unit, words: Str, reason: Reason) {
+  claim identical(@unknowns, old @unknowns), corrects_only(@readings, old @readings, key)
+  claim correction_of(@readings, key) is some(correction)
+    and correction.numerals.exponents.is_empty()
+  claim every scale: Weights {
+    correction_weight(@readings, key, scale)
+      == unit.weight(scale).minus(unit_weight(old @readings, key, scale))
+  }
+
   numeral = copy @readings[key].numeral
   number = numeral.value.rounded_text() else numeral.value.exact_text()
   var noted = @evidence.note(Fact { ..numeral.fact, remark: "{number} is read as {words}" }, reason)
@@ -276,9 +535,7 @@ fn Solver.correct(edit self, key: Int, take correction: Quantity) {
     not correction.numerals.exponents.has(key)
   claim identical(@unknowns, old @unknowns),
     identical(correction_of(@readings, key), some(correction))
-  claim every other: Int {
-    other == key or identical(correction_of(@readings, other), correction_of(old @readings, other))
-  }
+  claim corrects_only(@readings, old @readings, key)
 
   proof next_turn(@reading_order, key)
   @reading_order = proof_only(@reading_order + [key])
@@ -303,9 +560,11 @@ fn Solver.spelled_conversion(self, known: UnitTable, product: Quantity, key: Int
 // `a_bar * 100 + b_bar * 100` may still turn out to be kPa.
 fn Solver.close(edit self, known: UnitTable, factors: [Factor]) {
   proved require are_distinct(factors), are_all_open(@readings, factors)
+  claim identical(@unknowns, old @unknowns), is_closed_from(@readings, old @readings)
 
   var single = List<Factor>()
   for done, factor in factors {
+    invariant identical(@unknowns, old @unknowns), is_closed_from(@readings, old @readings)
     invariant are_distinct(single), are_all_open(@readings, single)
     invariant every later in done..factors.size {
       correction_of(@readings, factors[later].key) is none
@@ -324,10 +583,35 @@ fn Solver.close(edit self, known: UnitTable, factors: [Factor]) {
     }
 
     numerals = root(Powers.of(kept.key).raised(kept.value), linked.value.negated())
-    @correct(linked.key, Quantity { ..Quantity.of(Powers.one()), numerals })
+    @stand_for(linked.key, numerals)
   }
 
-  for factor in single { @correct(factor.key, Quantity.of(Powers.one())) }
+  for done, factor in single {
+    invariant identical(@unknowns, old @unknowns), is_closed_from(@readings, old @readings)
+    invariant every later in done..single.size {
+      correction_of(@readings, single[later].key) is none
+    }
+
+    @stand_for(factor.key, Powers.one())
+  }
+}
+
+// Puts other open numerals, or none, in this one's place. That changes no unit.
+fn Solver.stand_for(edit self, key: Int, take numerals: Powers) {
+  proved require correction_of(@readings, key) is none
+  proved require are_open(@readings, numerals), not numerals.exponents.has(key)
+  claim identical(@unknowns, old @unknowns), corrects_only(@readings, old @readings, key)
+  claim is_closed_from(@readings, old @readings)
+
+  correction = Quantity { ..Quantity.of(Powers.one()), numerals }
+  spec stored = correction
+  @correct(key, correction)
+  prove every world: World {
+    if world.fits_readings(@readings) { world.fits_readings(old @readings) }
+  } by {
+    world.weight_when_open(@readings, stored)
+    prove world.numerals.at(key) == zero()
+  }
 }
 
 fn Solver.cancel(self, known: UnitTable, first: Factor, second: Factor) -> Bool {

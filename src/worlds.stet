@@ -42,6 +42,15 @@ spec fn World.fits_readings(self, readings: [Reading]) -> Bool {
   }
 }
 
+// The same, but an open numeral may yet be anything.
+spec fn World.fits_corrections(self, readings: [Reading]) -> Bool {
+  every key: Int {
+    if correction_of(readings, key) is some(correction) {
+      @numerals.at(key) == correction.known_weight(self)
+    }
+  }
+}
+
 pub spec fn Solver.allows(self, world: World) -> Bool {
   world.fits_solutions(@unknowns) and world.fits_readings(@readings)
 }
@@ -51,6 +60,10 @@ pub spec fn Solver.identifies(self, a: Quantity, b: Quantity) -> Bool {
   every world: World {
     if @allows(world) { a.weight(world) == b.weight(world) }
   }
+}
+
+spec fn Solver.allows_same_as(self, other: Solver) -> Bool {
+  every world: World { @allows(world) == other.allows(world) }
 }
 
 // Says that only the evidence has changed.
@@ -207,6 +220,16 @@ proof fn Solver.can_agree(self, before: Solver, units: Units, a: Quantity, b: Qu
   prove every atom: Atom { not before.must_differ_in(units, a, b, atom) } by {
     world = @some_world(units.scale(atom))
     prove world.is_for(units, atom), before.allows(world), a.weight(world) == b.weight(world)
+  }
+}
+
+proof fn Solver.cannot_differ(self, units: Units, a: Quantity, b: Quantity) {
+  require @must_agree(units, a, b)
+  claim not @must_differ(units, a, b)
+
+  prove every atom: Atom { not @must_differ_in(units, a, b, atom) } by {
+    world = @some_world(units.scale(atom))
+    prove world.is_for(units, atom), a.weight(world) == b.weight(world)
   }
 }
 
