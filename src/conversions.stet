@@ -39,6 +39,23 @@ fn search(choices: [(Text, Unit)], needed: Unit, count: Int) -> List<Step>? {
   none
 }
 
+// A conversion that the table lacks, and the power of it that's needed.
+pub data Missing { unit: Unit, exponent: Fraction }
+
+// The table only takes a conversion whose value is a fraction. So for (Pa/kPa)^(1/2) this returns
+// Pa/kPa, to the power 1/2.
+pub fn missing(known: UnitTable, from: Unit, to: Unit) -> Missing {
+  needed = known.simplest(to).over(known.simplest(from))
+  whole = Missing { unit: copy needed, exponent: Fraction.whole(1) }
+  powers = [Fraction.whole(1)]
+    + needed.exponents.values().filter_map(exponent => exponent.abs().inverse())
+    + [known.units.rootless_power(needed)]
+  power = powers.first_where(
+    each => known.units.ratio(Powers.one(), needed.raised(each)) is not none
+  ) else return whole
+  Missing { unit: needed.raised(power), exponent: power.inverse() else panic("a power isn't zero") }
+}
+
 // Writes the steps as a factor in Python, such as `BBL_PER_M3 / HOURS_PER_DAY`.
 pub fn python_text(steps: [Step]) -> Text {
   var product = Powers.one()

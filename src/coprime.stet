@@ -226,7 +226,7 @@ pub fn Basis.ratio_of(self, powers: Powers) -> Fraction? {
     invariant every at: Int { left.get(at) == _rest.get(at) }
     invariant every prime: Prime { @is_partway(ratio, left, powers, prime) }
 
-    factor = Fraction.reduced(@factors[key].to_integer(), big.Integer.from_int(1))
+    factor = Fraction.of(@factors[key].to_integer())
     prove factor.is_positive()
     raised = try factor.power(exponent)
     next = ratio.times(raised)

@@ -67,6 +67,8 @@ pub fn Fraction.whole(number: Int) -> Fraction {
   Fraction { numerator: Integer.from_int(number), denominator: Integer.from_int(1) }
 }
 
+pub fn Fraction.of(number: Integer) -> Fraction { Fraction.reduced(number, Integer.from_int(1)) }
+
 pub fn Fraction.reduced(numerator: Integer, denominator: Integer) -> Fraction {
   require denominator.sign() > 0
   claim result.is_exactly(numerator.value(), denominator.value())
@@ -246,7 +248,7 @@ pub fn Fraction.parse(text: Str) -> Fraction? {
   exponent = try (try (exponent_text else "0").to_int()).checked_sub(decimals.size)
   number = (try Nat.parse_decimal(digits)).to_integer()
   scale = try Fraction.whole(10).power(Fraction.whole(exponent))
-  Fraction.reduced(number, Integer.from_int(1)).times(scale)
+  Fraction.of(number).times(scale)
 }
 
 // Writes the exact value, as in 3 or -1/2.

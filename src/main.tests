@@ -74,6 +74,13 @@ test "with no known conversion, the report says what the table lacks or that the
   expect Stdout.out.contains("multiply `b_pa ** 0.5` by 1 / PA_PER_BAR ** (1 / 2)\n")
 }
 
+test "a conversion that's suggested for a root is one that the table takes" {
+  expect run("-t units a.py", "a_pa ** 0.5 + b_kpa ** 0.5\na_pa ** 1.852 + b_kpa ** 1.852") == 1
+  advice = "add `conversion NAME = Pa/kPa` to the table, and multiply"
+  expect Stdout.out.contains("{advice} `b_kpa ** 0.5` by NAME ** (1 / 2)\n")
+  expect Stdout.out.contains("{advice} `b_kpa ** 1.852` by NAME ** (463 / 250)\n")
+}
+
 test "evidence is followed through a call" {
   code = "def head(depth):\n  p = depth * rho_kg_m3 * G\n  return p\n\nx = head(a_m)\nx > top_bar"
   expect run("-t units a.py", code) == 1

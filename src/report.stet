@@ -1,7 +1,7 @@
 // Words the findings for the engineer.
 import printf
 import ./checker { Analysis }
-import ./conversions
+import ./conversions { Step }
 import ./evidence { Evidence, Reason }
 import ./findings { Clash, Place, Remedy, Side, Source, Variable, WrongFactor, unit_text }
 import ./powers { Powers }
@@ -54,8 +54,10 @@ fn Writer.advice(self, remedy: Remedy) -> List<Text> {
   suggestion = if conversions.find(@known, from, to) is some(steps) {
     "multiply `{code}` by {conversions.python_text(steps)}"
   } else {
-    unit = @known.units.written(@known.simplest(to).over(@known.simplest(from)))
-    "add `conversion NAME = {unit}` to the table, and multiply `{code}` by NAME"
+    missing = conversions.missing(@known, from, to)
+    line = "conversion NAME = {@known.units.written(missing.unit)}"
+    factor = conversions.python_text([Step { name: "NAME", exponent: missing.exponent }])
+    "add `{line}` to the table, and multiply `{code}` by {factor}"
   }
 
   ["  suggestion: {suggestion}", "    that factor is {@ratio(from, to)}"]

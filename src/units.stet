@@ -312,5 +312,15 @@ pub fn Units.ratio_text(self, from: Unit, to: Unit) -> Text {
   @basis.exact_text(@quotient(from, to).size)
 }
 
+// Returns the least whole power of a unit whose size has no root in it.
+pub fn Units.rootless_power(self, unit: Unit) -> Fraction {
+  var power = Fraction.whole(1)
+  for _, exponent in @meaning(unit).size.exponents {
+    power = power.times(Fraction.of(exponent.times(power).denominator))
+  }
+
+  power
+}
+
 pub fn Units.named(self) -> List<Unit> { List.filled_by(@names.size, key => Powers.of(key)) }
 pub fn Units.written(self, unit: Unit) -> Text { unit.written(key => @names[key]) }

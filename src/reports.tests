@@ -1,0 +1,80 @@
+// Reads reports back as an engineer would, and does what they suggest.
+import ./checker { Analysis }
+import ./report
+import ./samples { source }
+import ./syntax { Span }
+import ./unit_table { UnitTable }
+
+pub data Script { path: Text, lines: List<Text> }
+pub data Line { path: Text, number: Int }
+pub data Side { code: Text, unit: Text, cited: List<Line> }
+
+// `conversion` is a line for the table, if it needs one. `span` is where in `path` the code is.
+pub data Suggestion { conversion: Text?, factor: Text, exact: Text, path: Text, span: Span }
+
+pub data Report { text: Text, at: Line, headline: Text, sides: List<Side>, suggestion: Suggestion? }
+
+// Returns the report of each clash, in the order that they're found, and then of each wrong factor.
+pub fn reports(known: UnitTable, scripts: [Script]) -> List<Report> {
+  sources = scripts.map(script => source(script.lines.join("\n"), script.path))
+  var analysis = checker.analyze(known, sources), found = List<Report>()
+  clashes = replace(edit analysis.clashes, [])
+  wrong_factors = replace(edit analysis.wrong_factors, [])
+  for clash in clashes {
+    analysis.clashes = [clash]
+    (place, text) = (clash.remedy.place, report.of_findings(known, sources, analysis)[0])
+    script = sources[place.script].script
+    span = script.expressions[place.node].span
+    suggestion = read_suggestion(text, script.excerpt(span), sources[place.script].path, span)
+    found.push(Report { ..read_report(text), suggestion })
+  }
+
+  (analysis.clashes, analysis.wrong_factors) = ([], wrong_factors)
+  found + report.of_findings(known, sources, analysis).map(text => read_report(text))
+}
+
+fn between(text: Str, before: Str, after: Str) -> Text? {
+  "{(try text.cut_text(before).1).cut_text(after).0}"
+}
+
+fn read_line(text: Str) -> Line {
+  [path, digits, ..] = text.trim().split(':').list() else panic("a line begins with its place")
+  Line { path, number: digits.to_int() else panic("a line has a number") }
+}
+
+fn read_report(text: Str) -> Report {
+  lines = text.lines()
+  var sides = List<Side>()
+  for line in lines[2..] {
+    if between(line, "  `", "` is ") is some(code) {
+      sides.push(Side { code, unit: line.cut_text("` is ").1 else "", cited: [] })
+    } else if line.starts_with("    ") and not line.starts_with("    that factor") {
+      sides[sides.size - 1].cited.push_unique(read_line(line))
+    }
+  }
+
+  headline = lines[0].cut_text(": ").1 else panic("a report has a headline")
+  Report { text, at: read_line(lines[0]), headline, sides, suggestion: none }
+}
+
+fn read_suggestion(text: Str, code: Str, path: Str, span: Span) -> Suggestion? {
+  if not text.contains("  suggestion: ") { return none }
+  Suggestion {
+    conversion: between(text, "suggestion: add `", "` to the table"),
+    factor: between(text, "multiply `{code}` by ", "\n") else panic("it names the code"),
+    exact: between(text, "that factor is exactly ", "\n")?.cut(',').0 else panic("it has a value"),
+    path,
+    span,
+  }
+}
+
+// Returns the scripts with the code multiplied by the factor.
+pub fn Suggestion.applied(self, scripts: [Script]) -> List<Script> {
+  var changed = copy scripts
+  edit script = changed.first_where(each => each.path == @path) else panic("it's in a script")
+  edit line = script.lines[@span.line - 1]
+  (head, code, tail) =
+    (line[..@span.column], line[@span.column..@span.end_column], line[@span.end_column..])
+  line = "{head}(({code}) * ({@factor})){tail}"
+  changed
+}
