@@ -226,13 +226,10 @@ pub fn Basis.ratio_of(self, powers: Powers) -> Fraction? {
     invariant every at: Int { left.get(at) == _rest.get(at) }
     invariant every prime: Prime { @is_partway(ratio, left, powers, prime) }
 
-    factor = Fraction.of(@factors[key].to_integer())
-    prove factor.is_positive()
-    raised = try factor.power(exponent)
+    raised = try exact_power(@factors[key], exponent)
     next = ratio.times(raised)
     prove every prime: Prime { @is_partway(next, left.without(key), powers, prime) } by {
       prove @is_partway(ratio, left, powers, prime)
-      factor.counts_as(@factors[key].value(), 1, prime)
       whole_numbers(ratio.count_of(prime), raised.count_of(prime))
       @scale(prime).of_next(left, key, Rational.whole(ratio.count_of(prime)))
     }
@@ -259,6 +256,67 @@ spec fn Basis.is_partway(
   prime: Prime,
 ) -> Bool {
   Rational.whole(done.count_of(prime)).plus(@scale(prime).of(left)) == powers.weight(@scale(prime))
+}
+
+// A factor needn't be prime, so a root of it may be whole, as that of 25 is.
+fn exact_power(factor: Nat, exponent: Fraction) -> Fraction? {
+  proved require factor.value() > 0
+  claim if result is some(raised) { raised.is_positive() }
+  claim every prime: Prime {
+    if result is some(raised) {
+      Rational.whole(raised.count_of(prime))
+        == exponent.value().times(Rational.whole(prime.count_in(factor.value())))
+    }
+  }
+
+  degree = try Size.of(try exponent.denominator.to_int())
+  if degree > factor.bit_length() { return none }
+  root = rough_root(factor, degree)
+  if root.pow(degree) != factor { return none }
+  (base, count) = (Fraction.of((copy root).to_integer()), Fraction.of(exponent.numerator))
+  prove root.value() > 0, base.is_positive()
+  prove every prime: Prime {
+    count.value().times(Rational.whole(base.count_of(prime)))
+      == exponent.value().times(Rational.whole(prime.count_in(factor.value())))
+  } by {
+    (times, each) = (exponent.numerator.value(), prime.count_in(root.value()))
+    base.counts_as(root.value(), 1, prime)
+    prime.count_in_power(root.value(), degree)
+    count.has_value(Rational.whole(times), times, 1)
+    whole_numbers(times, each)
+    product = exponent.value().times(Rational.whole(degree * each))
+    rational.product_of_ratios(
+      exponent.value(),
+      times,
+      degree,
+      Rational.whole(degree * each),
+      degree * each,
+      1,
+    )
+    rational.compare(
+      product,
+      times * (degree * each),
+      degree,
+      Rational.whole(times * each),
+      times * each,
+      1,
+    )
+  }
+
+  base.power(count)
+}
+
+// Returns the root, rounded down, by Newton's method.
+fn rough_root(number: Nat, degree: Size) -> Nat {
+  if degree == 1 { return copy number }
+  var root = Nat.from_u64(1).shl(number.bit_length().ceil_div(degree))
+  loop {
+    share = number.div_rem(root.pow(degree - 1)) else panic("a root isn't zero")
+    total = root.mul(Nat.from_u64(u64(degree - 1))).add(share.quotient)
+    next = total.div_rem(Nat.from_u64(u64(degree)))?.quotient else panic("a degree isn't zero")
+    if next.compare(root) >= 0 { return root }
+    root = next
+  }
 }
 
 // Writes the ratio exactly, as a fraction if it can, and otherwise as in 2^(5/2)*5^(5/2).

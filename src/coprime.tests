@@ -28,3 +28,20 @@ test "a root stays exact" {
   expect basis.exact_text(basis.powers_of(ratio(100, 1)).raised(ratio(1, 2))) == "10"
   expect basis.exact_text(basis.powers_of(ratio(10, 1)).raised(ratio(-1, 2))) == "1/10^(1/2)"
 }
+
+fn root_of(number: Fraction, degree: Int) -> Fraction? {
+  basis = Basis.of([number])
+  basis.ratio_of(basis.powers_of(number).raised(ratio(1, degree)))
+}
+
+test "a root that's a fraction is found, and no other" (base: Small) {
+  degree = each(2..=7)
+  whole = ratio(base, 1).power(ratio(degree, 1)) else panic("it's small")
+  expect root_of(whole, degree) == ratio(base, 1)
+  expect root_of(whole.plus(ratio(1, 1)), degree) is none
+}
+
+test "the root of 1.44 is 1.2, though 25 is never split" {
+  basis = Basis.of([ratio(144, 100), ratio(12, 1), ratio(3, 1)])
+  expect basis.exact_text(basis.powers_of(ratio(144, 100)).raised(ratio(1, 2))) == "6/5"
+}

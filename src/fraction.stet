@@ -20,7 +20,7 @@ pub spec fn Fraction.value(self) -> Rational {
   Rational.of(@numerator.value(), @denominator.value())
 }
 
-proof fn Fraction.has_value(self, value: Rational, numerator: Int, denominator: Int) {
+pub proof fn Fraction.has_value(self, value: Rational, numerator: Int, denominator: Int) {
   require @is_exactly(numerator, denominator), value.is_ratio(numerator, denominator)
   claim @value() == value
 
