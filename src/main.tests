@@ -287,6 +287,12 @@ test "the odd item is the one to convert, on either side and through a power" {
   expect Stdout.out.contains(": {code.lines().first_where(line => line.contains("for")) else ""}\n")
 }
 
+test "the odd item is the one to convert, even if a function compares it with another argument" {
+  code = "def plus(a, b): return a + b\nfor x in [choke_bar, riser_psi]:\n  plus(x, limit_bar)"
+  expect run("-t units a.py", code) == 1
+  expect Stdout.out.contains("suggestion: multiply `riser_psi` by 1 / PSI_PER_BAR\n")
+}
+
 test "after its loop a total is named as itself, and the loop's variable has no one unit" {
   code = "total = 0\nfor x in [a_bar, b_m]:\n  total += x\ntotal + c_psi"
   expect run("-t units --units a.py", code) == 1
