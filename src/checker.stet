@@ -65,6 +65,10 @@ pub fn analyze(known: UnitTable, sources: [Source], lists_variables: Bool = fals
   var checker = Checker { known, sources }
   for script in 0..sources.size { _ = checker.load(script) }
   wrong_factors = checker.wrong_factors()
+  for _, clash in checker.clashes {
+    checker.solver.open_asides(known.units, clash.left.quantity, clash.right.quantity)
+  }
+
   variables = if lists_variables { checker.inventory() } else { [] }
   Analysis { clashes: checker.clashes.values(), wrong_factors, variables, solver: checker.solver }
 }

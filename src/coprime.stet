@@ -319,6 +319,15 @@ fn rough_root(number: Nat, degree: Size) -> Nat {
   }
 }
 
+pub fn Basis.rough_logarithm(self, powers: Powers) -> F64 {
+  var total = 0.0
+  for key, exponent in powers.exponents {
+    total += exponent.to_float() * Fraction.of((copy @factors[key]).to_integer()).rough_logarithm()
+  }
+
+  total
+}
+
 // Writes the ratio exactly, as a fraction if it can, and otherwise as in 2^(5/2)*5^(5/2).
 pub fn Basis.exact_text(self, powers: Powers) -> Text {
   @ratio_of(powers)?.exact_text() else powers.written(key => @factors[key].decimal())

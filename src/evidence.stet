@@ -7,8 +7,8 @@ pub data Fact { script: Size, line: Size, remark: Text? = none }
 // A position in Evidence.steps, or none if nothing has been established.
 pub type Reason = Size?
 
-type Step { fact: Fact?, earlier: [Reason; 2], is_withdrawal: Bool = false }
-pub type Evidence { steps: List<Step> }
+type Step { fact: Fact?, earlier: [Reason; 2], is_withdrawal: Bool = false, aside: Int? = none }
+pub type Evidence { steps: List<Step>, opened: Set<Int> = Set() }
 
 pub fn Evidence.new() -> Evidence { Evidence { steps: [] } }
 
@@ -23,6 +23,14 @@ pub fn Evidence.without(edit self, take fact: Fact, earlier: Reason) -> Reason {
   @steps.size - 1
 }
 
+// Returns a reason that only has the facts of `earlier` once `key` has been opened.
+pub fn Evidence.aside(edit self, key: Int, earlier: Reason) -> Reason {
+  @steps.push(Step { fact: none, earlier: [earlier, none], aside: key })
+  @steps.size - 1
+}
+
+pub fn Evidence.open_aside(edit self, key: Int) { @opened.add(key) }
+
 pub fn Evidence.both(edit self, first: Reason, second: Reason) -> Reason {
   if first is none or first == second { return second }
   if second is none { return first }
@@ -30,19 +38,30 @@ pub fn Evidence.both(edit self, first: Reason, second: Reason) -> Reason {
   @steps.size - 1
 }
 
-// Returns each fact behind a reason once, in the order of the scripts' lines.
-pub fn Evidence.facts(self, reason: Reason) -> List<Fact> {
-  var facts = Set<Fact>(), withdrawn = Set<Fact>()
+// Returns the position of each step behind a reason.
+fn Evidence.behind(self, reason: Reason) -> Set<Size> {
   var seen = Set<Size>(), pending: List<Reason> = [reason]
   while pending.pop() is some(next) {
     at = next else continue
     if seen.has(at) { continue }
     seen.add(at)
-    if @steps[at].fact is some(fact) {
-      if @steps[at].is_withdrawal { withdrawn.add(fact) } else { facts.add(fact) }
-    }
-
+    if @steps[at].aside is some(key) and not @opened.has(key) { continue }
     pending.extend(@steps[at].earlier)
+  }
+
+  seen
+}
+
+pub fn Evidence.asides(self, reason: Reason) -> List<Int> {
+  @behind(reason).filter_map(at => @steps[at].aside)
+}
+
+// Returns each fact behind a reason once, in the order of the scripts' lines.
+pub fn Evidence.facts(self, reason: Reason) -> List<Fact> {
+  var facts = Set<Fact>(), withdrawn = Set<Fact>()
+  for at in @behind(reason) {
+    fact = @steps[at].fact else continue
+    if @steps[at].is_withdrawal { withdrawn.add(fact) } else { facts.add(fact) }
   }
 
   facts.difference(withdrawn)

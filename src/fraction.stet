@@ -256,10 +256,12 @@ pub fn Fraction.exact_text(self) -> Text {
   if @is_whole() { "{@numerator}" } else { "{@numerator}/{@denominator}" }
 }
 
-// Returns about the logarithm of a positive fraction, for ranking.
-pub fn Fraction.rough_logarithm(self) -> F64 {
-  (@numerator.divide_to_float(@denominator) else F64.infinity()).ln()
+pub fn Fraction.to_float(self) -> F64 {
+  @numerator.divide_to_float(@denominator) else F64.infinity()
 }
+
+// Returns about the logarithm of a positive fraction, for ranking.
+pub fn Fraction.rough_logarithm(self) -> F64 { @to_float().ln() }
 
 // Rounds to six digits, for a reader. Returns none for zero, or a number that's very large or
 // small.

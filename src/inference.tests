@@ -239,7 +239,9 @@ fn known() -> UnitTable {
 
 // Fails with the script, and with the report that's wrong about it.
 fn Drawn.require(self, holds: Bool, what: Str, text: Str = "") {
-  if not holds { panic("{what}\n{@scripts[0].lines.join("\n")}\n{text}") }
+  if holds { return }
+  message = "{what}\n{@scripts[0].lines.join("\n")}\n{text}"
+  panic("{message}")
 }
 
 // What an unknown part of a side is called depends on the order of solving.

@@ -323,6 +323,28 @@ test "a later clash cites the line that made a number a conversion" {
   ]
 }
 
+test "a clash cites the line that kept a number from being the conversion, if it could have been" {
+  (number, is_cited) = each(("100", true), ("50 * 2", true), ("0.9", false), ("3", false))
+  expect run("-t units a.py", "x = p_bar * {number}\nx + a_bar\nx + b_kpa") == 1
+  expect Stdout.out.contains("    a.py:2: x + a_bar\n") == is_cited
+}
+
+test "so does a later clash of a sum that had that one" {
+  expect run("-t units a.py", "x = p_bar * 100\nx + a_bar\ny = x + b_kpa\ny + a_m") == 1
+  expect Stdout.out.lines().count(line => line == "    a.py:2: x + a_bar") == 2
+}
+
+test "a clash cites the line that tied one number to another's conversion" {
+  code = "x = a_bar * 100\ny = b_bar * 100\nx + y\nx + a_kpa\ny + a_m"
+  expect run("-t units a.py", code) == 1
+  expect Stdout.out.contains("  `y` is kPa\n") and Stdout.out.contains("    a.py:3: x + y\n")
+}
+
+test "a count cites the line of a conversion that was read along with it" {
+  code = "x = a_psi\nx *= 6.895\ny = a_kpa * 24\nx + y\ny + a_m"
+  expect run("-t units a.py", code) == 1 and Stdout.out.contains("    a.py:2: x *= 6.895\n")
+}
+
 test "a whole number may be a count" {
   code = """
     string_m = 60 * joint_m

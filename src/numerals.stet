@@ -245,9 +245,9 @@ fn Solver.read_numerals(edit self, known: UnitTable, sides: Mismatch, fact: Fact
 
   open = factors_of(sides.right.numerals.over(sides.left.numerals))
   plan = @shortest_plan(known, sides, open) else return
-  @reread(known, sides, plan, fact)
-  spec reread = @readings
-  @close(known, @still_open(open))
+  reason = @reason_for(plan, sides, fact)
+  @reread(known, sides, plan, reason)
+  @close(known, @still_open(open), reason)
   prove every world: World {
     sides.left.unknowns.weight(world.unknowns) == sides.right.unknowns.weight(world.unknowns)
   } by {
@@ -255,6 +255,23 @@ fn Solver.read_numerals(edit self, known: UnitTable, sides: Mismatch, fact: Fact
   }
 
   prove @must_agree(known.units, sides.left, sides.right)
+}
+
+// A line such as `p *= 100` isn't among a side's reasons, but each reading relies on the others.
+fn Solver.reason_for(edit self, plan: Plan, sides: Mismatch, fact: Fact) -> Reason {
+  claim @has_records_of(old self)
+
+  var reason = @evidence.note(fact, @evidence.both(sides.left.reason, sides.right.reason))
+  for factor in plan.conversions {
+    invariant @has_records_of(old self)
+
+    written = copy @readings[factor.key].numeral.fact
+    if plan.counts.size + plan.conversions.size > 1 and written.remark is none {
+      reason = @evidence.note(written, reason)
+    }
+  }
+
+  reason
 }
 
 fn Solver.still_open(self, factors: [Factor]) -> List<Factor> {
@@ -430,17 +447,11 @@ fn root(unit: Unit, exponent: Fraction) -> Unit {
 }
 
 // Each conversion leads to a unit that the table spells if it can, and the last closes the gap.
-fn Solver.reread(edit self, known: UnitTable, sides: Mismatch, plan: Plan, fact: Fact) {
+fn Solver.reread(edit self, known: UnitTable, sides: Mismatch, plan: Plan, reason: Reason) {
   proved require plan.is_complete(known.units, @readings, sides)
   claim identical(@unknowns, old @unknowns), keeps_corrections(@readings, old @readings)
   claim are_reconciled(known.units, @readings, sides)
 
-  if plan.counts.is_empty() and plan.conversions.is_empty() {
-    proof plan.is_done(known.units, @readings, @readings)
-    return
-  }
-
-  reason = @evidence.note(fact, @evidence.both(sides.left.reason, sides.right.reason))
   @read_counts(plan.counts, reason)
   last = plan.conversions.last() else {
     proof plan.is_done(known.units, old @readings, @readings)
@@ -558,7 +569,7 @@ fn Solver.spelled_conversion(self, known: UnitTable, product: Quantity, key: Int
 
 // Makes these numerals' present reading final. Two that cancel stay open as one, so that
 // `a_bar * 100 + b_bar * 100` may still turn out to be kPa.
-fn Solver.close(edit self, known: UnitTable, factors: [Factor]) {
+fn Solver.close(edit self, known: UnitTable, factors: [Factor], reason: Reason) {
   proved require are_distinct(factors), are_all_open(@readings, factors)
   claim identical(@unknowns, old @unknowns), is_closed_from(@readings, old @readings)
 
@@ -583,7 +594,7 @@ fn Solver.close(edit self, known: UnitTable, factors: [Factor]) {
     }
 
     numerals = root(Powers.of(kept.key).raised(kept.value), linked.value.negated())
-    @stand_for(linked.key, numerals)
+    @stand_for(linked.key, numerals, reason)
   }
 
   for done, factor in single {
@@ -592,18 +603,19 @@ fn Solver.close(edit self, known: UnitTable, factors: [Factor]) {
       correction_of(@readings, single[later].key) is none
     }
 
-    @stand_for(factor.key, Powers.one())
+    @stand_for(factor.key, Powers.one(), reason)
   }
 }
 
-// Puts other open numerals, or none, in this one's place. That changes no unit.
-fn Solver.stand_for(edit self, key: Int, take numerals: Powers) {
+// Puts other open numerals, or none, in this one's place. That changes no unit, so the reason is
+// only an aside.
+fn Solver.stand_for(edit self, key: Int, take numerals: Powers, reason: Reason) {
   proved require correction_of(@readings, key) is none
   proved require are_open(@readings, numerals), not numerals.exponents.has(key)
   claim identical(@unknowns, old @unknowns), corrects_only(@readings, old @readings, key)
   claim is_closed_from(@readings, old @readings)
 
-  correction = Quantity { ..Quantity.of(Powers.one()), numerals }
+  correction = Quantity { ..Quantity.of(Powers.one(), @evidence.aside(key, reason)), numerals }
   spec stored = correction
   @correct(key, correction)
   prove every world: World {

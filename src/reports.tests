@@ -68,13 +68,20 @@ fn read_suggestion(text: Str, code: Str, path: Str, span: Span) -> Suggestion? {
   }
 }
 
-// Returns the scripts with the code multiplied by the factor.
+// Returns the scripts with the code multiplied by the factor. A variable that's being assigned is
+// multiplied just afterward.
 pub fn Suggestion.applied(self, scripts: [Script]) -> List<Script> {
   var changed = copy scripts
   edit script = changed.first_where(each => each.path == @path) else panic("it's in a script")
   edit line = script.lines[@span.line - 1]
   (head, code, tail) =
     (line[..@span.column], line[@span.column..@span.end_column], line[@span.end_column..])
-  line = "{head}(({code}) * ({@factor})){tail}"
+  is_assigned = [" = ", " += ", " *= "].any(operator => tail.starts_with(operator))
+  line = if is_assigned {
+    "{line}; {code} = {code} * ({@factor})"
+  } else {
+    "{head}(({code}) * ({@factor})){tail}"
+  }
+
   changed
 }

@@ -3,7 +3,7 @@
 // Units multiply, so equations between them are linear in their exponents, and this is Gaussian
 // elimination over exact fractions. An equation that contradicts the earlier ones is a clash, and
 // teaches nothing.
-part numerals, plans, worlds
+part asides, numerals, plans, worlds
 
 import ./evidence { Evidence, Fact, Reason }
 import ./fraction { Fraction }

@@ -312,6 +312,12 @@ pub fn Units.ratio_text(self, from: Unit, to: Unit) -> Text {
   @basis.exact_text(@quotient(from, to).size)
 }
 
+// Returns about the logarithm of how many of `to` make one `from`, if they measure the same thing.
+pub fn Units.rough_logarithm(self, from: Unit, to: Unit) -> F64? {
+  difference = @quotient(from, to)
+  if difference.dimension.is_one() { @basis.rough_logarithm(difference.size) } else { none }
+}
+
 // Returns the least whole power of a unit whose size has no root in it.
 pub fn Units.rootless_power(self, unit: Unit) -> Fraction {
   var power = Fraction.whole(1)
