@@ -406,12 +406,14 @@ fn Solver.rule_out_counts(edit self, known: UnitTable, product: Quantity, other:
 fn Solver.explains(self, known: UnitTable, sides: Mismatch, chosen: [Factor]) -> Bool {
   claim if result and chosen.is_empty() { known.units.agree(sides.left.unit, sides.right.unit) }
 
-  last = chosen.last() else return known.units.are_same(sides.left.unit, sides.right.unit)
-  needed = root(@gap(sides, chosen), last.value)
+  // Going by the least power keeps the others whole, whatever their order.
+  least = chosen.reversed().min_by(factor => factor.value.abs().to_float())?.value
+    else return known.units.are_same(sides.left.unit, sides.right.unit)
+  needed = root(@gap(sides, chosen), least)
   exact = known.units.ratio(Powers.one(), needed) else return false
   var value = Fraction.whole(1)
   for factor in chosen {
-    exponent = factor.value.over(last.value) else panic("an exponent in a product isn't zero")
+    exponent = factor.value.over(least) else panic("an exponent in a product isn't zero")
     value = value.times(@readings[factor.key].numeral.value.power(exponent) else return false)
   }
 

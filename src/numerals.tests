@@ -81,6 +81,11 @@ test "a conversion may be raised, split in parts or written on both sides" {
   expect clashes("a_pa = b_kpa * 1000", "constant WATER = 1000 kg/m^3") == []
 }
 
+test "several numbers are the conversion in either order, even if one of them is squared" {
+  (plain, squared) = ("x = a_kpa * 100", "y = (a_bar ** 0.5 * 100) ** 2")
+  expect clashes("{each("{plain}; {squared}", "{squared}; {plain}")}; x + y") == []
+}
+
 test "a product that has been read keeps its unit, and passes it on" {
   expect clashes("x = a_bar * 100; y_pa = x * 1000; x + b_bar") == ["1: adds bar to kPa"]
   expect clashes("x = a_bar * 100; y = x * 0.9; y + b_bar; x + c_kpa") == ["1: adds kPa to bar"]
