@@ -57,11 +57,10 @@ fn Checker.trace_at(self, place: Place, quantity: Quantity) -> Trace? {
 
 // Returns the clash in terms of the items behind it, if there are any.
 fn Checker.in_terms_of_items(edit self, clash: Clash) -> Clash {
-  right = @trace_at(clash.right.place, clash.right.quantity)
-
   // A parameter is outside the loop, but in `plus(x, b_bar)` it gets its unit from an item.
-  is_by_call = clash.action is :pass and right is none
-  left = @trace_at(if is_by_call { clash.at } else { clash.left.place }, clash.left.quantity)
+  left =
+    @trace_at(if clash.action is :pass { clash.at } else { clash.left.place }, clash.left.quantity)
+  right = @trace_at(clash.right.place, clash.right.quantity)
   var is_left_odd = right is none
   if left is some(a) and right is some(b) {
     (first, second) = (@items[a.item], @items[b.item])

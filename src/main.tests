@@ -293,6 +293,12 @@ test "the odd item is the one to convert, even if a function compares it with an
   expect Stdout.out.contains("suggestion: multiply `riser_psi` by 1 / PSI_PER_BAR\n")
 }
 
+test "the later item is the odd one, even if the first gave the other argument its unit" {
+  code = "def plus(a, b): return a + b\nfor x in [a_bar, k * PSI_PER_BAR]:\n  plus(x, k)"
+  expect run("-t units a.py", code) == 1
+  expect Stdout.out.contains("suggestion: multiply `k * PSI_PER_BAR` by 1 / PSI_PER_BAR\n")
+}
+
 test "after its loop a total is named as itself, and the loop's variable has no one unit" {
   code = "total = 0\nfor x in [a_bar, b_m]:\n  total += x\ntotal + c_psi"
   expect run("-t units --units a.py", code) == 1
