@@ -59,7 +59,11 @@ pub fn missing(known: UnitTable, from: Unit, to: Unit) -> Missing {
 // Writes the steps as a factor in Python, such as `BBL_PER_M3 / HOURS_PER_DAY`.
 pub fn python_text(steps: [Step]) -> Text {
   var product = Powers.one()
-  for key, step in steps { product.multiply_by(key, step.exponent) }
+  for at, step in steps {
+    // The search may take one conversion twice.
+    product.multiply_by(steps.find_where(other => other.name == step.name) else at, step.exponent)
+  }
+
   product
     .written(key => steps[key].name)
     .replace("*", " * ")

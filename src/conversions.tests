@@ -19,6 +19,10 @@ test "conversions are inverted, raised and chained" {
   expect factor("_bar", "_m") is none
 }
 
+test "a conversion is named once, however often it's taken" {
+  expect factor("_odd", "_bar", "suffix _odd = Pa*psi/bar") == "1 / (PSI_PER_BAR * PA_PER_BAR)"
+}
+
 test "an alias is seen through, but a conversion of another kind isn't borrowed" {
   expect factor("_sm3d", "_bpd", "unit sm3d = m^3/d\nsuffix _sm3d = sm3d") == "BBL_PER_M3"
   expect factor("_kpa", "_pa", "unit L = 0.001 m^3\nconversion L_PER_M3 = L/m^3") is none
