@@ -2,6 +2,8 @@
 
 ## Open questions
 - Should a number be a count even where the sides then still clash? The ticket says that it isn't. So `pump_psi = 24 * stage_bar` is rightly reported, but its suggestion also divides by HOURS_PER_DAY, and `--units` gives h*bar/d for a `24 * stage_bar` that never meets another unit.
+- What should be suggested for a loop's item that then passes through a function's bare number? If another call has made the 100 in `def scaled(p): return p * 100` a conversion from bar, then converting an item to bar, as suggested, makes `scaled(x)` kPa, and its line may still clash. This is the one known exception to rule 6.
+- Should a wrong-way conversion be named as such? For `p_kpa = p_bar / 100`, with no kPa/bar in the table, the suggestion is to multiply by 100. That removes the clash, but the engineer still has to see that the `/ 100` must go.
 
 ## Rules that must always hold
 1. Adding or comparing different units is always reported, even when both measure pressure, and whether the values came through cleaning steps, a loop or neither.
@@ -41,11 +43,15 @@ Variables
 
 Loops
 - A loop or a comprehension over items that don't share a unit is checked as if it were written out for each item, also through `zip`, `enumerate` and `range(len(xs))`. `--units` calls a variable unknown if its unit differs between the passes.
-- A clash in a pass is reported for each odd item, cites the loop's line, and suggests converting that item. A side that has its item's unit is named as the item. Of two items, the later is the odd one.
+- A clash in a pass is reported for each odd item, cites the loop's line, and suggests converting that item. A side that has its item's unit is named as the item. Of two items, the later is the odd one. A parameter that gets its unit from an item counts as that item.
 - A pass skips a branch that its item's literals rule out, as in `if unit == "bar"`, `if i in (0, 1)` or `if not is_metric`. Under any other condition, every item may take either branch.
 - A slice with fixed bounds has just the members that it selects. A loop treats a member that may have been replaced or removed as unknown.
 - Where such loops nest and would take over 1,000 passes, each item of each is still checked, but not each combination of them.
 - A function is checked again for each mixed list that it's given, so a loop or a `sum` in it sees the items. The values of a dictionary, and of `*args`, are unknown.
+
+Reports
+- The line that made a bare number a plain factor is cited only if that number, alone or with others, could have been the conversion that some clash lacks. Only its first and second powers and its square root are tried.
+- A conversion that the table lacks is suggested as a line to add, raised until it has no root in it. It's suggested as a bare number instead if a plain factor in the scripts would then be read as it.
 
 Calls
 - A function is solved afresh for each call. A recursive call, or a call of a function that's in none of the scripts, is checked only by labels.

@@ -21,6 +21,11 @@ fn Checker.binary(
     }
   }
 
+  if operator is :multiply | :divide | :floor_divide {
+    if left.value is :number(number) { @solver.note_factor(number.factor) }
+    if right.value is :number(number) { @solver.note_factor(number.factor) }
+  }
+
   if left.value is :number(a) and right.value is :number(b) {
     is_sum = operator is :add | :subtract | :remainder
     if not is_sum or (a.own is none and b.own is none) { return @fold(a, operator, b, place) }

@@ -1,7 +1,7 @@
 // Drawn scripts with calls, loops, branches and bare numbers. Each report is put to use: the script
 // is cut down to the lines that it cites, or mended as it suggests, and then checked again.
 import sim
-import ./reports { Line, Report, Script, reports }
+import ./reports { Line, Report, Script, Suggestion, reports }
 import ./samples { sample_table }
 
 const opening = """
@@ -130,3 +130,34 @@ fn weak_citations(script: Script) -> List<Text> {
 test "the lines that a report cites make the same clash by themselves" (_run: u64) {
   expect weak_citations(draw_script()) == []
 }
+
+// A loop may have a clash on the same line for each of its items. Mending an item puts a
+// parenthesis before it.
+fn blames_another_item(after: Report, mended: Suggestion) -> Bool {
+  after.blamed is some(span)
+    and span.line != after.at.number
+    and span.line == mended.span.line
+    and span.column != mended.span.column + 1
+}
+
+// The one exception, which NOTES.md has as an open question. Once it's converted, a value may pass
+// through a function whose number another call has made a conversion from just that unit.
+fn is_rescaled(after: Report, before: Report) -> Bool {
+  remark = "a.py:3: 100 is read as the conversion"
+  after.text.contains(remark) and not before.text.contains(remark)
+}
+
+fn failed_suggestions(script: Script) -> List<Text> {
+  before = reports(sample_table(), [script])
+  before.filter_map(report => {
+    suggestion = try report.suggestion
+    after = reports(sample_table(suggestion.conversion else ""), suggestion.applied([script]))
+    is_removed = after.all(each => {
+      each.at != report.at or blames_another_item(each, suggestion) or is_rescaled(each, report)
+    })
+
+    if is_removed { none } else { complaint(script, report, after) }
+  })
+}
+
+test "a suggestion removes its clash" (_run: u64) { expect failed_suggestions(draw_script()) == [] }

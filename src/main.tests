@@ -81,6 +81,16 @@ test "a conversion that's suggested for a root is one that the table takes" {
   expect Stdout.out.contains("{advice} `b_kpa ** 1.852` by NAME ** (463 / 250)\n")
 }
 
+test "a conversion isn't suggested for the table if a plain factor would become it" {
+  expect run("-t units a.py", "a_psi + b_kpa * 6.895") == 1
+  expect Stdout.out.contains("  suggestion: multiply `b_kpa * 6.895` by 0.145038\n")
+}
+
+test "but it is if that number is already read as it, or isn't a factor" {
+  expect run("-t units a.py", "{each("a_kpa = a_bar * 100", "a_bar > 100")}\nb_kpa + b_bar") == 1
+  expect Stdout.out.contains("add `conversion NAME = kPa/bar` to the table")
+}
+
 test "evidence is followed through a call" {
   code = "def head(depth):\n  p = depth * rho_kg_m3 * G\n  return p\n\nx = head(a_m)\nx > top_bar"
   expect run("-t units a.py", code) == 1

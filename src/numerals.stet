@@ -46,6 +46,16 @@ pub fn Solver.open(edit self, take numeral: Numeral, reason: Reason = none) -> Q
   quantity
 }
 
+pub fn Solver.note_factor(edit self, number: Quantity) {
+  for key, _ in number.numerals.exponents { @factors.add(key) }
+}
+
+// Returns each value that a script uses as a factor, and that hasn't been reread there.
+pub fn Solver.plain_factors(self) -> List<Fraction> {
+  plain = @factors.filter(key => @readings[key].correction?.unit.is_one() else true)
+  Set.of(plain.map(key => @readings[key].numeral.value)).keys()
+}
+
 // Replaces every unknown that has been solved, and every numeral that has been read.
 pub fn Solver.settle(edit self, quantity: Quantity) -> Quantity {
   claim @is_tidied_from(old self), @identifies(result, quantity), @is_settled(result)

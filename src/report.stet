@@ -3,16 +3,25 @@ import printf
 import ./checker { Analysis }
 import ./conversions { Step }
 import ./evidence { Evidence, Reason }
+import ./fraction { Fraction }
+import ./labels
 import ./findings { Clash, Place, Remedy, Side, Source, Variable, WrongFactor, unit_text }
 import ./powers { Powers }
 import ./unit_table { UnitTable }
 import ./units { Unit }
 
-type Writer { known: read UnitTable, sources: [Source], evidence: read Evidence }
+type Writer {
+  known: read UnitTable,
+  sources: [Source],
+  evidence: read Evidence,
+  plain_factors: List<(F64, Fraction)> = [],  // each with its distance from 1, for a quick look
+}
 
 // Returns a paragraph for each clash, in the order of the scripts' lines.
 pub fn of_findings(known: UnitTable, sources: [Source], analysis: Analysis) -> List<Text> {
-  writer = Writer { known, sources, evidence: analysis.solver.evidence }
+  plain_factors =
+    analysis.solver.plain_factors().map(value => (value.rough_logarithm().abs(), value))
+  writer = Writer { known, sources, evidence: analysis.solver.evidence, plain_factors }
   clashes = analysis.clashes.map(clash => (clash.at, writer.clash(clash)))
   factors = analysis.wrong_factors.map(wrong => (wrong.variable.place, writer.wrong_factor(wrong)))
   (clashes + factors).sorted_by(((place, _)) => writer.position(place)).map(((_, text)) => text)
@@ -50,17 +59,39 @@ fn Writer.advice(self, remedy: Remedy) -> List<Text> {
     return ["  no conversion exists, since these measure different things"]
   }
 
-  code = @code(remedy.place)
-  suggestion = if conversions.find(@known, from, to) is some(steps) {
-    "multiply `{code}` by {conversions.python_text(steps)}"
-  } else {
-    missing = conversions.missing(@known, from, to)
-    line = "conversion NAME = {@known.units.written(missing.unit)}"
-    factor = conversions.python_text([Step { name: "NAME", exponent: missing.exponent }])
-    "add `{line}` to the table, and multiply `{code}` by {factor}"
+  ["  suggestion: {@suggestion(remedy)}", "    that factor is {@ratio(from, to)}"]
+}
+
+fn Writer.suggestion(self, remedy: Remedy) -> Text {
+  (from, to) = (remedy.from, remedy.to)
+  action = "multiply `{@code(remedy.place)}` by"
+  if conversions.find(@known, from, to) is some(steps) {
+    return "{action} {conversions.python_text(steps)}"
   }
 
-  ["  suggestion: {suggestion}", "    that factor is {@ratio(from, to)}"]
+  missing = conversions.missing(@known, from, to)
+  if @as_number(missing.unit) is some(number) {
+    return "{action} {conversions.python_text([Step { name: number, exponent: missing.exponent }])}"
+  }
+
+  line = "conversion NAME = {@known.units.written(missing.unit)}"
+  factor = conversions.python_text([Step { name: "NAME", exponent: missing.exponent }])
+  "add `{line}` to the table, and {action} {factor}"
+}
+
+// If kPa/bar were in the table, the 100 in `p_kpa = p_bar / 100` would be read as it, and the line
+// would still clash. So there the conversion is written as a number.
+fn Writer.as_number(self, conversion: Unit) -> Text? {
+  value = try @known.units.ratio(Powers.one(), conversion)
+  inverse = try value.inverse()
+  distance = value.rough_logarithm().abs()
+  is_in_use = @plain_factors.any(((other, number)) => {
+    (other - distance).abs() < 0.01
+      and (labels.stands_for(number, value) or labels.stands_for(number, inverse))
+  })
+
+  if not is_in_use { return none }
+  if value.is_whole() { value.exact_text() } else { value.rounded_text() }
 }
 
 fn Writer.ratio(self, from: Unit, to: Unit) -> Text {

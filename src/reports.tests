@@ -12,7 +12,15 @@ pub data Side { code: Text, unit: Text, cited: List<Line> }
 // `conversion` is a line for the table, if it needs one. `span` is where in `path` the code is.
 pub data Suggestion { conversion: Text?, factor: Text, exact: Text, path: Text, span: Span }
 
-pub data Report { text: Text, at: Line, headline: Text, sides: List<Side>, suggestion: Suggestion? }
+// `blamed` is the code that would have to be converted, whether or not it can be.
+pub data Report {
+  text: Text,
+  at: Line,
+  headline: Text,
+  sides: List<Side>,
+  blamed: Span? = none,
+  suggestion: Suggestion? = none,
+}
 
 // Returns the report of each clash, in the order that they're found, and then of each wrong factor.
 pub fn reports(known: UnitTable, scripts: [Script]) -> List<Report> {
@@ -26,7 +34,7 @@ pub fn reports(known: UnitTable, scripts: [Script]) -> List<Report> {
     script = sources[place.script].script
     span = script.expressions[place.node].span
     suggestion = read_suggestion(text, script.excerpt(span), sources[place.script].path, span)
-    found.push(Report { ..read_report(text), suggestion })
+    found.push(Report { ..read_report(text), blamed: span, suggestion })
   }
 
   (analysis.clashes, analysis.wrong_factors) = ([], wrong_factors)
@@ -54,7 +62,7 @@ fn read_report(text: Str) -> Report {
   }
 
   headline = lines[0].cut_text(": ").1 else panic("a report has a headline")
-  Report { text, at: read_line(lines[0]), headline, sides, suggestion: none }
+  Report { text, at: read_line(lines[0]), headline, sides }
 }
 
 fn read_suggestion(text: Str, code: Str, path: Str, span: Span) -> Suggestion? {

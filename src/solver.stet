@@ -79,6 +79,7 @@ pub type Solver {
   unknowns: List<Unknown>,
   readings: List<Reading>,
   pub evidence: Evidence,
+  factors: Set<Int> = Set(),  // the numerals that something has been multiplied or divided by
   solving_order: ProofOnly<List<Int>> = proof_only([]),
   reading_order: ProofOnly<List<Int>> = proof_only([]),
 }
