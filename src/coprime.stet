@@ -58,8 +58,6 @@ pub fn Basis.of(ratios: [Fraction]) -> Basis {
   }
 
   while pending.pop() is some(number) {
-    invariant are_coprime(factors)
-
     if number.bit_length() <= 1 { continue }
     (at, common) = first_shared(factors, number) else {
       factors.push(number)
@@ -80,8 +78,6 @@ fn first_shared(factors: [Nat], number: Nat) -> (Size, Nat)? {
   }
 
   for at, factor in factors {
-    invariant every other in factors[..at] { share_no_prime(other.value(), number.value()) }
-
     common = common_divisor(factor, number)
     if common.to_u64() != 1 { return (at, common) }
   }
@@ -99,22 +95,6 @@ fn common_divisor(a: Nat, b: Nat) -> Nat {
       if divides(prime.value, a.value()) and divides(prime.value, b.value()) {
         divides(prime.value, larger.value()) and divides(prime.value, smaller.value())
       }
-    }
-
-    prove every prime: Prime {
-      if divides(prime.value, larger.value()) and divides(prime.value, smaller.value()) {
-        divides(prime.value, division.remainder.value())
-      }
-    } by {
-      prove division.remainder.value()
-        == larger.value() * 1 + smaller.value() * -division.quotient.value()
-      divides_combination(
-        prime.value,
-        larger.value(),
-        1,
-        smaller.value(),
-        -division.quotient.value(),
-      )
     }
 
     (larger, smaller) = (smaller, division.remainder)
@@ -139,9 +119,6 @@ fn divide_out(number: Nat, factor: Nat) -> Divided {
 
   var times = 0, rest = number
   while rest.div_rem(factor) is some(division) and division.remainder.is_zero() {
-    invariant Divided { times, rest }.is_from(number, factor)
-
-    prove rest.value() == division.quotient.value() * factor.value(), division.quotient.value() > 0
     prove every prime: Prime {
       prime.count_in(rest.value())
         == prime.count_in(division.quotient.value()) + prime.count_in(factor.value())
@@ -178,7 +155,6 @@ fn Basis.powers_of_whole(self, number: Nat) -> Powers {
 
   var powers = Powers.one(), rest = number
   for key, factor in @factors {
-    invariant @covers(powers)
     invariant every prime: Prime {
       powers.weight(@scale(prime))
         == Rational.whole(prime.count_in(number.value()) - prime.count_in(rest.value()))

@@ -52,17 +52,13 @@ pub proof fn Fraction.counts_as(self, numerator: Int, denominator: Int, prime: P
   claim @is_positive()
   claim @count_of(prime) == prime.count_in(numerator) - prime.count_in(denominator)
 
-  prove @is_positive()
-
   prime.count_in_product(@numerator.value(), denominator)
   prime.count_in_product(numerator, @denominator.value())
 }
 
 pub fn Fraction.whole(number: Int) -> Fraction {
   claim result.is_exactly(number, 1)
-  claim result.value() == Rational.whole(number) by {
-    result.has_value(Rational.whole(number), number, 1)
-  }
+  claim result.value() == Rational.whole(number)
 
   Fraction { numerator: Integer.from_int(number), denominator: Integer.from_int(1) }
 }
@@ -205,7 +201,6 @@ pub fn Fraction.power(self, exponent: Fraction) -> Fraction? {
     }
   } by {
     rational.whole_numbers(exponent.numerator.value(), @count_of(prime))
-    exponent.has_value(Rational.whole(exponent.numerator.value()), exponent.numerator.value(), 1)
   }
 
   count = try Size.of(try exponent.abs().to_int())

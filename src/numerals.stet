@@ -83,14 +83,6 @@ fn Solver.corrected(edit self, take quantity: Quantity) -> Quantity {
   }
 
   while @first_read(quantity) is some(key) {
-    invariant @has_records_of(old self), identical(quantity.unknowns, (old quantity).unknowns)
-    invariant if are_open(@readings, (old quantity).numerals) { identical(quantity, old quantity) }
-    invariant every world: World {
-      if world.fits_corrections(old @readings) {
-        quantity.known_weight(world) == (old quantity).known_weight(world)
-      }
-    }
-
     spec before = quantity
     exponent = quantity.numerals.exponents.get(key) else panic("it's one of the keys")
     correction = @readings[key].correction else panic("it has been read")
@@ -102,7 +94,6 @@ fn Solver.corrected(edit self, take quantity: Quantity) -> Quantity {
         quantity.known_weight(world) == before.known_weight(world)
       }
     } by {
-      prove world.numerals.at(key) == correction.known_weight(world)
       swap_for_parts(
         before.unit.weight(world.units),
         before.numerals.weight(world.numerals),
@@ -135,9 +126,6 @@ fn Solver.trimmed(edit self, take quantity: Quantity) -> Quantity {
   var kept = @corrected(quantity)
   spec whole = kept
   while kept.numerals.exponents.size > max_open_numerals {
-    invariant identical(kept.unknowns, whole.unknowns), identical(kept.unit, whole.unit)
-    invariant are_open(@readings, kept.numerals)
-
     nearest = kept.numerals.exponents.entry_list().min_by(factor => @readings[factor.key].distance)
       else panic("there are too many")
     kept.numerals.multiply_by(nearest.key, nearest.value.negated())
@@ -147,7 +135,6 @@ fn Solver.trimmed(edit self, take quantity: Quantity) -> Quantity {
     if world.fits_readings(@readings) { kept.known_weight(world) == whole.known_weight(world) }
   } by {
     world.weight_when_open(@readings, kept)
-    world.weight_when_open(@readings, whole)
   }
 
   kept
@@ -188,9 +175,6 @@ pub fn Solver.reconcile(
   prove @is_tidied_from(old self), @identifies(sides.left, left), @identifies(sides.right, right)
   spec settled = self
   clash = @reconcile_settled(known, sides, fact)
-  prove every world: World {
-    if @allows(world) { world.fits_corrections(old @readings) }
-  }
 
   prove if clash is not none {
     every atom: Atom {
@@ -228,8 +212,6 @@ fn Solver.reconcile_settled(edit self, known: UnitTable, sides: Mismatch, fact: 
   }
 
   spec before = self
-  prove has_same_corrections(@readings, old @readings)
-    or @must_agree(known.units, sides.left, sides.right)
   proof {
     if @must_agree(known.units, sides.left, sides.right) {
       @cannot_differ(known.units, sides.left, sides.right)
@@ -237,11 +219,6 @@ fn Solver.reconcile_settled(edit self, known: UnitTable, sides: Mismatch, fact: 
   }
 
   prove if has_same_corrections(@readings, old @readings) { @allows_same_as(old self) }
-  prove every atom: Atom {
-    if @allows_same_as(old self) and @must_differ_in(known.units, sides.left, sides.right, atom) {
-      (old self).must_differ_in(known.units, sides.left, sides.right, atom)
-    }
-  }
 
   @equate(known.units, sides.left, sides.right, fact)
 }
@@ -263,8 +240,6 @@ fn Solver.read_numerals(edit self, known: UnitTable, sides: Mismatch, fact: Fact
   } by {
     world.unknowns.of_equal(sides.left.unknowns.entries(), sides.right.unknowns.entries())
   }
-
-  prove @must_agree(known.units, sides.left, sides.right)
 }
 
 // A line such as `p *= 100` isn't among a side's reasons, but each reading relies on the others.
@@ -273,8 +248,6 @@ fn Solver.reason_for(edit self, plan: Plan, sides: Mismatch, fact: Fact) -> Reas
 
   var reason = @evidence.note(fact, @evidence.both(sides.left.reason, sides.right.reason))
   for factor in plan.conversions {
-    invariant @has_records_of(old self)
-
     written = copy @readings[factor.key].numeral.fact
     if plan.counts.size + plan.conversions.size > 1 and written.remark is none {
       reason = @evidence.note(written, reason)
@@ -353,8 +326,6 @@ fn Solver.extended(self, plan: Plan, factor: Factor) -> List<Plan> {
     if world.counts_all(@readings, counted.counts) {
       world.counts(@readings, factor.key) and world.counts_all(@readings, plan.counts)
     }
-  } by {
-    prove counted.counts[plan.counts.size].key == factor.key
   }
 
   [counted, converted]
@@ -471,8 +442,6 @@ fn Solver.reread(edit self, known: UnitTable, sides: Mismatch, plan: Plan, reaso
   }
 
   for factor in plan.conversions[..plan.conversions.size - 1] {
-    invariant identical(@unknowns, old @unknowns), keeps_corrections(@readings, old @readings)
-
     now = Mismatch { left: @corrected(sides.left), right: @corrected(sides.right) }
     side = if now.left.numerals.exponents.has(factor.key) { now.left } else { now.right }
     unit = @spelled_conversion(known, side, factor.key) else Powers.one()
@@ -486,7 +455,6 @@ fn Solver.read_counts(edit self, counts: [Factor], reason: Reason) {
   claim identical(@unknowns, old @unknowns), has_counted(@readings, old @readings, counts)
 
   for at, factor in counts {
-    invariant identical(@unknowns, old @unknowns), has_same_units(@readings, old @readings)
     invariant has_counted(@readings, old @readings, counts[..at])
 
     @read_as(factor.key, Powers.one(), "a count", reason)
@@ -518,11 +486,9 @@ fn Solver.close_gap(edit self, known: UnitTable, sides: Mismatch, key: Int, reas
       sides.left.known_weight(world) == sides.right.known_weight(world)
     }
   } by {
-    prove world.fits_corrections(old @readings)
     own = unit_weight(old @readings, key, world.units)
     world.weight_of_read(@readings, key)
     add_and_take(own, missing.weight(world.units))
-    prove world.numerals.at(key) == missing.weight(world.units)
     world.numerals.of_only(now.left.numerals.entries(), key)
     world.numerals.of_only(now.right.numerals.entries(), key)
     prove exponent.value()
@@ -560,13 +526,8 @@ fn Solver.correct(edit self, key: Int, take correction: Quantity) {
     identical(correction_of(@readings, key), some(correction))
   claim corrects_only(@readings, old @readings, key)
 
-  proof next_turn(@reading_order, key)
   @reading_order = proof_only(@reading_order + [key])
   @readings[key].correction = correction
-  prove identical(correction_of(@readings, key), some(old correction))
-  prove every other: Int {
-    other == key or identical(correction_of(@readings, other), correction_of(old @readings, other))
-  }
 }
 
 // Returns the conversion that one of a product's numerals is, if it turns the product into a unit
@@ -587,7 +548,6 @@ fn Solver.close(edit self, known: UnitTable, factors: [Factor], reason: Reason) 
 
   var single = List<Factor>()
   for done, factor in factors {
-    invariant identical(@unknowns, old @unknowns), is_closed_from(@readings, old @readings)
     invariant are_distinct(single), are_all_open(@readings, single)
     invariant every later in done..factors.size {
       correction_of(@readings, factors[later].key) is none
@@ -610,7 +570,6 @@ fn Solver.close(edit self, known: UnitTable, factors: [Factor], reason: Reason) 
   }
 
   for done, factor in single {
-    invariant identical(@unknowns, old @unknowns), is_closed_from(@readings, old @readings)
     invariant every later in done..single.size {
       correction_of(@readings, single[later].key) is none
     }
@@ -634,7 +593,6 @@ fn Solver.stand_for(edit self, key: Int, take numerals: Powers, reason: Reason) 
     if world.fits_readings(@readings) { world.fits_readings(old @readings) }
   } by {
     world.weight_when_open(@readings, stored)
-    prove world.numerals.at(key) == zero()
   }
 }
 

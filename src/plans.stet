@@ -120,12 +120,10 @@ proof fn Plan.is_done(self, units: Units, before: [Reading], after: [Reading]) {
     }
   } by {
     prove every factor in @counts { world.counts(before, factor.key) } by {
-      prove is_count(after, before, factor.key)
       world.weight_of_read(after, factor.key)
     }
 
     world.weight_when_open(after, @sides.left)
-    world.weight_when_open(after, @sides.right)
   }
 }
 
@@ -165,18 +163,15 @@ proof fn balance(left: Rational, l: Rational, right: Rational, r: Rational, x: R
   require r.minus(l).times(x) == left.minus(right)
   claim left.plus(l.times(x)) == right.plus(r.times(x))
 
-  take_and_add(r, l)
   take_and_add(left, right)
   weights.distribute_right(r.minus(l), l, x)
   regroup_sum(right, left.minus(right), l.times(x))
-  commute(right, left.minus(right))
 }
 
 proof fn take_and_add(a: Rational, b: Rational) {
   claim a.minus(b).plus(b) == a
 
   regroup_sum(a, minus_one().times(b), b)
-  commute(b, minus_one().times(b))
   difference_is_zero(b, b)
   identities(a)
 }

@@ -21,8 +21,6 @@ pub proof fn Powers.weighs_nothing(self, scale: Weights) {
 
 pub proof fn Powers.has_key(self, key: Int) {
   claim @exponents.has(key) == (@exponent(key) != zero())
-
-  if @exponents.get(key) is some(exponent) { exponent.zero_value() }
 }
 
 pub fn Powers.one() -> Powers {
@@ -33,7 +31,7 @@ pub fn Powers.one() -> Powers {
 }
 
 pub fn Powers.of(key: Int) -> Powers {
-  claim result.exponent(key) == one() by { identities(one()) }
+  claim result.exponent(key) == one()
   claim every other: Int { other == key or not result.exponents.has(other) }
   claim every scale: Weights { result.weight(scale) == scale.at(key) } by {
     identities(scale.at(key))

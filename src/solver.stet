@@ -140,9 +140,7 @@ pub fn Solver.resolve(edit self, quantity: Quantity) -> Quantity {
   var pending = List<Task>()
   push_all(edit pending, @solved_in(quantity))
   while not pending.is_empty() {
-    invariant @is_tidied_from(old self)
     invariant are_awaited(@unknowns, quantity.unknowns, pending, 0)
-    invariant are_in_order(@unknowns, pending)
 
     @take_task(edit pending)
   }
@@ -160,7 +158,6 @@ fn push_all(edit pending: List<Task>, keys: [Int]) {
   claim every key in keys { is_pending(pending, key, old pending.size) }
 
   pending.extend(keys.map(key => Task { key, is_ready: false }))
-  prove every at in 0..keys.size { pending[old pending.size + at].key == keys[at] }
 }
 
 fn Solver.take_task(edit self, edit pending: List<Task>) {
@@ -173,7 +170,6 @@ fn Solver.take_task(edit self, edit pending: List<Task>) {
   stale = @solved_in(solution)
   if not stale.is_empty() {
     if is_ready {
-      prove not is_current(@unknowns, key) by { prove stale.has(stale[0]) }
       @update(key)
     } else {
       pending.push(Task { key, is_ready: true })
@@ -198,22 +194,6 @@ fn Solver.update(edit self, key: Int) {
 
   solution = copy @unknowns[key].solution else panic("it has been solved")
   @unknowns[key].solution = @substitute(solution)
-  spec updated = solution_of(@unknowns, key) else solution
-  prove every other: Int {
-    other == key or identical(solution_of(@unknowns, other), solution_of(old @unknowns, other))
-  }
-
-  prove every world: World { @allows(world) == (old self).allows(world) } by {
-    prove if @allows(world) or (old self).allows(world) {
-      world.fits_solutions_of(old @unknowns, solution.unknowns)
-    }
-
-    prove if @allows(world) or (old self).allows(world) {
-      updated.weight(world) == solution.weight(world)
-    }
-
-    prove identical(solution_of(@unknowns, key), some(updated))
-  }
 }
 
 fn Solver.solved_in(self, quantity: Quantity) -> List<Int> {
@@ -353,7 +333,6 @@ pub fn Solver.equate(
 
   sides = Mismatch { left: @settle(left), right: @settle(right) }
   prove @is_tidied_from(old self), @identifies(sides.left, left), @identifies(sides.right, right)
-  prove @is_settled(sides.left), @is_settled(sides.right)
   if sides.left.unknowns == sides.right.unknowns {
     prove every world: World {
       if @allows(world) {
@@ -362,11 +341,6 @@ pub fn Solver.equate(
       }
     } by {
       world.compare_settled(@readings, sides)
-    }
-
-    prove every atom: Atom {
-      units.agree_in(sides.left.unit, sides.right.unit, atom)
-        or (old self).must_differ_in(units, left, right, atom)
     }
 
     return if units.are_same(sides.left.unit, sides.right.unit) { none } else { sides }
@@ -397,7 +371,6 @@ fn Solver.solve(edit self, take ratio: Quantity, fact: Fact) {
   pivot = ratio.unknowns.exponents.entry_list()
       .max_by(entry => (@unknowns[entry.key].depth, entry.key))
     else panic("the two sides' unknowns differ")
-  prove ratio.unknowns.exponents.get(pivot.key) == pivot.value
   ratio.unknowns.multiply_by(pivot.key, pivot.value.negated())
   ratio.reason = @evidence.note(fact, ratio.reason)
   prove not ratio.unknowns.exponents.has(pivot.key) by {

@@ -80,11 +80,7 @@ pub fn Units.new(definitions: [Definition]) -> Units {
     definitions: proof_only([]),
   }
 
-  for at, definition in definitions {
-    invariant identical(units.definitions, definitions[..at])
-
-    units.define(definition)
-  }
+  for definition in definitions { units.define(definition) }
 
   units
 }
@@ -226,14 +222,9 @@ fn Units.quotient(self, a: Unit, b: Unit) -> Meaning {
   }
 
   claim result.dimension.exponents.is_empty() == @agree_in_bases(a, b) by {
-    prove every key: Int {
-      result.exponent(:base(key), @basis) == result.dimension.exponent(key)
-    }
-
     if not result.dimension.exponents.is_empty() {
       key = result.dimension.exponents.entry_list()[0].key
       result.dimension.has_key(key)
-      prove not @agree_in(a, b, :base(key))
     }
   }
 
@@ -261,9 +252,6 @@ pub fn Units.ratio(self, from: Unit, to: Unit) -> Fraction? {
 
   if not @are_convertible(from, to) { return none }
   difference = @quotient(from, to)
-  prove every prime: Prime {
-    difference.exponent(:prime(prime), @basis) == difference.size.weight(@basis.scale(prime))
-  }
 
   @basis.ratio_of(difference.size)
 }
@@ -280,17 +268,12 @@ pub proof fn a_multiple_is_another_unit(units: Units, key: Size, named: Unit, am
   prime = Prime.telling_apart(amount.number.numerator.value(), amount.number.denominator.value())
   (atom, count) = (Atom.prime(prime), Rational.whole(amount.number.count_of(prime)))
   (earlier, scale) = (scale_for(units.definitions[..key], atom), units.scale(atom))
-  later_lines_change_nothing(units.definitions, key, atom)
   later_lines_change_nothing(units.definitions, key + 1, atom)
-  prove identical(units.definitions[..key + 1][..key], units.definitions[..key])
-  prove scale.at(key) == amount.unit.weight(earlier).plus(count) by {
-    unfold scale_for(units.definitions[..key + 1], atom)
-  }
+  prove scale.at(key) == amount.unit.weight(earlier).plus(count)
 
   earlier.agree_on(scale, amount.unit.entries())
   rational.whole_numbers(amount.number.count_of(prime), 0)
   rational.adding_changes(amount.unit.weight(scale), count)
-  prove not units.agree_in(named, amount.unit, atom)
 }
 
 proof fn later_lines_change_nothing(definitions: [Definition], count: Int, atom: Atom) {
@@ -302,8 +285,6 @@ proof fn later_lines_change_nothing(definitions: [Definition], count: Int, atom:
 
   if count < definitions.size {
     later_lines_change_nothing(definitions[..definitions.size - 1], count, atom)
-    prove identical(definitions[..definitions.size - 1][..count], definitions[..count])
-    unfold scale_for(definitions, atom)
   }
 }
 

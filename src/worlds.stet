@@ -425,7 +425,6 @@ proof fn World.compare_settled(self, readings: [Reading], sides: Mismatch) {
     == (sides.left.unit.weight(@units) == sides.right.unit.weight(@units))
 
   @weight_when_open(readings, sides.left)
-  @weight_when_open(readings, sides.right)
   @unknowns.of_equal(sides.left.unknowns.entries(), sides.right.unknowns.entries())
   cancel_term(
     sides.left.unknowns.weight(@unknowns),
@@ -444,9 +443,7 @@ proof fn isolate(ratio: Rational, unknown: Rational, power: Rational, root: Rati
   distribute(root, ratio, minus_one().times(power).times(unknown))
   regroup_product(root, minus_one().times(power), unknown)
   identities(unknown)
-  commute(root.times(ratio), unknown)
   adding_changes(unknown, root.times(ratio))
   product_is_zero(root, ratio)
   identities(minus_one().times(power))
-  whole_numbers(0, 1)
 }

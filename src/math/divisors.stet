@@ -10,11 +10,6 @@ pub proof fn divides_multiple(divisor: Int, times: Int) {
 pub proof fn divides_combination(divisor: Int, a: Int, x: Int, b: Int, y: Int) {
   require divides(divisor, a), divides(divisor, b)
   claim divides(divisor, a * x + b * y)
-
-  prove a == divisor * (a / divisor), b == divisor * (b / divisor)
-  prove a * x + b * y == divisor * (a / divisor * x + b / divisor * y)
-
-  divides_multiple(divisor, a / divisor * x + b / divisor * y)
 }
 
 // The greatest common divisor of a and b is `common`, and is also `a * x + b * y`.

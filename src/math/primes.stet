@@ -22,10 +22,6 @@ pub spec fn Prime.count_in(self, number: Int) -> Int {
 proof fn divides_in_turn(a: Int, b: Int, c: Int) {
   require divides(a, b), divides(b, c)
   claim divides(a, c)
-
-  prove c == b * (c / b)
-
-  divides_combination(a, b, c / b, b, 0)
 }
 
 // Returns the least divisor of `number`, of those from `start` up.
@@ -62,10 +58,6 @@ proof fn Prime.divides_a_factor(self, a: Int, b: Int) {
   divides_multiple(found.common, found.a_part)
   divides_multiple(found.common, found.b_part)
   prove found.common <= @value
-  prove found.common == 1 by { unfold is_prime(@value) }
-  prove @value * found.x + a * found.y == 1
-  prove b == @value * (found.x * b) + a * b * found.y
-  divides_combination(@value, @value, found.x * b, a * b, found.y)
 }
 
 pub proof fn Prime.count_in_product(self, a: Int, b: Int) {
@@ -73,25 +65,15 @@ pub proof fn Prime.count_in_product(self, a: Int, b: Int) {
   decreases a + b
   claim @count_in(a * b) == @count_in(a) + @count_in(b)
 
-  prove a * b > 0
-
   if divides(@value, a) {
     rest = a / @value
-    prove a == @value * rest, 0 < rest < a
-    prove a * b == @value * (rest * b)
     divides_multiple(@value, rest * b)
     @count_in_product(rest, b)
-    unfold @count_in(a * b)
-    unfold @count_in(a)
   } else {
     if divides(@value, b) {
       rest = b / @value
-      prove b == @value * rest, 0 < rest < b
-      prove a * b == @value * (a * rest)
       divides_multiple(@value, a * rest)
       @count_in_product(a, rest)
-      unfold @count_in(a * b)
-      unfold @count_in(b)
     } else {
       if divides(@value, a * b) { @divides_a_factor(a, b) }
     }

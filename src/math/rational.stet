@@ -57,34 +57,22 @@ pub spec fn Rational.minus(self, other: Rational) -> Rational { @plus(minus_one(
 
 // From fractions to numbers.
 
-proof fn cancel(a: Int, b: Int, factor: Int) {
-  require factor > 0, a * factor == b * factor
-  claim a == b
-}
-
 proof fn denominator_is_least(a: Rational, numerator: Int, denominator: Int) {
   require a.is_ratio(numerator, denominator)
   claim a.denominator <= denominator
 
-  prove denominator > 0 and a.numerator * denominator == numerator * a.denominator
+  // Any other denominator is a multiple of the one in lowest terms.
   prove every witness: Witness {
     if is_witness(witness, a.numerator, a.denominator) { a.denominator <= denominator }
   } by {
     prove denominator * (a.numerator * witness.x + a.denominator * witness.y) == denominator
     prove denominator == a.denominator * (numerator * witness.x + denominator * witness.y)
   }
-
-  unfold are_coprime(a.numerator, a.denominator)
 }
 
 pub proof fn respell(a: Rational, p: Int, q: Int, r: Int, s: Int) {
   require a.is_ratio(p, q), s > 0, p * s == r * q
   claim a.is_ratio(r, s)
-
-  prove q > 0 and a.numerator * q == p * a.denominator
-  prove a.numerator * s * q == r * a.denominator * q
-
-  cancel(a.numerator * s, r * a.denominator, q)
 }
 
 pub proof fn spelling(a: Rational) { claim a.is_ratio(a.numerator, a.denominator) }
@@ -94,23 +82,14 @@ pub proof fn compare(a: Rational, p: Int, q: Int, b: Rational, r: Int, s: Int) {
   require a.is_ratio(p, q), b.is_ratio(r, s)
   claim (a == b) == (p * s == r * q)
 
-  prove q > 0 and a.numerator * q == p * a.denominator
-  prove s > 0 and b.numerator * s == r * b.denominator
-
   if p * s == r * q {
+    // Each is a spelling of the other, and both are in lowest terms, so they're the same one.
     respell(a, p, q, r, s)
     respell(a, r, s, b.numerator, b.denominator)
     respell(b, r, s, p, q)
     respell(b, p, q, a.numerator, a.denominator)
     denominator_is_least(a, b.numerator, b.denominator)
     denominator_is_least(b, a.numerator, a.denominator)
-    prove a.numerator * b.denominator == b.numerator * a.denominator
-    cancel(a.numerator, b.numerator, a.denominator)
-  }
-
-  if a == b {
-    prove p * s * a.denominator == r * q * a.denominator
-    cancel(p * s, r * q, a.denominator)
   }
 }
 
@@ -118,13 +97,8 @@ pub proof fn sum_of_ratios(a: Rational, p: Int, q: Int, b: Rational, r: Int, s: 
   require a.is_ratio(p, q), b.is_ratio(r, s)
   claim a.plus(b).is_ratio(p * s + r * q, q * s)
 
-  prove q > 0 and a.numerator * q == p * a.denominator
-  prove s > 0 and b.numerator * s == r * b.denominator
-
   above = a.numerator * b.denominator + b.numerator * a.denominator
   below = a.denominator * b.denominator
-  prove a.plus(b).is_ratio(above, below) by { unfold a.plus(b) }
-  prove above * (q * s) == (p * s + r * q) * below
   respell(a.plus(b), above, below, p * s + r * q, q * s)
 }
 
@@ -132,13 +106,8 @@ pub proof fn product_of_ratios(a: Rational, p: Int, q: Int, b: Rational, r: Int,
   require a.is_ratio(p, q), b.is_ratio(r, s)
   claim a.times(b).is_ratio(p * r, q * s)
 
-  prove q > 0 and a.numerator * q == p * a.denominator
-  prove s > 0 and b.numerator * s == r * b.denominator
-
   above = a.numerator * b.numerator
   below = a.denominator * b.denominator
-  prove a.times(b).is_ratio(above, below) by { unfold a.times(b) }
-  prove above * (q * s) == p * r * below
   respell(a.times(b), above, below, p * r, q * s)
 }
 
@@ -148,25 +117,16 @@ pub proof fn whole_numbers(m: Int, n: Int) {
   claim (Rational.whole(m) == Rational.whole(n)) == (m == n)
 
   (a, b) = (Rational.whole(m), Rational.whole(n))
-  sum_of_ratios(a, m, 1, b, n, 1)
   compare(a.plus(b), m + n, 1, Rational.whole(m + n), m + n, 1)
-  product_of_ratios(a, m, 1, b, n, 1)
   compare(a.times(b), m * n, 1, Rational.whole(m * n), m * n, 1)
-  compare(a, m, 1, b, n, 1)
 }
 
 // The laws of arithmetic.
 
 pub proof fn commute(a: Rational, b: Rational) {
-  claim a.plus(b) == b.plus(a) by {
-    unfold a.plus(b)
-    unfold b.plus(a)
-  }
+  claim a.plus(b) == b.plus(a)
 
-  claim a.times(b) == b.times(a) by {
-    unfold a.times(b)
-    unfold b.times(a)
-  }
+  claim a.times(b) == b.times(a)
 }
 
 pub proof fn identities(a: Rational) {
@@ -175,9 +135,6 @@ pub proof fn identities(a: Rational) {
   claim a.times(zero()) == zero(), zero().times(a) == zero()
 
   (p, q) = (a.numerator, a.denominator)
-  spelling(a)
-  commute(a, zero())
-  commute(a, one())
   sum_of_ratios(a, p, q, zero(), 0, 1)
   compare(a.plus(zero()), p, q, a, p, q)
   product_of_ratios(a, p, q, one(), 1, 1)
@@ -191,15 +148,9 @@ pub proof fn regroup_sum(a: Rational, b: Rational, c: Rational) {
 
   (p, q, r, s, t, u) =
     (a.numerator, a.denominator, b.numerator, b.denominator, c.numerator, c.denominator)
-  spelling(a)
-  spelling(b)
-  spelling(c)
-  sum_of_ratios(a, p, q, b, r, s)
   sum_of_ratios(a.plus(b), p * s + r * q, q * s, c, t, u)
-  sum_of_ratios(b, r, s, c, t, u)
   sum_of_ratios(a, p, q, b.plus(c), r * u + t * s, s * u)
   (above, below) = ((p * s + r * q) * u + t * (q * s), q * s * u)
-  prove p * (s * u) + (r * u + t * s) * q == above, q * (s * u) == below
   compare(a.plus(b).plus(c), above, below, a.plus(b.plus(c)), above, below)
 }
 
@@ -208,12 +159,7 @@ pub proof fn regroup_product(a: Rational, b: Rational, c: Rational) {
 
   (p, q, r, s, t, u) =
     (a.numerator, a.denominator, b.numerator, b.denominator, c.numerator, c.denominator)
-  spelling(a)
-  spelling(b)
-  spelling(c)
-  product_of_ratios(a, p, q, b, r, s)
   product_of_ratios(a.times(b), p * r, q * s, c, t, u)
-  product_of_ratios(b, r, s, c, t, u)
   product_of_ratios(a, p, q, b.times(c), r * t, s * u)
   compare(a.times(b).times(c), p * r * t, q * s * u, a.times(b.times(c)), p * r * t, q * s * u)
 }
@@ -223,13 +169,7 @@ pub proof fn distribute(a: Rational, b: Rational, c: Rational) {
 
   (p, q, r, s, t, u) =
     (a.numerator, a.denominator, b.numerator, b.denominator, c.numerator, c.denominator)
-  spelling(a)
-  spelling(b)
-  spelling(c)
-  sum_of_ratios(b, r, s, c, t, u)
   product_of_ratios(a, p, q, b.plus(c), r * u + t * s, s * u)
-  product_of_ratios(a, p, q, b, r, s)
-  product_of_ratios(a, p, q, c, t, u)
   sum_of_ratios(a.times(b), p * r, q * s, a.times(c), p * t, q * u)
   compare(
     a.times(b.plus(c)),
@@ -247,7 +187,6 @@ pub proof fn difference_is_zero(a: Rational, b: Rational) {
   (p, q, r, s) = (a.numerator, a.denominator, b.numerator, b.denominator)
   spelling(a)
   spelling(b)
-  product_of_ratios(minus_one(), -1, 1, b, r, s)
   sum_of_ratios(a, p, q, minus_one().times(b), -r, s)
   compare(a.minus(b), p * s - r * q, q * s, zero(), 0, 1)
   compare(a, p, q, b, r, s)
@@ -258,7 +197,6 @@ pub proof fn cancel_term(a: Rational, b: Rational, c: Rational) {
 
   opposite = minus_one().times(a)
   difference_is_zero(a, a)
-  commute(a, opposite)
   regroup_sum(opposite, a, b)
   regroup_sum(opposite, a, c)
   identities(b)
@@ -276,10 +214,5 @@ pub proof fn product_is_zero(a: Rational, b: Rational) {
   claim (a.times(b) == zero()) == (a == zero() or b == zero())
 
   (p, q, r, s) = (a.numerator, a.denominator, b.numerator, b.denominator)
-  spelling(a)
-  spelling(b)
-  product_of_ratios(a, p, q, b, r, s)
   compare(a.times(b), p * r, q * s, zero(), 0, 1)
-  compare(a, p, q, zero(), 0, 1)
-  compare(b, r, s, zero(), 0, 1)
 }

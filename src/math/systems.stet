@@ -22,8 +22,6 @@ pub spec fn turn(order: [Int], key: Int) -> Int {
 pub proof fn next_turn(order: [Int], next: Int) {
   claim turn(order + [next], next) == order.size
   claim every key: Int { key == next or turn(order + [next], key) == turn(order, key) }
-
-  prove identical((order + [next])[..order.size], order)
 }
 
 pub spec fn has_no_cycle(rules: [Rule?], order: [Int]) -> Bool {

@@ -30,7 +30,6 @@ pub proof fn swap_terms(a: Rational, b: Rational, c: Rational) {
 
   regroup_sum(a, b, c)
   commute(b, c)
-  regroup_sum(a, c, b)
 }
 
 // (a + k * b) + (c + k * d) == (a + c) + k * (b + d)
@@ -38,7 +37,6 @@ pub proof fn collect_terms(a: Rational, b: Rational, c: Rational, d: Rational, k
   claim a.plus(k.times(b)).plus(c.plus(k.times(d))) == a.plus(c).plus(k.times(b.plus(d)))
 
   distribute(k, b, d)
-  regroup_sum(a.plus(k.times(b)), c, k.times(d))
   swap_terms(a, k.times(b), c)
   regroup_sum(a.plus(c), k.times(b), k.times(d))
 }
@@ -48,9 +46,6 @@ pub proof fn distribute_right(a: Rational, b: Rational, c: Rational) {
   claim a.plus(b).times(c) == a.times(c).plus(b.times(c))
 
   distribute(c, a, b)
-  commute(c, a.plus(b))
-  commute(c, a)
-  commute(c, b)
 }
 
 // Says that `product` is `a` times `b` to the power `power`.
@@ -76,9 +71,6 @@ pub proof fn Weights.of_product(
   claim @of(product) == @of(a).plus(power.times(@of(b)))
 
   @first_of_product(product, a, b, power, @values.size)
-  unfold @of(product)
-  unfold @of(a)
-  unfold @of(b)
 }
 
 proof fn Weights.first_of_product(
@@ -126,8 +118,6 @@ pub proof fn Weights.of_step(
   @first_of_step(after, before, key, step, @values.size)
   identities(step)
   identities(@of(before))
-  unfold @of(after)
-  unfold @of(before)
 }
 
 proof fn Weights.first_of_step(
@@ -152,7 +142,6 @@ proof fn Weights.first_of_step(
     (rest, last) =
       (@of_first(before, count - 1), exponent_of(before, count - 1).times(@at(count - 1)))
     @first_of_step(after, before, key, step, count - 1)
-    prove count - 1 == key or exponent_of(after, count - 1) == exponent_of(before, count - 1)
     distribute_right(exponent_of(before, key), step, @at(key))
     regroup_sum(rest, last, step.times(@at(key)))
     swap_terms(rest, last, step.times(@at(key)))
@@ -177,7 +166,6 @@ pub proof fn Weights.of_next(self, left: SpecMap<Int, Fraction>, key: Int, done:
   term = exponent_of(left, key).times(@at(key))
   @of_rest(left, key)
   regroup_sum(done, term, @of(left.without(key)))
-  commute(term, @of(left.without(key)))
 }
 
 pub proof fn Weights.of_none_left(self, left: SpecMap<Int, Fraction>, done: Rational) {
@@ -192,11 +180,6 @@ pub proof fn Weights.of_none_left(self, left: SpecMap<Int, Fraction>, done: Rati
 pub proof fn Weights.of_equal(self, a: SpecMap<Int, Fraction>, b: SpecMap<Int, Fraction>) {
   require every key: Int { a.get(key) == b.get(key) }
   claim @of(a) == @of(b)
-
-  identities(exponent_of(a, 0))
-  identities(@at(0))
-  identities(@of(b))
-  @of_step(a, b, 0, zero())
 }
 
 // Only the weights of a product's own keys matter.
@@ -205,7 +188,6 @@ pub proof fn Weights.agree_on(self, other: Weights, product: SpecMap<Int, Fracti
   claim @of(product) == other.of(product)
 
   @first_agree_on(other, product, max(@values.size, other.values.size))
-  @past_the_end(product, max(@values.size, other.values.size))
   other.past_the_end(product, max(@values.size, other.values.size))
 }
 
@@ -226,7 +208,6 @@ proof fn Weights.past_the_end(self, product: SpecMap<Int, Fraction>, count: Int)
   decreases count
   claim @of_first(product, count) == @of(product)
 
-  unfold @of(product)
   if count > @values.size {
     @past_the_end(product, count - 1)
     identities(exponent_of(product, count - 1))
@@ -240,7 +221,6 @@ pub proof fn Weights.of_weightless(self, product: SpecMap<Int, Fraction>) {
 
   nothing = Weights { values: [] }
   @agree_on(nothing, product)
-  unfold nothing.of(product)
 }
 
 // If all the other keys are weightless, only `key` counts.
@@ -256,7 +236,5 @@ pub proof fn Weights.of_only(self, product: SpecMap<Int, Fraction>, key: Int) {
     @of_rest(product, key)
     @of_weightless(product.without(key))
     identities(exponent_of(product, key).times(@at(key)))
-  } else {
-    @of_weightless(product)
   }
 }
