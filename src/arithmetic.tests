@@ -11,3 +11,71 @@ test "a list that meets an array, or is put in order, has its members checked" {
   expect clashes("highest = sorted([a_bar, b_psi])[-1]") == ["1: compares psi with bar"]
   expect clashes("volumes_m3 = np.array(areas_m2) * [a_m, b_m]") == []
 }
+
+type Suffix = bar | psi | m
+
+// `$` stands for the members.
+const holders: List<Text> = [
+  "[$]",
+  "($)",
+  "[v for v in [$]]",
+  "np.array([$])",
+  "pd.concat([$])",
+  "list([$])[n:]",
+]
+
+// Each of these sets every member of xs against `?`.
+const meetings: List<Text> = [
+  "xs - ?",
+  "? - xs",
+  "xs % ?",
+  "xs > ?",
+  "? == xs",
+  "0 < xs < ?",
+  "xs - [?, ?]",
+  "np.maximum(xs, ?)",
+  "np.subtract(?, xs)",
+  "np.allclose(xs, ?)",
+  "np.clip(xs, ?, None)",
+  "pd.Series(xs).gt(?)",
+]
+
+// And each of these sets them against each other.
+const orderings: List<Text> = [
+  "sorted(xs)",
+  "xs.sort()",
+  "np.sort(xs)",
+  "np.diff(xs)",
+  "np.percentile(xs, 90)",
+  "np.nanmedian(xs)",
+  "xs.quantile(0.9)",
+  "np.max(xs, 0)",
+]
+
+test "however values are held, they clash with just those of another unit that they meet" (
+  units: [Suffix; 3],
+  holder: u8,
+  use: u8,
+) {
+  members = "a_{units[0].name}, b_{units[1].name}"
+  opening = "xs = {holders[Int(holder) % holders.size].replace("$", members)}\n"
+  meeting = meetings[Int(use) % meetings.size].replace("?", "c_{units[2].name}")
+  expect clashes("{opening}{meeting}").is_empty() == units.all(unit => unit == units[0])
+  expect clashes("{opening}{orderings[Int(use) % orderings.size]}").is_empty()
+    == (units[0] == units[1])
+}
+
+test "a list in a quotient is an array, and in a product it may be one or be repeated" {
+  list = each("[a_m, b_m]", "[v for v in vs_m]")
+  quotient = each("t_s = $ / cs_ft", "t_s = cs_ft / $")
+  expect clashes(quotient.replace("$", list)) == clashes(quotient.replace("$", "vs_m"))
+  expect clashes("as_m2 = {list} * cs_m\nds_m = {list} * n_days") == []
+  expect clashes("ds_ft = {each("[a_m] * n_days", "{list} * n", "24 * {list}")}") != []
+}
+
+test "a row of mixed units may meet another row, a bare number or something unknown" {
+  row = each("[a_bar, b_m]", "np.array([a_bar, b_m])")
+  use = each("xs - np.array([c_bar, d_m])", "xs > 0", "xs - ys", "sorted(xs, key=f)", "xs * 2")
+  expect clashes("xs = {row}\n{use}") == []
+  expect clashes("xs = np.array([a_bar, b_psi]) * factors\nxs > limit_bar") == []
+}
