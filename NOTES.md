@@ -39,7 +39,8 @@ Variables
 - An `except` block sees the variables as they were before its `try`.
 - An attribute has one unit in all instances of its class, and so does an outer variable that a function reads or sets.
 - An unlabeled key, or an unlabeled attribute of an object whose class isn't known, is unknown each time it's read.
-- A list or a tuple may mix units until it's summed, compared or given to a labeled name.
+- A list or a tuple may mix units until it's summed, sorted without a key, given to a labeled name, or compared with or subtracted from something of one unit.
+- `+` with a list is taken to join lists, so `xs + a_psi` is a mixed list and not yet a clash. A list of several values times a labeled name may be repeated or multiplied, so it's unknown.
 
 Loops
 - A loop or a comprehension over items that don't share a unit is checked as if it were written out for each item, also through `zip`, `enumerate` and `range(len(xs))`. `--units` calls a variable unknown if its unit differs between the passes.

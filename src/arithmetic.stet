@@ -11,14 +11,8 @@ fn Checker.binary(
   // These join, repeat or format a string.
   if left.value is :text or right.value is :text { return :text }
 
-  // And these join or repeat lists.
-  lists = [left, right].filter(operand => members_of(operand.value) is not none)
-  if not lists.is_empty() {
-    return match operator {
-      :add => @joined([left, right])
-      :multiply if lists.size == 1 => slice_of(lists[0].value)
-      else => :unknown
-    }
+  if members_of(left.value) is not none or members_of(right.value) is not none {
+    return @with_list(left, operator, right)
   }
 
   if operator is :multiply | :divide | :floor_divide {
@@ -38,6 +32,51 @@ fn Checker.binary(
     :multiply => @product(left.value, right.value, 1)
     :divide | :floor_divide => @product(left.value, right.value, -1)
     :power => power(left.value, if right.value is :number(number) { number.value } else { none })
+  }
+}
+
+// `+` and `*` may join or repeat lists. Any other operator only takes a list as an array.
+fn Checker.with_list(edit self, left: Operand, operator: Operator, right: Operand) -> Value {
+  match operator {
+    :add => @joined([left, right])
+    :subtract => @combine_arrays(:subtract, [left, right])
+    :remainder => @combine_arrays(:remainder, [left, right])
+    :multiply if @repeats(left.value, right.value) => slice_of(left.value)
+    :multiply if @repeats(right.value, left.value) => slice_of(right.value)
+    :divide | :floor_divide => @product(@as_array(left.value), @as_array(right.value), -1)
+    else => :unknown
+  }
+}
+
+// Says whether a product keeps the units of a list's members. `xs * n_days` may repeat the list or
+// multiply an array, and an array of mixed units may be given a factor for each.
+fn Checker.repeats(edit self, list: Value, count: Value) -> Bool {
+  members = members_of(list) else return false
+  if members_of(count) is not none { return false }
+  if count is :number(number) {
+    return number.factor.unit.is_one() or whole_number(count) is not none
+  }
+
+  if list is :tuple([_]) { return true }
+  has_unit =
+    quantity_of(count) is some(quantity) and @solver.known_unit(quantity)?.is_one() == false
+  not has_unit and not (list is :bag(_) and @are_mixed(members))
+}
+
+// Is `combine_all`, for operands that may be lists and that meet member by member.
+fn Checker.combine_arrays(edit self, action: Action, operands: [Operand]) -> Value {
+  if columns_of(operands) is not none { return @as_array(@combine_all(action, operands)) }
+  arrays = @as_arrays(operands)
+  value = @combine_all(action, arrays)
+  @require_of_mixed(action, arrays)
+  if arrays.any(array => members_of(array.value) is not none) { :unknown } else { value }
+}
+
+// An array of mixed units may meet another like it, but not one that has a single unit.
+fn Checker.require_of_mixed(edit self, action: Action, arrays: [Operand]) {
+  single = arrays.first_where(array => quantity_of(array.value) is not none) else return
+  for mixed in arrays.filter(array => members_of(array.value) is not none) {
+    @require_same(if action is :subtract | :remainder { :combine } else { action }, single, mixed)
   }
 }
 

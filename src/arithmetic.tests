@@ -78,4 +78,5 @@ test "a row of mixed units may meet another row, a bare number or something unkn
   use = each("xs - np.array([c_bar, d_m])", "xs > 0", "xs - ys", "sorted(xs, key=f)", "xs * 2")
   expect clashes("xs = {row}\n{use}") == []
   expect clashes("xs = np.array([a_bar, b_psi]) * factors\nxs > limit_bar") == []
+  expect clashes("rows = [('p', a_bar), ('d', b_m)]\nsorted(rows); rows.sort()") == []
 }

@@ -12,6 +12,8 @@ type Builtin =
   | operates(Action, Parameters)
   | sums
   | adds_members
+  | sorts
+  | compares_members
   | compares_all
   | adds_all
   | spans_two
@@ -27,10 +29,12 @@ type Builtin =
 
 fn builtin_named(name: Str) -> Builtin? {
   match name {
-    "list" | "tuple" | "set" | "sorted" | "reversed" | "tolist" => :copies_list
+    "list" | "tuple" | "set" | "reversed" | "tolist" => :copies_list
+    "sorted" => :sorts
     "abs" | "fabs" | "round" | "floor" | "ceil" | "trunc" | "int" | "float" | "copysign" =>
       :keeps_unit
-    "array" | "asarray" | "astype" | "copy" | "values" | "diff" | "percentile" => :keeps_unit
+    "array" | "asarray" | "astype" | "copy" | "values" => :keeps_unit
+    "diff" | "percentile" => :compares_members
     "Series" | "to_numeric" => :cleans(fillers)
     "nan_to_num" => :cleans("_ nan posinf neginf")
     "clip" => :clips
@@ -93,22 +97,33 @@ fn Checker.call_builtin(edit self, called: Builtin?, arguments: Arguments, place
       starts = @arguments_for(arguments, if builtin is :sums { "start" } else { "* initial" })
       if starts.is_empty() { total.value } else { @combine_all(:add, [total] + starts) }
     }
+    :sorts => {
+      // Rows are sorted by their first field, which may be a name that settles the order.
+      members = members_of(first.value) else []
+      if not has_key {
+        _ = @combine_all(:compare, columns_of(members)?.first() else members, place)
+      }
+
+      slice_of(first.value)
+    }
+    :compares_members if has_key => @as_array(first.value)
+    :compares_members => @combine_members(:compare, first, place)
     :compares_all if has_key => if given.size == 1 {
       @element_of(first.value)
     } else {
       @common_to(given)
     }
     :compares_all if given.size == 1 => @combine_members(:compare, first, place)
-    :compares_all => @combine_all(:compare, @as_arrays(given))
-    :adds_all => @combine_all(:add, @as_arrays(given))
+    :compares_all => @combine_arrays(:compare, given)
+    :adds_all => @combine_arrays(:add, given)
     :spans_two => @combine_all(:compare, given.first_items(2))
     :tests_two => {
-      _ = @combine_all(:compare, @as_arrays(given.first_items(2)))
+      _ = @combine_arrays(:compare, given.first_items(2))
       :unknown
     }
     :chooses => @merge(given[1..])?.value else :unknown
     :interpolates => {
-      _ = @combine_all(:compare, @as_arrays(given.first_items(2)))
+      _ = @combine_arrays(:compare, given.first_items(2))
       @as_array(given.get(2)?.value else :unknown)
     }
     :root(degree) => @raise(first, Fraction.whole(degree).inverse(), place)

@@ -144,7 +144,7 @@ fn Checker.evaluate(edit self, node: Node) -> Operand {
     :negative(inner) => negated(@evaluate(inner).value)
     :binary(left, operator, right) => @binary(@evaluate(left), operator, @evaluate(right), place)
     :comparison(runs) => {
-      for run in runs { _ = @combine_all(:compare, @evaluate_all(run)) }
+      for run in runs { _ = @combine_arrays(:compare, @evaluate_all(run)) }
       :unknown
     }
     :equality(equality) => {

@@ -14,7 +14,9 @@ fn method_named(name: Str) -> Builtin? {
     "dropna" | "drop" | "drop_duplicates" | "unique" | "head" | "tail" | "first" | "last" =>
       :cleans(fillers)
     "nlargest" | "nsmallest" | "sample" | "take" | "truncate" | "between_time" => :cleans(fillers)
-    "quantile" | "cummax" | "cummin" | "sort_values" | "sort_index" | "shift" => :cleans(fillers)
+    "sort_index" | "shift" => :cleans(fillers)
+    "sort" => :sorts
+    "cummax" | "cummin" | "sort_values" => :compares_members
     "ffill" | "bfill" | "pad" | "backfill" | "interpolate" | "reindex" | "asfreq" =>
       :cleans(fillers)
     "rolling" | "resample" | "expanding" | "ewm" | "groupby" => :cleans(fillers)
@@ -30,8 +32,9 @@ fn method_named(name: Str) -> Builtin? {
     "gt" | "ge" | "lt" | "le" | "eq" | "ne" => :operates(:compare, "other * fill_value")
     "between" => :operates(:compare, "left right")
     else => match try library_function_named(name) {
-      :copies_list | :keeps_unit | :adds_members | :compares_all | :adds_all | :clips =>
+      :copies_list | :keeps_unit | :adds_members | :adds_all | :clips =>
         library_function_named(name)
+      :compares_members | :compares_all => library_function_named(name)
       else => none
     }
   }
@@ -40,14 +43,15 @@ fn method_named(name: Str) -> Builtin? {
 // These are only known when they come from one of the libraries.
 fn library_function_named(name: Str) -> Builtin? {
   match name {
-    "sort" | "unique" | "flip" | "roll" | "take" | "delete" | "squeeze" | "ravel" | "reshape" =>
+    "unique" | "flip" | "roll" | "take" | "delete" | "squeeze" | "ravel" | "reshape" =>
       :cleans(fillers)
-    "quantile" | "nanquantile" | "nanpercentile" | "nanmedian" => :cleans(fillers)
+    "sort" | "quantile" | "nanquantile" | "nanpercentile" | "nanmedian" => :compares_members
     "savgol_filter" | "medfilt" => :cleans(fillers)
     "concat" | "concatenate" => :concatenates
 
-    // Its second argument is an axis, and not a start as in Python's own `sum`.
+    // Their second argument is an axis, and not another value as in Python's own.
     "sum" => :adds_members
+    "min" | "max" | "amin" | "amax" | "nanmin" | "nanmax" => :compares_members
     else => builtin_named(name)
   }
 }
@@ -81,6 +85,7 @@ fn Checker.require_of_arguments(
   measured = operands.filter(operand => quantity_of(operand.value) is not none)
   first = measured.first() else return operands[0].value
   for other in measured[1..] { @require_same(action, first, other) }
+  @require_of_mixed(action, operands)
   if members_of(operands[0].value) is none {
     @combine_all(action, [first])
   } else {

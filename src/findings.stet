@@ -15,6 +15,7 @@ pub table Action | verb: Str              | preposition: Str {
   add            | "adds"                 | "to"
   subtract       | "subtracts"            | "from"
   remainder      | "takes a remainder by" | "of"
+  combine        | "combines"             | "with"
   compare        | "compares"             | "with"
   assign         | "assigns"              | "to"
   choose         | "may give"             | "in place of"

@@ -63,7 +63,7 @@ const losses = "losses = [choke_bar, riser_psi]; total = 0\n"
 
 test "a mixed list is followed however it's built, nested or walked" {
   code = each(
-    "for x in sorted(losses):\n total += x",
+    "for x in sorted(losses, key=rank):\n total += x",
     "xs = []; xs.append(a_bar); xs.append(b_psi)\nfor x in xs: total += x",
     "for xs in [[a_bar], [b_bar, c_psi]]:\n for x in xs: total += x",
     "for name, x in [('choke', a_bar), ('riser', b_psi)]:\n total += x",
