@@ -46,3 +46,8 @@ test "a break and a loop's else both reach the code after it" {
   code = "for x in xs:\n if x:\n  p = a_bar\n  break\nelse:\n p = b_psi\np * 2"
   expect clashes(code) == ["6: may give psi in place of bar"]
 }
+
+test "a reading with a fallback keeps its unit" {
+  expect clashes("p = gauge_bar or backup_bar\np > rating_psi") == ["2: compares psi with bar"]
+  expect clashes("p = gauge_bar or backup_psi") == ["1: may give psi in place of bar"]
+}
