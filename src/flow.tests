@@ -51,3 +51,47 @@ test "a reading with a fallback keeps its unit" {
   expect clashes("p = gauge_bar or backup_bar\np > rating_psi") == ["2: compares psi with bar"]
   expect clashes("p = gauge_bar or backup_psi") == ["1: may give psi in place of bar"]
 }
+
+type Option = a_bar | b_bar | a_psi | a_m | unlabeled
+
+// Each gives one of `$` and `?`.
+const choices: List<Text> = [
+  "p = $ if c else ?",
+  "p = $ or ?",
+  "p = $ or ? or 0",
+  "p = c and $ or ?",
+  "p = c and ($ or ?)",
+  "p = $ or ? or []",
+  "p = $; p = p or ?",
+  "p = (lambda x, y: x or y)($, ?)",
+]
+
+test "however a value is chosen, it clashes just as after `if` and `else`" (
+  first: Option,
+  second: Option,
+  limit: Option,
+  way: u8,
+) {
+  choice = choices[Int(way) % choices.size].replace("$", first.name).replace("?", second.name)
+  branches = "if c: p = {first.name}\nelse: p = {second.name}"
+  expect clashes("{choice}\np > {limit.name}").is_empty()
+    == clashes("{branches}\np > {limit.name}").is_empty()
+}
+
+test "values that are only tested for truth needn't agree" {
+  code = each(
+    "if $: pass",
+    "while c and ($): pass",
+    "assert $",
+    "x = not ($)",
+    "x = bool($)",
+    "x = 1 if $ else 2",
+    "x = ($) and c",
+    "[x for x in xs if $]",
+    "$",
+  )
+
+  expect clashes(code.replace("$", each("a_bar or b_m", "a_bar and b_m"))) == []
+  expect clashes(code.replace("$", "c or a_bar > b_psi")) == ["1: compares psi with bar"]
+  expect clashes("row = row or (0, 0)\nrow[0] + a_bar\nrow[1] + b_m") == []
+}
