@@ -106,7 +106,7 @@ class Translator:
                 combined = self.add(node, binary(changed, operator, self.expression(value)))
                 return [Statement.assign([changed], combined)]
             case ast.If(test, body, otherwise):
-                condition = self.expression(test)
+                condition = self.condition(test)
                 return [Statement.evaluate(condition), self.branch([condition], [body, otherwise])]
             case ast.Try() | ast.TryStar():
                 paths = [node.body + node.orelse, *(handler.body for handler in node.handlers)]
@@ -149,7 +149,7 @@ class Translator:
                 self.outer_names += names
                 return []
             case ast.expr():
-                return [Statement.evaluate(self.expression(node))]
+                return [Statement.evaluate(self.condition(node))]
         return self.sequence(ast.iter_child_nodes(node))
 
     def branch(self, conditions, paths):
@@ -216,6 +216,22 @@ class Translator:
     def expression(self, node):
         return self.add(node, self.form(node))
 
+    def condition(self, node):
+        """Translates a value that's only tested for truth, where the sides of `or` needn't agree."""
+        if isinstance(node, ast.BoolOp):
+            return self.add(node, self.tested(node.values))
+        return self.expression(node)
+
+    def tested(self, nodes):
+        return Form.opaque([self.condition(node) for node in nodes])
+
+    def fallback(self, values):
+        # An empty list has no unit to give. Any other may be a row, and so may the values beside it.
+        given = [value for value in values if not (isinstance(value, ast.List | ast.Tuple) and not value.elts)]
+        if any(isinstance(value, ast.List | ast.Tuple) for value in given):
+            return self.tested(given)
+        return Form.choice([], self.each(given))
+
     def each(self, nodes):
         return [self.expression(node) for node in nodes]
 
@@ -238,6 +254,8 @@ class Translator:
                 return self.form(operand)
             case ast.UnaryOp(ast.Not(), ast.Name() as name):
                 return self.equality(name, [ast.copy_location(ast.Constant(False), node)], False)
+            case ast.UnaryOp(ast.Not(), operand) | ast.Call(ast.Name("bool"), [operand]):
+                return self.tested([operand])
             case ast.BinOp(left, operator, right):
                 return binary(self.expression(left), operator, self.expression(right))
             case ast.Compare(ast.Name() as name, [ast.Eq() | ast.NotEq() as test], [ast.Constant() as literal]):
@@ -250,9 +268,11 @@ class Translator:
             case ast.Compare(left, operators, rights):
                 return self.comparison([left, *rights], operators)
             case ast.IfExp(test, body, otherwise):
-                return Form.choice(self.each([test]), self.each([body, otherwise]))
-            case ast.BoolOp(ast.Or(), [value, ast.Constant() as default]):
-                return Form.choice([], self.each([value, default]))
+                return Form.choice([self.condition(test)], self.each([body, otherwise]))
+            case ast.BoolOp(ast.Or(), values):
+                return self.fallback(values)
+            case ast.BoolOp(ast.And(), [*tests, value]):
+                return Form.choice([self.add(node, self.tested(tests))], self.each([value]))
             case ast.NamedExpr(target, value):
                 return Form.named(self.expression(target), self.expression(value))
             case ast.Attribute(owner, name):
@@ -286,7 +306,7 @@ class Translator:
 
     def comprehension(self, node, element):
         clauses = [
-            Clause(Each(*self.each([clause.target, clause.iter])), self.each(clause.ifs), assigned(clause))
+            Clause(Each(*self.each([clause.target, clause.iter])), [*map(self.condition, clause.ifs)], assigned(clause))
             for clause in node.generators
         ]
         return Form.comprehension(Comprehension(element, clauses))

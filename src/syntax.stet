@@ -35,7 +35,7 @@ pub type Form =
   | binary(Node, Operator, Node)
   | comparison(List<List<Node>>)  // in each list, every operand is compared with the next
   | equality(Equality)
-  | choice(conditions: List<Node>, options: List<Node>)  // a if c else b
+  | choice(conditions: List<Node>, options: List<Node>)  // `a if c else b`, `a or b`, `c and a`
   | named(target: Node, value: Node)  // x := e
   | module(Text)  // what an `import` assigns, by its dotted name
   | imported(module: Text, name: Text)
