@@ -8,3 +8,51 @@ test "a wrong number under a conversion's name is reported" {
   expect clashes("def f(p_bar, PSI_PER_BAR=14.7): pass")
     == ["1: uses 14.7 as the conversion psi/bar"]
 }
+
+// `size` is in pascals or metres.
+table Measure | size: F64 | is_pressure: Bool {
+  pa          | 1.0       | true
+  kpa         | 1000.0    | true
+  bar         | 100000.0  | true
+  psi         | 6894.757  | true
+  m           | 1.0       | false
+  ft          | 0.3048    | false
+}
+
+// The pairs that the example table has a conversion for.
+fn is_listed(pair: [Measure]) -> Bool { pair.has(:ft) or (pair.has(:bar) and not pair.has(:kpa)) }
+
+// Each gives the number `?` the name `$`.
+const namings: List<Text> = [
+  "$ = ?",
+  "def f($=?): pass",
+  "f($=?)",
+  "factors = \{'$': ?}",
+  "factors['$'] = ?",
+  "settings.$ = ?",
+  "class C:\n def __init__(self): self.$ = ?",
+  "def f():\n global $\n $ = ?",
+]
+
+test "wherever a conversion is named and given a number, just a wrong one is reported" (
+  from: Measure,
+  to: Measure,
+  way: u8,
+) {
+  if from == to or from.is_pressure != to.is_pressure { return }
+  var names: List<Text> = ["{from.name}_to_{to.name}"]
+  if is_listed([from, to]) { names.push("{to.name}_per_{from.name}") }
+  ratio = from.size / to.size
+  for name in names + names.map(name => name.upper_ascii()) {
+    code = namings[Int(way) % namings.size].replace("$", name)
+    expect clashes(code.replace("?", "{ratio}")) == []
+    for wrong in [1.0 / ratio, ratio * 10.0, ratio * 1.01] {
+      expect clashes(code.replace("?", "{wrong}")).size == 1
+    }
+  }
+}
+
+test "a real ratio may have any value" {
+  more = "unit scf = ft^3\nsuffix _scf = scf"
+  expect clashes("SCF_PER_BBL = 500; PSI_PER_FT = 0.45; water_bbl_per_m3 = 0.4", more) == []
+}
