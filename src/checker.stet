@@ -2,7 +2,6 @@
 part arithmetic, builtins, calls, cleaning, containers, flow, inventory, items, literals, modules
 part numbers, objects, passes, variables
 
-import ./conversions
 import ./evidence { Fact, Reason }
 import ./findings { Action, Clash, Place, Remedy, Side, Source, Variable, Verdict, WrongFactor }
 import ./fraction { Fraction }
@@ -258,8 +257,10 @@ fn Checker.require_same(
 
 // If the name at `place` has a label, requires that unit of `operand`.
 fn Checker.require_label(edit self, action: Action, place: Place, operand: Operand) {
-  value = @labeled(@name_at(place) else return, place) else return
+  name = @name_at(place) else return
+  value = @labeled(name, place) else return
   @require_same(action, Operand { value, place }, operand)
+  @note_conversion(name, place, operand.value)
 }
 
 // Gives the two the same unit, or returns why they can't have it.

@@ -228,6 +228,7 @@ fn Checker.unpack(edit self, targets: [Node], operand: Operand) {
 // Does `container[index] = operand`. An unlabeled array may be converted in place.
 fn Checker.assign_item(edit self, container: Node, index: Node, place: Place, operand: Operand) {
   whole = @evaluate(container)
+  if @form(index) is :text(key) { @note_conversion(key, @place(index), operand.value) }
   target = Operand { value: @item(whole, index, place), place }
   is_keyed = @form(index) is :text(_) or @column_named(whole, index) is not none
   if is_keyed or @is_labeled(whole.place) { return @require_same(:assign, target, operand) }

@@ -1,5 +1,7 @@
 // What a name, or a number's value, says about its unit.
+import ./conversions
 import ./fraction { Fraction }
+import ./powers { Powers }
 import ./unit_table { Suffix, UnitTable, is_written_for }
 import ./units { Unit }
 
@@ -22,7 +24,21 @@ pub fn of_value(known: UnitTable, name: Str) -> Label? {
     return Label { unit: to.unit.over(from.unit), reason, is_conversion: true }
   }
 
-  of_result(known, name)
+  label = try of_result(known, name)
+  Label { ..label, is_conversion: is_unit_per_unit(known, name) and is_listed(known, label.unit) }
+}
+
+// Says whether a name is just two units, as FT_PER_M is and slope_ft_per_m isn't.
+fn is_unit_per_unit(known: UnitTable, name: Str) -> Bool {
+  longest_suffix(known, name) is some(below)
+    and before_word(name, below, "per") is some(head)
+    and longest_suffix(known, "_{head}")?.text.size == head.size + 1
+}
+
+// Says whether a unit is one of the table's own conversions, either way round. A chain of them
+// would take in real ratios, such as cubic feet of gas per barrel of oil.
+pub fn is_listed(known: UnitTable, unit: Unit) -> Bool {
+  conversions.find(known, Powers.one(), unit) is some([_])
 }
 
 // Returns the unit of what a function with this name returns.

@@ -113,7 +113,11 @@ fn Checker.note_conversion(edit self, name: Str, place: Place, assigned: Value) 
   label = labels.of_value(@known, name) else return
   if label.is_conversion and assigned is :number(Number { value: some(value), .. }) {
     quantity = @from_label(name, label, place)
-    @possible_factors.push(WrongFactor { variable: Side { place, quantity }, value })
+    @possible_factors.push(WrongFactor {
+      variable: Side { place, quantity },
+      value,
+      is_named: true,
+    })
   }
 }
 
@@ -134,9 +138,7 @@ fn Checker.wrong_factors(edit self) -> List<WrongFactor> {
       if @solver.reconcile(@known, quantity, alone, @fact(place)) is none { continue }
     }
 
-    // Only the table's own conversions count. A chain of them would take in real ratios, such as
-    // cubic feet of gas per barrel of oil.
-    if conversions.find(@known, Powers.one(), quantity.unit) is not some([_]) { continue }
+    if not factor.is_named and not labels.is_listed(@known, quantity.unit) { continue }
 
     // Each pass of a loop finds the same one again.
     key = (factor.variable.place, factor.value.exact_text())

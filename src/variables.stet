@@ -156,6 +156,7 @@ fn Checker.assign_shared(edit self, owner: ScopeId, name: Str, place: Place, ope
 
   target = Operand { value: @read_from(owner, name, place), place }
   @sight(target)
+  @note_conversion(name, place, operand.value)
   @require_same(:assign, target, operand)
 }
 
