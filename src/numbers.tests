@@ -56,3 +56,11 @@ test "a real ratio may have any value" {
   more = "unit scf = ft^3\nsuffix _scf = scf"
   expect clashes("SCF_PER_BBL = 500; PSI_PER_FT = 0.45; water_bbl_per_m3 = 0.4", more) == []
 }
+
+test "a margin doesn't hide a clash, even if it's one of several or an attribute" {
+  wrong = "1: uses 1.1 as the conversion psi/bar"
+  expect clashes("for margin in (1.1, 1.2): p_bar * margin > rating_psi").has(wrong)
+  expect clashes("p_bar * (1.1 if is_test else 1.2) > rating_psi").has(wrong)
+  expect clashes("class Well: pass\nw = Well(); w.margin = 1.1\np_bar * w.margin > rating_psi")
+    == ["2: uses 1.1 as the conversion psi/bar"]
+}
