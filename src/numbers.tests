@@ -64,3 +64,29 @@ test "a margin doesn't hide a clash, even if it's one of several or an attribute
   expect clashes("class Well: pass\nw = Well(); w.margin = 1.1\np_bar * w.margin > rating_psi")
     == ["2: uses 1.1 as the conversion psi/bar"]
 }
+
+// Each brings the number `?` to the expression `$`, as k.
+const routes: List<Text> = [
+  "k = ?\n$",
+  "j = ?; k = j\n$",
+  "if c: k = ?\nelse: k = 0\n$",
+  "k = ? if c else 0\n$",
+  "k = 0 if c else ?\n$",
+  "k = np.where(c, ?, 0)\n$",
+  "for k in (0, ?): $",
+  "[$ for k in [?]]",
+  "ks = [0, ?]\nfor k in ks: $",
+  "ks = [?, ?]\nfor i in r:\n k = ks[i]\n $",
+  "for _, k in enumerate([?, ?]): $",
+  "class C:\n def __init__(self): self.k = ?\nk = C().k\n$",
+  "@dataclass\nclass C:\n k: float\nk = C(?).k\n$",
+  "def f():\n global k\n k = ?\nf()\n$",
+]
+
+test "however a number reaches a product, it only passes for a conversion that it is" {
+  code = "import numpy as np\n{routes[each(0..routes.size)]}"
+  converting = code.replace("$", "p_bar * k > rating_psi")
+  expect clashes(converting.replace("?", "14.5038")) == []
+  expect clashes(converting.replace("?", each("1.1", "14.7"))) != []
+  expect clashes(code.replace("$", "p_bar * k > rating_bar").replace("?", "1.1")) == []
+}
