@@ -121,7 +121,7 @@ fn Checker.call_builtin(edit self, called: Builtin?, arguments: Arguments, place
       _ = @combine_arrays(:compare, given.first_items(2))
       :unknown
     }
-    :chooses => @merge(given[1..])?.value else :unknown
+    :chooses => @one_of(given[1..])
     :interpolates => {
       _ = @combine_arrays(:compare, given.first_items(2))
       @as_array(given.get(2)?.value else :unknown)

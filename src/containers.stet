@@ -104,7 +104,8 @@ fn Checker.element_of(edit self, value: Value) -> Value {
 }
 
 fn Checker.element(edit self, list: Operand) -> Operand {
-  value = if @is_grouping(list.place.node) { :unknown } else { @element_of(list.value) }
+  if @is_grouping(list.place.node) { return Operand { ..list, value: :unknown } }
+  value = @any_number(members_of(list.value) else []) else @element_of(list.value)
   Operand { ..list, value }
 }
 
@@ -113,7 +114,7 @@ fn Checker.common_to(edit self, members: [Operand]) -> Value {
     return :tuple(columns.map(column => Operand { ..column[0], value: @common_to(column) }))
   }
 
-  informative = members.filter(member => member.value is not :number(Number { own: none, .. }))
+  informative = members.filter(member => not is_bare(member.value))
   first = informative.first() else return :unknown
   if not informative.all(member => @are_alike(first.value, member.value)) { return :unknown }
   var common = first.value
@@ -255,8 +256,7 @@ fn Checker.update(edit self, container: Node, value: Value) {
 
 // Returns what an unlabeled variable holds once it's given this list.
 fn Checker.stored_list(edit self, list: Value, members: [Operand], place: Place) -> Value {
-  is_numbers = members.all(member => member.value is :number(Number { own: none, .. }))
-  if is_numbers and not members.is_empty() { return :quantity(@fresh()) }
+  if @any_number(members) is some(value) { return value }
   kept = members.map(member => Operand { ..member, value: @stored(member.value, place) })
   if list is :tuple(_) { :tuple(kept) } else { :bag(kept) }
 }

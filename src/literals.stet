@@ -84,5 +84,9 @@ fn Checker.choose(edit self, conditions: [Node], options: [Node]) -> Value {
     if is_possible { taken.push(option) } else { @show_items() }
   }
 
-  @merge(taken)?.value else :unknown
+  @one_of(taken)
+}
+
+fn Checker.one_of(edit self, options: [Operand]) -> Value {
+  @merge(options)?.value else @any_number(options) else :unknown
 }

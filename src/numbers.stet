@@ -99,13 +99,34 @@ fn exact_result(left: Fraction?, operator: Operator, right: Fraction?) -> Fracti
 fn Checker.named_number(edit self, number: Number, place: Place) -> Value {
   if number.own is not none { return @noted_value(:number(number), place) }
   own = @fresh()
+  @note_number(own, :number(number), place)
   value = number.value else return :quantity(own)
-  @possible_factors.push(WrongFactor { variable: Side { place, quantity: own }, value })
   if labels.of_number(@known, value).is_empty() { return :quantity(own) }
 
   // As a factor, `k = 14.5038` is the table's conversion. But `n = 24` could be anything.
   factor = if value.is_whole() { own } else { @noted(number.factor, place) }
   :number(Number { value, factor, own })
+}
+
+fn is_bare(value: Value) -> Bool { value is :number(Number { own: none, .. }) }
+
+// Notes that an unknown has been given this value, in case it's solved as a conversion.
+fn Checker.note_number(edit self, quantity: Quantity, given: Value, place: Place) {
+  if given is :number(Number { value: some(value), own: none, .. }) {
+    @possible_factors.push(WrongFactor { variable: Side { place, quantity }, value })
+  }
+}
+
+// Returns one unknown for any of these, if they're all bare numbers. A list of them may be long, so
+// only the first that could be a factor is noted.
+fn Checker.any_number(edit self, numbers: [Operand]) -> Value? {
+  if numbers.is_empty() or not numbers.all(number => is_bare(number.value)) { return none }
+  quantity = @fresh()
+  if numbers.first_where(number => whole_number(number.value) != 0) is some(first) {
+    @note_number(quantity, first.value, first.place)
+  }
+
+  :quantity(quantity)
 }
 
 // Notes the number that a script gives to a name such as PSI_PER_BAR.

@@ -157,6 +157,10 @@ fn Checker.assign_shared(edit self, owner: ScopeId, name: Str, place: Place, ope
   target = Operand { value: @read_from(owner, name, place), place }
   @sight(target)
   @note_conversion(name, place, operand.value)
+  if not @is_labeled(place) and quantity_of(target.value) is some(quantity) {
+    @note_number(quantity, operand.value, place)
+  }
+
   @require_same(:assign, target, operand)
 }
 
