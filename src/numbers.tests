@@ -90,3 +90,9 @@ test "however a number reaches a product, it only passes for a conversion that i
   expect clashes(converting.replace("?", each("1.1", "14.7"))) != []
   expect clashes(code.replace("$", "p_bar * k > rating_bar").replace("?", "1.1")) == []
 }
+
+test "a function's margin doesn't hide a clash in a call" {
+  wrong: List<Text> = ["1: uses 1.1 as the conversion psi/bar"]
+  expect clashes("def design(p): k = 1.1; return p * k\nlimit_psi = design(p_bar)") == wrong
+  expect clashes("def design(p, k=1.1): return p * k\nlimit_psi = design(p_bar)") == wrong
+}
