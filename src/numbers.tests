@@ -81,6 +81,12 @@ const routes: List<Text> = [
   "class C:\n def __init__(self): self.k = ?\nk = C().k\n$",
   "@dataclass\nclass C:\n k: float\nk = C(?).k\n$",
   "def f():\n global k\n k = ?\nf()\n$",
+  "def f(): j = ?; return j\nk = f()\n$",
+  "def f(j): return j\nk = f(?)\n$",
+  "def f(j=?): return j\nk = f()\n$",
+  "def f(j): return j\ndef g(): return f(j=?)\nk = g()\n$",
+  "def f(p): j = ?; return p * j\ndef g(p): return f(p) / p\nk = g(a_m)\n$",
+  "def f(p_bar, k, rating_psi, rating_bar): $\nf(a_bar, ?, b_psi, c_bar)",
 ]
 
 test "however a number reaches a product, it only passes for a conversion that it is" {
@@ -95,4 +101,10 @@ test "a function's margin doesn't hide a clash in a call" {
   wrong: List<Text> = ["1: uses 1.1 as the conversion psi/bar"]
   expect clashes("def design(p): k = 1.1; return p * k\nlimit_psi = design(p_bar)") == wrong
   expect clashes("def design(p, k=1.1): return p * k\nlimit_psi = design(p_bar)") == wrong
+}
+
+test "a function's numbers don't multiply as its calls fan out" {
+  calls = List.filled_by(60, n => "def f{n + 1}(p): return f{n}(p) + f{n}(p)").join("\n")
+  expect clashes("def f0(p): low = 5; return p + low\n{calls}\nf60(a_bar) + b_psi")
+    == ["62: adds psi to bar"]
 }
