@@ -28,8 +28,8 @@ Numbers
 - The first unit that a product meets and can agree with is its unit from then on. A function's product is one product in all the calls whose arguments give it the same unit.
 - Of a product's bare factors, only the six furthest from 1 can be read in these ways, and at most four at once.
 - A number that fits two constants with different units is unknown.
-- A number that's passed to a function takes whatever unit the call needs, so it can hide a clash unless the parameter is labeled.
-- A variable that's given a number, and is then solved as one of the table's conversions, is reported unless it has that value. So is a wrong value for a name such as `BAR_TO_KPA`, or such as `FT_PER_M` if the table has that conversion either way round. These count as clashes. An attribute is a variable here, and of a list or a choice of numbers, the first that isn't zero is checked.
+- A number that's passed to a function, or named in one, takes whatever unit each call needs.
+- A variable that's given a number, and is then solved as one of the table's conversions, is reported unless it has that value. So is a wrong value for a name such as `BAR_TO_KPA`, or such as `FT_PER_M` if the table has that conversion either way round. These count as clashes. An attribute or a parameter is a variable here, and of a list or a choice of numbers, the first that isn't zero is checked.
 - An exponent has to be written in numbers, and is taken exactly: `1 / 3` is a cube root, and `0.333` isn't. Any other exponent gives an unknown unit, as does a power of over 65,536 bits, which the table refuses.
 
 Variables

@@ -15,7 +15,14 @@ type Routine {
 }
 
 type Progress = waiting | checking | checked(Signature)
-type Signature { parameters: List<Operand>, result: Value, scope: ScopeId }
+
+// `numbers` are those in its body whose units are left to each call.
+type Signature {
+  parameters: List<Operand>,
+  result: Value,
+  numbers: List<WrongFactor>,
+  scope: ScopeId,
+}
 
 type Arguments { positional: List<Operand>, keywords: List<(Place, Operand)> }
 
@@ -55,7 +62,7 @@ fn Checker.check_routine(edit self, id: RoutineId) {
 // Each of `lists` is what the parameter at its position holds, if that isn't left to solve for.
 fn Checker.run_routine(edit self, id: RoutineId, lists: [Operand?]) -> Signature {
   (function, name, parent) = (@routines[id].function, @routines[id].name, @routines[id].parent)
-  caller = @current
+  (caller, noted) = (@current, @possible_factors.size)
   @current = @new_scope(Scope {
     script: name.script,
     depth: @scopes[parent].depth + 1,
@@ -78,7 +85,7 @@ fn Checker.run_routine(edit self, id: RoutineId, lists: [Operand?]) -> Signature
 
   @run_scope(function.body)
   result = @result_of(name, copy @scopes[@current].results)
-  signature = Signature { parameters, result, scope: @current }
+  signature = Signature { parameters, result, numbers: @unsolved_numbers(noted), scope: @current }
   @current = caller
   signature
 }
@@ -207,10 +214,14 @@ fn Checker.call_routine(edit self, id: RoutineId, arguments: Arguments, place: P
     argument = passed[at] else continue
     value = @instantiate(parameter.value, edit renaming)
     @require_same(:pass, Operand { ..parameter, value }, argument)
+    if not @is_labeled(parameter.place) and quantity_of(value) is some(quantity) {
+      @note_number(quantity, argument.value, argument.place)
+    }
   }
 
   @follow_lists(id, passed)
   result = @instantiate(signature.result, edit renaming)
+  @note_numbers_in_call(signature.numbers, edit renaming)
   @scopes[signature.scope].calls.push(renaming)
   @noted_value(result, place)
 }

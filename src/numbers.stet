@@ -117,6 +117,29 @@ fn Checker.note_number(edit self, quantity: Quantity, given: Value, place: Place
   }
 }
 
+// Returns each number that has been noted from this position on, and whose unit is still unknown.
+fn Checker.unsolved_numbers(edit self, start: Size) -> List<WrongFactor> {
+  var unsolved = List<WrongFactor>(), seen = Set<(Place, List<Int>)>()
+  for factor in copy @possible_factors[start..] {
+    unknowns = @solver.resolve(factor.variable.quantity).unknowns.exponents.keys().sorted()
+    if unknowns.is_empty() or seen.has((factor.variable.place, unknowns)) { continue }
+    seen.add((factor.variable.place, unknowns))
+    unsolved.push(factor)
+  }
+
+  unsolved
+}
+
+// Notes this call's copy of each number whose unit has to do with its arguments or its result.
+fn Checker.note_numbers_in_call(edit self, numbers: [WrongFactor], edit renaming: Renaming) {
+  for factor in numbers {
+    unknowns = @solver.resolve(factor.variable.quantity).unknowns.exponents
+    if not unknowns.any((key, _) => renaming.copies.has(key)) { continue }
+    quantity = @solver.instantiate(factor.variable.quantity, edit renaming)
+    @possible_factors.push(WrongFactor { ..factor, variable: Side { ..factor.variable, quantity } })
+  }
+}
+
 // Returns one unknown for any of these, if they're all bare numbers. A list of them may be long, so
 // only the first that could be a factor is noted.
 fn Checker.any_number(edit self, numbers: [Operand]) -> Value? {
