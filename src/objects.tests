@@ -45,3 +45,13 @@ test "a method doesn't see its class's variables by their bare names" {
   expect clashes("x = a_m\nclass C:\n x = b_s\n def f(self):\n  return x + c_m + self.x")
     == ["5: adds s to m"]
 }
+
+test "a call through super, and a property that can be set, are checked" {
+  expect clashes(
+    "class A:\n def __init__(self, p_bar): pass\n"
+      + "class B(A):\n def __init__(self, q_psi): super().__init__(q_psi)"
+  ) == ["4: passes psi for bar"]
+  gauge = "class G:\n @property\n def p_bar(self): pass\n @p_bar.setter\n def p_bar(self, v): pass"
+  expect clashes("{gauge}\nG().p_bar > a_psi") == ["6: compares psi with bar"]
+  expect clashes("{gauge}\nG().p_bar = a_psi") == ["6: assigns psi to bar"]
+}
