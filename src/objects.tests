@@ -55,3 +55,35 @@ test "a call through super, and a property that can be set, are checked" {
   expect clashes("{gauge}\nG().p_bar > a_psi") == ["6: compares psi with bar"]
   expect clashes("{gauge}\nG().p_bar = a_psi") == ["6: assigns psi to bar"]
 }
+
+// Each is the body of a class whose `$` is in bar.
+const members: List<Text> = [
+  "def __init__(self): self.$ = a_bar",
+  "@property\n def $(self): return a_bar",
+  "@functools.cached_property\n def $(self): return a_bar",
+  "@property\n def $(self): return self.v_bar\n @$.setter\n def $(self, v): self.v_bar = v",
+  "@property\n def $(self): return a_bar\n @$.deleter\n def $(self): pass",
+]
+
+test "however a class has a value, it clashes with just the other units, wherever it's used" {
+  (name, other) = (each("p", "p_bar"), each("x_bar", "x_psi"))
+  class = "class A:\n {members[each(0..members.size)]}\nclass Mixin: pass\n"
+  use = each(
+    "A().$ > ?",
+    "A().$ = ?",
+    "class B(Mixin, A):\n def f(self): self.$ -= ?",
+    "class B(Mixin, A):\n def f(self): return super().$ + ?",
+  )
+
+  found = clashes("{class}{use}".replace("$", name).replace("?", other))
+  expect found.size == if other == "x_bar" { 0 } else { 1 }
+}
+
+test "however a base's method is called, its argument and its result are checked" {
+  other = each("x_bar", "x_psi")
+  class = "class A:\n def f(self, p): return p + a_bar\nclass Mixin: pass\nclass B(Mixin, A):\n"
+  call = each("A.f(self, $)", "super().f($)", "super(B, self).f($)")
+  use = each(call.replace("$", other), "{call.replace("$", "1")} + {other}")
+  found = clashes("{class} def {each("f", "g")}(self): {use}")
+  expect found.size == if other == "x_bar" { 0 } else { 1 }
+}
