@@ -67,6 +67,7 @@ fn Checker.run_routine(edit self, id: RoutineId, lists: [Operand?]) -> Signature
     script: name.script,
     depth: @scopes[parent].depth + 1,
     parent,
+    method_of: @routines[id].class,
     outer_names: function.outer_names,
   })
 
@@ -144,7 +145,7 @@ fn Checker.labeled_result(edit self, place: Place) -> Value? {
 fn Checker.call(edit self, call: Call, place: Place) -> Value {
   var owner: Operand? = none
   callee = if @form(call.callee) is :attribute(node, name) {
-    evaluated = @evaluate(node)
+    evaluated = @evaluate_owner(node, name)
     owner = evaluated
     @attribute(evaluated.value, name, @place(call.callee))
   } else {

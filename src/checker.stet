@@ -157,7 +157,7 @@ fn Checker.evaluate(edit self, node: Node) -> Operand {
     }
     :module(name) => @module_named(name)
     :imported(module, name) => @imported(module, name, place)
-    :attribute(owner, name) => @attribute(@evaluate(owner).value, name, place)
+    :attribute(owner, name) => @attribute(@evaluate_owner(owner, name).value, name, place)
     :sequence(nodes) => {
       members = @evaluate_all(nodes)
       is_spread = nodes.any(member => @form(member) is :starred(_))

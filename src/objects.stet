@@ -45,6 +45,16 @@ fn Checker.class_with(self, class: ScopeId, name: Str) -> ScopeId? {
   none
 }
 
+// Evaluates what an attribute is read from. `super()` stands for the first base that has it.
+fn Checker.evaluate_owner(edit self, node: Node, name: Str) -> Operand {
+  owner = @evaluate(node)
+  if @arguments_of(node, "super") is none { return owner }
+  class = @scopes[@current].method_of else return owner
+  base = @class_details(class).bases.first_where(each => @class_with(each, name) is not none)
+    else return owner
+  Operand { ..owner, value: :instance(base) }
+}
+
 fn Checker.attribute(edit self, owner: Value, name: Str, place: Place) -> Value {
   match owner {
     :library(_) => @library_member(name)
@@ -107,8 +117,31 @@ fn Checker.set_field(edit self, class: ScopeId, field: Place, operand: Operand) 
   @assign_shared(@class_with(class, name) else class, name, field, operand)
 }
 
+// Returns the function that a class, or one of its bases, has by this name.
+fn Checker.routine_of(self, class: ScopeId, name: Str) -> RoutineId? {
+  slot = try @scopes[try @class_with(class, name)].lookup(name)
+  if @slots[slot] is :holds(Operand { value: :function(id), .. }) { id } else { none }
+}
+
+fn Checker.is_property(self, class: ScopeId, name: Str) -> Bool {
+  @routine_of(class, name) is some(id) and @routines[id].function.kind is :property
+}
+
+// A setter says what its property takes. Without one, that's the unit that the property gives.
+fn Checker.set_property(edit self, class: ScopeId, name: Str, place: Place, operand: Operand) {
+  setter = @routine_of(class, "{name}.setter") else {
+    value = @member(class, name, place, is_of_instance: true)
+    return @require_same(:assign, Operand { value, place }, operand)
+  }
+
+  @require_label(:assign, place, operand)
+  given = if @labeled(name, place) is some(value) { Operand { value, place } } else { operand }
+  _ = @call_bound(setter, Arguments { positional: [given], keywords: [] }, place)
+}
+
 fn Checker.assign_attribute(edit self, owner: Value, name: Str, place: Place, operand: Operand) {
   match owner {
+    :instance(class) if @is_property(class, name) => @set_property(class, name, place, operand)
     :class(class) | :instance(class) => @set_field(class, place, operand)
     :module(id) => @assign_shared(id, name, place, operand)
     else => @require_label(:assign, place, operand)

@@ -71,9 +71,19 @@ def assigned(node):
     return sorted({name.id for name in names if isinstance(name.ctx, ast.Store)})
 
 
+def last_names(nodes):
+    named = (node for node in nodes if isinstance(node, ast.Name | ast.Attribute))
+    return [node.id if isinstance(node, ast.Name) else node.attr for node in named]
+
+
 def function_kind(decorators):
-    names = (decorator.id for decorator in decorators if isinstance(decorator, ast.Name))
-    return next((DECORATORS[name] for name in names if name in DECORATORS), FunctionKind.plain)
+    return next((DECORATORS[name] for name in last_names(decorators) if name in DECORATORS), FunctionKind.plain)
+
+
+def defined_name(function):
+    """A property's setter is named as in `depth.setter`, so that it doesn't replace the property."""
+    roles = [name for name in last_names(function.decorator_list) if name in ("setter", "deleter")]
+    return ".".join([function.name, *roles])
 
 
 def binary(left, operator, right):
@@ -134,7 +144,7 @@ class Translator:
             case ast.Return(value):
                 return [*([self.result(value)] if value else []), Statement.leave]
             case ast.FunctionDef() | ast.AsyncFunctionDef():
-                name = self.add(node, Form.variable(node.name))
+                name = self.add(node, Form.variable(defined_name(node)))
                 function = self.add(node, self.function(name, function_kind(node.decorator_list), node.args, node.body))
                 return [*self.sequence(node.decorator_list), Statement.assign([name], function)]
             case ast.ClassDef(name, bases, _, body):

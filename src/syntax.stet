@@ -69,7 +69,7 @@ pub data Call {
 pub data Keyword { name: Node, value: Node }
 
 pub data Function {
-  name: Node,  // :nothing for a lambda
+  name: Node,  // :nothing for a lambda, and as in `depth.setter` for a property's setter
   kind: FunctionKind,
   parameters: List<Parameter>,
   positional_count: Size,   // how many of the parameters can be passed by position

@@ -9,6 +9,7 @@ type Scope {
   depth: Size,  // how many functions are around its code
   parent: ScopeId? = none,
   class: ClassDetails? = none,
+  method_of: ScopeId? = none,  // the class, if it's a method's
   outer_names: List<Text> = [],
   layers: List<Bindings> = [Map()],  // one more for each branch that's open
   is_reachable: Bool = true,
