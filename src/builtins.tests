@@ -53,3 +53,12 @@ test "a list has the units of what's appended to it" {
 test "a script's own function comes before a builtin" {
   expect clashes("pass\ndef max(a, b):\n return a\nmax(a_m, b_s)\nother.sqrt(a_m) + b_s") == []
 }
+
+test "the usual ways to use math, numpy and pandas are checked" {
+  expect clashes("from math import *\narea_m2 = pi * bore_ft ** 2 / 4")
+    == ["2: assigns ft^2 to m^2"]
+  expect clashes("depths_m = np.r_[0, tops_m]\ndepths_m + a_ft") == ["2: adds ft to m"]
+  expect clashes("df['p_bar'].mul(0.9) > rating_psi") == ["1: compares psi with bar"]
+  expect clashes("max(ps_bar, default=a_psi)") == ["1: may give psi in place of bar"]
+  expect clashes("row.get('p_bar', a_psi)") == ["1: may give psi in place of bar"]
+}
