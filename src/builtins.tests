@@ -62,3 +62,38 @@ test "the usual ways to use math, numpy and pandas are checked" {
   expect clashes("max(ps_bar, default=a_psi)") == ["1: may give psi in place of bar"]
   expect clashes("row.get('p_bar', a_psi)") == ["1: may give psi in place of bar"]
 }
+
+// Each is code that uses a library, and the plain Python that means the same for units.
+const equivalents: List<(Text, Text)> = [
+  ("from math import *; pi * $ + ?", "3.14 * $ + ?"),
+  ("from numpy import *; e * $ + ?", "2.7 * $ + ?"),
+  ("from scipy import constants; x_bar = constants.atm; x_bar + ?", "x_bar + ?"),
+  ("x_bar = np.r_[0, 1]; x_bar + ?", "x_bar + ?"),
+  ("np.absolute($) + ?", "abs($) + ?"),
+  ("np.float64($) + ?", "float($) + ?"),
+  ("np.fmax($, ?)", "max($, ?)"),
+  ("np.fmin($, ?)", "min($, ?)"),
+  ("np.greater($, ?)", "$ > ?"),
+  ("np.less_equal($, ?)", "$ <= ?"),
+  ("x_m = np.multiply($, ?)", "x_m = $ * ?"),
+  ("x_m = np.divide($, ?)", "x_m = $ / ?"),
+  ("x_m = $.mul(?)", "x_m = $ * ?"),
+  ("x_m = $.div(other=?)", "x_m = $ / ?"),
+  ("x_psi = $.multiply(14.5038)", "x_psi = $ * 14.5038"),
+  ("math.isclose($, 1, abs_tol=?)", "$ < ?"),
+  ("np.allclose($, 1, atol=?)", "$ < ?"),
+  ("np.interp(t, ts, $, left=?)", "$ if c else ?"),
+  ("max($, default=?)", "$ if c else ?"),
+  ("min($, key=f, default=?)", "$ if c else ?"),
+  ("row.get('$', ?)", "$ if c else ?"),
+  ("row.pop('$', ?)", "$ if c else ?"),
+  ("row.setdefault('$', ?)", "$ if c else ?"),
+  ("row.pop('$') + ?", "row['$'] + ?"),
+]
+
+test "a library's function or constant is reported just as the plain Python would be" {
+  (library, plain) = equivalents[each(0..equivalents.size)]
+  (first, second) = (each("a_bar", "a_m"), each("b_bar", "b_psi"))
+  expect clashes(library.replace("$", first).replace("?", second))
+    == clashes(plain.replace("$", first).replace("?", second))
+}
