@@ -63,6 +63,8 @@ Cleaning
 - A step that only drops, fills, orders, selects, smooths or repackages values keeps the unit, as does a mean, sum, minimum or maximum after `rolling`, `resample` or `groupby`. src/cleaning.stet lists the steps. A `count` has an unknown unit.
 - The key of `df.loc[rows, "whp_bar"]` is a label, whether it's read or assigned.
 - `add`, `sub`, `gt`, `ge`, `lt`, `le`, `eq`, `ne` and `between` are checked like their operators.
+- `mul` and `div` work like their operators.
+- A default, as in `row.get("p_bar", x)` or `max(xs, default=x)`, needs the unit of the value that it stands in for, and so does an absolute tolerance. One whose unit is unknown may serve for any.
 - A filling value, each limit of `clip` and the start of a `sum` need the data's unit, by position or by keyword.
 
 Scripts

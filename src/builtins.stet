@@ -10,6 +10,7 @@ type Builtin =
   | concatenates
   | clips
   | operates(Action, Parameters)
+  | scales(Operator)
   | sums
   | adds_members
   | sorts
@@ -33,6 +34,7 @@ fn builtin_named(name: Str) -> Builtin? {
     "sorted" => :sorts
     "abs" | "fabs" | "round" | "floor" | "ceil" | "trunc" | "int" | "float" | "copysign" =>
       :keeps_unit
+    "absolute" | "float32" | "float64" => :keeps_unit
     "array" | "asarray" | "astype" | "copy" | "values" => :keeps_unit
     "diff" | "percentile" => :compares_members
     "Series" | "to_numeric" => :cleans(fillers)
@@ -42,7 +44,7 @@ fn builtin_named(name: Str) -> Builtin? {
     "fsum" | "nansum" | "cumsum" | "mean" | "nanmean" | "average" => :adds_members
     "median" | "std" | "stdev" => :adds_members
     "min" | "max" | "amin" | "amax" | "nanmin" | "nanmax" => :compares_all
-    "minimum" | "maximum" | "range" | "arange" => :compares_all
+    "minimum" | "maximum" | "fmin" | "fmax" | "range" | "arange" => :compares_all
     "hypot" | "add" | "subtract" => :adds_all
     "linspace" => :spans_two
     "isclose" | "allclose" | "atan2" | "arctan2" => :tests_two
@@ -64,12 +66,12 @@ fn builtin_named(name: Str) -> Builtin? {
 // As a factor it has no unit, but like a bare number it may stand for an amount of anything.
 fn Checker.pure_number(edit self) -> Value { :number(Number { value: none, own: @fresh() }) }
 
+// What `from math import *` brings, besides functions that are known by name anyway.
+const library_numbers: List<Text> = ["pi", "e", "tau"]
+
 fn Checker.library_member(edit self, name: Str) -> Value {
-  match name {
-    "pi" | "e" | "tau" => @pure_number()
-    "inf" | "nan" | "NA" | "NaT" => :unknown
-    else => :library(name)
-  }
+  if library_numbers.has(name) { return @pure_number() }
+  if name is "inf" | "nan" | "NA" | "NaT" { :unknown } else { :library(name) }
 }
 
 fn Checker.call_builtin(edit self, called: Builtin?, arguments: Arguments, place: Place) -> Value {
@@ -92,6 +94,12 @@ fn Checker.call_builtin(edit self, called: Builtin?, arguments: Arguments, place
       value = @require_of_arguments(action, first, arguments, parameters)
       if action is :compare { :unknown } else { value }
     }
+    :scales(operator) => {
+      other = @arguments_for(arguments, "other").first() else return :unknown
+      arrays = @as_arrays([first, other])
+      if arrays.any(array => members_of(array.value) is not none) { return :unknown }
+      @binary(arrays[0], operator, arrays[1], place)
+    }
     :sums | :adds_members => {
       total = Operand { ..first, value: @combine_members(:add, first, place) }
       starts = @arguments_for(arguments, if builtin is :sums { "start" } else { "* initial" })
@@ -108,23 +116,32 @@ fn Checker.call_builtin(edit self, called: Builtin?, arguments: Arguments, place
     }
     :compares_members if has_key => @as_array(first.value)
     :compares_members => @combine_members(:compare, first, place)
-    :compares_all if has_key => if given.size == 1 {
-      @element_of(first.value)
-    } else {
-      @common_to(given)
+    :compares_all if given.size == 1 => {
+      value = if has_key {
+        @element_of(first.value)
+      } else {
+        @combine_members(:compare, first, place)
+      }
+
+      @or_else(Operand { ..first, value }, @arguments_for(arguments, "* default"))
     }
-    :compares_all if given.size == 1 => @combine_members(:compare, first, place)
+    :compares_all if has_key => @common_to(given)
     :compares_all => @combine_arrays(:compare, given)
     :adds_all => @combine_arrays(:add, given)
     :spans_two => @combine_all(:compare, given.first_items(2))
     :tests_two => {
       _ = @combine_arrays(:compare, given.first_items(2))
+      @require_if_known(:compare, first, @arguments_for(arguments, "* abs_tol atol"))
       :unknown
     }
     :chooses => @one_of(given[1..])
     :interpolates => {
       _ = @combine_arrays(:compare, given.first_items(2))
-      @as_array(given.get(2)?.value else :unknown)
+      values = given.get(2) else return :unknown
+      @or_else(
+        Operand { ..values, value: @as_array(values.value) },
+        @arguments_for(arguments, "_ _ left right"),
+      )
     }
     :root(degree) => @raise(first, Fraction.whole(degree).inverse(), place)
     :square => @raise(first, Fraction.whole(2), place)
@@ -136,6 +153,19 @@ fn Checker.call_builtin(edit self, called: Builtin?, arguments: Arguments, place
     :pure_number => @pure_number()
     :zip => @zipped(given, place)
     :enumerate => @enumerated(first, @arguments_for(arguments, "start").first(), place)
+  }
+}
+
+// Returns a value, and requires its unit of those that may be given in its place.
+fn Checker.or_else(edit self, operand: Operand, defaults: [Operand]) -> Value {
+  @require_if_known(:choose, operand, defaults)
+  operand.value
+}
+
+// One default or tolerance, such as MISSING or EPSILON, often serves for values of every unit.
+fn Checker.require_if_known(edit self, action: Action, operand: Operand, others: [Operand]) {
+  for other in others {
+    if @has_known_unit(other.value) { @require_same(action, operand, other) }
   }
 }
 
@@ -168,8 +198,11 @@ fn Checker.call_method(
   place: Place,
 ) -> Value {
   given = arguments.positional
-  if name == "get" and given.first() is some(key) and @form(key.place.node) is :text(text) {
-    return @labeled(text, place) else :unknown
+  if name is "get" | "pop" | "setdefault"
+      and given.first() is some(key)
+      and @form(key.place.node) is :text(text) {
+    value = @labeled(text, place) else return :unknown
+    return @or_else(Operand { value, place: key.place }, given[1..])
   }
 
   if name is "pop" | "remove" | "clear" { @forget_members(owner.value) }

@@ -97,3 +97,8 @@ test "a library's function or constant is reported just as the plain Python woul
   expect clashes(library.replace("$", first).replace("?", second))
     == clashes(plain.replace("$", first).replace("?", second))
 }
+
+test "one default or tolerance may serve for several units" {
+  use = each("row.get('$', SMALL)", "max($, default=SMALL)", "np.isclose($, 1, atol=SMALL)")
+  expect clashes("SMALL = 1e-9; {use.replace("$", "a_bar")}; {use.replace("$", "b_m")}") == []
+}

@@ -126,7 +126,7 @@ fn Checker.execute(edit self, statement: Statement) {
     :branch(conditions, blocks) => @branch(conditions, blocks)
     :repeat(repeated) => @repeat(repeated)
     :remove_from(node) => @forget_members(@evaluate(node).value)
-    :import_all(module) => @import_all(module)
+    :import_all(module, star) => @import_all(module, @place(star))
     :break_loop => @jump(is_break: true)
     :continue_loop => @jump(is_break: false)
     :leave => @scopes[@current].is_reachable = false

@@ -30,6 +30,8 @@ fn method_named(name: Str) -> Builtin? {
     "add" | "radd" => :operates(:add, "other * fill_value")
     "sub" => :operates(:subtract, "other * fill_value")
     "gt" | "ge" | "lt" | "le" | "eq" | "ne" => :operates(:compare, "other * fill_value")
+    "mul" | "multiply" => :scales(:multiply)
+    "div" | "divide" | "truediv" => :scales(:divide)
     "between" => :operates(:compare, "left right")
     else => match try library_function_named(name) {
       :copies_list | :keeps_unit | :adds_members | :adds_all | :clips =>
@@ -48,6 +50,9 @@ fn library_function_named(name: Str) -> Builtin? {
     "sort" | "quantile" | "nanquantile" | "nanpercentile" | "nanmedian" => :compares_members
     "savgol_filter" | "medfilt" => :cleans(fillers)
     "concat" | "concatenate" => :concatenates
+    "greater" | "greater_equal" | "less" | "less_equal" | "equal" | "not_equal" => :tests_two
+    "multiply" => :scales(:multiply)
+    "divide" | "true_divide" => :scales(:divide)
 
     // Their second argument is an axis, and not another value as in Python's own.
     "sum" => :adds_members
@@ -105,7 +110,7 @@ fn Checker.step_of(self, name: Str, arguments: Arguments) -> Builtin? {
 
     // Strings, regular expressions and curves have methods with these names too.
     "replace" if given.get(1)?.value is some(:text) => none
-    "sub" if given.size > 1 => none
+    "sub" | "mul" | "multiply" | "div" | "divide" | "truediv" if given.size > 1 => none
     "interpolate" if given.any(argument => argument.value is not :text) => none
 
     // The index becomes a second column.

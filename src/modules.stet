@@ -37,10 +37,15 @@ fn Checker.imported(edit self, module: Str, name: Str, place: Place) -> Value {
   @attribute(@module_named(module), name, place)
 }
 
-fn Checker.import_all(edit self, module: Str) {
-  :module(id) = @module_named(module) else return
-  for name, slot in copy @scopes[id].layers[0] {
-    if not name.starts_with("_") { @scopes[@current].bind(name, slot) }
+fn Checker.import_all(edit self, module: Str, place: Place) {
+  match @module_named(module) {
+    :module(id) => for name, slot in copy @scopes[id].layers[0] {
+      if not name.starts_with("_") { @scopes[@current].bind(name, slot) }
+    }
+    :library(_) => for name in library_numbers {
+      @bind(name, Operand { value: @library_member(name), place })
+    }
+    else => {}
   }
 }
 

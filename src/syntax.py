@@ -187,7 +187,7 @@ class Translator:
 
     def import_member(self, module, alias):
         if alias.name == "*":
-            return Statement.import_all(module)
+            return Statement.import_all(module, self.add(alias, Form.nothing))
         member = self.add(alias, Form.imported(module, alias.name))
         return Statement.assign([self.add(alias, Form.variable(alias.asname or alias.name))], member)
 

@@ -90,7 +90,7 @@ pub type Statement =
   | branch(conditions: List<Node>, List<Block>)
   | repeat(Loop)
   | remove_from(Node)  // del xs[i]
-  | import_all(Text)
+  | import_all(module: Text, star: Node)
   | break_loop
   | continue_loop
   | leave  // by `return` or `raise`

@@ -67,7 +67,7 @@ fn Checker.read_variable(edit self, name: Str, place: Place) -> Value {
 fn Checker.read_from(edit self, owner: ScopeId, name: Str, place: Place) -> Value {
   slot = @slot_in(owner, name, place)
   value = @settle(slot, owner, place).value
-  if is_definition(value) { return value }
+  if hides_label(value) { return value }
   if @labeled(name, place) is some(labeled) { return labeled }
   if owner != @current { @scopes[@current].captures[(owner, name)] = slot }
   value
@@ -82,7 +82,10 @@ fn Checker.slot_in(edit self, owner: ScopeId, name: Str, place: Place) -> SlotId
   slot
 }
 
-// A suffix on a function's name is about its result, and doesn't make the function a quantity.
+// A suffix on a function's name is about its result, and doesn't make the function a quantity. But
+// what a library has may well be one, as `scipy.constants.atm` is.
+fn hides_label(value: Value) -> Bool { is_definition(value) and value is not :library(_) }
+
 fn is_definition(value: Value) -> Bool {
   value is :function(_)
     | :method(_)
@@ -121,7 +124,7 @@ fn Checker.assign_variable(edit self, name: Str, place: Place, operand: Operand)
     return @assign_shared(@owner_of(name), name, place, operand)
   }
 
-  if not is_definition(operand.value) and @labeled(name, place) is some(value) {
+  if not hides_label(operand.value) and @labeled(name, place) is some(value) {
     @require_same(:assign, Operand { value, place }, operand)
     @sight(Operand { value, place })
     @note_conversion(name, place, operand.value)
