@@ -102,3 +102,7 @@ test "one default or tolerance may serve for several units" {
   use = each("row.get('$', SMALL)", "max($, default=SMALL)", "np.isclose($, 1, atol=SMALL)")
   expect clashes("SMALL = 1e-9; {use.replace("$", "a_bar")}; {use.replace("$", "b_m")}") == []
 }
+
+test "numpy from an unseen script isn't taken for the data" {
+  expect samples.clashes("from common import *\na_bar = np.abs(x_bar)\nb_m = np.abs(y_m)") == []
+}
