@@ -106,3 +106,18 @@ test "one default or tolerance may serve for several units" {
 test "numpy from an unseen script isn't taken for the data" {
   expect samples.clashes("from common import *\na_bar = np.abs(x_bar)\nb_m = np.abs(y_m)") == []
 }
+
+test "wherever a module comes from, its calls have nothing to do with each other" {
+  opening = each(
+    "from common import *",
+    "from common import $",
+    "try: import numpy as $\nexcept ImportError: $ = None",
+    "$ = load()",
+  )
+
+  (module, function) = (each("np", "stats"), each("abs", "mean", "max", "median", "array"))
+  calls = "a_bar = $.{function}(x_bar)\nb_m = $.{function}(y_m)"
+  expect samples.clashes("{opening}\n{calls}".replace("$", module)) == []
+  expect samples.clashes("{opening}\n{calls}\nc_psi = $.{function}(x_bar)".replace("$", "np")).size
+    == 1
+}
