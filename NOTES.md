@@ -56,7 +56,7 @@ Reports
 
 Calls
 - A function is solved afresh for each call. A recursive call, or a call of a function that's in none of the scripts, is checked only by labels.
-- The usual builtins and functions of math, numpy and pandas are known. `log`, `exp` and `sin` accept any unit.
+- The usual builtins and functions of math, numpy and pandas are known. `log`, `exp` and `sin` accept any unit. `np` and `pd` are those libraries even if their import isn't seen.
 - A chain of many thousands of nested calls, far more than Python runs, stops the checker with a stack overflow.
 
 Cleaning

@@ -219,6 +219,14 @@ fn Checker.call_method(
     return :unknown
   }
 
+  // In `stats.mean(ps_bar)` the data is the argument, so the owner is a module.
   step = @step_of(name, arguments)
+  if step is some(:keeps_unit | :copies_list | :adds_members | :compares_members)
+      and given.first() is some(data)
+      and @has_known_unit(data.value)
+      and not @has_known_unit(owner.value) {
+    return :unknown
+  }
+
   @call_builtin(step, Arguments { ..arguments, positional: [owner] + given }, place)
 }

@@ -48,6 +48,12 @@ fn Checker.class_with(self, class: ScopeId, name: Str) -> ScopeId? {
 // Evaluates what an attribute is read from. `super()` stands for the first base that has it.
 fn Checker.evaluate_owner(edit self, node: Node, name: Str) -> Operand {
   owner = @evaluate(node)
+
+  // These are the libraries even if they come from a script that wasn't named.
+  if @form(node) is :variable(module) and module is "np" | "numpy" | "pd" | "pandas" | "math" {
+    if owner.value is :quantity(_) { return Operand { ..owner, value: :library(module) } }
+  }
+
   if @arguments_of(node, "super") is none { return owner }
   class = @scopes[@current].method_of else return owner
   base = @class_details(class).bases.first_where(each => @class_with(each, name) is not none)
