@@ -49,3 +49,7 @@ test "an unlabeled array may be converted in place" {
 test "nesting doesn't grow without end" {
   expect clashes("x = a_m\n{"x = (x, x)\n".repeat(100)}x") == []
 }
+
+test "the columns of a fixed-width line needn't agree" {
+  expect clashes("for line in log:\n p_bar = float(line[0:8])\n depth_m = float(line[8:16])") == []
+}
