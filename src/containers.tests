@@ -53,3 +53,27 @@ test "nesting doesn't grow without end" {
 test "the columns of a fixed-width line needn't agree" {
   expect clashes("for line in log:\n p_bar = float(line[0:8])\n depth_m = float(line[8:16])") == []
 }
+
+// Each reads a field of `$`, and `?` tells the fields apart.
+const fields: List<Text> = [
+  "$[?]",
+  "$[?:1?]",
+  "float($[?:])",
+  "float($[:?])",
+  "int($[-?:])",
+  "float($[start:start + ?])",
+  "float($[?:1?].strip())",
+  "float($.split()[?])",
+]
+
+test "two fields of a record are unrelated, however each is read" {
+  (first, second) = (fields[each(0..fields.size)], fields[each(0..fields.size)])
+  code = "p_bar = {first.replace("?", "1")}\ndepth_m = {second.replace("?", "2")}"
+  expect clashes(code.replace("$", "line")) == []
+}
+
+test "but a slice of an array has its unit" {
+  expect clashes("a_psi = {each("ps_bar[2:5]", "float(ps_bar[:1])")}") == ["1: assigns bar to psi"]
+  expect clashes("def steps(xs): return xs[1:] - xs[:-1]\na_psi = steps(ps_bar)")
+    == ["2: assigns bar to psi"]
+}
