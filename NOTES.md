@@ -39,6 +39,7 @@ Variables
 - An `except` block sees the variables as they were before its `try`.
 - An attribute has one unit in all instances of its class, and so does an outer variable that a function reads or sets.
 - An unlabeled key, or an unlabeled attribute of an object whose class isn't known, is unknown each time it's read.
+- So is a field of what may be a record, as in `row[0]`, `line[8:16]` or `float(line[8:])`, unless the whole is known to have one unit.
 - A list or a tuple may mix units until it's summed, sorted without a key, given to a labeled name, or compared with or subtracted from something of one unit.
 - `+` with a list is taken to join lists, so `xs + a_psi` is a mixed list and not yet a clash. A list of several values times a labeled name may be repeated or multiplied, so it's unknown.
 

@@ -6,6 +6,7 @@ const libraries: List<Text> = ["math", "cmath", "statistics", "numpy", "pandas",
 type Builtin =
   | copies_list
   | keeps_unit
+  | parses
   | cleans(Parameters)
   | concatenates
   | clips
@@ -32,8 +33,8 @@ fn builtin_named(name: Str) -> Builtin? {
   match name {
     "list" | "tuple" | "set" | "reversed" | "tolist" => :copies_list
     "sorted" => :sorts
-    "abs" | "fabs" | "round" | "floor" | "ceil" | "trunc" | "int" | "float" | "copysign" =>
-      :keeps_unit
+    "abs" | "fabs" | "round" | "floor" | "ceil" | "trunc" | "copysign" => :keeps_unit
+    "int" | "float" => :parses
     "absolute" | "float32" | "float64" => :keeps_unit
     "array" | "asarray" | "astype" | "copy" | "values" => :keeps_unit
     "diff" | "percentile" => :compares_members
@@ -83,7 +84,10 @@ fn Checker.call_builtin(edit self, called: Builtin?, arguments: Arguments, place
   has_key = @keyword(arguments, "key") is not none
   match builtin {
     :copies_list => slice_of(first.value)
-    :keeps_unit => @as_array(first.value)
+
+    // A slice that's one number is a field of a line of text.
+    :parses if @form_at(first.place) is :slice(_, _) => @field_of(first.value)
+    :keeps_unit | :parses => @as_array(first.value)
     :cleans(parameters) => @require_of_arguments(:choose, first, arguments, parameters)
 
     // Along another axis, the parts stay columns of their own.

@@ -170,7 +170,12 @@ fn slice_of(container: Value) -> Value {
 
 // Returns just the members that are selected, if the bounds are fixed.
 fn Checker.slice(edit self, container: Value, bounds: [Node]) -> Value {
-  :tuple(members) = container else return container
+  :tuple(members) = container else {
+    // `line[8:16]` may be one field of a record, as `row[1]` may.
+    is_field = container is :quantity(_) and bounds[..2].all(bound => @form(bound) is :number(_))
+    return if is_field { @field_of(container) } else { container }
+  }
+
   var fixed: List<Int> = [0, members.size, 1]
   for at, bound in bounds {
     if @form(bound) is not :nothing { fixed[at] = @position_of(bound) else return :bag(members) }
