@@ -86,7 +86,7 @@ fn Checker.call_builtin(edit self, called: Builtin?, arguments: Arguments, place
     :copies_list => slice_of(first.value)
 
     // A slice that's one number is a field of a line of text.
-    :parses if @form_at(first.place) is :slice(_, _) => @field_of(first.value)
+    :parses if @form_at(first.place) is :slice(_, _) => @field_of(@as_array(first.value))
     :keeps_unit | :parses => @as_array(first.value)
     :cleans(parameters) => @require_of_arguments(:choose, first, arguments, parameters)
 

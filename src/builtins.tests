@@ -121,3 +121,9 @@ test "wherever a module comes from, its calls have nothing to do with each other
   expect samples.clashes("{opening}\n{calls}\nc_psi = $.{function}(x_bar)".replace("$", "np")).size
     == 1
 }
+
+test "a value that only looks like a module or a text is still checked" {
+  expect samples.clashes("pd = a_bar - b_bar\npd.max() > c_psi") == ["2: compares psi with bar"]
+  expect clashes("line = '12 34'\nfloat(line[:2]) + a_bar > c_psi") == ["2: compares psi with bar"]
+  expect clashes("a_bar.float() > c_psi") == ["1: compares psi with bar"]
+}

@@ -36,7 +36,7 @@ fn method_named(name: Str) -> Builtin? {
     else => match try library_function_named(name) {
       :copies_list | :keeps_unit | :adds_members | :adds_all | :clips =>
         library_function_named(name)
-      :compares_members | :compares_all => library_function_named(name)
+      :parses | :compares_members | :compares_all => library_function_named(name)
       else => none
     }
   }

@@ -51,7 +51,8 @@ fn Checker.evaluate_owner(edit self, node: Node, name: Str) -> Operand {
 
   // These are the libraries even if they come from a script that wasn't named.
   if @form(node) is :variable(module) and module is "np" | "numpy" | "pd" | "pandas" | "math" {
-    if owner.value is :quantity(_) { return Operand { ..owner, value: :library(module) } }
+    is_unknown = owner.value is :quantity(_) and not @has_known_unit(owner.value)
+    if is_unknown { return Operand { ..owner, value: :library(module) } }
   }
 
   if @arguments_of(node, "super") is none { return owner }
