@@ -104,3 +104,8 @@ test "a number that's solved as a conversion has to have its value" {
   expect clashes("BAR_TO_PSI = 14.5\nPSI_PER_BAR = 1 / 0.0689476\nonline_h_per_days = 20") == []
   expect clashes("gor = 500\na_scf = a_bbl * gor", "unit scf = ft^3\nsuffix _scf = scf") == []
 }
+
+test "a type or infinity doesn't tie two units together" {
+  expect clashes("df = df.astype(\{'p_bar': float, 'depth_m': float})") == []
+  expect clashes("from math import inf\na_bar < inf\nb_m < inf") == []
+}
