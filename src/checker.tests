@@ -109,3 +109,28 @@ test "a type or infinity doesn't tie two units together" {
   expect clashes("df = df.astype(\{'p_bar': float, 'depth_m': float})") == []
   expect clashes("from math import inf\na_bar < inf\nb_m < inf") == []
 }
+
+const blanks: List<Text> = ["np.nan", "-math.inf", "float('inf')", "float('NaN')", "pd.NA"]
+
+test "what isn't an amount suits every unit, under any name" {
+  (opening, name) = each(
+    ("pass", each("float", "int", "str", "object", "max", "sum")),
+    ("from numpy import inf, nan", each("inf", "nan")),
+    ("from math import *", each("inf", "nan")),
+    ("from math import inf as BIG", "BIG"),
+    ("BIG = {blanks[each(0..blanks.size)]}", "BIG"),
+  )
+
+  use = each("\{'a_bar': $, 'b_m': $}", "f(a_bar=$, b_m=$)", "a_bar < $; b_m < $")
+  expect clashes("import math, numpy as np; {opening}\n{use.replace("$", name)}") == []
+}
+
+test "a variable that only starts as infinity has one unit" {
+  code = each(
+    "for p in ps:\n if a_psi < best: best = b_bar",
+    "def f():\n global best\n best = b_bar\nf(); best < a_psi",
+    "def f(p): return p < best\nf(b_bar); best = a_psi; f(b_bar)",
+  )
+
+  expect clashes("best = float('inf')\n{code}").size == 1
+}
