@@ -72,7 +72,28 @@ const library_numbers: List<Text> = ["pi", "e", "tau"]
 
 fn Checker.library_member(edit self, name: Str) -> Value {
   if library_numbers.has(name) { return @pure_number() }
-  if name is "inf" | "nan" | "NA" | "NaT" { :unknown } else { :library(name) }
+  if blank_names.has(name) { :unknown } else { :library(name) }
+}
+
+const blank_names: List<Text> = ["inf", "nan", "NA", "NaT"]
+
+// Says whether this code is infinity or a missing value, which is the same in every unit.
+fn Checker.is_blank(self, place: Place) -> Bool {
+  match @form_at(place) {
+    :negative(inner) => @is_blank(Place { ..place, node: inner })
+    :imported(_, name) | :attribute(_, name) => blank_names.has(name)
+    :call(call) => @name_at(Place { ..place, node: call.callee }) == "float"
+      and call.arguments is [argument]
+      and @form_at(Place { ..place, node: argument }) is :text(text)
+      and text.lower_ascii().trim_chars("-") is "inf" | "infinity" | "nan"
+    else => false
+  }
+}
+
+// Unless a script defines them, these are blanks, or Python's own types and functions.
+fn is_never_an_amount(name: Str) -> Bool {
+  blank_names.has(name)
+    or name is "float" | "int" | "str" | "bool" | "object" | "list" | "min" | "max" | "sum" | "len"
 }
 
 fn Checker.call_builtin(edit self, called: Builtin?, arguments: Arguments, place: Place) -> Value {

@@ -1,6 +1,7 @@
 """The Python side of syntax.stet. It translates the ast module's tree, and knows nothing of units."""
 
 import ast
+import collections
 import gc
 import importlib.util
 import itertools
@@ -45,7 +46,8 @@ def parse(source):
         text = importlib.util.decode_source(source)
         translator = Translator()
         body = translator.block(ast.parse(text).body)
-        return Script(text.split("\n"), translator.expressions, translator.blocks, body)
+        reassigned = [name for name, count in translator.assignments.items() if count > 1]
+        return Script(text.split("\n"), translator.expressions, translator.blocks, body, reassigned)
     except SyntaxError as error:
         raise Unparsable(error.lineno or None, valid(error.msg))
     except UnicodeDecodeError as error:
@@ -97,7 +99,7 @@ class Translator:
         self.expressions = []
         self.blocks = []
         self.outer_names = []
-
+        self.assignments = collections.Counter()
     def block(self, nodes):
         self.blocks.append(self.sequence(nodes))
         return len(self.blocks) - 1
@@ -188,6 +190,7 @@ class Translator:
     def import_member(self, module, alias):
         if alias.name == "*":
             return Statement.import_all(module, self.add(alias, Form.nothing))
+        self.assignments[alias.asname or alias.name] += 1
         member = self.add(alias, Form.imported(module, alias.name))
         return Statement.assign([self.add(alias, Form.variable(alias.asname or alias.name))], member)
 
@@ -256,7 +259,8 @@ class Translator:
             case ast.Constant(number) if type(number) in (int, float):
                 # A float's shortest decimal is what was written, so 0.3048 is exactly that.
                 return Form.number(repr(number) if type(number) is float else str(Decimal(number)))
-            case ast.Name(name):
+            case ast.Name(name, context):
+                self.assignments[name] += isinstance(context, ast.Store)
                 return Form.variable(name)
             case ast.UnaryOp(ast.USub(), operand):
                 return Form.negative(self.expression(operand))

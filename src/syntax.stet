@@ -12,6 +12,7 @@ pub data Script {
   expressions: List<Expression>,
   blocks: List<List<Statement>>,
   body: Block,
+  reassigned: List<Text>,  // the names that are assigned or imported in more than one place
 }
 
 // Lines count from 1, and columns count bytes from 0, as they do in Python.

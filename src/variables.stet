@@ -61,7 +61,9 @@ fn Checker.owner_of(self, name: Str) -> ScopeId {
 }
 
 fn Checker.read_variable(edit self, name: Str, place: Place) -> Value {
-  @read_from(@owner_of(name), name, place)
+  owner = @owner_of(name)
+  if is_never_an_amount(name) and @scopes[owner].lookup(name) is none { return :unknown }
+  @read_from(owner, name, place)
 }
 
 fn Checker.read_from(edit self, owner: ScopeId, name: Str, place: Place) -> Value {
@@ -128,6 +130,11 @@ fn Checker.assign_variable(edit self, name: Str, place: Place, operand: Operand)
     @require_same(:assign, Operand { value, place }, operand)
     @sight(Operand { value, place })
     @note_conversion(name, place, operand.value)
+    return @bind(name, Operand { value: :unknown, place })
+  }
+
+  // `INF = float("inf")` suits every unit, while `best = float("inf")` is waiting for one.
+  if @is_blank(operand.place) and not @sources[@script()].script.reassigned.has(name) {
     return @bind(name, Operand { value: :unknown, place })
   }
 
