@@ -1,4 +1,4 @@
-import ./samples { sample_table }
+import ./samples { clashes, sample_table }
 
 fn unit_of(name: Str, more: Str = "") -> Text? {
   known = sample_table(more)
@@ -27,4 +27,10 @@ test "per, to and from change what a suffix means" {
   expect unit_of("psi_from_bar") == "psi"
   expect unit_of(each("upper_m", "depth_to_seabed_m", "depth_per_stage_m")) == "m"
   expect of_result(sample_table(), "bar_to_psi")?.reason == "has the suffix _psi"
+}
+
+test "a suffix with an accent or a micro sign labels a name" {
+  more = "unit µm = 1e-6 m\nsuffix _pés = ft\nsuffix _µm = µm"
+  expect unit_of("LÂMINA_PÉS", more) == "ft"
+  expect clashes("grain_µm + a_m", more) == ["1: adds m to µm"]
 }
