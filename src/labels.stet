@@ -1,4 +1,5 @@
 // What a name, or a number's value, says about its unit.
+import unicode
 import ./conversions
 import ./fraction { Fraction }
 import ./powers { Powers }
@@ -63,12 +64,15 @@ fn before_word(name: Str, suffix: Suffix, word: Str) -> Str? {
   if (try last).equals_no_case_ascii(word) { head } else { none }
 }
 
+fn ends_in_any_case(name: Str, suffix: Str) -> Bool {
+  ending = name.last_bytes(suffix.size)
+  if suffix.bytes.is_ascii() { return ending.equals_no_case_ascii(suffix) }
+  ending.size == suffix.size and unicode.fold_simple(ending) == unicode.fold_simple(suffix)
+}
+
 // Case only matters where it tells two suffixes apart, such as _mPa and _MPa.
 fn longest_suffix(known: UnitTable, name: Str) -> Suffix? {
-  fitting = known.suffixes.filter(suffix => {
-    name.last_bytes(suffix.text.size).equals_no_case_ascii(suffix.text)
-  })
-
+  fitting = known.suffixes.filter(suffix => ends_in_any_case(name, suffix.text))
   size = try fitting.map(suffix => suffix.text.size).max()
   longest = fitting.filter(suffix => suffix.text.size == size)
   if longest.all(suffix => known.units.are_same(suffix.unit, longest[0].unit)) { return longest[0] }

@@ -33,4 +33,5 @@ test "a suffix with an accent or a micro sign labels a name" {
   more = "unit µm = 1e-6 m\nsuffix _pés = ft\nsuffix _µm = µm"
   expect unit_of("LÂMINA_PÉS", more) == "ft"
   expect clashes("grain_µm + a_m", more) == ["1: adds m to µm"]
+  expect clashes("top_ºC + a_m", "unit C\nsuffix _ºC = C") == ["1: adds m to C"]
 }

@@ -1,5 +1,6 @@
 // The engineers' table of units, name suffixes and constants.
 import scan { Scanner }
+import unicode
 import ./amounts { read_amount, read_name }
 import ./fraction { Fraction }
 import ./powers { Powers }
@@ -36,6 +37,14 @@ pub fn UnitTable.parse(text: Str) -> UnitTable {
         scan.ParseError(error) => TableError { line, message: error.message }
         TooDeep(_) => TableError { line, message: "the parentheses are nested too deeply" }
       }
+    }
+  }
+
+  // Python respells a name in NFKC, which changes the µ of _µm and the º of _ºC.
+  for suffix in copy draft.suffixes {
+    respelled = unicode.nfkc(suffix.text)
+    if not draft.suffixes.any(other => other.text == respelled) {
+      draft.suffixes.push(Suffix { text: respelled, unit: suffix.unit })
     }
   }
 
