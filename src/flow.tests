@@ -95,3 +95,7 @@ test "values that are only tested for truth needn't agree" {
   expect clashes(code.replace("$", "c or a_bar > b_psi")) == ["1: compares psi with bar"]
   expect clashes("row = row or (0, 0)\nrow[0] + a_bar\nrow[1] + b_m") == []
 }
+
+test "a path that exits doesn't reach the code after it" {
+  expect clashes("p = a_psi\nif c:\n p = a_bar\n sys.exit(p)\np + b_psi") == []
+}
