@@ -99,3 +99,14 @@ test "values that are only tested for truth needn't agree" {
 test "a path that exits doesn't reach the code after it" {
   expect clashes("p = a_psi\nif c:\n p = a_bar\n sys.exit(p)\np + b_psi") == []
 }
+
+test "a path is joined to the others just if it goes on" {
+  (ending, goes_on) = each(
+    (each("raise E", "return", "sys.exit(1)", "exit()", "quit()", "os._exit(1)"), false),
+    (each("pass", "log.exit(1)", "c and sys.exit(1)"), true),
+  )
+
+  found = clashes("def f():\n p = a_psi\n if c:\n  p = a_bar\n  {ending}\n p + b_psi")
+  expect found.is_empty() != goes_on
+  expect clashes("sys.exit(a_bar > b_psi)") == ["1: compares psi with bar"]
+}
