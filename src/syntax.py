@@ -39,6 +39,8 @@ DECORATORS = {
     "cached_property": FunctionKind.property,
 }
 
+EXITS = {"sys.exit", "os._exit", "exit", "quit"}
+
 
 def parse(source):
     try:
@@ -71,6 +73,14 @@ def span(node):
 def assigned(node):
     names = (inner for inner in ast.walk(node) if isinstance(inner, ast.Name))
     return sorted({name.id for name in names if isinstance(name.ctx, ast.Store)})
+
+
+def dotted_name(node):
+    parts = []
+    while isinstance(node, ast.Attribute):
+        parts.append(node.attr)
+        node = node.value
+    return ".".join([node.id, *reversed(parts)]) if isinstance(node, ast.Name) else None
 
 
 def last_names(nodes):
@@ -143,6 +153,8 @@ class Translator:
                 return [Statement.continue_loop]
             case ast.Raise():
                 return [*self.sequence(ast.iter_child_nodes(node)), Statement.leave]
+            case ast.Expr(ast.Call(callee) as call) if dotted_name(callee) in EXITS:
+                return [*self.statements(call), Statement.leave]
             case ast.Return(value):
                 return [*([self.result(value)] if value else []), Statement.leave]
             case ast.FunctionDef() | ast.AsyncFunctionDef():

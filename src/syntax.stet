@@ -94,7 +94,7 @@ pub type Statement =
   | import_all(module: Text, star: Node)
   | break_loop
   | continue_loop
-  | leave  // by `return` or `raise`
+  | leave  // by `return`, `raise` or `sys.exit`
 
 // A `for` has an `each`, and a `while` has its condition at the start of its body.
 pub data Loop {
