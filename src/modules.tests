@@ -42,3 +42,15 @@ test "scripts may import each other" {
   expect clashes([("a.py", "import b\nx = a_m"), ("b.py", "import a\na_m + b_s")])
     == ["b.py: adds s to m"]
 }
+
+test "an import through a package leads to the right script" {
+  expect clashes([("a.py", "import lib.limits\nlib.limits.over(a_psi)"), ("lib/limits.py", limits)])
+    == ["a.py: passes psi for bar"]
+  expect clashes([("a.py", "from lib import over\nover(a_psi)"), ("lib/__init__.py", limits)])
+    == ["a.py: passes psi for bar"]
+  expect clashes([
+    ("lib/sub/a.py", "from ..limits import top\ntop + b_bar"),
+    ("lib/sub/limits.py", "top = a_psi"),
+    ("lib/limits.py", limits),
+  ]) == []
+}
