@@ -54,3 +54,48 @@ test "an import through a package leads to the right script" {
     ("lib/limits.py", limits),
   ]) == []
 }
+
+// Each script has a `top` in a unit of its own.
+const tree: List<(Text, Text)> = [
+  ("limits.py", "m"),
+  ("lib/__init__.py", "ft"),
+  ("lib/limits.py", "s"),
+  ("lib/sub/__init__.py", "h"),
+  ("lib/sub/limits.py", "bar"),
+  ("lib/other/limits.py", "psi"),
+]
+
+// The importer, what it imports, how it then reads `top`, and the script that Python would use.
+const imports: List<(Text, Text, Text, Size)> = [
+  ("a.py", "import limits", "limits.top", 0),
+  ("a.py", "import lib", "lib.top", 1),
+  ("a.py", "import lib.limits", "lib.top", 1),
+  ("a.py", "import lib.limits", "lib.limits.top", 2),
+  ("a.py", "from lib import sub", "sub.top", 3),
+  ("a.py", "from lib.sub import *", "top", 3),
+  ("a.py", "import lib.sub.limits", "lib.sub.top", 3),
+  ("a.py", "import lib.sub.limits", "lib.sub.limits.top", 4),
+  ("lib/a.py", "from . import top", "top", 1),
+  ("lib/a.py", "from .sub import limits", "limits.top", 4),
+  ("lib/sub/a.py", "from .limits import top", "top", 4),
+  ("lib/sub/a.py", "from .. import top", "top", 1),
+  ("lib/sub/a.py", "from .. import limits", "limits.top", 2),
+  ("lib/sub/a.py", "from ..limits import *", "top", 2),
+  ("lib/sub/a.py", "from ..other.limits import top", "top", 5),
+  ("lib/sub/a.py", "from ...limits import top", "top", 0),
+]
+
+test "an import leads where it would in Python, wherever the scripts are named from" {
+  (importer, statement, top, wanted) = imports[each(0..imports.size)]
+  root = each("", "./", "../rig/", "/rig/")
+  files = tree.map(((path, unit)) => ("{root}{path}", "top = a_{unit}"))
+    + [("{root}{importer}", "{statement}\n{top} + a_kg")]
+  expect clashes(files.map(((path, code)) => (path[..], code[..])))
+    == ["{root}{importer}: adds kg to {tree[wanted].1}"]
+}
+
+test "a relative import may lead above the working folder, but not to some other script" {
+  code = "from ..limits import top\ntop + a_psi"
+  expect clashes([("a.py", code), ("../limits.py", limits)]) == ["a.py: adds psi to bar"]
+  expect clashes([("a.py", code), ("limits.py", limits)]) == []
+}
