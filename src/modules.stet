@@ -20,19 +20,42 @@ fn Checker.module_named(edit self, name: Str) -> Value {
 }
 
 // A script beside the importer comes first, as in Python. Any other has to be the only one that
-// fits.
+// fits, and a relative import has no other.
 fn find_script(sources: [Source], importer: Size, module: Str) -> Size? {
-  ending = "/{module.replace(".", "/")}.py"
-  paths = sources.map(source => "/{source.path.trim_prefix("./")}")
-  beside = "{paths[importer].cut_last('/').0}{ending}"
-  if paths.find(beside) is some(script) { return script }
-  if paths.count(path => path.ends_with(ending)) != 1 { return none }
-  paths.find_where(path => path.ends_with(ending))
+  dots = module.bytes.skip(0, ".")
+  ending = "/{module[dots..].replace(".", "/")}"
+  modules = sources.map(source => module_path(source.path))
+  beside = plain_path("{sources[importer].path}{"/..".repeat(max(dots, 1))}{ending}")
+  if modules.find(beside) is some(script) { return script }
+  if dots > 0 or modules.count(path => path.ends_with(ending)) != 1 { return none }
+  modules.find_where(path => path.ends_with(ending))
+}
+
+// Returns /lib/limits for lib/limits.py, and /lib for lib/__init__.py. No import leads to a file
+// without .py, so its path ends with a slash.
+fn module_path(path: Str) -> Text {
+  plain = plain_path(path)
+  stem = plain.strip_suffix("/__init__.py") else plain.strip_suffix(".py") else return "{plain}/"
+  "{stem}"
+}
+
+// Puts a slash before each of a path's names, and leaves out each `.` and what `..` undoes.
+fn plain_path(path: Str) -> Text {
+  var names = List<Text>()
+  for name in path.split('/') {
+    if name == ".." and names.last() is some(last) and last != ".." {
+      _ = names.pop()
+    } else if name is not "" | "." {
+      names.push(name)
+    }
+  }
+
+  names.map(name => "/{name}").join("")
 }
 
 // Returns what `from module import name` gives, which may be a script in a folder.
 fn Checker.imported(edit self, module: Str, name: Str, place: Place) -> Value {
-  inner = if module.is_empty() { "{name}" } else { "{module}.{name}" }
+  inner = if module.ends_with(".") { "{module}{name}" } else { "{module}.{name}" }
   if find_script(@sources, @script(), inner) is some(script) { return :module(@load(script)) }
   @attribute(@module_named(module), name, place)
 }

@@ -110,6 +110,7 @@ class Translator:
         self.blocks = []
         self.outer_names = []
         self.assignments = collections.Counter()
+        self.submodules = set()  # `import a.b.c` makes a.b and a.b.c modules
     def block(self, nodes):
         self.blocks.append(self.sequence(nodes))
         return len(self.blocks) - 1
@@ -167,8 +168,8 @@ class Translator:
                 return [Statement.assign([self.add(node, Form.variable(name))], defined)]
             case ast.Import(aliases):
                 return [self.import_module(alias) for alias in aliases]
-            case ast.ImportFrom(module, aliases):
-                return [self.import_member(module or "", alias) for alias in aliases]
+            case ast.ImportFrom(module, aliases, level):
+                return [self.import_member("." * level + (module or ""), alias) for alias in aliases]
             case ast.Global(names) | ast.Nonlocal(names):
                 self.outer_names += names
                 return []
@@ -196,6 +197,8 @@ class Translator:
 
     def import_module(self, alias):
         module = alias.name if alias.asname else alias.name.partition(".")[0]
+        if "." in alias.name and not alias.asname:
+            self.submodules.update(itertools.accumulate(alias.name.split("."), "{}.{}".format))
         name = self.add(alias, Form.variable(alias.asname or module))
         return Statement.assign([name], self.add(alias, Form.module(module)))
 
@@ -301,6 +304,8 @@ class Translator:
                 return Form.choice([self.add(node, self.tested(tests))], self.each([value]))
             case ast.NamedExpr(target, value):
                 return Form.named(self.expression(target), self.expression(value))
+            case ast.Attribute(ctx=ast.Load()) if self.submodules and dotted_name(node) in self.submodules:
+                return Form.module(dotted_name(node))
             case ast.Attribute(owner, name):
                 return Form.attribute(self.expression(owner), name)
             case ast.Tuple(members) | ast.List(members) | ast.Set(members):

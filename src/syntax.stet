@@ -39,7 +39,7 @@ pub type Form =
   | choice(conditions: List<Node>, options: List<Node>)  // `a if c else b`, `a or b`, `c and a`
   | named(target: Node, value: Node)  // x := e
   | module(Text)  // what an `import` assigns, by its dotted name
-  | imported(module: Text, name: Text)
+  | imported(module: Text, name: Text)  // a relative import's module begins with its dots
   | attribute(Node, Text)
   | sequence(List<Node>)  // a tuple, a list or a set
   | starred(Node)
