@@ -77,3 +77,10 @@ test "but a slice of an array has its unit" {
   expect clashes("def steps(xs): return xs[1:] - xs[:-1]\na_psi = steps(ps_bar)")
     == ["2: assigns bar to psi"]
 }
+
+test "a list that's changed in place has its new members, and a copy has the old ones" {
+  expect clashes("ps = [a_bar, b_psi]\nps[1] = ps[1] / PSI_PER_BAR\nsum(ps)") == []
+  expect clashes("ps = [a_bar, b_psi]\nps.pop(0)\nps[0] + c_psi") == []
+  expect clashes("ps = [a_bar, b_psi]\nrest = ps.copy(); rest.pop()\nfor p in ps: total_bar += p")
+    == ["3: adds psi to bar"]
+}
