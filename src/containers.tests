@@ -84,3 +84,76 @@ test "a list that's changed in place has its new members, and a copy has the old
   expect clashes("ps = [a_bar, b_psi]\nrest = ps.copy(); rest.pop()\nfor p in ps: total_bar += p")
     == ["3: adds psi to bar"]
 }
+
+type Pressure = bar | psi
+
+type Change = set(u8, Pressure) | convert(u8) | pop(u8) | pop_last | delete(u8) | change_a_copy(u8)
+
+fn other_than(unit: Pressure) -> Pressure {
+  if unit is :bar { :psi } else { :bar }
+}
+
+fn conversion_of(unit: Pressure) -> Str {
+  if unit is :bar { "* 14.5038" } else { "/ 14.5038" }
+}
+
+const copies: List<Text> = ["xs.copy()", "list(xs)", "xs[:]", "xs + []", "[*xs]"]
+
+// Makes the change to the model, and returns its Python.
+fn Change.apply(self, edit units: List<Pressure>) -> Text {
+  match self {
+    :set(at, unit) => {
+      units[Int(at) % units.size] = unit
+      "xs[{Int(at) % units.size}] = c_{unit.name}"
+    }
+    :convert(position) => {
+      at = Int(position) % units.size
+      units[at] = other_than(units[at])
+      "xs[{at}] = xs[{at}] {conversion_of(other_than(units[at]))}"
+    }
+    :pop(position) | :delete(position) => {
+      at = Int(position) % units.size
+      _ = units.remove(at)
+      if self is :pop(_) { "xs.pop({at})" } else { "del xs[{at - units.size - 1}]" }
+    }
+    :pop_last => {
+      _ = units.pop()
+      "xs.pop()"
+    }
+    :change_a_copy(way) => "ys = {copies[Int(way) % copies.size]}; ys[0] = 0; ys.pop()"
+  }
+}
+
+test "after any changes at fixed positions, a list is checked by the members that it has" (
+  start: [Pressure; 4],
+  changes: [Change; 3],
+) {
+  var units: List<Pressure> = copy start[..]
+  var code = "xs = [{units.map(unit => "a_{unit.name}").join(", ")}]"
+  for change in changes { code.add("\n{change.apply(edit units)}") }
+  expect clashes("{code}\nsum(xs)").is_empty() == units.all(unit => unit == units[0])
+  expect clashes("{code}\nfor x in xs: total_bar += x").is_empty() == not units.has(:psi)
+  expect clashes("{code}\nxs[0] + b_bar").is_empty() == (units[0] is :bar)
+  expect clashes("{code}\nxs.pop() + b_bar").is_empty() == (units.last() == :bar)
+}
+
+test "a list or an array that's converted or emptied in place has just its new unit" {
+  start = each("[a_psi, b_psi]", "[p for p in ps_psi]")
+  change = each(
+    "for i in range(len(xs)): xs[i] = xs[i] / PSI_PER_BAR",
+    "for i, x in enumerate(xs): xs[i] = x / 14.5038",
+    "xs[:] = [x / PSI_PER_BAR for x in xs]",
+    "xs = np.array(xs); xs[:] = xs / PSI_PER_BAR",
+    "xs.clear(); xs.append(c_bar)",
+  )
+
+  expect clashes("xs = {start}\n{change}\nsum(xs) + d_bar") == []
+  expect clashes("xs = {start}\n{change}\nsum(xs) + d_psi") != []
+}
+
+test "a list whose change can't be followed keeps its members, but not their positions" {
+  change = each("xs.reverse()", "xs.sort(key=f)", "xs.pop(k)", "xs.remove(v)", "del xs[:k]")
+  expect clashes("xs = [a_bar, b_psi]\n{change}\nxs[0] + c_psi") == []
+  expect clashes("xs = [a_bar, b_psi]\n{change}\nsum(xs)") == ["3: adds psi to bar"]
+  expect clashes("xs = [a_bar] * n\nfor i in r: xs[i] = b_psi\nsum(xs)") == ["3: adds psi to bar"]
+}
