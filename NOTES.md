@@ -42,13 +42,14 @@ Variables
 - An unlabeled key, or an unlabeled attribute of an object whose class isn't known, is unknown each time it's read.
 - So is a field of what may be a record, as in `row[0]`, `line[8:16]` or `float(line[8:])`, unless the whole is known to have one unit.
 - A list or a tuple may mix units until it's summed, sorted without a key, given to a labeled name, or compared with or subtracted from something of one unit.
+- Replacing or removing a list's member at a fixed position is followed exactly. A loop that stores what it made of a member, as in `xs[i] = xs[i] * k`, converts all the members of that unit.
 - `+` with a list is taken to join lists, so `xs + a_psi` is a mixed list and not yet a clash. A list of several values times a labeled name may be repeated or multiplied, so it's unknown.
 
 Loops
 - A loop or a comprehension over items that don't share a unit is checked as if it were written out for each item, also through `zip`, `enumerate` and `range(len(xs))`. `--units` calls a variable unknown if its unit differs between the passes.
 - A clash in a pass is reported for each odd item, cites the loop's line, and suggests converting that item. A side that has its item's unit is named as the item. Of two items, the later is the odd one. A parameter that gets its unit from an item counts as that item.
 - A pass skips a branch that its item's literals rule out, as in `if unit == "bar"`, `if i in (0, 1)` or `if not is_metric`. Under any other condition, every item may take either branch.
-- A slice with fixed bounds has just the members that it selects. A loop treats a member that may have been replaced or removed as unknown.
+- A slice with fixed bounds has just the members that it selects. A loop treats a member that may have been replaced or removed as unknown, while a `sum` or a comparison still counts it.
 - Where such loops nest and would take over 1,000 passes, each item of each is still checked, but not each combination of them.
 - A function is checked again for each mixed list that it's given, so a loop or a `sum` in it sees the items. The values of a dictionary, and of `*args`, are unknown.
 

@@ -230,7 +230,7 @@ fn Checker.call_method(
     return @or_else(Operand { value, place: key.place }, given[1..])
   }
 
-  if name is "pop" | "remove" | "clear" { @forget_members(owner.value) }
+  if @rearrange(owner, name, given) is some(removed) { return removed }
   is_addition = name is "append" | "insert" | "extend"
     or (name == "add" and members_of(owner.value) is not none)
   if is_addition and given.last() is some(added) {

@@ -1,6 +1,6 @@
 // Walks through the scripts, and tells the solver which units have to be the same.
-part arithmetic, builtins, calls, cleaning, containers, flow, inventory, items, literals, modules
-part numbers, objects, passes, variables
+part arithmetic, builtins, calls, changes, cleaning, containers, flow, inventory, items, literals
+part modules, numbers, objects, passes, variables
 
 import ./evidence { Fact, Reason }
 import ./findings { Action, Clash, Place, Remedy, Side, Source, Variable, Verdict, WrongFactor }
@@ -31,8 +31,9 @@ type Value =
   | library(Text)    // a module such as math, or something in one, by its own name
   | other_module     // any other, which has no unit though its functions may be named like methods
 
-// A value, and the code that it comes from.
-type Operand { value: Value, place: Place }
+// A value, and the code that it comes from. For a member of a list, `list` is the assignment that
+// made that list, which tells it from the same member of a copy.
+type Operand { value: Value, place: Place, list: Place? = none }
 
 type Checker {
   known: read UnitTable,
@@ -43,7 +44,7 @@ type Checker {
   sightings: List<Sighting> = [],
   items: List<Item> = [],
   literals: Map<SlotId, Literal> = Map(),  // what passes have assigned
-  replaced: Set<Place> = Set(),            // members that may no longer be in their list
+  replaced: Set<(Place, Place?)> = Set(),  // members that may no longer be in their list
   slots: List<Slot> = [],
   routines: List<Routine> = [],
   // each function, with the mixed items it was given
@@ -125,7 +126,7 @@ fn Checker.execute(edit self, statement: Statement) {
     }
     :branch(conditions, blocks) => @branch(conditions, blocks)
     :repeat(repeated) => @repeat(repeated)
-    :remove_from(node) => @forget_members(@evaluate(node).value)
+    :delete(node) => @delete(node)
     :import_all(module, star) => @import_all(module, @place(star))
     :break_loop => @jump(is_break: true)
     :continue_loop => @jump(is_break: false)

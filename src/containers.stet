@@ -38,7 +38,7 @@ fn Checker.joined(edit self, lists: [Operand]) -> Value {
         continue
       }
 
-      if @replaced.has(distinct[alike].place) and not @replaced.has(member.place) {
+      if @may_be_gone(distinct[alike]) and not @may_be_gone(member) {
         distinct[alike] = member
       } else {
         distinct[alike].value = @shared(distinct[alike].value, member.value)
@@ -196,18 +196,6 @@ fn slice_bound(bound: Int, size: Size) -> Int {
   if bound < 0 { max(size + bound, 0) } else { min(bound, size) }
 }
 
-// A list keeps a member that may have been replaced or removed, but a loop doesn't count on it.
-fn Checker.forget_members(edit self, list: Value, index: Node? = none) {
-  members = members_of(list) else return
-  if list is :tuple(_) and index is some(node) and @position_of(node) is some(at) {
-    if members.get(if at < 0 { members.size + at } else { at }) is some(member) {
-      @replaced.add(member.place)
-    }
-  } else {
-    @replaced.extend(members.map(member => member.place))
-  }
-}
-
 fn Checker.comprehension(edit self, comprehension: Comprehension, span: Span) -> Value {
   @scopes[@current].layers.push(Map())
   (members, is_ordered) = @generate(comprehension, span, 0)
@@ -231,32 +219,8 @@ fn Checker.unpack(edit self, targets: [Node], operand: Operand) {
   for target in targets { @assign(target, field) }
 }
 
-// Does `container[index] = operand`. An unlabeled array may be converted in place.
-fn Checker.assign_item(edit self, container: Node, index: Node, place: Place, operand: Operand) {
-  whole = @evaluate(container)
-  if @form(index) is :text(key) { @note_conversion(key, @place(index), operand.value) }
-  target = Operand { value: @item(whole, index, place), place }
-  is_keyed = @form(index) is :text(_) or @column_named(whole, index) is not none
-  if is_keyed or @is_labeled(whole.place) { return @require_same(:assign, target, operand) }
-
-  if members_of(whole.value) is not none {
-    @forget_members(whole.value, index)
-    @update(container, @joined([whole, Operand { ..operand, value: tuple_of([operand]) }]))
-  } else if @mismatch(target, operand) is not none {
-    @update(container, :unknown)
-  }
-}
-
 fn Checker.is_labeled(self, place: Place) -> Bool {
   @name_at(place) is some(name) and labels.of_value(@known, name) is not none
-}
-
-// Records what a container holds now, if it's one of this scope's variables.
-fn Checker.update(edit self, container: Node, value: Value) {
-  if @form(container) is :variable(name) and @owner_of(name) == @current {
-    place = @place(container)
-    @bind(name, Operand { value, place })
-  }
 }
 
 // Returns what an unlabeled variable holds once it's given this list.

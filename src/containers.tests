@@ -151,6 +151,10 @@ test "a list or an array that's converted or emptied in place has just its new u
   expect clashes("xs = {start}\n{change}\nsum(xs) + d_psi") != []
 }
 
+test "filling a parameter in place says what unit it has" {
+  expect clashes("def fill(out): out[:] = a_bar\nfill(bs_psi)") == ["2: passes psi for bar"]
+}
+
 test "a list whose change can't be followed keeps its members, but not their positions" {
   change = each("xs.reverse()", "xs.sort(key=f)", "xs.pop(k)", "xs.remove(v)", "del xs[:k]")
   expect clashes("xs = [a_bar, b_psi]\n{change}\nxs[0] + c_psi") == []

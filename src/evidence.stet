@@ -39,7 +39,7 @@ pub fn Evidence.both(edit self, first: Reason, second: Reason) -> Reason {
 }
 
 // Returns the position of each step behind a reason.
-fn Evidence.behind(self, reason: Reason) -> Set<Size> {
+pub fn Evidence.behind(self, reason: Reason) -> Set<Size> {
   var seen = Set<Size>(), pending: List<Reason> = [reason]
   while pending.pop() is some(next) {
     at = next else continue

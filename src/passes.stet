@@ -31,11 +31,7 @@ fn Checker.is_measured(self, member: Operand) -> Bool {
 // Returns a list's members as a loop finds them.
 fn Checker.items_of(self, list: Value) -> List<Operand>? {
   members_of(list)?.map(member => {
-    if @replaced.has(member.place) {
-      Operand { value: :unknown, place: member.place }
-    } else {
-      member
-    }
+    if @may_be_gone(member) { Operand { value: :unknown, place: member.place } } else { member }
   })
 }
 

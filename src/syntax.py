@@ -146,8 +146,7 @@ class Translator:
             case ast.While(test, body):
                 return [self.loop(node, None, [test, *body], isinstance(test, ast.Constant) and bool(test.value))]
             case ast.Delete(targets):
-                lists = [target.value for target in targets if isinstance(target, ast.Subscript)]
-                return [*self.sequence(targets), *map(Statement.remove_from, self.each(lists))]
+                return [*map(Statement.delete, self.each(targets))]
             case ast.Break():
                 return [Statement.break_loop]
             case ast.Continue():

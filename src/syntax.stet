@@ -90,7 +90,7 @@ pub type Statement =
   // exactly one runs, and the first few may have a condition
   | branch(conditions: List<Node>, List<Block>)
   | repeat(Loop)
-  | remove_from(Node)  // del xs[i]
+  | delete(Node)  // del xs[i]
   | import_all(module: Text, star: Node)
   | break_loop
   | continue_loop

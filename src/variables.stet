@@ -116,6 +116,7 @@ fn Checker.assign(edit self, target: Node, operand: Operand) {
     :sequence(targets) => @unpack(targets, operand)
     :starred(inner) => @assign(inner, operand)
     :item(container, index) => @assign_item(container, index, place, operand)
+    :slice(container, bounds) => @assign_slice(target, container, bounds, operand)
     :attribute(owner, name) => @assign_attribute(@evaluate(owner).value, name, place, operand)
     else => @require_same(:assign, @evaluate(target), operand)
   }
@@ -151,7 +152,7 @@ fn Checker.assign_variable(edit self, name: Str, place: Place, operand: Operand)
     }
   }
 
-  stored = Operand { value: @stored(operand.value, place), place }
+  stored = Operand { value: @stored(@as_own_list(operand, place), place), place }
   if not @is_import(operand.place) { @sight(stored) }
   slot = @new_slot(:holds(stored))
   @scopes[@current].bind(name, slot)

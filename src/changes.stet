@@ -1,0 +1,145 @@
+// Lists and arrays that are changed in place. A change at a fixed position is followed exactly.
+// After any other, a list keeps the members that may be gone, but a loop doesn't count on them.
+part of checker
+
+// Does `container[index] = operand`. An unlabeled array may be converted in place.
+fn Checker.assign_item(edit self, container: Node, index: Node, place: Place, operand: Operand) {
+  whole = @evaluate(container)
+  if @form(index) is :text(key) { @note_conversion(key, @place(index), operand.value) }
+  target = Operand { value: @item(whole, index, place), place }
+  is_keyed = @form(index) is :text(_) or @column_named(whole, index) is not none
+  if is_keyed or @is_labeled(whole.place) { return @require_same(:assign, target, operand) }
+
+  members = members_of(whole.value) else {
+    if @mismatch(target, operand) is not none { @update(container, :unknown) }
+    return
+  }
+
+  if whole.value is :tuple(_) and index_in(members, @position_of(index)) is some(at) {
+    @forget([members[at]])
+    added = Operand { value: @noted_value(operand.value, place), place: operand.place }
+    return @update(container, tuple_of(members[..at] + [added] + members[at + 1..]))
+  }
+
+  @forget(members)
+  kept = if @loop_of(index) is none { copy members } else { @unconverted(members, operand.value) }
+  lists = [
+    Operand { ..whole, value: :bag(kept) },
+    Operand { ..operand, value: tuple_of([operand]) },
+  ]
+  @update(container, @joined(lists))
+}
+
+// A loop that stores what it has made of a member converts all the members like that one.
+fn Checker.unconverted(edit self, members: [Operand], stored: Value) -> List<Operand> {
+  behind = @solver.evidence.behind(quantity_of(stored)?.reason)
+  source = members.first_where(
+    member => quantity_of(member.value)?.reason is some(at) and behind.has(at)
+  ) else return copy members
+  members.filter(member => not @are_alike(member.value, source.value))
+}
+
+// Does `container[a:b] = operand`. All of an unlabeled variable may be given a new unit.
+fn Checker.assign_slice(
+  edit self,
+  target: Node,
+  container: Node,
+  bounds: [Node],
+  operand: Operand,
+) {
+  is_whole = bounds.all(bound => @form(bound) is :nothing)
+  before = @evaluate(target)
+  if not is_whole or not @is_local(container) or @is_labeled(@place(container)) {
+    return @require_same(:assign, before, operand)
+  }
+
+  @forget(members_of(before.value) else [])
+  has_list = [before, operand].any(side => members_of(side.value) is not none)
+  if has_list or @mismatch(before, operand) is not none { @assign(container, operand) }
+}
+
+fn Checker.delete(edit self, target: Node) {
+  _ = @evaluate(target)
+  match @form(target) {
+    :item(container, index) => _ = @remove_member(@evaluate(container), @position_of(index))
+    :slice(container, _) => _ = @remove_member(@evaluate(container), none)
+    else => {}
+  }
+}
+
+// Returns the member that's removed. In a loop, there's no telling how many are.
+fn Checker.remove_member(edit self, list: Operand, position: Int?) -> Value {
+  members = members_of(list.value) else {
+    return if list.value is :quantity(_) { @field_of(list.value) } else { :unknown }
+  }
+
+  is_exact = list.value is :tuple(_) and @scopes[@current].loops.is_empty()
+  if is_exact and index_in(members, position) is some(at) {
+    @forget([members[at]])
+    @update(list.place.node, :tuple(members[..at] + members[at + 1..]))
+    return members[at].value
+  }
+
+  @forget(members)
+  @update(list.place.node, :bag(members))
+  @common_to(members)
+}
+
+// Calls a method that takes members out of a list or reorders them. Returns none for any other.
+fn Checker.rearrange(edit self, list: Operand, method: Str, given: [Operand]) -> Value? {
+  if method == "pop" {
+    return @remove_member(list, if given is [index] { whole_number(index.value) } else { some(-1) })
+  }
+
+  members = try members_of(list.value)
+  match method {
+    "remove" => {
+      name = @name_at((try given.first()).place)
+      at = members.find_where(member => name is not none and @name_at(member.place) == name)
+      _ = @remove_member(list, at)
+    }
+    "clear" => {
+      @forget(members)
+      @update(list.place.node, :bag([]))
+    }
+    "reverse" | "sort" => @update(list.place.node, :bag(members))
+    else => {}
+  }
+
+  none
+}
+
+// Python counts a negative position from the end.
+fn index_in(members: [Operand], position: Int?) -> Size? {
+  at = try position
+  if -members.size <= at < members.size { at.floor_mod(members.size) } else { none }
+}
+
+// The list may have other names, which `update` doesn't reach.
+fn Checker.forget(edit self, members: [Operand]) {
+  @replaced.extend(members.map(member => (member.place, member.list)))
+}
+
+fn Checker.may_be_gone(self, member: Operand) -> Bool { @replaced.has((member.place, member.list)) }
+
+// Returns what an assignment at `place` stores. A list is a new one, unless it's only being
+// renamed.
+fn Checker.as_own_list(self, operand: Operand, place: Place) -> Value {
+  if @form_at(operand.place) is :variable(_) { return operand.value }
+  members = (members_of(operand.value) else return operand.value).map(member => {
+    if @may_be_gone(member) { member } else { Operand { ..member, list: place } }
+  })
+
+  if operand.value is :tuple(_) { :tuple(members) } else { :bag(members) }
+}
+
+fn Checker.is_local(self, node: Node) -> Bool {
+  @form(node) is :variable(name) and @owner_of(name) == @current
+}
+
+// Records what a container holds now, if it's one of this scope's variables.
+fn Checker.update(edit self, container: Node, value: Value) {
+  if @is_local(container) and @form(container) is :variable(name) {
+    @bind(name, Operand { value, place: @place(container) })
+  }
+}
