@@ -1,9 +1,21 @@
 # Notes
 
 ## Open questions
-- Should a number be a count even where the sides then still clash? The ticket says that it isn't. So `pump_psi = 24 * stage_bar` is rightly reported, but its suggestion also divides by HOURS_PER_DAY, and `--units` gives h*bar/d for a `24 * stage_bar` that never meets another unit.
+- Should a ratio of two units of one kind be reported when it meets a bare number? `if p_bar / rating_psi > 0.9` passes, since 0.9 takes the unit bar/psi, though the test is off 14.5 times. Reporting it would also report a real ratio, as in `gas_scf / oil_bbl > 500`.
+- Should a named number be reported if it's solved as a conversion that the table lacks? With `k = 1.1`, both `p_kpa = p_bar * k` and `q_m3h * k > cap_bpd` pass, and so does `KPA_PER_BAR = 1000`. They look just like a real ratio. Listing the conversion in the table gets them reported.
+- Should a constant's value be checked as a conversion's is? `G = 32.174`, which is in ft/s², passes and is taken as m/s². But a script may mean something else by `G`.
+- Should a number be a count even where the sides then still clash? The ticket says that it isn't. So `pump_psi = 24 * stage_bar` is rightly reported, but its suggestion also divides by HOURS_PER_DAY, which gives a pressure 24 times too low that then passes. And `--units` gives h*bar/d for a `24 * stage_bar` that never meets another unit.
 - What should be suggested for a loop's item that then passes through a function's bare number? If another call has made the 100 in `def scaled(p): return p * 100` a conversion from bar, then converting an item to bar, as suggested, makes `scaled(x)` kPa, and its line may still clash. This is the one known exception to rule 6.
-- Should a wrong-way conversion be named as such? For `p_kpa = p_bar / 100`, with no kPa/bar in the table, the suggestion is to multiply by 100. That removes the clash, but the engineer still has to see that the `/ 100` must go.
+- Should a wrong-way conversion be named as such? For `p_kpa = p_bar / 100`, with no kPa/bar in the table, the suggestion is to multiply by 100. That removes the clash, but unless the engineer sees that the `/ 100` must go, the line passes and is 100 times too low.
+- Should a report cite every line that made a number a plain factor? It doesn't for a cube, so after `x = (d_ft * 12) ** 3` and `x + v_ft3`, a clash of x with in³ leaves out the second line. Citing them all would add a line for each margin.
+- Should more values be followed? Each of these is unknown today, so a clash through it is missed. Following the first three would report some scripts that keep a mixed row there.
+  - What's appended to an attribute or an outer variable, as in `self.ps.append(p_bar)`.
+  - A fixed position of a parameter, as in `def drop(xs): return xs[-1] - xs[0]`.
+  - An unlabeled column or key, after `df["x"] = df["p_bar"]`.
+  - An object or a function that's passed as an argument, as to `map` or `apply`, and what's passed by `*args`.
+  - A product with a comparison, as in `p_bar * (p_bar > 0)`, and what `in` searches, unless it's written out.
+  - In an `except` or a `finally`, what the `try` had set before it was left.
+- Should fewer right scripts be reported? Each of these is today, by a rule below: one `ZERO` or `EPSILON` that meets two units, `if metric:` choosing both a value and its limit, `if unit == "psi" and p > top_psi` in a loop over mixed items, and `row[i]` beside `row[i + 1]` in a loop.
 
 ## Rules that must always hold
 1. Adding or comparing different units is always reported, even when both measure pressure, and whether the values came through cleaning steps, a loop or neither.
@@ -39,8 +51,9 @@ Variables
 - After a clash, a sum has its left side's unit.
 - An `except` block sees the variables as they were before its `try`.
 - An attribute has one unit in all instances of its class, and so does an outer variable that a function reads or sets.
+- A property takes what its setter does, or else the unit that it gives.
 - An unlabeled key, or an unlabeled attribute of an object whose class isn't known, is unknown each time it's read.
-- So is a field of what may be a record, as in `row[0]`, `line[8:16]` or `float(line[8:])`, unless the whole is known to have one unit.
+- So is a field of what may be a record, as in `row[0]`, `line[8:16]` or `float(line[8:])`, unless the whole is known to have one unit. An index that moves with a loop passes over items of one unit.
 - A list or a tuple may mix units until it's summed, sorted without a key, given to a labeled name, or compared with or subtracted from something of one unit.
 - Replacing or removing a list's member at a fixed position is followed exactly. A loop that stores what it made of a member, as in `xs[i] = xs[i] * k`, converts all the members of that unit.
 - `+` with a list is taken to join lists, so `xs + a_psi` is a mixed list and not yet a clash. A list of several values times a labeled name may be repeated or multiplied, so it's unknown.
@@ -72,4 +85,5 @@ Cleaning
 
 Scripts
 - A script has to parse in the Python that the program was built with. One that isn't UTF-8 needs a coding comment, as Python requires.
+- An import leads to a named script or a named `__init__.py`. One beside the importer comes first, and a relative import leads only where its dots say, going by the paths as they're named.
 - A script that can't be read is named on standard error, and the others are still checked.
