@@ -80,3 +80,9 @@ test "a row of mixed units may meet another row, a bare number or something unkn
   expect clashes("xs = np.array([a_bar, b_psi]) * factors\nxs > limit_bar") == []
   expect clashes("rows = [('p', a_bar), ('d', b_m)]\nsorted(rows); rows.sort()") == []
 }
+
+test "stacked columns only meet along the first axis" {
+  call = each("np.diff($, ?)", "np.percentile($, 90, ?)", "np.sort($, ?)", "np.max($, ?)")
+  expect clashes(call.replace("$", "[as_bar, bs_m]").replace("?", "axis=1")) == []
+  expect clashes(call.replace("$", "[as_bar, bs_m]").replace("?", "axis=0")).size == 1
+}

@@ -139,7 +139,7 @@ fn Checker.call_builtin(edit self, called: Builtin?, arguments: Arguments, place
 
       slice_of(first.value)
     }
-    :compares_members if has_key => @as_array(first.value)
+    :compares_members if has_key or @is_along_later_axis(arguments) => @as_array(first.value)
     :compares_members => @combine_members(:compare, first, place)
     :compares_all if given.size == 1 => {
       value = if has_key {
@@ -179,6 +179,11 @@ fn Checker.call_builtin(edit self, called: Builtin?, arguments: Arguments, place
     :zip => @zipped(given, place)
     :enumerate => @enumerated(first, @arguments_for(arguments, "start").first(), place)
   }
+}
+
+// With `axis=1`, each of a list's members is taken by itself.
+fn Checker.is_along_later_axis(self, arguments: Arguments) -> Bool {
+  @keyword(arguments, "axis") is some(axis) and whole_number(axis.value) is some(at) and at != 0
 }
 
 // Returns a value, and requires its unit of those that may be given in its place.
