@@ -1,0 +1,108 @@
+// Does what a report suggests, and works out in plain numbers whether the value is then right.
+import ./reports { Report, Script, reports }
+import ./samples { clashes, sample_table }
+
+// `size` is in pascals, or in cubic metres per day.
+table Measure | is_rate: Bool | size: F64 {
+  pa          | false         | 1.0
+  kpa         | false         | 1000.0
+  bar         | false         | 100000.0
+  psi         | false         | 6894.757293168
+  m3d         | true          | 1.0
+  m3h         | true          | 24.0
+  bpd         | true          | 0.158987294928
+}
+
+fn pairs() -> List<(Measure, Measure)> {
+  Measure.all.flat_map(from => {
+    Measure.all.filter(to => to != from and to.is_rate == from.is_rate).map(to => (from, to))
+  })
+}
+
+fn reports_of(code: Str) -> List<Report> {
+  reports(sample_table(), [Script { path: "a.py", lines: code.lines().map(line => "{line}") }])
+}
+
+// Returns the number that a report says to multiply by.
+fn suggested_number(report: Report) -> F64? {
+  (above, below) = (try report.suggestion).exact.cut('/')
+  (try above.to_float()) / (try (below else "1").to_float())
+}
+
+fn is_near(a: F64, b: F64) -> Bool { (a / b - 1.0).abs() < 0.001 }
+
+// A factor as it's written, and its value.
+data Factor { code: Text, value: F64, is_divisor: Bool }
+
+fn Factor.scale(self) -> F64 {
+  if @is_divisor { 1.0 / @value } else { @value }
+}
+
+fn Factor.turned(self) -> Factor { Factor { ..self, is_divisor: not @is_divisor } }
+
+fn Factor.written_in(self, route: Str) -> Text {
+  route.replace("OP", if @is_divisor { "/" } else { "*" }).replace("FACTOR", @code)
+}
+
+// Returns each way of writing a factor that scales by this ratio.
+fn factors_for(ratio: F64) -> List<Factor> {
+  var named: List<(Text, F64)> = [
+    ("PSI_PER_BAR", 14.503774),
+    ("BAR_TO_PSI", 14.503774),
+    ("k", 14.5038),
+    ("BBL_PER_M3", 6.289811),
+    ("HOURS_PER_DAY", 24.0),
+    ("10 ** 3", 1000.0),
+    ("10 ** 5", 100000.0),
+  ]
+
+  named.extend([ratio, 1.0 / ratio].map(value => (value.to_fixed(10), value)))
+  named
+    .flat_map(((code, value)) => [true, false].map(is_divisor => Factor {
+      code,
+      value,
+      is_divisor,
+    }))
+    .filter(factor => is_near(factor.scale(), ratio))
+}
+
+// Each sets FROM, scaled by the factor, against GOAL.
+const routes: List<Text> = [
+  "GOAL = FROM OP FACTOR",
+  "FROM OP FACTOR > GOAL",
+  "GOAL = 1 OP FACTOR * -FROM",
+  "x = FROM OP FACTOR\ny = x\nTO + y",
+  "x = FROM\nx OP= FACTOR\nTO = x",
+  "GOAL = (FROM OP FACTOR).dropna().max() + 5",
+  "GOAL = ((FROM OP FACTOR) ** 2) ** 0.5",
+  "a_m / (FROM OP FACTOR) + a_m / GOAL",
+  "GOAL = x OP FACTOR\nx + FROM",
+  "def f(v): return v OP FACTOR\nTO = f(FROM)",
+  "def f(v): return v OP FACTOR > GOAL\nf(FROM)",
+  "for x in [GOAL, FROM OP FACTOR]: total += x",
+  "for x in [FROM, a_m]:\n GOAL = x OP FACTOR\n break",
+]
+
+test "after the advice for a wrong-way conversion, the value is right and there's no report" {
+  route = "k = 14.5038\n{routes[each(0..routes.size)]}"
+  for (from, to) in pairs() {
+    script = route.replace("FROM", "a_{from.name}").replace("GOAL", "b_{to.name}")
+    line = (script.lines().find_where(each => each.contains("FACTOR")) else panic("it has one")) + 1
+    for factor in factors_for(to.size / from.size) {
+      code = factor.written_in(script)
+      [report] = reports_of(code) else panic("expected one report for\n{code}")
+      way = if factor.is_divisor { "multiply by it" } else { "divide by it" }
+      is_turned = report.text.contains("`{factor.code}` on a.py:{line} goes the wrong way: {way}")
+      scale = if is_turned {
+        factor.turned().scale()
+      } else {
+        factor.scale() * (suggested_number(report) else 1.0)
+      }
+
+      expect (code, is_near(scale, from.size / to.size)) == (code, true)
+      if is_turned {
+        expect (code, clashes(factor.turned().written_in(script))) == (code, [])
+      }
+    }
+  }
+}
