@@ -6,7 +6,6 @@
 - Should a constant's value be checked as a conversion's is? `G = 32.174`, which is in ft/s², passes and is taken as m/s². But a script may mean something else by `G`.
 - Should a number be a count even where the sides then still clash? The ticket says that it isn't. So `pump_psi = 24 * stage_bar` is rightly reported, but its suggestion also divides by HOURS_PER_DAY, which gives a pressure 24 times too low that then passes. And `--units` gives h*bar/d for a `24 * stage_bar` that never meets another unit.
 - What should be suggested for a loop's item that then passes through a function's bare number? If another call has made the 100 in `def scaled(p): return p * 100` a conversion from bar, then converting an item to bar, as suggested, makes `scaled(x)` kPa, and its line may still clash. This is the one known exception to rule 6.
-- Should a wrong-way conversion be named as such? For `p_kpa = p_bar / 100`, with no kPa/bar in the table, the suggestion is to multiply by 100. That removes the clash, but unless the engineer sees that the `/ 100` must go, the line passes and is 100 times too low.
 - Should a report cite every line that made a number a plain factor? It doesn't for a cube, so after `x = (d_ft * 12) ** 3` and `x + v_ft3`, a clash of x with in³ leaves out the second line. Citing them all would add a line for each margin.
 - Should more values be followed? Each of these is unknown today, so a clash through it is missed. Following the first three would report some scripts that keep a mixed row there.
   - What's appended to an attribute or an outer variable, as in `self.ps.append(p_bar)`.
@@ -23,7 +22,7 @@
 3. Exponents and conversion ratios are exact fractions, and are never rounded.
 4. A variable with too little evidence stays unknown.
 5. A clash comes with the lines that established both sides.
-6. A suggested conversion goes the right way, and applying it removes the clash.
+6. A suggested conversion goes the right way. Doing what a suggestion says removes the clash, and never just cancels a conversion that it calls wrong-way.
 7. Checking a script never runs it or changes a file, and a script that couldn't be read never passes as clean.
 
 ## Other rules
@@ -67,6 +66,8 @@ Loops
 - A function is checked again for each mixed list that it's given, so a loop or a `sum` in it sees the items. The values of a dictionary, and of `*args`, are unknown.
 
 Reports
+- If turning one factor over would make the sides agree, the suggestion is just to do that. The factor has to be one of the table's conversions, by name or value, or its product's only bare number. Of several, the last written is named, and a product remembers six.
+- A factor isn't called wrong-way once its product has agreed with a unit as it stands, in any call or pass, and a number in such a product no longer counts as another bare one.
 - The line that made a bare number a plain factor is cited only if that number, alone or with others, could have been the conversion that some clash lacks. Only its first and second powers and its square root are tried.
 - A conversion that the table lacks is suggested as a line to add, raised until it has no root in it. It's suggested as a bare number instead if a plain factor in the scripts would then be read as it.
 

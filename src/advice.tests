@@ -70,14 +70,14 @@ fn factors_for(ratio: F64) -> List<Factor> {
 const routes: List<Text> = [
   "GOAL = FROM OP FACTOR",
   "FROM OP FACTOR > GOAL",
-  "GOAL = 1 OP FACTOR * -FROM",
-  "x = FROM OP FACTOR\ny = x\nTO + y",
-  "x = FROM\nx OP= FACTOR\nTO = x",
+  "GOAL = a_m / b_m OP FACTOR * -FROM",
+  "x = FROM OP FACTOR\ny = x\nGOAL + y",
+  "x = FROM\nx OP= FACTOR\nGOAL = x",
   "GOAL = (FROM OP FACTOR).dropna().max() + 5",
   "GOAL = ((FROM OP FACTOR) ** 2) ** 0.5",
   "a_m / (FROM OP FACTOR) + a_m / GOAL",
   "GOAL = x OP FACTOR\nx + FROM",
-  "def f(v): return v OP FACTOR\nTO = f(FROM)",
+  "def f(v): return v OP FACTOR\nGOAL = f(FROM)",
   "def f(v): return v OP FACTOR > GOAL\nf(FROM)",
   "for x in [GOAL, FROM OP FACTOR]: total += x",
   "for x in [FROM, a_m]:\n GOAL = x OP FACTOR\n break",
@@ -105,4 +105,51 @@ test "after the advice for a wrong-way conversion, the value is right and there'
       }
     }
   }
+}
+
+// Returns the factor that the last report turns over, with its line and what to do by it.
+fn turn(code: Str) -> Text {
+  report = reports_of(code).last() else return "no report"
+  advice = report.text.cut_text("  suggestion: `").1 else return "none"
+  "{advice.replace("` on a.py", "").replace(" goes the wrong way:", "").cut_text(" by it").0}"
+}
+
+test turn {
+  "a_m3h = 24 * b_m3d"                                      => "24:1 divide"
+  "a_psi = b_bar * (1 / PSI_PER_BAR)"                       => "PSI_PER_BAR:1 multiply"
+  "a_ft2 = b_m2 * M_PER_FT ** 2"                            => "M_PER_FT:1 divide"
+  "t_s = t_days / (24 * 60 * 60)"                           => "24 * 60 * 60:1 multiply"
+  "a_kpa = b_bar.div(1e2)"                                  => "1e2:1 multiply"
+  "def f(x):\n if c: x /= 100\n return x\na_kpa = f(b_bar)" => "100:2 multiply"
+
+  // Other numbers may then be conversions or counts.
+  "a_kpa = b_psi * 14.5038 * 100"                           => "14.5038:1 divide"
+  "a_psi = 24 * b_bar / PSI_PER_BAR"                        => "PSI_PER_BAR:1 multiply"
+
+  // A number that isn't the table's has to be its product's only bare one.
+  "a_kpa = b_psi / PSI_PER_BAR / 100"                       => "100:1 multiply"
+  "a_kpa = (0.9 * b_bar + c_bar) / 100"                     => "100:1 multiply"
+  "a_kpa = b_psi / 14.5038 / 100"                           => "none"
+  "x = b_bar * 90\na_kpa = x / 100"                         => "none"
+  "a_kpa = b_bar / BAR_TO_KPA"                              => "none"
+
+  // Turning one over has to be enough.
+  "a_kpa = b_bar / 100 + c_bar / 100"                       => "none"
+  "a_kpa = np.array([b_bar / 100, c_bar / 100])"            => "none"
+
+  // A product that has agreed is right as it stands, though a name in it may be wrong elsewhere.
+  "x = b_bar / 100\nx + a_bar\nx + c_kpa"                   => "none"
+  "def f(p): return p / PSI_PER_BAR\na_bar = f(b_psi)\nc_psi = f(d_bar)" => "none"
+  "for x in [a_psi, b_bar]: c_bar = x / 14.5038"            => "none"
+  "n = 24\na_h = b_days * n\nc_m3h = c_m3d * n"             => "n:3 divide"
+  "x = b_bar / 100\nx + 0.1 * x > c_kpa"                    => "100:1 multiply"
+
+  // Of several, the last is named.
+  "x = b_bar / PSI_PER_BAR\na_bar = x / 14.5038"            => "14.5038:2 multiply"
+  "a_kpa * 100 > b_bar / 100.0"                             => "100.0:1 multiply"
+}
+
+test "a wrong-way conversion is remembered through many margins" {
+  expect turn("x = b_bar / PSI_PER_BAR\n{"x = x * 1.01\n".repeat(20)}a_psi = x")
+    == "PSI_PER_BAR:1 multiply"
 }

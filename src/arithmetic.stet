@@ -15,11 +15,26 @@ fn Checker.binary(
     return @with_list(left, operator, right)
   }
 
-  if operator is :multiply | :divide | :floor_divide {
-    if left.value is :number(number) { @solver.note_factor(number.factor) }
-    if right.value is :number(number) { @solver.note_factor(number.factor) }
+  factors = match operator {
+    :multiply | :divide | :floor_divide => (
+      @as_factor(left, is_divisor: false),
+      @as_factor(right, is_divisor: operator is not :multiply),
+    )
+    :power => (@as_base(left, right.value), copy right)
+    else => return @calculate(left, operator, right, place)
   }
 
+  @calculate(factors.0, operator, factors.1, place)
+}
+
+// Does `binary` for operands that aren't texts or lists.
+fn Checker.calculate(
+  edit self,
+  left: Operand,
+  operator: Operator,
+  right: Operand,
+  place: Place,
+) -> Value {
   if left.value is :number(a) and right.value is :number(b) {
     is_sum = operator is :add | :subtract | :remainder
     if not is_sum or (a.own is none and b.own is none) { return @fold(a, operator, b, place) }

@@ -3,11 +3,13 @@ part arithmetic, builtins, calls, changes, cleaning, containers, flow, inventory
 part modules, numbers, objects, passes, variables
 
 import ./evidence { Fact, Reason }
-import ./findings { Action, Clash, Place, Remedy, Side, Source, Variable, Verdict, WrongFactor }
+import ./findings {
+  Action, Clash, Place, Remedy, Side, Source, Variable, Verdict, WrongFactor, WrongWay,
+}
 import ./fraction { Fraction }
 import ./labels { Label }
 import ./powers { Powers }
-import ./solver { Mismatch, Numeral, Quantity, Renaming, Solver, Trace }
+import ./solver { Mismatch, Numeral, Quantity, Renaming, Solver, Trace, Use }
 import ./syntax {
   Block, Call, Class, Comprehension, Each, Form, Function, FunctionKind, Loop, Node, Operator, Span,
   Statement,
@@ -286,5 +288,15 @@ fn Checker.report(
     remedy: Remedy { place: right.place, from: sides.right.unit, to: sides.left.unit },
   })
 
-  @clashes[(at, left.place, right.place, clash.remedy.place)] = clash
+  @clashes[(at, left.place, right.place, clash.remedy.place)] = Clash {
+    ..clash,
+    wrong_way: @wrong_way(sides),
+  }
+}
+
+// Of several factors that could be turned over, returns the last written.
+fn Checker.wrong_way(edit self, sides: Mismatch) -> WrongWay? {
+  found = @solver.wrong_ways(@known, sides)
+    .filter_map(use => WrongWay { place: use.place, is_divisor: try use.is_divisor })
+  found.max_by(way => (way.place.script, @span_at(way.place).line, @span_at(way.place).column))
 }

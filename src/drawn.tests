@@ -1,7 +1,7 @@
 // Drawn scripts with calls, loops, branches and bare numbers. Each report is put to use: the script
 // is cut down to the lines that it cites, or mended as it suggests, and then checked again.
 import sim
-import ./reports { Line, Report, Script, Suggestion, reports }
+import ./reports { Line, Report, Script, reports }
 import ./samples { sample_table }
 
 const opening = """
@@ -35,7 +35,7 @@ fn draw_term(variables: [Text]) -> Text {
     0..=5 => name
     6 | 7 => "{name} * {sim.one_of(numbers)}"
     8 => "{name} / {sim.one_of(numbers)}"
-    9 => "{name} * PSI_PER_BAR"
+    9 => "{name} {sim.one_of(["*", "/"])} PSI_PER_BAR"
     10 => "{sim.one_of(["scaled", "daily", "abs", "np.sqrt"])}({name})"
     else => "{name}.dropna().max()"
   }
@@ -133,11 +133,10 @@ test "the lines that a report cites make the same clash by themselves" (_run: u6
 
 // A loop may have a clash on the same line for each of its items. Mending an item puts a
 // parenthesis before it.
-fn blames_another_item(after: Report, mended: Suggestion) -> Bool {
-  after.blamed is some(span)
-    and span.line != after.at.number
-    and span.line == mended.span.line
-    and span.column != mended.span.column + 1
+fn blames_another_item(after: Report, before: Report) -> Bool {
+  (some(span), some(mended)) = (after.blamed, before.blamed) else return false
+  is_same = if before.turn is none { span.column == mended.column + 1 } else { span == mended }
+  span.line != after.at.number and span.line == mended.line and not is_same
 }
 
 // The one exception, which NOTES.md has as an open question. Once it's converted, a value may pass
@@ -150,10 +149,10 @@ fn is_rescaled(after: Report, before: Report) -> Bool {
 fn failed_suggestions(script: Script) -> List<Text> {
   before = reports(sample_table(), [script])
   before.filter_map(report => {
-    suggestion = try report.suggestion
-    after = reports(sample_table(suggestion.conversion else ""), suggestion.applied([script]))
+    mended = report.turn?.applied([script]) else (try report.suggestion).applied([script])
+    after = reports(sample_table(report.suggestion?.conversion else ""), mended)
     is_removed = after.all(each => {
-      each.at != report.at or blames_another_item(each, suggestion) or is_rescaled(each, report)
+      each.at != report.at or blames_another_item(each, report) or is_rescaled(each, report)
     })
 
     if is_removed { none } else { complaint(script, report, after) }

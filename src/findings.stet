@@ -28,8 +28,18 @@ pub data Side { place: Place, quantity: Quantity }
 // The code to convert, which removes a clash if these two units measure the same thing.
 pub data Remedy { place: Place, from: Unit, to: Unit }
 
+// A factor that removes a clash if it's turned over.
+pub data WrongWay { place: Place, is_divisor: Bool }
+
 // The right side is the one that arrives: the term that's added, or the value that's assigned.
-pub data Clash { at: Place, action: Action, left: Side, right: Side, remedy: Remedy }
+pub data Clash {
+  at: Place,
+  action: Action,
+  left: Side,
+  right: Side,
+  remedy: Remedy,
+  wrong_way: WrongWay? = none,  // what's suggested in place of the remedy
+}
 
 pub fn Clash.headline(self, known: UnitTable) -> Text {
   (left, right) = (unit_text(known, @left.quantity), unit_text(known, @right.quantity))

@@ -82,8 +82,8 @@ test "a conversion that's suggested for a root is one that the table takes" {
 }
 
 test "a conversion isn't suggested for the table if a plain factor would become it" {
-  expect run("-t units a.py", "a_psi + b_kpa * 6.895") == 1
-  expect Stdout.out.contains("  suggestion: multiply `b_kpa * 6.895` by 0.145038\n")
+  expect run("-t units a.py", "a_psi + 0.9 * b_kpa * 6.895") == 1
+  expect Stdout.out.contains("  suggestion: multiply `0.9 * b_kpa * 6.895` by 0.145038\n")
 }
 
 test "but it is if that number is already read as it, or isn't a factor" {

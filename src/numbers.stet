@@ -47,6 +47,49 @@ fn negated(value: Value) -> Value {
   :number(Number { ..number, value: number.value?.negated() })
 }
 
+// Returns an operand that a script multiplies or divides by.
+fn Checker.as_factor(edit self, operand: Operand, is_divisor: Bool) -> Operand {
+  if operand.value is :number(number) { @solver.note_factor(number.factor) }
+  value = @as_used(operand) else copy operand.value
+  if factor_of(value) is some(factor) { @solver.note_direction(factor, is_divisor) }
+  Operand { ..operand, value }
+}
+
+// In `M_PER_FT ** 2`, it's the base that is one of the table's conversions.
+fn Checker.as_base(edit self, base: Operand, exponent: Value) -> Operand {
+  is_positive = exponent is :number(Number { value: some(value), .. }) and not value.is_negative()
+  if not is_positive or not @is_conversion(base) { return copy base }
+  Operand { ..base, value: @as_used(base) else base.value }
+}
+
+// Returns a number or a conversion with a note of where it's written, unless its parts have theirs.
+fn Checker.as_used(edit self, operand: Operand) -> Value? {
+  factor = try factor_of(operand.value)
+  if not factor.uses.is_one() and @name_at(operand.place) is none { return none }
+  (is_conversion, is_bare_number) = (@is_conversion(operand), is_bare(operand.value))
+  if not is_conversion and not (is_bare_number and not factor.numerals.is_one()) { return none }
+  unit = try @solver.known_unit(factor)
+  use = Use { place: operand.place, unit, is_conversion, is_bare: is_bare_number }
+  used = @solver.used(factor, use)
+  if operand.value is :number(number) {
+    :number(Number { ..number, factor: used })
+  } else {
+    :quantity(used)
+  }
+}
+
+// Says whether this is one of the table's conversions, by name or by value.
+fn Checker.is_conversion(edit self, operand: Operand) -> Bool {
+  unit = @solver.known_unit(factor_of(operand.value) else return false) else return false
+  if unit.is_one() or not @known.units.are_convertible(unit, Powers.one()) { return false }
+  if @name_at(operand.place) is some(name) and labels.of_value(@known, name) is some(label) {
+    return label.is_conversion and labels.is_listed(@known, unit)
+  }
+
+  operand.value is :number(Number { value: some(value), .. })
+    and labels.of_number(@known, value.abs()).any(label => label.is_conversion)
+}
+
 // With a bare number in it the result is bare too, so `200 * PSI_PER_BAR` may be a pressure.
 fn Checker.fold(edit self, left: Number, operator: Operator, right: Number, place: Place) -> Value {
   var factor =
@@ -57,7 +100,11 @@ fn Checker.fold(edit self, left: Number, operator: Operator, right: Number, plac
   if @as_constant(value, place, is_bare: left.own is none and right.own is none) is some(constant) {
     // The 24 in `1 / 24` may still be a count.
     is_same = not value.is_whole() and factor.unit == constant.unit and constant.unknowns.is_one()
-    factor = if is_same { Quantity { ..constant, numerals: factor.numerals } } else { constant }
+    factor = if is_same {
+      Quantity { ..constant, numerals: factor.numerals, uses: factor.uses }
+    } else {
+      constant
+    }
   } else if operator is not :multiply | :divide
       and factor.unknowns.is_one()
       and factor.unit.is_one() {

@@ -11,6 +11,7 @@ pub data Numeral {
   fact: Fact,
   depth: Size,
   may_be_count: Bool = false,
+  use: Int? = none,  // a position in Solver.uses, once it's a factor
 }
 
 type Reading {
@@ -184,7 +185,17 @@ pub fn Solver.reconcile(
     }
   }
 
+  if clash is none { @note_agreement(sides) }
   clash
+}
+
+// Says whether some reading of their numerals makes the two agree, without making it.
+pub fn Solver.could_agree(edit self, known: UnitTable, left: Quantity, right: Quantity) -> Bool {
+  claim @is_tidied_from(old self)
+
+  sides = Mismatch { left: @settle(left), right: @settle(right) }
+  open = factors_of(sides.right.numerals.over(sides.left.numerals))
+  sides.left.unknowns == sides.right.unknowns and @shortest_plan(known, sides, open) is not none
 }
 
 fn Solver.reconcile_settled(edit self, known: UnitTable, sides: Mismatch, fact: Fact) -> Mismatch? {
@@ -635,9 +646,12 @@ pub fn Solver.any_of(edit self, paths: [Quantity]) -> Quantity {
     present = @settle(merged).numerals
     for key, exponent in @settle(other).numerals.exponents {
       is_plain = @readings[key].numeral.unit.is_one()
-      if is_plain and not present.exponents.has(key) { merged.numerals.multiply_by(key, exponent) }
+      if not is_plain or present.exponents.has(key) { continue }
+      merged.numerals.multiply_by(key, exponent)
+      if @readings[key].numeral.use is some(use) { merged.uses.multiply_by(use, exponent) }
     }
 
+    merged.uses = @fewer_uses(take merged.uses)
     merged = @trimmed(merged)
   }
 
@@ -647,8 +661,12 @@ pub fn Solver.any_of(edit self, paths: [Quantity]) -> Quantity {
 // Returns `first` with only the numerals that `other` has too, so that it can stand for both.
 pub fn Solver.shared(edit self, known: UnitTable, first: Quantity, other: Quantity) -> Quantity {
   var kept = @settle(first)
-  if kept.numerals.is_one() { return first }
-  var others = factors_of(@settle(other).numerals.inverse())
+  if kept.numerals.is_one() and kept.uses.is_one() { return first }
+  settled = @settle(other)
+
+  // Turning over a factor of just one of them wouldn't mend the other.
+  if kept.uses != settled.uses { kept.uses = Powers.one() }
+  var others = factors_of(settled.numerals.inverse())
   for factor in factors_of(kept.numerals) {
     if others.find_where(each => @cancel(known, factor, each)) is some(at) {
       _ = others.remove(at)

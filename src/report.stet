@@ -5,7 +5,7 @@ import ./conversions { Step }
 import ./evidence { Evidence, Reason }
 import ./fraction { Fraction }
 import ./labels
-import ./findings { Clash, Place, Remedy, Side, Source, Variable, WrongFactor, unit_text }
+import ./findings { Clash, Place, Remedy, Side, Source, Variable, WrongFactor, WrongWay, unit_text }
 import ./powers { Powers }
 import ./unit_table { UnitTable }
 import ./units { Unit }
@@ -44,7 +44,23 @@ fn Writer.opening(self, place: Place, headline: Str) -> List<Text> {
 
 fn Writer.clash(self, clash: Clash) -> Text {
   opening = @opening(clash.at, clash.headline(@known))
-  paragraph(opening + @side(clash.left) + @side(clash.right) + @advice(clash.remedy))
+  advice: List<Text> = if clash.wrong_way is some(factor) {
+    [@turning(factor)]
+  } else {
+    @advice(clash.remedy)
+  }
+
+  paragraph(opening + @side(clash.left) + @side(clash.right) + advice)
+}
+
+fn Writer.turning(self, factor: WrongWay) -> Text {
+  change = if factor.is_divisor {
+    "multiply by it instead of dividing"
+  } else {
+    "divide by it instead of multiplying"
+  }
+
+  "  suggestion: `{@code(factor.place)}` on {@location(factor.place)} goes the wrong way: {change}"
 }
 
 fn Writer.wrong_factor(self, wrong: WrongFactor) -> Text {
@@ -79,8 +95,8 @@ fn Writer.suggestion(self, remedy: Remedy) -> Text {
   "add `{line}` to the table, and {action} {factor}"
 }
 
-// If kPa/bar were in the table, the 100 in `p_kpa = p_bar / 100` would be read as it, and the line
-// would still clash. So there the conversion is written as a number.
+// If kPa/bar were in the table, the 100 in `p_kpa = p_bar * 90 / 100` would be read as it, and the
+// line would still clash. So there the conversion is written as a number.
 fn Writer.as_number(self, conversion: Unit) -> Text? {
   value = try @known.units.ratio(Powers.one(), conversion)
   inverse = try value.inverse()

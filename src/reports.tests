@@ -12,6 +12,9 @@ pub data Side { code: Text, unit: Text, cited: List<Line> }
 // `conversion` is a line for the table, if it needs one. `span` is where in `path` the code is.
 pub data Suggestion { conversion: Text?, factor: Text, exact: Text, path: Text, span: Span }
 
+// A factor that's said to go the wrong way.
+pub data Turn { is_divisor: Bool, path: Text, span: Span }
+
 // `blamed` is the code that would have to be converted, whether or not it can be.
 pub data Report {
   text: Text,
@@ -20,6 +23,7 @@ pub data Report {
   sides: List<Side>,
   blamed: Span? = none,
   suggestion: Suggestion? = none,
+  turn: Turn? = none,
 }
 
 // Returns the report of each clash, in the order that they're found, and then of each wrong factor.
@@ -34,7 +38,13 @@ pub fn reports(known: UnitTable, scripts: [Script]) -> List<Report> {
     script = sources[place.script].script
     span = script.expressions[place.node].span
     suggestion = read_suggestion(text, script.excerpt(span), sources[place.script].path, span)
-    found.push(Report { ..read_report(text), blamed: span, suggestion })
+    turn = clash.wrong_way.map(factor => Turn {
+      is_divisor: text.ends_with("multiply by it instead of dividing\n"),
+      path: sources[factor.place.script].path,
+      span: sources[factor.place.script].script.expressions[factor.place.node].span,
+    })
+
+    found.push(Report { ..read_report(text), blamed: span, suggestion, turn })
   }
 
   (analysis.clashes, analysis.wrong_factors) = ([], wrong_factors)
@@ -66,7 +76,7 @@ fn read_report(text: Str) -> Report {
 }
 
 fn read_suggestion(text: Str, code: Str, path: Str, span: Span) -> Suggestion? {
-  if not text.contains("  suggestion: ") { return none }
+  if not text.contains("  suggestion: ") or text.contains(" goes the wrong way: ") { return none }
   Suggestion {
     conversion: between(text, "suggestion: add `", "` to the table"),
     factor: between(text, "multiply `{code}` by ", "\n") else panic("it names the code"),
@@ -91,5 +101,17 @@ pub fn Suggestion.applied(self, scripts: [Script]) -> List<Script> {
     "{head}(({code}) * ({@factor})){tail}"
   }
 
+  changed
+}
+
+// Returns the scripts with the other operator before the factor.
+pub fn Turn.applied(self, scripts: [Script]) -> List<Script> {
+  var changed = copy scripts
+  edit script = changed.first_where(each => each.path == @path) else panic("it's in a script")
+  edit line = script.lines[@span.line - 1]
+  (before, after) = if @is_divisor { (u8('/'), "*") } else { (u8('*'), "/") }
+  (head, some(gap)) = line[..@span.column].cut_last(before) else panic("it has an operator")
+  if gap is not " " | "= " { panic("the factor doesn't go the way that the report says") }
+  line = "{head}{after}{gap}{line[@span.column..]}"
   changed
 }

@@ -3,9 +3,10 @@
 // Units multiply, so equations between them are linear in their exponents, and this is Gaussian
 // elimination over exact fractions. An equation that contradicts the earlier ones is a clash, and
 // teaches nothing.
-part asides, numerals, plans, worlds
+part asides, directions, numerals, plans, worlds
 
 import ./evidence { Evidence, Fact, Reason }
+import ./findings { Place }
 import ./fraction { Fraction }
 import ./labels
 import ./math/rational {
@@ -19,11 +20,11 @@ import ./unit_table { UnitTable, is_written_for }
 import ./units { Atom, Unit, Units }
 
 // The unit of a value: a product of unknowns and of the table's units.
-// the bare numbers that it's a multiple of
 pub data Quantity {
   unknowns: Powers,
   unit: Unit,
-  numerals: Powers = Powers.one(),
+  numerals: Powers = Powers.one(),  // the bare numbers that it's a multiple of
+  uses: Powers = Powers.one(),      // its factors in Solver.uses, which solving ignores
   reason: Reason = none,
   trace: Trace? = none,
 }
@@ -64,6 +65,7 @@ pub fn Quantity.raised(self, exponent: Fraction) -> Quantity {
     unknowns: @unknowns.raised(exponent),
     unit: @unit.raised(exponent),
     numerals: @numerals.raised(exponent),
+    uses: @uses.raised(exponent),
     reason: @reason,
     trace: @trace?.raised(exponent),
   }
@@ -80,6 +82,8 @@ pub type Solver {
   readings: List<Reading>,
   pub evidence: Evidence,
   factors: Set<Int> = Set(),  // the numerals that something has been multiplied or divided by
+  uses: List<Use> = [],
+  agreed: Set<Place> = Set(),  // the uses whose product has agreed with a unit as it stands
   solving_order: ProofOnly<List<Int>> = proof_only([]),
   reading_order: ProofOnly<List<Int>> = proof_only([]),
 }
@@ -116,6 +120,8 @@ pub fn Solver.product(
   left.unknowns.multiply(right.unknowns, exponent)
   left.unit.multiply(right.unit, exponent)
   left.numerals.multiply(right.numerals, exponent)
+  left.uses.multiply(right.uses, exponent)
+  left.uses = @fewer_uses(take left.uses)
   left.reason = @evidence.both(left.reason, right.reason)
   left.trace = trace_of_product(left.trace, right.trace?.raised(exponent))
   prove every world: World {
@@ -217,6 +223,7 @@ fn Solver.substitute(edit self, quantity: Quantity) -> Quantity {
 
   var done = Quantity.of(copy quantity.unit, quantity.reason)
   done.numerals = copy quantity.numerals
+  done.uses = copy quantity.uses
   done.trace = copy quantity.trace
   spec var left = quantity.unknowns.entries()
   prove every world: World { world.is_partway(done, left, quantity) } by {

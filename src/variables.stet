@@ -147,7 +147,7 @@ fn Checker.assign_variable(edit self, name: Str, place: Place, operand: Operand)
     if held.value == operand.value { return }
     if held.value is :quantity(before)
         and operand.value is :quantity(after)
-        and Quantity { ..before, numerals: after.numerals } == after {
+        and Quantity { ..before, numerals: after.numerals, uses: after.uses } == after {
       return @bind(name, Operand { value: operand.value, place: held.place })
     }
   }

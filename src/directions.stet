@@ -1,0 +1,89 @@
+// Conversions that go the wrong way. After `p_kpa = p_bar / 100`, multiplying by 100 would remove
+// the clash and leave the pressure 100 times too low. So a product remembers where its numbers and
+// conversions are written, and a clash tries turning each of them over.
+part of solver
+
+// A number or a conversion, where a script uses it as a factor.
+pub data Use {
+  place: Place,
+  unit: Unit,
+  is_conversion: Bool,  // whether it's one of the table's
+  is_bare: Bool,
+  is_divisor: Bool? = none,  // none while it's only the base of a power
+}
+
+// A long chain of products would otherwise take quadratic time.
+const max_uses = 6
+
+// Returns the factor with this as its only use.
+pub fn Solver.used(edit self, take factor: Quantity, take use: Use) -> Quantity {
+  @uses.push(use)
+  for key, _ in factor.numerals.exponents { @readings[key].numeral.use = @uses.size - 1 }
+  factor.uses = Powers.of(@uses.size - 1)
+  factor
+}
+
+// Notes which way a factor goes, unless an earlier product has said.
+pub fn Solver.note_direction(edit self, factor: Quantity, is_divisor: Bool) {
+  for key, _ in factor.uses.exponents {
+    @uses[key].is_divisor = @uses[key].is_divisor else is_divisor
+  }
+}
+
+// Keeps the uses that are likeliest to be named: the latest conversions that haven't agreed.
+fn Solver.fewer_uses(self, take uses: Powers) -> Powers {
+  while uses.exponents.size > max_uses {
+    dropped = uses.exponents.entry_list().min_by(entry => {
+      (not @has_agreed(entry.key), @uses[entry.key].is_conversion, entry.key)
+    }) else panic("there are too many")
+
+    uses.multiply_by(dropped.key, dropped.value.negated())
+  }
+
+  uses
+}
+
+// This goes by the code, as turning a factor over would turn it in every call and every pass.
+fn Solver.has_agreed(self, use: Int) -> Bool { @agreed.has(@uses[use].place) }
+
+// Notes the factors that these sides agree with as they stand.
+fn Solver.note_agreement(edit self, sides: Mismatch) {
+  if sides.left.unknowns != sides.right.unknowns { return }
+  for key, _ in sides.left.uses.over(sides.right.uses).exponents { @agreed.add(@uses[key].place) }
+}
+
+// Returns each factor that would make the sides agree if it were turned over.
+pub fn Solver.wrong_ways(edit self, known: UnitTable, sides: Mismatch) -> List<Use> {
+  suspects = @suspects(sides.left) + @suspects(sides.right)
+  suspects.filter(use => {
+    @could_agree(known, @turned(sides.left, use.place), @turned(sides.right, use.place))
+  })
+}
+
+// Beside another bare number, one that isn't the table's may well be the 100 of a percentage.
+fn Solver.suspects(self, product: Quantity) -> List<Use> {
+  bare = product.numerals.exponents.keys()
+    .map(key => @readings[key].numeral.use)
+    .filter(use => use is not some(key) or (@uses[key].is_bare and not @has_agreed(key)))
+  product.uses.exponents.keys()
+    .filter(key => not @has_agreed(key) and (@uses[key].is_conversion or bare == [some(key)]))
+    .map(key => @uses[key])
+}
+
+// Returns what a product would be if the factor at `place` were turned over.
+fn Solver.turned(self, product: Quantity, place: Place) -> Quantity {
+  var turned = copy product
+  for key, exponent in product.uses.exponents {
+    if @uses[key].place == place {
+      turned.unit.multiply(@uses[key].unit, exponent.times(Fraction.whole(-2)))
+    }
+  }
+
+  for key, exponent in product.numerals.exponents {
+    if @readings[key].numeral.use is some(use) and @uses[use].place == place {
+      turned.numerals.multiply_by(key, exponent.times(Fraction.whole(-2)))
+    }
+  }
+
+  turned
+}
