@@ -178,9 +178,9 @@ const vessel_table = """
   conversion SECONDS_PER_MINUTE = s/min
   """
 
-fn run_on_vessel(code: Str) -> u8 {
+fn run_on_vessel(code: Str, options: Str = "") -> u8 {
   Fs.files["vessel"] = copy vessel_table.bytes
-  run("--table vessel a.py", code)
+  run("--table vessel {options} a.py", code)
 }
 
 test "a cleaned column keeps its unit, and a count doesn't" {
@@ -479,6 +479,42 @@ test "so is one of the table's conversions, but not one bare number of several" 
         that factor is exactly 100
 
     3 clashes in 1 script
+
+    """
+}
+
+test "a whole number is a count even where the sides still clash" {
+  code = """
+    pump_psi = 24 * stage_bar
+    head = 24 * stage_bar
+    q_bpd = 24 * q_m3h
+    """
+  expect run_on_vessel(code, "--units") == 1
+  expect Stdout.out == """
+    a.py:1: pump_psi is psi
+    a.py:2: head is bar
+    a.py:3: q_bpd is bbl/d
+
+    a.py:1: assigns bar to psi
+        pump_psi = 24 * stage_bar
+      `pump_psi` is psi
+        a.py:1: pump_psi has the suffix _psi
+      `24 * stage_bar` is bar
+        a.py:1: stage_bar has the suffix _bar
+      suggestion: multiply `24 * stage_bar` by PSI_PER_BAR
+        that factor is exactly 129032000000000/8896443230521, or about 14.5038
+
+    a.py:3: assigns m^3/d to bbl/d
+        q_bpd = 24 * q_m3h
+      `q_bpd` is bbl/d
+        a.py:3: q_bpd has the suffix _bpd
+      `24 * q_m3h` is m^3/d
+        a.py:3: 24 is read as HOURS_PER_DAY
+        a.py:3: q_m3h has the suffix _m3h
+      suggestion: multiply `24 * q_m3h` by BBL_PER_M3
+        that factor is exactly 62500000000/9936705933, or about 6.28981
+
+    2 clashes in 1 script
 
     """
 }
