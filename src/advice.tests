@@ -1,6 +1,8 @@
 // Does what a report suggests, and works out in plain numbers whether the value is then right.
+import ./checker
+import ./report
 import ./reports { Report, Script, reports }
-import ./samples { clashes, sample_table }
+import ./samples { clashes, sample_table, source }
 
 // `size` is in pascals, or in cubic metres per day.
 table Measure | is_rate: Bool | size: F64 {
@@ -24,8 +26,8 @@ fn reports_of(code: Str) -> List<Report> {
 }
 
 // Returns the number that a report says to multiply by.
-fn suggested_number(report: Report) -> F64? {
-  (above, below) = (try report.suggestion).exact.cut('/')
+fn suggested_number(found: Report) -> F64? {
+  (above, below) = (try found.suggestion).exact.cut('/')
   (try above.to_float()) / (try (below else "1").to_float())
 }
 
@@ -90,13 +92,13 @@ test "after the advice for a wrong-way conversion, the value is right and there'
     line = (script.lines().find_where(each => each.contains("FACTOR")) else panic("it has one")) + 1
     for factor in factors_for(to.size / from.size) {
       code = factor.written_in(script)
-      [report] = reports_of(code) else panic("expected one report for\n{code}")
+      [found] = reports_of(code) else panic("expected one report for\n{code}")
       way = if factor.is_divisor { "multiply by it" } else { "divide by it" }
-      is_turned = report.text.contains("`{factor.code}` on a.py:{line} goes the wrong way: {way}")
+      is_turned = found.text.contains("`{factor.code}` on a.py:{line} goes the wrong way: {way}")
       scale = if is_turned {
         factor.turned().scale()
       } else {
-        factor.scale() * (suggested_number(report) else 1.0)
+        factor.scale() * (suggested_number(found) else 1.0)
       }
 
       expect (code, is_near(scale, from.size / to.size)) == (code, true)
@@ -109,8 +111,8 @@ test "after the advice for a wrong-way conversion, the value is right and there'
 
 // Returns the factor that the last report turns over, with its line and what to do by it.
 fn turn(code: Str) -> Text {
-  report = reports_of(code).last() else return "no report"
-  advice = report.text.cut_text("  suggestion: `").1 else return "none"
+  found = reports_of(code).last() else return "no report"
+  advice = found.text.cut_text("  suggestion: `").1 else return "none"
   "{advice.replace("` on a.py", "").replace(" goes the wrong way:", "").cut_text(" by it").0}"
 }
 
@@ -152,4 +154,47 @@ test turn {
 test "a wrong-way conversion is remembered through many margins" {
   expect turn("x = b_bar / PSI_PER_BAR\n{"x = x * 1.01\n".repeat(20)}a_psi = x")
     == "PSI_PER_BAR:1 multiply"
+}
+
+// Returns the reports, and the unit of each variable that's called x.
+fn output_for(code: Str) -> List<Text> {
+  (known, sources) = (sample_table(), [source(code)])
+  analysis = checker.analyze(known, sources, lists_variables: true)
+  report.of_findings(known, sources, analysis)
+    + report.of_variables(known, sources, analysis)
+      .lines()
+      .filter(line => line.contains(": x is"))
+      .map(line => "{line}")
+}
+
+// Each sets COUNT of a_bar against GOAL, if against anything.
+const counting_routes: List<Text> = [
+  "x = COUNT * a_bar",
+  "GOAL = COUNT * a_bar",
+  "a_bar / COUNT > GOAL",
+  "x = 1 / COUNT * a_bar\nGOAL - x",
+  "x = COUNT * COUNT * a_bar\nGOAL = x",
+  "COUNT * a_bar + COUNT * GOAL",
+  "y = a_bar\ny *= COUNT\nGOAL = y",
+  "x = COUNT * a_bar\ny = COUNT * b_bar\nx + y\ny + GOAL",
+  "x = COUNT * a_bar\nx + COUNT * x > GOAL",
+  "GOAL = COUNT * a_bar / 100",
+  "GOAL = COUNT * a_bar / PSI_PER_BAR",
+  "GOAL = COUNT * a_bar * (q_m3h * HOURS_PER_DAY / q_m3d)",
+  "k = 1.1\nb_psi = COUNT * a_bar * k",
+  "def f(p):\n x = COUNT * p\n return x\nGOAL = f(a_bar)",
+  "for p in [GOAL, a_bar]: GOAL += COUNT * p",
+  "for p in [GOAL, COUNT * a_bar]: GOAL += p",
+  "y = COUNT * a_bar if c else GOAL",
+]
+
+test "a count is reported, listed and kept in the advice just as any other number is" {
+  route = counting_routes[each(0..counting_routes.size)]
+  for (count, other) in [("24", "23"), ("60", "59"), ("3600", "3599"), ("86400", "86399")] {
+    for goal in ["b_psi", "b_kpa", "b_m"] {
+      code = route.replace("GOAL", goal)
+      expected = output_for(code.replace("COUNT", other)).map(text => text.replace(other, count))
+      expect output_for(code.replace("COUNT", count)) == expected
+    }
+  }
 }
