@@ -4,7 +4,6 @@
 - Should a ratio of two units of one kind be reported when it meets a bare number? `if p_bar / rating_psi > 0.9` passes, since 0.9 takes the unit bar/psi, though the test is off 14.5 times. Reporting it would also report a real ratio, as in `gas_scf / oil_bbl > 500`.
 - Should a named number be reported if it's solved as a conversion that the table lacks? With `k = 1.1`, both `p_kpa = p_bar * k` and `q_m3h * k > cap_bpd` pass, and so does `KPA_PER_BAR = 1000`. They look just like a real ratio. Listing the conversion in the table gets them reported.
 - Should a constant's value be checked as a conversion's is? `G = 32.174`, which is in ft/s², passes and is taken as m/s². But a script may mean something else by `G`.
-- Should a number be a count even where the sides then still clash? The ticket says that it isn't. So `pump_psi = 24 * stage_bar` is rightly reported, but its suggestion also divides by HOURS_PER_DAY, which gives a pressure 24 times too low that then passes. And `--units` gives h*bar/d for a `24 * stage_bar` that never meets another unit.
 - What should be suggested for a loop's item that then passes through a function's bare number? If another call has made the 100 in `def scaled(p): return p * 100` a conversion from bar, then converting an item to bar, as suggested, makes `scaled(x)` kPa, and its line may still clash. This is the one known exception to rule 6.
 - Should a report cite every line that made a number a plain factor? It doesn't for a cube, so after `x = (d_ft * 12) ** 3` and `x + v_ft3`, a clash of x with in³ leaves out the second line. Citing them all would add a line for each margin.
 - Should more values be followed? Each of these is unknown today, so a clash through it is missed. Following the first three would report some scripts that keep a mixed row there.
@@ -22,7 +21,7 @@
 3. Exponents and conversion ratios are exact fractions, and are never rounded.
 4. A variable with too little evidence stays unknown.
 5. A clash comes with the lines that established both sides.
-6. A suggested conversion goes the right way. Doing what a suggestion says removes the clash, and never just cancels a conversion that it calls wrong-way.
+6. A suggested conversion goes the right way. Doing what a suggestion says removes the clash, keeps a count in the result, and never just cancels a conversion that it calls wrong-way.
 7. Checking a script never runs it or changes a file, and a script that couldn't be read never passes as clean.
 
 ## Other rules
@@ -35,7 +34,7 @@ Numbers
 - A bare number takes the unit of what it's added to, compared with or stored in. As a factor it has no unit, unless it's the value of one of the table's constants. So `p_bar = 0.0981 * depth_m` is reported until that gradient has a name.
 - A number stands for a constant, or for a conversion's inverse, if it's within 0.1% of it. A whole value has to be exact, and one near 1 has to be closer, so that 1.02 stays a margin.
 - Where two sides would clash, a bare factor that's just the ratio needed, by the same closeness, is the conversion, whether or not the table names it. So are several whose product is, as in `p_bar * 100 * 1000`. Any other number stays a plain factor, and a suggestion leaves it in.
-- A whole number that's read as a conversion is a plain count instead if the sides then agree, and their unit is written with neither of that conversion's two units. So `24 * stage_bar` may be bar, while `daily_m3d = 24 * q_m3d` is reported. A unit that's another name for a rate, as `bpd` may be for bbl/d, counts as written with its divisor.
+- A whole number that's read as a conversion is a plain count instead if neither side is then written with either of that conversion's two units. Where the sides still clash, the report is as for any other number, and `--units` follows the same rule. So `24 * stage_bar` is bar, while `daily_m3d = 24 * q_m3d` is reported. A unit that's another name for a rate, as `bpd` may be for bbl/d, counts as written with its divisor.
 - The first unit that a product meets and can agree with is its unit from then on. A function's product is one product in all the calls whose arguments give it the same unit.
 - Of a product's bare factors, only the six furthest from 1 can be read in these ways, and at most four at once.
 - A number that fits two constants with different units is unknown.

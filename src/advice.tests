@@ -190,11 +190,14 @@ const counting_routes: List<Text> = [
 
 test "a count is reported, listed and kept in the advice just as any other number is" {
   route = counting_routes[each(0..counting_routes.size)]
-  for (count, other) in [("24", "23"), ("60", "59"), ("3600", "3599"), ("86400", "86399")] {
+  for (count, other) in [("24", "23"), ("60", "59"), ("3600", "3500"), ("86400", "86000")] {
     for goal in ["b_psi", "b_kpa", "b_m"] {
       code = route.replace("GOAL", goal)
-      expected = output_for(code.replace("COUNT", other)).map(text => text.replace(other, count))
-      expect output_for(code.replace("COUNT", count)) == expected
+      outputs = [count, other].map(number => {
+        output_for(code.replace("COUNT", number)).join("\n").replace(other, count)
+      })
+
+      expect outputs[0] == outputs[1]
     }
   }
 }

@@ -269,7 +269,24 @@ fn Checker.require_label(edit self, action: Action, place: Place, operand: Opera
 // Gives the two the same unit, or returns why they can't have it.
 fn Checker.mismatch(edit self, left: Operand, right: Operand) -> Mismatch? {
   (expected, found) = (try quantity_of(left.value), try quantity_of(right.value))
-  @solver.reconcile(@known, expected, found, @fact(right.place))
+  sides = try @solver.reconcile(@known, expected, found, @fact(right.place))
+
+  // The solver doesn't read a count that both sides have, as in `x + 24 * x` after `x = 24 * a_m`.
+  counts = @solver.counts_in(@known, [sides.left, sides.right])
+  if counts.is_empty() { return sides }
+  plain = @without_counts(sides, counts)
+  if @solver.reconcile(@known, plain.left, plain.right, @fact(right.place)) is none {
+    none
+  } else {
+    sides
+  }
+}
+
+fn Checker.without_counts(edit self, sides: Mismatch, counts: [Int]) -> Mismatch {
+  Mismatch {
+    left: @solver.without_counts(sides.left, counts),
+    right: @solver.without_counts(sides.right, counts),
+  }
 }
 
 fn Checker.report(
@@ -280,23 +297,23 @@ fn Checker.report(
   sides: Mismatch,
   at: Place,
 ) {
-  clash = @in_terms_of_items(Clash {
+  counts = @solver.counts_in(@known, [sides.left, sides.right])
+  shown = @without_counts(sides, counts)
+  direct = Clash {
     at,
     action,
-    left: Side { place: left.place, quantity: sides.left },
-    right: Side { place: right.place, quantity: sides.right },
-    remedy: Remedy { place: right.place, from: sides.right.unit, to: sides.left.unit },
-  })
-
-  @clashes[(at, left.place, right.place, clash.remedy.place)] = Clash {
-    ..clash,
-    wrong_way: @wrong_way(sides),
+    left: Side { place: left.place, quantity: shown.left },
+    right: Side { place: right.place, quantity: shown.right },
+    remedy: Remedy { place: right.place, from: shown.right.unit, to: shown.left.unit },
   }
+
+  clash = Clash { ..@in_terms_of_items(direct, counts), wrong_way: @wrong_way(sides, counts) }
+  @clashes[(at, left.place, right.place, clash.remedy.place)] = clash
 }
 
 // Of several factors that could be turned over, returns the last written.
-fn Checker.wrong_way(edit self, sides: Mismatch) -> WrongWay? {
-  found = @solver.wrong_ways(@known, sides)
+fn Checker.wrong_way(edit self, sides: Mismatch, counts: [Int]) -> WrongWay? {
+  found = @solver.wrong_ways(@known, sides, counts)
     .filter_map(use => WrongWay { place: use.place, is_divisor: try use.is_divisor })
   found.max_by(way => (way.place.script, @span_at(way.place).line, @span_at(way.place).column))
 }

@@ -53,21 +53,23 @@ fn Solver.note_agreement(edit self, sides: Mismatch) {
 }
 
 // Returns each factor that would make the sides agree if it were turned over.
-pub fn Solver.wrong_ways(edit self, known: UnitTable, sides: Mismatch) -> List<Use> {
-  suspects = @suspects(sides.left) + @suspects(sides.right)
+pub fn Solver.wrong_ways(edit self, known: UnitTable, sides: Mismatch, counts: [Int]) -> List<Use> {
+  suspects = @suspects(sides.left, counts) + @suspects(sides.right, counts)
   suspects.filter(use => {
     @could_agree(known, @turned(sides.left, use.place), @turned(sides.right, use.place))
   })
 }
 
 // Beside another bare number, one that isn't the table's may well be the 100 of a percentage.
-fn Solver.suspects(self, product: Quantity) -> List<Use> {
+fn Solver.suspects(self, product: Quantity, counts: [Int]) -> List<Use> {
   bare = product.numerals.exponents.keys()
     .map(key => @readings[key].numeral.use)
     .filter(use => use is not some(key) or (@uses[key].is_bare and not @has_agreed(key)))
-  product.uses.exponents.keys()
-    .filter(key => not @has_agreed(key) and (@uses[key].is_conversion or bare == [some(key)]))
-    .map(key => @uses[key])
+  product.uses.exponents.keys().filter_map(key => {
+    is_count = counts.any(count => @readings[count].numeral.use == key)
+    is_suspect = (@uses[key].is_conversion and not is_count) or bare == [some(key)]
+    if is_suspect and not @has_agreed(key) { @uses[key] } else { none }
+  })
 }
 
 // Returns what a product would be if the factor at `place` were turned over.

@@ -25,7 +25,7 @@ fn Checker.inventory(edit self) -> List<Variable> {
 
 fn Checker.verdict(edit self, value: Value, scope: ScopeId) -> Verdict {
   quantity = quantity_of(value) else return :unknown
-  if @solver.known_unit(quantity) is some(unit) { return :known(unit) }
+  if @listed_unit(quantity) is some(unit) { return :known(unit) }
   if value is :number(number) and @solver.known_unit(number.factor) is some(unit) {
     return :known(unit)
   }
@@ -33,9 +33,14 @@ fn Checker.verdict(edit self, value: Value, scope: ScopeId) -> Verdict {
   var units = List<Unit>()
   for call in copy @scopes[scope].calls {
     var renaming = copy call
-    unit = @solver.known_unit(@solver.instantiate(quantity, edit renaming)) else continue
+    unit = @listed_unit(@solver.instantiate(quantity, edit renaming)) else continue
     if not units.any(other => @known.units.are_same(other, unit)) { units.push(unit) }
   }
 
   if units.is_empty() { :unknown } else { :set_by_calls(units) }
+}
+
+fn Checker.listed_unit(edit self, quantity: Quantity) -> Unit? {
+  plain = @solver.by_itself(@known, quantity)
+  @solver.known_unit(plain)
 }

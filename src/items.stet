@@ -56,7 +56,7 @@ fn Checker.trace_at(self, place: Place, quantity: Quantity) -> Trace? {
 }
 
 // Returns the clash in terms of the items behind it, if there are any.
-fn Checker.in_terms_of_items(edit self, clash: Clash) -> Clash {
+fn Checker.in_terms_of_items(edit self, clash: Clash, counts: [Int]) -> Clash {
   // A parameter is outside the loop, but in `plus(x, b_bar)` it gets its unit from an item.
   left =
     @trace_at(if clash.action is :pass { clash.at } else { clash.left.place }, clash.left.quantity)
@@ -69,7 +69,8 @@ fn Checker.in_terms_of_items(edit self, clash: Clash) -> Clash {
   }
 
   odd = (if is_left_odd { left } else { right }) else return clash
-  sides = (@as_item(clash.left, left, clash.at), @as_item(clash.right, right, clash.at))
+  sides =
+    (@as_item(clash.left, left, clash.at, counts), @as_item(clash.right, right, clash.at, counts))
   (other, arriving) = if is_left_odd { (sides.1, sides.0) } else { sides }
   root = odd.exponent.inverse() else panic("a trace's exponent isn't zero")
   remedy = Remedy {
@@ -84,9 +85,10 @@ fn Checker.in_terms_of_items(edit self, clash: Clash) -> Clash {
 }
 
 // A side that still has its item's unit is named as that item.
-fn Checker.as_item(edit self, side: Side, trace: Trace?, at: Place) -> Side {
+fn Checker.as_item(edit self, side: Side, trace: Trace?, at: Place, counts: [Int]) -> Side {
   item = copy @items[(trace else return side).item]
-  if not @are_alike(:quantity(item.quantity), :quantity(side.quantity)) { return side }
+  own = @solver.without_counts(item.quantity, counts)
+  if not @are_alike(:quantity(own), :quantity(side.quantity)) { return side }
 
   // An earlier pass over the line of the clash isn't evidence for the item's unit.
   var quantity = side.quantity

@@ -100,6 +100,12 @@ fn Checker.fold(edit self, left: Number, operator: Operator, right: Number, plac
   if @as_constant(value, place, is_bare: left.own is none and right.own is none) is some(constant) {
     // The 24 in `1 / 24` may still be a count.
     is_same = not value.is_whole() and factor.unit == constant.unit and constant.unknowns.is_one()
+    if is_same {
+      for fact in @solver.evidence.facts(constant.reason) {
+        @solver.note_echo(factor.numerals, fact)
+      }
+    }
+
     factor = if is_same {
       Quantity { ..constant, numerals: factor.numerals, uses: factor.uses }
     } else {
@@ -217,16 +223,17 @@ fn Checker.wrong_factors(edit self) -> List<WrongFactor> {
   var wrong = List<WrongFactor>()
   var seen = Set<(Place, Text)>()
   for factor in copy @possible_factors {
-    quantity = @solver.settle(factor.variable.quantity)
-    if factor.value.is_zero() or not quantity.unknowns.is_one() { continue }
+    settled = @solver.settle(factor.variable.quantity)
+    if factor.value.is_zero() or not settled.unknowns.is_one() { continue }
+    quantity = @solver.by_itself(@known, settled)
     exact = @known.units.ratio(Powers.one(), quantity.unit) else continue
     if exact.to_int() == 1 or is_written_for(factor.value.abs(), exact) { continue }
 
     // In `a_pa = a_bar * 100 * 1000 * margin`, the conversion is in the other numbers.
-    if not quantity.numerals.is_one() {
+    if not settled.numerals.is_one() {
       (place, alone) =
         (factor.variable.place, @as_plain_factor(factor.value, factor.variable.place))
-      if @solver.reconcile(@known, quantity, alone, @fact(place)) is none { continue }
+      if @solver.reconcile(@known, settled, alone, @fact(place)) is none { continue }
     }
 
     if not factor.is_named and not labels.is_listed(@known, quantity.unit) { continue }

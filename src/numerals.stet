@@ -355,7 +355,7 @@ fn Solver.counted(self, product: Quantity, key: Int) -> Quantity {
 
   exponent = product.numerals.exponents.get(key) else return product
   var plain = Quantity {
-    ..product,
+    ..copy product,
     unit: product.unit.over(@readings[key].numeral.unit.raised(exponent)),
   }
 

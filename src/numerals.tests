@@ -152,7 +152,7 @@ test "a count may stand beside a conversion, or another count" {
   expect clashes(code, "suffix _min = min") == []
 }
 
-test "only a bare conversion is a count, and only if the sides then agree" {
+test "only a bare conversion is a count, and it doesn't hide a clash" {
   expect clashes("a_bar = HOURS_PER_DAY * {each("", "1 * ")}b_bar").size == 1
   expect clashes("a_m = 1000 * b_m", "constant WATER = 1000 kg/m^3").size == 1
   expect clashes("a_bar = 14.5038 * b_bar\na_psi = 24 * b_bar").size == 2

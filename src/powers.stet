@@ -148,7 +148,7 @@ pub fn Powers.over(self, other: Powers) -> Powers {
     result.weight(scale) == @weight(scale).minus(other.weight(scale))
   }
 
-  var quotient = self
+  var quotient = copy self
   for key, exponent in other.exponents {
     invariant quotient.is_partway(self, other, minus_one(), _rest)
 

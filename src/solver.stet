@@ -3,7 +3,7 @@
 // Units multiply, so equations between them are linear in their exponents, and this is Gaussian
 // elimination over exact fractions. An equation that contradicts the earlier ones is a clash, and
 // teaches nothing.
-part asides, directions, numerals, plans, worlds
+part asides, counts, directions, numerals, plans, worlds
 
 import ./evidence { Evidence, Fact, Reason }
 import ./findings { Place }
@@ -84,6 +84,7 @@ pub type Solver {
   factors: Set<Int> = Set(),  // the numerals that something has been multiplied or divided by
   uses: List<Use> = [],
   agreed: Set<Place> = Set(),  // the uses whose product has agreed with a unit as it stands
+  echoes: Map<Fact, List<Fact>> = Map(),  // by a numeral's fact, those that go if it's a count
   solving_order: ProofOnly<List<Int>> = proof_only([]),
   reading_order: ProofOnly<List<Int>> = proof_only([]),
 }

@@ -145,10 +145,14 @@ fn Checker.assign_variable(edit self, name: Str, place: Place, operand: Operand)
       and @slots[slot] is :holds(held)
       and literal == @literals.get(slot) {
     if held.value == operand.value { return }
-    if held.value is :quantity(before)
-        and operand.value is :quantity(after)
-        and Quantity { ..before, numerals: after.numerals, uses: after.uses } == after {
-      return @bind(name, Operand { value: operand.value, place: held.place })
+    if held.value is :quantity(before) and operand.value is :quantity(after) {
+      if Quantity { ..before, numerals: after.numerals, uses: after.uses } == after {
+        return @bind(name, Operand { value: operand.value, place: held.place })
+      }
+
+      if @scales(operand.place, name) {
+        @solver.note_echo(after.numerals.over(before.numerals), @fact(place))
+      }
     }
   }
 
@@ -157,6 +161,13 @@ fn Checker.assign_variable(edit self, name: Str, place: Place, operand: Operand)
   slot = @new_slot(:holds(stored))
   @scopes[@current].bind(name, slot)
   if literal is some(assigned) { @literals[slot] = assigned }
+}
+
+// Says whether this code just multiplies or divides a variable by a number.
+fn Checker.scales(self, place: Place, name: Str) -> Bool {
+  :binary(left, :multiply | :divide, right) = @form_at(place) else return false
+  forms = [left, right].map(node => @form_at(Place { ..place, node }))
+  forms.has(:variable(name)) and forms.any(form => form is :number(_))
 }
 
 // Any function might set such a variable at any time, so it has one unit throughout.
