@@ -1,7 +1,6 @@
 # Notes
 
 ## Open questions
-- Should a ratio of two units of one kind be reported when it meets a bare number? `if p_bar / rating_psi > 0.9` passes, since 0.9 takes the unit bar/psi, though the test is off 14.5 times. Reporting it would also report a real ratio, as in `gas_scf / oil_bbl > 500`.
 - Should a named number be reported if it's solved as a conversion that the table lacks? With `k = 1.1`, both `p_kpa = p_bar * k` and `q_m3h * k > cap_bpd` pass, and so does `KPA_PER_BAR = 1000`. They look just like a real ratio. Listing the conversion in the table gets them reported.
 - Should a constant's value be checked as a conversion's is? `G = 32.174`, which is in ft/s², passes and is taken as m/s². But a script may mean something else by `G`.
 - What should be suggested for a loop's item that then passes through a function's bare number? If another call has made the 100 in `def scaled(p): return p * 100` a conversion from bar, then converting an item to bar, as suggested, makes `scaled(x)` kPa, and its line may still clash. This is the one known exception to rule 6.
@@ -23,6 +22,7 @@
 5. A clash comes with the lines that established both sides.
 6. A suggested conversion goes the right way. Doing what a suggestion says removes the clash, keeps a count in the result, and never just cancels a conversion that it calls wrong-way.
 7. Checking a script never runs it or changes a file, and a script that couldn't be read never passes as clean.
+8. A ratio of two different units of one kind never passes against a nonzero number, unless it's marked as real or that number is its conversion.
 
 ## Other rules
 Names
@@ -31,7 +31,7 @@ Names
 - `x_bar_per_m` is bar/m, `psi_from_bar` is psi, and the variable `BAR_TO_PSI` is psi/bar. `cost_per_bbl` has no label.
 
 Numbers
-- A bare number takes the unit of what it's added to, compared with or stored in. As a factor it has no unit, unless it's the value of one of the table's constants. So `p_bar = 0.0981 * depth_m` is reported until that gradient has a name.
+- A bare number takes the unit of what it's added to, compared with or stored in, unless that's a ratio as below. As a factor it has no unit, unless it's the value of one of the table's constants. So `p_bar = 0.0981 * depth_m` is reported until that gradient has a name.
 - A number stands for a constant, or for a conversion's inverse, if it's within 0.1% of it. A whole value has to be exact, and one near 1 has to be closer, so that 1.02 stays a margin.
 - Where two sides would clash, a bare factor that's just the ratio needed, by the same closeness, is the conversion, whether or not the table names it. So are several whose product is, as in `p_bar * 100 * 1000`. Any other number stays a plain factor, and a suggestion leaves it in.
 - A whole number that's read as a conversion is a plain count instead if neither side is then written with either of that conversion's two units. Where the sides still clash, the report is as for any other number, and `--units` follows the same rule. So `24 * stage_bar` is bar, while `daily_m3d = 24 * q_m3d` is reported. A unit that's another name for a rate, as `bpd` may be for bbl/d, counts as written with its divisor.
@@ -41,6 +41,13 @@ Numbers
 - A number that's passed to a function, or named in one, takes whatever unit each call needs.
 - A variable that's given a number, and is then solved as one of the table's conversions, is reported unless it has that value. So is a wrong value for a name such as `BAR_TO_KPA`, or such as `FT_PER_M` if the table has that conversion either way round. These count as clashes. An attribute or a parameter is a variable here, and of a list or a choice of numbers, the first that isn't zero is checked.
 - An exponent has to be written in numbers, and is taken exactly: `1 / 3` is a cube root, and `0.333` isn't. Any other exponent gives an unknown unit, as does a power of over 65,536 bits, which the table refuses.
+
+Ratios
+- A ratio whose units cancel in kind but not in size clashes with a bare number in a comparison, a sum or a difference, as in `min`, `clip` or `isclose`. The number is then a pure number, as are `math.pi` and `len(xs)`.
+- The number may be zero or the ratio's conversion, or have that as a factor, as `0.9 / PSI_PER_BAR` does. A variable that's been given a number isn't a ratio here, so `k = 100` may convert and still be compared with 1.
+- The suggestion converts the ratio, by converting its item in a loop over mixed ones. In a function, the ratio's own line is reported, once for each unit that the calls give it.
+- A suffix only makes ratios of its own kind real, so one for percent or cm/m doesn't cover kPa/bar.
+- A ratio is still straight from its name after an assignment, a call, a cleaning step or a sum, but not after a product or a power.
 
 Variables
 - A labeled variable always has its label's unit. Any other has the unit of its latest value.

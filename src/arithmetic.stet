@@ -106,11 +106,12 @@ fn Checker.combine_all(edit self, action: Action, operands: [Operand], at: Place
   }
 
   measured = operands.filter(operand => quantity_of(operand.value) is not none)
-  first = measured.first() else return :unknown
   for next in 1..measured.size {
     @require_same(action, measured[next - 1], measured[next], at)
   }
 
+  if @meet_numbers(action, operands) is some(pure) { return pure }
+  first = measured.first() else return :unknown
   :number(number) = first.value else return first.value
   if operands.all(operand => operand.value is :number(_)) {
     return :number(Number { ..number, value: none })

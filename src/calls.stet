@@ -16,11 +16,12 @@ type Routine {
 
 type Progress = waiting | checking | checked(Signature)
 
-// `numbers` are those in its body whose units are left to each call.
+// `numbers` and `ratios` are those in its body whose units are left to each call.
 type Signature {
   parameters: List<Operand>,
   result: Value,
   numbers: List<WrongFactor>,
+  ratios: List<Suspect>,
   scope: ScopeId,
 }
 
@@ -63,6 +64,7 @@ fn Checker.check_routine(edit self, id: RoutineId) {
 fn Checker.run_routine(edit self, id: RoutineId, lists: [Operand?]) -> Signature {
   (function, name, parent) = (@routines[id].function, @routines[id].name, @routines[id].parent)
   (caller, noted) = (@current, @possible_factors.size)
+  outside = replace(edit @suspects, [])
   @current = @new_scope(Scope {
     script: name.script,
     depth: @scopes[parent].depth + 1,
@@ -86,7 +88,8 @@ fn Checker.run_routine(edit self, id: RoutineId, lists: [Operand?]) -> Signature
 
   @run_scope(function.body)
   result = @result_of(name, copy @scopes[@current].results)
-  signature = Signature { parameters, result, numbers: @unsolved_numbers(noted), scope: @current }
+  (numbers, ratios) = (@unsolved_numbers(noted), @ratios_for_calls(outside))
+  signature = Signature { parameters, result, numbers, ratios, scope: @current }
   @current = caller
   signature
 }
@@ -223,6 +226,7 @@ fn Checker.call_routine(edit self, id: RoutineId, arguments: Arguments, place: P
   @follow_lists(id, passed)
   result = @instantiate(signature.result, edit renaming)
   @note_numbers_in_call(signature.numbers, edit renaming)
+  @check_ratios_in_call(signature.ratios, edit renaming)
   @scopes[signature.scope].calls.push(renaming)
   @noted_value(result, place)
 }

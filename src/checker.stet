@@ -1,6 +1,6 @@
 // Walks through the scripts, and tells the solver which units have to be the same.
 part arithmetic, builtins, calls, changes, cleaning, containers, flow, inventory, items, literals
-part modules, numbers, objects, passes, variables
+part modules, numbers, objects, passes, ratios, variables
 
 import ./evidence { Fact, Reason }
 import ./findings {
@@ -41,8 +41,11 @@ type Checker {
   known: read UnitTable,
   sources: [Source],
   solver: Solver = Solver(),
-  clashes: Map<(Place, Place, Place, Place), Clash> = Map(),
+  clashes: Map<(Place, Place, Place, Place, Text), Clash> = Map(),
   possible_factors: List<WrongFactor> = [],
+  suspects: List<Suspect> = [],  // the ratios that wait for their unit, in the current function
+  marked: Set<Int> = Set(),  // the unknowns that have met a value that's straight from its label
+  given_numbers: Set<Int> = Set(),  // the unknowns that have been given a number other than zero
   sightings: List<Sighting> = [],
   items: List<Item> = [],
   literals: Map<SlotId, Literal> = Map(),  // what passes have assigned
@@ -66,6 +69,7 @@ pub data Analysis {
 pub fn analyze(known: UnitTable, sources: [Source], lists_variables: Bool = false) -> Analysis {
   var checker = Checker { known, sources }
   for script in 0..sources.size { _ = checker.load(script) }
+  checker.recheck_ratios()
   wrong_factors = checker.wrong_factors()
   for _, clash in checker.clashes {
     checker.solver.open_asides(known.units, clash.left.quantity, clash.right.quantity)
@@ -150,7 +154,7 @@ fn Checker.evaluate(edit self, node: Node) -> Operand {
       :unknown
     }
     :equality(equality) => {
-      _ = @evaluate(equality.subject)
+      _ = @meet_numbers(:compare, @evaluate_all([equality.subject] + equality.options))
       :unknown
     }
     :choice(conditions, options) => @choose(conditions, options)
@@ -269,7 +273,11 @@ fn Checker.require_label(edit self, action: Action, place: Place, operand: Opera
 // Gives the two the same unit, or returns why they can't have it.
 fn Checker.mismatch(edit self, left: Operand, right: Operand) -> Mismatch? {
   (expected, found) = (try quantity_of(left.value), try quantity_of(right.value))
-  sides = try @solver.reconcile(@known, expected, found, @fact(right.place))
+  sides = @solver.reconcile(@known, expected, found, @fact(right.place)) else {
+    @pass_mark(expected, found)
+    @pass_mark(found, expected)
+    return none
+  }
 
   // The solver doesn't read a count that both sides have, as in `x + 24 * x` after `x = 24 * a_m`.
   counts = @solver.counts_in(@known, [sides.left, sides.right])
@@ -289,6 +297,7 @@ fn Checker.without_counts(edit self, sides: Mismatch, counts: [Int]) -> Mismatch
   }
 }
 
+// The side to convert is the right one, unless a `ratio` that has met a bare number is on the left.
 fn Checker.report(
   edit self,
   action: Action,
@@ -296,6 +305,7 @@ fn Checker.report(
   right: Operand,
   sides: Mismatch,
   at: Place,
+  ratio: Place? = none,
 ) {
   counts = @solver.counts_in(@known, [sides.left, sides.right])
   shown = @without_counts(sides, counts)
@@ -304,11 +314,18 @@ fn Checker.report(
     action,
     left: Side { place: left.place, quantity: shown.left },
     right: Side { place: right.place, quantity: shown.right },
-    remedy: Remedy { place: right.place, from: shown.right.unit, to: shown.left.unit },
+    remedy: if ratio == left.place {
+      Remedy { place: left.place, from: shown.left.unit, to: shown.right.unit }
+    } else {
+      Remedy { place: right.place, from: shown.right.unit, to: shown.left.unit }
+    },
   }
 
   clash = Clash { ..@in_terms_of_items(direct, counts), wrong_way: @wrong_way(sides, counts) }
-  @clashes[(at, left.place, right.place, clash.remedy.place)] = clash
+
+  // A function's ratio may have another unit in each call.
+  unit = if ratio is none { "" } else { @known.units.written(clash.remedy.from) }
+  @clashes[(at, left.place, right.place, clash.remedy.place, unit)] = clash
 }
 
 // Of several factors that could be turned over, returns the last written.

@@ -88,8 +88,9 @@ fn Checker.require_of_arguments(
 ) -> Value {
   operands = @as_arrays([data] + @arguments_for(arguments, parameters))
   measured = operands.filter(operand => quantity_of(operand.value) is not none)
+  for at in 1..measured.size { @require_same(action, measured[0], measured[at]) }
+  _ = @meet_numbers(action, operands)
   first = measured.first() else return operands[0].value
-  for other in measured[1..] { @require_same(action, first, other) }
   @require_of_mixed(action, operands)
   if members_of(operands[0].value) is none {
     @combine_all(action, [first])

@@ -7,7 +7,12 @@ import ./unit_table { Suffix, UnitTable, is_written_for }
 import ./units { Unit }
 
 // `reason` completes a sentence that begins with the name.
-pub data Label { unit: Unit, reason: Text, is_conversion: Bool = false }
+pub data Label {
+  unit: Unit,
+  reason: Text,
+  is_conversion: Bool = false,
+  is_two_units: Bool = false,  // as FT_PER_M is, and slope_ft_per_m isn't
+}
 
 // Returns the unit of a variable, a parameter, an attribute or a key with this name.
 pub fn of_value(known: UnitTable, name: Str) -> Label? {
@@ -26,14 +31,7 @@ pub fn of_value(known: UnitTable, name: Str) -> Label? {
   }
 
   label = try of_result(known, name)
-  Label { ..label, is_conversion: is_unit_per_unit(known, name) and is_listed(known, label.unit) }
-}
-
-// Says whether a name is just two units, as FT_PER_M is and slope_ft_per_m isn't.
-fn is_unit_per_unit(known: UnitTable, name: Str) -> Bool {
-  longest_suffix(known, name) is some(below)
-    and before_word(name, below, "per") is some(head)
-    and longest_suffix(known, "_{head}")?.text.size == head.size + 1
+  Label { ..label, is_conversion: label.is_two_units and is_listed(known, label.unit) }
 }
 
 // Says whether a unit is one of the table's own conversions, either way round. A chain of them
@@ -50,7 +48,11 @@ pub fn of_result(known: UnitTable, name: Str) -> Label? {
   if before_word(name, suffix, "from") is some(head) { return of_result(known, "_{head}") }
   if before_word(name, suffix, "per") is some(head) {
     above = try of_result(known, "_{head}")
-    return Label { unit: above.unit.over(suffix.unit), reason: "{above.reason} per {suffix.text}" }
+    return Label {
+      unit: above.unit.over(suffix.unit),
+      reason: "{above.reason} per {suffix.text}",
+      is_two_units: longest_suffix(known, "_{head}")?.text.size == head.size + 1,
+    }
   }
 
   Label { unit: suffix.unit, reason: "has the suffix {suffix.text}" }

@@ -165,6 +165,13 @@ fn is_bare(value: Value) -> Bool { value is :number(Number { own: none, .. }) }
 
 // Notes that an unknown has been given this value, in case it's solved as a conversion.
 fn Checker.note_number(edit self, quantity: Quantity, given: Value, place: Place) {
+  is_number = match given {
+    :number(number) => number.value?.is_zero() == false
+    :quantity(other) => @holds_number(other)
+    else => false
+  }
+
+  if is_number and lone_unknown(quantity) is some(key) { @given_numbers.add(key) }
   if given is :number(Number { value: some(value), own: none, .. }) {
     @possible_factors.push(WrongFactor { variable: Side { place, quantity }, value })
   }

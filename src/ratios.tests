@@ -1,6 +1,6 @@
 // Ratios that meet numbers, checked against a model that knows each unit's size as a float.
 import ./reports { Script, reports }
-import ./samples { sample_table }
+import ./samples { clashes, sample_table }
 
 // `size` is in pascals, or in cubic metres per day.
 table Measure | is_rate: Bool | size: F64 {
@@ -10,11 +10,6 @@ table Measure | is_rate: Bool | size: F64 {
   m3d         | true          | 1.0
   m3h         | true          | 24.0
   bpd         | true          | 0.158987294928
-}
-
-// The import shares the first line, so it doesn't move the line numbers.
-fn clashes(code: Str, more_table: Str = "") -> List<Text> {
-  samples.clashes("import numpy as np; {code}", more_table)
 }
 
 // Each sets ABOVE over BELOW against NUMBER, just once.
@@ -66,4 +61,89 @@ test "a ratio of two units only passes against zero or its conversion, and the a
       }
     }
   }
+}
+
+test "a ratio that's converted by the right number passes, on either side" {
+  code = each(
+    "a_bar / b_psi * 14.5038 > 0.9",
+    "a_bar / b_psi > 0.9 / {each("PSI_PER_BAR", "14.5038")}",
+    "a_kpa / b_bar > 0.9 * 100",
+    "a_psi / b_kpa * 100 > 0.9 * PSI_PER_BAR",
+    "hours = 24; a_m3d / b_m3h > 0.9 * hours",
+    "100 * a_bar / b_bar > 90; 60 * a_bar / b_bar > 1",
+    "def f(p, top): return p / top / 100 > 0.9\nf(a_kpa, b_bar); f(a_m, b_m)",
+  )
+
+  expect clashes(code) == []
+}
+
+test "numbers that only look like the conversion don't pass" {
+  expect clashes("10 * a_bar / b_kpa > 0.1") == ["1: compares a pure number with bar/kPa"]
+  expect clashes("a_kgfcm2 / b_bar > {each("1.02", "np.pi", "2 ** 0.5")}").size == 1
+  expect clashes("np.sqrt(a_bar / b_psi) > 0.9").size == 1
+  expect clashes("a_bar / b_psi > 1000", "conversion K = Pa/kPa\nconstant W = 1000 kg/m^3").size
+    == 1
+}
+
+test "a conversion may be compared with a number" {
+  expect clashes("PSI_PER_BAR > 1; k = 100; k > 1; a_kpa = b_bar * k") == []
+  scaling = "def f(p, k):\n if k != 1: return p * k\n"
+  expect clashes("{scaling}j = 100; a_kpa = f(b_bar, j); a_psi = f(b_bar, PSI_PER_BAR)") == []
+}
+
+test "a number that has clashed is pure, and one that has converted a ratio stays its conversion" {
+  expect clashes("x = 1 - a_bar / b_psi\nx > 0.1\nx * c_m + d_m")
+    == ["1: subtracts bar/psi from a pure number"]
+  expect clashes("r = a_kpa / b_bar / 100\nr < 0.2\nc_kpa = r * d_bar") == ["3: assigns bar to kPa"]
+}
+
+test "a count stays out of a ratio's unit, and each call's unit is reported" {
+  expect clashes("24 * a_bar / b_psi > 1") == ["1: compares a pure number with bar/psi"]
+  expect clashes("def f(r): r > 1\nf(a_m / b_ft); f(a_bar / b_psi); f(c_m / d_ft); f(a_m)")
+    == ["1: compares a pure number with m/ft", "1: compares a pure number with bar/psi"]
+}
+
+test "meeting a number teaches nothing about a ratio of unknown unit" {
+  expect clashes("x / y > 0.9; x + a_m; y + b_s") == []
+}
+
+test "a function's ratios don't multiply as its calls fan out" {
+  step = each("f$(p) + f$(p)", "f$(p * 2) + f$(p * 3)", "print(f$(p * g()), f$(p * g()), f$(p))")
+  calls = List.filled_by(60, n => "def f{n + 1}(p): return {step.replace("$", "{n}")}").join("\n")
+  found = clashes("def f0(p): return p > 0.9\n{calls}\nf60(a_bar / b_psi)")
+  expect found == ["1: compares a pure number with bar/psi"]
+}
+
+const gas = "unit scf = ft^3\nunit Mscf = 1000 scf\nsuffix _scf = scf\nsuffix _mscf = Mscf\n"
+
+test "a ratio is real if the table has a suffix for it" {
+  code = each(
+    "a_scf / b_bbl > 500",
+    "b_bbl / a_scf < 0.002",
+    "a_mscf * 1000 / b_bbl > 500",
+    "24 * a_scf / b_bbl - 1",
+  )
+
+  expect clashes(code, gas).size == 1
+  expect clashes(code, "{gas}suffix _gor = {each("scf/bbl", "bbl/ft^3")}") == []
+}
+
+test "a suffix doesn't make another kind of ratio real, even of the same size" {
+  more = "unit pct = 0.01\nsuffix _pct = pct\nunit cm = 0.01 m\nsuffix _slope = cm/m"
+  expect clashes("x = a_pct + b_pct; 2 * x > 5\na_kpa / b_bar > 0.9", more)
+    == ["2: compares a pure number with pct"]
+}
+
+test "a ratio is real if it's read straight from a name that labels it" {
+  code = each(
+    "$ > 500",
+    "df['$'].dropna().mean() - 500",
+    "well.$() > 500",
+    "gor = df['$']; gor > 500",
+    "def f(gor): return gor > 500\nf($)",
+  )
+
+  expect clashes(code.replace("$", "gor_scf_per_bbl"), gas) == []
+  expect clashes(code.replace("$", "scf_per_bbl"), gas).size == 1
+  expect clashes("gor_scf_per_bbl * {each("2", "a_bar / b_psi")} > 500", gas).size == 1
 }

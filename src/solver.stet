@@ -27,6 +27,7 @@ pub data Quantity {
   uses: Powers = Powers.one(),      // its factors in Solver.uses, which solving ignores
   reason: Reason = none,
   trace: Trace? = none,
+  is_marked: Bool = false,  // whether it's straight from a name that labels it, with no arithmetic
 }
 
 // Says that a value is a multiple of one of a loop's items, raised to this power. Solving ignores
@@ -123,6 +124,7 @@ pub fn Solver.product(
   left.numerals.multiply(right.numerals, exponent)
   left.uses.multiply(right.uses, exponent)
   left.uses = @fewer_uses(take left.uses)
+  left.is_marked = false
   left.reason = @evidence.both(left.reason, right.reason)
   left.trace = trace_of_product(left.trace, right.trace?.raised(exponent))
   prove every world: World {
@@ -412,6 +414,10 @@ fn Solver.solve(edit self, take ratio: Quantity, fact: Fact) {
     other == pivot.key
       or identical(solution_of(@unknowns, other), solution_of(old @unknowns, other))
   }
+}
+
+pub fn Solver.unknowns_deeper_than(self, quantity: Quantity, depth: Int) -> List<Int> {
+  quantity.unknowns.exponents.keys().filter(key => @unknowns[key].depth > depth)
 }
 
 // The unknowns and numerals that stand in for a function's own, in one call that's made at `depth`.

@@ -114,6 +114,28 @@ pub fn UnitTable.simplest(self, unit: Unit) -> Unit {
   spellings.first_where(spelling => @units.are_same(spelling, unit)) else unit
 }
 
+// Says whether a unit cancels in kind but not in size, as bar/psi does.
+pub fn UnitTable.is_uneven(self, unit: Unit) -> Bool {
+  @units.are_convertible(unit, Powers.one()) and not @units.are_same(unit, Powers.one())
+}
+
+// Returns each ratio that has a suffix and is of the same kind as this one, both ways round. Size
+// alone would make kPa/bar a percentage.
+pub fn UnitTable.suffixed_ratios(self, ratio: Unit) -> List<Unit> {
+  parts = @terms(ratio)
+  @suffixes
+    .filter(
+      suffix => @is_uneven(suffix.unit) and @terms(suffix.unit)
+        .any(term => { parts.any(part => @units.are_convertible(part, term)) })
+    )
+    .flat_map(suffix => [suffix.unit, suffix.unit.inverse()])
+}
+
+// Returns bbl and m^3 for bbl/m^3.
+fn UnitTable.terms(self, unit: Unit) -> List<Unit> {
+  @units.without_aliases(unit).exponents.map((key, power) => Powers.of(key).raised(power.abs()))
+}
+
 // Says whether a unit is written with either of a conversion's units, as m^3/d is with h/d.
 pub fn UnitTable.is_written_with(self, unit: Unit, conversion: Unit) -> Bool {
   parts = @written_parts(@simplest(unit))

@@ -39,7 +39,9 @@ fn Checker.new_scope(edit self, take scope: Scope) -> ScopeId {
 }
 
 fn Checker.from_label(edit self, name: Str, label: Label, place: Place) -> Quantity {
-  Quantity.of(label.unit, @solver.evidence.note(@fact(place, "{name} {label.reason}")))
+  reason = @solver.evidence.note(@fact(place, "{name} {label.reason}"))
+  is_marked = not label.is_conversion and not label.is_two_units
+  Quantity { ..Quantity.of(label.unit, reason), is_marked }
 }
 
 // Returns the value that a name stands for, if the table labels it.
@@ -146,7 +148,8 @@ fn Checker.assign_variable(edit self, name: Str, place: Place, operand: Operand)
       and literal == @literals.get(slot) {
     if held.value == operand.value { return }
     if held.value is :quantity(before) and operand.value is :quantity(after) {
-      if Quantity { ..before, numerals: after.numerals, uses: after.uses } == after {
+      Quantity { numerals, uses, is_marked, .. } = after
+      if Quantity { ..before, numerals, uses, is_marked } == after {
         return @bind(name, Operand { value: operand.value, place: held.place })
       }
 

@@ -1,0 +1,176 @@
+// Ratios whose units cancel in kind but not in size. The 0.9 in `whp_bar / rating_psi > 0.9` would
+// take the unit bar/psi and hide the clash, so against such a ratio a bare number is a pure number.
+part of checker
+
+// A bare number that's compared with the code at `ratio`, or is in a sum or a difference with it.
+type Meeting { action: Action, ratio: Place, number: Operand, is_number_first: Bool }
+
+// A meeting, and the unit of what may turn out to be a ratio.
+type Suspect { meeting: Frozen<Meeting>, quantity: Quantity }
+
+// Checks each number against the nearest values before and after it. Returns the first operand as a
+// pure number, if it has clashed as one.
+fn Checker.meet_numbers(edit self, action: Action, operands: [Operand]) -> Value? {
+  if action is not :add | :subtract | :compare { return none }
+  var latest: Operand? = none, waiting = List<Operand>(), first: Value? = none
+  for operand in operands {
+    if operand.value is :unknown { continue }
+    if leaves_of(operand).all(member => is_number(member.value)) {
+      if latest is some(value) { _ = @meet(action, value, operand, is_number_first: false) }
+      waiting.push(operand)
+      continue
+    }
+
+    for number in waiting {
+      pure = @meet(action, operand, number, is_number_first: true)
+      if number.place == operands[0].place { first = pure }
+    }
+
+    (latest, waiting) = (operand, [])
+  }
+
+  first
+}
+
+fn leaves_of(operand: Operand) -> List<Operand> { members_of(operand.value) else [copy operand] }
+
+// Besides a bare number, that's one such as `math.pi` or `len(xs)`.
+fn is_number(value: Value) -> Bool {
+  :number(number) = value else return false
+  number.own is none
+    or (number.value is none and number.factor.unknowns.is_one() and number.factor.unit.is_one())
+}
+
+// Either may be a list, but two lists needn't meet member by member.
+fn Checker.meet(
+  edit self,
+  action: Action,
+  values: Operand,
+  numbers: Operand,
+  is_number_first: Bool,
+) -> Value? {
+  if [values, numbers].all(each => members_of(each.value) is not none) { return none }
+  nonzero = leaves_of(numbers).filter(number => whole_number(number.value) != 0)
+  var pure: Value? = none
+  for ratio in leaves_of(values) {
+    :quantity(quantity) = ratio.value else continue
+    for number in nonzero {
+      meeting = Frozen.of(Meeting { action, ratio: ratio.place, number, is_number_first })
+      pure = @check_ratio(Suspect { meeting, quantity }) else pure
+    }
+  }
+
+  pure
+}
+
+// Returns the number as a pure one if they clash. While the unit is unknown, the check waits.
+fn Checker.check_ratio(edit self, suspect: Suspect) -> Value? {
+  if @is_marked(suspect.quantity) or @holds_number(suspect.quantity) { return none }
+  ratio = @solver.settle(suspect.quantity)
+  if not ratio.unknowns.is_one() {
+    @suspects.push(suspect)
+    return none
+  }
+
+  (meeting, number) = (suspect.meeting, suspect.meeting.number.place)
+  if not @known.is_uneven(ratio.unit)
+      or not @known.is_uneven(@solver.by_itself(@known, ratio).unit)
+      or @has_suffix(ratio)
+      or @is_conversion_of(meeting.number, ratio) {
+    return none
+  }
+
+  reason = @solver.evidence.note(@fact(number, "{@excerpt(number)} is a bare number"))
+  pure = Operand { value: :quantity(Quantity.of(Powers.one(), reason)), place: number }
+  measured = Operand { value: :quantity(ratio), place: meeting.ratio }
+  (left, right) = if meeting.is_number_first { (pure, measured) } else { (measured, pure) }
+  sides = try @mismatch(left, right)
+  @report(meeting.action, left, right, sides, right.place, ratio: meeting.ratio)
+  pure.value
+}
+
+// Says whether a number is a ratio's conversion, or has that as a factor, as `0.9 / PSI_PER_BAR`
+// does.
+fn Checker.is_conversion_of(edit self, operand: Operand, ratio: Quantity) -> Bool {
+  :number(number) = operand.value else panic("a ratio only meets numbers")
+  unit = @solver.by_itself(@known, ratio).unit
+  if number.value is some(value)
+      and @known.units.ratio(Powers.one(), unit) is some(exact)
+      and labels.stands_for(value.abs(), exact) {
+    return true
+  }
+
+  // The `hours` in `0.9 * hours` is solved and then checked, as any named number is. But a number
+  // that's unknown because it fits two constants never would be.
+  factor = @solver.settle(number.factor)
+  if not factor.unknowns.is_one() {
+    return @holds_number(factor)
+      and @solver.reconcile(@known, ratio, factor, @fact(operand.place)) is none
+  }
+
+  // Plain numbers on both sides, as in `10 * a_bar / b_kpa > 0.1`, don't make a conversion.
+  @solver.could_agree(@known, if factor.unit.is_one() { Quantity.of(unit) } else { ratio }, factor)
+}
+
+// Says whether the table has a suffix for a ratio's unit, either way round, perhaps once a bare
+// number has converted it.
+fn Checker.has_suffix(edit self, ratio: Quantity) -> Bool {
+  unit = @solver.by_itself(@known, ratio).unit
+  @known.suffixed_ratios(unit).any(real => @solver.could_agree(@known, ratio, Quantity.of(real)))
+}
+
+// Says whether a value comes straight from a name that labels it, or has met one that does.
+fn Checker.is_marked(self, quantity: Quantity) -> Bool {
+  quantity.is_marked or (lone_unknown(quantity) is some(key) and @marked.has(key))
+}
+
+fn Checker.pass_mark(edit self, from: Quantity, to: Quantity) {
+  if lone_unknown(to) is some(key) and @is_marked(from) { @marked.add(key) }
+}
+
+// After `k = 100`, `k > 1` only compares two numbers, whatever k converts.
+fn Checker.holds_number(self, quantity: Quantity) -> Bool {
+  lone_unknown(quantity) is some(key) and @given_numbers.has(key)
+}
+
+fn lone_unknown(quantity: Quantity) -> Int? {
+  if quantity.unknowns.exponents.size != 1 or not quantity.unit.is_one() { return none }
+  only = quantity.unknowns.exponents.entry_list()[0]
+  if only.value.to_int() == 1 { only.key } else { none }
+}
+
+// Checks the waiting ratios again. Those whose unit is still unknown go on waiting.
+fn Checker.recheck_ratios(edit self) {
+  for suspect in replace(edit @suspects, []) { _ = @check_ratio(suspect) }
+}
+
+// At the end of a function, returns the ratios that wait for its calls. The others go on waiting,
+// along with those from outside it.
+fn Checker.ratios_for_calls(edit self, take outside: List<Suspect>) -> List<Suspect> {
+  @recheck_ratios()
+  var own = Map<(Place, Place, Text, Bool), Suspect>()
+  for suspect in replace(edit @suspects, outside) {
+    quantity = @solver.settle(suspect.quantity)
+    if @solver.unknowns_deeper_than(quantity, @scopes[@current].depth - 1).is_empty() {
+      @suspects.push(suspect)
+      continue
+    }
+
+    // Calls that fan out would otherwise double the list at each level.
+    unit = "{quantity.unknowns.written(key => "?{key}")} {@known.units.written(quantity.unit)}"
+    key = (suspect.meeting.ratio, suspect.meeting.number.place, unit, quantity.numerals.is_one())
+    if not own.has(key) { own[key] = Suspect { ..suspect, quantity } }
+  }
+
+  own.values()
+}
+
+// Checks this call's copy of each ratio whose unit follows from its arguments or its result.
+fn Checker.check_ratios_in_call(edit self, suspects: [Suspect], edit renaming: Renaming) {
+  for suspect in suspects {
+    own = @solver.unknowns_deeper_than(suspect.quantity, renaming.deeper_than)
+    if not own.all(key => renaming.copies.has(key)) { continue }
+    quantity = @solver.instantiate(suspect.quantity, edit renaming)
+    _ = @check_ratio(Suspect { meeting: suspect.meeting, quantity })
+  }
+}
