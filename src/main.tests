@@ -575,3 +575,30 @@ test "a ratio passes if it's converted or real, or meets zero or its own convers
   expect run_on_vessel(code, more_table: gas) == 0
   expect Stdout.out == "0 clashes in 1 script\n"
 }
+
+test "a named number has to be right even if the table lacks its conversion" {
+  code = """
+    k = 1.1
+    p_kpa = p_bar * k
+    KPA_PER_BAR = 1000
+    """
+  expect run_on_vessel(code) == 1
+  expect Stdout.out == """
+    a.py:1: uses 1.1 as the conversion kPa/bar
+        k = 1.1
+      `k` is kPa/bar
+        a.py:2: p_kpa = p_bar * k
+        a.py:2: p_bar has the suffix _bar
+        a.py:2: p_kpa has the suffix _kpa
+      that conversion is exactly 100
+
+    a.py:3: uses 1000 as the conversion kPa/bar
+        KPA_PER_BAR = 1000
+      `KPA_PER_BAR` is kPa/bar
+        a.py:3: KPA_PER_BAR has the suffix _kpa per _bar
+      that conversion is exactly 100
+
+    2 clashes in 1 script
+
+    """
+}
