@@ -19,9 +19,6 @@ table Measure | size: F64 | is_pressure: Bool {
   ft          | 0.3048    | false
 }
 
-// The pairs that the example table has a conversion for.
-fn is_listed(pair: [Measure]) -> Bool { pair.has(:ft) or (pair.has(:bar) and not pair.has(:kpa)) }
-
 // Each gives the number `?` the name `$`.
 const namings: List<Text> = [
   "$ = ?",
@@ -40,8 +37,7 @@ test "wherever a conversion is named and given a number, just a wrong one is rep
   way: u8,
 ) {
   if from == to or from.is_pressure != to.is_pressure { return }
-  var names: List<Text> = ["{from.name}_to_{to.name}"]
-  if is_listed([from, to]) { names.push("{to.name}_per_{from.name}") }
+  names: List<Text> = ["{from.name}_to_{to.name}", "{to.name}_per_{from.name}"]
   ratio = from.size / to.size
   for name in names + names.map(name => name.upper_ascii()) {
     code = namings[Int(way) % namings.size].replace("$", name)
@@ -95,6 +91,22 @@ test "however a number reaches a product, it only passes for a conversion that i
   expect clashes(converting.replace("?", "14.5038")) == []
   expect clashes(converting.replace("?", each("1.1", "14.7"))) != []
   expect clashes(code.replace("$", "p_bar * k > rating_bar").replace("?", "1.1")) == []
+}
+
+test "a named number only passes for its own conversion, whether or not the table lists that" {
+  route = "import numpy as np\n{routes[each(0..routes.size)]}"
+  for from in Measure.all {
+    for to in Measure.all.filter(other => other != from and other.is_pressure == from.is_pressure) {
+      (value, goal, ratio) = ("a_{from.name}", "b_{to.name}", from.size / to.size)
+      for use in ["{value} * k > {goal}", "{goal} / {value} > k"] {
+        script = route.replace("$", use)
+        expect (script, clashes(script.replace("?", "{ratio}"))) == (script, [])
+        for wrong in [1.1, 1.0, ratio * 1.01] {
+          expect (script, clashes(script.replace("?", "{wrong}")).is_empty()) == (script, false)
+        }
+      }
+    }
+  }
 }
 
 test "a function's margin doesn't hide a clash in a call" {
