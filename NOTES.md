@@ -1,7 +1,6 @@
 # Notes
 
 ## Open questions
-- Should a named number be reported if it's solved as a conversion that the table lacks? With `k = 1.1`, both `p_kpa = p_bar * k` and `q_m3h * k > cap_bpd` pass, and so does `KPA_PER_BAR = 1000`. They look just like a real ratio. Listing the conversion in the table gets them reported.
 - Should a constant's value be checked as a conversion's is? `G = 32.174`, which is in ft/s², passes and is taken as m/s². But a script may mean something else by `G`.
 - What should be suggested for a loop's item that then passes through a function's bare number? If another call has made the 100 in `def scaled(p): return p * 100` a conversion from bar, then converting an item to bar, as suggested, makes `scaled(x)` kPa, and its line may still clash. This is the one known exception to rule 6.
 - Should a report cite every line that made a number a plain factor? It doesn't for a cube, so after `x = (d_ft * 12) ** 3` and `x + v_ft3`, a clash of x with in³ leaves out the second line. Citing them all would add a line for each margin.
@@ -39,7 +38,7 @@ Numbers
 - Of a product's bare factors, only the six furthest from 1 can be read in these ways, and at most four at once.
 - A number that fits two constants with different units is unknown.
 - A number that's passed to a function, or named in one, takes whatever unit each call needs.
-- A variable that's given a number, and is then solved as one of the table's conversions, is reported unless it has that value. So is a wrong value for a name such as `BAR_TO_KPA`, or such as `FT_PER_M` if the table has that conversion either way round. These count as clashes. An attribute or a parameter is a variable here, and of a list or a choice of numbers, the first that isn't zero is checked.
+- A variable that's given a number, and is then solved as a conversion, is reported unless it has that value. So is a wrong value for a name such as `BAR_TO_KPA` or `KPA_PER_BAR`. A real ratio may have any value, unless the table lists it as a conversion or its name has `to` in it, and a number that meets a real ratio is one. These count as clashes. An attribute or a parameter is a variable here, and of a list or a choice of numbers, the first that isn't zero is checked.
 - An exponent has to be written in numbers, and is taken exactly: `1 / 3` is a cube root, and `0.333` isn't. Any other exponent gives an unknown unit, as does a power of over 65,536 bits, which the table refuses.
 
 Ratios

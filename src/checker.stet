@@ -14,7 +14,7 @@ import ./syntax {
   Block, Call, Class, Comprehension, Each, Form, Function, FunctionKind, Loop, Node, Operator, Span,
   Statement,
 }
-import ./unit_table { UnitTable, is_written_for }
+import ./unit_table { UnitTable }
 import ./units { Unit }
 
 // What the checker knows about the value of an expression.

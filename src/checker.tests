@@ -102,7 +102,8 @@ test "a number that's solved as a conversion has to have its value" {
   expect clashes("BBL_PER_M3 = 0.159") == ["1: uses 0.159 as the conversion bbl/m^3"]
   expect clashes("BAR_TO_PSI = 14.7") == ["1: uses 14.7 as the conversion psi/bar"]
   expect clashes("BAR_TO_PSI = 14.5\nPSI_PER_BAR = 1 / 0.0689476\nonline_h_per_days = 20") == []
-  expect clashes("gor = 500\na_scf = a_bbl * gor", "unit scf = ft^3\nsuffix _scf = scf") == []
+  gas = "unit scf = ft^3\nsuffix _scf = scf\nsuffix _scf_bbl = scf/bbl"
+  expect clashes("gor = 500\na_scf = a_bbl * gor", gas) == []
 }
 
 test "a type or infinity doesn't tie two units together" {

@@ -51,7 +51,7 @@ pub fn Clash.headline(self, known: UnitTable) -> Text {
 pub data WrongFactor {
   variable: Side,
   value: Fraction,
-  is_named: Bool = false,  // whether its name says that it's a conversion
+  is_named: Bool = false,  // whether its name says that it's a conversion, as BAR_TO_KPA does
 }
 
 pub fn WrongFactor.headline(self, known: UnitTable) -> Text {

@@ -14,6 +14,9 @@ pub data Label {
   is_two_units: Bool = false,  // as FT_PER_M is, and slope_ft_per_m isn't
 }
 
+// Says whether the name is that of a factor between two units, and not of some amount.
+pub fn Label.names_factor(self) -> Bool { @is_conversion or @is_two_units }
+
 // Returns the unit of a variable, a parameter, an attribute or a key with this name.
 pub fn of_value(known: UnitTable, name: Str) -> Label? {
   if known.constants.get(name) is some(constant) {
@@ -30,8 +33,7 @@ pub fn of_value(known: UnitTable, name: Str) -> Label? {
     return Label { unit: to.unit.over(from.unit), reason, is_conversion: true }
   }
 
-  label = try of_result(known, name)
-  Label { ..label, is_conversion: label.is_two_units and is_listed(known, label.unit) }
+  of_result(known, name)
 }
 
 // Says whether a unit is one of the table's own conversions, either way round. A chain of them
@@ -51,11 +53,15 @@ pub fn of_result(known: UnitTable, name: Str) -> Label? {
     return Label {
       unit: above.unit.over(suffix.unit),
       reason: "{above.reason} per {suffix.text}",
-      is_two_units: longest_suffix(known, "_{head}")?.text.size == head.size + 1,
+      is_two_units: is_suffix(known, "_{head.trim_prefix("_")}"),
     }
   }
 
   Label { unit: suffix.unit, reason: "has the suffix {suffix.text}" }
+}
+
+fn is_suffix(known: UnitTable, name: Str) -> Bool {
+  longest_suffix(known, name)?.text.size == name.size
 }
 
 // If `word` comes just before the name's suffix, returns what comes before that.

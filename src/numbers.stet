@@ -83,7 +83,7 @@ fn Checker.is_conversion(edit self, operand: Operand) -> Bool {
   unit = @solver.known_unit(factor_of(operand.value) else return false) else return false
   if unit.is_one() or not @known.units.are_convertible(unit, Powers.one()) { return false }
   if @name_at(operand.place) is some(name) and labels.of_value(@known, name) is some(label) {
-    return label.is_conversion and labels.is_listed(@known, unit)
+    return label.names_factor() and labels.is_listed(@known, unit)
   }
 
   operand.value is :number(Number { value: some(value), .. })
@@ -215,12 +215,12 @@ fn Checker.any_number(edit self, numbers: [Operand]) -> Value? {
 // Notes the number that a script gives to a name such as PSI_PER_BAR.
 fn Checker.note_conversion(edit self, name: Str, place: Place, assigned: Value) {
   label = labels.of_value(@known, name) else return
-  if label.is_conversion and assigned is :number(Number { value: some(value), .. }) {
+  if label.names_factor() and assigned is :number(Number { value: some(value), .. }) {
     quantity = @from_label(name, label, place)
     @possible_factors.push(WrongFactor {
       variable: Side { place, quantity },
       value,
-      is_named: true,
+      is_named: label.is_conversion,
     })
   }
 }
@@ -233,8 +233,10 @@ fn Checker.wrong_factors(edit self) -> List<WrongFactor> {
     settled = @solver.settle(factor.variable.quantity)
     if factor.value.is_zero() or not settled.unknowns.is_one() { continue }
     quantity = @solver.by_itself(@known, settled)
-    exact = @known.units.ratio(Powers.one(), quantity.unit) else continue
-    if exact.to_int() == 1 or is_written_for(factor.value.abs(), exact) { continue }
+    if not @known.is_uneven(quantity.unit)
+        or @known.is_value_of(factor.value.abs(), quantity.unit) {
+      continue
+    }
 
     // In `a_pa = a_bar * 100 * 1000 * margin`, the conversion is in the other numbers.
     if not settled.numerals.is_one() {
@@ -243,7 +245,9 @@ fn Checker.wrong_factors(edit self) -> List<WrongFactor> {
       if @solver.reconcile(@known, settled, alone, @fact(place)) is none { continue }
     }
 
-    if not factor.is_named and not labels.is_listed(@known, quantity.unit) { continue }
+    // A real ratio may have any value, unless its name or the table says that it's a conversion.
+    is_real = @is_marked(factor.variable.quantity) or @has_suffix(settled)
+    if is_real and not factor.is_named and not labels.is_listed(@known, quantity.unit) { continue }
 
     // Each pass of a loop finds the same one again.
     key = (factor.variable.place, factor.value.exact_text())

@@ -49,8 +49,36 @@ test "wherever a conversion is named and given a number, just a wrong one is rep
 }
 
 test "a real ratio may have any value" {
-  more = "unit scf = ft^3\nsuffix _scf = scf"
+  more = "unit scf = ft^3\nsuffix _scf = scf\nsuffix _scf_bbl = scf/bbl"
   expect clashes("SCF_PER_BBL = 500; PSI_PER_FT = 0.45; water_bbl_per_m3 = 0.4", more) == []
+}
+
+test "without a suffix, a number is a real ratio just if it meets a name that labels one" {
+  more = "unit scf = ft^3\nsuffix _scf = scf"
+  code = each(
+    "k = 500; $ > k",
+    "k = 500; $ = k; a_scf = b_bbl * k",
+    "def f(gor, top=500): return gor > top\nf($)",
+    "$ = 500",
+  )
+
+  expect clashes(code.replace("$", "gor_scf_per_bbl"), more) == []
+  expect clashes(code.replace("$", each("SCF_PER_BBL", "_scf_per_bbl")), more)
+    == ["1: uses 500 as the conversion scf/bbl"]
+  expect clashes("k = 500; a_scf = b_bbl * k", more) == ["1: uses 500 as the conversion scf/bbl"]
+}
+
+test "marking a ratio as real doesn't excuse a conversion that the table or a name declares" {
+  more = "suffix _cut = bbl/m^3\nsuffix _gain = kPa/bar"
+  expect clashes(
+    "k = 1.1; a_bbl = b_m3 * k\nBAR_TO_KPA = 1000\nj = 20; on_h_per_days > j",
+    more,
+  ).size == 3
+}
+
+test "a conversion with a root in it is checked too" {
+  expect clashes("k = 3.808; a_bar ** 0.5 * k + b_psi ** 0.5; (a_psi / b_bar) ** 0.5 > 3.808") == []
+  expect clashes("k = 0.9; (a_psi / b_bar) ** 0.5 > k").size == 1
 }
 
 test "a margin doesn't hide a clash, even if it's one of several or an attribute" {

@@ -95,8 +95,9 @@ fn Checker.is_conversion_of(edit self, operand: Operand, ratio: Quantity) -> Boo
   :number(number) = operand.value else panic("a ratio only meets numbers")
   unit = @solver.by_itself(@known, ratio).unit
   if number.value is some(value)
-      and @known.units.ratio(Powers.one(), unit) is some(exact)
-      and labels.stands_for(value.abs(), exact) {
+      and @known.is_value_of(value.abs(), unit)
+      and (@known.units.ratio(Powers.one(), unit) is not some(exact)
+        or labels.stands_for(value.abs(), exact)) {
     return true
   }
 

@@ -119,6 +119,13 @@ pub fn UnitTable.is_uneven(self, unit: Unit) -> Bool {
   @units.are_convertible(unit, Powers.one()) and not @units.are_same(unit, Powers.one())
 }
 
+// Says whether a number is how someone might write a conversion, even one that has a root in it.
+pub fn UnitTable.is_value_of(self, written: Fraction, conversion: Unit) -> Bool {
+  if @units.ratio(Powers.one(), conversion) is some(exact) { return is_written_for(written, exact) }
+  @units.rough_logarithm(Powers.one(), conversion) is some(logarithm)
+    and (written.rough_logarithm() - logarithm).abs() < 0.001
+}
+
 // Returns each ratio that has a suffix and is of the same kind as this one, both ways round. Size
 // alone would make kPa/bar a percentage.
 pub fn UnitTable.suffixed_ratios(self, ratio: Unit) -> List<Unit> {

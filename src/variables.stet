@@ -40,8 +40,7 @@ fn Checker.new_scope(edit self, take scope: Scope) -> ScopeId {
 
 fn Checker.from_label(edit self, name: Str, label: Label, place: Place) -> Quantity {
   reason = @solver.evidence.note(@fact(place, "{name} {label.reason}"))
-  is_marked = not label.is_conversion and not label.is_two_units
-  Quantity { ..Quantity.of(label.unit, reason), is_marked }
+  Quantity { ..Quantity.of(label.unit, reason), is_marked: not label.names_factor() }
 }
 
 // Returns the value that a name stands for, if the table labels it.
