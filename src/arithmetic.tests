@@ -86,3 +86,7 @@ test "stacked columns only meet along the first axis" {
   expect clashes(call.replace("$", "[as_bar, bs_m]").replace("?", "axis=1")) == []
   expect clashes(call.replace("$", "[as_bar, bs_m]").replace("?", "axis=0")).size == 1
 }
+
+test "what numpy appends is checked" {
+  expect clashes("top = np.append(a_bar, b_psi).max()") == ["1: compares psi with bar"]
+}
