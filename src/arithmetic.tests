@@ -90,3 +90,23 @@ test "stacked columns only meet along the first axis" {
 test "what numpy appends is checked" {
   expect clashes("top = np.append(a_bar, b_psi).max()") == ["1: compares psi with bar"]
 }
+
+test "an appended array is reported just as a concatenated one" (units: [Suffix; 3], use: u8) {
+  (first, second) = ("a_{units[0].name}", "b_{units[1].name}")
+  uses = meetings + orderings + ["xs.max()", "d_bar = xs", "for x in xs: x + ?"]
+  code = uses[Int(use) % uses.size].replace("?", "c_{units[2].name}")
+  for (appended, joined) in [
+    ("np.append($, ?)", "np.concatenate([$, ?])"),
+    ("np.append($, [0, ?])", "np.concatenate([$, ?])"),
+    ("np.append(np.append([], $), values=?)", "np.concatenate([$, ?])"),
+    ("np.append(arr=$, values=?)", "np.concatenate([$, ?])"),
+    ("np.append($, ?, 1)", "np.concatenate([$, ?], 1)"),
+    ("np.append($, ?, axis=1)", "np.concatenate([$, ?], axis=1)"),
+  ] {
+    found = [appended, joined].map(call => {
+      clashes("xs = {call.replace("$", first).replace("?", second)}\n{code}")
+    })
+
+    expect (appended, found[0]) == (appended, found[1])
+  }
+}
