@@ -9,6 +9,7 @@ type Builtin =
   | parses
   | cleans(Parameters)
   | concatenates
+  | appends
   | clips
   | operates(Action, Parameters)
   | scales(Operator)
@@ -100,7 +101,7 @@ fn Checker.call_builtin(edit self, called: Builtin?, arguments: Arguments, place
   builtin = called else return :unknown
   given = arguments.positional
   if builtin is :copies_list and given.is_empty() { return :bag([]) }
-  data_names = if builtin is :cleans(_) | :clips { "* data arg a x" } else { "" }
+  data_names = if builtin is :cleans(_) | :clips | :appends { "* data arg a x arr" } else { "" }
   first = given.first() else @arguments_for(arguments, data_names).first() else return :unknown
   has_key = @keyword(arguments, "key") is not none
   match builtin {
@@ -114,6 +115,8 @@ fn Checker.call_builtin(edit self, called: Builtin?, arguments: Arguments, place
     // Along another axis, the parts stay columns of their own.
     :concatenates if given.size > 1 or @keyword(arguments, "axis") is not none => :unknown
     :concatenates => @as_array(first.value)
+    :appends if not @arguments_for(arguments, "_ axis").is_empty() => :unknown
+    :appends => @as_array(@joined([first] + @arguments_for(arguments, "values")))
     :clips => @require_of_arguments(:compare, first, arguments, "lower upper * a_min a_max min max")
     :operates(action, parameters) => {
       value = @require_of_arguments(action, first, arguments, parameters)

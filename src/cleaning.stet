@@ -50,6 +50,7 @@ fn library_function_named(name: Str) -> Builtin? {
     "sort" | "quantile" | "nanquantile" | "nanpercentile" | "nanmedian" => :compares_members
     "savgol_filter" | "medfilt" => :cleans(fillers)
     "concat" | "concatenate" => :concatenates
+    "append" => :appends
     "greater" | "greater_equal" | "less" | "less_equal" | "equal" | "not_equal" => :tests_two
     "multiply" => :scales(:multiply)
     "divide" | "true_divide" => :scales(:divide)
