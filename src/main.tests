@@ -602,3 +602,27 @@ test "a named number has to be right even if the table lacks its conversion" {
 
     """
 }
+
+test "printing isn't reported, and what's appended is" {
+  code = """
+    import numpy as np
+    from config import FMT
+    print(FMT % p_bar)
+    print(FMT % q_m3d)
+    top = np.append(a_bar, b_psi).max()
+    """
+  expect run_on_vessel(code) == 1
+  expect Stdout.out == """
+    a.py:5: compares psi with bar
+        top = np.append(a_bar, b_psi).max()
+      `a_bar` is bar
+        a.py:5: a_bar has the suffix _bar
+      `b_psi` is psi
+        a.py:5: b_psi has the suffix _psi
+      suggestion: multiply `b_psi` by 1 / PSI_PER_BAR
+        that factor is exactly 8896443230521/129032000000000, or about 0.0689476
+
+    1 clash in 1 script
+
+    """
+}
