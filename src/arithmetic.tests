@@ -110,3 +110,33 @@ test "an appended array is reported just as a concatenated one" (units: [Suffix;
     expect (appended, found[0]) == (appended, found[1])
   }
 }
+
+// Each prints `$` and then `?`, with a format that isn't known to be a text.
+const printings: List<Text> = [
+  "print(FMT % $); print(FMT % ?)",
+  "print(FMT % $ + FMT % ?)",
+  "print(FMT % ($,), FMT % (?, ?), FMT % ($, ?))",
+  "print((FMT * n) % $, (FMT * n) % ?)",
+  "print(config.fmt % $ + config.fmt % ?)",
+  "row = \{'a_bar': FMT % $, 'b_m': FMT % ?}",
+  "x, y = read(), read(); print(FMT % x, FMT % y); x + $; y + ?",
+  "for x in [$, ?]: print(FMT % x)",
+  "def show(x): print(FMT % x)\nshow($); show(?)",
+  "def show(fmt, x): print(fmt % x)\nshow(FMT, $); show(FMT, ?)",
+]
+
+test "a % never ties two values together through a left side of unknown unit" (units: [Suffix; 2]) {
+  for opening in ["from config import FMT", "FMT = read()", "pass"] {
+    for printing in printings {
+      code = printing.replace("$", "a_{units[0].name}").replace("?", "b_{units[1].name}")
+      expect (code, clashes("{opening}\n{code}")) == (code, [])
+    }
+  }
+}
+
+test "a remainder is still checked where that gives its left side no unit" {
+  expect clashes("a_m % x\nx + b_ft") == ["2: adds ft to m"]
+  expect clashes("(x * a_m) % (x * b_ft)") == ["1: takes a remainder by ?*ft of ?*m"]
+  expect clashes("100 % a_m + b_ft") == ["1: adds ft to m"]
+  expect clashes("y = x % 60\nx + a_s\ny + b_m") == ["3: adds m to s"]
+}
