@@ -52,6 +52,7 @@ Variables
 - A labeled variable always has its label's unit. Any other has the unit of its latest value.
 - Paths that leave a variable in different known units clash if it's read afterward. So do a function's results, and the sides of an `or` that isn't just a condition.
 - A name for infinity or NaN suits every unit, unless the script assigns it again. A name for any other number, even 0, has one unit.
+- A `%` whose left side has an unknown unit may be formatting, so it gives that side none, and its result is unknown unless the right side is a bare number.
 - After a clash, a sum has its left side's unit.
 - An `except` block sees the variables as they were before its `try`.
 - An attribute has one unit in all instances of its class, and so does an outer variable that a function reads or sets.

@@ -10,6 +10,7 @@ fn Checker.binary(
 ) -> Value {
   // These join, repeat or format a string.
   if left.value is :text or right.value is :text { return :text }
+  if operator is :remainder and @may_format(left.value, right.value) { return :unknown }
 
   if members_of(left.value) is not none or members_of(right.value) is not none {
     return @with_list(left, operator, right)
@@ -25,6 +26,15 @@ fn Checker.binary(
   }
 
   @calculate(factors.0, operator, factors.1, place)
+}
+
+// The left side of a `%` may be a text if its unit is unknown, and then mustn't get the right's.
+fn Checker.may_format(edit self, left: Value, right: Value) -> Bool {
+  if is_bare(left) or @has_known_unit(left) { return false }
+  if members_of(right) is not none { return true }
+  value = quantity_of(right) else return false
+  format = quantity_of(left) else return true
+  @solver.resolve(format).unknowns != @solver.resolve(value).unknowns
 }
 
 // Does `binary` for operands that aren't texts or lists.
