@@ -626,3 +626,10 @@ test "printing isn't reported, and what's appended is" {
 
     """
 }
+
+test "a conversion that's written as 1 is refused" {
+  Fs.files["vessel"] = copy vessel_table.replace("= psi/bar", "= 1 psi/bar").bytes
+  expect run("--table vessel a.py", "p_psi = p_bar * PSI_PER_BAR") == 2 and Stdout.out == ""
+  expect Log.lines
+    == ["unitcheck: vessel:20: the units make this 129032000000000/8896443230521 psi/bar"]
+}
