@@ -56,3 +56,16 @@ test "a damaged table is read or refused, with no panic" (position: u16, byte: u
   bytes[Int(position) % samples.table_bytes.size] = byte
   _ = UnitTable.parse(bytes.utf8_lossy()) catch _ {}
 }
+
+test "however a conversion's number is written, it's accepted just if it's right" {
+  form = each("$ m/ft", "$ * m/ft", "m/ft * $", "m * ($) / ft", "$ m / (1 ft)", "($ m/ft)^1")
+  expect refusal("conversion C = {form.replace("$", each("0.3048", "0.305", "3048/10000"))}")
+    == "accepted"
+  expect refusal("conversion C = {form.replace("$", each("1", "1.0", "3/3", "1^2", "2", "0.31"))}")
+    == "5: the units make this 381/1250 m/ft"
+}
+
+test "a conversion's number may be left out, and the 1 of 1/ft isn't one" {
+  expect refusal("conversion C = {each("m/ft", "m^1 * ft^-1", "1/ft * m", "1/(ft/m)", "1 m/m")}")
+    == "accepted"
+}
