@@ -24,10 +24,17 @@ pub fn read_amount(edit input: Scanner, known: Map<Text, Int>) -> Amount {
     is_number = is_at_number(edit input)
     factor = read_power(edit input, known)
     term = if is_divisor { raised(input, factor, Fraction.whole(-1)) } else { factor }
-    amount = Amount { number: amount.number.times(term.number), unit: amount.unit.times(term.unit) }
+    is_divisor = input.eat_token("/")
+
+    // The 1 of 1/s is just part of how that unit is spelled.
+    is_spelling = is_number and is_divisor and term.number.to_int() == 1
+    amount = Amount {
+      number: amount.number.times(term.number),
+      unit: amount.unit.times(term.unit),
+      is_number_written: amount.is_number_written or (term.is_number_written and not is_spelling),
+    }
 
     // Only a number may leave out the * after it, since kg/m s could be read two ways.
-    is_divisor = input.eat_token("/")
     if is_divisor or input.eat_token("*") { continue }
     if not is_number or input.skip_to_token() is none | some(')') { return amount }
     if is_at_number(edit input) { fail input.error("expected * or / between two numbers") }
@@ -46,7 +53,7 @@ fn raised(input: Scanner, base: Amount, exponent: Fraction) -> Amount {
   if base.number.to_int() == 1 { return Amount { ..base, unit } }
   number = base.number.power(exponent)
     else fail input.error("this power of a number is too long, or isn't a fraction")
-  Amount { number, unit }
+  Amount { ..base, number, unit }
 }
 
 fn read_base(edit input: Scanner, known: Map<Text, Int>) -> Amount {
@@ -59,7 +66,7 @@ fn read_base(edit input: Scanner, known: Map<Text, Int>) -> Amount {
   if is_at_number(edit input) {
     number = read_number(edit input)
     if number.is_zero() { fail input.error("an amount can't be zero") }
-    return Amount { number, unit: Powers.one() }
+    return Amount { number, unit: Powers.one(), is_number_written: true }
   }
 
   name = read_name(edit input)

@@ -24,6 +24,7 @@ type Draft {
   positions: Map<Text, Int> = Map(),
   suffixes: List<Suffix> = [],
   constants: Map<Text, Constant> = Map(),
+  numbered: Set<Text> = Set(),  // the constants whose number is written
 }
 
 pub fn UnitTable.parse(text: Str) -> UnitTable {
@@ -50,7 +51,9 @@ pub fn UnitTable.parse(text: Str) -> UnitTable {
 
   units = Units(draft.definitions)
   for _, edit constant in draft.constants {
-    if constant.is_conversion { constant.value = exact_value(units, constant) }
+    if constant.is_conversion {
+      constant.value = exact_value(units, constant, draft.numbered.has(constant.name))
+    }
   }
 
   UnitTable { units, suffixes: draft.suffixes, constants: draft.constants }
@@ -101,6 +104,7 @@ fn Draft.read_constant(edit self, edit input: Scanner, line: Int, is_conversion:
   input.expect_token("=")
   amount = read_amount(edit input, @positions)
   @constants[name] = Constant { name, value: amount.number, unit: amount.unit, is_conversion, line }
+  if amount.is_number_written { @numbered.add(name) }
 }
 
 pub fn UnitTable.spellings(self) -> List<Unit> {
@@ -163,12 +167,12 @@ fn UnitTable.written_parts(self, unit: Unit) -> List<MapEntry<Int, Fraction>> {
 }
 
 // A conversion's value may be left out or rounded, but it mustn't contradict the units.
-fn exact_value(units: Units, conversion: Constant) -> Fraction {
+fn exact_value(units: Units, conversion: Constant, is_number_written: Bool) -> Fraction {
   (line, unit) = (conversion.line, units.written(conversion.unit))
   exact = units.ratio(Powers.one(), conversion.unit)
     else fail TableError { line, message: "{unit} isn't an exact ratio of two units of one kind" }
 
-  if conversion.value.to_int() != 1 and not is_written_for(conversion.value, exact) {
+  if is_number_written and not is_written_for(conversion.value, exact) {
     fail TableError { line, message: "the units make this {exact.exact_text()} {unit}" }
   }
 

@@ -8,8 +8,8 @@ import ./powers { Powers }
 
 pub type Unit = Powers
 
-// A positive number of some unit, such as 0.3048 m.
-pub data Amount { number: Fraction, unit: Unit }
+// A positive number of some unit, such as 0.3048 m. The number is 1 if none is written.
+pub data Amount { number: Fraction, unit: Unit, is_number_written: Bool = false }
 
 // A base unit has no amount. Any other is an amount of units that come before it.
 pub data Definition { name: Text, amount: Amount? }
