@@ -10,6 +10,7 @@ pub data Use {
   is_conversion: Bool,  // whether it's one of the table's
   is_bare: Bool,
   is_divisor: Bool? = none,  // none while it's only the base of a power
+  is_partial: Bool = false,  // whether just some of the values that a product stands for have it
 }
 
 // A long chain of products would otherwise take quadratic time.
@@ -43,6 +44,24 @@ fn Solver.fewer_uses(self, take uses: Powers) -> Powers {
   uses
 }
 
+// Returns the uses of one product that stands for two, as it may for a list's members.
+fn Solver.shared_uses(edit self, first: Powers, other: Powers) -> Powers {
+  var shared = copy first
+  for key, _ in first.over(other).exponents {
+    if first.exponents.get(key) is some(exponent) { shared.multiply_by(key, exponent.negated()) }
+    place = copy @uses[key].place
+    if not @partial_uses.has(place) {
+      @partial_uses[place] = @uses.size
+      @uses.push(Use { ..@uses[key], is_partial: true })
+    }
+
+    partial = @partial_uses.get(place) else panic("it has been added")
+    if not shared.exponents.has(partial) { shared.multiply_by(partial, Fraction.whole(1)) }
+  }
+
+  @fewer_uses(shared)
+}
+
 // This goes by the code, as turning a factor over would turn it in every call and every pass.
 fn Solver.has_agreed(self, use: Int) -> Bool { @agreed.has(@uses[use].place) }
 
@@ -55,8 +74,12 @@ fn Solver.note_agreement(edit self, sides: Mismatch) {
 // Returns each factor that would make the sides agree if it were turned over.
 pub fn Solver.wrong_ways(edit self, known: UnitTable, sides: Mismatch, counts: [Int]) -> List<Use> {
   suspects = @suspects(sides.left, counts) + @suspects(sides.right, counts)
+
+  // Turning over a factor that just some of a list's members have wouldn't mend them all.
+  partial = suspects.filter(use => use.is_partial).map(use => use.place)
   suspects.filter(use => {
-    @could_agree(known, @turned(sides.left, use.place), @turned(sides.right, use.place))
+    not partial.has(use.place)
+      and @could_agree(known, @turned(sides.left, use.place), @turned(sides.right, use.place))
   })
 }
 
@@ -67,7 +90,8 @@ fn Solver.suspects(self, product: Quantity, counts: [Int]) -> List<Use> {
     .filter(use => use is not some(key) or (@uses[key].is_bare and not @has_agreed(key)))
   product.uses.exponents.keys().filter_map(key => {
     is_count = counts.any(count => @readings[count].numeral.use == key)
-    is_suspect = (@uses[key].is_conversion and not is_count) or bare == [some(key)]
+    is_suspect =
+      @uses[key].is_partial or (@uses[key].is_conversion and not is_count) or bare == [some(key)]
     if is_suspect and not @has_agreed(key) { @uses[key] } else { none }
   })
 }

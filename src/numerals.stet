@@ -661,11 +661,9 @@ pub fn Solver.any_of(edit self, paths: [Quantity]) -> Quantity {
 // Returns `first` with only the numerals that `other` has too, so that it can stand for both.
 pub fn Solver.shared(edit self, known: UnitTable, first: Quantity, other: Quantity) -> Quantity {
   var kept = @settle(first)
-  if kept.numerals.is_one() and kept.uses.is_one() { return first }
   settled = @settle(other)
-
-  // Turning over a factor of just one of them wouldn't mend the other.
-  if kept.uses != settled.uses { kept.uses = Powers.one() }
+  if kept.numerals.is_one() and kept.uses == settled.uses { return first }
+  kept.uses = @shared_uses(kept.uses, settled.uses)
   var others = factors_of(settled.numerals.inverse())
   for factor in factors_of(kept.numerals) {
     if others.find_where(each => @cancel(known, factor, each)) is some(at) {

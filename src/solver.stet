@@ -84,6 +84,7 @@ pub type Solver {
   pub evidence: Evidence,
   factors: Set<Int> = Set(),  // the numerals that something has been multiplied or divided by
   uses: List<Use> = [],
+  partial_uses: Map<Place, Int> = Map(),  // the partial one of `uses` for each place
   agreed: Set<Place> = Set(),  // the uses whose product has agreed with a unit as it stands
   echoes: Map<Fact, List<Fact>> = Map(),  // by a numeral's fact, those that go if it's a count
   solving_order: ProofOnly<List<Int>> = proof_only([]),
