@@ -206,3 +206,9 @@ test "a factor isn't turned over if some of a list's members have it already" {
   members = each("f(a_kpa), b_kpa", "b_kpa, f(a_kpa)")
   expect turn("def f(p): return p * 100\nfor x in [{members}]: f(x) < c_bar") == "none"
 }
+
+test "a factor isn't turned over for a clash that would then come back in another unit" {
+  (opening, as_kpa, as_psi) = ("x = a_bar / PSI_PER_BAR * 6.895", "x + b_kpa", "x + c_psi")
+  expect turn("{opening}\n{as_kpa}\n{as_kpa}") == "PSI_PER_BAR:1 multiply"
+  expect turn("{opening}\n{each("{as_kpa}\n{as_psi}", "{as_psi}\n{as_kpa}")}") == "none"
+}

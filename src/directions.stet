@@ -77,10 +77,19 @@ pub fn Solver.wrong_ways(edit self, known: UnitTable, sides: Mismatch, counts: [
 
   // Turning over a factor that just some of a list's members have wouldn't mend them all.
   partial = suspects.filter(use => use.is_partial).map(use => use.place)
-  suspects.filter(use => {
-    not partial.has(use.place)
-      and @could_agree(known, @turned(sides.left, use.place), @turned(sides.right, use.place))
-  })
+  suspects.filter(use => not partial.has(use.place) and @try_turning(known, sides, use.place))
+}
+
+// Says whether the sides would agree with the factor at `place` turned over. An earlier clash that
+// it mends too would settle their numerals first, so the two have to reread the same ones.
+fn Solver.try_turning(edit self, known: UnitTable, sides: Mismatch, place: Place) -> Bool {
+  (left, right) = (@turned(sides.left, place), @turned(sides.right, place))
+  plan = @plan_for(known, left, right) else return false
+  reread = (plan.counts + plan.conversions).map(factor => factor.key)
+  open = left.numerals.over(right.numerals).exponents.keys()
+  if open.any(key => @reread_if_turned.get((place, key)) == (not reread.has(key))) { return false }
+  for key in open { @reread_if_turned[(place, key)] = reread.has(key) }
+  true
 }
 
 // Beside another bare number, one that isn't the table's may well be the 100 of a percentage.

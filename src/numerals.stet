@@ -193,9 +193,15 @@ pub fn Solver.reconcile(
 pub fn Solver.could_agree(edit self, known: UnitTable, left: Quantity, right: Quantity) -> Bool {
   claim @is_tidied_from(old self)
 
+  @plan_for(known, left, right) is not none
+}
+
+fn Solver.plan_for(edit self, known: UnitTable, left: Quantity, right: Quantity) -> Plan? {
+  claim @is_tidied_from(old self)
+
   sides = Mismatch { left: @settle(left), right: @settle(right) }
-  open = factors_of(sides.right.numerals.over(sides.left.numerals))
-  sides.left.unknowns == sides.right.unknowns and @shortest_plan(known, sides, open) is not none
+  if sides.left.unknowns != sides.right.unknowns { return none }
+  @shortest_plan(known, sides, factors_of(sides.right.numerals.over(sides.left.numerals)))
 }
 
 fn Solver.reconcile_settled(edit self, known: UnitTable, sides: Mismatch, fact: Fact) -> Mismatch? {
