@@ -205,6 +205,7 @@ test "a count is reported, listed and kept in the advice just as any other numbe
 test "a factor isn't turned over if some of a list's members have it already" {
   members = each("f(a_kpa), b_kpa", "b_kpa, f(a_kpa)")
   expect turn("def f(p): return p * 100\nfor x in [{members}]: f(x) < c_bar") == "none"
+  expect turn("x = a_bar / 100\nfor p in [x, b_bar / 100]: total += p\nx + c_kpa") == "none"
 }
 
 test "a factor isn't turned over for a clash that would then come back in another unit" {

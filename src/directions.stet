@@ -65,10 +65,13 @@ fn Solver.shared_uses(edit self, first: Powers, other: Powers) -> Powers {
 // This goes by the code, as turning a factor over would turn it in every call and every pass.
 fn Solver.has_agreed(self, use: Int) -> Bool { @agreed.has(@uses[use].place) }
 
-// Notes the factors that these sides agree with as they stand.
+// Notes the factors that these sides agree with as they stand. An unknown would suit a factor
+// either way round, but a list's members that meet it have to agree with each other.
 fn Solver.note_agreement(edit self, sides: Mismatch) {
-  if sides.left.unknowns != sides.right.unknowns { return }
-  for key, _ in sides.left.uses.over(sides.right.uses).exponents { @agreed.add(@uses[key].place) }
+  is_solving = sides.left.unknowns != sides.right.unknowns
+  for key, _ in sides.left.uses.over(sides.right.uses).exponents {
+    if not is_solving or @uses[key].is_partial { @agreed.add(@uses[key].place) }
+  }
 }
 
 // Returns each factor that would make the sides agree if it were turned over.
