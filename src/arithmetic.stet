@@ -31,8 +31,7 @@ fn Checker.binary(
 // The left side of a `%` may be a text if its unit is unknown, and then mustn't get the right's.
 fn Checker.may_format(edit self, left: Value, right: Value) -> Bool {
   if is_bare(left) or @has_known_unit(left) { return false }
-  if members_of(right) is not none { return true }
-  value = quantity_of(right) else return false
+  value = quantity_of(right) else return not is_bare(right)
   format = quantity_of(left) else return true
   @solver.resolve(format).unknowns != @solver.resolve(value).unknowns
 }

@@ -119,6 +119,7 @@ const printings: List<Text> = [
   "print((FMT * n) % $, (FMT * n) % ?)",
   "print(config.fmt % $ + config.fmt % ?)",
   "row = \{'a_bar': FMT % $, 'b_m': FMT % ?}",
+  "row = \{'a_bar': FMT % read(), 'b_m': FMT % read()}",
   "x, y = read(), read(); print(FMT % x, FMT % y); x + $; y + ?",
   "for x in [$, ?]: print(FMT % x)",
   "def show(x): print(FMT % x)\nshow($); show(?)",
