@@ -44,6 +44,7 @@ Numbers
 Ratios
 - A ratio whose units cancel in kind but not in size clashes with a bare number in a comparison, a sum or a difference, as in `min`, `clip` or `isclose`. The number is then a pure number, as are `math.pi` and `len(xs)`.
 - The number may be zero or the ratio's conversion, or have that as a factor, as `0.9 / PSI_PER_BAR` does. A variable that's been given a number isn't a ratio here, so `k = 100` may convert and still be compared with 1.
+- A named number whose unit is all that's unknown in such a ratio is checked as the conversion that's missing, as in `margin * whp_bar / rating_psi > 1`.
 - The suggestion converts the ratio, by converting its item in a loop over mixed ones. In a function, the ratio's own line is reported, once for each unit that the calls give it.
 - A suffix only makes ratios of its own kind real, so one for percent or cm/m doesn't cover kPa/bar.
 - A ratio is still straight from its name after an assignment, a call, a cleaning step or a sum, but not after a product or a power.

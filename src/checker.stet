@@ -69,7 +69,7 @@ pub data Analysis {
 pub fn analyze(known: UnitTable, sources: [Source], lists_variables: Bool = false) -> Analysis {
   var checker = Checker { known, sources }
   for script in 0..sources.size { _ = checker.load(script) }
-  checker.recheck_ratios()
+  checker.finish_ratios()
   wrong_factors = checker.wrong_factors()
   for _, clash in checker.clashes {
     checker.solver.open_asides(known.units, clash.left.quantity, clash.right.quantity)

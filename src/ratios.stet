@@ -73,13 +73,7 @@ fn Checker.check_ratio(edit self, suspect: Suspect) -> Value? {
   }
 
   (meeting, number) = (suspect.meeting, suspect.meeting.number.place)
-  if not @known.is_uneven(ratio.unit)
-      or not @known.is_uneven(@solver.by_itself(@known, ratio).unit)
-      or @has_suffix(ratio)
-      or @is_conversion_of(meeting.number, ratio) {
-    return none
-  }
-
+  if not @has_to_be_pure(ratio, meeting.number) { return none }
   reason = @solver.evidence.note(@fact(number, "{@excerpt(number)} is a bare number"))
   pure = Operand { value: :quantity(Quantity.of(Powers.one(), reason)), place: number }
   measured = Operand { value: :quantity(ratio), place: meeting.ratio }
@@ -87,6 +81,14 @@ fn Checker.check_ratio(edit self, suspect: Suspect) -> Value? {
   sides = try @mismatch(left, right)
   @report(meeting.action, left, right, sides, right.place, ratio: meeting.ratio)
   pure.value
+}
+
+// Says whether this is a ratio that mustn't pass against the number with the unit that it has.
+fn Checker.has_to_be_pure(edit self, ratio: Quantity, number: Operand) -> Bool {
+  @known.is_uneven(ratio.unit)
+    and @known.is_uneven(@solver.by_itself(@known, ratio).unit)
+    and not @has_suffix(ratio)
+    and not @is_conversion_of(number, ratio)
 }
 
 // Says whether a number is a ratio's conversion, or has that as a factor, as `0.9 / PSI_PER_BAR`
@@ -143,6 +145,26 @@ fn lone_unknown(quantity: Quantity) -> Int? {
 // Checks the waiting ratios again. Those whose unit is still unknown go on waiting.
 fn Checker.recheck_ratios(edit self) {
   for suspect in replace(edit @suspects, []) { _ = @check_ratio(suspect) }
+}
+
+// A margin mustn't hide a clash, as it would in `margin * a_bar / b_psi > 1`. So where a named
+// number is a ratio's last unknown, it's checked as the conversion that's missing.
+fn Checker.finish_ratios(edit self) {
+  @recheck_ratios()
+  var numbers = Map<Int, WrongFactor>()
+  for factor in reverse @possible_factors {
+    if lone_unknown(factor.variable.quantity) is some(key) { numbers[key] = factor }
+  }
+
+  for suspect in replace(edit @suspects, []) {
+    ratio = @solver.settle(suspect.quantity)
+    [unknown] = ratio.unknowns.exponents.entry_list() else continue
+    factor = numbers.get(unknown.key) else continue
+    rest = @noted(Quantity { ..ratio, unknowns: Powers.one() }, suspect.meeting.ratio)
+    if not @has_to_be_pure(rest, suspect.meeting.number) { continue }
+    quantity = rest.raised(unknown.value.negated().inverse() else panic("an exponent isn't zero"))
+    @possible_factors.push(WrongFactor { ..factor, variable: Side { ..factor.variable, quantity } })
+  }
 }
 
 // At the end of a function, returns the ratios that wait for its calls. The others go on waiting,

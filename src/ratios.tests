@@ -85,6 +85,18 @@ test "numbers that only look like the conversion don't pass" {
     == 1
 }
 
+test "a named number in a ratio has to be the conversion that's missing" {
+  code = each(
+    "k = ?; k * a_bar / b_kpa > 0.9",
+    "k = ?; 1 - b_kpa / (k * a_bar)",
+    "def f(p, top, k=?): return p * k / top > 1\nf(a_bar, b_kpa)",
+  )
+
+  expect clashes(code.replace("?", "1.1")) == ["1: uses 1.1 as the conversion kPa/bar"]
+  expect clashes(code.replace("?", "100")) == []
+  expect clashes(code.replace("?", "1.1").replace("b_kpa", each("b_bar", "b_m", "b"))) == []
+}
+
 test "a conversion may be compared with a number" {
   expect clashes("PSI_PER_BAR > 1; k = 100; k > 1; a_kpa = b_bar * k") == []
   scaling = "def f(p, k):\n if k != 1: return p * k\n"
