@@ -74,7 +74,7 @@ Loops
 
 Reports
 - If turning one factor over would make the sides agree, the suggestion is just to do that. The factor has to be one of the table's conversions, by name or value, or its product's only bare number. Of several, the last written is named, and a product remembers six.
-- A factor isn't called wrong-way once its product has agreed with a unit as it stands, in any call or pass, and a number in such a product no longer counts as another bare one. Nor is one that just some of a list's members have.
+- A factor isn't called wrong-way once its product has agreed with a unit as it stands, in any call or pass, and a number in such a product no longer counts as another bare one. Nor is one that just some of a list's members have, or one whose turning needs another number to be read otherwise than an earlier line or call reads it.
 - The line that made a bare number a plain factor is cited only if that number, alone or with others, could have been the conversion that some clash lacks. Only its first and second powers and its square root are tried.
 - A conversion that the table lacks is suggested as a line to add, raised until it has no root in it. It's suggested as a bare number instead if a plain factor in the scripts would then be read as it.
 

@@ -213,3 +213,10 @@ test "a factor isn't turned over for a clash that would then come back in anothe
   expect turn("{opening}\n{as_kpa}\n{as_kpa}") == "PSI_PER_BAR:1 multiply"
   expect turn("{opening}\n{each("{as_kpa}\n{as_psi}", "{as_psi}\n{as_kpa}")}") == "none"
 }
+
+test "a factor isn't turned over if another call would read a function's number otherwise" {
+  (function, wrong) = ("def f(p): return p * 100", "f(a_psi * PSI_PER_BAR)")
+  expect turn("{function}\nb_kpa = f(b_bar)\nc_kpa = {wrong}") == "PSI_PER_BAR:3 divide"
+  expect turn("{function}\nb_kpa = f(b_bar)\nc_bar = {wrong}") == "none"
+  expect turn("{function}\nb_bar = f(b_bar)\nc_kpa = {wrong}") == "none"
+}

@@ -72,6 +72,12 @@ fn Solver.note_agreement(edit self, sides: Mismatch) {
   for key, _ in sides.left.uses.over(sides.right.uses).exponents {
     if not is_solving or @uses[key].is_partial { @agreed.add(@uses[key].place) }
   }
+
+  for key, _ in sides.left.numerals.over(sides.right.numerals).exponents {
+    if @readings[key].correction is some(correction) and @readings[key].numeral.use is some(use) {
+      @rereadings.add((@uses[use].place, not correction.unit.is_one()))
+    }
+  }
 }
 
 // Returns each factor that would make the sides agree if it were turned over.
@@ -83,14 +89,21 @@ pub fn Solver.wrong_ways(edit self, known: UnitTable, sides: Mismatch, counts: [
   suspects.filter(use => not partial.has(use.place) and @try_turning(known, sides, use.place))
 }
 
-// Says whether the sides would agree with the factor at `place` turned over. An earlier clash that
-// it mends too would settle their numerals first, so the two have to reread the same ones.
+// Says whether the sides would agree with the factor at `place` turned over. Their numerals might
+// then be settled first by an earlier clash that it mends too, or by another call of their
+// function, so each has to be read as it is there.
 fn Solver.try_turning(edit self, known: UnitTable, sides: Mismatch, place: Place) -> Bool {
   (left, right) = (@turned(sides.left, place), @turned(sides.right, place))
   plan = @plan_for(known, left, right) else return false
   reread = (plan.counts + plan.conversions).map(factor => factor.key)
   open = left.numerals.over(right.numerals).exponents.keys()
-  if open.any(key => @reread_if_turned.get((place, key)) == (not reread.has(key))) { return false }
+  for key in open {
+    opposite = not reread.has(key)
+    if @reread_if_turned.get((place, key)) == opposite { return false }
+    use = @readings[key].numeral.use else continue
+    if @uses[use].is_bare and @rereadings.has((@uses[use].place, opposite)) { return false }
+  }
+
   for key in open { @reread_if_turned[(place, key)] = reread.has(key) }
   true
 }

@@ -86,6 +86,7 @@ pub type Solver {
   uses: List<Use> = [],
   partial_uses: Map<Place, Int> = Map(),  // the partial one of `uses` for each place
   agreed: Set<Place> = Set(),  // the uses whose product has agreed with a unit as it stands
+  rereadings: Set<(Place, Bool)> = Set(),  // each settled number, and whether it was reread
   reread_if_turned: Map<(Place, Int), Bool> = Map(),  // for a wrong-way factor, and a numeral by it
   echoes: Map<Fact, List<Fact>> = Map(),  // by a numeral's fact, those that go if it's a count
   solving_order: ProofOnly<List<Int>> = proof_only([]),
