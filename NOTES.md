@@ -1,17 +1,8 @@
 # Notes
 
 ## Open questions
-- Should a constant's value be checked as a conversion's is? `G = 32.174`, which is in ft/s², passes and is taken as m/s². But a script may mean something else by `G`.
-- What should be suggested for a loop's item that then passes through a function's bare number? If another call has made the 100 in `def scaled(p): return p * 100` a conversion from bar, then converting an item to bar, as suggested, makes `scaled(x)` kPa, and its line may still clash. This is the one known exception to rule 6.
-- Should a report cite every line that made a number a plain factor? It doesn't for a cube, so after `x = (d_ft * 12) ** 3` and `x + v_ft3`, a clash of x with in³ leaves out the second line. Citing them all would add a line for each margin.
-- Should more values be followed? Each of these is unknown today, so a clash through it is missed. Following the first three would report some scripts that keep a mixed row there.
-  - What's appended to an attribute or an outer variable, as in `self.ps.append(p_bar)`.
-  - A fixed position of a parameter, as in `def drop(xs): return xs[-1] - xs[0]`.
-  - An unlabeled column or key, after `df["x"] = df["p_bar"]`.
-  - An object or a function that's passed as an argument, as to `map` or `apply`, and what's passed by `*args`.
-  - A product with a comparison, as in `p_bar * (p_bar > 0)`, and what `in` searches, unless it's written out.
-  - In an `except` or a `finally`, what the `try` had set before it was left.
-- Should fewer right scripts be reported? Each of these is today, by a rule below: one `ZERO` or `EPSILON` that meets two units, `if metric:` choosing both a value and its limit, `if unit == "psi" and p > top_psi` in a loop over mixed items, and `row[i]` beside `row[i + 1]` in a loop.
+- Should more wrong-way conversions be named? By the rule below these aren't, so their advice is to multiply by 100, which leaves a line that passes and is 100 times too low: `a_bar / 100 + b_bar / 100`, where two factors have to be turned, and `24 * stage_bar / 100` or `p_psi / 14.5038 / 100`, where the 100 isn't the only bare number.
+- How straight must a real ratio come from its name? After `gor = df["gor_scf_per_bbl"]`, `gor > 500` passes, while `1.1 * gor > 500` is reported until the table has a suffix for scf/bbl.
 
 ## Rules that must always hold
 1. Adding or comparing different units is always reported, even when both measure pressure, and whether the values came through cleaning steps, a loop or neither.
@@ -95,3 +86,18 @@ Scripts
 - A script has to parse in the Python that the program was built with. One that isn't UTF-8 needs a coding comment, as Python requires.
 - An import leads to a named script or a named `__init__.py`. One beside the importer comes first, and a relative import leads only where its dots say, going by the paths as they're named.
 - A script that can't be read is named on standard error, and the others are still checked.
+
+Known limits
+- A constant's value isn't checked. `G = 32.174` passes, and is taken as the table's m/s².
+- Rule 6 has one exception. If another call has made the 100 in `def scaled(p): return p * 100` a conversion from bar, then converting a loop's item to bar, as suggested, makes `scaled(x)` kPa, and its line may still clash.
+- The line that made a number a plain factor isn't cited for a cube. After `x = (d_ft * 12) ** 3` and `x + v_ft3`, a clash of x with in³ leaves out the second line.
+- These values are unknown, so a clash through one is missed:
+  - What's appended to an attribute or an outer variable, as in `self.ps.append(p_bar)`.
+  - A fixed position of a parameter, as in `def drop(xs): return xs[-1] - xs[0]`.
+  - An unlabeled column or key, after `df["x"] = df["p_bar"]`.
+  - An object or a function that's passed as an argument, as to `map` or `apply`, and what's passed by `*args`.
+  - A product with a comparison, as in `p_bar * (p_bar > 0)`, and what `in` searches, unless it's written out.
+  - In an `except` or a `finally`, what the `try` had set before it was left.
+  - A ratio that has two named numbers in it, or one that's named in the ratio's own function, as in `k = 1.1; return p * k / top > 1`.
+  - A product of an array in which just some members have a count, as in `np.array([24 * a_bar, b_bar]) * k`.
+- These right scripts are reported: one `ZERO` or `EPSILON` that meets two units, `if metric:` choosing both a value and its limit, `if unit == "psi" and p > top_psi` in a loop over mixed items, and `row[i]` beside `row[i + 1]` in a loop.

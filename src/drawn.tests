@@ -139,7 +139,7 @@ fn blames_another_item(after: Report, before: Report) -> Bool {
   span.line != after.at.number and span.line == mended.line and not is_same
 }
 
-// The one exception, which NOTES.md has as an open question. Once it's converted, a value may pass
+// The one exception, which NOTES.md has as a known limit. Once it's converted, a value may pass
 // through a function whose number another call has made a conversion from just that unit.
 fn is_rescaled(after: Report, before: Report) -> Bool {
   remark = "a.py:3: 100 is read as the conversion"

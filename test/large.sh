@@ -24,3 +24,7 @@ check 1000 'def f0(p): return p + a_bar' 'def fNEXT(p): return fTHIS(p) + kTHIS'
 check 1000 'xs = [a_bar]' 'if cTHIS: xs.append(yTHIS)' 'max(xs) + b_psi'
 check 20000 'x = a_bar' 'x = x * 1.NEXT' 'x + b_psi'
 check 10000 'xs = [' 'aTHIS_bar,' 'b_psi]\nfor x in xs: total += x'
+echo 'conversion PSI_PER_BAR = psi/bar' >> units
+check 20000 'x = a_bar' 'x = x * PSI_PER_BAR / 14.5038' 'x + b_psi'
+check 20000 'r = x / y' 'zTHIS + 1 > 5' 'r > 0.9; x + a_bar; y + b_psi'
+check 300 'def f0(p): return p / b_psi > 0.9' 'def fNEXT(p): return fTHIS(p)' 'fTHIS(a_bar)'
