@@ -1,0 +1,181 @@
+// Water cuts and margins in drawn scripts. The model takes each as a pure number, so a line is
+// wrong just if its two units differ, and it knows each unit's size as a float.
+import sim
+import ./reports { Report, Script, reports }
+import ./samples { clashes, sample_table }
+
+// `size` is in pascals, or in cubic metres per day.
+table Measure | is_rate: Bool | size: F64 {
+  kpa         | false         | 1000.0
+  bar         | false         | 100000.0
+  psi         | false         | 6894.757293168
+  m3d         | true          | 1.0
+  m3h         | true          | 24.0
+  bpd         | true          | 0.158987294928
+}
+
+const opening = """
+  import numpy as np
+  class Well: pass
+  well = Well()
+  """
+
+// A value of unknown unit, and a line that sets it up. `$` tells one from another.
+data Holder { code: Text, setup: Text = "pass" }
+
+const variables: List<Holder> = [
+  Holder { code: "v$" },
+  Holder { code: "v$", setup: "v$ = read()" },
+  Holder { code: "v$", setup: "v$ = df['x'] / 100" },
+  Holder { code: "v$", setup: "v$ = x$ / y$" },
+  Holder { code: "v$", setup: "v$ = x$ / c_bar" },
+  Holder { code: "v$", setup: "v$ = x$ if c else y$" },
+  Holder { code: "well.v$" },
+]
+
+// Each sets CUT against the number 0.5.
+const meetings: List<Text> = [
+  "CUT > 0.5",
+  "0 < CUT <= 0.5",
+  "print(0.5 - CUT / 100)",
+  "print(CUT + 0.5)",
+  "print(min(CUT, 0.5))",
+  "np.isclose(CUT.mean(), 0.5)",
+]
+
+// Each sets FROM against GOAL, by a product that has CUT in it.
+const products: List<Text> = [
+  "GOAL = FROM * CUT",
+  "GOAL = FROM * (1 - CUT)",
+  "GOAL = FROM / (1 + CUT / 100)",
+  "GOAL > (1 + CUT) ** 2 * FROM",
+  "GOAL + FROM * CUT ** 2",
+  "GOAL = 0.9 * FROM.mul(CUT.clip(0, 1))",
+  "GOAL = FROM - FROM * CUT",
+  "y = CUT * FROM; GOAL = y",
+]
+
+// `factor` is what the advice has to multiply by, if the line is wrong.
+data Line { code: Text, factor: F64? = none }
+
+fn draw_product(code: Str) -> Line {
+  from = sim.one_of(Measure.all)
+  to = sim.one_of(Measure.all.filter(other => other.is_rate == from.is_rate))
+  Line {
+    code: code.replace("FROM", "a_{from.name}").replace("GOAL", "b_{to.name}"),
+    factor: if from == to { none } else { from.size / to.size },
+  }
+}
+
+// Each value meets a number, and has a product to itself. The lines come in any order.
+fn draw_lines(holders: [Holder], meeting_forms: [Text], product_forms: [Text]) -> List<Line> {
+  var setup = opening.lines().map(code => Line { code }), lines = List<Line>(), cuts = List<Text>()
+  for at in 0..Sim.below(3) + 1 {
+    holder = sim.one_of(holders)
+    cut = holder.code.replace("$", "{at}")
+    setup.push(Line { code: holder.setup.replace("$", "{at}") })
+    var added: List<Line> = [Line { code: sim.one_of(meeting_forms).replace("CUT", cut) }]
+    for _ in 0..Sim.below(2) + 1 {
+      added.push(draw_product(sim.one_of(product_forms).replace("CUT", cut)))
+    }
+
+    if not cuts.is_empty() and Sim.below(2) == 1 {
+      added.push(draw_product("GOAL = FROM * (1 - {sim.one_of(cuts)}) * (1 + {cut})"))
+    }
+
+    for line in added { lines.insert(Sim.below(lines.size + 1), line) }
+    cuts.push(cut)
+  }
+
+  setup + lines
+}
+
+fn suggested_number(found: Report) -> F64? {
+  (above, below) = (try found.suggestion).exact.cut('/')
+  (try above.to_float()) / (try (below else "1").to_float())
+}
+
+// Returns what's amiss, unless just the wrong lines are reported and each one's advice mends it.
+fn complaint(lines: [Line]) -> Text? {
+  script = Script { path: "a.py", lines: lines.map(line => line.code) }
+  found = reports(sample_table(), [script])
+  shown = "\n{script.lines.join("\n")}\n{found.map(each => each.text).join("")}"
+  wrong = List.filled_by(lines.size, at => at + 1).filter(at => lines[at - 1].factor is not none)
+  if found.map(each => each.at.number).sorted() != wrong { return "wrong lines{shown}" }
+  for each in found {
+    factor = lines[each.at.number - 1].factor else panic("the line is wrong")
+    suggestion = each.suggestion else return "no conversion is suggested{shown}"
+    if ((suggested_number(each) else 0.0) / factor - 1.0).abs() > 0.000001 {
+      return "wrong factor{shown}"
+    }
+
+    after = reports(sample_table(suggestion.conversion else ""), suggestion.applied([script]))
+    if after.map(left => left.at.number).sorted() != wrong.filter(at => at != each.at.number) {
+      return "the advice for line {each.at.number} doesn't mend just it{shown}"
+    }
+  }
+
+  none
+}
+
+test "a variable that meets a number never stands in for a conversion" (_run: u64) {
+  expect complaint(draw_lines(variables, meetings, products)) is none
+}
+
+// Returns the lines that the last report cites for the side that arrives.
+fn evidence(code: Str) -> List<Text> {
+  script = Script { path: "a.py", lines: code.lines().map(line => "{line}") }
+  found = reports(sample_table(), [script]).last() else return []
+  side = found.text.cut_text("\n  `").1?.cut_text("\n  `").1 else panic("a clash has two sides")
+  side.cut_text("\n  suggestion").0
+    .lines()[1..]
+    .filter(line => not line.contains("has the suffix"))
+    .map(line => "{line.trim().trim_prefix("a.py:")}")
+}
+
+test "a side cites the first number, and the lines that lead from it to the value" {
+  wrong = "a_m3d = b_bpd * (1 - v)"
+  expect evidence("v = read()\nv > 0\nv > 0.2; v < 0.8\n{wrong}") == ["3: 0.2 is a bare number"]
+  expect evidence("{wrong}\nv > 0.2") == ["1: 1 is a bare number"]
+  expect evidence("w = v\nw > 0.2\n{wrong}") == ["1: w = v", "2: 0.2 is a bare number"]
+  expect evidence("w > 0.2\nw + v\n{wrong}") == ["1: 0.2 is a bare number", "2: w + v"]
+}
+
+test "once a value is a pure number, it clashes as one on any line" {
+  expect clashes("a_m3d = b_bpd * (1 - v)\nv + c_m")
+    == ["1: assigns bbl/d to m^3/d", "2: adds m to a pure number"]
+}
+
+test "a product that converts by the right number passes, with a water cut or a margin in it" {
+  code = each(
+    "a_kpa = b_bar * 100 * (1 + v)",
+    "a_bpd = b_m3d * (1 - v / 100) * 6.2898",
+    "k = 100; a_kpa = b_bar * k * (1 + v)",
+    "a_m3d = b_m3h * (24 - stopped)",
+    "r > 0.9 / PSI_PER_BAR; a_bar = r * b_psi",
+    "v > 0; v - 0.0; a_psi = b_bar * v",
+  )
+
+  expect clashes(code) == []
+}
+
+test "a real ratio isn't made a pure number, even downstream of a water cut" {
+  gas = "unit scf = ft^3\nsuffix _scf = scf\nsuffix _gor = scf/bbl"
+  code = "oil = a_bbl * (1 - v)\noil_m3 = oil\nr > 500\ngas_scf = oil * r"
+  expect clashes(code, gas) == ["2: assigns bbl to m^3"]
+  expect clashes("q = a_bpd * (1 - v)\nq_m3d = q\nq_bbl = q * (t + 1)\nt + t_days")
+    == ["2: assigns bbl/d to m^3/d"]
+}
+
+test "a ratio that's worked out from labeled values is converted itself, even if it's a factor" {
+  ratio = each(
+    "r = a_bar / b_psi",
+    "r = x / y; x + a_bar; y + b_psi",
+    "r = x / b_psi; a_bar = 2 * x",
+    "r = x / b_psi; z = r * b_psi; x + a_bar",
+    "r = x / b_psi; a_m * a_bar + a_m * x",
+    "r = read(); r + a_bar / b_psi",
+  )
+
+  expect clashes("{ratio}\ny_m = c_m * (1 - r)") == ["2: subtracts bar/psi from a pure number"]
+}
