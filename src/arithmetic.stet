@@ -55,7 +55,7 @@ fn Checker.calculate(
     :remainder => @combine_all(:remainder, [left, right])
     :multiply => @product(left.value, right.value, 1)
     :divide | :floor_divide => @product(left.value, right.value, -1)
-    :power => power(left.value, if right.value is :number(number) { number.value } else { none })
+    :power => @power(left.value, if right.value is :number(number) { number.value } else { none })
   }
 }
 
@@ -137,12 +137,12 @@ fn factor_of(value: Value) -> Quantity? {
 fn Checker.product(edit self, left: Value, right: Value, exponent: Int) -> Value {
   a = factor_of(left) else return :unknown
   b = factor_of(right) else return :unknown
-  :quantity(@solver.product(a, b, Fraction.whole(exponent)))
+  :quantity(@made_of(@solver.product(a, b, Fraction.whole(exponent)), [left, right]))
 }
 
-fn power(base: Value, exponent: Fraction?) -> Value {
+fn Checker.power(edit self, base: Value, exponent: Fraction?) -> Value {
   quantity = factor_of(base) else return :unknown
-  if exponent is some(exact) { return :quantity(quantity.raised(exact)) }
+  if exponent is some(exact) { return :quantity(@made_of(quantity.raised(exact), [base])) }
 
   // Only a pure number has a unit that doesn't depend on the exponent.
   if quantity.unknowns.is_one() and quantity.unit.is_one() {

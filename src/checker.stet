@@ -1,6 +1,6 @@
 // Walks through the scripts, and tells the solver which units have to be the same.
 part arithmetic, builtins, calls, changes, cleaning, containers, flow, inventory, items, literals
-part modules, numbers, objects, passes, ratios, variables
+part modules, numbers, objects, passes, ratios, stand_ins, variables
 
 import ./evidence { Fact, Reason }
 import ./findings {
@@ -44,6 +44,9 @@ type Checker {
   clashes: Map<(Place, Place, Place, Place, Text), Clash> = Map(),
   possible_factors: List<WrongFactor> = [],
   suspects: List<Suspect> = [],  // the ratios that wait for their unit, in the current function
+  clashed_ratios: List<Suspect> = [],
+  stand_ins: StandIns = StandIns {},
+  survey: Survey? = none,  // if this run is only to find more of them
   marked: Set<Int> = Set(),  // the unknowns that have met a value that's straight from its label
   given_numbers: Set<Int> = Set(),  // the unknowns that have been given a number other than zero
   sightings: List<Sighting> = [],
@@ -68,8 +71,15 @@ pub data Analysis {
 
 pub fn analyze(known: UnitTable, sources: [Source], lists_variables: Bool = false) -> Analysis {
   var checker = Checker { known, sources }
-  for script in 0..sources.size { _ = checker.load(script) }
-  checker.finish_ratios()
+  checker.run_scripts()
+  if checker.clashed_ratios.any(suspect => suspect.meeting.was_unknown) {
+    stand_ins = find_stand_ins(known, sources)
+    if stand_ins != checker.stand_ins {
+      checker = Checker { known, sources, stand_ins }
+      checker.run_scripts()
+    }
+  }
+
   wrong_factors = checker.wrong_factors()
   for _, clash in checker.clashes {
     checker.solver.open_asides(known.units, clash.left.quantity, clash.right.quantity)
@@ -77,6 +87,11 @@ pub fn analyze(known: UnitTable, sources: [Source], lists_variables: Bool = fals
 
   variables = if lists_variables { checker.inventory() } else { [] }
   Analysis { clashes: checker.clashes.values(), wrong_factors, variables, solver: checker.solver }
+}
+
+fn Checker.run_scripts(edit self) {
+  for script in 0..@sources.size { _ = @load(script) }
+  @finish_ratios()
 }
 
 fn Checker.script(self) -> Size { @scopes[@current].script }
@@ -89,6 +104,10 @@ fn Checker.form_at(self, place: Place) -> Form {
 
 fn Checker.span_at(self, place: Place) -> Span {
   @sources[place.script].script.expressions[place.node].span
+}
+
+fn Checker.position(self, place: Place) -> (Size, Size, Size) {
+  (place.script, @span_at(place).line, @span_at(place).column)
 }
 
 fn Checker.fresh(edit self) -> Quantity { @solver.fresh(@scopes[@current].depth) }
@@ -198,7 +217,7 @@ fn Checker.evaluate(edit self, node: Node) -> Operand {
     }
   }
 
-  Operand { value, place }
+  Operand { value: @as_ruled(value, place), place }
 }
 
 fn Checker.evaluate_all(edit self, nodes: [Node]) -> List<Operand> {
@@ -272,7 +291,8 @@ fn Checker.require_label(edit self, action: Action, place: Place, operand: Opera
 
 // Gives the two the same unit, or returns why they can't have it.
 fn Checker.mismatch(edit self, left: Operand, right: Operand) -> Mismatch? {
-  (expected, found) = (try quantity_of(left.value), try quantity_of(right.value))
+  expected = try quantity_of(left.value)
+  found = @tied_to(try quantity_of(right.value), expected, right.place)
   sides = @solver.reconcile(@known, expected, found, @fact(right.place)) else {
     @pass_mark(expected, found)
     @pass_mark(found, expected)
@@ -332,5 +352,5 @@ fn Checker.report(
 fn Checker.wrong_way(edit self, sides: Mismatch, counts: [Int]) -> WrongWay? {
   found = @solver.wrong_ways(@known, sides, counts)
     .filter_map(use => WrongWay { place: use.place, is_divisor: try use.is_divisor })
-  found.max_by(way => (way.place.script, @span_at(way.place).line, @span_at(way.place).column))
+  found.max_by(way => @position(way.place))
 }

@@ -29,6 +29,12 @@ pub fn Evidence.aside(edit self, key: Int, earlier: Reason) -> Reason {
   @steps.size - 1
 }
 
+// Returns a step that adds no fact, and that `behind` finds in whatever comes to rely on it.
+pub fn Evidence.mark(edit self, earlier: Reason) -> Size {
+  @steps.push(Step { fact: none, earlier: [earlier, none] })
+  @steps.size - 1
+}
+
 pub fn Evidence.open_aside(edit self, key: Int) { @opened.add(key) }
 
 pub fn Evidence.both(edit self, first: Reason, second: Reason) -> Reason {

@@ -3,7 +3,16 @@
 part of checker
 
 // A bare number that's compared with the code at `ratio`, or is in a sum or a difference with it.
-type Meeting { action: Action, ratio: Place, number: Operand, is_number_first: Bool }
+// The last three fields describe that code's value before any solving.
+type Meeting {
+  action: Action,
+  ratio: Place,
+  number: Operand,
+  is_number_first: Bool,
+  was_unknown: Bool,
+  identity: Identity?,
+  reason: Reason,
+}
 
 // A meeting, and the unit of what may turn out to be a ratio.
 type Suspect { meeting: Frozen<Meeting>, quantity: Quantity }
@@ -55,7 +64,16 @@ fn Checker.meet(
   for ratio in leaves_of(values) {
     :quantity(quantity) = ratio.value else continue
     for number in nonzero {
-      meeting = Frozen.of(Meeting { action, ratio: ratio.place, number, is_number_first })
+      meeting = Frozen.of(Meeting {
+        action,
+        ratio: ratio.place,
+        number,
+        is_number_first,
+        was_unknown: not quantity.unknowns.is_one(),
+        identity: identity_of(quantity),
+        reason: quantity.reason,
+      })
+
       pure = @check_ratio(Suspect { meeting, quantity }) else pure
     }
   }
@@ -73,14 +91,29 @@ fn Checker.check_ratio(edit self, suspect: Suspect) -> Value? {
   }
 
   (meeting, number) = (suspect.meeting, suspect.meeting.number.place)
-  if not @has_to_be_pure(ratio, meeting.number) { return none }
-  reason = @solver.evidence.note(@fact(number, "{@excerpt(number)} is a bare number"))
+  if not @has_to_be_pure(ratio, meeting.number) {
+    if ratio.unit.is_one() { @settle_percentage(ratio, meeting) }
+    return none
+  }
+
+  reason = @solver.evidence.note(@number_fact(number))
   pure = Operand { value: :quantity(Quantity.of(Powers.one(), reason)), place: number }
   measured = Operand { value: :quantity(ratio), place: meeting.ratio }
   (left, right) = if meeting.is_number_first { (pure, measured) } else { (measured, pure) }
   sides = try @mismatch(left, right)
   @report(meeting.action, left, right, sides, right.place, ratio: meeting.ratio)
+  @clashed_ratios.push(suspect)
   pure.value
+}
+
+// Once `margin` has been solved as a pure number, the 100 in `1 + margin / 100` converts nothing.
+// In `100 + 100 * margin` it still may.
+fn Checker.settle_percentage(edit self, term: Quantity, meeting: Meeting) {
+  if meeting.action is :compare or not meeting.was_unknown or term.numerals.is_one() { return }
+  number = factor_of(meeting.number.value) else panic("a ratio only meets numbers")
+  if number.unknowns.is_one() {
+    _ = @solver.reconcile(@known, term, number, @fact(meeting.ratio))
+  }
 }
 
 // Says whether this is a ratio that mustn't pass against the number with the unit that it has.

@@ -28,6 +28,7 @@ pub data Quantity {
   reason: Reason = none,
   trace: Trace? = none,
   is_marked: Bool = false,  // whether it's straight from a name that labels it, with no arithmetic
+  identity: Int? = none,    // which value it is, for the checker. Solving ignores it.
 }
 
 // Says that a value is a multiple of one of a loop's items, raised to this power. Solving ignores

@@ -87,7 +87,10 @@ fn draw_lines(holders: [Holder], meeting_forms: [Text], product_forms: [Text]) -
     cuts.push(cut)
   }
 
-  setup + lines
+  // Bar times a percentage is kPa, so beside that pair a 100 may well be the right conversion.
+  has_pair = lines.any(line => line.code.contains("_kpa") and line.code.contains("_bar"))
+  divisor = if has_pair { "/ 50" } else { "/ 100" }
+  setup + lines.map(line => Line { ..line, code: line.code.replace("/ 100", divisor) })
 }
 
 fn suggested_number(found: Report) -> F64? {
@@ -150,6 +153,7 @@ test "a product that converts by the right number passes, with a water cut or a 
   code = each(
     "a_kpa = b_bar * 100 * (1 + v)",
     "a_bpd = b_m3d * (1 - v / 100) * 6.2898",
+    "a_m = b_m * v; a_kpa = b_bar * (100 + 100 * v)",
     "k = 100; a_kpa = b_bar * k * (1 + v)",
     "a_m3d = b_m3h * (24 - stopped)",
     "r > 0.9 / PSI_PER_BAR; a_bar = r * b_psi",
@@ -157,6 +161,12 @@ test "a product that converts by the right number passes, with a water cut or a 
   )
 
   expect clashes(code) == []
+}
+
+test "the 100 of a percentage isn't taken for the conversion, either way round" {
+  opening_line = "{each("", "v = x / c_bar; ")}{each("pass", "a_m = b_m * (1 - v)", "a_m = b_m * (1 - v / 100)")}"
+  line = Line { code: "a_kpa = b_bar {each("*", "/")} (1 + v / 100)", factor: 100.0 }
+  expect complaint([Line { code: opening_line }, line]) is none
 }
 
 test "a real ratio isn't made a pure number, even downstream of a water cut" {

@@ -1,0 +1,184 @@
+// Values that would stand in for a conversion. Solving `oil_m3d = liquid_bpd * (1 - cut)` makes the
+// cut m^3/bbl, but a value that meets a bare number is a pure number instead.
+//
+// The number may come after the product, and the solver can't take anything back. So a survey runs
+// through the scripts to find such values, and the next run makes them pure from their first use.
+part of checker
+
+// Why a value is a pure number: the first number that it meets, and the lines that lead there.
+type Purity { number: Place, lines: List<Fact> }
+
+// What the surveys have found. It goes by the code, since each run has unknowns of its own.
+type StandIns { places: Map<Place, Purity> = Map() }
+
+// Tells one value of unknown unit from another, where the units can't: `water / total_bpd` is a
+// factor of `total_bpd * (water / total_bpd)`, and isn't one of `water`. It's the key of a lone
+// unknown, or else negative. Scaling by a bare number leaves it as it was.
+type Identity = Int
+
+// What a step of the evidence has done with a value.
+type Tie = factor(Identity) | same(Identity, Identity, Fact)
+
+type Survey {
+  ties: Map<Size, Tie> = Map(),  // by their positions in the evidence
+  first_uses: Map<Identity, (Place, Quantity)> = Map(),
+  last_identity: Identity = 0,
+}
+
+// A ratio that has clashed with a number, and that got its unit as a factor of some product.
+type StandIn {
+  meeting: Meeting,
+  aliases: Map<Identity, List<Fact>>,  // itself and its equals, with the lines that lead to each
+  factors: List<Identity>,             // all the factors that its unit depends on
+}
+
+fn find_stand_ins(known: UnitTable, sources: [Source]) -> StandIns {
+  var found = StandIns {}
+  loop {
+    var checker = Checker { known, sources, stand_ins: found, survey: Survey {} }
+    checker.run_scripts()
+    if not checker.add_stand_ins(edit found) { return found }
+  }
+}
+
+// Returns false if there are no more. One whose unit depends on another's is left to the next
+// survey, since it may be a real ratio once that other is pure.
+fn Checker.add_stand_ins(edit self, edit found: StandIns) -> Bool {
+  candidates = (copy @clashed_ratios).filter_map(suspect => @as_stand_in(suspect))
+  var taken = Set<Identity>(), added = List<StandIn>()
+  for candidate in candidates.sorted_by(each => each.factors.size) {
+    is_dependent = candidate.factors.any(key => taken.has(key) and not candidate.aliases.has(key))
+    if is_dependent or @rulings_for(candidate).all(((place, _)) => found.places.has(place)) {
+      continue
+    }
+
+    taken.extend(candidate.aliases.keys())
+    added.push(candidate)
+  }
+
+  for stand_in in added.sorted_by(each => @position(each.meeting.number.place)) {
+    for (place, purity) in @rulings_for(stand_in) { _ = found.places.get_or_insert(place, purity) }
+  }
+
+  not added.is_empty()
+}
+
+// Returns none for a ratio that was worked out, or that was just set equal to one.
+fn Checker.as_stand_in(edit self, suspect: Suspect) -> StandIn? {
+  identity = try suspect.meeting.identity
+  steps = @solver.evidence.behind(@solver.settle(suspect.quantity).reason)
+  survey = @survey else panic("this run is a survey")
+  ties = steps.keys().sorted().filter_map(step => copy survey.ties.get(step))
+  aliases = aliases_of(identity, @solver.evidence.facts(suspect.meeting.reason), ties)
+  factors = ties.filter_map(tie => if tie is :factor(factor) { some(factor) } else { none })
+  if not factors.any(factor => aliases.has(factor)) { return none }
+  StandIn { meeting: suspect.meeting, aliases, factors }
+}
+
+fn aliases_of(value: Identity, lines: [Fact], ties: [Tie]) -> Map<Identity, List<Fact>> {
+  var equals = Map<Identity, List<(Identity, Fact)>>()
+  for tie in ties {
+    :same(first, second, fact) = tie else continue
+    equals.get_or_insert(first, []).push((second, fact))
+    equals.get_or_insert(second, []).push((first, fact))
+  }
+
+  var aliases = Map<Identity, List<Fact>>(), pending: List<Identity> = [value]
+  aliases[value] = copy lines
+  while pending.pop() is some(next) {
+    route = copy aliases.get(next) else panic("it has been reached")
+    for (other, fact) in equals.get(next) else [] {
+      if aliases.has(other) { continue }
+      aliases[other] = route + [fact]
+      pending.push(other)
+    }
+  }
+
+  aliases
+}
+
+// Returns the code to make pure. That includes what meets the number, so that the 100 in
+// `1 + margin / 100` is settled as a plain factor.
+fn Checker.rulings_for(edit self, stand_in: StandIn) -> List<(Place, Purity)> {
+  var rulings = List<(Place, Purity)>()
+  for identity, lines in stand_in.aliases {
+    (place, quantity) = copy @survey?.first_uses.get(identity) else continue
+
+    // In a function, a value that each call solves afresh may be anything in another call.
+    if @solver.known_unit(quantity) is none { continue }
+    purity = Purity { number: stand_in.meeting.number.place, lines }
+    rulings.push((place, purity))
+    if identity == stand_in.meeting.identity { rulings.push((stand_in.meeting.ratio, purity)) }
+  }
+
+  rulings
+}
+
+// Returns the value of the code at `place`, which is pure if a survey has found that it should be.
+fn Checker.as_ruled(edit self, take value: Value, place: Place) -> Value {
+  :quantity(quantity) = value else return value
+  if copy @stand_ins.places.get(place) is some(purity) { @make_pure(quantity, purity) }
+  edit survey = @survey else return value
+  if quantity.unknowns.is_one() and quantity.identity is none { return value }
+  identity = identity_of(quantity) else survey.new_identity()
+  _ = survey.first_uses.get_or_insert(identity, (place, copy quantity))
+  :quantity(
+    if identity_of(quantity) is none { Quantity { ..quantity, identity } } else { quantity }
+  )
+}
+
+// A value that has another unit by now keeps it.
+fn Checker.make_pure(edit self, quantity: Quantity, purity: Purity) {
+  pure = @pure(purity)
+  _ = @solver.reconcile(@known, quantity, pure, @number_fact(purity.number))
+}
+
+fn Checker.pure(edit self, purity: Purity) -> Quantity {
+  var reason = @solver.evidence.note(@number_fact(purity.number))
+  for fact in purity.lines { reason = @solver.evidence.note(fact, reason) }
+  Quantity.of(Powers.one(), reason)
+}
+
+fn Checker.number_fact(self, number: Place) -> Fact {
+  @fact(number, "{@excerpt(number)} is a bare number")
+}
+
+fn identity_of(quantity: Quantity) -> Identity? { quantity.identity else lone_unknown(quantity) }
+
+fn Survey.new_identity(edit self) -> Identity {
+  @last_identity -= 1
+  @last_identity
+}
+
+// Returns the quantity with a step in its evidence that a survey can trace.
+fn Checker.tied(edit self, take quantity: Quantity, take tie: Tie) -> Quantity {
+  step = @solver.evidence.mark(quantity.reason)
+  edit survey = @survey else panic("this run is a survey")
+  survey.ties[step] = tie
+  Quantity { ..quantity, reason: step }
+}
+
+// Returns `found`, which a survey ties to the value that it's about to be set equal to.
+fn Checker.tied_to(edit self, take found: Quantity, expected: Quantity, place: Place) -> Quantity {
+  if @survey is none { return found }
+  (some(first), some(second)) = (identity_of(expected), identity_of(found)) else return found
+  @tied(found, :same(first, second, @fact(place)))
+}
+
+// Returns a product or a power, which a survey ties to its factors.
+fn Checker.made_of(edit self, take product: Quantity, factors: [Value]) -> Quantity {
+  if @survey is none or product.unknowns.is_one() { return Quantity { ..product, identity: none } }
+  others = factors.filter(factor => not @only_scales(factor)).filter_map(factor_of)
+  if factors.size > 1 and others is [scaled] {
+    identity = if lone_unknown(product) is none { identity_of(scaled) } else { scaled.identity }
+    return Quantity { ..product, identity }
+  }
+
+  for factor in others.filter_map(identity_of) { product = @tied(product, :factor(factor)) }
+  edit survey = @survey else panic("this run is a survey")
+  Quantity { ..product, identity: survey.new_identity() }
+}
+
+fn Checker.only_scales(edit self, value: Value) -> Bool {
+  is_bare(value) and factor_of(value) is some(factor) and @listed_unit(factor)?.is_one() == true
+}
