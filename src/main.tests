@@ -784,3 +784,55 @@ test "a ratio of labeled values is converted itself, and a named number is a wro
 
     """
 }
+
+test "a function's water cut is reported on the calling line" {
+  code = """
+    def oleo(liq, bsw):
+        return liq * (1 - bsw)
+    a_m3d = oleo(liq_bpd, corte)
+    b_m3d = oleo(liq_m3d, corte)
+    """
+  expect run_on_vessel(code) == 1
+  expect Stdout.out == """
+    a.py:3: assigns bbl/d to m^3/d
+        a_m3d = oleo(liq_bpd, corte)
+      `a_m3d` is m^3/d
+        a.py:3: a_m3d has the suffix _m3d
+      `oleo(liq_bpd, corte)` is bbl/d
+        a.py:2: return liq * (1 - bsw)
+        a.py:2: 1 is a bare number
+        a.py:3: a_m3d = oleo(liq_bpd, corte)
+        a.py:3: liq_bpd has the suffix _bpd
+      suggestion: multiply `oleo(liq_bpd, corte)` by 1 / BBL_PER_M3
+        that factor is exactly 9936705933/62500000000, or about 0.158987
+
+    1 clash in 1 script
+
+    """
+}
+
+test "a function that compares with a margin is reported on the calling line" {
+  code = """
+    def alto(p, limite, tol):
+        return p > limite * (1 + tol)
+    alto(p_bar, limite_psi, folga)
+    alto(p_bar, limite_bar, folga)
+    """
+  expect run_on_vessel(code) == 1
+  expect Stdout.out == """
+    a.py:3: passes psi for bar
+        alto(p_bar, limite_psi, folga)
+      `limite` is bar
+        a.py:2: return p > limite * (1 + tol)
+        a.py:2: 1 is a bare number
+        a.py:3: alto(p_bar, limite_psi, folga)
+        a.py:3: p_bar has the suffix _bar
+      `limite_psi` is psi
+        a.py:3: limite_psi has the suffix _psi
+      suggestion: multiply `limite_psi` by 1 / PSI_PER_BAR
+        that factor is exactly 8896443230521/129032000000000, or about 0.0689476
+
+    1 clash in 1 script
+
+    """
+}
