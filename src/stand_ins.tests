@@ -189,3 +189,88 @@ test "a ratio that's worked out from labeled values is converted itself, even if
 
   expect clashes("{ratio}\ny_m = c_m * (1 - r)") == ["2: subtracts bar/psi from a pure number"]
 }
+
+const functions = """
+  def rest(cut): return 1 - cut
+  def same(cut): return cut
+  def check(cut): return cut > 0.5
+  def part(whole, cut): return whole * cut
+  def oil(whole, cut): return whole * (1 - cut / 100)
+  def both(first, second, cut): return oil(first, cut), oil(second, cut)
+  def is_over(p, top, margin): return p > top * (1 + margin)
+  def is_near(p, top, margin): return p > top * margin
+  def alarm(margin, p, top): return is_over(p, top, margin)
+  def sample():
+    cut = read()
+    return cut, 0
+  def measured(whole):
+    cut = read()
+    return whole * (1 - cut)
+  """
+
+const meetings_in_calls: List<Text> = ["rest(CUT)", "check(CUT)", "same(CUT) > 0.5"]
+
+const products_in_calls: List<Text> = [
+  "GOAL = FROM * rest(CUT)",
+  "GOAL = FROM * same(CUT)",
+  "GOAL = part(FROM, CUT)",
+  "GOAL = oil(FROM, cut=CUT)",
+  "GOAL = both(a_m, FROM, CUT)[1]",
+  "GOAL = measured(FROM); CUT * a_m + a_m",
+  "is_over(GOAL, FROM, CUT)",
+  "is_near(GOAL, FROM, CUT)",
+  "alarm(CUT, GOAL, FROM)",
+]
+
+fn with_functions(lines: [Line]) -> List<Line> {
+  functions.lines().map(code => Line { code }) + lines
+}
+
+test "nor does one that meets the number, or is a factor, inside a function" (_run: u64) {
+  holders = variables + [Holder { code: "v$", setup: "v$, _ = sample()" }]
+  lines = draw_lines(holders, meetings + meetings_in_calls, products + products_in_calls)
+  expect complaint(with_functions(lines)) is none
+}
+
+// Returns the clashes of a line that comes after the functions, without its number.
+fn clashes_of_call(code: Str) -> List<Text> {
+  line = "{functions.lines().size + 1}: "
+  clashes("{functions}\n{code}").map(clash => "{clash.trim_prefix(line)}")
+}
+
+test clashes_of_call {
+  // Another call may give the same parameter a unit.
+  "a_m3d = b_bpd * rest(v); c_bar = rest(w)" => ["assigns bbl/d to m^3/d"]
+  "a_m3d = oil(b_bpd, df['x'])"              => ["assigns bbl/d to m^3/d"]
+  "a_bar = oil(b_kpa, v)"                    => ["assigns kPa to bar"]
+  "a_m3d = oil(b_bpd * BBL_PER_M3 ** -1, v)" => []
+  "oil(b_m3d, a_bar / b_psi)"                => ["5: subtracts bar/psi from a pure number"]
+  "check(rest(a_bar / b_psi))"               => [
+    "1: subtracts bar/psi from a pure number",
+    "3: compares a pure number with bar/psi",
+  ]
+
+  // A number that's passed is checked as the conversion, and that's the only report.
+  "a_m3d = oil(b_bpd, 30)"                   => ["uses 30 as the conversion m^3/bbl"]
+  "is_over(a_bar, b_psi, 0.1)"               => ["uses 0.1 as the conversion bar/psi"]
+  "k = 0.1; alarm(k, a_bar, b_psi)"          => ["uses 0.1 as the conversion bar/psi"]
+}
+
+test "a function that calls another twice has just the wrong call's value made pure" {
+  code = """
+    def rest(x): return 1 - x
+    def f(a, b): return rest(a), rest(b)
+    cut, p = f(v, c_bar)
+    a_m3d = b_bpd * cut
+    """
+  expect clashes(code) == ["4: assigns bbl/d to m^3/d"]
+}
+
+test "a call cites the value's first number, and no other call" {
+  (oil, wrong) = ("def oil(q, cut): return q * (1 - cut)", "a_m3d = oil(b_bpd, v)")
+  body = "2: {oil}"
+  expect evidence("v > 0.2\n{oil}\n{wrong}") == ["1: 0.2 is a bare number", body, "3: {wrong}"]
+  expect evidence("\n{oil}\n{wrong}\n{wrong}") == [body, "2: 1 is a bare number", "4: {wrong}"]
+  expect evidence("\n{oil}\noil(b_m, v)\na_m3d = b_bpd * v")
+    == ["2: 1 is a bare number", "3: oil(b_m, v)"]
+}
