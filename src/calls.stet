@@ -214,9 +214,12 @@ fn Checker.call_routine(edit self, id: RoutineId, arguments: Arguments, place: P
     depth: @scopes[@current].depth,
   }
 
-  for at, parameter in signature.parameters {
-    argument = passed[at] else continue
-    value = @instantiate(parameter.value, edit renaming)
+  // A water cut goes first, or the other arguments could make its parameter the conversion.
+  @rule_in_call(signature.ratios, place, edit renaming)
+  are_first = passed.map(argument => @is_made_pure(argument))
+  for at in List.filled_by(passed.size, at => at).sorted_by(at => not are_first[at]) {
+    (parameter, argument) = (signature.parameters[at], passed[at] else continue)
+    value = @instantiate(parameter.value, place, edit renaming)
     @require_same(:pass, Operand { ..parameter, value }, argument)
     if not @is_labeled(parameter.place) and quantity_of(value) is some(quantity) {
       @note_number(quantity, argument.value, argument.place)
@@ -224,9 +227,9 @@ fn Checker.call_routine(edit self, id: RoutineId, arguments: Arguments, place: P
   }
 
   @follow_lists(id, passed)
-  result = @instantiate(signature.result, edit renaming)
+  result = @instantiate(signature.result, place, edit renaming)
   @note_numbers_in_call(signature.numbers, edit renaming)
-  @check_ratios_in_call(signature.ratios, edit renaming)
+  @check_ratios_in_call(signature.ratios, place, edit renaming)
   @scopes[signature.scope].calls.push(renaming)
   @noted_value(result, place)
 }
@@ -252,9 +255,9 @@ fn Checker.match_arguments(edit self, id: RoutineId, arguments: Arguments) -> Li
 }
 
 // Returns a value of a function's signature, as one call sees it.
-fn Checker.instantiate(edit self, value: Value, edit renaming: Renaming) -> Value {
+fn Checker.instantiate(edit self, value: Value, call: Place, edit renaming: Renaming) -> Value {
   if not @outlives(value, renaming.deeper_than) { return :unknown }
-  with_quantities(value, quantity => @solver.instantiate(quantity, edit renaming))
+  with_quantities(value, quantity => @in_call(quantity, call, edit renaming))
 }
 
 // An inner function's units depend on those of the call that made it, so it can't be followed out.

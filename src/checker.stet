@@ -46,6 +46,7 @@ type Checker {
   suspects: List<Suspect> = [],  // the ratios that wait for their unit, in the current function
   clashed_ratios: List<Suspect> = [],
   stand_ins: StandIns = StandIns {},
+  made_pure: Set<Int> = Set(),  // the unknowns in those
   survey: Survey? = none,  // if this run is only to find more of them
   marked: Set<Int> = Set(),  // the unknowns that have met a value that's straight from its label
   given_numbers: Set<Int> = Set(),  // the unknowns that have been given a number other than zero

@@ -172,6 +172,7 @@ fn Checker.note_number(edit self, quantity: Quantity, given: Value, place: Place
   }
 
   if is_number and lone_unknown(quantity) is some(key) { @given_numbers.add(key) }
+  if is_number and quantity.identity is some(identity) { @given_numbers.add(identity) }
   if given is :number(Number { value: some(value), own: none, .. }) {
     @possible_factors.push(WrongFactor { variable: Side { place, quantity }, value })
   }

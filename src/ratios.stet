@@ -15,7 +15,12 @@ type Meeting {
 }
 
 // A meeting, and the unit of what may turn out to be a ratio.
-type Suspect { meeting: Frozen<Meeting>, quantity: Quantity }
+type Suspect { meeting: Frozen<Meeting>, quantity: Quantity, calls: Calls = (none, none) }
+
+// The outermost call that a function's ratio has been copied for, and the next one inside that.
+type Calls = (Place?, Place?)
+
+fn Suspect.occasion(self) -> Occasion { Occasion { ratio: @meeting.ratio, calls: @calls } }
 
 // Checks each number against the nearest values before and after it. Returns the first operand as a
 // pure number, if it has clashed as one.
@@ -96,6 +101,7 @@ fn Checker.check_ratio(edit self, suspect: Suspect) -> Value? {
     return none
   }
 
+  if @stand_ins.numbers.has(suspect.occasion()) { return none }
   reason = @solver.evidence.note(@number_fact(number))
   pure = Operand { value: :quantity(Quantity.of(Powers.one(), reason)), place: number }
   measured = Operand { value: :quantity(ratio), place: meeting.ratio }
@@ -204,7 +210,7 @@ fn Checker.finish_ratios(edit self) {
 // along with those from outside it.
 fn Checker.ratios_for_calls(edit self, take outside: List<Suspect>) -> List<Suspect> {
   @recheck_ratios()
-  var own = Map<(Place, Place, Text, Bool), Suspect>()
+  var own = Map<(Place, Place, Text, Bool, Place?), Suspect>()
   for suspect in replace(edit @suspects, outside) {
     quantity = @solver.settle(suspect.quantity)
     if @solver.unknowns_deeper_than(quantity, @scopes[@current].depth - 1).is_empty() {
@@ -214,19 +220,30 @@ fn Checker.ratios_for_calls(edit self, take outside: List<Suspect>) -> List<Susp
 
     // Calls that fan out would otherwise double the list at each level.
     unit = "{quantity.unknowns.written(key => "?{key}")} {@known.units.written(quantity.unit)}"
-    key = (suspect.meeting.ratio, suspect.meeting.number.place, unit, quantity.numerals.is_one())
-    if not own.has(key) { own[key] = Suspect { ..suspect, quantity } }
+
+    // Each call has its own copy of a bare factor, though, and may read it in its own way.
+    is_scaled = not quantity.numerals.is_one()
+    call = if is_scaled { suspect.calls.0 } else { none }
+    key = (suspect.meeting.ratio, suspect.meeting.number.place, unit, is_scaled, call)
+    if own.has(key) { continue }
+    identity = identity_of(suspect.quantity)
+    own[key] = Suspect { ..suspect, quantity: Quantity { ..quantity, identity } }
   }
 
   own.values()
 }
 
 // Checks this call's copy of each ratio whose unit follows from its arguments or its result.
-fn Checker.check_ratios_in_call(edit self, suspects: [Suspect], edit renaming: Renaming) {
+fn Checker.check_ratios_in_call(
+  edit self,
+  suspects: [Suspect],
+  call: Place,
+  edit renaming: Renaming,
+) {
   for suspect in suspects {
     own = @solver.unknowns_deeper_than(suspect.quantity, renaming.deeper_than)
     if not own.all(key => renaming.copies.has(key)) { continue }
-    quantity = @solver.instantiate(suspect.quantity, edit renaming)
-    _ = @check_ratio(Suspect { meeting: suspect.meeting, quantity })
+    quantity = @in_call(suspect.quantity, call, edit renaming)
+    _ = @check_ratio(Suspect { meeting: suspect.meeting, quantity, calls: (call, suspect.calls.0) })
   }
 }

@@ -9,7 +9,14 @@ part of checker
 type Purity { number: Place, lines: List<Fact> }
 
 // What the surveys have found. It goes by the code, since each run has unknowns of its own.
-type StandIns { places: Map<Place, Purity> = Map() }
+type StandIns {
+  places: Map<Place, Purity> = Map(),
+  calls: Map<Occasion, Purity> = Map(),  // those of a function that are pure in just this call
+  numbers: Set<Occasion> = Set(),        // named numbers, which are checked as conversions instead
+}
+
+// The code that meets a number, and the calls that it's checked for.
+type Occasion { ratio: Place, calls: Calls }
 
 // Tells one value of unknown unit from another, where the units can't: `water / total_bpd` is a
 // factor of `total_bpd * (water / total_bpd)`, and isn't one of `water`. It's the key of a lone
@@ -17,17 +24,22 @@ type StandIns { places: Map<Place, Purity> = Map() }
 type Identity = Int
 
 // What a step of the evidence has done with a value.
-type Tie = factor(Identity) | same(Identity, Identity, Fact)
+type Tie =
+  | factor(Identity)
+  | same(Identity, Identity, Fact)
+  | copied(own: Identity, in_call: Identity, call: Place)
 
 type Survey {
   ties: Map<Size, Tie> = Map(),  // by their positions in the evidence
   first_uses: Map<Identity, (Place, Quantity)> = Map(),
+  copies: Map<(Identity, Place), Identity> = Map(),  // by a function's own, and the call
   last_identity: Identity = 0,
 }
 
 // A ratio that has clashed with a number, and that got its unit as a factor of some product.
 type StandIn {
   meeting: Meeting,
+  occasion: Occasion,
   aliases: Map<Identity, List<Fact>>,  // itself and its equals, with the lines that lead to each
   factors: List<Identity>,             // all the factors that its unit depends on
 }
@@ -48,48 +60,81 @@ fn Checker.add_stand_ins(edit self, edit found: StandIns) -> Bool {
   var taken = Set<Identity>(), added = List<StandIn>()
   for candidate in candidates.sorted_by(each => each.factors.size) {
     is_dependent = candidate.factors.any(key => taken.has(key) and not candidate.aliases.has(key))
-    if is_dependent or @rulings_for(candidate).all(((place, _)) => found.places.has(place)) {
-      continue
-    }
-
+    if is_dependent or @is_ruled(candidate, found) { continue }
     taken.extend(candidate.aliases.keys())
     added.push(candidate)
   }
 
   for stand_in in added.sorted_by(each => @position(each.meeting.number.place)) {
-    for (place, purity) in @rulings_for(stand_in) { _ = found.places.get_or_insert(place, purity) }
+    @rule(stand_in, edit found)
   }
 
   not added.is_empty()
 }
 
+fn Checker.is_ruled(edit self, stand_in: StandIn, found: StandIns) -> Bool {
+  if @is_named_number(stand_in) { return found.numbers.has(stand_in.occasion) }
+  (stand_in.occasion.calls.0 is none or found.calls.has(stand_in.occasion))
+    and @places_of(stand_in).all(((place, _)) => found.places.has(place))
+}
+
+fn Checker.is_named_number(self, stand_in: StandIn) -> Bool {
+  stand_in.aliases.any((identity, _) => @given_numbers.has(identity))
+}
+
+// An earlier ruling has the earlier number, so it stays.
+fn Checker.rule(edit self, stand_in: StandIn, edit found: StandIns) {
+  if @is_named_number(stand_in) {
+    found.numbers.add(stand_in.occasion)
+    return
+  }
+
+  number = stand_in.meeting.number.place
+  var first = Purity { number, lines: @solver.evidence.facts(stand_in.meeting.reason) }
+  for (place, lines) in @places_of(stand_in) {
+    purity = found.places.get_or_insert(place, Purity { number, lines })
+    if @position(purity.number) < @position(first.number) { first = purity }
+  }
+
+  if stand_in.occasion.calls.0 is not none {
+    _ = found.calls.get_or_insert(stand_in.occasion, first)
+  }
+}
+
 // Returns none for a ratio that was worked out, or that was just set equal to one.
 fn Checker.as_stand_in(edit self, suspect: Suspect) -> StandIn? {
-  identity = try suspect.meeting.identity
+  identity = try identity_of(suspect.quantity)
   steps = @solver.evidence.behind(@solver.settle(suspect.quantity).reason)
   survey = @survey else panic("this run is a survey")
   ties = steps.keys().sorted().filter_map(step => copy survey.ties.get(step))
   aliases = aliases_of(identity, @solver.evidence.facts(suspect.meeting.reason), ties)
   factors = ties.filter_map(tie => if tie is :factor(factor) { some(factor) } else { none })
   if not factors.any(factor => aliases.has(factor)) { return none }
-  StandIn { meeting: suspect.meeting, aliases, factors }
+  StandIn { meeting: suspect.meeting, occasion: suspect.occasion(), aliases, factors }
 }
 
+// A way into a function only leads out again by the same call.
 fn aliases_of(value: Identity, lines: [Fact], ties: [Tie]) -> Map<Identity, List<Fact>> {
-  var equals = Map<Identity, List<(Identity, Fact)>>()
+  var links = Map<Identity, List<(Identity, Tie)>>()
   for tie in ties {
-    :same(first, second, fact) = tie else continue
-    equals.get_or_insert(first, []).push((second, fact))
-    equals.get_or_insert(second, []).push((first, fact))
+    (:same(first, second, _) | :copied(first, second, _)) = tie else continue
+    links.get_or_insert(first, []).push((second, tie))
+    links.get_or_insert(second, []).push((first, tie))
   }
 
   var aliases = Map<Identity, List<Fact>>(), pending: List<Identity> = [value]
+  var entered = Set<Place>()
   aliases[value] = copy lines
   while pending.pop() is some(next) {
-    route = copy aliases.get(next) else panic("it has been reached")
-    for (other, fact) in equals.get(next) else [] {
+    for (other, tie) in links.get(next) else [] {
       if aliases.has(other) { continue }
-      aliases[other] = route + [fact]
+      var route = copy aliases.get(next) else panic("it has been reached")
+      if tie is :same(_, _, fact) { route.push_unique(fact) }
+      if tie is :copied(own, _, call) {
+        if other == own { entered.add(call) } else if not entered.has(call) { continue }
+      }
+
+      aliases[other] = route
       pending.push(other)
     }
   }
@@ -99,19 +144,18 @@ fn aliases_of(value: Identity, lines: [Fact], ties: [Tie]) -> Map<Identity, List
 
 // Returns the code to make pure. That includes what meets the number, so that the 100 in
 // `1 + margin / 100` is settled as a plain factor.
-fn Checker.rulings_for(edit self, stand_in: StandIn) -> List<(Place, Purity)> {
-  var rulings = List<(Place, Purity)>()
+fn Checker.places_of(edit self, stand_in: StandIn) -> List<(Place, List<Fact>)> {
+  var places = List<(Place, List<Fact>)>()
   for identity, lines in stand_in.aliases {
     (place, quantity) = copy @survey?.first_uses.get(identity) else continue
 
     // In a function, a value that each call solves afresh may be anything in another call.
     if @solver.known_unit(quantity) is none { continue }
-    purity = Purity { number: stand_in.meeting.number.place, lines }
-    rulings.push((place, purity))
-    if identity == stand_in.meeting.identity { rulings.push((stand_in.meeting.ratio, purity)) }
+    places.push((place, lines))
+    if identity == stand_in.meeting.identity { places.push((stand_in.meeting.ratio, lines)) }
   }
 
-  rulings
+  places
 }
 
 // Returns the value of the code at `place`, which is pure if a survey has found that it should be.
@@ -131,6 +175,23 @@ fn Checker.as_ruled(edit self, take value: Value, place: Place) -> Value {
 fn Checker.make_pure(edit self, quantity: Quantity, purity: Purity) {
   pure = @pure(purity)
   _ = @solver.reconcile(@known, quantity, pure, @number_fact(purity.number))
+  @made_pure.extend(quantity.unknowns.exponents.keys())
+}
+
+// Makes this call's copies pure, before its arguments can make them ratios.
+fn Checker.rule_in_call(edit self, suspects: [Suspect], call: Place, edit renaming: Renaming) {
+  if @stand_ins.calls.is_empty() { return }
+  for suspect in suspects {
+    occasion = Occasion { ratio: suspect.meeting.ratio, calls: (call, suspect.calls.0) }
+    purity = copy @stand_ins.calls.get(occasion) else continue
+    @make_pure(@solver.instantiate(suspect.quantity, edit renaming), purity)
+  }
+}
+
+fn Checker.is_made_pure(edit self, argument: Operand?) -> Bool {
+  some(:quantity(quantity)) = argument?.value else return false
+  quantity.unknowns.exponents.any((key, _) => @made_pure.has(key))
+    and @listed_unit(quantity)?.is_one() == true
 }
 
 fn Checker.pure(edit self, purity: Purity) -> Quantity {
@@ -163,6 +224,20 @@ fn Checker.tied_to(edit self, take found: Quantity, expected: Quantity, place: P
   if @survey is none { return found }
   (some(first), some(second)) = (identity_of(expected), identity_of(found)) else return found
   @tied(found, :same(first, second, @fact(place)))
+}
+
+// Returns one call's copy of a function's value, which a survey ties to the function's own.
+fn Checker.in_call(edit self, own: Quantity, call: Place, edit renaming: Renaming) -> Quantity {
+  copied = @solver.instantiate(own, edit renaming)
+  original = identity_of(own) else return copied
+  edit survey = @survey else return copied
+  if @solver.unknowns_deeper_than(own, renaming.deeper_than).is_empty() {
+    return Quantity { ..copied, identity: original }
+  }
+
+  identity = survey.copies.get((original, call)) else survey.new_identity()
+  survey.copies[(original, call)] = identity
+  @tied(Quantity { ..copied, identity }, :copied(original, identity, call))
 }
 
 // Returns a product or a power, which a survey ties to its factors.

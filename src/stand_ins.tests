@@ -68,8 +68,14 @@ fn draw_product(code: Str) -> Line {
 }
 
 // Each value meets a number, and has a product to itself. The lines come in any order.
-fn draw_lines(holders: [Holder], meeting_forms: [Text], product_forms: [Text]) -> List<Line> {
-  var setup = opening.lines().map(code => Line { code }), lines = List<Line>(), cuts = List<Text>()
+fn draw_lines(
+  holders: [Holder],
+  meeting_forms: [Text],
+  product_forms: [Text],
+  definitions: Str = "",
+) -> List<Line> {
+  var setup = (definitions.lines() + opening.lines()).map(code => Line { code })
+  var lines = List<Line>(), cuts = List<Text>()
   for at in 0..Sim.below(3) + 1 {
     holder = sim.one_of(holders)
     cut = holder.code.replace("$", "{at}")
@@ -90,7 +96,7 @@ fn draw_lines(holders: [Holder], meeting_forms: [Text], product_forms: [Text]) -
   // Bar times a percentage is kPa, so beside that pair a 100 may well be the right conversion.
   has_pair = lines.any(line => line.code.contains("_kpa") and line.code.contains("_bar"))
   divisor = if has_pair { "/ 50" } else { "/ 100" }
-  setup + lines.map(line => Line { ..line, code: line.code.replace("/ 100", divisor) })
+  (setup + lines).map(line => Line { ..line, code: line.code.replace("/ 100", divisor) })
 }
 
 fn suggested_number(found: Report) -> F64? {
@@ -222,14 +228,10 @@ const products_in_calls: List<Text> = [
   "alarm(CUT, GOAL, FROM)",
 ]
 
-fn with_functions(lines: [Line]) -> List<Line> {
-  functions.lines().map(code => Line { code }) + lines
-}
-
 test "nor does one that meets the number, or is a factor, inside a function" (_run: u64) {
   holders = variables + [Holder { code: "v$", setup: "v$, _ = sample()" }]
-  lines = draw_lines(holders, meetings + meetings_in_calls, products + products_in_calls)
-  expect complaint(with_functions(lines)) is none
+  lines = draw_lines(holders, meetings + meetings_in_calls, products + products_in_calls, functions)
+  expect complaint(lines) is none
 }
 
 // Returns the clashes of a line that comes after the functions, without its number.
@@ -242,6 +244,8 @@ test clashes_of_call {
   // Another call may give the same parameter a unit.
   "a_m3d = b_bpd * rest(v); c_bar = rest(w)" => ["assigns bbl/d to m^3/d"]
   "a_m3d = oil(b_bpd, df['x'])"              => ["assigns bbl/d to m^3/d"]
+  "v > 0.5; is_near(a_bar, b_psi, v)"        => ["passes psi for bar"]
+  "a_bar = both(c_m, b_kpa, v)[1]"           => ["assigns kPa to bar"]
   "a_bar = oil(b_kpa, v)"                    => ["assigns kPa to bar"]
   "a_m3d = oil(b_bpd * BBL_PER_M3 ** -1, v)" => []
   "oil(b_m3d, a_bar / b_psi)"                => ["5: subtracts bar/psi from a pure number"]
