@@ -836,3 +836,24 @@ test "a function that compares with a margin is reported on the calling line" {
 
     """
 }
+
+test "a water cut in a column doesn't hide a missing conversion" {
+  code = """
+    df["oleo_m3d"] = df["liq_bpd"] * (1 - df["bsw"])
+    """
+  expect run_on_vessel(code) == 1
+  expect Stdout.out == """
+    a.py:1: assigns bbl/d to m^3/d
+        df["oleo_m3d"] = df["liq_bpd"] * (1 - df["bsw"])
+      `df["oleo_m3d"]` is m^3/d
+        a.py:1: oleo_m3d has the suffix _m3d
+      `df["liq_bpd"] * (1 - df["bsw"])` is bbl/d
+        a.py:1: 1 is a bare number
+        a.py:1: liq_bpd has the suffix _bpd
+      suggestion: multiply `df["liq_bpd"] * (1 - df["bsw"])` by 1 / BBL_PER_M3
+        that factor is exactly 9936705933/62500000000, or about 0.158987
+
+    1 clash in 1 script
+
+    """
+}
