@@ -278,3 +278,62 @@ test "a call cites the value's first number, and no other call" {
   expect evidence("\n{oil}\noil(b_m, v)\na_m3d = b_bpd * v")
     == ["2: 1 is a bare number", "3: oil(b_m, v)"]
 }
+
+const fields: List<Holder> = [
+  Holder { code: "df['v$']" },
+  Holder { code: "df.v$" },
+  Holder { code: "df.loc[rows, 'v$']" },
+  Holder { code: "row$[3]" },
+  Holder { code: "row.get('v$', 0)" },
+  Holder { code: "wells['a'].test.v$" },
+  Holder { code: "well.data['v$']" },
+  Holder { code: "config.v$", setup: "import config" },
+  Holder { code: "limits$['v']", setup: "limits$ = \{'v': 0.3}" },
+]
+
+test "nor does a column, a key or an attribute of an unknown object" (_run: u64) {
+  forms = meetings + meetings_in_calls + ["w = CUT; w > 0.5"]
+  expect complaint(draw_lines(fields, forms, products + products_in_calls, functions)) is none
+}
+
+test "nor does any other code of unknown unit, where it meets the number" {
+  cut = each("read()", "df['a'] / df['b']", "cuts[well]", "float(line[8:16])", "(a_m > b_m)")
+  line = Line { code: "a_kpa = b_bar * {each("(1 - {cut})", "min({cut}, 1)")}", factor: 100.0 }
+  expect complaint([line]) is none
+}
+
+fn is_reported(code: Str) -> Bool { not clashes("{code}\na_psi = b_bar * df['k']").is_empty() }
+
+test is_reported {
+  "df['k'] > 1"                                   => true
+  "df.k.fillna(0).max() > 1"                      => true
+  "df['k'] > 1; df = df.dropna()"                 => true
+  "if df['k'].max() > 1: df['k'] = df['k'] / 100" => true
+  "def f(): return df['k'] > 1"                   => true
+
+  // These are other values, or don't meet a number.
+  "df['k'] > 0"                                   => false
+  "df['j'] > 1"                                   => false
+  "other['k'] > 1"                                => false
+  "def f(df): return df['k'] > 1"                 => false
+  "df['k'] > 1; df = read()"                      => false
+  "df['k'] > 1; df['k'] = read()"                 => false
+  "df['k'].count() > 1"                           => false
+
+  // These are the conversion.
+  "df['k'] = PSI_PER_BAR; df['k'] > 1"            => false
+  "df.k = a_psi / b_bar; df['k'] > 1"             => false
+  "df = \{'k': 14.5038}; df['k'] > 1"             => false
+  "df['k'] > 0.9 * PSI_PER_BAR"                   => false
+}
+
+test "a column that nothing makes a ratio is still unknown each time it's read" {
+  expect clashes("df['x'] > 5; df['x'] + a_bar; df['x'] + b_psi; c_m = 1 - df['x']") == []
+}
+
+test "a column cites its first number, and a variable that's read from one cites no more" {
+  expect evidence("df['v'] > 0.2\na_m3d = b_bpd * (1 - df['v'])") == ["1: 0.2 is a bare number"]
+  expect evidence("v = df['v'] / 100\na_m3d = b_bpd * (1 - v)") == ["2: 1 is a bare number"]
+  expect evidence("v = df['v']\nv > 0.2\na_m3d = b_bpd * df['v']")
+    == ["1: v = df['v']", "2: 0.2 is a bare number"]
+}
