@@ -234,7 +234,8 @@ fn Checker.call_method(
   if name is "get" | "pop" | "setdefault"
       and given.first() is some(key)
       and @form(key.place.node) is :text(text) {
-    value = @labeled(text, place) else return :unknown
+    value = @keyed(owner, text, place)
+    if value is :unknown { return value }
     return @or_else(Operand { value, place: key.place }, given[1..])
   }
 

@@ -221,6 +221,7 @@ fn Checker.call_routine(edit self, id: RoutineId, arguments: Arguments, place: P
     (parameter, argument) = (signature.parameters[at], passed[at] else continue)
     value = @instantiate(parameter.value, place, edit renaming)
     @require_same(:pass, Operand { ..parameter, value }, argument)
+    @note_holder(value, argument, is_variable: false)
     if not @is_labeled(parameter.place) and quantity_of(value) is some(quantity) {
       @note_number(quantity, argument.value, argument.place)
     }

@@ -7,6 +7,8 @@ fn Checker.assign_item(edit self, container: Node, index: Node, place: Place, op
   whole = @evaluate(container)
   if @form(index) is :text(key) { @note_conversion(key, @place(index), operand.value) }
   target = Operand { value: @item(whole, index, place), place }
+  if @fields.reads.get(place) is some(field) { @note_given(copy field.key, operand.value) }
+  @renew_field(place, operand)
   is_keyed = @form(index) is :text(_) or @column_named(whole, index) is not none
   if is_keyed or @is_labeled(whole.place) { return @require_same(:assign, target, operand) }
 

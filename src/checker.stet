@@ -1,6 +1,6 @@
 // Walks through the scripts, and tells the solver which units have to be the same.
-part arithmetic, builtins, calls, changes, cleaning, containers, flow, inventory, items, literals
-part modules, numbers, objects, passes, ratios, stand_ins, variables
+part arithmetic, builtins, calls, changes, cleaning, containers, fields, flow, inventory, items
+part literals, modules, numbers, objects, passes, ratios, stand_ins, variables
 
 import ./evidence { Fact, Reason }
 import ./findings {
@@ -50,6 +50,7 @@ type Checker {
   survey: Survey? = none,  // if this run is only to find more of them
   marked: Set<Int> = Set(),  // the unknowns that have met a value that's straight from its label
   given_numbers: Set<Int> = Set(),  // the unknowns that have been given a number other than zero
+  fields: Fields = Fields {},
   sightings: List<Sighting> = [],
   items: List<Item> = [],
   literals: Map<SlotId, Literal> = Map(),  // what passes have assigned
@@ -73,12 +74,9 @@ pub data Analysis {
 pub fn analyze(known: UnitTable, sources: [Source], lists_variables: Bool = false) -> Analysis {
   var checker = Checker { known, sources }
   checker.run_scripts()
-  if checker.clashed_ratios.any(suspect => suspect.meeting.was_unknown) {
-    stand_ins = find_stand_ins(known, sources)
-    if stand_ins != checker.stand_ins {
-      checker = Checker { known, sources, stand_ins }
-      checker.run_scripts()
-    }
+  if checker.find_stand_ins() is some(stand_ins) {
+    checker = Checker { known, sources, stand_ins }
+    checker.run_scripts()
   }
 
   wrong_factors = checker.wrong_factors()
@@ -92,6 +90,7 @@ pub fn analyze(known: UnitTable, sources: [Source], lists_variables: Bool = fals
 
 fn Checker.run_scripts(edit self) {
   for script in 0..@sources.size { _ = @load(script) }
+  @share_pure_reads()
   @finish_ratios()
 }
 
@@ -184,7 +183,7 @@ fn Checker.evaluate(edit self, node: Node) -> Operand {
     }
     :module(name) => @module_named(name)
     :imported(module, name) => @imported(module, name, place)
-    :attribute(owner, name) => @attribute(@evaluate_owner(owner, name).value, name, place)
+    :attribute(owner, name) => @attribute_of(@evaluate_owner(owner, name), name, place)
     :sequence(nodes) => {
       members = @evaluate_all(nodes)
       is_spread = nodes.any(member => @form(member) is :starred(_))
@@ -285,7 +284,7 @@ fn Checker.require_same(
 // If the name at `place` has a label, requires that unit of `operand`.
 fn Checker.require_label(edit self, action: Action, place: Place, operand: Operand) {
   name = @name_at(place) else return
-  value = @labeled(name, place) else return
+  value = @labeled(name, place) else return @note_given(name, operand.value)
   @require_same(action, Operand { value, place }, operand)
   @note_conversion(name, place, operand.value)
 }

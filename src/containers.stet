@@ -129,9 +129,11 @@ fn Checker.field_of(edit self, value: Value) -> Value {
 }
 
 fn Checker.item(edit self, whole: Operand, index: Node, place: Place) -> Value {
-  if @form(index) is :text(key) { return @labeled(key, place) else :unknown }
+  if @form(index) is :text(key) { return @keyed(whole, key, place) }
+  if @form(index) is :number(digits) { @note_field(whole, digits, place) }
   (container, position) = (whole.value, @evaluate(index).value)
-  if @column_named(whole, index) is some(key) { return @labeled(key, place) else :unknown }
+  if @column_named(whole, index) is some(key) { return @keyed(whole, key, place) }
+  if @column_at(whole, index) is some(key) { @note_field(whole, key, place) }
   level = @loop_of(index)
   if container is :tuple(members)
       and (whole_number(position) else @position_of(index)) is some(at) {
@@ -146,12 +148,22 @@ fn Checker.item(edit self, whole: Operand, index: Node, place: Place) -> Value {
   if @is_mask(index) { @element_of(container) } else { @field_of(container) }
 }
 
+fn Checker.keyed(edit self, whole: Operand, key: Str, place: Place) -> Value {
+  if @labeled(key, place) is some(value) { return value }
+  @note_field(whole, key, place)
+  :unknown
+}
+
 // Returns the labeled key of df.loc[rows, "whp_bar"].
 fn Checker.column_named(self, whole: Operand, index: Node) -> Text? {
+  key = try @column_at(whole, index)
+  if labels.of_value(@known, key) is none { none } else { key }
+}
+
+fn Checker.column_at(self, whole: Operand, index: Node) -> Text? {
   :attribute(_, "loc" | "at") = @form(whole.place.node) else return none
   :sequence([_, column]) = @form(index) else return none
-  :text(key) = @form(column) else return none
-  if @is_labeled(@place(column)) { key } else { none }
+  if @form(column) is :text(key) { key } else { none }
 }
 
 // Returns the innermost loop that an index moves with, as in xs[i - 1], so that it passes over all

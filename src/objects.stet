@@ -62,6 +62,12 @@ fn Checker.evaluate_owner(edit self, node: Node, name: Str) -> Operand {
   Operand { ..owner, value: :instance(base) }
 }
 
+fn Checker.attribute_of(edit self, owner: Operand, name: Str, place: Place) -> Value {
+  value = @attribute(owner.value, name, place)
+  if value is :unknown { @note_field(owner, name, place) }
+  value
+}
+
 fn Checker.attribute(edit self, owner: Value, name: Str, place: Place) -> Value {
   match owner {
     :library(_) => @library_member(name)
@@ -146,11 +152,15 @@ fn Checker.set_property(edit self, class: ScopeId, name: Str, place: Place, oper
   _ = @call_bound(setter, Arguments { positional: [given], keywords: [] }, place)
 }
 
-fn Checker.assign_attribute(edit self, owner: Value, name: Str, place: Place, operand: Operand) {
-  match owner {
+fn Checker.assign_attribute(edit self, owner: Operand, name: Str, place: Place, operand: Operand) {
+  match owner.value {
     :instance(class) if @is_property(class, name) => @set_property(class, name, place, operand)
     :class(class) | :instance(class) => @set_field(class, place, operand)
     :module(id) => @assign_shared(id, name, place, operand)
-    else => @require_label(:assign, place, operand)
+    else => {
+      @require_label(:assign, place, operand)
+      @note_field(owner, name, place)
+      @renew_field(place, operand)
+    }
   }
 }

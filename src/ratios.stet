@@ -26,6 +26,7 @@ fn Suspect.occasion(self) -> Occasion { Occasion { ratio: @meeting.ratio, calls:
 // pure number, if it has clashed as one.
 fn Checker.meet_numbers(edit self, action: Action, operands: [Operand]) -> Value? {
   if action is not :add | :subtract | :compare { return none }
+  @meet_unknowns(action, operands)
   var latest: Operand? = none, waiting = List<Operand>(), first: Value? = none
   for operand in operands {
     if operand.value is :unknown { continue }
@@ -89,6 +90,7 @@ fn Checker.meet(
 // Returns the number as a pure one if they clash. While the unit is unknown, the check waits.
 fn Checker.check_ratio(edit self, suspect: Suspect) -> Value? {
   if @is_marked(suspect.quantity) or @holds_number(suspect.quantity) { return none }
+  @meet_held_field(suspect)
   ratio = @solver.settle(suspect.quantity)
   if not ratio.unknowns.is_one() {
     @suspects.push(suspect)

@@ -10,6 +10,7 @@ type Purity { number: Place, lines: List<Fact> }
 
 // What the surveys have found. It goes by the code, since each run has unknowns of its own.
 type StandIns {
+  watched: Map<Place, Watch> = Map(),
   places: Map<Place, Purity> = Map(),
   calls: Map<Occasion, Purity> = Map(),  // those of a function that are pure in just this call
   numbers: Set<Occasion> = Set(),        // named numbers, which are checked as conversions instead
@@ -44,12 +45,21 @@ type StandIn {
   factors: List<Identity>,             // all the factors that its unit depends on
 }
 
-fn find_stand_ins(known: UnitTable, sources: [Source]) -> StandIns {
-  var found = StandIns {}
+// Returns none if this first run can stand as it is.
+fn Checker.find_stand_ins(self) -> StandIns? {
+  var found = StandIns { watched: @fields.watched() }, has_any = false
+  if found.watched.is_empty() and not @clashed_ratios.any(each => each.meeting.was_unknown) {
+    return none
+  }
+
   loop {
-    var checker = Checker { known, sources, stand_ins: found, survey: Survey {} }
+    var checker = Checker { known: @known, sources: @sources, stand_ins: found, survey: Survey {} }
     checker.run_scripts()
-    if not checker.add_stand_ins(edit found) { return found }
+    if not checker.add_stand_ins(edit found) {
+      return if has_any { found } else { none }
+    }
+
+    has_any = true
   }
 }
 
@@ -110,7 +120,15 @@ fn Checker.as_stand_in(edit self, suspect: Suspect) -> StandIn? {
   aliases = aliases_of(identity, @solver.evidence.facts(suspect.meeting.reason), ties)
   factors = ties.filter_map(tie => if tie is :factor(factor) { some(factor) } else { none })
   if not factors.any(factor => aliases.has(factor)) { return none }
+  for alias, _ in aliases {
+    if @watch_of(alias)?.key is some(key) and @is_given(key, suspect.quantity) { return none }
+  }
+
   StandIn { meeting: suspect.meeting, occasion: suspect.occasion(), aliases, factors }
+}
+
+fn Checker.watch_of(self, identity: Identity) -> Watch? {
+  copy @stand_ins.watched.get((try @survey?.first_uses.get(identity)).0)
 }
 
 // A way into a function only leads out again by the same call.
@@ -150,8 +168,9 @@ fn Checker.places_of(edit self, stand_in: StandIn) -> List<(Place, List<Fact>)> 
     (place, quantity) = copy @survey?.first_uses.get(identity) else continue
 
     // In a function, a value that each call solves afresh may be anything in another call.
-    if @solver.known_unit(quantity) is none { continue }
-    places.push((place, lines))
+    watch = @watch_of(identity)
+    if watch is none and @solver.known_unit(quantity) is none { continue }
+    places.push((watch?.first_read else place, lines))
     if identity == stand_in.meeting.identity { places.push((stand_in.meeting.ratio, lines)) }
   }
 
@@ -160,6 +179,7 @@ fn Checker.places_of(edit self, stand_in: StandIn) -> List<(Place, List<Fact>)> 
 
 // Returns the value of the code at `place`, which is pure if a survey has found that it should be.
 fn Checker.as_ruled(edit self, take value: Value, place: Place) -> Value {
+  if value is :unknown { value = @watched_value(place) }
   :quantity(quantity) = value else return value
   if copy @stand_ins.places.get(place) is some(purity) { @make_pure(quantity, purity) }
   edit survey = @survey else return value

@@ -337,3 +337,13 @@ test "a column cites its first number, and a variable that's read from one cites
   expect evidence("v = df['v']\nv > 0.2\na_m3d = b_bpd * df['v']")
     == ["1: v = df['v']", "2: 0.2 is a bare number"]
 }
+
+test "a column that one line shows to be pure doesn't hide another's clash" {
+  code = "a_m = b_m * (1 - df.loss)\na_m3d = b_bpd * (1 - df.loss) * (1 - df.cut)"
+  expect clashes(code) == ["2: assigns bbl/d to m^3/d"]
+}
+
+test "a column that's made pure as an argument is pure in every read" {
+  code = "{functions}\na_m3d = oil(b_bpd, df.cut)\ndf.cut + c_m"
+  expect clashes(code) == ["16: assigns bbl/d to m^3/d", "17: adds m to a pure number"]
+}

@@ -118,7 +118,7 @@ fn Checker.assign(edit self, target: Node, operand: Operand) {
     :starred(inner) => @assign(inner, operand)
     :item(container, index) => @assign_item(container, index, place, operand)
     :slice(container, bounds) => @assign_slice(target, container, bounds, operand)
-    :attribute(owner, name) => @assign_attribute(@evaluate(owner).value, name, place, operand)
+    :attribute(owner, name) => @assign_attribute(@evaluate(owner), name, place, operand)
     else => @require_same(:assign, @evaluate(target), operand)
   }
 }
@@ -159,6 +159,7 @@ fn Checker.assign_variable(edit self, name: Str, place: Place, operand: Operand)
   }
 
   stored = Operand { value: @stored(@as_own_list(operand, place), place), place }
+  @note_holder(stored.value, operand, is_variable: true)
   if not @is_import(operand.place) { @sight(stored) }
   slot = @new_slot(:holds(stored))
   @scopes[@current].bind(name, slot)

@@ -1,0 +1,185 @@
+// Unlabeled columns, keys and attributes, and other code whose value is just unknown. These have no
+// unit to solve for, so one could stand in for a conversion unseen. The first run notes those that
+// meet a bare number, and a survey then gives them an unknown each time that they're read.
+part of checker
+
+// `path` is the same for each read of one object's field, until it's given another value.
+type Field { path: Text, key: Text }
+
+// A bare number that some code meets, and the lines that lead there. It has nothing of a solver's.
+type Encounter { meeting: Meeting, lines: List<Fact> = [] }
+
+// Code for a survey to follow. All the reads of a field have the same `first_read`.
+type Watch { encounter: Encounter, first_read: Place, key: Text? = none }
+
+// The read of a field whose value a variable or a parameter has been given.
+type Held { read_at: Place, is_variable: Bool }
+
+type Fields {
+  reads: Map<Place, Field> = Map(),
+  assignments: Map<Text, Int> = Map(),       // how many values each field has been given
+  given: Map<Text, List<Quantity>> = Map(),  // by key, what the scripts store in such a field
+  held: Map<Int, Held> = Map(),              // by the holder's unknown
+  encounters: Map<Text, Encounter> = Map(),  // the first of each path
+  watches: Map<Place, Watch> = Map(),        // for the very code that meets a number
+  // reads whose variable meets a number, and is evidence enough
+  left_to_variables: Set<Place> = Set(),
+}
+
+fn Checker.note_field(edit self, owner: Operand, key: Str, place: Place) {
+  name: Text = match owner.value {
+    :quantity(quantity) => "{lone_unknown(quantity) else return}"
+    :unknown => (@fields.reads.get(owner.place) else return).path
+    :other_module => @excerpt(owner.place)
+    else => return
+  }
+
+  path = "{name}[{key}]"
+  @fields.reads[place] = Field { path: "{path}{@fields.assignments.get(path) else 0}", key }
+}
+
+// Notes that the field at `place` has another value, unless that's the old one cleaned or scaled.
+fn Checker.renew_field(edit self, place: Place, assigned: Operand) {
+  field = copy @fields.reads.get(place) else return
+  if @read_behind(assigned.place) is some(source) and @fields.reads.get(source) == field { return }
+  @fields.assignments.increment("{field.path.cut_last(']').0}]")
+}
+
+fn Checker.note_given(edit self, key: Str, value: Value) {
+  if factor_of(value) is some(factor) { @fields.given.get_or_insert(key, []).push(factor) }
+}
+
+// Says whether the scripts store this very conversion or ratio in a field with this key.
+fn Checker.is_given(edit self, key: Str, ratio: Quantity) -> Bool {
+  (copy @fields.given.get(key) else []).any(
+    given => @holds_number(given) or @solver.could_agree(@known, ratio, given)
+  )
+}
+
+// Notes a variable or a parameter that's given a field's value.
+fn Checker.note_holder(edit self, holder: Value, given: Operand, is_variable: Bool) {
+  if given.value is :unknown
+      and holder is :quantity(quantity)
+      and lone_unknown(quantity) is some(key)
+      and @read_behind(given.place) is some(place) {
+    @fields.held[key] = Held { read_at: place, is_variable }
+  }
+}
+
+// Returns the read of a field that this code only cleans, or scales by a number.
+fn Checker.read_behind(self, place: Place) -> Place? {
+  inner: List<Node> = match @form_at(place) {
+    :attribute(owner, "values") => [owner]
+    _ if @fields.reads.has(place) => return place
+    :negative(node) => [node]
+    :binary(left, :multiply | :divide, right) => {
+      others = [left, right].filter(node => @form_at(Place { ..place, node }) is not :number(_))
+      if others.size == 1 { others } else { [] }
+    }
+    :call(call) => {
+      callee = Place { ..place, node: call.callee }
+      if not keeps_unit(try method_named(try @name_at(callee))) { return none }
+      owners: List<Node> = if @form_at(callee) is :attribute(owner, _) { [owner] } else { [] }
+      owners + call.arguments.first_items(1)
+    }
+    else => []
+  }
+
+  inner.filter_map(node => @read_behind(Place { ..place, node })).first()
+}
+
+fn keeps_unit(step: Builtin) -> Bool { step is not :operates(_, _) | :scales(_) }
+
+// Notes that each operand whose value is just unknown meets the first bare number among them.
+fn Checker.meet_unknowns(edit self, action: Action, operands: [Operand]) {
+  for unknown in operands.filter(operand => operand.value is :unknown) {
+    number = operands.flat_map(leaves_of)
+        .first_where(each => is_bare(each.value) and whole_number(each.value) != 0)
+      else return
+    encounter = Encounter { meeting: @portable(action, unknown.place, number) else return }
+    @fields.watches[unknown.place] = Watch { encounter, first_read: unknown.place }
+    if @read_behind(unknown.place) is some(place) { @note_encounter(place, encounter) }
+  }
+}
+
+// After `cut = df["cut"]`, the column meets whatever number the variable does.
+fn Checker.meet_held_field(edit self, suspect: Suspect) {
+  held = copy @fields.held.get(lone_unknown(suspect.quantity) else return) else return
+  Meeting { action, ratio, number, .. } = suspect.meeting
+  meeting = @portable(action, ratio, number) else return
+  @note_encounter(held.read_at, Encounter { meeting, lines: [@fact(held.read_at)] })
+  if held.is_variable { @fields.left_to_variables.add(held.read_at) }
+}
+
+// Returns a meeting that another run can use, unless the number has a name of unknown unit in it.
+fn Checker.portable(edit self, action: Action, ratio: Place, operand: Operand) -> Meeting? {
+  :number(number) = operand.value else panic("a ratio only meets numbers")
+  factor = Quantity.of(try @listed_unit(number.factor))
+  Meeting {
+    action,
+    ratio,
+    number: Operand {
+      value: :number(Number { value: number.value, factor }),
+      place: operand.place,
+    },
+    is_number_first: false,
+    was_unknown: true,
+    identity: none,
+    reason: none,
+  }
+}
+
+fn Checker.note_encounter(edit self, place: Place, encounter: Encounter) {
+  path = (@fields.reads.get(place) else panic("it's the read of a field")).path
+  is_first = @fields.encounters.get(path) is not some(other)
+    or @position(encounter.meeting.number.place) < @position(other.meeting.number.place)
+  if is_first { @fields.encounters[path] = encounter }
+}
+
+// Returns what the surveys are to follow, once the first run is over.
+fn Fields.watched(self) -> Map<Place, Watch> {
+  var watched = copy @watches, first_reads = Map<Text, Place>()
+  for place, field in @reads {
+    encounter = @encounters.get(field.path) else continue
+    if @left_to_variables.has(place) { continue }
+    first_read = first_reads.get_or_insert(field.path, place)
+    watched[place] = Watch { encounter, first_read, key: field.key }
+  }
+
+  watched
+}
+
+// Returns the value of watched code. Outside a survey it stays just unknown, unless it's pure.
+fn Checker.watched_value(edit self, place: Place) -> Value {
+  watch = copy @stand_ins.watched.get(place) else return :unknown
+  if copy @stand_ins.places.get(watch.first_read) is some(purity) {
+    quantity = @fresh()
+    @make_pure(quantity, purity)
+    return :quantity(quantity)
+  }
+
+  if @survey is none { return :unknown }
+  quantity = @fresh()
+  var meeting = Meeting { ..watch.encounter.meeting, identity: identity_of(quantity) }
+  for fact in watch.encounter.lines { meeting.reason = @solver.evidence.note(fact, meeting.reason) }
+  @suspects.push(Suspect { meeting: Frozen.of(meeting), quantity })
+  :quantity(quantity)
+}
+
+// At the end of a survey, takes a field as pure in every read if it's pure in one. That may leave
+// just one unknown in a product such as `(1 - df.cut) * (1 - df.loss)`.
+fn Checker.share_pure_reads(edit self) {
+  reads = (@survey else return).first_uses.filter_map((_, use) => {
+    ((try @stand_ins.watched.get(use.0)).first_read, copy use.1)
+  })
+
+  var pure = Set<Place>()
+  for (field, quantity) in reads {
+    if @solver.known_unit(quantity)?.is_one() == true { pure.add(field) }
+  }
+
+  for (field, quantity) in reads {
+    if not pure.has(field) { continue }
+    _ = @solver.reconcile(@known, quantity, Quantity.of(Powers.one()), @fact(field))
+  }
+}
