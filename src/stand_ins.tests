@@ -347,3 +347,13 @@ test "a column that's made pure as an argument is pure in every read" {
   code = "{functions}\na_m3d = oil(b_bpd, df.cut)\ndf.cut + c_m"
   expect clashes(code) == ["16: assigns bbl/d to m^3/d", "17: adds m to a pure number"]
 }
+
+test "an attribute cites its number, and not the lines that set it" {
+  code = """
+    class Well:
+      def __init__(self, cut): self.cut = cut
+    well = Well(v)
+    a_m3d = b_bpd * (1 - well.cut)
+    """
+  expect evidence(code) == ["4: 1 is a bare number"]
+}

@@ -180,7 +180,7 @@ fn Checker.assign_shared(edit self, owner: ScopeId, name: Str, place: Place, ope
     return @scopes[owner].bind(name, slot)
   }
 
-  target = Operand { value: @read_from(owner, name, place), place }
+  target = Operand { value: @as_ruled(@read_from(owner, name, place), place), place }
   @sight(target)
   @note_conversion(name, place, operand.value)
   if not @is_labeled(place) and quantity_of(target.value) is some(quantity) {
