@@ -357,3 +357,7 @@ test "an attribute cites its number, and not the lines that set it" {
     """
   expect evidence(code) == ["4: 1 is a bare number"]
 }
+
+test "a margin isn't blamed for a ratio that it's compared with" {
+  expect clashes("a_bar / b_psi > 1 + margin") == ["1: compares a pure number with bar/psi"]
+}
