@@ -361,3 +361,17 @@ test "an attribute cites its number, and not the lines that set it" {
 test "a margin isn't blamed for a ratio that it's compared with" {
   expect clashes("a_bar / b_psi > 1 + margin") == ["1: compares a pure number with bar/psi"]
 }
+
+// Each sets the pure number that CUT makes against a ratio, which is GOAL over FROM.
+const sums: List<Text> = [
+  "GOAL / FROM > 1 + CUT",
+  "GOAL / FROM - (1 - CUT / 100)",
+  "GOAL / FROM < min(CUT, 1)",
+  "y = 1 - CUT; GOAL / FROM + y",
+  "GOAL / FROM > rest(CUT)",
+  "GOAL / FROM > CUT.clip(0, 1)",
+]
+
+test "nor does one whose sum with a number meets a ratio" (_run: u64) {
+  expect complaint(draw_lines(variables + fields, meetings, sums + products, functions)) is none
+}
