@@ -121,7 +121,7 @@ fn Checker.combine_all(edit self, action: Action, operands: [Operand], at: Place
 
   if @meet_numbers(action, operands) is some(pure) { return pure }
   first = measured.first() else return :unknown
-  :number(number) = first.value else return first.value
+  :number(number) = first.value else return @as_sum(first.value, operands)
   if operands.all(operand => operand.value is :number(_)) {
     return :number(Number { ..number, value: none })
   }

@@ -94,7 +94,7 @@ fn Checker.require_of_arguments(
   first = measured.first() else return operands[0].value
   @require_of_mixed(action, operands)
   if members_of(operands[0].value) is none {
-    @combine_all(action, [first])
+    @as_sum(@combine_all(action, [first]), operands)
   } else {
     operands[0].value
   }

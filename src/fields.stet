@@ -93,9 +93,7 @@ fn keeps_unit(step: Builtin) -> Bool { step is not :operates(_, _) | :scales(_) 
 // Notes that each operand whose value is just unknown meets the first bare number among them.
 fn Checker.meet_unknowns(edit self, action: Action, operands: [Operand]) {
   for unknown in operands.filter(operand => operand.value is :unknown) {
-    number = operands.flat_map(leaves_of)
-        .first_where(each => is_bare(each.value) and whole_number(each.value) != 0)
-      else return
+    number = first_bare_number(operands) else return
     encounter = Encounter { meeting: @portable(action, unknown.place, number) else return }
     @fields.watches[unknown.place] = Watch { encounter, first_read: unknown.place }
     if @read_behind(unknown.place) is some(place) { @note_encounter(place, encounter) }

@@ -49,6 +49,12 @@ fn Checker.meet_numbers(edit self, action: Action, operands: [Operand]) -> Value
 
 fn leaves_of(operand: Operand) -> List<Operand> { members_of(operand.value) else [copy operand] }
 
+// Zero is the same in every unit, so it doesn't count.
+fn first_bare_number(operands: [Operand]) -> Operand? {
+  copy operands.flat_map(leaves_of)
+    .first_where(each => is_bare(each.value) and whole_number(each.value) != 0)
+}
+
 // Besides a bare number, that's one such as `math.pi` or `len(xs)`.
 fn is_number(value: Value) -> Bool {
   :number(number) = value else return false

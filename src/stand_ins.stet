@@ -27,6 +27,7 @@ type Identity = Int
 // What a step of the evidence has done with a value.
 type Tie =
   | factor(Identity)
+  | term(Identity, sum: Identity)  // of a sum with a bare number, or a `min` or the like
   | same(Identity, Identity, Fact)
   | copied(own: Identity, in_call: Identity, call: Place)
 
@@ -118,13 +119,28 @@ fn Checker.as_stand_in(edit self, suspect: Suspect) -> StandIn? {
   survey = @survey else panic("this run is a survey")
   ties = steps.keys().sorted().filter_map(step => copy survey.ties.get(step))
   aliases = aliases_of(identity, @solver.evidence.facts(suspect.meeting.reason), ties)
-  factors = ties.filter_map(tie => if tie is :factor(factor) { some(factor) } else { none })
+  reached = aliases.keys()
+  factors = ties.filter_map(tie => factor_in(tie, reached))
   if not factors.any(factor => aliases.has(factor)) { return none }
   for alias, _ in aliases {
     if @watch_of(alias)?.key is some(key) and @is_given(key, suspect.quantity) { return none }
   }
 
   StandIn { meeting: suspect.meeting, occasion: suspect.occasion(), aliases, factors }
+}
+
+// In `a_bar / b_psi > 1 + margin`, the margin gets its unit from the sum as it would from a
+// product. But the sum doesn't get its own that way, so the term has to have been reached first.
+fn factor_in(tie: Tie, reached: [Identity]) -> Identity? {
+  match tie {
+    :factor(factor) => factor
+    :term(term, sum) => if reached.first_where(each => each == term or each == sum) == sum {
+      none
+    } else {
+      term
+    }
+    :same(_, _, _) | :copied(_, _, _) => none
+  }
 }
 
 fn Checker.watch_of(self, identity: Identity) -> Watch? {
@@ -135,7 +151,7 @@ fn Checker.watch_of(self, identity: Identity) -> Watch? {
 fn aliases_of(value: Identity, lines: [Fact], ties: [Tie]) -> Map<Identity, List<Fact>> {
   var links = Map<Identity, List<(Identity, Tie)>>()
   for tie in ties {
-    (:same(first, second, _) | :copied(first, second, _)) = tie else continue
+    (:term(first, second) | :same(first, second, _) | :copied(first, second, _)) = tie else continue
     links.get_or_insert(first, []).push((second, tie))
     links.get_or_insert(second, []).push((first, tie))
   }
@@ -272,6 +288,17 @@ fn Checker.made_of(edit self, take product: Quantity, factors: [Value]) -> Quant
   for factor in others.filter_map(identity_of) { product = @tied(product, :factor(factor)) }
   edit survey = @survey else panic("this run is a survey")
   Quantity { ..product, identity: survey.new_identity() }
+}
+
+// Returns the result of a sum or the like, which a survey ties to its term if there's a bare
+// number.
+fn Checker.as_sum(edit self, take value: Value, operands: [Operand]) -> Value {
+  edit survey = @survey else return value
+  :quantity(quantity) = value else return value
+  term = identity_of(quantity) else return value
+  if first_bare_number(operands) is none { return value }
+  identity = survey.new_identity()
+  :quantity(@tied(Quantity { ..quantity, identity }, :term(term, identity)))
 }
 
 fn Checker.only_scales(edit self, value: Value) -> Bool {
