@@ -7,7 +7,7 @@ part of checker
 type Field { path: Text, key: Text }
 
 // A bare number that some code meets, and the lines that lead there. It has nothing of a solver's.
-type Encounter { meeting: Meeting, lines: List<Fact> = [] }
+type Encounter { number: Operand, lines: List<Fact> = [] }
 
 // Code for a survey to follow. All the reads of a field have the same `first_read`.
 type Watch { encounter: Encounter, first_read: Place, key: Text? = none }
@@ -91,10 +91,10 @@ fn Checker.read_behind(self, place: Place) -> Place? {
 fn keeps_unit(step: Builtin) -> Bool { step is not :operates(_, _) | :scales(_) }
 
 // Notes that each operand whose value is just unknown meets the first bare number among them.
-fn Checker.meet_unknowns(edit self, action: Action, operands: [Operand]) {
+fn Checker.meet_unknowns(edit self, operands: [Operand]) {
   for unknown in operands.filter(operand => operand.value is :unknown) {
     number = first_bare_number(operands) else return
-    encounter = Encounter { meeting: @portable(action, unknown.place, number) else return }
+    encounter = Encounter { number: @portable(number) else return }
     @fields.watches[unknown.place] = Watch { encounter, first_read: unknown.place }
     if @read_behind(unknown.place) is some(place) { @note_encounter(place, encounter) }
   }
@@ -103,34 +103,23 @@ fn Checker.meet_unknowns(edit self, action: Action, operands: [Operand]) {
 // After `cut = df["cut"]`, the column meets whatever number the variable does.
 fn Checker.meet_held_field(edit self, suspect: Suspect) {
   held = copy @fields.held.get(lone_unknown(suspect.quantity) else return) else return
-  Meeting { action, ratio, number, .. } = suspect.meeting
-  meeting = @portable(action, ratio, number) else return
-  @note_encounter(held.read_at, Encounter { meeting, lines: [@fact(held.read_at)] })
+  number = @portable(suspect.meeting.number) else return
+  @note_encounter(held.read_at, Encounter { number, lines: [@fact(held.read_at)] })
   if held.is_variable { @fields.left_to_variables.add(held.read_at) }
 }
 
-// Returns a meeting that another run can use, unless the number has a name of unknown unit in it.
-fn Checker.portable(edit self, action: Action, ratio: Place, operand: Operand) -> Meeting? {
+// Returns the number in a form that another run can use, unless it has a name of unknown unit in
+// it.
+fn Checker.portable(edit self, operand: Operand) -> Operand? {
   :number(number) = operand.value else panic("a ratio only meets numbers")
   factor = Quantity.of(try @listed_unit(number.factor))
-  Meeting {
-    action,
-    ratio,
-    number: Operand {
-      value: :number(Number { value: number.value, factor }),
-      place: operand.place,
-    },
-    is_number_first: false,
-    was_unknown: true,
-    identity: none,
-    reason: none,
-  }
+  Operand { value: :number(Number { value: number.value, factor }), place: operand.place }
 }
 
 fn Checker.note_encounter(edit self, place: Place, encounter: Encounter) {
   path = (@fields.reads.get(place) else panic("it's the read of a field")).path
   is_first = @fields.encounters.get(path) is not some(other)
-    or @position(encounter.meeting.number.place) < @position(other.meeting.number.place)
+    or @position(encounter.number.place) < @position(other.number.place)
   if is_first { @fields.encounters[path] = encounter }
 }
 
@@ -158,8 +147,18 @@ fn Checker.watched_value(edit self, place: Place) -> Value {
 
   if @survey is none { return :unknown }
   quantity = @fresh()
-  var meeting = Meeting { ..watch.encounter.meeting, identity: identity_of(quantity) }
-  for fact in watch.encounter.lines { meeting.reason = @solver.evidence.note(fact, meeting.reason) }
+  var reason: Reason = none
+  for fact in watch.encounter.lines { reason = @solver.evidence.note(fact, reason) }
+  meeting = Meeting {
+    action: :compare,
+    ratio: place,
+    number: watch.encounter.number,
+    is_number_first: false,
+    was_unknown: true,
+    identity: identity_of(quantity),
+    reason,
+  }
+
   @suspects.push(Suspect { meeting: Frozen.of(meeting), quantity })
   :quantity(quantity)
 }

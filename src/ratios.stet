@@ -26,7 +26,7 @@ fn Suspect.occasion(self) -> Occasion { Occasion { ratio: @meeting.ratio, calls:
 // pure number, if it has clashed as one.
 fn Checker.meet_numbers(edit self, action: Action, operands: [Operand]) -> Value? {
   if action is not :add | :subtract | :compare { return none }
-  @meet_unknowns(action, operands)
+  @meet_unknowns(operands)
   var latest: Operand? = none, waiting = List<Operand>(), first: Value? = none
   for operand in operands {
     if operand.value is :unknown { continue }

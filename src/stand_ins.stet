@@ -89,8 +89,11 @@ fn Checker.is_ruled(edit self, stand_in: StandIn, found: StandIns) -> Bool {
     and @places_of(stand_in).all(((place, _)) => found.places.has(place))
 }
 
+// Of its equals, only a call's copies count. Any other may be a limit that it was compared with.
 fn Checker.is_named_number(self, stand_in: StandIn) -> Bool {
-  stand_in.aliases.any((identity, _) => @given_numbers.has(identity))
+  stand_in.aliases.any((identity, _) => {
+    @given_numbers.has(identity) and (identity < 0 or identity == stand_in.meeting.identity)
+  })
 }
 
 // An earlier ruling has the earlier number, so it stays.

@@ -375,3 +375,12 @@ const sums: List<Text> = [
 test "nor does one whose sum with a number meets a ratio" (_run: u64) {
   expect complaint(draw_lines(variables + fields, meetings, sums + products, functions)) is none
 }
+
+test "a water cut that's compared with a named limit isn't a named number itself" {
+  expect clashes("top = 0.9\nv > top\na_m3d = b_bpd * (1 - v)") == ["3: assigns bbl/d to m^3/d"]
+}
+
+test "a column that's made pure leaves the function that it's passed to free for other calls" {
+  code = "def rest(x): return 1 - x\na_m3d = b_bpd * rest(df.cut)\nc_bar = rest(d_bar) + rest(w)"
+  expect clashes(code) == ["2: assigns bbl/d to m^3/d"]
+}
