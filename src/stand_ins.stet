@@ -38,12 +38,15 @@ type Survey {
   last_identity: Identity = 0,
 }
 
+// The lines that lead from a value's number to one of its equals, and how many others came first.
+type Route { reason: Reason, rank: Size }
+
 // A ratio that has clashed with a number, and that got its unit as a factor of some product.
 type StandIn {
   meeting: Meeting,
   occasion: Occasion,
-  aliases: Map<Identity, List<Fact>>,  // itself and its equals, with the lines that lead to each
-  factors: List<Identity>,             // all the factors that its unit depends on
+  aliases: Map<Identity, Route>,  // itself and its equals
+  factors: List<Identity>,        // all the factors that its unit depends on
 }
 
 // Returns none if this first run can stand as it is.
@@ -104,15 +107,20 @@ fn Checker.rule(edit self, stand_in: StandIn, edit found: StandIns) {
   }
 
   number = stand_in.meeting.number.place
-  var first = Purity { number, lines: @solver.evidence.facts(stand_in.meeting.reason) }
-  for (place, lines) in @places_of(stand_in) {
-    purity = found.places.get_or_insert(place, Purity { number, lines })
-    if @position(purity.number) < @position(first.number) { first = purity }
+  places = @places_of(stand_in)
+  for (place, reason) in places {
+    if not found.places.has(place) { found.places[place] = @purity(number, reason) }
   }
 
-  if stand_in.occasion.calls.0 is not none {
-    _ = found.calls.get_or_insert(stand_in.occasion, first)
-  }
+  if stand_in.occasion.calls.0 is none or found.calls.has(stand_in.occasion) { return }
+  earlier = places
+    .filter_map(((place, _)) => copy found.places.get(place))
+    .first_where(purity => @position(purity.number) < @position(number))
+  found.calls[stand_in.occasion] = earlier else @purity(number, stand_in.meeting.reason)
+}
+
+fn Checker.purity(self, number: Place, reason: Reason) -> Purity {
+  Purity { number, lines: @solver.evidence.facts(reason) }
 }
 
 // Returns none for a ratio that was worked out, or that was just set equal to one.
@@ -121,9 +129,8 @@ fn Checker.as_stand_in(edit self, suspect: Suspect) -> StandIn? {
   steps = @solver.evidence.behind(@solver.settle(suspect.quantity).reason)
   survey = @survey else panic("this run is a survey")
   ties = steps.keys().sorted().filter_map(step => copy survey.ties.get(step))
-  aliases = aliases_of(identity, @solver.evidence.facts(suspect.meeting.reason), ties)
-  reached = aliases.keys()
-  factors = ties.filter_map(tie => factor_in(tie, reached))
+  aliases = @aliases_of(identity, suspect.meeting.reason, ties)
+  factors = ties.filter_map(tie => factor_in(tie, aliases))
   if not factors.any(factor => aliases.has(factor)) { return none }
   for alias, _ in aliases {
     if @watch_of(alias)?.key is some(key) and @is_given(key, suspect.quantity) { return none }
@@ -134,13 +141,14 @@ fn Checker.as_stand_in(edit self, suspect: Suspect) -> StandIn? {
 
 // In `a_bar / b_psi > 1 + margin`, the margin gets its unit from the sum as it would from a
 // product. But the sum doesn't get its own that way, so the term has to have been reached first.
-fn factor_in(tie: Tie, reached: [Identity]) -> Identity? {
+fn factor_in(tie: Tie, aliases: Map<Identity, Route>) -> Identity? {
   match tie {
     :factor(factor) => factor
-    :term(term, sum) => if reached.first_where(each => each == term or each == sum) == sum {
-      none
-    } else {
-      term
+    :term(term, sum) => {
+      is_from_sum = aliases.get(sum) is some(outer)
+        and aliases.get(term) is some(inner)
+        and outer.rank < inner.rank
+      if is_from_sum { none } else { term }
     }
     :same(_, _, _) | :copied(_, _, _) => none
   }
@@ -151,7 +159,12 @@ fn Checker.watch_of(self, identity: Identity) -> Watch? {
 }
 
 // A way into a function only leads out again by the same call.
-fn aliases_of(value: Identity, lines: [Fact], ties: [Tie]) -> Map<Identity, List<Fact>> {
+fn Checker.aliases_of(
+  edit self,
+  value: Identity,
+  reason: Reason,
+  ties: [Tie],
+) -> Map<Identity, Route> {
   var links = Map<Identity, List<(Identity, Tie)>>()
   for tie in ties {
     (:term(first, second) | :same(first, second, _) | :copied(first, second, _)) = tie else continue
@@ -159,19 +172,19 @@ fn aliases_of(value: Identity, lines: [Fact], ties: [Tie]) -> Map<Identity, List
     links.get_or_insert(second, []).push((first, tie))
   }
 
-  var aliases = Map<Identity, List<Fact>>(), pending: List<Identity> = [value]
+  var aliases = Map<Identity, Route>(), pending: List<Identity> = [value]
   var entered = Set<Place>()
-  aliases[value] = copy lines
+  aliases[value] = Route { reason, rank: 0 }
   while pending.pop() is some(next) {
     for (other, tie) in links.get(next) else [] {
       if aliases.has(other) { continue }
-      var route = copy aliases.get(next) else panic("it has been reached")
-      if tie is :same(_, _, fact) { route.push_unique(fact) }
       if tie is :copied(own, _, call) {
         if other == own { entered.add(call) } else if not entered.has(call) { continue }
       }
 
-      aliases[other] = route
+      var route = (aliases.get(next) else panic("it has been reached")).reason
+      if tie is :same(_, _, fact) { route = @solver.evidence.note(fact, route) }
+      aliases[other] = Route { reason: route, rank: aliases.size }
       pending.push(other)
     }
   }
@@ -181,16 +194,16 @@ fn aliases_of(value: Identity, lines: [Fact], ties: [Tie]) -> Map<Identity, List
 
 // Returns the code to make pure. That includes what meets the number, so that the 100 in
 // `1 + margin / 100` is settled as a plain factor.
-fn Checker.places_of(edit self, stand_in: StandIn) -> List<(Place, List<Fact>)> {
-  var places = List<(Place, List<Fact>)>()
-  for identity, lines in stand_in.aliases {
+fn Checker.places_of(edit self, stand_in: StandIn) -> List<(Place, Reason)> {
+  var places = List<(Place, Reason)>()
+  for identity, route in stand_in.aliases {
     (place, quantity) = copy @survey?.first_uses.get(identity) else continue
 
     // In a function, a value that each call solves afresh may be anything in another call.
     watch = @watch_of(identity)
     if watch is none and @solver.known_unit(quantity) is none { continue }
-    places.push((watch?.first_read else place, lines))
-    if identity == stand_in.meeting.identity { places.push((stand_in.meeting.ratio, lines)) }
+    places.push((watch?.first_read else place, route.reason))
+    if identity == stand_in.meeting.identity { places.push((stand_in.meeting.ratio, route.reason)) }
   }
 
   places

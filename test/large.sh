@@ -28,3 +28,7 @@ echo 'conversion PSI_PER_BAR = psi/bar' >> units
 check 20000 'x = a_bar' 'x = x * PSI_PER_BAR / 14.5038' 'x + b_psi'
 check 20000 'r = x / y' 'zTHIS + 1 > 5' 'r > 0.9; x + a_bar; y + b_psi'
 check 300 'def f0(p): return p / b_psi > 0.9' 'def fNEXT(p): return fTHIS(p)' 'fTHIS(a_bar)'
+check 20000 'x = a_bar * (1 - cut)' 'x = x * 1.NEXT' 'x + b_psi'
+check 10000 'x = a_bar' 'df.yTHIS_bar = x * (1 - df.cutTHIS)' 'b_psi + x * df.cut0'
+check 500 'x0 = cut' 'xNEXT = xTHIS + 1' 'b_psi = a_bar * xTHIS'
+check 300 'def f0(p, cut): return p * (1 - cut)' 'def fNEXT(p, cut): return fTHIS(p, cut)' 'b_psi = fTHIS(a_bar, v)'
