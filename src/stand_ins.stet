@@ -113,10 +113,13 @@ fn Checker.rule(edit self, stand_in: StandIn, edit found: StandIns) {
   }
 
   if stand_in.occasion.calls.0 is none or found.calls.has(stand_in.occasion) { return }
-  earlier = places
-    .filter_map(((place, _)) => copy found.places.get(place))
-    .first_where(purity => @position(purity.number) < @position(number))
-  found.calls[stand_in.occasion] = earlier else @purity(number, stand_in.meeting.reason)
+  var first = @purity(number, stand_in.meeting.reason)
+  for (place, _) in places {
+    purity = found.places.get(place) else panic("it has been ruled")
+    if @position(purity.number) < @position(first.number) { first = purity }
+  }
+
+  found.calls[stand_in.occasion] = first
 }
 
 fn Checker.purity(self, number: Place, reason: Reason) -> Purity {
