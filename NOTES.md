@@ -1,8 +1,8 @@
 # Notes
 
 ## Open questions
-- Should more wrong-way conversions be named? By the rule below these aren't, so their advice is to multiply by 100, which leaves a line that passes and is 100 times too low: `a_bar / 100 + b_bar / 100`, where two factors have to be turned, and `24 * stage_bar / 100` or `p_psi / 14.5038 / 100`, where the 100 isn't the only bare number.
-- How straight must a real ratio come from its name? After `gor = df["gor_scf_per_bbl"]`, `gor > 500` passes, while `1.1 * gor > 500` is reported until the table has a suffix for scf/bbl.
+- Should two water cuts or margins in one product both be pure numbers? `oil_m3d = liq_bpd * (1 - bsw) * (1 - loss)` passes unless another line settles one of them, since the product alone makes neither a ratio.
+- May a value be the conversion if the number that it meets is that conversion? For now it may, by rule 2, so `daily_m3d = q_m3h * (24 - stopped)` passes. So does the wrong `p_kpa = p_bar * (100 + margin) / 100`.
 
 ## Rules that must always hold
 1. Adding or comparing different units is always reported, even when both measure pressure, and whether the values came through cleaning steps, a loop or neither.
@@ -10,7 +10,7 @@
 3. Exponents and conversion ratios are exact fractions, and are never rounded.
 4. A variable with too little evidence stays unknown.
 5. A clash comes with the lines that established both sides.
-6. A suggested conversion goes the right way. Doing what a suggestion says removes the clash, keeps a count in the result, and never just cancels a conversion that it calls wrong-way.
+6. A suggested conversion goes the right way. Doing what a suggestion says removes the clash, also where the product has a water cut or a margin in it, keeps a count in the result, and never just cancels a conversion that it calls wrong-way.
 7. Checking a script never runs it or changes a file, and a script that couldn't be read never passes as clean.
 8. A ratio of two different units of one kind never passes against a nonzero number, unless it's marked as real or that number is its conversion.
 
@@ -40,6 +40,13 @@ Ratios
 - A suffix only makes ratios of its own kind real, so one for percent or cm/m doesn't cover kPa/bar.
 - A ratio is still straight from its name after an assignment, a call, a cleaning step or a sum, but not after a product or a power.
 
+Water cuts and margins
+- A value of unknown unit that meets a nonzero bare number, as under Ratios, is a pure number if a product that it's a factor of would make it a ratio that isn't real. So is one whose sum with the number would be such a ratio, as in `a_bar / b_psi > 1 + margin`.
+- It's then pure on every line, and its side cites the first such number in the order of the scripts' lines. A value that another line has already solved cites that line instead.
+- A function's own value is pure in just the calls that would make it a ratio, and the calling line is reported. A number that's passed for it is reported as a wrong conversion instead.
+- Reads of a column, a key or an attribute are one value here if they're of the same object and name, until it's assigned something other than itself cleaned or scaled. One that the scripts give that very ratio or conversion, or a named number, stays unknown.
+- Once `margin` is pure, the 100 in `1 + margin / 100` is a plain factor, and isn't called wrong-way.
+
 Variables
 - A labeled variable always has its label's unit. Any other has the unit of its latest value.
 - Paths that leave a variable in different known units clash if it's read afterward. So do a function's results, and the sides of an `or` that isn't just a condition.
@@ -49,7 +56,7 @@ Variables
 - An `except` block sees the variables as they were before its `try`.
 - An attribute has one unit in all instances of its class, and so does an outer variable that a function reads or sets.
 - A property takes what its setter does, or else the unit that it gives.
-- An unlabeled key, or an unlabeled attribute of an object whose class isn't known, is unknown each time it's read.
+- An unlabeled key, or an unlabeled attribute of an object whose class isn't known, is unknown each time it's read, unless it's pure as above.
 - So is a field of what may be a record, as in `row[0]`, `line[8:16]` or `float(line[8:])`, unless the whole is known to have one unit. An index that moves with a loop passes over items of one unit.
 - A list or a tuple may mix units until it's summed, sorted without a key, given to a labeled name, or compared with or subtracted from something of one unit.
 - Replacing or removing a list's member at a fixed position is followed exactly. A loop that stores what it made of a member, as in `xs[i] = xs[i] * k`, converts all the members of that unit.
@@ -89,9 +96,14 @@ Scripts
 
 Known limits
 - A constant's value isn't checked. `G = 32.174` passes, and is taken as the table's m/s².
+- Some wrong-way conversions aren't named, so their advice is to multiply by 100, which leaves a line that passes and is 100 times too low: `a_bar / 100 + b_bar / 100`, where two factors have to be turned, and `24 * stage_bar / 100` or `p_psi / 14.5038 / 100`, where the 100 isn't the only bare number.
+- After `gor = df["gor_scf_per_bbl"]`, `gor > 500` passes, while `1.1 * gor > 500` is reported until the table has a suffix for scf/bbl.
+- Bar times a percentage is kPa. So after a right line with `1 - bsw / 100` in it, that 100 may be read as the conversion in `p_kpa = p_bar * bsw`, or be called wrong-way in `p_bar = p_kpa * bsw`.
 - Rule 6 has one exception. If another call has made the 100 in `def scaled(p): return p * 100` a conversion from bar, then converting a loop's item to bar, as suggested, makes `scaled(x)` kPa, and its line may still clash.
 - The line that made a number a plain factor isn't cited for a cube. After `x = (d_ft * 12) ** 3` and `x + v_ft3`, a clash of x with in³ leaves out the second line.
 - These values are unknown, so a clash through one is missed:
+  - A factor that meets no bare number, as in `x_psi = p_bar * factor`, or a margin that nothing makes a ratio, as in `a_bar * (1 + margin) / b_psi > 1`. A water cut beside a named margin may be one too.
+  - A column of a function's parameter, if it only meets its number in the caller, or the other way round.
   - What's appended to an attribute or an outer variable, as in `self.ps.append(p_bar)`.
   - A fixed position of a parameter, as in `def drop(xs): return xs[-1] - xs[0]`.
   - An unlabeled column or key, after `df["x"] = df["p_bar"]`.
