@@ -1,8 +1,8 @@
 # Notes
 
 ## Open questions
-- Should two water cuts or margins in one product both be pure numbers? `oil_m3d = liq_bpd * (1 - bsw) * (1 - loss)` passes unless another line settles one of them, since the product alone makes neither a ratio.
-- May a value be the conversion if the number that it meets is that conversion? For now it may, by rule 2, so `daily_m3d = q_m3h * (24 - stopped)` passes. So does the wrong `p_kpa = p_bar * (100 + margin) / 100`.
+- Is `# unitcheck: p = bar` on a line of its own a line that's commented out? For now it's refused, since it names nothing on its line and would otherwise be ignored unseen. After another `#`, as in `# # unitcheck: p = bar`, it declares nothing.
+- Does `from limits import top` assign a variable, and does a class's `top: float`? For now a comment may declare both. It may not declare a function, a class, a module, or an attribute such as `self.top`.
 
 ## Rules that must always hold
 1. Adding or comparing different units is always reported, even when both measure pressure, and whether the values came through cleaning steps, a loop or neither.
@@ -10,15 +10,28 @@
 3. Exponents and conversion ratios are exact fractions, and are never rounded.
 4. A variable with too little evidence stays unknown.
 5. A clash comes with the lines that established both sides.
-6. A suggested conversion goes the right way. Doing what a suggestion says removes the clash, also where the product has a water cut or a margin in it, keeps a count in the result, and never just cancels a conversion that it calls wrong-way.
+6. A suggested conversion goes the right way. Doing what a suggestion says removes the clash, also where the product has a water cut or a margin in it, keeps a count in the result, and never just cancels a conversion that it calls wrong-way. That holds with declarations too.
 7. Checking a script never runs it or changes a file, and a script that couldn't be read never passes as clean.
 8. A ratio of two different units of one kind never passes against a nonzero number, unless it's marked as real or that number is its conversion.
+9. What's declared has its unit wherever it's used, and a clash that rests on a declaration cites it.
+10. A comment that's refused never lets its script pass as clean.
 
 ## Other rules
 Names
 - The longest suffix that fits a name labels it, in any case. Case only matters between suffixes such as `_mPa` and `_MPa`.
 - Labels apply to variables, parameters, attributes, keyword arguments, string keys and, by a function's name, its result.
 - `x_bar_per_m` is bar/m, `psi_from_bar` is psi, and the variable `BAR_TO_PSI` is psi/bar. `cost_per_bbl` has no label.
+
+Declarations
+- A declaration is a label. A comment outranks the table's `name`, which outranks a suffix. A `name` labels just that name, so `name whp` says nothing of `whp_per_m`. Unless it's in quotes, it also labels the name as Python respells it, as it does `µ`.
+- A comment's line is the one that it's on, even in a statement of several lines. It begins with just `unitcheck:`, in lower case. Of two that give one variable the same unit, the first is cited.
+- Variables are told apart as Python does it, so a lambda's parameter and a comprehension's variable are their own, and `global` and `nonlocal` are followed. A comment declares each variable of that name that its line assigns.
+- A class's declared variable is labeled as an attribute of that class, its instances and its subclasses, unless a subclass has its own.
+- An import under the variable's own name, or by `*`, brings its declaration, unless the importer has a comment for it. A name after `as` is another variable, which is given the value.
+- A declared number is like a labeled name, so `2 * 30` is days if 30 is, and `200 * 14.5038` is psi/bar if just 14.5038 is declared so. As an exponent or a position it still has its value.
+- A declared ratio may be given zero. If a suffix marks it as real it may have any value, even where the table lists it as a conversion. A declared number is reported once for its line.
+- A name or a number that's declared as one of the table's conversions may be called wrong-way.
+- A suggestion spells its own number otherwise if the line has declared it, as in `1.0 / PSI_PER_BAR`.
 
 Numbers
 - A bare number takes the unit of what it's added to, compared with or stored in, unless that's a ratio as below. As a factor it has no unit, unless it's the value of one of the table's constants. So `p_bar = 0.0981 * depth_m` is reported until that gradient has a name.
@@ -45,7 +58,7 @@ Water cuts and margins
 - It's then pure on every line, and its side cites the first such number in the order of the scripts' lines. A value that another line has already solved cites that line instead.
 - A function's own value is pure in just the calls that would make it a ratio, and the calling line is reported. A number that's passed for it is reported as a wrong conversion instead.
 - Reads of a column, a key or an attribute are one value here if they're of the same object and name, until it's assigned something other than itself cleaned or scaled. One that the scripts give that very ratio or conversion, or a named number, stays unknown.
-- Once `margin` is pure, the 100 in `1 + margin / 100` is a plain factor, and isn't called wrong-way.
+- Once `margin` is pure, by these rules or by a declaration, the 100 in `1 + margin / 100` is a plain factor, and isn't called wrong-way.
 
 Variables
 - A labeled variable always has its label's unit. Any other has the unit of its latest value.
@@ -95,6 +108,8 @@ Scripts
 - A script that can't be read is named on standard error, and the others are still checked.
 
 Known limits
+- Two water cuts or margins in one product pass, as in `oil_m3d = liq_bpd * (1 - bsw) * (1 - loss)`, since the product alone makes neither a ratio. Declaring either of them as 1 settles it.
+- A value may be the conversion if the number that it meets is that conversion, so `daily_m3d = q_m3h * (24 - stopped)` passes, and so does the wrong `p_kpa = p_bar * (100 + margin) / 100`. Declaring the value or the number settles it.
 - A constant's value isn't checked. `G = 32.174` passes, and is taken as the table's m/s².
 - Some wrong-way conversions aren't named, so their advice is to multiply by 100, which leaves a line that passes and is 100 times too low: `a_bar / 100 + b_bar / 100`, where two factors have to be turned, and `24 * stage_bar / 100` or `p_psi / 14.5038 / 100`, where the 100 isn't the only bare number.
 - After `gor = df["gor_scf_per_bbl"]`, `gor > 500` passes, while `1.1 * gor > 500` is reported until the table has a suffix for scf/bbl.
