@@ -24,6 +24,8 @@ pub fn of_value(known: UnitTable, name: Str) -> Label? {
     return Label { unit: constant.unit, reason, is_conversion: constant.is_conversion }
   }
 
+  if of_declared(known, name) is some(label) { return label }
+
   // BAR_TO_PSI is a factor, and not a pressure.
   if longest_suffix(known, name) is some(to)
       and before_word(name, to, "to") is some(head)
@@ -33,7 +35,12 @@ pub fn of_value(known: UnitTable, name: Str) -> Label? {
     return Label { unit: to.unit.over(from.unit), reason, is_conversion: true }
   }
 
-  of_result(known, name)
+  of_suffix(known, name)
+}
+
+fn of_declared(known: UnitTable, name: Str) -> Label? {
+  declared = try known.names.get(name)
+  Label { unit: declared.unit, reason: "is declared on line {declared.line} of the table" }
 }
 
 // Says whether a unit is one of the table's own conversions, either way round. A chain of them
@@ -44,12 +51,16 @@ pub fn is_listed(known: UnitTable, unit: Unit) -> Bool {
 
 // Returns the unit of what a function with this name returns.
 pub fn of_result(known: UnitTable, name: Str) -> Label? {
+  of_declared(known, name) else of_suffix(known, name)
+}
+
+fn of_suffix(known: UnitTable, name: Str) -> Label? {
   suffix = try longest_suffix(known, name)
 
   // Neither cost_per_bbl nor psi_from_bar is in the unit that it ends with.
-  if before_word(name, suffix, "from") is some(head) { return of_result(known, "_{head}") }
+  if before_word(name, suffix, "from") is some(head) { return of_suffix(known, "_{head}") }
   if before_word(name, suffix, "per") is some(head) {
-    above = try of_result(known, "_{head}")
+    above = try of_suffix(known, "_{head}")
     return Label {
       unit: above.unit.over(suffix.unit),
       reason: "{above.reason} per {suffix.text}",

@@ -35,3 +35,31 @@ test "a suffix with an accent or a micro sign labels a name" {
   expect clashes("grain_µm + a_m", more) == ["1: adds m to µm"]
   expect clashes("top_ºC + a_m", "unit C\nsuffix _ºC = C") == ["1: adds m to C"]
 }
+
+test "the table's name labels just that name, and outranks a suffix" {
+  more = "name whp = bar\nname top_m = ft\nname BAR_TO_PSI = 1\nname _x = m"
+  expect unit_of("whp", more) == "bar" and unit_of("top_m", more) == "ft"
+  expect unit_of("BAR_TO_PSI", more) == "1" and unit_of("TOP_M", more) == "m"
+  expect unit_of(each("WHP", "whp2", "a_whp", "whp_per_m", "whp_from_psi", "x_per_m"), more) is none
+}
+
+test "the table's name labels whatever a suffix would" {
+  name = each("whp", "values", "µ")
+  code = each(
+    "$ + a_psi",
+    "$ = a_psi",
+    "def f($): return $ + a_psi",
+    "well.$ + a_psi",
+    "well.$ = a_psi",
+    "unseen($=a_psi)",
+    "df['$'] + a_psi",
+    "df.loc[rows, '$'] + a_psi",
+    "row.get('$') + a_psi",
+    "row = \{'$': a_psi}",
+    "def $(): return a_psi",
+    "gauge.$() + a_psi",
+  )
+
+  [found] = clashes(code.replace("$", name), "name {name} = bar") else panic("expected one clash")
+  expect [found] == clashes(code.replace("$", "whp_bar"))
+}

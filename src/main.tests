@@ -857,3 +857,65 @@ test "a water cut in a column doesn't hide a missing conversion" {
 
     """
 }
+
+test "the table declares a column and an attribute" {
+  names = """
+    name "PT-1201 #2" = bar  # the wellhead
+    name pmta = psi
+    """
+  code = """
+    pico = df["PT-1201 #2"].dropna().max()
+    if pico > poco.pmta:
+        print("alarme")
+    """
+  expect run_on_vessel(code, more_table: names) == 1
+  expect Stdout.out == """
+    a.py:2: compares psi with bar
+        if pico > poco.pmta:
+      `pico` is bar
+        a.py:1: pico = df["PT-1201 #2"].dropna().max()
+        a.py:1: PT-1201 #2 is declared on line 24 of the table
+      `poco.pmta` is psi
+        a.py:2: pmta is declared on line 25 of the table
+      suggestion: multiply `poco.pmta` by 1 / PSI_PER_BAR
+        that factor is exactly 8896443230521/129032000000000, or about 0.0689476
+
+    1 clash in 1 script
+
+    """
+}
+
+test "the table declares a pure number" {
+  names = """
+    name bsw = 1
+    name fe = 1
+    """
+  code = """
+    fe = 0.87
+    oleo_m3d = liq_bpd * (1 - bsw) * fe
+    """
+  expect run_on_vessel(code, "--units", names) == 1
+  expect Stdout.out == """
+    a.py:1: fe is a pure number
+    a.py:2: oleo_m3d is m^3/d
+
+    a.py:2: assigns bbl/d to m^3/d
+        oleo_m3d = liq_bpd * (1 - bsw) * fe
+      `oleo_m3d` is m^3/d
+        a.py:2: oleo_m3d has the suffix _m3d
+      `liq_bpd * (1 - bsw) * fe` is bbl/d
+        a.py:2: bsw is declared on line 24 of the table
+        a.py:2: fe is declared on line 25 of the table
+        a.py:2: liq_bpd has the suffix _bpd
+      suggestion: multiply `liq_bpd * (1 - bsw) * fe` by 1 / BBL_PER_M3
+        that factor is exactly 9936705933/62500000000, or about 0.158987
+
+    1 clash in 1 script
+
+    """
+}
+
+test "a name that the table declares twice stops the check" {
+  expect run_on_vessel("x = whp", more_table: "name whp = bar\nname \"whp\" = psi") == 2
+  expect Stdout.out == "" and Log.lines == ["unitcheck: vessel:25: the name whp is declared twice"]
+}

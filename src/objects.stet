@@ -74,7 +74,8 @@ fn Checker.attribute(edit self, owner: Value, name: Str, place: Place) -> Value 
     :module(id) => @read_from(id, name, place)
     :class(class) => @member(class, name, place, is_of_instance: false)
     :instance(class) => @member(class, name, place, is_of_instance: true)
-    :quantity(_) if name is "values" | "iloc" | "loc" | "iat" | "at" => owner
+    :quantity(_)
+      if name is "values" | "iloc" | "loc" | "iat" | "at" and not @known.names.has(name) => owner
     else => @labeled(name, place) else :unknown
   }
 }

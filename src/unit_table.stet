@@ -1,4 +1,4 @@
-// The engineers' table of units, name suffixes and constants.
+// The engineers' table of units, name suffixes, declared names and constants.
 import scan { Scanner }
 import unicode
 import ./amounts { read_amount, read_name }
@@ -11,9 +11,13 @@ pub data Suffix { text: Text, unit: Unit }
 // A conversion, such as PSI_PER_BAR, is a constant whose value follows exactly from its unit.
 pub data Constant { name: Text, value: Fraction, unit: Unit, is_conversion: Bool, line: Int }
 
+// What a `name` line says of a name that the scripts use.
+pub data Name { unit: Unit, line: Int }
+
 pub type UnitTable {
   pub readonly units: Units,
   pub readonly suffixes: List<Suffix>,
+  pub readonly names: Map<Text, Name>,
   pub readonly constants: Map<Text, Constant>,
 }
 
@@ -23,6 +27,8 @@ type Draft {
   definitions: List<Definition> = [],
   positions: Map<Text, Int> = Map(),
   suffixes: List<Suffix> = [],
+  names: Map<Text, Name> = Map(),
+  unquoted: List<Text> = [],  // the names that are written as Python's are
   constants: Map<Text, Constant> = Map(),
   numbered: Set<Text> = Set(),  // the constants whose number is written
 }
@@ -31,7 +37,7 @@ pub fn UnitTable.parse(text: Str) -> UnitTable {
   var draft = Draft {}
   for index, content in text.trim_prefix("\u{feff}").lines() {
     line = index + 1
-    var input = scan.new(content.cut('#').0)
+    var input = scan.new(content, scan.Comments { line: "#" })
     if input.skip_to_token() is none { continue }
     draft.read_line(edit input, line) catch e {
       fail match e {
@@ -49,6 +55,11 @@ pub fn UnitTable.parse(text: Str) -> UnitTable {
     }
   }
 
+  for name in draft.unquoted {
+    declared = copy draft.names.get(name) else panic("it has been declared")
+    _ = draft.names.get_or_insert(unicode.nfkc(name), declared)
+  }
+
   units = Units(draft.definitions)
   for _, edit constant in draft.constants {
     if constant.is_conversion {
@@ -56,16 +67,17 @@ pub fn UnitTable.parse(text: Str) -> UnitTable {
     }
   }
 
-  UnitTable { units, suffixes: draft.suffixes, constants: draft.constants }
+  UnitTable { units, suffixes: draft.suffixes, names: draft.names, constants: draft.constants }
 }
 
 fn Draft.read_line(edit self, edit input: Scanner, line: Int) {
   match read_name(edit input) {
     "unit" => @read_unit(edit input)
     "suffix" => @read_suffix(edit input)
+    "name" => @read_declared_name(edit input, line)
     "conversion" => @read_constant(edit input, line, is_conversion: true)
     "constant" => @read_constant(edit input, line, is_conversion: false)
-    else => fail input.error("expected unit, suffix, conversion or constant")
+    else => fail input.error("expected unit, suffix, name, conversion or constant")
   }
 
   input.expect_end()
@@ -98,9 +110,26 @@ fn Draft.read_suffix(edit self, edit input: Scanner) {
   @suffixes.push(Suffix { text, unit: amount.unit })
 }
 
+fn Draft.read_declared_name(edit self, edit input: Scanner, line: Int) {
+  is_quoted = input.eat_token("\"")
+  name = if is_quoted { input.eat_until('"') } else { read_name(edit input) }
+  if is_quoted and not input.eat("\"") { fail input.error("the name has no closing quote") }
+  if @names.has(name) { fail input.error("the name {name} is declared twice") }
+  if @constants.has(name) {
+    fail input.error("{name} is already a constant or a conversion")
+  }
+
+  input.expect_token("=")
+  amount = read_amount(edit input, @positions)
+  if amount.number.to_int() != 1 { fail input.error("a name is given a unit, with no number") }
+  @names[name] = Name { unit: amount.unit, line }
+  if not is_quoted { @unquoted.push(name) }
+}
+
 fn Draft.read_constant(edit self, edit input: Scanner, line: Int, is_conversion: Bool) {
   name = read_name(edit input)
   if @constants.has(name) { fail input.error("the constant {name} is declared twice") }
+  if @names.has(name) { fail input.error("{name} is already declared as a name") }
   input.expect_token("=")
   amount = read_amount(edit input, @positions)
   @constants[name] = Constant { name, value: amount.number, unit: amount.unit, is_conversion, line }

@@ -32,7 +32,7 @@ fn refusal(line: Str) -> Text {
 }
 
 test "a mistake in the table is refused with its line" {
-  expect refusal("units s") == "5: expected unit, suffix, conversion or constant"
+  expect refusal("units s") == "5: expected unit, suffix, name, conversion or constant"
   expect refusal("unit m") == "5: the unit m is declared twice"
   expect refusal("suffix _m = ft") == "5: the suffix _m is declared twice"
   expect refusal("constant K = 3") == "5: the constant K is declared twice"
@@ -68,4 +68,23 @@ test "however a conversion's number is written, it's accepted just if it's right
 test "a conversion's number may be left out, and the 1 of 1/ft isn't one" {
   expect refusal("conversion C = {each("m/ft", "m^1 * ft^-1", "1/ft * m", "1/(ft/m)", "1 m/m")}")
     == "accepted"
+}
+
+test "a name may have anything but a quote in it, and a comment may have anything" {
+  name = each("PT-1201", "a #2", " d'água = m ", "#", "")
+  known = sample_table("name \"{name}\" = bar  # the \"wellhead")
+  expect known.names.keys() == ["{name}"]
+}
+
+test "a mistake in a name is refused with its line" {
+  expect refusal("name p = m\nname {each("p", `"p"`)} = {each("m", "ft")}")
+    == "6: the name p is declared twice"
+  expect refusal("name K = m") == "5: K is already a constant or a conversion"
+  expect refusal("name C = m\n{each("constant C = 2 m", "conversion C = m/ft")}")
+    == "6: C is already declared as a name"
+  expect refusal("name p = 1000 m") == "5: a name is given a unit, with no number"
+  expect refusal("name p = bar") == "5: no unit named bar is declared above this line"
+  expect refusal(`name "p = m`) == "5: the name has no closing quote"
+  expect refusal(each("name PT-1 = m", "name p", "name p = # m", "name = m", `name "a"b" = m`))
+    .starts_with("5: ")
 }
