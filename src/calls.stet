@@ -136,7 +136,11 @@ fn Checker.add_result(edit self, operand: Operand) {
 fn Checker.result_of(edit self, name: Place, results: [Operand]) -> Value {
   value = @labeled_result(name) else return @merge(results)?.value else :unknown
   expected = Operand { value, place: name }
-  for result in results { @require_same(:give_back, expected, result) }
+  for result in results {
+    @require_same(:give_back, expected, result)
+    @note_given_to(name, result)
+  }
+
   expected.value
 }
 
@@ -221,6 +225,12 @@ fn Checker.call_routine(edit self, id: RoutineId, arguments: Arguments, place: P
     (parameter, argument) = (signature.parameters[at], passed[at] else continue)
     value = @instantiate(parameter.value, place, edit renaming)
     @require_same(:pass, Operand { ..parameter, value }, argument)
+
+    // A default has been noted where its function is defined.
+    if @routines[id].defaults[at]?.place != argument.place {
+      @note_given_to(parameter.place, argument)
+    }
+
     @note_holder(value, argument, is_variable: false)
     if not @is_labeled(parameter.place) and quantity_of(value) is some(quantity) {
       @note_number(quantity, argument.value, argument.place)

@@ -9,7 +9,10 @@ fn Checker.assign_item(edit self, container: Node, index: Node, place: Place, op
   target = Operand { value: @item(whole, index, place), place }
   if @fields.reads.get(place) is some(field) { @note_given(copy field.key, operand.value) }
   @renew_field(place, operand)
-  is_keyed = @form(index) is :text(_) or @column_named(whole, index) is not none
+  column = @column_named(whole, index)
+  is_keyed = @form(index) is :text(_) or column is not none
+  if column is some(key) { @note_declared_ratio(key, place, operand) }
+  if not is_keyed { @note_given_to(whole.place, operand) }
   if is_keyed or @is_labeled(whole.place) { return @require_same(:assign, target, operand) }
 
   members = members_of(whole.value) else {
@@ -51,6 +54,7 @@ fn Checker.assign_slice(
 ) {
   is_whole = bounds.all(bound => @form(bound) is :nothing)
   before = @evaluate(target)
+  @note_given_to(@place(container), operand)
   if not is_whole or not @is_local(container) or @is_labeled(@place(container)) {
     return @require_same(:assign, before, operand)
   }

@@ -52,6 +52,7 @@ pub data WrongFactor {
   variable: Side,
   value: Fraction,
   is_named: Bool = false,  // whether its name says that it's a conversion, as BAR_TO_KPA does
+  is_declared: Bool = false,
 }
 
 pub fn WrongFactor.headline(self, known: UnitTable) -> Text {

@@ -12,10 +12,11 @@ pub data Label {
   reason: Text,
   is_conversion: Bool = false,
   is_two_units: Bool = false,  // as FT_PER_M is, and slope_ft_per_m isn't
+  is_declared: Bool = false,
 }
 
-// Says whether the name is that of a factor between two units, and not of some amount.
-pub fn Label.names_factor(self) -> Bool { @is_conversion or @is_two_units }
+// Says whether a ratio with this label is a factor between two units, and not some real amount.
+pub fn Label.names_factor(self) -> Bool { @is_conversion or @is_two_units or @is_declared }
 
 // Returns the unit of a variable, a parameter, an attribute or a key with this name.
 pub fn of_value(known: UnitTable, name: Str) -> Label? {
@@ -40,7 +41,8 @@ pub fn of_value(known: UnitTable, name: Str) -> Label? {
 
 fn of_declared(known: UnitTable, name: Str) -> Label? {
   declared = try known.names.get(name)
-  Label { unit: declared.unit, reason: "is declared on line {declared.line} of the table" }
+  reason = "is declared on line {declared.line} of the table"
+  Label { unit: declared.unit, reason, is_declared: true }
 }
 
 // Says whether a unit is one of the table's own conversions, either way round. A chain of them

@@ -216,7 +216,11 @@ fn Checker.any_number(edit self, numbers: [Operand]) -> Value? {
 // Notes the number that a script gives to a name such as PSI_PER_BAR.
 fn Checker.note_conversion(edit self, name: Str, place: Place, assigned: Value) {
   label = labels.of_value(@known, name) else return
-  if label.names_factor() and assigned is :number(Number { value: some(value), .. }) {
+  if label.is_declared {
+    for leaf in leaves_of(Operand { value: assigned, place }) {
+      @note_declared_ratio(name, place, Operand { ..leaf, place })
+    }
+  } else if label.names_factor() and assigned is :number(Number { value: some(value), .. }) {
     quantity = @from_label(name, label, place)
     @possible_factors.push(WrongFactor {
       variable: Side { place, quantity },
@@ -224,6 +228,21 @@ fn Checker.note_conversion(edit self, name: Str, place: Place, assigned: Value) 
       is_named: label.is_conversion,
     })
   }
+}
+
+// Notes the bare numbers that are given to the name at `place`, if it's declared as a ratio.
+fn Checker.note_declared_ratio(edit self, name: Str, place: Place, given: Operand) {
+  for leaf in leaves_of(given) {
+    :number(Number { value: some(value), own: none, .. }) = leaf.value else continue
+    label = labels.of_value(@known, name) else return
+    if not label.is_declared or not @known.is_uneven(label.unit) { return }
+    variable = Side { place: leaf.place, quantity: @from_label(name, label, place) }
+    @possible_factors.push(WrongFactor { variable, value, is_declared: true })
+  }
+}
+
+fn Checker.note_given_to(edit self, place: Place, given: Operand) {
+  if @name_at(place) is some(name) { @note_declared_ratio(name, place, given) }
 }
 
 // Solving would otherwise hide a clash, by making any nearby number the missing conversion.
@@ -248,7 +267,9 @@ fn Checker.wrong_factors(edit self) -> List<WrongFactor> {
 
     // A real ratio may have any value, unless its name or the table says that it's a conversion.
     is_real = @is_marked(factor.variable.quantity) or @has_suffix(settled)
-    if is_real and not factor.is_named and not labels.is_listed(@known, quantity.unit) { continue }
+    is_free = is_real
+      and (factor.is_declared or not (factor.is_named or labels.is_listed(@known, quantity.unit)))
+    if is_free { continue }
 
     // Each pass of a loop finds the same one again.
     key = (factor.variable.place, factor.value.exact_text())

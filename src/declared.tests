@@ -1,0 +1,61 @@
+// What the checker makes of declarations.
+import ./reports { Script, reports }
+import ./samples { clashes, sample_table }
+
+fn report_on(code: Str, more_table: Str = "") -> Text {
+  script = Script { path: "a.py", lines: code.lines().map(line => "{line}") }
+  reports(sample_table(more_table), [script]).map(found => found.text).join("")
+}
+
+// Each gives NUMBER to the name k.
+const givings: List<Text> = [
+  "k = NUMBER",
+  "k = -NUMBER",
+  "k = 2 * NUMBER / 2",
+  "k = [0, NUMBER]",
+  "k = np.array([NUMBER])",
+  "k = NUMBER if c else 0",
+  "x = NUMBER; k = x",
+  "for k in [NUMBER]: pass",
+  "k.append(NUMBER)",
+  "k[i] = NUMBER",
+  "k[i:] = [NUMBER]",
+  "well.k = NUMBER",
+  "df['k'] = NUMBER",
+  "df.loc[rows, 'k'] = NUMBER",
+  "row = \{'k': NUMBER}",
+  "unseen(k=NUMBER)",
+  "def k(): return NUMBER",
+  "f = lambda k: 0; f(NUMBER)",
+  "f = lambda k: 0; f(k=NUMBER)",
+  "f = lambda k=NUMBER: 0; f(); f()",
+]
+
+test "a number that's given to a declared ratio has to be its conversion, or zero" {
+  code = givings[each(0..givings.size)]
+  for (unit, right, wrong) in [("psi/bar", "14.5", "14.7"), ("kPa/bar", "100", "100.01")] {
+    names = "name k = {unit}"
+    for number in [right, "0"] { expect clashes(code.replace("NUMBER", number), names) == [] }
+    [found] = clashes(code.replace("NUMBER", wrong), names) else panic("expected one for {code}")
+    expect found.replace("-", "") == "1: uses {wrong} as the conversion {unit}"
+  }
+}
+
+test "a declared ratio that a suffix marks as real may be given any number" {
+  code = givings[each(0..givings.size)].replace("NUMBER", "500")
+  expect clashes(code, "name k = ft^3/bbl\nsuffix _gor = {each("ft^3/bbl", "bbl/ft^3")}") == []
+  expect clashes(code, "name k = {each("bar", "bar/m", "1")}") == []
+}
+
+test "a suffix frees a declared ratio even if the table lists it as a conversion" {
+  expect clashes("k = 3", "name k = bbl/m^3\nsuffix _cgr = bbl/m^3") == []
+}
+
+test "a declaration doesn't mark a ratio as real" {
+  expect clashes("r > 0.9", "name r = bar/psi") == ["1: compares a pure number with bar/psi"]
+  expect clashes("r > 0; r > 0.06895", "name r = bar/psi") == []
+}
+
+test "a name that's declared as a conversion may go the wrong way" {
+  expect report_on("a_psi = b_bar / k", "name k = psi/bar").contains("`k` on a.py:1 goes the wrong")
+}
