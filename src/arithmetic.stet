@@ -146,7 +146,8 @@ fn Checker.power(edit self, base: Value, exponent: Fraction?) -> Value {
 
   // Only a pure number has a unit that doesn't depend on the exponent.
   if quantity.unknowns.is_one() and quantity.unit.is_one() {
-    :number(Number { value: none })
+    reason = if @is_declared_pure(quantity) { quantity.reason } else { none }
+    :number(Number { value: none, factor: Quantity.of(Powers.one(), reason) })
   } else {
     :unknown
   }

@@ -59,3 +59,34 @@ test "a declaration doesn't mark a ratio as real" {
 test "a name that's declared as a conversion may go the wrong way" {
   expect report_on("a_psi = b_bar / k", "name k = psi/bar").contains("`k` on a.py:1 goes the wrong")
 }
+
+test "the 100 of a percentage is a plain factor beside a name that's declared pure" {
+  line = each(
+    "a_bar = b_kpa * (1 - cut / 100)",
+    "a_kpa = b_bar * (1 + cut / 100)",
+    "share = df['cut'].mean() / 100; a_bar = b_kpa * (1 - share)",
+  )
+
+  expect report_on(line, "name cut = 1").contains("  suggestion: multiply `b_")
+}
+
+test "a power of what's declared pure cites the declaration" {
+  code = each("a_psi = b_bar * (1 + rate) ** n", "a_psi + 2 * pow(rate, n) * b_bar")
+  expect report_on(code, "name rate = 1").contains("a.py:1: rate is declared on line")
+}
+
+test "a water cut is still one after it's scaled by what's declared pure" {
+  code = "print(1 - cut * fe)\na_m3d = b_bpd * cut"
+  expect clashes(code, "name fe = 1") == ["2: assigns bbl/d to m^3/d"]
+}
+
+test "declaring a name settles what two water cuts or a conversion's value would hide" {
+  two_cuts = "oil_m3d = liq_bpd * (1 - bsw) * (1 - loss)"
+  stopped = "daily_m3d = q_m3h * (24 - stopped)"
+  margin = "p_kpa = p_bar * (100 + margin) / 100"
+  expect clashes(each(two_cuts, stopped, margin)) == []
+  expect clashes(two_cuts, "name {each("bsw", "loss")} = 1") == ["1: assigns bbl/d to m^3/d"]
+  expect clashes(stopped, "name stopped = h") == ["1: assigns m^3 to m^3/d"]
+  expect clashes(stopped, "name stopped = h/d") == []
+  expect clashes(margin, "name margin = 1") == ["1: assigns bar to kPa"]
+}

@@ -2,37 +2,51 @@
 // step for each, and is only spelled out if it ends in a clash.
 
 // A line that helped to establish a unit. A remark says what the line alone doesn't show.
-pub data Fact { script: Size, line: Size, remark: Text? = none }
+pub data Fact { script: Size, line: Size, remark: Text? = none, is_declaration: Bool = false }
 
 // A position in Evidence.steps, or none if nothing has been established.
 pub type Reason = Size?
 
-type Step { fact: Fact?, earlier: [Reason; 2], is_withdrawal: Bool = false, aside: Int? = none }
+type Step {
+  fact: Fact?,
+  earlier: [Reason; 2],
+  is_withdrawal: Bool = false,
+  aside: Int? = none,
+  has_declaration: Bool = false,  // whether it or an earlier step cites one
+}
+
 pub type Evidence { steps: List<Step>, opened: Set<Int> = Set() }
 
 pub fn Evidence.new() -> Evidence { Evidence { steps: [] } }
 
-pub fn Evidence.note(edit self, take fact: Fact, earlier: Reason = none) -> Reason {
-  @steps.push(Step { fact, earlier: [earlier, none] })
+fn Evidence.add(edit self, take step: Step) -> Size {
+  step.has_declaration =
+    step.fact?.is_declaration == true or step.earlier.any(reason => @has_declaration(reason))
+  @steps.push(step)
   @steps.size - 1
+}
+
+pub fn Evidence.has_declaration(self, reason: Reason) -> Bool {
+  reason is some(at) and @steps[at].has_declaration
+}
+
+pub fn Evidence.note(edit self, take fact: Fact, earlier: Reason = none) -> Reason {
+  @add(Step { fact, earlier: [earlier, none] })
 }
 
 // Returns a reason that has all the facts of `earlier` but this one.
 pub fn Evidence.without(edit self, take fact: Fact, earlier: Reason) -> Reason {
-  @steps.push(Step { fact, earlier: [earlier, none], is_withdrawal: true })
-  @steps.size - 1
+  @add(Step { fact, earlier: [earlier, none], is_withdrawal: true })
 }
 
 // Returns a reason that only has the facts of `earlier` once `key` has been opened.
 pub fn Evidence.aside(edit self, key: Int, earlier: Reason) -> Reason {
-  @steps.push(Step { fact: none, earlier: [earlier, none], aside: key })
-  @steps.size - 1
+  @add(Step { fact: none, earlier: [earlier, none], aside: key })
 }
 
 // Returns a step that adds no fact, and that `behind` finds in whatever comes to rely on it.
 pub fn Evidence.mark(edit self, earlier: Reason) -> Size {
-  @steps.push(Step { fact: none, earlier: [earlier, none] })
-  @steps.size - 1
+  @add(Step { fact: none, earlier: [earlier, none] })
 }
 
 pub fn Evidence.open_aside(edit self, key: Int) { @opened.add(key) }
@@ -40,8 +54,7 @@ pub fn Evidence.open_aside(edit self, key: Int) { @opened.add(key) }
 pub fn Evidence.both(edit self, first: Reason, second: Reason) -> Reason {
   if first is none or first == second { return second }
   if second is none { return first }
-  @steps.push(Step { fact: none, earlier: [first, second] })
-  @steps.size - 1
+  @add(Step { fact: none, earlier: [first, second] })
 }
 
 // Returns the position of each step behind a reason.

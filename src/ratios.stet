@@ -120,10 +120,11 @@ fn Checker.check_ratio(edit self, suspect: Suspect) -> Value? {
   pure.value
 }
 
-// Once `margin` has been solved as a pure number, the 100 in `1 + margin / 100` converts nothing.
-// In `100 + 100 * margin` it still may.
+// Once `margin` has been solved or declared as a pure number, the 100 in `1 + margin / 100`
+// converts nothing. In `100 + 100 * margin` it still may.
 fn Checker.settle_percentage(edit self, term: Quantity, meeting: Meeting) {
-  if meeting.action is :compare or not meeting.was_unknown or term.numerals.is_one() { return }
+  if meeting.action is :compare or term.numerals.is_one() { return }
+  if not meeting.was_unknown and not @is_declared_pure(term) { return }
   number = factor_of(meeting.number.value) else panic("a ratio only meets numbers")
   if number.unknowns.is_one() {
     _ = @solver.reconcile(@known, term, number, @fact(meeting.ratio))

@@ -321,5 +321,6 @@ fn Checker.as_sum(edit self, take value: Value, operands: [Operand]) -> Value {
 }
 
 fn Checker.only_scales(edit self, value: Value) -> Bool {
+  if value is :quantity(quantity) { return @is_declared_pure(quantity) }
   is_bare(value) and factor_of(value) is some(factor) and @listed_unit(factor)?.is_one() == true
 }

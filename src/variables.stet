@@ -39,8 +39,16 @@ fn Checker.new_scope(edit self, take scope: Scope) -> ScopeId {
 }
 
 fn Checker.from_label(edit self, name: Str, label: Label, place: Place) -> Quantity {
-  reason = @solver.evidence.note(@fact(place, "{name} {label.reason}"))
+  fact = Fact { ..@fact(place, "{name} {label.reason}"), is_declaration: label.is_declared }
+  reason = @solver.evidence.note(fact)
   Quantity { ..Quantity.of(label.unit, reason), is_marked: not label.names_factor() }
+}
+
+// Says whether it takes a declaration to see that this is a pure number.
+fn Checker.is_declared_pure(self, quantity: Quantity) -> Bool {
+  quantity.unknowns.is_one()
+    and quantity.unit.is_one()
+    and @solver.evidence.has_declaration(quantity.reason)
 }
 
 // Returns the value that a name stands for, if the table labels it.
