@@ -8,6 +8,8 @@ import ./units { Amount }
 const name_bytes = ascii_set_where(c => c is 'a'..='z' | 'A'..='Z' | '0'..='9' | '_')
 const number_bytes = ascii_set("0123456789.")
 
+pub data UnknownUnit { name: Text }
+
 pub fn read_name(edit input: Scanner) -> Str {
   if input.skip_to_token() is none | some('0'..='9') { fail input.error("expected a name") }
   name = input.eat_chars_while(c => Int(c) > 127 or name_bytes.has(u8(Int(c))))
@@ -70,7 +72,7 @@ fn read_base(edit input: Scanner, known: Map<Text, Int>) -> Amount {
   }
 
   name = read_name(edit input)
-  key = known.get(name) else fail input.error("no unit named {name} is declared above this line")
+  key = known.get(name) else fail UnknownUnit { name }
   Amount { number: Fraction.whole(1), unit: Powers.of(key) }
 }
 

@@ -1,11 +1,12 @@
 // What the checker finds.
+import ./declarations { Declaration }
 import ./fraction { Fraction }
 import ./solver { Quantity }
 import ./syntax { Node, Script }
 import ./unit_table { UnitTable }
 import ./units { Unit }
 
-pub data Source { path: Text, script: Script }
+pub data Source { path: Text, script: Script, declarations: List<Declaration> = [] }
 
 // An expression in one of the sources.
 pub data Place { script: Size, node: Node }

@@ -3,6 +3,7 @@ import cli
 import io
 import system
 import ./checker
+import ./declarations
 import ./findings { Source }
 import ./report
 import ./syntax { Python }
@@ -27,14 +28,18 @@ fn read_table(file: cli.File) -> UnitTable {
   }
 }
 
-fn read_source(file: cli.File) -> Source {
+fn read_source(known: UnitTable, file: cli.File) -> Source {
   bytes = io.read(file.path()) catch e { fail Unreadable { message: "{e.unquoted()}" } }
   script = Python.parse(bytes) catch e {
     position = if e.line is some(line) { ":{line}" } else { "" }
     fail Unreadable { message: "{file.text()}{position}: {e.message}" }
   }
 
-  Source { path: file.text(), script }
+  declared = declarations.of_script(known, script) catch e {
+    fail Unreadable { message: "{file.text()}:{e.line}: {e.message}" }
+  }
+
+  Source { path: file.text(), script, declarations: declared }
 }
 
 fn complain(message: Str) -> u8 { io.report(2, "unitcheck: {system.unquoted_line(message)}") }
@@ -53,7 +58,7 @@ fn main() -> u8 {
   // One script that can't be read doesn't stop the others from being checked.
   var sources = List<Source>()
   for file in options.scripts {
-    source = read_source(file) catch e {
+    source = read_source(known, file) catch e {
       _ = complain(e.message)
       continue
     }

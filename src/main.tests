@@ -919,3 +919,9 @@ test "a name that the table declares twice stops the check" {
   expect run_on_vessel("x = whp", more_table: "name whp = bar\nname \"whp\" = psi") == 2
   expect Stdout.out == "" and Log.lines == ["unitcheck: vessel:25: the name whp is declared twice"]
 }
+
+test "a script whose comment is refused never passes, and the others are still checked" {
+  expect run("-t units a.py good.py", "q = ler()\nmes = q * 31  # unitcheck: 30 = d\n") == 2
+  expect Stdout.out == "0 clashes in 1 script\n"
+  expect Log.lines.size == 1 and Log.lines[0].starts_with("unitcheck: a.py:2: 30 isn't a number")
+}

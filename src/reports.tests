@@ -1,7 +1,7 @@
 // Reads reports back as an engineer would, and does what they suggest.
 import ./checker { Analysis }
 import ./report
-import ./samples { source }
+import ./samples { declared_source }
 import ./syntax { Span }
 import ./unit_table { UnitTable }
 
@@ -28,7 +28,7 @@ pub data Report {
 
 // Returns the report of each clash, in the order that they're found, and then of each wrong factor.
 pub fn reports(known: UnitTable, scripts: [Script]) -> List<Report> {
-  sources = scripts.map(script => source(script.lines.join("\n"), script.path))
+  sources = scripts.map(script => declared_source(known, script.lines.join("\n"), script.path))
   var analysis = checker.analyze(known, sources), found = List<Report>()
   clashes = replace(edit analysis.clashes, [])
   wrong_factors = replace(edit analysis.wrong_factors, [])

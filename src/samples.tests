@@ -1,5 +1,6 @@
 // The example table, and a quick way to check a script against it.
 import ./checker
+import ./declarations
 import ./findings { Source }
 import ./syntax { Python }
 import ./unit_table { UnitTable }
@@ -15,9 +16,20 @@ pub fn source(code: Str, path: Str = "a.py") -> Source {
   Source { path, script: Python.parse(code) catch e { panic("line {e.line else 0}: {e.message}") } }
 }
 
+// Is `source`, with what its comments declare.
+pub fn declared_source(known: UnitTable, code: Str, path: Str = "a.py") -> Source {
+  parsed = source(code, path)
+  declared = declarations.of_script(known, parsed.script) catch e {
+    panic("line {e.line}: {e.message}")
+  }
+
+  Source { ..parsed, declarations: declared }
+}
+
 // Returns each clash as its line and headline, such as "2: adds psi to bar".
 pub fn clashes(code: Str, more_table: Str = "") -> List<Text> {
-  (known, parsed) = (sample_table(more_table), source(code))
+  known = sample_table(more_table)
+  parsed = declared_source(known, code)
   analysis = checker.analyze(known, [parsed])
   found = analysis.clashes.map(clash => (clash.at, clash.headline(known)))
     + analysis.wrong_factors.map(wrong => (wrong.variable.place, wrong.headline(known)))

@@ -4,12 +4,14 @@ import ast
 import collections
 import gc
 import importlib.util
+import io
 import itertools
 import sys
+import tokenize
 import warnings
 from decimal import Decimal
 
-from stet import Call, Class, Clause, Comprehension, Each, Equality, Expression, Form, Function
+from stet import Call, Class, Clause, Comment, Comprehension, Each, Equality, Expression, Form, Function
 from stet import FunctionKind, Keyword, Loop, Operator, Parameter, Script, Span, Statement, Unparsable
 
 # Python warns about things such as "\d" in a string, which have nothing to do with units.
@@ -41,6 +43,8 @@ DECORATORS = {
 
 EXITS = {"sys.exit", "os._exit", "exit", "quit"}
 
+MARKER = "unitcheck:"
+
 
 def parse(source):
     try:
@@ -49,16 +53,29 @@ def parse(source):
         translator = Translator()
         body = translator.block(ast.parse(text).body)
         reassigned = [name for name, count in translator.assignments.items() if count > 1]
-        return Script(text.split("\n"), translator.expressions, translator.blocks, body, reassigned)
+        return Script(text.split("\n"), translator.expressions, translator.blocks, body, reassigned, comments(text))
     except SyntaxError as error:
         raise Unparsable(error.lineno or None, valid(error.msg))
     except UnicodeDecodeError as error:
         line = error.object.count(b"\n", 0, error.start) + 1
         raise Unparsable(line, f"this isn't valid {error.encoding}, so name the encoding in a coding comment")
-    except (ValueError, LookupError) as error:
+    except (ValueError, LookupError, tokenize.TokenError) as error:
         raise Unparsable(None, valid(str(error)))
     except (RecursionError, MemoryError):
         raise Unparsable(None, "it is nested too deeply")
+
+
+def comments(text):
+    """Tokenizing is slow, so it stops after the last line that may have a comment for the checker."""
+    found = []
+    last = text.count("\n", 0, text.rfind(MARKER)) + 1 if MARKER in text else 0
+    for token in tokenize.generate_tokens(io.StringIO(text).readline) if last else []:
+        line, column = token.start
+        if line > last:
+            break
+        if token.type == tokenize.COMMENT and MARKER in token.string:
+            found.append(Comment(line, valid(token.string), not token.line[:column].strip()))
+    return found
 
 
 def valid(text):

@@ -12,8 +12,12 @@ pub data Script {
   expressions: List<Expression>,
   blocks: List<List<Statement>>,
   body: Block,
-  reassigned: List<Text>,  // the names that are assigned or imported in more than one place
+  reassigned: List<Text>,   // the names that are assigned or imported in more than one place
+  comments: List<Comment>,  // just those that have `unitcheck:` in them
 }
+
+// `text` runs from the first # to the end of the line.
+pub data Comment { line: Size, text: Text, is_alone: Bool }
 
 // Lines count from 1, and columns count bytes from 0, as they do in Python.
 pub data Span { line: Size, column: Size, end_line: Size, end_column: Size }

@@ -1,7 +1,7 @@
 // The engineers' table of units, name suffixes, declared names and constants.
 import scan { Scanner }
 import unicode
-import ./amounts { read_amount, read_name }
+import ./amounts { UnknownUnit, read_amount, read_name }
 import ./fraction { Fraction }
 import ./powers { Powers }
 import ./units { Definition, Unit, Units }
@@ -16,6 +16,7 @@ pub data Name { unit: Unit, line: Int }
 
 pub type UnitTable {
   pub readonly units: Units,
+  pub readonly positions: Map<Text, Int>,  // of each unit, by its name
   pub readonly suffixes: List<Suffix>,
   pub readonly names: Map<Text, Name>,
   pub readonly constants: Map<Text, Constant>,
@@ -42,6 +43,10 @@ pub fn UnitTable.parse(text: Str) -> UnitTable {
     draft.read_line(edit input, line) catch e {
       fail match e {
         scan.ParseError(error) => TableError { line, message: error.message }
+        UnknownUnit(unit) => TableError {
+          line,
+          message: "no unit named {unit.name} is declared above this line",
+        }
         TooDeep(_) => TableError { line, message: "the parentheses are nested too deeply" }
       }
     }
@@ -67,7 +72,13 @@ pub fn UnitTable.parse(text: Str) -> UnitTable {
     }
   }
 
-  UnitTable { units, suffixes: draft.suffixes, names: draft.names, constants: draft.constants }
+  UnitTable {
+    units,
+    positions: draft.positions,
+    suffixes: draft.suffixes,
+    names: draft.names,
+    constants: draft.constants,
+  }
 }
 
 fn Draft.read_line(edit self, edit input: Scanner, line: Int) {
