@@ -21,7 +21,10 @@ fn Checker.binary(
       @as_factor(left, is_divisor: false),
       @as_factor(right, is_divisor: operator is not :multiply),
     )
-    :power => (@as_base(left, right.value), copy right)
+    :power => {
+      exponent = Operand { ..right, value: @as_written(right) }
+      (@as_base(left, exponent.value), exponent)
+    }
     else => return @calculate(left, operator, right, place)
   }
 

@@ -175,7 +175,11 @@ fn Checker.call_builtin(edit self, called: Builtin?, arguments: Arguments, place
     :square => @raise(first, Fraction.whole(2), place)
     :power => @raise(
       first,
-      if given.get(1)?.value is some(:number(number)) { number.value } else { none },
+      if given.get(1) is some(exponent) and @as_written(exponent) is :number(number) {
+        number.value
+      } else {
+        none
+      },
       place,
     )
     :pure_number => @pure_number()
@@ -186,7 +190,9 @@ fn Checker.call_builtin(edit self, called: Builtin?, arguments: Arguments, place
 
 // With `axis=1`, each of a list's members is taken by itself.
 fn Checker.is_along_later_axis(self, arguments: Arguments) -> Bool {
-  @keyword(arguments, "axis") is some(axis) and whole_number(axis.value) is some(at) and at != 0
+  @keyword(arguments, "axis") is some(axis)
+    and whole_number(@as_written(axis)) is some(at)
+    and at != 0
 }
 
 // Returns a value, and requires its unit of those that may be given in its place.

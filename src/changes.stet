@@ -94,7 +94,10 @@ fn Checker.remove_member(edit self, list: Operand, position: Int?) -> Value {
 // Calls a method that takes members out of a list or reorders them. Returns none for any other.
 fn Checker.rearrange(edit self, list: Operand, method: Str, given: [Operand]) -> Value? {
   if method == "pop" {
-    return @remove_member(list, if given is [index] { whole_number(index.value) } else { some(-1) })
+    return @remove_member(
+      list,
+      if given is [index] { whole_number(@as_written(index)) } else { some(-1) },
+    )
   }
 
   members = try members_of(list.value)

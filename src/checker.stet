@@ -1,6 +1,6 @@
 // Walks through the scripts, and tells the solver which units have to be the same.
-part arithmetic, builtins, calls, changes, cleaning, containers, fields, flow, inventory, items
-part literals, modules, numbers, objects, passes, ratios, stand_ins, variables
+part arithmetic, builtins, calls, changes, cleaning, containers, declared, fields, flow, inventory
+part items, literals, modules, numbers, objects, passes, ratios, stand_ins, variables
 
 import ./evidence { Fact, Reason }
 import ./findings {
@@ -40,6 +40,7 @@ type Operand { value: Value, place: Place, list: Place? = none }
 type Checker {
   known: read UnitTable,
   sources: [Source],
+  declared: read Declared,
   solver: Solver = Solver(),
   clashes: Map<(Place, Place, Place, Place, Text), Clash> = Map(),
   possible_factors: List<WrongFactor> = [],
@@ -72,13 +73,15 @@ pub data Analysis {
 }
 
 pub fn analyze(known: UnitTable, sources: [Source], lists_variables: Bool = false) -> Analysis {
-  var checker = Checker { known, sources }
+  declared = Declared.of(sources)
+  var checker = Checker { known, sources, declared }
   checker.run_scripts()
   if checker.find_stand_ins() is some(stand_ins) {
-    checker = Checker { known, sources, stand_ins }
+    checker = Checker { known, sources, declared, stand_ins }
     checker.run_scripts()
   }
 
+  checker.note_declared_numbers()
   wrong_factors = checker.wrong_factors()
   for _, clash in checker.clashes {
     checker.solver.open_asides(known.units, clash.left.quantity, clash.right.quantity)
@@ -162,7 +165,7 @@ fn Checker.execute(edit self, statement: Statement) {
 fn Checker.evaluate(edit self, node: Node) -> Operand {
   place = @place(node)
   value: Value = match @form(node) {
-    :number(digits) => @literal(digits, place)
+    :number(digits) => @declared_number(digits, place) else @literal(digits, place)
     :text(_) => :text
     :nothing | :flag(_) => :unknown
     :variable(name) => @read_variable(name, place)

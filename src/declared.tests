@@ -90,3 +90,66 @@ test "declaring a name settles what two water cuts or a conversion's value would
   expect clashes(stopped, "name stopped = h/d") == []
   expect clashes(margin, "name margin = 1") == ["1: assigns bar to kPa"]
 }
+
+test "a declared number doesn't take its neighbor's unit, even in a product of numbers" {
+  limit = each("5000", "-5000", "0.9 * 5000", "5000 + 10", "5000 / 2 ** 3", "max(5000, 10)", "k")
+  code = "k = 5000; a_$ > {limit}  # unitcheck: 5000 = psi"
+  expect clashes(code.replace("$", "bar")) == ["1: compares psi with bar"]
+  expect clashes(code.replace("$", "psi")) == []
+  expect report_on(code.replace("$", "bar")).contains("a.py:1: 5000 is declared in the comment")
+}
+
+test "a declared number isn't reread as a constant, a conversion or a count" {
+  for (code, entry, wanted) in [
+    ("a_m_s = 9.80665 * t_s", "9.80665 = 1", "assigns s to m/s"),
+    ("a_psi = 14.5038 * b_bar", "14.5038 = 1", "assigns bar to psi"),
+    ("a_kpa = b_bar * 100", "100 = 1", "assigns bar to kPa"),
+    ("a_m3d = b_m3h * (2 * 12)", "12 = 1", "assigns m^3/h to m^3/d"),
+    ("a_bar = 24 * b_bar", "24 = h/d", "assigns h*bar/d to bar"),
+  ] {
+    expect clashes(code) == [] and clashes("{code}  # unitcheck: {entry}") == ["1: {wanted}"]
+  }
+}
+
+test "a declared number keeps its value as an exponent or a position" {
+  code = each(
+    "2 * a_m ** 2 + b_ft2",
+    "2 / a_m ** -2 + b_ft2",
+    "pow(a_m, 2) + b_ft2",
+    "(a_m ** 4) ** (1 / 2) + b_ft2",
+    "xs = [a_s, a_s, a_m2]; xs[2] + b_ft2",
+    "xs = [a_s, a_s, a_m2]; xs.pop(2) + b_ft2",
+    "xs = [a_s, a_s, a_m2]; max(xs[2:]) + b_ft2",
+  )
+
+  expect clashes("{code}  # unitcheck: 2 = 1") == ["1: adds ft^2 to m^2"]
+}
+
+test "declared numbers are items of a loop like any others" {
+  code = "for top in [300, -5000]:  # unitcheck: 300 = bar, 5000 = psi\n  a_bar > top"
+  expect report_on(code).contains("suggestion: multiply `-5000` by 1 / PSI_PER_BAR")
+  expect clashes(code) == ["2: compares psi with bar"]
+}
+
+test "a ratio of declared numbers doesn't pass against a bare one" {
+  expect clashes("300 / 5000 > 0.9  # unitcheck: 300 = bar, 5000 = psi")
+    == ["1: compares a pure number with bar/psi"]
+}
+
+test "a number that's declared as a ratio is reported once, unless it's right or real" {
+  code = "k = 14.7; a_psi = 14.7 * b_bar  # unitcheck: 14.7 = psi/bar"
+  expect clashes(code, each("", "name k = psi/bar")) == ["1: uses 14.7 as the conversion psi/bar"]
+  expect clashes(code.replace("14.7", "14.5")) == []
+  expect clashes(code, "suffix _ratio = bar/psi") == []
+}
+
+test "a number that's declared as a conversion may go the wrong way" {
+  expect report_on("a_psi = b_bar / 14.5038  # unitcheck: 14.5038 = psi/bar")
+    .contains("`14.5038` on a.py:1 goes the wrong way: multiply by it")
+}
+
+test "a column only meets a number through a factor that has no unit" {
+  code = "df.x * 30 > 5  # unitcheck: 30 = UNIT\na_psi = b_bar * df.x"
+  expect clashes(code.replace("UNIT", "1")) == ["2: assigns bar to psi"]
+  expect clashes(code.replace("UNIT", "d")) == []
+}

@@ -73,7 +73,7 @@ fn Checker.read_behind(self, place: Place) -> Place? {
     _ if @fields.reads.has(place) => return place
     :negative(node) => [node]
     :binary(left, :multiply | :divide, right) => {
-      others = [left, right].filter(node => @form_at(Place { ..place, node }) is not :number(_))
+      others = [left, right].filter(node => not @is_unitless_literal(Place { ..place, node }))
       if others.size == 1 { others } else { [] }
     }
     :call(call) => {

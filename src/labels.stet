@@ -1,6 +1,8 @@
 // What a name, or a number's value, says about its unit.
 import unicode
 import ./conversions
+import ./declarations { Declaration }
+import ./evidence { Fact }
 import ./fraction { Fraction }
 import ./powers { Powers }
 import ./unit_table { Suffix, UnitTable, is_written_for }
@@ -13,6 +15,7 @@ pub data Label {
   is_conversion: Bool = false,
   is_two_units: Bool = false,  // as FT_PER_M is, and slope_ft_per_m isn't
   is_declared: Bool = false,
+  comment: Fact? = none,  // what's cited in place of the name's own line
 }
 
 // Says whether a ratio with this label is a factor between two units, and not some real amount.
@@ -43,6 +46,12 @@ fn of_declared(known: UnitTable, name: Str) -> Label? {
   declared = try known.names.get(name)
   reason = "is declared on line {declared.line} of the table"
   Label { unit: declared.unit, reason, is_declared: true }
+}
+
+pub fn of_comment(declaration: Declaration, script: Size) -> Label {
+  reason = "is declared in the comment"
+  comment = Fact { script, line: declaration.line, remark: "{declaration.subject} {reason}" }
+  Label { unit: declaration.unit, reason, is_declared: true, comment }
 }
 
 // Says whether a unit is one of the table's own conversions, either way round. A chain of them

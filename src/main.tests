@@ -925,3 +925,42 @@ test "a script whose comment is refused never passes, and the others are still c
   expect Stdout.out == "0 clashes in 1 script\n"
   expect Log.lines.size == 1 and Log.lines[0].starts_with("unitcheck: a.py:2: 30 isn't a number")
 }
+
+test "a declared number has its unit on its own line, and on no other" {
+  code = """
+    alta = p_bar > 5000  # unitcheck: 5000 = psi
+    outra = p_bar > 5000
+    """
+  expect run_on_vessel(code) == 1
+  expect Stdout.out == """
+    a.py:1: compares psi with bar
+        alta = p_bar > 5000  # unitcheck: 5000 = psi
+      `p_bar` is bar
+        a.py:1: p_bar has the suffix _bar
+      `5000` is psi
+        a.py:1: 5000 is declared in the comment
+      suggestion: multiply `5000` by 1 / PSI_PER_BAR
+        that factor is exactly 8896443230521/129032000000000, or about 0.0689476
+
+    1 clash in 1 script
+
+    """
+}
+
+test "a number that's declared as a conversion has to be that conversion" {
+  code = """
+    a_psi = a_bar * 14.5038  # unitcheck: 14.5038 = psi/bar
+    b_psi = b_bar * 14.7  # unitcheck: 14.7 = psi/bar
+    """
+  expect run_on_vessel(code) == 1
+  expect Stdout.out == """
+    a.py:2: uses 14.7 as the conversion psi/bar
+        b_psi = b_bar * 14.7  # unitcheck: 14.7 = psi/bar
+      `14.7` is psi/bar
+        a.py:2: 14.7 is declared in the comment
+      that conversion is exactly 129032000000000/8896443230521, or about 14.5038
+
+    1 clash in 1 script
+
+    """
+}

@@ -82,7 +82,7 @@ fn Checker.as_used(edit self, operand: Operand) -> Value? {
 fn Checker.is_conversion(edit self, operand: Operand) -> Bool {
   unit = @solver.known_unit(factor_of(operand.value) else return false) else return false
   if unit.is_one() or not @known.units.are_convertible(unit, Powers.one()) { return false }
-  if @name_at(operand.place) is some(name) and labels.of_value(@known, name) is some(label) {
+  if @label_at(operand.place) is some(label) {
     return label.names_factor() and labels.is_listed(@known, unit)
   }
 

@@ -21,11 +21,12 @@ fn Checker.are_mixed(edit self, members: [Operand]) -> Bool {
   @common_to(members) is :unknown or members.any(member => @may_differ(first.value, member.value))
 }
 
-// A literal in a list has a unit to solve for, but is no evidence of one.
+// A literal in a list has a unit to solve for, but is no evidence of one unless it's declared.
 fn Checker.is_measured(self, member: Operand) -> Bool {
-  var form = @form_at(member.place)
-  if form is :negative(inner) { form = @form_at(Place { ..member.place, node: inner }) }
-  quantity_of(member.value) is not none and form is not :number(_) | :flag(_) | :nothing
+  var place = member.place
+  if @form_at(place) is :negative(inner) { place.node = inner }
+  quantity_of(member.value) is not none
+    and (@form_at(place) is not :number(_) | :flag(_) | :nothing or @declared.places.has(place))
 }
 
 // Returns a list's members as a loop finds them.
@@ -100,7 +101,7 @@ fn Checker.position_of(edit self, node: Node) -> Int? {
     :binary(left, :subtract, right) => (try @position_of(left)).checked_sub(try @position_of(right))
     :call(_) => (try members_of(try @list_measured_by(node))).size
     :negative(inner) => (try @position_of(inner)).checked_mul(-1)
-    :number(_) | :variable(_) => whole_number(@evaluate(node).value)
+    :number(_) | :variable(_) => whole_number(@as_written(@evaluate(node)))
     else => none
   }
 }
@@ -141,7 +142,7 @@ fn Checker.zipped(edit self, lists: [Operand], place: Place) -> Value {
 
 fn Checker.enumerated(edit self, list: Operand, start: Operand?, place: Place) -> Value {
   var indexes = Operand { value: :unknown, place }
-  first = if start is some(given) { whole_number(given.value) } else { some(0) }
+  first = if start is some(given) { whole_number(@as_written(given)) } else { some(0) }
   if list.value is :tuple(members) and first is some(offset) and @are_mixed(members) {
     indexes.value = :tuple(List.filled_by(members.size, at => Operand {
       value: if offset.checked_add(at) is some(position) { @counter(position) } else { :unknown },

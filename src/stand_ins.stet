@@ -57,7 +57,14 @@ fn Checker.find_stand_ins(self) -> StandIns? {
   }
 
   loop {
-    var checker = Checker { known: @known, sources: @sources, stand_ins: found, survey: Survey {} }
+    var checker = Checker {
+      known: @known,
+      sources: @sources,
+      declared: @declared,
+      stand_ins: found,
+      survey: Survey {},
+    }
+
     checker.run_scripts()
     if not checker.add_stand_ins(edit found) {
       return if has_any { found } else { none }

@@ -39,8 +39,8 @@ fn Checker.new_scope(edit self, take scope: Scope) -> ScopeId {
 }
 
 fn Checker.from_label(edit self, name: Str, label: Label, place: Place) -> Quantity {
-  fact = Fact { ..@fact(place, "{name} {label.reason}"), is_declaration: label.is_declared }
-  reason = @solver.evidence.note(fact)
+  fact = label.comment else @fact(place, "{name} {label.reason}")
+  reason = @solver.evidence.note(Fact { ..fact, is_declaration: label.is_declared })
   Quantity { ..Quantity.of(label.unit, reason), is_marked: not label.names_factor() }
 }
 
