@@ -126,6 +126,7 @@ class Translator:
         self.expressions = []
         self.blocks = []
         self.outer_names = []
+        self.global_names = []
         self.assignments = collections.Counter()
         self.submodules = set()  # `import a.b.c` makes a.b and a.b.c modules
     def block(self, nodes):
@@ -188,6 +189,7 @@ class Translator:
                 return [self.import_member("." * level + (module or ""), alias) for alias in aliases]
             case ast.Global(names) | ast.Nonlocal(names):
                 self.outer_names += names
+                self.global_names += names if isinstance(node, ast.Global) else []
                 return []
             case ast.expr():
                 return [Statement.evaluate(self.condition(node))]
@@ -238,10 +240,11 @@ class Translator:
             for argument, default in zip(positional + arguments.kwonlyargs + gathering, defaults)
         ]
 
-        enclosing, self.outer_names = self.outer_names, []
+        enclosing = self.outer_names, self.global_names
+        own = self.outer_names, self.global_names = [], []
         block = self.block(body)
-        outer_names, self.outer_names = self.outer_names, enclosing
-        return Form.function(Function(name, kind, parameters, len(positional), outer_names, block))
+        self.outer_names, self.global_names = enclosing
+        return Form.function(Function(name, kind, parameters, len(positional), *own, block))
 
     def call(self, callee, arguments, keywords):
         placed = list(itertools.takewhile(lambda argument: not isinstance(argument, ast.Starred), arguments))

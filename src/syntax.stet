@@ -77,8 +77,9 @@ pub data Function {
   name: Node,  // :nothing for a lambda, and as in `depth.setter` for a property's setter
   kind: FunctionKind,
   parameters: List<Parameter>,
-  positional_count: Size,   // how many of the parameters can be passed by position
-  outer_names: List<Text>,  // those that it declares `global` or `nonlocal`
+  positional_count: Size,    // how many of the parameters can be passed by position
+  outer_names: List<Text>,   // those that it declares `global` or `nonlocal`
+  global_names: List<Text>,  // just the first kind
   body: Block,
 }
 
