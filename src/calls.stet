@@ -146,7 +146,8 @@ fn Checker.result_of(edit self, name: Place, results: [Operand]) -> Value {
 
 fn Checker.labeled_result(edit self, place: Place) -> Value? {
   name = try @name_at(place)
-  :quantity(@from_label(name, try labels.of_result(@known, name), place))
+  label = try (@commented(place) else labels.of_result(@known, name))
+  :quantity(@from_label(name, label, place))
 }
 
 fn Checker.call(edit self, call: Call, place: Place) -> Value {

@@ -231,9 +231,7 @@ fn Checker.unpack(edit self, targets: [Node], operand: Operand) {
   for target in targets { @assign(target, field) }
 }
 
-fn Checker.is_labeled(self, place: Place) -> Bool {
-  @name_at(place) is some(name) and labels.of_value(@known, name) is not none
-}
+fn Checker.is_labeled(self, place: Place) -> Bool { @label_at(place) is not none }
 
 // Returns what an unlabeled variable holds once it's given this list.
 fn Checker.stored_list(edit self, list: Value, members: [Operand], place: Place) -> Value {

@@ -1,6 +1,8 @@
 // A script's comments that declare units, as `# unitcheck: 30 = d` does.
 import scan
+import unicode
 import ./amounts { UnknownUnit, read_amount }
+import ./scoping
 import ./syntax { Comment, Node, Script }
 import ./unit_table { UnitTable }
 import ./units { Unit }
@@ -10,29 +12,67 @@ pub data Declaration { subject: Text, unit: Unit, line: Size, nodes: List<Node> 
 
 pub data Refusal { line: Size, message: Text }
 
+// A number or a variable that a comment could declare, and the first declaration of it.
+type Subject { nodes: List<Node>, declaration: Size? = none }
+
+// `written` has the positions in `all` for each line with a comment, and each spelling there.
+type Subjects { all: List<Subject> = [], written: Map<(Size, Text), List<Size>> = Map() }
+
 // Returns each thing that's declared once, or refuses the first comment that's amiss.
 pub fn of_script(known: UnitTable, script: Script) -> List<Declaration> {
   if script.comments.is_empty() { return [] }
-  numbers = numbers_by_line(script)
-
-  // Each goes by the first of its nodes.
-  var found = Map<Node, Declaration>()
+  var subjects = Subjects.of(script), found = List<Declaration>()
   for comment in script.comments {
     line = comment.line
     for entry in entries_of(comment) {
       (subject, unit) = read_entry(known, entry, line)
-      nodes = numbers.get((line, subject))
-        else fail Refusal { line, message: "{subject} isn't a number on this line" }
-      first = found.get_or_insert(nodes[0], Declaration { subject, unit, line, nodes })
-      if not known.units.are_same(first.unit, unit) {
-        message =
-          "{subject} is already declared as {known.units.written(first.unit)} on line {first.line}"
-        fail Refusal { line, message }
+      positions = subjects.written.get((line, subject)) else fail Refusal {
+        line,
+        message: "{subject} isn't a number on this line, a variable that it assigns or a parameter",
+      }
+
+      for at in positions {
+        if subjects.all[at].declaration is some(first) {
+          require_same_unit(known, found[first], unit, line)
+        } else {
+          subjects.all[at].declaration = found.size
+          found.push(Declaration { subject, unit, line, nodes: subjects.all[at].nodes })
+        }
       }
     }
   }
 
-  found.values()
+  found
+}
+
+fn require_same_unit(known: UnitTable, first: Declaration, unit: Unit, line: Size) {
+  if known.units.are_same(first.unit, unit) { return }
+  written = known.units.written(first.unit)
+  fail Refusal {
+    line,
+    message: "{first.subject} is already declared as {written} on line {first.line}",
+  }
+}
+
+fn Subjects.of(script: Script) -> Subjects {
+  lines = Set.of(script.comments.map(comment => comment.line))
+  var subjects = Subjects {}
+  for key, nodes in numbers_on(script, lines) {
+    subjects.written[key] = [subjects.all.size]
+    subjects.all.push(Subject { nodes })
+  }
+
+  for variable in take scoping.variables(script) {
+    for node in variable.assignments {
+      line = script.expressions[node].span.line
+      if not lines.has(line) { continue }
+      subjects.written.get_or_insert((line, variable.name), []).push_unique(subjects.all.size)
+    }
+
+    subjects.all.push(Subject { nodes: variable.uses })
+  }
+
+  subjects
 }
 
 // Returns each `subject = unit`. On a line with no code, whatever follows a second # has been
@@ -47,9 +87,15 @@ fn entries_of(comment: Comment) -> List<Text> {
 
 fn read_entry(known: UnitTable, entry: Str, line: Size) -> (Text, Unit) {
   (before, after) = entry.cut('=')
-  subject = before.trim()
+
+  // Python respells a name in NFKC.
+  subject = unicode.nfkc(before.trim())
   if subject.is_empty() or after is none {
     fail Refusal { line, message: "expected a name or a number, then = and its unit" }
+  }
+
+  if known.constants.has(subject) {
+    fail Refusal { line, message: "{subject} is one of the table's constants or conversions" }
   }
 
   var input = scan.new(after else "")
@@ -71,12 +117,11 @@ fn read_entry(known: UnitTable, entry: Str, line: Size) -> (Text, Unit) {
     fail Refusal { line, message: "{subject} is given a unit, with no number" }
   }
 
-  ("{subject}", amount.unit)
+  (subject, amount.unit)
 }
 
-// Returns the numbers on each line that has a comment, by that line and their spelling.
-fn numbers_by_line(script: Script) -> Map<(Size, Text), List<Node>> {
-  lines = Set.of(script.comments.map(comment => comment.line))
+// Returns the numbers on these lines, by their line and their spelling.
+fn numbers_on(script: Script, lines: Set<Size>) -> Map<(Size, Text), List<Node>> {
   var numbers = Map<(Size, Text), List<Node>>()
   for node, expression in script.expressions {
     span = expression.span

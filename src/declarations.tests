@@ -70,3 +70,46 @@ test "a damaged comment is read or refused, with no panic" (text: Text) {
     "x = 30  # unitcheck: 30{text.replace("\n", "").replace("\r", "").replace("\0", "")}"
   )
 }
+
+test "a name has to be a variable that the line assigns, or a parameter on it" {
+  code = each(
+    "p = 1\nprint(p)",
+    "p = 1\nP = 1",
+    "p = 1\nf(p=1)",
+    "p = 1\nwell.p = 1",
+    "p = 1\ndf['p'] = 1",
+    "p = 1\np[0] = 1",
+    "p = 1\np: float",
+    "p = 1\ndef p(): pass",
+    "p = 1\nclass p: pass",
+    "p = 1\nimport p",
+    "p = 1\n",
+    "def f(p,\n q): pass",
+    "p = (1 +\n 2)",
+  )
+
+  expect declared("{code}  # unitcheck: p = bar")
+    == "2: p isn't a number on this line, a variable that it assigns or a parameter"
+}
+
+test "a name is read as Python spells it" {
+  expect declared("µ = 1  # unitcheck: µ = m\nprint(µ)") == "μ = m x2"
+}
+
+test "a comment declares each variable of that name on its line" {
+  expect declared("p = f(lambda p: p)  # unitcheck: p = m") == "p = m x2, p = m x1"
+}
+
+test "a variable may only be given the same unit again" {
+  first = "p = 1  # unitcheck: p = Pa"
+  expect declared("{first}\np = 2  # unitcheck: p = N/m^2") == "p = Pa x2"
+  expect declared("{first}\ndef f():\n p = 2  # unitcheck: p = m") == "p = Pa x1, p = m x1"
+  expect declared("{first}\ndef f():\n global p\n p = 2  # unitcheck: p = m")
+    == "4: p is already declared as Pa on line 1"
+}
+
+test "a comment can't declare one of the table's constants or conversions" {
+  (name, unit) = each(("G", "m/s^2"), ("G", "m"), ("PSI_PER_BAR", "psi/bar"))
+  expect declared("{name} = 9.8  # unitcheck: {name} = {unit}")
+    == "1: {name} is one of the table's constants or conversions"
+}

@@ -22,6 +22,11 @@ fn Checker.commented(self, place: Place) -> Label? {
   @declared.labels[try @declared.places.get(place)]
 }
 
+// A comment outranks all that the table says of a name.
+fn Checker.label_of(self, name: Str, place: Place) -> Label? {
+  @commented(place) else labels.of_value(@known, name)
+}
+
 // Returns the label of the name or the number at `place`.
 fn Checker.label_at(self, place: Place) -> Label? {
   @commented(place) else labels.of_value(@known, try @name_at(place))

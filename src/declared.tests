@@ -153,3 +153,41 @@ test "a column only meets a number through a factor that has no unit" {
   expect clashes(code.replace("UNIT", "1")) == ["2: assigns bar to psi"]
   expect clashes(code.replace("UNIT", "d")) == []
 }
+
+test "a declared variable is labeled wherever it's used, and its comment is cited" {
+  use = each("p + a_psi", "p = a_psi", "f = lambda: p + a_psi", "def f(): global p; p = a_psi")
+  declaring = "p = read()  # unitcheck: p = bar"
+  for (code, used, declared) in [("{use}\n{declaring}", 1, 2), ("{declaring}\n{use}", 2, 1)] {
+    expect clashes(code).map(clash => clash.cut(':').0.to_int() else 0) == [used]
+    expect report_on(code)
+      .contains("  `p` is bar\n    a.py:{declared}: p is declared in the comment\n")
+  }
+}
+
+test "another variable of the same name isn't touched" {
+  other = each(
+    "def f(p): return p + a_psi",
+    "def f():\n p = a_psi\n return lambda: p + b_psi",
+    "[p + a_psi for p in xs]",
+    "class A:\n p = a_psi\nA.p + b_psi",
+    "unseen(p=a_psi); well.p = a_psi; df['p'] = a_psi",
+  )
+
+  expect clashes("p = read()  # unitcheck: p = bar\n{other}") == []
+  expect clashes("def g(p):  # unitcheck: p = bar\n pass\n{other}\np = a_psi") == []
+}
+
+test "a declared parameter labels its argument, whatever the table says of its name" {
+  call = each("f($)", "f(p_m=$)", "def g(): return f($)")
+  code = "def f(p_m):  # unitcheck: p_m = bar\n return f(p_m=p_m)\n{call}"
+  names = each("", "name p_m = ft")
+  expect clashes(code.replace("$", "a_psi"), names) == ["3: passes psi for bar"]
+  expect clashes(code.replace("$", "a_bar"), names) == []
+}
+
+test "a number that's given to a ratio that a comment declares has to be its conversion" {
+  code = each("k = 14.7", "k = [14.7]", "f = lambda k: 0; f(14.7)", "def f(k=14.7): pass")
+  commented = "{code}  # unitcheck: k = psi/bar"
+  expect clashes(commented) == ["1: uses 14.7 as the conversion psi/bar"]
+  expect clashes(commented.replace("14.7", "14.5")) == []
+}

@@ -964,3 +964,64 @@ test "a number that's declared as a conversion has to be that conversion" {
 
     """
 }
+
+test "a comment outranks the table's name, which outranks a suffix" {
+  names = """
+    suffix _m3 = m^3
+    name p = bar
+    name fator_m = 1
+    name unused = psi
+    """
+  code = """
+    mes_m3 = q_m3d * 30  # unitcheck: 30 = d
+    dia = q_m3h * 24  # um dia  # unitcheck: 24 = h
+    fundo_bar = 0.0981 * prof_m  # unitcheck: 0.0981 = bar/m  # agua doce
+    # velho = q_m3d * 31  # unitcheck: 31 = d
+    nota = "# unitcheck: nada"
+    p = ler()  # unitcheck: p = psi
+    fator_m = ler()
+    def f():
+        p = ler()
+        P = ler()
+    """
+  expect run_on_vessel(code, "--units", names) == 0
+  expect Stdout.out == """
+    a.py:1: mes_m3 is m^3
+    a.py:2: dia is m^3
+    a.py:3: fundo_bar is bar
+    a.py:6: p is psi
+    a.py:7: fator_m is a pure number
+    a.py:9: p is bar
+    a.py:10: P is unknown
+
+    0 clashes in 1 script
+
+    """
+}
+
+test "a declared parameter is checked in each call of just its function" {
+  code = """
+    def oleo(liq, fe):  # unitcheck: liq = m^3/d, fe = 1
+        return liq * fe
+
+    def dobro(liq):
+        return 2 * liq
+
+    a_m3d = oleo(teste_bpd, 0.87)
+    b_bpd = dobro(teste_bpd)
+    """
+  expect run_on_vessel(code) == 1
+  expect Stdout.out == """
+    a.py:7: passes bbl/d for m^3/d
+        a_m3d = oleo(teste_bpd, 0.87)
+      `liq` is m^3/d
+        a.py:1: liq is declared in the comment
+      `teste_bpd` is bbl/d
+        a.py:7: teste_bpd has the suffix _bpd
+      suggestion: multiply `teste_bpd` by 1 / BBL_PER_M3
+        that factor is exactly 9936705933/62500000000, or about 0.158987
+
+    1 clash in 1 script
+
+    """
+}

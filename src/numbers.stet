@@ -215,7 +215,7 @@ fn Checker.any_number(edit self, numbers: [Operand]) -> Value? {
 
 // Notes the number that a script gives to a name such as PSI_PER_BAR.
 fn Checker.note_conversion(edit self, name: Str, place: Place, assigned: Value) {
-  label = labels.of_value(@known, name) else return
+  label = @label_of(name, place) else return
   if label.is_declared {
     for leaf in leaves_of(Operand { value: assigned, place }) {
       @note_declared_ratio(name, place, Operand { ..leaf, place })
@@ -234,7 +234,7 @@ fn Checker.note_conversion(edit self, name: Str, place: Place, assigned: Value) 
 fn Checker.note_declared_ratio(edit self, name: Str, place: Place, given: Operand) {
   for leaf in leaves_of(given) {
     :number(Number { value: some(value), own: none, .. }) = leaf.value else continue
-    label = labels.of_value(@known, name) else return
+    label = @label_of(name, place) else return
     if not label.is_declared or not @known.is_uneven(label.unit) { return }
     variable = Side { place: leaf.place, quantity: @from_label(name, label, place) }
     @possible_factors.push(WrongFactor { variable, value, is_declared: true })

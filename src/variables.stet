@@ -51,9 +51,9 @@ fn Checker.is_declared_pure(self, quantity: Quantity) -> Bool {
     and @solver.evidence.has_declaration(quantity.reason)
 }
 
-// Returns the value that a name stands for, if the table labels it.
+// Returns the value that a name stands for, if it's labeled.
 fn Checker.labeled(edit self, name: Str, place: Place) -> Value? {
-  quantity = @from_label(name, try labels.of_value(@known, name), place)
+  quantity = @from_label(name, try @label_of(name, place), place)
   constant = @known.constants.get(name) else return :quantity(quantity)
   :number(Number { value: constant.value, factor: quantity, own: quantity })
 }
