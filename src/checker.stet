@@ -9,6 +9,7 @@ import ./findings {
 import ./fraction { Fraction }
 import ./labels { Label }
 import ./powers { Powers }
+import ./scoping
 import ./solver { Mismatch, Numeral, Quantity, Renaming, Solver, Trace, Use }
 import ./syntax {
   Block, Call, Class, Comprehension, Each, Form, Function, FunctionKind, Loop, Node, Operator, Span,
@@ -41,6 +42,7 @@ type Checker {
   known: read UnitTable,
   sources: [Source],
   declared: read Declared,
+  reached: Map<Place, LabelId?> = Map(),  // what's declared of each attribute, by its latest owner
   solver: Solver = Solver(),
   clashes: Map<(Place, Place, Place, Place, Text), Clash> = Map(),
   possible_factors: List<WrongFactor> = [],

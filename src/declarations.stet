@@ -3,17 +3,23 @@ import scan
 import unicode
 import ./amounts { UnknownUnit, read_amount }
 import ./scoping
-import ./syntax { Comment, Node, Script }
+import ./syntax { Block, Comment, Node, Script }
 import ./unit_table { UnitTable }
 import ./units { Unit }
 
 // `nodes` are all the places where the subject stands, and `line` is the comment's.
-pub data Declaration { subject: Text, unit: Unit, line: Size, nodes: List<Node> }
+pub data Declaration {
+  subject: Text,
+  unit: Unit,
+  line: Size,
+  nodes: List<Node>,
+  owner: Block?,  // the body of the script or the class that has it as an attribute
+}
 
 pub data Refusal { line: Size, message: Text }
 
 // A number or a variable that a comment could declare, and the first declaration of it.
-type Subject { nodes: List<Node>, declaration: Size? = none }
+type Subject { nodes: List<Node>, owner: Block? = none, declaration: Size? = none }
 
 // `written` has the positions in `all` for each line with a comment, and each spelling there.
 type Subjects { all: List<Subject> = [], written: Map<(Size, Text), List<Size>> = Map() }
@@ -36,7 +42,13 @@ pub fn of_script(known: UnitTable, script: Script) -> List<Declaration> {
           require_same_unit(known, found[first], unit, line)
         } else {
           subjects.all[at].declaration = found.size
-          found.push(Declaration { subject, unit, line, nodes: subjects.all[at].nodes })
+          found.push(Declaration {
+            subject,
+            unit,
+            line,
+            nodes: subjects.all[at].nodes,
+            owner: subjects.all[at].owner,
+          })
         }
       }
     }
@@ -69,7 +81,7 @@ fn Subjects.of(script: Script) -> Subjects {
       subjects.written.get_or_insert((line, variable.name), []).push_unique(subjects.all.size)
     }
 
-    subjects.all.push(Subject { nodes: variable.uses })
+    subjects.all.push(Subject { nodes: variable.uses, owner: variable.owner })
   }
 
   subjects

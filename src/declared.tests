@@ -191,3 +191,62 @@ test "a number that's given to a ratio that a comment declares has to be its con
   expect clashes(commented) == ["1: uses 14.7 as the conversion psi/bar"]
   expect clashes(commented.replace("14.7", "14.5")) == []
 }
+
+test "a class's declared variable is labeled in its instances and its subclasses" {
+  field = each("p_m = 0", "p_m: float = 0", "p_m: float")
+  use = each(
+    "A.p_m + $",
+    "B().p_m + $",
+    "b = B(); b.p_m = $",
+    "B(p_m=$)",
+    "class C(B): f = lambda self: self.p_m + $",
+  )
+
+  code = "class A:\n {field}  # unitcheck: p_m = bar\nclass B(A): pass\n{use}"
+  expect report_on(code.replace("$", "a_psi")).contains("a.py:2: p_m is declared in the comment")
+  expect clashes(code.replace("$", "a_bar")) == []
+}
+
+test "a declared field is checked by position, and a subclass may have its own" {
+  class = "class A:\n p: float  # unitcheck: p = bar\n"
+  expect clashes("{class}A(a_psi)") == ["3: assigns psi to bar"]
+  expect clashes("{class}class B(A):\n p = a_psi\nB().p + b_psi; A().p + b_bar") == []
+}
+
+// Returns the reports on a.py, whichever order the scripts are named in.
+fn importing(code: Str) -> Text {
+  var scripts = [
+    ("a.py", code),
+    ("lib.py", "top_m = read()  # unitcheck: top_m = bar\n_low = 0  # unitcheck: _low = bar"),
+    ("middle.py", "from lib import *\nfrom a import *"),
+  ].map(((path, text)) => Script { path, lines: text.lines().map(line => "{line}") })
+
+  if each(true, false) { scripts.reverse() }
+  reports(sample_table(), scripts).map(found => found.text).join("")
+}
+
+test "a declared variable is labeled in a script that imports it" {
+  (opening, name) = each(
+    ("import lib", "lib.top_m"),
+    ("import middle", "middle.top_m"),
+    ("from lib import top_m", "top_m"),
+    ("from lib import *", "top_m"),
+    ("from middle import top_m", "top_m"),
+    ("from middle import *", "top_m"),
+    ("def f():\n from lib import top_m", " top_m"),
+  )
+
+  code = "{opening}\n{name} {each("+", "=")}"
+  expect importing("{code} a_bar") == ""
+  expect importing("{code} a_psi")
+    .contains("` is bar\n    lib.py:1: top_m is declared in the comment\n")
+}
+
+test "a variable that isn't imported, or has a label of its own, keeps that" {
+  expect importing("import lib\ntop_m + a_m") == ""
+  expect importing("from lib import *\n_low = a_psi\ndef f(top_m): top_m + a_m") == ""
+  expect importing("from lib import top_m as x\nx = x * PSI_PER_BAR\nx + a_psi") == ""
+  expect importing("from unseen import p_m  # unitcheck: p_m = psi\np_m + a_psi") == ""
+  line = each("from lib import top_m as x_psi", "from lib import top_m  # unitcheck: top_m = psi")
+  expect importing(line).starts_with("a.py:1: assigns bar to psi")
+}

@@ -6,7 +6,7 @@ part of checker
 fn Checker.load(edit self, script: Size) -> ScopeId {
   if @modules.get(script) is some(id) { return id }
   importer = @current
-  id = @new_scope(Scope { script, depth: 0 })
+  id = @new_scope(Scope { script, depth: 0, body: @sources[script].script.body })
   @modules[script] = id
   @current = id
   @run_scope(@sources[script].script.body)

@@ -14,11 +14,20 @@ fn Checker.define_class(edit self, class: Class) -> Value {
     script: @script(),
     depth: @scopes[outer].depth,
     parent: @outside_classes(),
+    body: class.body,
     class: ClassDetails { bases, fields },
   })
 
   @current = id
   @run(class.body)
+
+  // Its subclasses share a declared field, even one that has no value here.
+  for field in class.fields.map(node => @place(node)) {
+    if @declared.places.has(field) and @name_at(field) is some(name) {
+      _ = @slot_in(id, name, field)
+    }
+  }
+
   @current = outer
   :class(id)
 }
@@ -71,13 +80,23 @@ fn Checker.attribute_of(edit self, owner: Operand, name: Str, place: Place) -> V
 fn Checker.attribute(edit self, owner: Value, name: Str, place: Place) -> Value {
   match owner {
     :library(_) => @library_member(name)
-    :module(id) => @read_from(id, name, place)
+    :module(id) => @read_member(id, name, place)
     :class(class) => @member(class, name, place, is_of_instance: false)
     :instance(class) => @member(class, name, place, is_of_instance: true)
     :quantity(_)
       if name is "values" | "iloc" | "loc" | "iat" | "at" and not @known.names.has(name) => owner
     else => @labeled(name, place) else :unknown
   }
+}
+
+fn Checker.read_member(edit self, owner: ScopeId, name: Str, place: Place) -> Value {
+  @reach(owner, name, place)
+  @read_from(owner, name, place)
+}
+
+fn Checker.assign_member(edit self, owner: ScopeId, name: Str, place: Place, operand: Operand) {
+  @reach(owner, name, place)
+  @assign_shared(owner, name, place, operand)
 }
 
 fn Checker.member(
@@ -87,7 +106,7 @@ fn Checker.member(
   place: Place,
   is_of_instance: Bool,
 ) -> Value {
-  value = @read_from(@class_with(class, name) else class, name, place)
+  value = @read_member(@class_with(class, name) else class, name, place)
   :function(id) = value else return value
   match @routines[id].function.kind {
     :static_method => value
@@ -128,7 +147,7 @@ fn Checker.construct(edit self, class: ScopeId, arguments: Arguments, place: Pla
 
 fn Checker.set_field(edit self, class: ScopeId, field: Place, operand: Operand) {
   name = @name_at(field) else panic("a field has a name")
-  @assign_shared(@class_with(class, name) else class, name, field, operand)
+  @assign_member(@class_with(class, name) else class, name, field, operand)
 }
 
 // Returns the function that a class, or one of its bases, has by this name.
@@ -157,7 +176,7 @@ fn Checker.assign_attribute(edit self, owner: Operand, name: Str, place: Place, 
   match owner.value {
     :instance(class) if @is_property(class, name) => @set_property(class, name, place, operand)
     :class(class) | :instance(class) => @set_field(class, place, operand)
-    :module(id) => @assign_shared(id, name, place, operand)
+    :module(id) => @assign_member(id, name, place, operand)
     else => {
       @require_label(:assign, place, operand)
       @note_field(owner, name, place)

@@ -8,6 +8,7 @@ type Scope {
   script: Size,
   depth: Size,  // how many functions are around its code
   parent: ScopeId? = none,
+  body: Block? = none,  // if it's a script's or a class's
   class: ClassDetails? = none,
   method_of: ScopeId? = none,  // the class, if it's a method's
   outer_names: List<Text> = [],
