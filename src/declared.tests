@@ -250,3 +250,22 @@ test "a variable that isn't imported, or has a label of its own, keeps that" {
   line = each("from lib import top_m as x_psi", "from lib import top_m  # unitcheck: top_m = psi")
   expect importing(line).starts_with("a.py:1: assigns bar to psi")
 }
+
+// Returns the factor that's suggested, after checking that it removes the only clash.
+fn mending_factor(code: Str) -> Text {
+  scripts = [Script { path: "a.py", lines: code.lines().map(line => "{line}") }]
+  [found] = reports(sample_table(), scripts) else return "expected one report"
+  suggestion = found.suggestion else return "no suggestion"
+  after = reports(sample_table(suggestion.conversion else ""), suggestion.applied(scripts))
+  if after.is_empty() { suggestion.factor } else { "{suggestion.factor} leaves a report" }
+}
+
+test mending_factor {
+  "a_bar > 1  # unitcheck: 1 = psi"                    => "1.0 / PSI_PER_BAR"
+  "a_bar > 1 + 1.0  # unitcheck: 1 = psi, 1.0 = psi"   => "1.00 / PSI_PER_BAR"
+  "a_bar > b_psi * (1 - cut)  # unitcheck: 1 = 1"      => "1 / PSI_PER_BAR"
+  "x = 1  # unitcheck: 1 = psi\na_bar > x"             => "1 / PSI_PER_BAR"
+  "a_ft2 > 2 * b_m  # unitcheck: 2 = m"                => "1 / M_PER_FT ** 2"
+  "x = y * 100\na_kpa > 100  # unitcheck: 100 = bar"   => "100.0"
+  "x = y * 100\na_bar > 0.01  # unitcheck: 0.01 = kPa" => "0.010"
+}

@@ -15,13 +15,20 @@ type Writer {
   sources: [Source],
   evidence: read Evidence,
   plain_factors: List<(F64, Fraction)> = [],  // each with its distance from 1, for a quick look
+  declared: Map<(Size, Size, Text), Unit> = Map(),  // by its comment's script and line
 }
 
 // Returns a paragraph for each clash, in the order of the scripts' lines.
 pub fn of_findings(known: UnitTable, sources: [Source], analysis: Analysis) -> List<Text> {
   plain_factors =
     analysis.solver.plain_factors().map(value => (value.rough_logarithm().abs(), value))
-  writer = Writer { known, sources, evidence: analysis.solver.evidence, plain_factors }
+  var writer = Writer { known, sources, evidence: analysis.solver.evidence, plain_factors }
+  for script, source in sources {
+    for each in source.declarations {
+      writer.declared[(script, each.line, each.subject)] = each.unit
+    }
+  }
+
   clashes = analysis.clashes.map(clash => (clash.at, writer.clash(clash)))
   factors = analysis.wrong_factors.map(wrong => (wrong.variable.place, writer.wrong_factor(wrong)))
   (clashes + factors).sorted_by(((place, _)) => writer.position(place)).map(((_, text)) => text)
@@ -82,17 +89,37 @@ fn Writer.suggestion(self, remedy: Remedy) -> Text {
   (from, to) = (remedy.from, remedy.to)
   action = "multiply `{@code(remedy.place)}` by"
   if conversions.find(@known, from, to) is some(steps) {
-    return "{action} {conversions.python_text(steps)}"
+    return "{action} {@factor(steps, remedy.place)}"
   }
 
   missing = conversions.missing(@known, from, to)
   if @as_number(missing.unit) is some(number) {
-    return "{action} {conversions.python_text([Step { name: number, exponent: missing.exponent }])}"
+    step = Step { name: @undeclared(number, remedy.place), exponent: missing.exponent }
+    return "{action} {@factor([step], remedy.place)}"
   }
 
   line = "conversion NAME = {@known.units.written(missing.unit)}"
-  factor = conversions.python_text([Step { name: "NAME", exponent: missing.exponent }])
+  factor = @factor([Step { name: "NAME", exponent: missing.exponent }], remedy.place)
   "add `{line}` to the table, and {action} {factor}"
+}
+
+fn Writer.factor(self, steps: [Step], beside: Place) -> Text {
+  text = conversions.python_text(steps)
+  divisor = text.strip_prefix("1 / ") else return text
+  "{@undeclared("1", beside)} / {divisor}"
+}
+
+// Returns a spelling of the number that's still bare if it's written beside this code. After
+// `p_bar > 1  # unitcheck: 1 = psi`, the 1 of `1 / PSI_PER_BAR` would be psi too.
+fn Writer.undeclared(self, number: Str, beside: Place) -> Text {
+  span = @sources[beside.script].script.expressions[beside.node].span
+  for line in span.line..=span.end_line {
+    unit = @declared.get((beside.script, line, "{number}")) else continue
+    if number == "1" and unit.is_one() { continue }
+    return @undeclared(if number.has('.') { "{number}0" } else { "{number}.0" }, beside)
+  }
+
+  "{number}"
 }
 
 // If kPa/bar were in the table, the 100 in `p_kpa = p_bar * 90 / 100` would be read as it, and the
