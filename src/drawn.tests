@@ -97,7 +97,8 @@ fn cut_down(script: Script, report: Report) -> Script {
   for at, edit line in cut.lines {
     is_header = ["import ", "def ", "if c:", "else:"].any(start => line.starts_with(start))
     if is_header or kept.has(Line { path: script.path, number: at + 1 }) { continue }
-    value = line.cut_text(" = ").1 else line
+    code = line.cut('#').0
+    value = code.cut_text(" = ").1 else code
     variables = value.split_in(ascii_set(" ()[],.")).filter(word => word.starts_with("v"))
     indent = if line.starts_with(" ") { "  " } else { "" }
     line = if line.starts_with("for ") {
@@ -118,8 +119,8 @@ fn gist(report: Report) -> (Text, List<Text>) {
   ("{report.headline.cut(' ').0}", units.sorted())
 }
 
-fn weak_citations(script: Script) -> List<Text> {
-  known = sample_table()
+fn weak_citations(script: Script, names: Str = "") -> List<Text> {
+  known = sample_table(names)
   reports(known, [script]).filter_map(report => {
     after = reports(known, [cut_down(script, report)])
     is_same = after.any(each => each.at == report.at and gist(each) == gist(report))
@@ -146,11 +147,11 @@ fn is_rescaled(after: Report, before: Report) -> Bool {
   after.text.contains(remark) and not before.text.contains(remark)
 }
 
-fn failed_suggestions(script: Script) -> List<Text> {
-  before = reports(sample_table(), [script])
+fn failed_suggestions(script: Script, names: Str = "") -> List<Text> {
+  before = reports(sample_table(names), [script])
   before.filter_map(report => {
     mended = report.turn?.applied([script]) else (try report.suggestion).applied([script])
-    after = reports(sample_table(report.suggestion?.conversion else ""), mended)
+    after = reports(sample_table(names + (report.suggestion?.conversion else "")), mended)
     is_removed = after.all(each => {
       each.at != report.at or blames_another_item(each, report) or is_rescaled(each, report)
     })
@@ -160,3 +161,72 @@ fn failed_suggestions(script: Script) -> List<Text> {
 }
 
 test "a suggestion removes its clash" (_run: u64) { expect failed_suggestions(draw_script()) == [] }
+
+// Each labeled name that a drawn script may read, its unit, and a number to write in its place.
+// Those are numbers that would be read as something else if they were bare.
+const labeled: List<(Text, Text, Text)> = [
+  ("a_bar", "bar", "1e2"),
+  ("b_bar", "bar", "24.0"),
+  ("alarm_bar", "bar", "5000"),
+  ("a_psi", "psi", "1"),
+  ("a_kpa", "kPa", "14.504"),
+  ("a_pa", "Pa", "1e3"),
+  ("a_m3h", "m^3/h", "60.0"),
+  ("a_m3d", "m^3/d", "9.80665"),
+  ("a_m", "m", "3600"),
+  ("a_ft", "ft", "0.30480"),
+  ("a_bpd", "bbl/d", "6.2898"),
+]
+
+fn commented(line: Str, entries: [Text]) -> Text {
+  if entries.is_empty() { "{line}" } else { "{line}  # unitcheck: {entries.join(", ")}" }
+}
+
+// Returns the script and more lines for its table, with each suffix replaced by a declaration: in
+// the table, in a comment on a later line, or as a number. A name may have a misleading suffix.
+fn with_declarations(script: Script, endings: [Text] = ["x", "_s"]) -> (Script, Text) {
+  var lines = script.lines, entries = script.lines.map(_ => List<Text>()), names = ""
+  for at, (name, unit, number) in labeled + [("out_kpa", "kPa", ""), ("p_psi", "psi", "")] {
+    renamed = "n{at}{sim.one_of(endings)}"
+    way = if number.is_empty() { Sim.below(2) } else { Sim.below(3) }
+    for position, edit line in lines {
+      if not line.contains(name) { continue }
+      line = line.replace(name, if way == 2 { "({number})" } else { renamed })
+      if way == 2 { entries[position].push("{number} = {unit}") }
+      if way == 1 and line.starts_with("def ") { entries[position].push("{renamed} = {unit}") }
+    }
+
+    if way == 0 { names += "name {renamed} = {unit}\n" }
+    if way == 1 {
+      lines.push("{renamed} = read()")
+      entries.push(["{renamed} = {unit}"])
+    }
+  }
+
+  (
+    Script { ..script, lines: List.filled_by(lines.size, at => commented(lines[at], entries[at])) },
+    names,
+  )
+}
+
+fn outline(found: [Report]) -> List<(Int, Text, Text?, Bool?)> {
+  found.map(each => (each.at.number, each.headline, each.suggestion?.exact, each.turn?.is_divisor))
+}
+
+test "declarations get the reports and the advice that suffixes do" (_run: u64) {
+  script = draw_script()
+  (declared, names) = with_declarations(script)
+  expect (declared.lines, outline(reports(sample_table(names), [declared])))
+    == (declared.lines, outline(reports(sample_table(), [script])))
+}
+
+test "a clash cites each comment that it rests on" (_run: u64) {
+  // Cutting a comment has to leave its name unknown, and not with a suffix's other unit.
+  (script, names) = with_declarations(draw_script(), endings: ["x"])
+  expect weak_citations(script, names) == []
+}
+
+test "a suggestion removes its clash, also with declarations" (_run: u64) {
+  (script, names) = with_declarations(draw_script())
+  expect failed_suggestions(script, names) == []
+}

@@ -96,7 +96,8 @@ pub fn Suggestion.applied(self, scripts: [Script]) -> List<Script> {
     (line[..@span.column], line[@span.column..@span.end_column], line[@span.end_column..])
   is_assigned = [" = ", " += ", " *= "].any(operator => tail.starts_with(operator))
   line = if is_assigned {
-    "{line}; {code} = {code} * ({@factor})"
+    (statement, comment) = line.cut('#')
+    "{statement}; {code} = {code} * ({@factor}){if comment is some(text) { "  #{text}" } else { "" }}"
   } else {
     "{head}(({code}) * ({@factor})){tail}"
   }

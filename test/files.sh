@@ -1,5 +1,5 @@
 #!/bin/sh
-# Runs the built program on real files: a Latin-1 script, one that mustn't be run, and a broken one.
+# Runs the built program on real files: Latin-1 scripts, one that mustn't be run, and a broken one.
 set -e
 printf 'unit m\nunit ft = 0.3048 m\nsuffix _m = m\nsuffix _ft = ft\nconversion M_PER_FT = m/ft\n' > units
 
@@ -24,3 +24,8 @@ printf 'x = (\n' > broken.py
 run broken.py harmful.py
 test "$status" = 2
 grep -qF 'broken.py:1:' errors
+
+printf '# coding: latin-1\r\nl\342mina = 30  # unitcheck: l\342mina = ft\r\nb_m + l\342mina\r\n' > declared.py
+run declared.py
+test "$status" = 1
+grep -qF 'declared.py:2: lâmina is declared in the comment' report

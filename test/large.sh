@@ -32,3 +32,8 @@ check 20000 'x = a_bar * (1 - cut)' 'x = x * 1.NEXT' 'x + b_psi'
 check 10000 'x = a_bar' 'df.yTHIS_bar = x * (1 - df.cutTHIS)' 'b_psi + x * df.cut0'
 check 500 'x0 = cut' 'xNEXT = xTHIS + 1' 'b_psi = a_bar * xTHIS'
 check 300 'def f0(p, cut): return p * (1 - cut)' 'def fNEXT(p, cut): return fTHIS(p, cut)' 'b_psi = fTHIS(a_bar, v)'
+check 20000 'x0 = a_bar' 'xNEXT = xTHIS * 1.5  # unitcheck: xNEXT = bar, 1.5 = 1' 'xTHIS + b_psi'
+check 20000 'x = 0' 'x = x + yTHIS * 2  # unitcheck: x = bar, 2 = 1' 'x + b_psi'
+check 2000 'if c: x = 0' 'elif cTHIS: x = yTHIS  # unitcheck: x = bar' 'x + b_psi'
+awk 'BEGIN { for (i = 0; i < 20000; i++) print "name p" i " = bar" }' >> units
+check 20000 'x = 0' 'x = x + pTHIS' 'x + b_psi'
