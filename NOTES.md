@@ -29,8 +29,8 @@ Declarations
 - A class's declared variable is labeled as an attribute of that class, its instances and its subclasses, unless a subclass has its own.
 - An import under the variable's own name, or by `*`, brings its declaration, unless the importer has a comment for it. A name after `as` is another variable, which is given the value.
 - A declared number is like a labeled name, so `2 * 30` is days if 30 is, and `200 * 14.5038` is psi/bar if just 14.5038 is declared so. As an exponent or a position it still has its value.
-- A declared ratio may be given zero. If a suffix marks it as real it may have any value, even where the table lists it as a conversion. A declared number is reported once for its line.
-- A name or a number that's declared as one of the table's conversions may be called wrong-way.
+- A declared ratio may be given zero. If a suffix marks it as real it may have any value, even where the table lists it as a conversion. A declared number is reported once for its line. Each number of a list that's written out and given to such a name is checked, but of a choice or a loop's items just the first, as under Numbers.
+- A name or a number that's declared as one of the table's conversions may be called wrong-way. A variable that's only given such a number isn't, so its advice is a factor.
 - A suggestion spells its own number otherwise if the line has declared it, as in `1.0 / PSI_PER_BAR`.
 
 Numbers
