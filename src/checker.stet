@@ -178,7 +178,7 @@ fn Checker.evaluate(edit self, node: Node) -> Operand {
       :unknown
     }
     :equality(equality) => {
-      _ = @meet_numbers(:compare, @evaluate_all([equality.subject] + equality.options))
+      @compare_options(@evaluate(equality.subject), @evaluate_all(equality.options))
       :unknown
     }
     :choice(conditions, options) => @choose(conditions, options)

@@ -133,6 +133,20 @@ fn Checker.declared_number(edit self, digits: Str, place: Place) -> Value? {
   :quantity(@from_label(digits, try @commented(place), place))
 }
 
+// Does `subject == 5000` or `subject in (0, 1)`, whose literals are bare unless they're declared.
+fn Checker.compare_options(edit self, subject: Operand, options: [Operand]) {
+  var others: List<Operand> = [subject]
+  for option in options {
+    if @solver.evidence.has_declaration(quantity_of(option.value)?.reason) {
+      _ = @combine_arrays(:compare, [copy subject, option])
+    } else {
+      others.push(option)
+    }
+  }
+
+  _ = @meet_numbers(:compare, others)
+}
+
 // Says whether this code is just a number, and hasn't been declared to have a unit.
 fn Checker.is_unitless_literal(self, place: Place) -> Bool {
   @form_at(place) is :number(_) and (@commented(place)?.unit.is_one() else true)

@@ -269,3 +269,11 @@ test mending_factor {
   "x = y * 100\na_kpa > 100  # unitcheck: 100 = bar"   => "100.0"
   "x = y * 100\na_bar > 0.01  # unitcheck: 0.01 = kPa" => "0.010"
 }
+
+test "a declared number is compared by an equality too" {
+  code = each("$ == 5000", "$ != 5000", "$ not in (0, 5000)", "5000 == $", "$ in [-5000]")
+  commented = "{code}  # unitcheck: 5000 = psi"
+  expect report_on(commented.replace("$", "a_bar")).contains(": 5000 is declared in the comment")
+  expect clashes(commented.replace("$", "a_bar")).size == 1
+  expect clashes(commented.replace("$", "a_psi")) == []
+}
