@@ -1,8 +1,9 @@
 # Notes
 
 ## Open questions
-- Is `# unitcheck: p = bar` on a line of its own a line that's commented out? For now it's refused, since it names nothing on its line and would otherwise be ignored unseen. After another `#`, as in `# # unitcheck: p = bar`, it declares nothing.
-- Does `from limits import top` assign a variable, and does a class's `top: float`? For now a comment may declare both. It may not declare a function, a class, a module, or an attribute such as `self.top`.
+- Should a symbolic link in a folder be able to lead out of it? For now it can't, so that an inherited folder can't make the program read other files. Such a link whose name ends in `.py` is a script that can't be read, unless the link itself is named too, or a folder that holds both it and its file.
+- Should a link to a folder be searched? For now it's only searched if it's named. Below a named folder it's passed over in silence, so the scripts behind it go unchecked.
+- Is a script that's linked into two folders one script? For now it is, by a hard link too. So if each folder has its own `limits.py`, the script is checked against just one of them.
 
 ## Rules that must always hold
 1. Adding or comparing different units is always reported, even when both measure pressure, and whether the values came through cleaning steps, a loop or neither.
@@ -15,6 +16,8 @@
 8. A ratio of two different units of one kind never passes against a nonzero number, unless it's marked as real or that number is its conversion.
 9. What's declared has its unit wherever it's used, and a clash that rests on a declaration cites it.
 10. A comment that's refused never lets its script pass as clean.
+11. A folder gets the same report as naming its scripts one by one, in the byte order of their paths below it.
+12. Reaching a script twice never repeats a clash or loses one.
 
 ## Other rules
 Names
@@ -25,6 +28,8 @@ Names
 Declarations
 - A declaration is a label. A comment outranks the table's `name`, which outranks a suffix. A `name` labels just that name, so `name whp` says nothing of `whp_per_m`. Unless it's in quotes, it also labels the name as Python respells it, as it does `µ`.
 - A comment's line is the one that it's on, even in a statement of several lines. It begins with just `unitcheck:`, in lower case. Of two that give one variable the same unit, the first is cited.
+- `# unitcheck: p = bar` on a line of its own is refused, since it names nothing on its line. After another `#`, as in `# # unitcheck: p = bar`, it's commented out and declares nothing.
+- A comment may declare the `top` of `from limits import top`, or of a class's `top: float`. It may not declare a function, a class, a module, or an attribute such as `self.top`.
 - Variables are told apart as Python does it, so a lambda's parameter and a comprehension's variable are their own, and `global` and `nonlocal` are followed. A comment declares each variable of that name that its line assigns.
 - A class's declared variable is labeled as an attribute of that class, its instances and its subclasses, unless a subclass has its own.
 - An import under the variable's own name, or by `*`, brings its declaration, unless the importer has a comment for it. A name after `as` is another variable, which is given the value.
@@ -104,8 +109,14 @@ Cleaning
 
 Scripts
 - A script has to parse in the Python that the program was built with. One that isn't UTF-8 needs a coding comment, as Python requires.
-- An import leads to a named script or a named `__init__.py`. One beside the importer comes first, and a relative import leads only where its dots say, going by the paths as they're named.
-- A script that can't be read is named on standard error, and the others are still checked.
+- An import leads to a script or an `__init__.py` that's named or is in a named folder. One beside the importer comes first, and a relative import leads only where its dots say, going by the paths as they're named.
+- A script that's reached twice imports and is imported by each of its paths. Where they disagree, the first that isn't a symbolic link decides.
+- A script that can't be read is named on standard error, once, and the others are still checked.
+
+Folders
+- Anything but a folder is a script if its name ends in `.py`, in lower case, even if it begins with a dot. So a broken link or a pipe with such a name is a script that can't be read.
+- A folder that can't be listed is an error like a script that can't be read, unless it's skipped anyway.
+- A named folder whose scripts were all reached earlier isn't an error. One whose scripts are all in skipped folders is.
 
 Known limits
 - Two water cuts or margins in one product pass, as in `oil_m3d = liq_bpd * (1 - bsw) * (1 - loss)`, since the product alone makes neither a ratio. Declaring either of them as 1 settles it.
