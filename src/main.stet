@@ -1,4 +1,4 @@
-// unitcheck --table FILE SCRIPT...
+// unitcheck --table FILE SCRIPT_OR_FOLDER...
 import cli
 import io
 import system
@@ -6,6 +6,7 @@ import ./checker
 import ./declarations
 import ./findings { Source }
 import ./report
+import ./search { Location }
 import ./syntax { Python }
 import ./unit_table { UnitTable }
 
@@ -13,7 +14,7 @@ import ./unit_table { UnitTable }
 data Options {
   table_file: cli.File,  // the table of units, suffixes and constants
   units: Bool,           // also list the unit of each variable
-  scripts: Scripts,
+  scripts: Scripts,      // a script, or a folder to search for .py files
 }
 
 type Scripts = List<cli.File> where it.size > 0
@@ -28,18 +29,18 @@ fn read_table(file: cli.File) -> UnitTable {
   }
 }
 
-fn read_source(known: UnitTable, file: cli.File) -> Source {
-  bytes = io.read(file.path()) catch e { fail Unreadable { message: "{e.unquoted()}" } }
+fn read_source(known: UnitTable, file: Location) -> Source {
+  bytes = io.read(file.path) catch e { fail Unreadable { message: file.message(e) } }
   script = Python.parse(bytes) catch e {
     position = if e.line is some(line) { ":{line}" } else { "" }
-    fail Unreadable { message: "{file.text()}{position}: {e.message}" }
+    fail Unreadable { message: "{file.shown}{position}: {e.message}" }
   }
 
   declared = declarations.of_script(known, script) catch e {
-    fail Unreadable { message: "{file.text()}:{e.line}: {e.message}" }
+    fail Unreadable { message: "{file.shown}:{e.line}: {e.message}" }
   }
 
-  Source { path: file.text(), script, declarations: declared }
+  Source { path: file.shown, script, declarations: declared }
 }
 
 fn complain(message: Str) -> u8 { io.report(2, "unitcheck: {system.unquoted_line(message)}") }
@@ -55,9 +56,11 @@ fn main() -> u8 {
   options = cli.read<Options>("unitcheck") catch e { return cli.report(e) }
   known = read_table(options.table_file) catch e { return complain(e.message) }
 
-  // One script that can't be read doesn't stop the others from being checked.
+  // One script or folder that can't be read doesn't stop the others from being checked.
+  found = search.find(options.scripts)
+  for problem in found.problems { _ = complain(problem) }
   var sources = List<Source>()
-  for file in options.scripts {
+  for file in found.scripts {
     source = read_source(known, file) catch e {
       _ = complain(e.message)
       continue
@@ -74,5 +77,5 @@ fn main() -> u8 {
     return complain("the report is incomplete: {e}")
   }
 
-  exit_code(options.scripts.size, sources.size, paragraphs.size)
+  exit_code(found.scripts.size + found.problems.size, sources.size, paragraphs.size)
 }

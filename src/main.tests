@@ -1,4 +1,5 @@
 // These tests run the real main, with the real Python, on a fake disk.
+import file_details
 import system { FakeDisk, FakeEnv, FakeLog, FakeStdout }
 import ./samples
 
@@ -10,7 +11,10 @@ fn disk() -> FakeDisk {
   made
 }
 
-with Env = FakeEnv.new(), Fs, Disk = disk(), Log = FakeLog.new(), Stdout, Console = FakeStdout.new()
+with Env = FakeEnv.new(),
+  Fs, Disk, FileInfo, FileControl = disk(),
+  Log = FakeLog.new(),
+  Stdout, Console = FakeStdout.new()
 
 fn run(arguments: Str, code: Str = "") -> u8 {
   Fs.files["a.py"] = copy code.bytes
@@ -1024,4 +1028,165 @@ test "a declared parameter is checked in each call of just its function" {
     1 clash in 1 script
 
     """
+}
+
+const clashing = "x = a_bar + b_psi\n"
+const clean = "x = a_bar + b_bar\n"
+
+fn write(path: Str, code: Str) { Fs.write_file(path, code) }
+
+// Starts with empty output, so that a test can compare several runs.
+fn run_on_files(operands: Str) -> u8 {
+  write("units.txt", vessel_table)
+  Stdout.out = ""
+  Log.lines = []
+  Env.arguments = "--table units.txt {operands}".words().map(word => "{word}")
+  main()
+}
+
+// Returns the whole report for scripts that each hold `clashing`.
+fn clashing_report(paths: [Str]) -> Text {
+  paragraphs = paths.map(path => """
+    {path}:1: adds psi to bar
+        x = a_bar + b_psi
+      `a_bar` is bar
+        {path}:1: a_bar has the suffix _bar
+      `b_psi` is psi
+        {path}:1: b_psi has the suffix _psi
+      suggestion: multiply `b_psi` by 1 / PSI_PER_BAR
+        that factor is exactly 8896443230521/129032000000000, or about 0.0689476
+
+
+    """)
+  clashes = paths.size.with_noun("clash", "clashes")
+  "{paragraphs.join("")}{clashes} in {paths.size.with_noun("script", "scripts")}\n"
+}
+
+const limit_script = "TOPO = 5000  # unitcheck: TOPO = psi\n"
+
+// Returns the whole report for a script whose second line compares with `limit_script`'s TOPO.
+fn alarm_report(alarm: Str, limits: Str) -> Text {
+  """
+    {alarm}:2: compares psi with bar
+        alto = whp_bar > TOPO
+      `whp_bar` is bar
+        {alarm}:2: whp_bar has the suffix _bar
+      `TOPO` is psi
+        {limits}:1: TOPO is declared in the comment
+      suggestion: multiply `TOPO` by 1 / PSI_PER_BAR
+        that factor is exactly 8896443230521/129032000000000, or about 0.0689476
+
+    1 clash in 2 scripts
+
+    """
+}
+
+test "a folder's scripts are found at any depth and import each other, and the rest is passed over" {
+  write("fpso/comum/limites.py", limit_script)
+  write("fpso/pocos/norte/alarme.py", "from comum.limites import TOPO\nalto = whp_bar > TOPO\n")
+  write("fpso/dados.csv", "poco;whp\n7-LL-1;182,0\n")
+  write("fpso/pocos/alarme.py.bak", clashing)
+  expect run_on_files("fpso") == 1 and Log.lines == []
+  expect Stdout.out == alarm_report("fpso/pocos/norte/alarme.py", "fpso/comum/limites.py")
+}
+
+test "a folder's scripts take its place, in the byte order of their paths" {
+  for path in ["z.py", "fpso/a_b.py", "fpso/a/b.py", "fpso/a.py", "fpso/Z.py"] {
+    write(path, clashing)
+  }
+
+  expect run_on_files("z.py {each("fpso", "fpso/", "fpso//")}") == 1
+  expect Stdout.out
+    == clashing_report(["z.py", "fpso/Z.py", "fpso/a.py", "fpso/a/b.py", "fpso/a_b.py"])
+}
+
+test "a name that isn't UTF-8 is ordered by its own bytes" {
+  latin = "fpso/{system.decode_file_name([0xe2])}.py"
+  for path in ["fpso/€.py", latin[..], "fpso/â.py"] { write(path, clashing) }
+  expect run_on_files("fpso") == 1
+  expect Stdout.out == clashing_report(["fpso/â.py", "fpso/\u{fffd}.py", "fpso/€.py"])
+}
+
+test "the working folder is shown as it was named" {
+  Fs.files = Map()
+  write("s.py", clean)
+  write("sub/t.py", "q = a_m3d * 2\n")
+  expect run_on_files("--units .") == 0
+  expect Stdout.out == "./s.py:1: x is bar\n./sub/t.py:1: q is m^3/d\n\n0 clashes in 2 scripts\n"
+}
+
+test "a hidden folder and a virtual environment are skipped, but not a folder that's called venv" {
+  write("fpso/s.py", clean)
+  write("fpso/venv/t.py", clean)
+  write("fpso/.ipynb_checkpoints/s.py", clashing)
+  write("fpso/amb/pyvenv.cfg", "version = 3.11.7\n")
+  write("fpso/amb/lib/x.py", clashing)
+  expect run_on_files("fpso") == 0 and Stdout.out == "0 clashes in 2 scripts\n"
+}
+
+test "a folder that's named is searched even if it would be skipped" {
+  folder = each(".antigos", "amb")
+  write("amb/pyvenv.cfg", "version = 3.11.7\n")
+  write("{folder}/s.py", clashing)
+  write("{folder}/.git/t.py", clashing)
+  expect run_on_files(folder) == 1 and Stdout.out == clashing_report(["{folder}/s.py"])
+}
+
+test "only its ending makes a file a script, unless it's named" {
+  for path in ["fpso/.s.py", "fpso/d.py/t.py", "fpso/U.PY", "fpso/happy", "fpso/v.pyc"] {
+    write(path, clashing)
+  }
+
+  expect run_on_files("fpso fpso/happy") == 1 and Log.lines == []
+  expect Stdout.out == clashing_report(["fpso/.s.py", "fpso/d.py/t.py", "fpso/happy"])
+}
+
+test "a folder with no script to check is an error, and the rest is still checked" {
+  write("planilhas/{each("dados.csv", ".antigos/s.py")}", "1;2\n")
+  write("s.py", clean)
+  expect run_on_files("planilhas s.py") == 2 and Stdout.out == "0 clashes in 1 script\n"
+  expect Log.lines == ["unitcheck: planilhas: the folder has no script to check"]
+}
+
+test "what can't be read in a folder never passes, and the rest is still checked" {
+  for path in ["fpso/a/s.py", "fpso/b.py"] { write(path, clean) }
+  denied = each("fpso/a", "fpso/a/s.py")
+  Fs.denied = [denied]
+  expect run_on_files("fpso/") == 2 and Stdout.out == "0 clashes in 1 script\n"
+  expect Log.lines == ["unitcheck: {denied}: access is denied"]
+}
+
+test "a folder that can't be read isn't said to be empty" {
+  write("fpso/a/s.py", clean)
+  denied = each("fpso", "fpso/a")
+  Fs.denied = [denied]
+  expect run_on_files("fpso") == 2 and Log.lines == ["unitcheck: {denied}: access is denied"]
+}
+
+test "a folder that's skipped needn't be readable" {
+  for path in ["fpso/s.py", "fpso/.git/s.py", "fpso/amb/pyvenv.cfg", "fpso/amb/lib/s.py"] {
+    write(path, clean)
+  }
+
+  Fs.denied = ["fpso/.git", "fpso/amb/lib"]
+  expect run_on_files("fpso") == 0 and Log.lines == []
+}
+
+test "a link may lead to a script anywhere in the named folder, but not out of it" {
+  write("fpso/antigo.txt", clashing)
+  write("fpso/pocos/dados.csv", "1;2\n")
+  write("fora.py", clashing)
+  file_details.make_symlink("../antigo.txt", "fpso/pocos/s.py")
+  file_details.make_symlink("../fora.py", "fpso/t.py")
+  expect run_on_files("fpso") == 2 and Stdout.out == clashing_report(["fpso/pocos/s.py"])
+  expect Log.lines == ["unitcheck: fpso/t.py: access is denied"]
+}
+
+test "a link to a folder is only searched if it's named" {
+  write("fpso/s.py", clean)
+  write("comum/t.py", clashing)
+  file_details.make_symlink(".", "fpso/aqui")
+  file_details.make_symlink("../comum", "fpso/comum")
+  expect run_on_files("fpso") == 0 and Stdout.out == "0 clashes in 1 script\n" and Log.lines == []
+  expect run_on_files("fpso/comum") == 1 and Stdout.out == clashing_report(["fpso/comum/t.py"])
 }
