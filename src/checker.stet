@@ -41,6 +41,7 @@ type Operand { value: Value, place: Place, list: Place? = none }
 type Checker {
   known: read UnitTable,
   sources: [Source],
+  catalog: read Catalog,
   declared: read Declared,
   reached: Map<Place, LabelId?> = Map(),  // what's declared of each attribute, by its latest owner
   solver: Solver = Solver(),
@@ -75,11 +76,12 @@ pub data Analysis {
 }
 
 pub fn analyze(known: UnitTable, sources: [Source], lists_variables: Bool = false) -> Analysis {
-  declared = Declared.of(sources)
-  var checker = Checker { known, sources, declared }
+  catalog = Catalog.of(sources)
+  declared = Declared.of(sources, catalog)
+  var checker = Checker { known, sources, catalog, declared }
   checker.run_scripts()
   if checker.find_stand_ins() is some(stand_ins) {
-    checker = Checker { known, sources, declared, stand_ins }
+    checker = Checker { known, sources, catalog, declared, stand_ins }
     checker.run_scripts()
   }
 

@@ -13,7 +13,7 @@ type LabelId = Size  // a position in Declared.labels
 // A variable of a script or a class, which goes by its body.
 type Member { script: Size, owner: Block, name: Text }
 
-fn Declared.of(sources: [Source]) -> Declared {
+fn Declared.of(sources: [Source], catalog: Catalog) -> Declared {
   var declared = Declared {}
   for script, source in sources {
     for declaration in source.declarations {
@@ -28,7 +28,7 @@ fn Declared.of(sources: [Source]) -> Declared {
     }
   }
 
-  declared.follow_imports(sources)
+  declared.follow_imports(sources, catalog)
   declared
 }
 
@@ -46,10 +46,10 @@ fn Declared.has(self, script: Size, variable: scoping.Variable) -> Bool {
 }
 
 // Passes each declaration on to the variables that import it, unless they have their own.
-fn Declared.follow_imports(edit self, sources: [Source]) {
+fn Declared.follow_imports(edit self, sources: [Source], catalog: Catalog) {
   var pending = @members.keys().filter(member => member.owner == sources[member.script].script.body)
   if pending.is_empty() or sources.size == 1 { return }
-  imports = Imports.of(sources)
+  imports = Imports.of(sources, catalog)
   while pending.pop() is some(member) {
     id = @members.get(member) else panic("it has been labeled")
     for (script, variable) in imports.takers_of(member, sources) {
@@ -68,7 +68,7 @@ type Imports {
   outermost: Map<(Size, Text), scoping.Variable> = Map(),
 }
 
-fn Imports.of(sources: [Source]) -> Imports {
+fn Imports.of(sources: [Source], catalog: Catalog) -> Imports {
   var imports = Imports {}
   for importer, source in sources {
     for variable in scoping.variables(source.script) {
@@ -76,7 +76,7 @@ fn Imports.of(sources: [Source]) -> Imports {
         imports.outermost[(importer, variable.name)] = variable
       }
 
-      for script in variable.imports.filter_map(module => find_script(sources, importer, module)) {
+      for script in variable.imports.filter_map(module => catalog.find(source, module)) {
         imports.named.get_or_insert((script, variable.name), []).push((importer, variable))
       }
     }
@@ -84,8 +84,7 @@ fn Imports.of(sources: [Source]) -> Imports {
     for block in source.script.blocks {
       for statement in block {
         :import_all(module, _) = statement else continue
-        imports.starred.get_or_insert(find_script(sources, importer, module) else continue, [])
-          .push(importer)
+        imports.starred.get_or_insert(catalog.find(source, module) else continue, []).push(importer)
       }
     }
   }

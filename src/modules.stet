@@ -1,5 +1,5 @@
-// Imports. A script that's named on the command line is checked when it's first imported, and no
-// other file is read.
+// Imports. A script that's named on the command line, or is in a folder that is, is checked when
+// it's first imported. No other file is read.
 part of checker
 
 // Returns the script's outermost scope, after checking it if that hasn't begun.
@@ -15,20 +15,38 @@ fn Checker.load(edit self, script: Size) -> ScopeId {
 }
 
 fn Checker.module_named(edit self, name: Str) -> Value {
-  if find_script(@sources, @script(), name) is some(script) { return :module(@load(script)) }
+  if @catalog.find(@sources[@script()], name) is some(script) { return :module(@load(script)) }
   if libraries.has(name.cut('.').0) { :library(name) } else { :other_module }
+}
+
+// The scripts that a module's name may mean. A folder can have thousands, each with many imports.
+type Catalog {
+  by_path: Map<Text, Size> = Map(),
+  by_ending: Map<Text, Set<Size>> = Map(),  // by each tail of the path, from one of its slashes
+}
+
+fn Catalog.of(sources: [Source]) -> Catalog {
+  var catalog = Catalog {}
+  for script, source in sources { catalog.add(script, module_path(source.path)) }
+  catalog
+}
+
+fn Catalog.add(edit self, script: Size, path: Str) {
+  _ = @by_path.get_or_insert(path, script)
+  for at, byte in path.bytes {
+    if byte == '/' { @by_ending.get_or_insert(path[at..], Set()).add(script) }
+  }
 }
 
 // A script beside the importer comes first, as in Python. Any other has to be the only one that
 // fits, and a relative import has no other.
-fn find_script(sources: [Source], importer: Size, module: Str) -> Size? {
+fn Catalog.find(self, importer: Source, module: Str) -> Size? {
   dots = module.bytes.skip(0, ".")
   ending = "/{module[dots..].replace(".", "/")}"
-  modules = sources.map(source => module_path(source.path))
-  beside = plain_path("{sources[importer].path}{"/..".repeat(max(dots, 1))}{ending}")
-  if modules.find(beside) is some(script) { return script }
-  if dots > 0 or modules.count(path => path.ends_with(ending)) != 1 { return none }
-  modules.find_where(path => path.ends_with(ending))
+  beside = plain_path("{importer.path}{"/..".repeat(max(dots, 1))}{ending}")
+  if @by_path.get(beside) is some(script) { return script }
+  fitting = try @by_ending.get(ending)
+  if dots == 0 and fitting.size == 1 { fitting.keys()[0] } else { none }
 }
 
 // Returns /lib/limits for lib/limits.py, and /lib for lib/__init__.py. No import leads to a file
@@ -56,7 +74,7 @@ fn plain_path(path: Str) -> Text {
 // Returns what `from module import name` gives, which may be a script in a folder.
 fn Checker.imported(edit self, module: Str, name: Str, place: Place) -> Value {
   inner = if module.ends_with(".") { "{module}{name}" } else { "{module}.{name}" }
-  if find_script(@sources, @script(), inner) is some(script) { return :module(@load(script)) }
+  if @catalog.find(@sources[@script()], inner) is some(script) { return :module(@load(script)) }
   @attribute(@module_named(module), name, place)
 }
 

@@ -60,6 +60,7 @@ fn Checker.find_stand_ins(self) -> StandIns? {
     var checker = Checker {
       known: @known,
       sources: @sources,
+      catalog: @catalog,
       declared: @declared,
       stand_ins: found,
       survey: Survey {},
