@@ -6,7 +6,15 @@ import ./syntax { Node, Script }
 import ./unit_table { UnitTable }
 import ./units { Unit }
 
-pub data Source { path: Text, script: Script, declarations: List<Declaration> = [] }
+pub data Source {
+  path: Text,  // as a report shows it
+  import_paths: Paths,
+  script: Script,
+  declarations: List<Declaration> = [],
+}
+
+// Each path by which a script was reached. Where they disagree about an import, the first decides.
+pub type Paths = List<Text> where it.size > 0
 
 // An expression in one of the sources.
 pub data Place { script: Size, node: Node }

@@ -40,7 +40,7 @@ fn read_source(known: UnitTable, file: Location) -> Source {
     fail Unreadable { message: "{file.shown}:{e.line}: {e.message}" }
   }
 
-  Source { path: file.shown, script, declarations: declared }
+  Source { path: file.shown, import_paths: [file.shown], script, declarations: declared }
 }
 
 fn complain(message: Str) -> u8 { io.report(2, "unitcheck: {system.unquoted_line(message)}") }

@@ -22,30 +22,46 @@ fn Checker.module_named(edit self, name: Str) -> Value {
 // The scripts that a module's name may mean. A folder can have thousands, each with many imports.
 type Catalog {
   by_path: Map<Text, Size> = Map(),
-  by_ending: Map<Text, Set<Size>> = Map(),  // by each tail of the path, from one of its slashes
+  by_ending: Map<Text, Fits> = Map(),  // by each tail of a path, from one of its slashes
 }
+
+// The scripts that fit by the first of their paths, and those that fit by any.
+type Fits { by_first: Set<Size> = Set(), by_any: Set<Size> = Set() }
 
 fn Catalog.of(sources: [Source]) -> Catalog {
   var catalog = Catalog {}
-  for script, source in sources { catalog.add(script, module_path(source.path)) }
+  for script, source in sources { catalog.add(script, source.import_paths[0], is_first: true) }
+  for script, source in sources {
+    for path in source.import_paths[1..] { catalog.add(script, path, is_first: false) }
+  }
+
   catalog
 }
 
-fn Catalog.add(edit self, script: Size, path: Str) {
-  _ = @by_path.get_or_insert(path, script)
-  for at, byte in path.bytes {
-    if byte == '/' { @by_ending.get_or_insert(path[at..], Set()).add(script) }
+fn Catalog.add(edit self, script: Size, path: Str, is_first: Bool) {
+  module = module_path(path)
+  _ = @by_path.get_or_insert(module, script)
+  for at, byte in module.bytes {
+    if byte != '/' { continue }
+    edit fits = @by_ending.get_or_insert(module[at..], Fits {})
+    fits.by_any.add(script)
+    if is_first { fits.by_first.add(script) }
   }
 }
 
 // A script beside the importer comes first, as in Python. Any other has to be the only one that
-// fits, and a relative import has no other.
+// fits, and a relative import has no other. A later path only counts if no first one fits, or else
+// reaching a script again could leave an import with two, and lose its clashes.
 fn Catalog.find(self, importer: Source, module: Str) -> Size? {
   dots = module.bytes.skip(0, ".")
   ending = "/{module[dots..].replace(".", "/")}"
-  beside = plain_path("{importer.path}{"/..".repeat(max(dots, 1))}{ending}")
-  if @by_path.get(beside) is some(script) { return script }
-  fitting = try @by_ending.get(ending)
+  for path in importer.import_paths {
+    beside = plain_path("{path}{"/..".repeat(max(dots, 1))}{ending}")
+    if @by_path.get(beside) is some(script) { return script }
+  }
+
+  fits = try @by_ending.get(ending)
+  fitting = if fits.by_first.is_empty() { fits.by_any } else { fits.by_first }
   if dots == 0 and fitting.size == 1 { fitting.keys()[0] } else { none }
 }
 

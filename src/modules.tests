@@ -1,7 +1,13 @@
 import ./samples { sample_table, source }
 
+// A script that was reached several times has its paths with spaces between them.
 fn clashes(files: [(Str, Str)]) -> List<Text> {
-  (known, sources) = (sample_table(), files.map(((path, code)) => source(code, path)))
+  known = sample_table()
+  sources = files.map(((paths, code)) => Source {
+    ..source(code, paths.cut(' ').0),
+    import_paths: paths.words().map(path => "{path}"),
+  })
+
   analyze(known, sources).clashes
     .map(clash => "{sources[clash.at.script].path}: {clash.headline(known)}")
 }
@@ -98,4 +104,28 @@ test "a relative import may lead above the working folder, but not to some other
   code = "from ..limits import top\ntop + a_psi"
   expect clashes([("a.py", code), ("../limits.py", limits)]) == ["a.py: adds psi to bar"]
   expect clashes([("a.py", code), ("limits.py", limits)]) == []
+}
+
+test "a script that was reached twice imports and is imported by either path" {
+  (importer, imported) = each(
+    ("lib/a.py", "/rig/lib/limits.py lib/limits.py"),
+    ("/rig/lib/a.py lib/a.py", "lib/limits.py"),
+  )
+  code = "from {each("limits", ".limits")} import top\ntop + a_psi"
+  expect clashes([(importer, code), (imported, limits), ("old/limits.py", "top = a_psi")])
+    == ["{importer.cut(' ').0}: adds psi to bar"]
+}
+
+test "a script is the only one that fits, by however many of its paths" {
+  paths = each("lib/limits.py /rig/lib/limits.py", "limits.py ../lib/limits.py")
+  expect clashes([("x/a.py", "from lib.limits import top\ntop + a_psi"), (paths, limits)])
+    == ["x/a.py: adds psi to bar"]
+}
+
+test "a later path doesn't take an import away from the script that it led to" {
+  code = "from limits import top\ntop + a_psi"
+  other = ("y/b.py y/limits.py", "top = a_psi")
+  expect clashes([other, ("x/limits.py", limits), ("a.py", code)]) == ["a.py: adds psi to bar"]
+  expect clashes([("x/a.py z/a.py", code), ("z/limits.py", "top = a_psi"), ("x/limits.py", limits)])
+    == ["x/a.py: adds psi to bar"]
 }

@@ -13,7 +13,8 @@ pub fn sample_table(more: Str = "") -> UnitTable {
 }
 
 pub fn source(code: Str, path: Str = "a.py") -> Source {
-  Source { path, script: Python.parse(code) catch e { panic("line {e.line else 0}: {e.message}") } }
+  script = Python.parse(code) catch e { panic("line {e.line else 0}: {e.message}") }
+  Source { path, import_paths: [path], script }
 }
 
 // Is `source`, with what its comments declare.
