@@ -6,7 +6,7 @@ import ./checker
 import ./declarations
 import ./findings { Source }
 import ./report
-import ./search { Location }
+import ./search { ScriptFile }
 import ./syntax { Python }
 import ./unit_table { UnitTable }
 
@@ -29,7 +29,8 @@ fn read_table(file: cli.File) -> UnitTable {
   }
 }
 
-fn read_source(known: UnitTable, file: Location) -> Source {
+fn read_source(known: UnitTable, found: ScriptFile) -> Source {
+  file = found.location
   bytes = io.read(file.path) catch e { fail Unreadable { message: file.message(e) } }
   script = Python.parse(bytes) catch e {
     position = if e.line is some(line) { ":{line}" } else { "" }
@@ -40,7 +41,7 @@ fn read_source(known: UnitTable, file: Location) -> Source {
     fail Unreadable { message: "{file.shown}:{e.line}: {e.message}" }
   }
 
-  Source { path: file.shown, import_paths: [file.shown], script, declarations: declared }
+  Source { path: file.shown, import_paths: found.import_paths, script, declarations: declared }
 }
 
 fn complain(message: Str) -> u8 { io.report(2, "unitcheck: {system.unquoted_line(message)}") }

@@ -1190,3 +1190,62 @@ test "a link to a folder is only searched if it's named" {
   expect run_on_files("fpso") == 0 and Stdout.out == "0 clashes in 1 script\n" and Log.lines == []
   expect run_on_files("fpso/comum") == 1 and Stdout.out == clashing_report(["fpso/comum/t.py"])
 }
+
+test "a script that's reached twice is checked once, with its first spelling" {
+  write("fpso/comum/limites.py", limit_script)
+  write("fpso/pocos/alarme.py", "from comum.limites import TOPO\nalto = whp_bar > TOPO\n")
+  expect run_on_files("./fpso/comum/limites.py fpso fpso/pocos") == 1 and Log.lines == []
+  expect Stdout.out == alarm_report("fpso/pocos/alarme.py", "./fpso/comum/limites.py")
+}
+
+test "it keeps its first place, however it's reached again, and a copy is another script" {
+  for path in ["fpso/a.py", "fpso/b.py"] { write(path, clashing) }
+  file_details.make_symlink("fpso/b.py", "link.py")
+  file_details.make_symlink("fpso", "link")
+  file_details.make_hard_link("fpso/b.py", "hard.py")
+  first =
+    each("fpso/b.py", "fpso/../fpso//b.py", "/here/fpso/b.py", "link.py", "link/b.py", "hard.py")
+  expect run_on_files("{first} fpso fpso/b.py") == 1
+  expect Stdout.out == clashing_report([first, "fpso/a.py"])
+}
+
+test "an import is followed though one of its ends was first reached by another spelling" {
+  write("fpso/limites.py", limit_script)
+  write("fpso/alarme.py", "from .limites import TOPO\nalto = whp_bar > TOPO\n")
+  expect run_on_files("/here/fpso/limites.py fpso") == 1
+  expect Stdout.out == alarm_report("fpso/alarme.py", "/here/fpso/limites.py")
+  expect run_on_files("../here/fpso/alarme.py fpso") == 1
+  expect Stdout.out == alarm_report("../here/fpso/alarme.py", "fpso/limites.py")
+}
+
+test "a link that comes first doesn't change what its script imports" {
+  write("fpso/limites.py", "TOPO = a_bar\n")
+  write("fpso/v3/limites.py", limit_script)
+  write("fpso/v3/alarme.py", "from limites import TOPO\nalto = whp_bar > TOPO\n")
+  file_details.make_symlink("v3/alarme.py", "fpso/atalho.py")
+  expect run_on_files("fpso") == 1
+  expect Stdout.out
+    == alarm_report("fpso/atalho.py", "fpso/v3/limites.py").replace("2 scripts", "3 scripts")
+}
+
+test "a link out of a folder is followed if another operand reaches it" {
+  write("fpso/antigo.txt", clashing)
+  write("fpso/pocos/dados.csv", "1;2\n")
+  file_details.make_symlink("../antigo.txt", "fpso/pocos/s.py")
+  expect run_on_files("fpso/pocos {each("./fpso", "./fpso/pocos/s.py")}") == 1 and Log.lines == []
+  expect Stdout.out == clashing_report(["fpso/pocos/s.py"])
+}
+
+test "a script that can't be read is named once, and never passes" {
+  write("fpso/s.py", clean)
+  write("fpso/t.py", "x = (\n")
+  file_details.make_symlink("gone.py", "fpso/u.py")
+  expect run_on_files("fpso ./fpso a.py b.py a.py") == 2
+  expect Stdout.out == "0 clashes in 1 script\n"
+  expect Log.lines == [
+    "unitcheck: fpso/t.py:1: '(' was never closed",
+    "unitcheck: fpso/u.py: no such file or folder",
+    "unitcheck: a.py: no such file or folder",
+    "unitcheck: b.py: no such file or folder",
+  ]
+}

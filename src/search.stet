@@ -3,20 +3,25 @@ import cli
 import file_details
 import io
 import system
+import ./findings { Paths }
 
 pub data Location { path: Path, shown: Text }
+pub data ScriptFile { location: Location, import_paths: Paths }
 
 // Each problem is a message about a folder that has no scripts, or may have some that weren't seen.
-pub data Found { scripts: List<Location> = [], problems: List<Text> = [] }
+pub data Found { scripts: List<ScriptFile>, problems: List<Text> }
+
+// `reached` has a script as many times as it was reached.
+type Search { reached: List<Location> = [], problems: List<Text> = [] }
 
 pub fn find(operands: [cli.File]) -> Found {
-  var found = Found {}
+  var search = Search {}
   for operand in operands {
     named = Location { path: operand.path(), shown: operand.text() }
-    if is_folder(named.path) { found.add_folder(named) } else { found.scripts.push(named) }
+    if is_folder(named.path) { search.add_folder(named) } else { search.reached.push(named) }
   }
 
-  found
+  Found { scripts: each_once(search.reached.map(look_up)), problems: search.problems }
 }
 
 // What can't be looked up is taken for a script, and reading it then says what's wrong.
@@ -24,19 +29,19 @@ fn is_folder(path: Path) -> Bool {
   (io.stat(path)?.kind == :folder) catch _ { false }
 }
 
-fn Found.add_folder(edit self, top: Location) {
+fn Search.add_folder(edit self, top: Location) {
   earlier_problems = @problems.size
   scripts = @scripts_in(top, "").sorted_by(below => system.raw_name_bytes(below))
   if scripts.is_empty() and @problems.size == earlier_problems {
     @problems.push("{top.shown}: the folder has no script to check")
   }
 
-  @scripts.append(scripts.map(below => top.inside(below)))
+  @reached.append(scripts.map(below => top.inside(below)))
 }
 
 // Takes and returns paths below `top`, which is itself "". It looks up each name by itself, since
 // `io.walk` gives up on a whole folder if one of its entries fails.
-fn Found.scripts_in(edit self, top: Location, folder: Str) -> List<Text> {
+fn Search.scripts_in(edit self, top: Location, folder: Str) -> List<Text> {
   names = io.list_names(top.inside(folder).path) catch e {
     @problems.push(top.inside(folder).message(e))
     return []
@@ -75,4 +80,38 @@ fn Location.inside(self, below: Str) -> Location {
 // Words a failure with the path as a report would show it.
 pub fn Location.message(self, failure: io.Error) -> Text {
   io.Error { ..failure, path: @shown }.unquoted()
+}
+
+// What can't be looked up is only known by its spelling.
+type Identity = on_disk(device: Int, inode: Int) | spelled(Text)
+
+// `entry` is what the path names, which may be a symbolic link. `file` is what that leads to, and
+// is none if it can't be followed from here.
+type Reach { location: Location, entry: Identity, file: Identity? }
+
+fn look_up(location: Location) -> Reach {
+  entry = identity(location.path, follow: false) else :spelled(location.shown)
+  Reach { location, entry, file: identity(location.path, follow: true) }
+}
+
+fn identity(path: Path, follow: Bool) -> Identity? {
+  details = try (file_details.metadata(path, follow) catch _ { none })
+  :on_disk(details.device, details.inode)
+}
+
+fn each_once(reaches: [Reach]) -> List<ScriptFile> {
+  // A link that leads out of one named folder may still be followed from another operand.
+  files = Map.of_pairs(reaches.filter_map(reach => (reach.entry, try reach.file)))
+  reaches.group_by(reach => files.get(reach.entry) else reach.entry).values().map(as_one)
+}
+
+fn as_one(reaches: [Reach]) -> ScriptFile {
+  readable = reaches.first_where(reach => reach.file is not none) else reaches[0]
+
+  // Python looks for a script's imports beside its file, and not beside a link to it.
+  links_last = reaches.sorted_by(reach => reach.file != reach.entry)
+  ScriptFile {
+    location: Location { path: readable.location.path, shown: reaches[0].location.shown },
+    import_paths: links_last.map(reach => reach.location.shown),
+  }
 }

@@ -27,6 +27,13 @@ run odd
 test "$status" = 0
 test ! -s errors
 
+# A script is the same one by any spelling, and two pipes that are named are two scripts.
+run odd "$PWD/odd/s.py" odd/sub/loop
+test "$status" = 0
+test "$(cat report errors)" = '0 clashes in 1 script'
+echo 'a_bar + b_bar' | { echo 'a_bar + b_psi' | run /dev/fd/3 /dev/stdin; } 3<&0
+test "$(tail -n 1 report)" = '1 clash in 2 scripts'
+
 # Each of 10,000 scripts imports a limit from an earlier one, and has a leftover beside it.
 mkdir -p $(seq -f 'fpso/p%g/sub' 0 99)
 echo 'top = 3  # unitcheck: top = bar' > fpso/s0.py
@@ -44,4 +51,6 @@ test "$status" = 1
 test "$(tail -n 1 report)" = '1 clash in 10,000 scripts'
 mv report by_folder
 run $(ls fpso/s0.py fpso/*/sub/*.py | LC_ALL=C sort)
+cmp report by_folder
+run fpso "$PWD/fpso"
 cmp report by_folder
