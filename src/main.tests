@@ -1249,3 +1249,99 @@ test "a script that can't be read is named once, and never passes" {
     "unitcheck: b.py: no such file or folder",
   ]
 }
+
+test "a disk that fails at any one call gives an error or the right report" {
+  paths = ["fpso/a.py", "fpso/b/c.py"]
+  for path in paths { write(path, clashing) }
+  write("units.txt", vessel_table)
+  Env.arguments = ["--table", "units.txt", "fpso", "./fpso/a.py"]
+  passed = each(0..=80)
+  Fs.failing_calls = [passed]
+  exit = main()
+  expect exit == if Log.lines.is_empty() { 1 } else { 2 }
+  if exit == 1 {
+    expect Stdout.out == clashing_report(paths.map(path => path[..]))
+  }
+
+  if passed == 80 { expect not Fs.failing_calls.is_empty() }  // No call was left untried.
+}
+
+// These sort on both sides of a slash, and have both reasons to be skipped between them.
+const folder_names: List<Text> = ["a", "a-b", "a_b", "B", ".a", "a.py.d"]
+const file_names: List<Text> = ["a.py", "b.py", "__init__.py", ".a.py", "a.py~", "pyvenv.cfg"]
+
+const import_lines: List<Text> = [
+  "from a import top",
+  "from b import *",
+  "from .b import top",
+  "from ..a import top",
+  "from a.b import top",
+  "from . import top",
+]
+
+type Choice = Int where 0 <= it < 6
+type DrawnFolder = List<Choice> where it.size <= 2
+type DrawnFile { folder: DrawnFolder, name: Choice, import_line: Choice, is_metric: Bool }
+type DrawnFiles = List<DrawnFile> where it.size <= 12
+
+fn DrawnFile.names(self) -> List<Text> {
+  @folder.map(choice => folder_names[choice]) + [file_names[@name]]
+}
+
+// Each script clashes with a `top` in the other unit, if its import leads to one.
+fn write_drawn(files: [DrawnFile]) {
+  Fs.files = Map()
+  for file in files {
+    suffix = if file.is_metric { "bar" } else { "psi" }
+    code = "{import_lines[file.import_line]}\nx = top + a_{suffix}\ntop = b_{suffix}\n"
+    write("fpso/{file.names().join("/")}", code)
+  }
+}
+
+// Works out from the drawn files alone which scripts the folder fpso stands for.
+fn scripts_of(files: [DrawnFile]) -> List<Text> {
+  all = Set.of(files.map(file => file.names()))
+  scripts = all.filter(names => {
+    is_skipped = any depth in 1..names.size {
+      names[depth - 1].starts_with(".") or all.has(names[..depth] + ["pyvenv.cfg"])
+    }
+
+    names[names.size - 1].ends_with(".py") and not is_skipped
+  })
+
+  scripts.map(names => "fpso/{names.join("/")}").sorted()
+}
+
+test "a drawn folder gets the report of its scripts, named one by one" (files: DrawnFiles) {
+  write_drawn(files)
+  scripts = scripts_of(files)
+  by_folder = (run_on_files("--units fpso"), Stdout.out)
+  if scripts.is_empty() {
+    expect by_folder == (2, "0 clashes in 0 scripts\n") and Log.lines.size == 1
+    return
+  }
+
+  expect Log.lines == []
+  expect Stdout.out.ends_with(" in {scripts.size.with_noun("script", "scripts")}\n")
+  expect by_folder == (run_on_files("--units {scripts.join(" ")}"), Stdout.out)
+}
+
+const spellings: List<Text> = ["", "./", "/here/", "../here/", "fpso/../", "/here/./"]
+
+test "reaching a drawn script twice changes only how it's shown" (
+  files: DrawnFiles,
+  position: u8,
+  spelling: Choice,
+) {
+  write_drawn(files)
+  scripts = scripts_of(files)
+  if scripts.is_empty() { return }
+  (script, prefix) = (scripts[Int(position) % scripts.size], spellings[spelling])
+  once = (run_on_files("--units fpso"), Stdout.out)
+  expect once == (run_on_files("--units fpso {prefix}{script} {prefix}fpso"), Stdout.out)
+
+  others = scripts.filter(other => other != script).join(" ")
+  moved = (run_on_files("--units {script} {others}"), Stdout.out)
+  exit = run_on_files("--units {prefix}{script} fpso")
+  expect moved == (exit, Stdout.out.replace("{prefix}{script}", script))
+}
