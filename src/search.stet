@@ -100,12 +100,21 @@ fn identity(path: Path, follow: Bool) -> Identity? {
 }
 
 fn each_once(reaches: [Reach]) -> List<ScriptFile> {
+  // No path is dropped as a repeat without becoming one of a script's own.
+  claim every reach in reaches {
+    result.any(script => script.import_paths.has(reach.location.shown))
+  }
+
   // A link that leads out of one named folder may still be followed from another operand.
   files = Map.of_pairs(reaches.filter_map(reach => (reach.entry, try reach.file)))
   reaches.group_by(reach => files.get(reach.entry) else reach.entry).values().map(as_one)
 }
 
 fn as_one(reaches: [Reach]) -> ScriptFile {
+  // The script keeps its first spelling, and imports can still go by each of the others.
+  claim result.location.shown == reaches[0].location.shown
+  claim every reach in reaches { result.import_paths.has(reach.location.shown) }
+
   readable = reaches.first_where(reach => reach.file is not none) else reaches[0]
 
   // Python looks for a script's imports beside its file, and not beside a link to it.
