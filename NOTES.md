@@ -127,6 +127,7 @@ Known limits
 - Bar times a percentage is kPa. So after a right line with `1 - bsw / 100` in it, that 100 may be read as the conversion in `p_kpa = p_bar * bsw`, or be called wrong-way in `p_bar = p_kpa * bsw`.
 - Rule 6 has one exception. If another call has made the 100 in `def scaled(p): return p * 100` a conversion from bar, then converting a loop's item to bar, as suggested, makes `scaled(x)` kPa, and its line may still clash.
 - The line that made a number a plain factor isn't cited for a cube. After `x = (d_ft * 12) ** 3` and `x + v_ft3`, a clash of x with in³ leaves out the second line.
+- All the scripts are held in memory together, at 3 to 5 GB for a million lines. So a folder with a whole Python installation in it, which has no `pyvenv.cfg`, can run out of memory.
 - A `case` pattern isn't compared with its subject, even if it's a labeled name or a declared number.
 - These values are unknown, so a clash through one is missed:
   - A factor that meets no bare number, as in `x_psi = p_bar * factor`, or a margin that nothing makes a ratio, as in `a_bar * (1 + margin) / b_psi > 1`. A water cut beside a named margin may be one too.
