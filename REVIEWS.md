@@ -68,3 +68,70 @@ These look deliberate or are known limits. I saw each, and each could hurt.
 - **These right scripts are reported:** `for tag, v in readings.items()` with `whp_bar = v` under one tag and `q_m3d = v` under another, and two programs in a folder that use one averaging class, one for bar and one for metres.
 - **A mistyped `# Unitcheck: p = bar` is ignored,** so the clash that it would show passes.
 - **A `._s.py` that macOS leaves behind is an unreadable script,** so its folder exits with 2. The ticket wants leftovers passed over, but also counts every name that ends in `.py`.
+
+## 2027-01-07, at 068b346
+A second review of the same code, so the bugs above are still there, and these are numbered on from them. Tried, with examples/units.txt: about 390 small scripts with a known answer, on the table's constants, numbers, generators, dataclasses, inheritance, records and f-strings. Also 50 odd or malformed tables, 30 scripts built to be slow, and thousands of real Python files with suffixes put on their names at random. Nothing panicked. Malformed tables were refused with exit code 2, but for bug 17 and the last item below.
+
+"Passes" is as above.
+
+### Bugs, worst first
+**10. A constant of the table loses its unit when it's scaled by a number.** With `constant MAWP = 5000 psi`:
+
+    whp_bar > MAWP
+    whp_bar > 0.9 * MAWP
+    lim_bar = MAWP / 2
+
+All three mix bar with psi (rule 1). Only the first is reported. The second is reported if the table has `name MAWP = psi` instead. With `constant RHO = 1025 kg/m^3` and `constant LDA = 1500 m`, `p_psi = RHO * G * LDA / 1e5` passes too, though its value is in bar.
+
+**11. A generator that yields pairs hides a clash, and gets reports when it's right.**
+
+    def ler(rows):
+        for r in rows: yield r["whp_bar"], r["top_psi"]
+    for p, top in ler(rows): print(p > top)
+
+Line 3 compares bar with psi, and is reported if `ler` returns a list of the same pairs. As written, it passes. The right `for whp_bar, top_psi in ler(rows): pass` gets two reports, which say to convert each column to the other's unit (rule 2).
+
+**12. A dataclass's arguments can be matched to the wrong fields.**
+
+    @dataclass
+    class Poco:
+        MAX_PSI: ClassVar[float] = 5000
+        whp_bar: float
+    Poco(x_psi)
+    Poco(x_bar)
+
+Python gives the argument to `whp_bar`, so line 5 is wrong and line 6 is right. Line 5 passes, and line 6 is reported with the advice to multiply by PSI_PER_BAR, which puts psi in `whp_bar`. Right calls are also reported after a `field(init=False)`, and where a subclass gives an inherited field a new default and adds another.
+
+**13. A relative tolerance of `1e-5` is reported, with advice that ruins it.** `abs(a_m - b_m) < 1e-5 * b_m` has only metres in it, and should pass as it does with `1e-4` (rule 2). It gets `compares m*bar/Pa with m`, and the advice to multiply by PA_PER_BAR, which makes the tolerance 100%. `TOL = 1e-5` does the same, and so does a step `h = 1e-5 * x` in a function with no unit at all. NOTES.md says that a number may stand for a conversion's inverse, but `c_m = 1e5 * b_m` passes, since no side has bar or Pa. The volume of a 12-inch pipe, `vol_m3 = 3.1416 * diam ** 2 / 4 * L_m` after `diam = 0.3048`, is reported too.
+
+**14. Any `.add(...)` on an object of unknown class is taken for a sum.**
+
+    def f(out, whp_bar, top_psi):
+        out.add("whp", whp_bar)
+        out.add("top", top_psi)
+
+This only puts two rows in a report, so it should pass (rule 2). It gets `adds psi to bar`, and the advice to convert `top_psi`. Adding a pressure and a depth to `self.seen` after `self.seen = set()` is reported too.
+
+**15. Two columns or parts of a record are forced to share a unit.**
+
+    for poco in pocos:
+        p_bar = df[poco + ".PT"]
+        q_m3d = df[poco + ".FT"]
+
+These are different columns of unknown unit, so it should pass (rules 2 and 4), as it does with `df[f"{poco}.PT"]` and `df[f"{poco}.FT"]`. It gets `assigns bar to m^3/d`. So does `for tp, tq in tags:` with `df[tp]` and `df[tq]`. So does `ps_bar = row[:3]` beside `qs_m3d = row[3:]`, though `row[0:3]` and `row[3:6]` pass.
+
+**16. A named factor with pi in it hides a missing conversion.** After `K = math.pi / 4`, `a_ft2 = K * d_m ** 2` passes. It puts m² in ft², and is reported after `K = 0.7854`. `K = 2 ** 0.5` hides `p_psi = p_bar * K` in the same way. NOTES.md says that a variable that's given a number and solved as a conversion is reported.
+
+**17. `unit yp = lbf/100 ft^2` is silently read as lbf·ft²/100.** That's how a mud's yield point is written. It should be read as lbf/(100 ft²), or be refused as `psi/m s` is. With `suffix _yp = yp`, the right `tau_pa = tau_yp * 0.4788` is reported, with "no conversion exists". It passes once the table has the parentheses. `psi/100 ft` goes the same way.
+
+**18. A script of 3,000 `append` lines uses up the memory.** Take `T = []`, and then lines such as `T.append((10.0, 1.5, 120.3))`, as in an exported well survey. 1,000 lines take 1.8 GB, and 2,000 take 7.3 GB and 14 s. 3,000 passed 12 GB, when I stopped the run. The same 3,000 rows in one list take 0.3 s and 41 MB.
+
+### For the owner to decide
+I saw each of these, and each could hurt. They look deliberate, or like limits that NOTES.md doesn't list.
+- **A decimal comma loses the unit.** `float(row["p_bar"].replace(",", ".")) > top_psi` passes, and so do `.strip()` and pandas' `.str.replace(",", ".").astype(float)`. Without that step it's reported. Brazilian data will often be read this way.
+- **A converted number fits any unit.** `whp_bar > 200 * PSI_PER_BAR` passes, though the right side can hardly be meant as anything but psi.
+- **Two named margins hide a clash.** `p_psi = p_bar * K * J` passes after `K = 1.1` and `J = 2`. With just K it's reported.
+- **A call of a method with a `p_psi` isn't checked** after `with W() as w`, or if `w` is `W()` on one path and `None` on another. Nor is one of a `namedtuple("W", "p_psi")`, or of an object with `__call__`.
+- **These wrong lines pass:** `limites_psi = {"P-1": a_bar}`, `max(b_psi, *ps_bar)`, `np.interp(d_ft, xp=ds_m, fp=ps_bar)`, and `ds_ft = np.arange(10) * step_m`.
+- **These right scripts are reported:** the daily mean `media_m3h = sum(horarias_m3h) / 24`, with the advice to multiply by 24 again; `set(limites_psi) - set(pressoes_bar)` on two dictionaries keyed by well; and two subclasses that each set their base's `limit = None`, one in bar and one in metres.
+- **A table that declares nothing passes every script,** as an empty file does, or the example table with its lines ended by a lone carriage return. A no-break space just after a suffix or a name, as pasted text may have, becomes part of it, so that it silently labels nothing.
