@@ -1,0 +1,91 @@
+// Constants that are scaled by numbers, against labeled names of the same units.
+import ./reports { Script, reports }
+import ./samples { clashes, sample_table }
+
+const constants = """
+  constant MAWP = 5000 psi
+  constant TEST = 400 bar
+  constant RHO = 1025 kg/m^3
+  constant LDA = 1500 m
+  """
+
+const names = "name MAWP = psi\nname TEST = bar\nname RHO = kg/m^3\nname LDA = m"
+
+// Each is a pressure in some unit. The values of the last few happen to be other constants'.
+const scalings: List<Text> = [
+  "0.9 * MAWP",
+  "TEST / 2",
+  "-MAWP // 3",
+  "(1 - 10 / 100) * TEST * 2 ** 0.5",
+  "0.9 * MAWP - 50",
+  "0.5 * TEST + 0.1 * TEST",
+  "(0.9 * MAWP + 14.7) / 14.5038",
+  "0.9 * TEST * PSI_PER_BAR",
+  "((0.9 * MAWP) ** 2) ** 0.5",
+  "min(0.9 * MAWP, 4000)",
+  "24 * MAWP",
+  "RHO * G * LDA / 1e5",
+  "RHO * 9.81 * LDA",
+  "0.3 * MAWP",
+  "20 * MAWP",
+]
+
+// Each brings the scaled constant `$` to a pressure `?`.
+const routes: List<Text> = [
+  "? > $",
+  "$ - ?",
+  "? = $",
+  "x = $\n? > x",
+  "x = $\ny = x * 1.1\n? > y / 2",
+  "x = read()\nx > $\nx + ?",
+  "x = read()\ny = $\nx > y\nx + ?",
+  "x = $ if c else 0\n? > x",
+  "x = $ if c else ?",
+  "k = 1.1\nx = $\n? > k * x",
+  "k = 1.1\n? > k * $",
+  "? / $ > 0.9",
+  "x = $\n? / x > 0.9",
+  "x = $\n? = x * (1 - loss)",
+  "xs = [$, 0.5 * $]\n? > xs[1]",
+  "xs = [$, 0.5 * $]\n? > xs[level]",
+  "for x in [$, 0.5 * $]: ? > x",
+  "df['?'].clip(0, $)",
+  "row.get('?', $)",
+  "def f(?): pass\nf($)",
+  "def f(p, top): return p > top\nf(?, $)",
+  "def f(p, top): return p > top\nf($, ?)",
+  "def f(p, top=$): return p > top\nf(?)",
+  "def f(p): return p > $\nf(?)",
+  "def f(): return $\n? > f() / 2",
+  "def f(k): return k * $\n? > f(0.9)",
+  "def f(p):\n x = $\n return p / x > 1\nf(?)",
+  "class C:\n def __init__(self): self.top = $\n? > C().top",
+  "class C:\n def f(self): return self.p * k > $\nk = a_m / b_m\nc = C(); c.f(); c.p = ?",
+  "def f(): return p * q > $\nf()\np + ?\nq + a_m / b_m",
+  "x = $\nx > 0.8 * MAWP\nx + ?",
+]
+
+// A value of unknown unit isn't named as a loop's item, so the sides may come in either order.
+fn outline(code: Str, more_table: Str) -> List<(Int, List<Text>)> {
+  script = Script { path: "a.py", lines: code.lines().map(line => "{line}") }
+  reports(sample_table(more_table), [script])
+    .map(found => (found.at.number, found.sides.map(side => side.unit).sorted()))
+}
+
+test "among pressures, a scaled constant gets the reports of a labeled name" {
+  route = routes[each(0..routes.size)]
+  for scaling in scalings {
+    for pressure in ["a_bar", "a_psi", "a_kpa"] {
+      code = route.replace("$", "({scaling})").replace("?", pressure)
+      expect (code, outline(code, constants)) == (code, outline(code, names))
+    }
+  }
+}
+
+test "no number that scales a constant in psi lets it pass as bar" {
+  number = each("1500", "1025", "9.81", "1000", "1e5", "math.pi", "len(xs)", "n", "(2 * n)")
+  scaled = each("{number} * MAWP", "MAWP / {number}", "0.9 * MAWP * {number}")
+  route = each("a_bar > $", "x = $; a_bar > x", "def f(p): return p > $\nf(a_bar)")
+  more = "{constants}\nconstant WATER = 1000 kg/m^3\nconversion PA_PER_KPA = Pa/kPa"
+  expect clashes("import math; n = 24\n{route.replace("$", scaled)}", more).size == 1
+}
