@@ -18,6 +18,7 @@
 10. A comment that's refused never lets its script pass as clean.
 11. A folder gets the same report as naming its scripts one by one, in the byte order of their paths below it.
 12. Reaching a script twice never repeats a clash or loses one.
+13. A number that scales a constant never hides a clash between bar and psi.
 
 ## Other rules
 Names
@@ -49,6 +50,13 @@ Numbers
 - A number that's passed to a function, or named in one, takes whatever unit each call needs.
 - A variable that's given a number, and is then solved as a conversion, is reported unless it has that value. So is a wrong value for a name such as `BAR_TO_KPA` or `KPA_PER_BAR`. A real ratio may have any value, unless the table lists it as a conversion or its name has `to` in it, and a number that meets a real ratio is one. These count as clashes. An attribute or a parameter is a variable here, and of a list or a choice of numbers, the first that isn't zero is checked.
 - An exponent has to be written in numbers, and is taken exactly: `1 / 3` is a cube root, and `0.333` isn't. Any other exponent gives an unknown unit, as does a power of over 65,536 bits, which the table refuses.
+
+Scaled constants
+- A scaled constant is arithmetic on numbers and at least one of the table's constants, by name. A conversion, or a constant that's a pure number, only counts as one of the numbers.
+- As a factor it has the unit of its constants. Anywhere else, and once a variable holds it, it takes that unit when it first meets that kind of quantity. If it meets another kind first, it's a named number with that other unit. Until then `--units` calls it unknown.
+- Two of one kind are compared by their constants' units, and may both still lack what their numbers supply, as `1030 * G` and `850 * G` do.
+- One of its numbers that has another constant's value is read as that constant if that gives the kind that it meets, as in `RHO * 9.81 * LDA`, and otherwise as a plain factor.
+- One constant over another of its kind in another unit is a ratio, scaled or not.
 
 Ratios
 - A ratio whose units cancel in kind but not in size clashes with a bare number in a comparison, a sum or a difference, as in `min`, `clip` or `isclose`. The number is then a pure number, as are `math.pi` and `len(xs)`.

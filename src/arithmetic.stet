@@ -52,7 +52,7 @@ fn Checker.calculate(
     if not is_sum or (a.own is none and b.own is none) { return @fold(a, operator, b, place) }
   }
 
-  match operator {
+  result = match operator {
     :add => @combine_all(:add, [left, right])
     :subtract => @combine_all(:subtract, [left, right])
     :remainder => @combine_all(:remainder, [left, right])
@@ -60,6 +60,14 @@ fn Checker.calculate(
     :divide | :floor_divide => @product(left.value, right.value, -1)
     :power => @power(left.value, if right.value is :number(number) { number.value } else { none })
   }
+
+  // `1 + 0.001 * LDA` mustn't stand in for a conversion, any more than a named number may.
+  if [left, right].any(each => @is_scaled_amount(each.value))
+      and (left.value, right.value, result) is (:number(a), :number(b), :quantity(sum)) {
+    @note_number(sum, :number(Number { value: exact_result(a.value, operator, b.value) }), place)
+  }
+
+  result
 }
 
 // `+` and `*` may join or repeat lists. Any other operator only takes a list as an array.
@@ -125,7 +133,7 @@ fn Checker.combine_all(edit self, action: Action, operands: [Operand], at: Place
   if @meet_numbers(action, operands) is some(pure) { return pure }
   first = measured.first() else return :unknown
   :number(number) = first.value else return @as_sum(first.value, operands)
-  if operands.all(operand => operand.value is :number(_)) {
+  if not number.is_scaled and operands.all(operand => operand.value is :number(_)) {
     return :number(Number { ..number, value: none })
   }
 

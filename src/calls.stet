@@ -115,7 +115,7 @@ fn Checker.follow_lists(edit self, id: RoutineId, passed: [Operand?]) {
 }
 
 fn Checker.has_known_unit(edit self, value: Value) -> Bool {
-  if quantity_of(value) is some(quantity) { return @solver.known_unit(quantity) is not none }
+  if @as_guessed(value) is not none { return true }
   (members_of(value) else []).any(member => @has_known_unit(member.value))
 }
 

@@ -1,6 +1,6 @@
 // Walks through the scripts, and tells the solver which units have to be the same.
-part arithmetic, builtins, calls, changes, cleaning, containers, declared, fields, flow, inventory
-part items, literals, modules, numbers, objects, passes, ratios, stand_ins, variables
+part arithmetic, builtins, calls, changes, cleaning, constants, containers, declared, fields, flow
+part inventory, items, literals, modules, numbers, objects, passes, ratios, stand_ins, variables
 
 import ./evidence { Fact, Reason }
 import ./findings {
@@ -244,8 +244,12 @@ fn quantity_of(value: Value) -> Quantity? {
 fn with_quantities(value: Value, change: fn(Quantity) -> Quantity) -> Value {
   match value {
     :quantity(quantity) => :quantity(change(quantity))
-    :number(number) =>
-      :number(Number { ..number, factor: change(number.factor), own: number.own.map(change) })
+    :number(number) => :number(Number {
+      ..number,
+      factor: change(number.factor),
+      own: number.own.map(change),
+      constants: number.constants.map(product => Frozen.of(change(product))),
+    })
     :tuple(members) => :tuple(members.map(member => Operand {
       ..member,
       value: with_quantities(member.value, change),
@@ -277,8 +281,8 @@ fn Checker.require_same(
   at: Place? = none,
 ) {
   if members_of(right.value) is some(members) {
-    expected = quantity_of(left.value) else return
-    if @solver.known_unit(expected) is none {
+    if quantity_of(left.value) is none { return }
+    if @as_guessed(left.value) is none {
       return @require_same(action, left, Operand { ..right, value: @element_of(right.value) }, at)
     }
 
@@ -300,7 +304,17 @@ fn Checker.require_label(edit self, action: Action, place: Place, operand: Opera
 fn Checker.mismatch(edit self, left: Operand, right: Operand) -> Mismatch? {
   expected = try quantity_of(left.value)
   found = @tied_to(try quantity_of(right.value), expected, right.place)
-  sides = @solver.reconcile(@known, expected, found, @fact(right.place)) else {
+  fact = @fact(right.place)
+  if @solver.try_guesses(@known.units, expected, found, fact) is some(guessed)
+      and @reconcile(guessed.left, guessed.right, fact) is some(sides) {
+    return sides
+  }
+
+  @reconcile(expected, found, fact)
+}
+
+fn Checker.reconcile(edit self, expected: Quantity, found: Quantity, fact: Fact) -> Mismatch? {
+  sides = @solver.reconcile(@known, expected, found, fact) else {
     @pass_mark(expected, found)
     @pass_mark(found, expected)
     return none
@@ -310,11 +324,7 @@ fn Checker.mismatch(edit self, left: Operand, right: Operand) -> Mismatch? {
   counts = @solver.counts_in(@known, [sides.left, sides.right])
   if counts.is_empty() { return sides }
   plain = @without_counts(sides, counts)
-  if @solver.reconcile(@known, plain.left, plain.right, @fact(right.place)) is none {
-    none
-  } else {
-    sides
-  }
+  if @solver.reconcile(@known, plain.left, plain.right, fact) is none { none } else { sides }
 }
 
 fn Checker.without_counts(edit self, sides: Mismatch, counts: [Int]) -> Mismatch {

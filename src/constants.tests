@@ -44,6 +44,7 @@ const routes: List<Text> = [
   "k = 1.1\nx = $\n? > k * x",
   "k = 1.1\n? > k * $",
   "? / $ > 0.9",
+  "$ / TEST > 0.9",
   "x = $\n? / x > 0.9",
   "x = $\n? = x * (1 - loss)",
   "xs = [$, 0.5 * $]\n? > xs[1]",
@@ -83,9 +84,49 @@ test "among pressures, a scaled constant gets the reports of a labeled name" {
 }
 
 test "no number that scales a constant in psi lets it pass as bar" {
-  number = each("1500", "1025", "9.81", "1000", "1e5", "math.pi", "len(xs)", "n", "(2 * n)")
+  number =
+    each("1500", "1025", "9.81", "1000", "1e5", "math.pi", "len(xs)", "n", "(2 * n)", "(n + 1)")
   scaled = each("{number} * MAWP", "MAWP / {number}", "0.9 * MAWP * {number}")
   route = each("a_bar > $", "x = $; a_bar > x", "def f(p): return p > $\nf(a_bar)")
   more = "{constants}\nconstant WATER = 1000 kg/m^3\nconversion PA_PER_KPA = Pa/kPa"
   expect clashes("import math; n = 24\n{route.replace("$", scaled)}", more).size == 1
+}
+
+test "against another kind of quantity, the numbers supply what's missing" {
+  code = each(
+    "grad = 1030 * G / 1e5; p_bar = grad * h_m",
+    "sea = 1030 * G / 1e5; oil = 850 * G / 1e5; p_bar = (sea - oil) * h_m; sea / oil > 1",
+    "grads = [1030 * G / 1e5, 850 * G / 1e5]; p_bar = grads[i] * h_m",
+    "p_bar = 1030 * G * LDA / 1e5 + 1",
+    "p_bar = a_bar * (1 + 0.001 * LDA) * max(1, 0.002 * LDA)",
+    "def f(x): return x > 0.9 * MAWP\nf(a_psi); f(a_m); f(a_m3d)",
+    "a_bar = G / 10 * b_kgfcm2; k = G / 10; c_bar = k * d_kgfcm2",
+  )
+
+  expect clashes(code, constants) == []
+}
+
+test "what they supply is one unit, and is never a conversion" {
+  expect clashes("grad = 1030 * G / 1e5; p_bar = grad * h_m; p_psi = grad * h_m", constants)
+    == ["1: assigns bar to psi"]
+  expect clashes("k = G / 100; a_bar = k * b_kgfcm2", constants)
+    == ["1: uses 0.0980665 as the conversion bar/kgfcm2"]
+  expect clashes("a_psi = b_bar * (1 + 0.001 * LDA)", constants)
+    == ["1: uses 2.5 as the conversion psi/bar"]
+  expect clashes("a_bar / b_psi > 0.9 * MAWP", constants)
+    == ["1: compares a pure number with bar/psi"]
+}
+
+test "a scaled constant keeps its unit after it has met one of another kind" {
+  (top, bottom) = ("top = 0.9 * MAWP", "bottom = 1030 * G * LDA / 1e5")
+  code = "{each("{top}; {bottom}", "{bottom}; {top}")}; bottom > top\na_bar > top"
+  expect clashes(code, constants) == ["2: compares psi with bar"]
+}
+
+test "a constant may be a ratio, but a pure one or a conversion only scales its number" {
+  more = "unit pct = 0.01\nsuffix _pct = pct\nconstant CUT = 30 pct\nconstant SAFETY = 1.5"
+  expect clashes("top = 0.9 * CUT; a_pct > top; low = 0.1 * CUT", more) == []
+  expect clashes("a_m3 / b_m3 > 0.9 * CUT", more).size == 1
+  expect clashes("a_m3 / b_bbl > 0.9 * CUT", more).size == 1
+  expect clashes("a_pct > 20 * SAFETY; a_psi > 200 * PSI_PER_BAR", more) == []
 }

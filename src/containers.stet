@@ -114,9 +114,10 @@ fn Checker.common_to(edit self, members: [Operand]) -> Value {
     return :tuple(columns.map(column => Operand { ..column[0], value: @common_to(column) }))
   }
 
-  informative = members.filter(member => not is_bare(member.value))
+  informative =
+    members.filter(member => not is_bare(member.value)).sorted_by(member => is_scaled(member.value))
   first = informative.first() else return :unknown
-  if not informative.all(member => @are_alike(first.value, member.value)) { return :unknown }
+  if not informative.all(member => @seem_alike(first.value, member.value)) { return :unknown }
   var common = first.value
   for member in informative[1..] { common = @shared(common, member.value) }
   common
@@ -124,8 +125,8 @@ fn Checker.common_to(edit self, members: [Operand]) -> Value {
 
 // Returns one field of what may be a record. Its fields share a unit only if that unit is known.
 fn Checker.field_of(edit self, value: Value) -> Value {
-  quantity = quantity_of(value) else return @element_of(value)
-  if @solver.known_unit(quantity) is none { :unknown } else { value }
+  if quantity_of(value) is none { return @element_of(value) }
+  if @has_known_unit(value) { value } else { :unknown }
 }
 
 fn Checker.item(edit self, whole: Operand, index: Node, place: Place) -> Value {

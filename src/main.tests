@@ -1094,6 +1094,19 @@ test "it passes in its own unit, and numbers may supply what another kind needs"
   expect Stdout.out == "0 clashes in 1 script\n"
 }
 
+test "a scaled constant is cited through a variable, and is unknown until it meets its kind" {
+  code = "lim = 0.9 * MAWP\nok = whp_psi < lim\nalto = whp_bar > lim\ngrad = 1030 * G / 1e5"
+  expect run_on_vessel(code, "--units", vessel_constants) == 1
+  expect Stdout.out.contains("a.py:1: lim is psi\n")
+  expect Stdout.out.contains("a.py:4: grad is unknown\n")
+  expect Stdout.out.contains("""
+      `lim` is psi
+        a.py:1: lim = 0.9 * MAWP
+        a.py:1: MAWP is declared on line 26 of the table
+      suggestion: multiply `lim` by 1 / PSI_PER_BAR
+    """)
+}
+
 const clashing = "x = a_bar + b_psi\n"
 const clean = "x = a_bar + b_bar\n"
 

@@ -7,6 +7,9 @@ type Number {
   value: Fraction?,                              // none if it isn't an exact fraction
   factor: Quantity = Quantity.of(Powers.one()),  // what it brings to a product
   own: Quantity? = none,                         // its unit outside a product, if it has a name
+  // if it has a constant with a unit in it by name, its factor with no number read as another
+  constants: Frozen<Quantity>? = none,
+  is_scaled: Bool = false,  // whether it has a number in it too, so that `own` is just guessed
 }
 
 // Returns what a number brings to a product, if it's the value of one of the table's constants.
@@ -90,14 +93,46 @@ fn Checker.is_conversion(edit self, operand: Operand) -> Bool {
     and labels.of_number(@known, value.abs()).any(label => label.is_conversion)
 }
 
-// With a bare number in it the result is bare too, so `200 * PSI_PER_BAR` may be a pressure.
+// With a bare number in it the result is bare too, so `200 * PSI_PER_BAR` may be a pressure. But
+// if it also has a constant in it, as `0.9 * MAWP` has, it's a scaled constant.
 fn Checker.fold(edit self, left: Number, operator: Operator, right: Number, place: Place) -> Value {
-  var factor =
-    @operate(left.factor, operator, right.factor, right.value) else Quantity.of(Powers.one())
-  own = @operate(left.own, operator, right.own, right.value)
-  value = exact_result(left.value, operator, right.value)
-    else return :number(Number { value: none, factor, own })
-  if @as_constant(value, place, is_bare: left.own is none and right.own is none) is some(constant) {
+  var number = Number {
+    value: exact_result(left.value, operator, right.value),
+    factor: @operate(left.factor, operator, right.factor, right.value)
+      else Quantity.of(Powers.one()),
+    own: @operate(left.own, operator, right.own, right.value),
+    constants: @constants_in(left, operator, right, place).map(product => Frozen.of(product)),
+  }
+
+  // `0.9 * MAWP / TEST` is a ratio like any other, if one is in psi and the other in bar.
+  if @is_amount(left) and @is_amount(right) and @known.is_uneven(number.factor.unit) {
+    return :quantity(number.factor)
+  }
+
+  is_bare = left.own is none and right.own is none
+  number.factor = @folded_factor(number, operator, is_bare, place)
+  number.is_scaled = number.constants is not none
+    and number.own?.unknowns.is_one() != true
+    and (is_number(:number(left)) or is_number(:number(right)))
+  if number.is_scaled { number.own = @guess_for(number) }
+  :number(number)
+}
+
+// Returns what the result of some arithmetic brings to a product, which may go by its value.
+fn Checker.folded_factor(
+  edit self,
+  number: Number,
+  operator: Operator,
+  is_bare: Bool,
+  place: Place,
+) -> Quantity {
+  var factor = number.factor
+  value = number.value else return factor
+
+  // `G / 10` converts kgf/cm² to bar, but it's just by chance that `0.3 * MAWP` is LDA's value.
+  is_readable = number.constants is none
+    or (not value.is_whole() and labels.of_number(@known, value).any(label => label.is_conversion))
+  if is_readable and @as_constant(value, place, is_bare) is some(constant) {
     // The 24 in `1 / 24` may still be a count.
     is_same = not value.is_whole() and factor.unit == constant.unit and constant.unknowns.is_one()
     if is_same {
@@ -118,7 +153,7 @@ fn Checker.fold(edit self, left: Number, operator: Operator, right: Number, plac
     factor = @as_plain_factor(value, place)
   }
 
-  :number(Number { value, factor, own })
+  factor
 }
 
 fn Checker.operate(
@@ -150,6 +185,7 @@ fn exact_result(left: Fraction?, operator: Operator, right: Fraction?) -> Fracti
 
 // Returns what an unlabeled variable holds once it's given this number: an unknown to solve for.
 fn Checker.named_number(edit self, number: Number, place: Place) -> Value {
+  if number.is_scaled { return @named_constant(number, place) }
   if number.own is not none { return @noted_value(:number(number), place) }
   own = @fresh()
   @note_number(own, :number(number), place)
@@ -163,6 +199,12 @@ fn Checker.named_number(edit self, number: Number, place: Place) -> Value {
 
 fn is_bare(value: Value) -> Bool { value is :number(Number { own: none, .. }) }
 
+// Returns the value of a number that has to be right if it's used as a conversion.
+fn Checker.checked_value(self, given: Value) -> Fraction? {
+  :number(number) = given else return none
+  if is_bare(given) or @is_scaled_amount(given) { number.value } else { none }
+}
+
 // Notes that an unknown has been given this value, in case it's solved as a conversion.
 fn Checker.note_number(edit self, quantity: Quantity, given: Value, place: Place) {
   is_number = match given {
@@ -173,7 +215,7 @@ fn Checker.note_number(edit self, quantity: Quantity, given: Value, place: Place
 
   if is_number and lone_unknown(quantity) is some(key) { @given_numbers.add(key) }
   if is_number and quantity.identity is some(identity) { @given_numbers.add(identity) }
-  if given is :number(Number { value: some(value), own: none, .. }) {
+  if @checked_value(given) is some(value) {
     @possible_factors.push(WrongFactor { variable: Side { place, quantity }, value })
   }
 }
@@ -233,7 +275,7 @@ fn Checker.note_conversion(edit self, name: Str, place: Place, assigned: Value) 
 // Notes the bare numbers that are given to the name at `place`, if it's declared as a ratio.
 fn Checker.note_declared_ratio(edit self, name: Str, place: Place, given: Operand) {
   for leaf in leaves_of(given) {
-    :number(Number { value: some(value), own: none, .. }) = leaf.value else continue
+    value = @checked_value(leaf.value) else continue
     label = @label_of(name, place) else return
     if not label.is_declared or not @known.is_uneven(label.unit) { return }
     variable = Side { place: leaf.place, quantity: @from_label(name, label, place) }
@@ -250,7 +292,7 @@ fn Checker.wrong_factors(edit self) -> List<WrongFactor> {
   var wrong = List<WrongFactor>()
   var seen = Set<(Place, Text)>()
   for factor in copy @possible_factors {
-    settled = @solver.settle(factor.variable.quantity)
+    settled = @solver.as_ratio(@known.units, factor.variable.quantity)
     if factor.value.is_zero() or not settled.unknowns.is_one() { continue }
     quantity = @solver.by_itself(@known, settled)
     if not @known.is_uneven(quantity.unit)

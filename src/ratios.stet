@@ -55,10 +55,11 @@ fn first_bare_number(operands: [Operand]) -> Operand? {
     .first_where(each => is_bare(each.value) and whole_number(each.value) != 0)
 }
 
-// Besides a bare number, that's one such as `math.pi` or `len(xs)`.
+// Besides a bare number, that's one such as `math.pi`, `len(xs)` or a scaled constant.
 fn is_number(value: Value) -> Bool {
   :number(number) = value else return false
   number.own is none
+    or number.is_scaled
     or (number.value is none and number.factor.unknowns.is_one() and number.factor.unit.is_one())
 }
 
@@ -71,7 +72,9 @@ fn Checker.meet(
   is_number_first: Bool,
 ) -> Value? {
   if [values, numbers].all(each => members_of(each.value) is not none) { return none }
-  nonzero = leaves_of(numbers).filter(number => whole_number(number.value) != 0)
+  nonzero = leaves_of(numbers)
+    .filter(number => whole_number(number.value) != 0)
+    .filter(number => not is_scaled(number.value) or @is_scaled_amount(number.value))
   var pure: Value? = none
   for ratio in leaves_of(values) {
     :quantity(quantity) = ratio.value else continue
@@ -97,15 +100,16 @@ fn Checker.meet(
 fn Checker.check_ratio(edit self, suspect: Suspect) -> Value? {
   if @is_marked(suspect.quantity) or @holds_number(suspect.quantity) { return none }
   @meet_held_field(suspect)
-  ratio = @solver.settle(suspect.quantity)
-  if not ratio.unknowns.is_one() {
-    @suspects.push(suspect)
-    return none
-  }
-
   (meeting, number) = (suspect.meeting, suspect.meeting.number.place)
-  if not @has_to_be_pure(ratio, meeting.number) {
-    if ratio.unit.is_one() { @settle_percentage(ratio, meeting) }
+  ratio = @solver.settle(suspect.quantity)
+  guessed = @solver.as_ratio(@known.units, ratio)
+  if not guessed.unknowns.is_one() or not @has_to_be_pure(guessed, meeting.number) {
+    if not ratio.unknowns.is_one() {
+      @suspects.push(suspect)
+    } else if ratio.unit.is_one() {
+      @settle_percentage(ratio, meeting)
+    }
+
     return none
   }
 
@@ -205,7 +209,8 @@ fn Checker.finish_ratios(edit self) {
   }
 
   for suspect in replace(edit @suspects, []) {
-    ratio = @solver.settle(suspect.quantity)
+    var ratio = @solver.settle(suspect.quantity)
+    if ratio.unknowns.exponents.size > 1 { ratio = @solver.by_guess(ratio) }
     [unknown] = ratio.unknowns.exponents.entry_list() else continue
     factor = numbers.get(unknown.key) else continue
     rest = @noted(Quantity { ..ratio, unknowns: Powers.one() }, suspect.meeting.ratio)
@@ -251,7 +256,7 @@ fn Checker.check_ratios_in_call(
 ) {
   for suspect in suspects {
     own = @solver.unknowns_deeper_than(suspect.quantity, renaming.deeper_than)
-    if not own.all(key => renaming.copies.has(key)) { continue }
+    if not own.all(key => renaming.copies.has(key) or @solver.has_guess(key)) { continue }
     quantity = @in_call(suspect.quantity, call, edit renaming)
     _ = @check_ratio(Suspect { meeting: suspect.meeting, quantity, calls: (call, suspect.calls.0) })
   }

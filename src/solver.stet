@@ -3,7 +3,7 @@
 // Units multiply, so equations between them are linear in their exponents, and this is Gaussian
 // elimination over exact fractions. An equation that contradicts the earlier ones is a clash, and
 // teaches nothing.
-part asides, counts, directions, numerals, plans, worlds
+part asides, counts, directions, guesses, numerals, plans, worlds
 
 import ./evidence { Evidence, Fact, Reason }
 import ./findings { Place }
@@ -90,6 +90,7 @@ pub type Solver {
   rereadings: Set<(Place, Bool)> = Set(),  // each settled number, and whether it was reread
   reread_if_turned: Map<(Place, Int), Bool> = Map(),  // for a wrong-way factor, and a numeral by it
   echoes: Map<Fact, List<Fact>> = Map(),  // by a numeral's fact, those that go if it's a count
+  guesses: Map<Int, List<Quantity>> = Map(),  // for the unknowns that have any
   solving_order: ProofOnly<List<Int>> = proof_only([]),
   reading_order: ProofOnly<List<Int>> = proof_only([]),
 }
@@ -315,7 +316,7 @@ pub fn Solver.equate(
   units: Units,
   left: Quantity,
   right: Quantity,
-  fact: Fact,
+  fact: Fact?,
 ) -> Mismatch? {
   // Units that are the same are never reported.
   claim if result is some(sides) { not units.are_same(sides.left.unit, sides.right.unit) }
@@ -374,7 +375,7 @@ pub fn Solver.equate(
 }
 
 // Takes `ratio` to be 1, and solves that for one of its unknowns.
-fn Solver.solve(edit self, take ratio: Quantity, fact: Fact) {
+fn Solver.solve(edit self, take ratio: Quantity, fact: Fact?) {
   proved require are_unsolved(@unknowns, ratio.unknowns)
   claim identical(@readings, old @readings)
   claim every world: World {
@@ -383,10 +384,10 @@ fn Solver.solve(edit self, take ratio: Quantity, fact: Fact) {
 
   // Choosing the deepest keeps a function's own unknowns out of the solutions for those around it.
   pivot = ratio.unknowns.exponents.entry_list()
-      .max_by(entry => (@unknowns[entry.key].depth, entry.key))
+      .max_by(entry => (@unknowns[entry.key].depth, not @has_guess(entry.key), entry.key))
     else panic("the two sides' unknowns differ")
   ratio.unknowns.multiply_by(pivot.key, pivot.value.negated())
-  ratio.reason = @evidence.note(fact, ratio.reason)
+  if fact is some(line) { ratio.reason = @evidence.note(line, ratio.reason) }
   prove not ratio.unknowns.exponents.has(pivot.key) by {
     ratio.unknowns.has_key(pivot.key)
     difference_is_zero(pivot.value.value(), pivot.value.value())
@@ -438,7 +439,7 @@ pub fn Solver.instantiate(edit self, quantity: Quantity, edit renaming: Renaming
   for key, exponent in resolved.unknowns.exponents {
     if @unknowns[key].depth > renaming.deeper_than {
       unknowns.multiply(
-        renaming.copies.get_or_insert_by(key, () => @fresh(renaming.depth).unknowns),
+        renaming.copies.get_or_insert_by(key, () => @copy_of(key, renaming.depth)),
         exponent,
       )
     } else {

@@ -56,7 +56,9 @@ fn Checker.is_declared_pure(self, quantity: Quantity) -> Bool {
 fn Checker.labeled(edit self, name: Str, place: Place) -> Value? {
   quantity = @from_label(name, try @label_of(name, place), place)
   constant = @known.constants.get(name) else return :quantity(quantity)
-  :number(Number { value: constant.value, factor: quantity, own: quantity })
+  has_unit = not constant.is_conversion and not quantity.unit.is_one()
+  constants = if has_unit { some(Frozen.of(quantity)) } else { none }
+  :number(Number { value: constant.value, factor: quantity, own: quantity, constants })
 }
 
 // Returns the nearest scope that has this variable, or else the script's outermost.
