@@ -1327,6 +1327,48 @@ test "a script that can't be read is named once, and never passes" {
   ]
 }
 
+const psi_check = "def acima(p_psi): return p_psi > 5000\n"
+
+test "a backup copy, or a script that's named like a standard module, hides no clash" {
+  for path in ["fpso/__init__.py", "fpso/util/math.py"] { write(path, "") }
+  for path in ["fpso/limites.py", "fpso/old/fpso/limites.py"] { write(path, psi_check) }
+  write("fpso/alarme.py", "from fpso.limites import acima\nalto = acima(whp_bar)\n")
+  write("fpso/pocos/s.py", "import math\nx = math.fabs(a_bar) + b_psi\n")
+  expect run_on_files("fpso") == 1 and Log.lines == []
+  expect Stdout.out == """
+    fpso/alarme.py:2: passes bar for psi
+        alto = acima(whp_bar)
+      `p_psi` is psi
+        fpso/limites.py:1: p_psi has the suffix _psi
+      `whp_bar` is bar
+        fpso/alarme.py:2: whp_bar has the suffix _bar
+      suggestion: multiply `whp_bar` by PSI_PER_BAR
+        that factor is exactly 129032000000000/8896443230521, or about 14.5038
+
+    fpso/pocos/s.py:2: adds psi to bar
+        x = math.fabs(a_bar) + b_psi
+      `math.fabs(a_bar)` is bar
+        fpso/pocos/s.py:2: a_bar has the suffix _bar
+      `b_psi` is psi
+        fpso/pocos/s.py:2: b_psi has the suffix _psi
+      suggestion: multiply `b_psi` by 1 / PSI_PER_BAR
+        that factor is exactly 8896443230521/129032000000000, or about 0.0689476
+
+    2 clashes in 6 scripts
+
+    """
+}
+
+test "an import that several scripts fit is an error, and every script is still checked" {
+  for path in ["fpso/comum/limites.py", "fpso/backup/limites.py"] { write(path, psi_check) }
+  write("fpso/pocos/alarme.py", "from limites import acima\nalto = acima(whp_bar)\n")
+  expect run_on_files("fpso") == 2 and Stdout.out == "0 clashes in 3 scripts\n"
+  expect Log.lines == [
+    "unitcheck: fpso/pocos/alarme.py:1: several scripts fit the import of limites: "
+      + "fpso/backup/limites.py, fpso/comum/limites.py",
+  ]
+}
+
 test "a disk that fails at any one call gives an error or the right report" {
   paths = ["fpso/a.py", "fpso/b/c.py"]
   for path in paths { write(path, clashing) }
