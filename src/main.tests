@@ -1464,3 +1464,63 @@ test "reaching a drawn script twice changes only how it's shown" (
   exit = run_on_files("--units {prefix}{script} fpso")
   expect moved == (exit, Stdout.out.replace("{prefix}{script}", script))
 }
+
+// Where a drawn module or its importer may be.
+const places: List<Text> = ["fpso", "fpso/a", "fpso/a/b", "fpso/a/b/c", "fpso/old", "fpso/old/a"]
+
+// Each copy of the module has a `top` in the unit of its place.
+const place_units: List<Text> = ["m", "kPa", "bar", "psi", "m^3/d", "m^3/h"]
+
+table Module | dotted: Str     | is_known: Bool {
+  plain      | "limites"       | false
+  packaged   | "comum.limites" | false
+  standard   | "statistics"    | true
+  unchecked  | "json.limites"  | true
+  library    | "scipy"         | true
+}
+
+// Each imports MODULE on its second line, and reads its `top`.
+const import_forms: List<(Text, Text)> = [
+  ("import MODULE", "MODULE.top"),
+  ("import os, MODULE as m", "m.top"),
+  ("from MODULE import top, low", "top"),
+  ("from MODULE import *", "top"),
+  ("from PARENT import LAST", "LAST.top"),
+]
+
+test "an import leads to the nearest script, a known module or the only fit, or else is an error" (
+  has_copy: [Bool; 6],
+  importer: Choice,
+  module: Module,
+  is_package: Bool,
+  has_inits: Bool,
+) {
+  (statement, top) = import_forms[each(0..import_forms.size)]
+  (parent, last) = module.dotted.cut('.')
+  if last is none and statement.contains("PARENT") { return }
+  Fs.files = Map()
+  copies = List.filled_by(6, at => at).filter(at => has_copy[at])
+  ending = "{module.dotted.replace(".", "/")}{if is_package { "/__init__" } else { "" }}.py"
+  for at in copies {
+    write("{places[at]}/{ending}", "top = 1  # unitcheck: top = {place_units[at]}\n")
+    if has_inits and last is not none { write("{places[at]}/{parent}/__init__.py", "") }
+  }
+
+  path = "{places[importer]}/s.py"
+  code = "\n{statement}\n{top} + a_bpd\n".replace("MODULE", module.dotted)
+  write(path, code.replace("PARENT", parent).replace("LAST", last else ""))
+  exit = run_on_files("fpso")
+
+  above = copies.filter(at => path.starts_with("{places[at]}/")).max_by(at => places[at].size)
+  elsewhere: List<Int> = if module.is_known { [] } else { copies }
+  if (above else if elsewhere is [only] { some(only) } else { none }) is some(at) {
+    expect (exit, Log.lines.size) == (1, 0)
+    expect Stdout.out.starts_with("{path}:3: adds bbl/d to {place_units[at]}\n")
+  } else if elsewhere.is_empty() {
+    expect (exit, Log.lines.size) == (0, 0)
+  } else {
+    fits = elsewhere.map(at => "{places[at]}/{ending}").sorted().join(", ")
+    message = "{path}:2: several scripts fit the import of {module.dotted}: {fits}"
+    expect (exit, Log.lines) == (2, ["unitcheck: {message}"])
+  }
+}
