@@ -19,6 +19,7 @@
 11. A folder gets the same report as naming its scripts one by one, in the byte order of their paths below it.
 12. Reaching a script twice never repeats a clash or loses one.
 13. A number that scales a constant never hides a clash between bar and psi.
+14. An import that several scripts fit is followed or is an error, and is never dropped in silence.
 
 ## Other rules
 Names
@@ -117,8 +118,10 @@ Cleaning
 
 Scripts
 - A script has to parse in the Python that the program was built with. One that isn't UTF-8 needs a coding comment, as Python requires.
-- An import leads to a script or an `__init__.py` that's named or is in a named folder. One beside the importer comes first, and a relative import leads only where its dots say, going by the paths as they're named.
-- A script that's reached twice imports and is imported by each of its paths. Where they disagree, the first that isn't a symbolic link decides.
+- An import leads to a script or an `__init__.py` that's named or is in a named folder. A relative import leads only where its dots say. That, and which folders are above a script, go by the paths as they're named, so no relative path is above an absolute one. The standard modules are those of the Python that the program was built with.
+- `from lib import x` means the script `lib/x.py`, unless a nearer `lib` has a variable x. Where several packages fit `lib`, `import lib.x` means the one that has x in it.
+- An import that several scripts fit is an error even if nothing uses it. It's named once for its statement, by that statement's first line.
+- A script that's reached twice imports and is imported by each of its paths. Where they disagree, a symbolic link comes last. Then the one that finds the nearer script decides, and then the first.
 - A script that can't be read is named on standard error, once, and the others are still checked.
 
 Folders

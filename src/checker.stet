@@ -1,10 +1,30 @@
 // Walks through the scripts, and tells the solver which units have to be the same.
-part arithmetic, builtins, calls, changes, cleaning, constants, containers, declared, fields, flow
-part inventory, items, literals, modules, numbers, objects, passes, ratios, stand_ins, variables
+part arithmetic
+part builtins
+part calls
+part catalog
+part changes
+part cleaning
+part constants
+part containers
+part declared
+part fields
+part flow
+part inventory
+part items
+part literals
+part modules
+part numbers
+part objects
+part passes
+part ratios
+part stand_ins
+part variables
 
 import ./evidence { Fact, Reason }
 import ./findings {
-  Action, Clash, Place, Remedy, Side, Source, Variable, Verdict, WrongFactor, WrongWay,
+  Action, Clash, Place, Remedy, Side, Source, UnclearImport, Variable, Verdict, WrongFactor,
+  WrongWay,
 }
 import ./fraction { Fraction }
 import ./labels { Label }
@@ -12,8 +32,8 @@ import ./powers { Powers }
 import ./scoping
 import ./solver { Mismatch, Numeral, Quantity, Renaming, Solver, Trace, Use }
 import ./syntax {
-  Block, Call, Class, Comprehension, Each, Form, Function, FunctionKind, Loop, Node, Operator, Span,
-  Statement,
+  Block, Call, Class, Comprehension, Each, Form, Function, FunctionKind, Import, Loop, Node,
+  Operator, Span, Statement,
 }
 import ./unit_table { UnitTable }
 import ./units { Unit }
@@ -72,6 +92,7 @@ pub data Analysis {
   clashes: List<Clash>,
   wrong_factors: List<WrongFactor>,
   variables: List<Variable>,
+  unclear_imports: List<UnclearImport>,
   solver: Solver,
 }
 
@@ -92,7 +113,13 @@ pub fn analyze(known: UnitTable, sources: [Source], lists_variables: Bool = fals
   }
 
   variables = if lists_variables { checker.inventory() } else { [] }
-  Analysis { clashes: checker.clashes.values(), wrong_factors, variables, solver: checker.solver }
+  Analysis {
+    clashes: checker.clashes.values(),
+    wrong_factors,
+    variables,
+    unclear_imports: catalog.unclear_imports(sources),
+    solver: checker.solver,
+  }
 }
 
 fn Checker.run_scripts(edit self) {

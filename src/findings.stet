@@ -9,12 +9,16 @@ import ./units { Unit }
 pub data Source {
   path: Text,  // as a report shows it
   import_paths: Paths,
+  link_count: Size = 0,  // how many of those, at the end, are symbolic links
   script: Script,
   declarations: List<Declaration> = [],
 }
 
-// Each path by which a script was reached. Where they disagree about an import, the first decides.
+// Each path by which a script was reached. Where two find an import as near, the first decides.
 pub type Paths = List<Text> where it.size > 0
+
+// An import that isn't followed, since it could mean any of the scripts in `fits`.
+pub data UnclearImport { script: Size, line: Size, module: Text, fits: List<Size> }
 
 // An expression in one of the sources.
 pub data Place { script: Size, node: Node }

@@ -41,16 +41,22 @@ fn read_source(known: UnitTable, found: ScriptFile) -> Source {
     fail Unreadable { message: "{file.shown}:{e.line}: {e.message}" }
   }
 
-  Source { path: file.shown, import_paths: found.import_paths, script, declarations: declared }
+  Source {
+    path: file.shown,
+    import_paths: found.import_paths,
+    link_count: found.link_count,
+    script,
+    declarations: declared,
+  }
 }
 
 fn complain(message: Str) -> u8 { io.report(2, "unitcheck: {system.unquoted_line(message)}") }
 
-fn exit_code(named: Size, checked: Size, findings: Size) -> u8 {
-  // Success means that every script was checked, and nothing was found.
-  claim (result == 0) == (checked == named and findings == 0)
+fn exit_code(named: Size, checked: Size, errors: Size, findings: Size) -> u8 {
+  // Success means that every script was checked, with no error, and nothing was found.
+  claim (result == 0) == (checked == named and errors == 0 and findings == 0)
 
-  if checked != named { 2 } else if findings > 0 { 1 } else { 0 }
+  if checked != named or errors > 0 { 2 } else if findings > 0 { 1 } else { 0 }
 }
 
 fn main() -> u8 {
@@ -71,6 +77,7 @@ fn main() -> u8 {
   }
 
   analysis = checker.analyze(known, sources, lists_variables: options.units)
+  for unclear in analysis.unclear_imports { _ = complain(report.of_import(sources, unclear)) }
   paragraphs = report.of_findings(known, sources, analysis)
   summary = "{paragraphs.size.with_noun("clash", "clashes")} in {sources.size.with_noun("script", "scripts")}\n"
   sections = [report.of_variables(known, sources, analysis)] + paragraphs + [summary]
@@ -78,5 +85,6 @@ fn main() -> u8 {
     return complain("the report is incomplete: {e}")
   }
 
-  exit_code(found.scripts.size + found.problems.size, sources.size, paragraphs.size)
+  errors = found.problems.size + analysis.unclear_imports.size
+  exit_code(found.scripts.size, sources.size, errors, paragraphs.size)
 }

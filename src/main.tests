@@ -1298,8 +1298,9 @@ test "an import is followed though one of its ends was first reached by another 
 test "a link that comes first doesn't change what its script imports" {
   write("fpso/limites.py", "TOPO = a_bar\n")
   write("fpso/v3/limites.py", limit_script)
-  write("fpso/v3/alarme.py", "from limites import TOPO\nalto = whp_bar > TOPO\n")
-  file_details.make_symlink("v3/alarme.py", "fpso/atalho.py")
+  script: Path = each("v3/alarme.py", "v3/pocos/alarme.py")
+  write("fpso/{script}", "from limites import TOPO\nalto = whp_bar > TOPO\n")
+  file_details.make_symlink(script, "fpso/atalho.py")
   expect run_on_files("fpso") == 1
   expect Stdout.out
     == alarm_report("fpso/atalho.py", "fpso/v3/limites.py").replace("2 scripts", "3 scripts")
@@ -1434,15 +1435,15 @@ fn scripts_of(files: [DrawnFile]) -> List<Text> {
 test "a drawn folder gets the report of its scripts, named one by one" (files: DrawnFiles) {
   write_drawn(files)
   scripts = scripts_of(files)
-  by_folder = (run_on_files("--units fpso"), Stdout.out)
+  by_folder = (run_on_files("--units fpso"), Stdout.out, Log.lines)
   if scripts.is_empty() {
-    expect by_folder == (2, "0 clashes in 0 scripts\n") and Log.lines.size == 1
+    expect (by_folder.0, by_folder.1) == (2, "0 clashes in 0 scripts\n") and Log.lines.size == 1
     return
   }
 
-  expect Log.lines == []
+  expect Log.lines.all(line => line.contains(".py:1: several scripts fit the import of "))
   expect Stdout.out.ends_with(" in {scripts.size.with_noun("script", "scripts")}\n")
-  expect by_folder == (run_on_files("--units {scripts.join(" ")}"), Stdout.out)
+  expect by_folder == (run_on_files("--units {scripts.join(" ")}"), Stdout.out, Log.lines)
 }
 
 const spellings: List<Text> = ["", "./", "/here/", "../here/", "fpso/../", "/here/./"]

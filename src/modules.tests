@@ -8,8 +8,9 @@ fn clashes(files: [(Str, Str)]) -> List<Text> {
     import_paths: paths.words().map(path => "{path}"),
   })
 
-  analyze(known, sources).clashes
-    .map(clash => "{sources[clash.at.script].path}: {clash.headline(known)}")
+  analysis = analyze(known, sources)
+  analysis.clashes.map(clash => "{sources[clash.at.script].path}: {clash.headline(known)}")
+    + analysis.unclear_imports.map(each => "{sources[each.script].path}: several fit {each.module}")
 }
 
 const limits = "top = a_bar\ndef over(p):\n return p > top"
@@ -41,7 +42,7 @@ test "of two scripts with one name, only the one beside the importer is used" {
     ("y/limits.py", "top = a_s"),
     ("y/a.py", code),
     ("z/a.py", code),
-  ]) == ["y/a.py: adds m to s"]
+  ]) == ["y/a.py: adds m to s", "z/a.py: several fit limits"]
 }
 
 test "scripts may import each other" {
@@ -128,4 +129,38 @@ test "a later path doesn't take an import away from the script that it led to" {
   expect clashes([other, ("x/limits.py", limits), ("a.py", code)]) == ["a.py: adds psi to bar"]
   expect clashes([("x/a.py z/a.py", code), ("z/limits.py", "top = a_psi"), ("x/limits.py", limits)])
     == ["x/a.py: adds psi to bar"]
+}
+
+test "the folders above a script go past the working folder, but not from an absolute path to it" {
+  code = "from limits import top\ntop + a_psi"
+  other = ("old/limits.py", "top = a_psi")
+  expect clashes([("x/a.py", code), ("../../limits.py", limits), other])
+    == ["x/a.py: adds psi to bar"]
+  expect clashes([("/rig/a.py", "import math\nmath.fabs(a_bar) + a_psi"), ("math.py", "")])
+    == ["/rig/a.py: adds psi to bar"]
+}
+
+test "a script's second spelling may find a nearer module than its first" {
+  importer = ("/rig/x/a.py x/a.py", "from limits import top\ntop + a_psi")
+  expect clashes([importer, ("/rig/limits.py limits.py", "top = a_psi"), ("x/limits.py", limits)])
+    == ["/rig/x/a.py: adds psi to bar"]
+}
+
+test "a nearer module's variable comes before a script of that name, if it has one" {
+  copies = [("old/lib/top.py", ""), ("new/lib/top.py", "")][..each(1, 2)]
+  files = [("a.py", "from lib import top\ntop + a_psi"), ("lib.py", limits)][..] + copies
+  expect clashes(files) == ["a.py: adds psi to bar"]
+
+  importer = ("lib/a.py", "from lib import limits\nlimits.top + a_psi")
+  expect clashes([importer, ("lib/lib.py", ""), ("lib/limits.py", limits)])
+    == ["lib/a.py: adds psi to bar"]
+}
+
+test "of several packages with one name, an import means the one that has its script" {
+  inner = (each("y/lib/sub/m.py", "y/lib/sub/m/__init__.py"), "")
+  packages = [("x/lib/__init__.py", "top = a_psi"), ("y/lib/__init__.py", limits), inner]
+  expect clashes([("a.py", "import lib.sub.m\nlib.top + a_psi")][..] + packages)
+    == ["a.py: adds psi to bar"]
+  expect clashes([("a.py", "import lib.gone\nlib.top + a_psi")][..] + packages)
+    == ["a.py: several fit lib"]
 }

@@ -5,7 +5,9 @@ import ./conversions { Step }
 import ./evidence { Evidence, Reason }
 import ./fraction { Fraction }
 import ./labels
-import ./findings { Clash, Place, Remedy, Side, Source, Variable, WrongFactor, WrongWay, unit_text }
+import ./findings {
+  Clash, Place, Remedy, Side, Source, UnclearImport, Variable, WrongFactor, WrongWay, unit_text,
+}
 import ./powers { Powers }
 import ./unit_table { UnitTable }
 import ./units { Unit }
@@ -39,6 +41,12 @@ pub fn of_variables(known: UnitTable, sources: [Source], analysis: Analysis) -> 
   writer = Writer { known, sources, evidence: analysis.solver.evidence }
   variables = analysis.variables.sorted_by(variable => writer.position(variable.place))
   paragraph(Set.of(variables.map(variable => writer.variable(variable))).keys())
+}
+
+pub fn of_import(sources: [Source], unclear: UnclearImport) -> Text {
+  fits = unclear.fits.map(script => sources[script].path).join(", ")
+  location = "{sources[unclear.script].path}:{unclear.line}"
+  "{location}: several scripts fit the import of {unclear.module}: {fits}"
 }
 
 fn Writer.variable(self, variable: Variable) -> Text {

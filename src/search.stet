@@ -6,7 +6,7 @@ import system
 import ./findings { Paths }
 
 pub data Location { path: Path, shown: Text }
-pub data ScriptFile { location: Location, import_paths: Paths }
+pub data ScriptFile { location: Location, import_paths: Paths, link_count: Size }
 
 // Each problem is a message about a folder that has no scripts, or may have some that weren't seen.
 pub data Found { scripts: List<ScriptFile>, problems: List<Text> }
@@ -122,5 +122,6 @@ fn as_one(reaches: [Reach]) -> ScriptFile {
   ScriptFile {
     location: Location { path: readable.location.path, shown: reaches[0].location.shown },
     import_paths: links_last.map(reach => reach.location.shown),
+    link_count: reaches.count(reach => reach.file != reach.entry),
   }
 }

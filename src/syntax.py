@@ -12,7 +12,7 @@ import warnings
 from decimal import Decimal
 
 from stet import Call, Class, Clause, Comment, Comprehension, Each, Equality, Expression, Form, Function
-from stet import FunctionKind, Keyword, Loop, Operator, Parameter, Script, Span, Statement, Unparsable
+from stet import FunctionKind, Import, Keyword, Loop, Operator, Parameter, Script, Span, Statement, Unparsable
 
 # Python warns about things such as "\d" in a string, which have nothing to do with units.
 warnings.simplefilter("ignore")
@@ -53,7 +53,9 @@ def parse(source):
         translator = Translator()
         body = translator.block(ast.parse(text).body)
         reassigned = [name for name, count in translator.assignments.items() if count > 1]
-        return Script(text.split("\n"), translator.expressions, translator.blocks, body, reassigned, comments(text))
+        standard = sorted({each.module.partition(".")[0] for each in translator.imports} & sys.stdlib_module_names)
+        tree = translator.expressions, translator.blocks, body
+        return Script(text.split("\n"), *tree, reassigned, comments(text), translator.imports, standard)
     except SyntaxError as error:
         raise Unparsable(error.lineno or None, valid(error.msg))
     except UnicodeDecodeError as error:
@@ -129,6 +131,8 @@ class Translator:
         self.global_names = []
         self.assignments = collections.Counter()
         self.submodules = set()  # `import a.b.c` makes a.b and a.b.c modules
+        self.imports = []
+
     def block(self, nodes):
         self.blocks.append(self.sequence(nodes))
         return len(self.blocks) - 1
@@ -184,9 +188,12 @@ class Translator:
                 defined = self.add(node, Form.class_(Class(self.each(bases), self.each(fields), self.block(body))))
                 return [Statement.assign([self.add(node, Form.variable(name))], defined)]
             case ast.Import(aliases):
+                self.imports += [Import(node.lineno, alias.name, []) for alias in aliases]
                 return [self.import_module(alias) for alias in aliases]
             case ast.ImportFrom(module, aliases, level):
-                return [self.import_member("." * level + (module or ""), alias) for alias in aliases]
+                dotted = "." * level + (module or "")
+                self.imports.append(Import(node.lineno, dotted, [alias.name for alias in aliases]))
+                return [self.import_member(dotted, alias) for alias in aliases]
             case ast.Global(names) | ast.Nonlocal(names):
                 self.outer_names += names
                 self.global_names += names if isinstance(node, ast.Global) else []

@@ -14,7 +14,12 @@ pub data Script {
   body: Block,
   reassigned: List<Text>,   // the names that are assigned or imported in more than one place
   comments: List<Comment>,  // just those that have `unitcheck:` in them
+  imports: List<Import>,
+  standard_modules: List<Text>,  // the outermost names in those that are Python's own
 }
+
+// `names` is what follows `from module import`, and is empty for `import module`.
+pub data Import { line: Size, module: Text, names: List<Text> }
 
 // `text` runs from the first # to the end of the line.
 pub data Comment { line: Size, text: Text, is_alone: Bool }
