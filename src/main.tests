@@ -1107,6 +1107,49 @@ test "a scaled constant is cited through a variable, and is unknown until it mee
     """)
 }
 
+test "what's read or stored by key has the dictionary's unit, unless the key has a label" {
+  code = """
+    limites_psi = \{"P-1": 5000}
+    a = whp_bar > limites_psi["P-1"]
+    b = whp_bar > limites_psi.get(poco)
+    limites_psi["P-1"] = a_bar
+    c = whp_psi > limites_psi["P-1"]
+    d = whp_bar > limites_psi["topo_bar"]
+    """
+  expect run_on_vessel(code) == 1
+  expect Stdout.out == """
+    a.py:2: compares psi with bar
+        a = whp_bar > limites_psi["P-1"]
+      `whp_bar` is bar
+        a.py:2: whp_bar has the suffix _bar
+      `limites_psi["P-1"]` is psi
+        a.py:2: limites_psi has the suffix _psi
+      suggestion: multiply `limites_psi["P-1"]` by 1 / PSI_PER_BAR
+        that factor is exactly 8896443230521/129032000000000, or about 0.0689476
+
+    a.py:3: compares psi with bar
+        b = whp_bar > limites_psi.get(poco)
+      `whp_bar` is bar
+        a.py:3: whp_bar has the suffix _bar
+      `limites_psi.get(poco)` is psi
+        a.py:3: limites_psi has the suffix _psi
+      suggestion: multiply `limites_psi.get(poco)` by 1 / PSI_PER_BAR
+        that factor is exactly 8896443230521/129032000000000, or about 0.0689476
+
+    a.py:4: assigns bar to psi
+        limites_psi["P-1"] = a_bar
+      `limites_psi["P-1"]` is psi
+        a.py:4: limites_psi has the suffix _psi
+      `a_bar` is bar
+        a.py:4: a_bar has the suffix _bar
+      suggestion: multiply `a_bar` by PSI_PER_BAR
+        that factor is exactly 129032000000000/8896443230521, or about 14.5038
+
+    3 clashes in 1 script
+
+    """
+}
+
 const clashing = "x = a_bar + b_psi\n"
 const clean = "x = a_bar + b_bar\n"
 
