@@ -18,7 +18,7 @@
 10. A comment that's refused never lets its script pass as clean.
 11. A folder gets the same report as naming its scripts one by one, in the byte order of their paths below it.
 12. Reaching a script twice never repeats a clash or loses one.
-13. A number that scales a constant never hides a clash between bar and psi.
+13. A number that scales a constant, or the way a dictionary's key is written, never hides a clash between bar and psi.
 14. An import that several scripts fit is followed or is an error, and is never dropped in silence.
 
 ## Other rules
@@ -83,7 +83,9 @@ Variables
 - An `except` block sees the variables as they were before its `try`.
 - An attribute has one unit in all instances of its class, and so does an outer variable that a function reads or sets.
 - A property takes what its setter does, or else the unit that it gives.
-- An unlabeled key, or an unlabeled attribute of an object whose class isn't known, is unknown each time it's read, unless it's pure as above.
+- What's read or stored by key has the dictionary's unit, unless the key is a text with a label. That goes for `get`, `pop` and `setdefault` too, and for the entries of a `{…}` that's assigned to the dictionary or given to its `update`.
+- A dictionary's label follows it through assignments, calls and attributes, but an unlabeled variable that holds it may be converted in place. A frame that only has a unit because some of its columns met one gives none to a key that's written out.
+- Any other unlabeled key, or an unlabeled attribute of an object whose class isn't known, is unknown each time it's read, unless it's pure as above.
 - So is a field of what may be a record, as in `row[0]`, `line[8:16]` or `float(line[8:])`, unless the whole is known to have one unit. An index that moves with a loop passes over items of one unit.
 - A list or a tuple may mix units until it's summed, sorted without a key, given to a labeled name, or compared with or subtracted from something of one unit.
 - Replacing or removing a list's member at a fixed position is followed exactly. A loop that stores what it made of a member, as in `xs[i] = xs[i] * k`, converts all the members of that unit.
@@ -95,7 +97,7 @@ Loops
 - A pass skips a branch that its item's literals rule out, as in `if unit == "bar"`, `if i in (0, 1)` or `if not is_metric`. Under any other condition, every item may take either branch.
 - A slice with fixed bounds has just the members that it selects. A loop treats a member that may have been replaced or removed as unknown, while a `sum` or a comparison still counts it.
 - Where such loops nest and would take over 1,000 passes, each item of each is still checked, but not each combination of them.
-- A function is checked again for each mixed list that it's given, so a loop or a `sum` in it sees the items. The values of a dictionary, and of `*args`, are unknown.
+- A function is checked again for each mixed list that it's given, so a loop or a `sum` in it sees the items. The values of an unlabeled dictionary, and of `*args`, are unknown.
 
 Reports
 - If turning one factor over would make the sides agree, the suggestion is just to do that. The factor has to be one of the table's conversions, by name or value, or its product's only bare number. Of several, the last written is named, and a product remembers six.

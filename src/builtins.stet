@@ -237,14 +237,7 @@ fn Checker.call_method(
   place: Place,
 ) -> Value {
   given = arguments.positional
-  if name is "get" | "pop" | "setdefault"
-      and given.first() is some(key)
-      and @form(key.place.node) is :text(text) {
-    value = @keyed(owner, text, place)
-    if value is :unknown { return value }
-    return @or_else(Operand { value, place: key.place }, given[1..])
-  }
-
+  if @call_by_key(owner, name, given, place) is some(value) { return value }
   if @rearrange(owner, name, given) is some(removed) { return removed }
   is_addition = name is "append" | "insert" | "extend"
     or (name == "add" and members_of(owner.value) is not none)

@@ -10,16 +10,17 @@ fn Checker.assign_item(edit self, container: Node, index: Node, place: Place, op
   if @fields.reads.get(place) is some(field) { @note_given(copy field.key, operand.value) }
   @renew_field(place, operand)
   column = @column_named(whole, index)
-  is_keyed = @form(index) is :text(_) or column is not none
+  is_keyed = @is_labeled_key(@place(index)) or column is not none
   if column is some(key) { @note_declared_ratio(key, place, operand) }
   if not is_keyed { @note_given_to(whole.place, operand) }
-  if is_keyed or @is_labeled(whole.place) { return @require_same(:assign, target, operand) }
+  if is_keyed or @is_under_label(whole.place) { return @require_same(:assign, target, operand) }
 
   members = members_of(whole.value) else {
     if @mismatch(target, operand) is not none { @update(container, :unknown) }
     return
   }
 
+  if @form(index) is :text(_) { return }
   if whole.value is :tuple(_) and index_in(members, @position_of(index)) is some(at) {
     @forget([members[at]])
     added = Operand { value: @noted_value(operand.value, place), place: operand.place }

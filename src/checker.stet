@@ -1,25 +1,7 @@
 // Walks through the scripts, and tells the solver which units have to be the same.
-part arithmetic
-part builtins
-part calls
-part catalog
-part changes
-part cleaning
-part constants
-part containers
-part declared
-part fields
-part flow
-part inventory
-part items
-part literals
-part modules
-part numbers
-part objects
-part passes
-part ratios
-part stand_ins
-part variables
+part arithmetic, builtins, calls, catalog, changes, cleaning, constants, containers, declared
+part fields, flow, inventory, items, keys, literals, modules, numbers, objects, passes, ratios
+part stand_ins, variables
 
 import ./evidence { Fact, Reason }
 import ./findings {
@@ -32,8 +14,8 @@ import ./powers { Powers }
 import ./scoping
 import ./solver { Mismatch, Numeral, Quantity, Renaming, Solver, Trace, Use }
 import ./syntax {
-  Block, Call, Class, Comprehension, Each, Form, Function, FunctionKind, Import, Loop, Node,
-  Operator, Span, Statement,
+  Block, Call, Class, Comprehension, Each, Form, Function, FunctionKind, Import, Keyword, Loop,
+  Node, Operator, Span, Statement,
 }
 import ./unit_table { UnitTable }
 import ./units { Unit }
@@ -74,6 +56,8 @@ type Checker {
   survey: Survey? = none,  // if this run is only to find more of them
   marked: Set<Int> = Set(),  // the unknowns that have met a value that's straight from its label
   given_numbers: Set<Int> = Set(),  // the unknowns that have been given a number other than zero
+  labeled_wholes: Set<Int> = Set(),  // the unknowns that have been given a labeled value
+  entries: Map<Place, List<Operand>> = Map(),  // what each `{…}` has under its unlabeled keys
   fields: Fields = Fields {},
   sightings: List<Sighting> = [],
   items: List<Item> = [],
@@ -224,14 +208,7 @@ fn Checker.evaluate(edit self, node: Node) -> Operand {
       if is_spread { @joined(members.map(shallow)) } else { tuple_of(members) }
     }
     :starred(inner) => @evaluate(inner).value
-    :dictionary(entries) => {
-      for entry in entries {
-        (key, entered) = (@evaluate(entry.name), @evaluate(entry.value))
-        if @form(entry.name) is :text(_) { @require_label(:assign, key.place, entered) }
-      }
-
-      :unknown
-    }
+    :dictionary(entries) => @dictionary(entries, place)
     :item(container, index) => @item(@evaluate(container), index, place)
     :slice(container, bounds) => {
       _ = @evaluate_all(bounds)
@@ -307,6 +284,7 @@ fn Checker.require_same(
   right: Operand,
   at: Place? = none,
 ) {
+  if action is :assign | :pass { @give_whole(action, left, right) }
   if members_of(right.value) is some(members) {
     if quantity_of(left.value) is none { return }
     if @as_guessed(left.value) is none {

@@ -149,12 +149,6 @@ fn Checker.item(edit self, whole: Operand, index: Node, place: Place) -> Value {
   if @is_mask(index) { @element_of(container) } else { @field_of(container) }
 }
 
-fn Checker.keyed(edit self, whole: Operand, key: Str, place: Place) -> Value {
-  if @labeled(key, place) is some(value) { return value }
-  @note_field(whole, key, place)
-  :unknown
-}
-
 // Returns the labeled key of df.loc[rows, "whp_bar"].
 fn Checker.column_named(self, whole: Operand, index: Node) -> Text? {
   key = try @column_at(whole, index)

@@ -208,3 +208,19 @@ test "however a key is written, its value has the dictionary's unit, or else the
     }
   }
 }
+
+test "a frame whose unit only comes from some of its columns gives none to the others" {
+  opening = each(
+    "for name in names: df[name] > a_bar",
+    "def f(d):\n for name in names: d[name] > a_bar\nf(df)",
+    "def f():\n d = read()\n for name in names: d[name] > a_bar\n return d\ndf = f()",
+    "df = \{}\nfor name in names: df[name] = a_bar",
+  )
+
+  expect clashes("{opening}\ndf['depth'] + b_m; df.get(key) + b_m; df['t'] = c_s") == []
+}
+
+test "an unlabeled copy of a dictionary may be converted in place, by any key" {
+  key = keys[each(0..keys.size)]
+  expect clashes("x = limits_psi.copy(); x[{key}] /= PSI_PER_BAR; x[{key}] > a_bar") == []
+}

@@ -1,0 +1,83 @@
+// Dictionaries. What's under a key has the key's label, or else the dictionary's.
+part of checker
+
+fn Checker.dictionary(edit self, entries: [Keyword], place: Place) -> Value {
+  var unlabeled = List<Operand>()
+  for entry in entries {
+    (key, entered) = (@evaluate(entry.name), @evaluate(entry.value))
+    if @form(entry.name) is :text(_) { @require_label(:assign, key.place, entered) }
+    if not @is_labeled_key(key.place)
+        and not is_bare(entered.value)
+        and entered.value is not :text {
+      unlabeled.push(entered)
+    }
+  }
+
+  if not unlabeled.is_empty() { @entries[place] = unlabeled }
+  :unknown
+}
+
+fn Checker.is_labeled_key(self, key: Place) -> Bool {
+  @form_at(key) is :text(_) and @is_labeled(key)
+}
+
+// Says whether this code is a labeled name or key, or is anything that's under one.
+fn Checker.is_under_label(self, place: Place) -> Bool {
+  :item(container, index) = @form_at(place) else return @is_labeled(place)
+  @is_labeled_key(Place { ..place, node: index })
+    or @is_under_label(Place { ..place, node: container })
+}
+
+// Says whether a value as a whole has its unit from a label. A frame hasn't if it only got one from
+// some columns, as in `for name in names: df[name] > top_bar`, and its other columns may differ.
+fn Checker.is_labeled_whole(self, value: Value) -> Bool {
+  :quantity(quantity) = value else return false
+  if lone_unknown(quantity) is some(key) { return @labeled_wholes.has(key) }
+  quantity.unknowns.is_one()
+    and (quantity.is_marked or @solver.evidence.has_declaration(quantity.reason))
+}
+
+// Follows a dictionary into what it's assigned to or passed for.
+fn Checker.give_whole(edit self, action: Action, target: Operand, given: Operand) {
+  if target.value is :quantity(quantity)
+      and lone_unknown(quantity) is some(key)
+      and @is_labeled_whole(given.value) {
+    @labeled_wholes.add(key)
+  }
+
+  if action is :assign and @is_labeled_whole(target.value) {
+    for entry in copy @entries.get(given.place) else [] { @require_same(action, target, entry) }
+  }
+}
+
+fn Checker.keyed(edit self, whole: Operand, key: Str, place: Place) -> Value {
+  if @labeled(key, place) is some(value) { return value }
+  if @is_labeled_whole(whole.value) { return whole.value }
+  @note_field(whole, key, place)
+  :unknown
+}
+
+// Calls a method that reads or stores by key. Returns none for any other.
+fn Checker.call_by_key(
+  edit self,
+  owner: Operand,
+  method: Str,
+  given: [Operand],
+  place: Place,
+) -> Value? {
+  first = try given.first()
+  if method == "update" and @form_at(first.place) is :dictionary(_) {
+    @give_whole(:assign, owner, first)
+    return :unknown
+  }
+
+  if method is not "get" | "pop" | "setdefault" { return none }
+  :text(key) = @form_at(first.place) else {
+    return if @is_labeled_whole(owner.value) { @or_else(owner, given[1..]) } else { none }
+  }
+
+  value = @keyed(owner, key, place)
+  if value is :unknown { return value }
+  labeled = if @is_labeled(first.place) { first.place } else { owner.place }
+  @or_else(Operand { value, place: labeled }, given[1..])
+}
