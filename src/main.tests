@@ -1150,6 +1150,38 @@ test "what's read or stored by key has the dictionary's unit, unless the key has
     """
 }
 
+test "stripping a text or replacing its decimal comma keeps the unit, and other changes don't" {
+  code = """
+    a = float(row["p_bar"].strip().replace(",", ".")) > top_psi
+    b = df["p_bar"].str.replace(",", ".").astype(float) > top_psi
+    c = float(row["p_psi"].replace(".", "").replace(",", ".")) > top_psi
+    coluna_psi = coluna_bar.replace("bar", "psi")
+    """
+  expect run_on_vessel(code) == 1
+  expect Stdout.out == """
+    a.py:1: compares psi with bar
+        a = float(row["p_bar"].strip().replace(",", ".")) > top_psi
+      `float(row["p_bar"].strip().replace(",", "."))` is bar
+        a.py:1: p_bar has the suffix _bar
+      `top_psi` is psi
+        a.py:1: top_psi has the suffix _psi
+      suggestion: multiply `top_psi` by 1 / PSI_PER_BAR
+        that factor is exactly 8896443230521/129032000000000, or about 0.0689476
+
+    a.py:2: compares psi with bar
+        b = df["p_bar"].str.replace(",", ".").astype(float) > top_psi
+      `df["p_bar"].str.replace(",", ".").astype(float)` is bar
+        a.py:2: p_bar has the suffix _bar
+      `top_psi` is psi
+        a.py:2: top_psi has the suffix _psi
+      suggestion: multiply `top_psi` by 1 / PSI_PER_BAR
+        that factor is exactly 8896443230521/129032000000000, or about 0.0689476
+
+    2 clashes in 1 script
+
+    """
+}
+
 const clashing = "x = a_bar + b_psi\n"
 const clean = "x = a_bar + b_bar\n"
 
