@@ -1,7 +1,9 @@
 import ./samples
 
 // The imports share the first line, so they don't move the line numbers.
-fn clashes(code: Str) -> List<Text> { samples.clashes("import numpy as np, pandas as pd; {code}") }
+fn clashes(code: Str) -> List<Text> {
+  samples.clashes("import re, numpy as np, pandas as pd; {code}")
+}
 
 // `$` stands for the data, and `?` for another value that needs its unit.
 const steps: List<Text> = [
@@ -44,6 +46,16 @@ const steps: List<Text> = [
   "np.sort($)",
   "pd.concat([$])",
   "$.groupby(wells).last()",
+  "float($.strip())",
+  "float($.lstrip(' ').rstrip('\\n'))",
+  "float($.replace('.', '').replace(',', '.'))",
+  "float(str($).replace(',', '.', 1))",
+  "float(re.sub(',', '.', $))",
+  "$.str.strip().astype(float)",
+  "$.astype(str).str.replace(',', '.', regex=False).astype(float)",
+  "pd.to_numeric($.str.replace(pat=',', repl='.'))",
+  "$.str.replace(r'[\\s\\.]+', '', regex=True)",
+  "$.replace(',', '.', regex=True)",
 ]
 
 const uses: List<Text> = [
@@ -160,4 +172,32 @@ test "a call that only has a step's name isn't one" {
     "import pump; a_m = {call.replace("$", "q_m3h")}; b_ft = {call.replace("$", "q_bpd")}"
   ) == []
   expect clashes("a_bar = float(line.replace('P', '')); b_m = float(line.replace('D', ''))") == []
+}
+
+const separators: List<Text> = ["','", "'.'", "' '", "', '", "'\\xa0'"]
+const other_texts: List<Text> = ["'bar'", "'0'", "'-'", "',0'", "'+'"]
+
+test "a replacement keeps the unit just if it only swaps or removes commas, points or spaces" {
+  route = each(
+    "x = row['p_bar'].replace(ARGUMENTS)",
+    "x = df.p_bar.str.replace(ARGUMENTS)",
+    "x = re.sub(ARGUMENTS, a_bar)",
+    "def f(text): return float(text.strip().replace(ARGUMENTS))\nf(a_m); x = f(a_bar)",
+  )
+
+  for before in separators + other_texts + ["''"] {
+    for after in separators + other_texts + ["''"] {
+      is_kept = separators.has(before) and (separators.has(after) or after == "''")
+      code = "\n{route.replace("ARGUMENTS", "{before}, {after}")}\nx > b_psi"
+      expect (code, clashes(code).size) == (code, if is_kept { 1 } else { 0 })
+    }
+  }
+}
+
+test "any other change to a text leaves its unit unknown" {
+  change = each("upper()", "split(',')", "zfill(5)", "removesuffix('0')", "format(n)")
+  expect clashes("a_bar.{each("", "str.")}{change} > b_psi") == []
+  other =
+    each(".len()", "[0]", ".get(0)", ".pad(5)", ".replace(a, b)", ".replace(pat='0', repl='')")
+  expect clashes("a_bar.str{other} > b_psi") == []
 }
