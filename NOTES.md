@@ -18,7 +18,7 @@
 10. A comment that's refused never lets its script pass as clean.
 11. A folder gets the same report as naming its scripts one by one, in the byte order of their paths below it.
 12. Reaching a script twice never repeats a clash or loses one.
-13. A number that scales a constant, or the way a dictionary's key is written, never hides a clash between bar and psi.
+13. A number that scales a constant, the way a dictionary's key is written, or a decimal comma never hides a clash between bar and psi.
 14. An import that several scripts fit is followed or is an error, and is never dropped in silence.
 
 ## Other rules
@@ -112,6 +112,7 @@ Calls
 
 Cleaning
 - A step that only drops, fills, orders, selects, smooths or repackages values keeps the unit, as does a mean, sum, minimum or maximum after `rolling`, `resample` or `groupby`. src/cleaning.stet lists the steps. A `count` has an unknown unit.
+- `strip`, `lstrip` and `rstrip` keep the unit, whatever they strip. So does a `replace` or a `re.sub` that only swaps or removes commas, points or white space, if both its texts are written out. That also goes for a column's `.str`, and for `str(x)` unless a comma is put in, as for printing.
 - The key of `df.loc[rows, "whp_bar"]` is a label, whether it's read or assigned.
 - `add`, `sub`, `gt`, `ge`, `lt`, `le`, `eq`, `ne` and `between` are checked like their operators.
 - `mul` and `div` work like their operators.
@@ -149,6 +150,7 @@ Known limits
   - A fixed position of a parameter, as in `def drop(xs): return xs[-1] - xs[0]`.
   - An unlabeled column or key, after `df["x"] = df["p_bar"]`.
   - An object or a function that's passed as an argument, as to `map` or `apply`, and what's passed by `*args`.
+  - A decimal comma that's replaced in another way, as by `replace(COMMA, ".")`, `translate` or `locale.atof`.
   - A product with a comparison, as in `p_bar * (p_bar > 0)`, and what `in` searches, unless it's written out.
   - In an `except` or a `finally`, what the `try` had set before it was left.
   - A ratio that has two named numbers in it, or one that's named in the ratio's own function, as in `k = 1.1; return p * k / top > 1`.

@@ -106,10 +106,8 @@ fn Checker.call_builtin(edit self, called: Builtin?, arguments: Arguments, place
   has_key = @keyword(arguments, "key") is not none
   match builtin {
     :copies_list => slice_of(first.value)
-
-    // A slice that's one number is a field of a line of text.
-    :parses if @form_at(first.place) is :slice(_, _) => @field_of(@as_array(first.value))
-    :keeps_unit | :parses => @as_array(first.value)
+    :keeps_unit => @as_array(first.value)
+    :parses => @parsed(first)
     :cleans(parameters) => @require_of_arguments(:choose, first, arguments, parameters)
 
     // Along another axis, the parts stay columns of their own.
@@ -188,6 +186,12 @@ fn Checker.call_builtin(edit self, called: Builtin?, arguments: Arguments, place
   }
 }
 
+// A slice that's one number is a field of a line of text.
+fn Checker.parsed(edit self, text: Operand) -> Value {
+  value = @as_array(text.value)
+  if @form_at(text.place) is :slice(_, _) { @field_of(value) } else { value }
+}
+
 // With `axis=1`, each of a list's members is taken by itself.
 fn Checker.is_along_later_axis(self, arguments: Arguments) -> Bool {
   @keyword(arguments, "axis") is some(axis)
@@ -237,6 +241,8 @@ fn Checker.call_method(
   place: Place,
 ) -> Value {
   given = arguments.positional
+  if @tidied(place) is not none { return @parsed(owner) }
+  if name == "sub" and @substituted(place, given) is some(text) { return @parsed(text) }
   if @call_by_key(owner, name, given, place) is some(value) { return value }
   if @rearrange(owner, name, given) is some(removed) { return removed }
   is_addition = name is "append" | "insert" | "extend"

@@ -153,7 +153,7 @@ fn Checker.labeled_result(edit self, place: Place) -> Value? {
 fn Checker.call(edit self, call: Call, place: Place) -> Value {
   var owner: Operand? = none
   callee = if @form(call.callee) is :attribute(node, name) {
-    evaluated = @evaluate_owner(node, name)
+    evaluated = @evaluate_owner(@tidied(place) else node, name)
     owner = evaluated
     @attribute(evaluated.value, name, @place(call.callee))
   } else {

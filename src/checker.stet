@@ -1,7 +1,7 @@
 // Walks through the scripts, and tells the solver which units have to be the same.
 part arithmetic, builtins, calls, catalog, changes, cleaning, constants, containers, declared
 part fields, flow, inventory, items, keys, literals, modules, numbers, objects, passes, ratios
-part stand_ins, variables
+part stand_ins, tidying, variables
 
 import ./evidence { Fact, Reason }
 import ./findings {

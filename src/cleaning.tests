@@ -201,3 +201,13 @@ test "any other change to a text leaves its unit unknown" {
     each(".len()", "[0]", ".get(0)", ".pad(5)", ".replace(a, b)", ".replace(pat='0', repl='')")
   expect clashes("a_bar.str{other} > b_psi") == []
 }
+
+test "tidying ties no two fields of a line together, nor two numbers that are being printed" {
+  expect clashes("a_bar = float(line[:8].replace(',', '.')); b_m = float(line[8:].strip())") == []
+  expect clashes("str(a_bar).replace('.', ',') + gap + str(b_m).replace('.', ',')") == []
+}
+
+test "a water cut with a decimal comma is still one value" {
+  read = each("float(row['cut'].strip())", "df.cut.str.replace(',', '.').astype(float)")
+  expect clashes("{read} < 0.5\na_m3d = b_bpd * {read}") == ["2: assigns bbl/d to m^3/d"]
+}

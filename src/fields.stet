@@ -76,6 +76,7 @@ fn Checker.read_behind(self, place: Place) -> Place? {
       others = [left, right].filter(node => not @is_unitless_literal(Place { ..place, node }))
       if others.size == 1 { others } else { [] }
     }
+    :call(_) if @tidied(place) is some(text) => [text]
     :call(call) => {
       callee = Place { ..place, node: call.callee }
       if not keeps_unit(try method_named(try @name_at(callee))) { return none }

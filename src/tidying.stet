@@ -1,0 +1,49 @@
+// Numbers that are still text. Stripping one, or replacing its commas, points or spaces, keeps its
+// unit. Any other change to a text leaves that unknown.
+part of checker
+
+// Returns the code whose text a method's call only tidies.
+fn Checker.tidied(self, place: Place) -> Node? {
+  :call(call) = @form_at(place) else return none
+  :attribute(owner, method) = @form_at(Place { ..place, node: call.callee }) else return none
+  replacement = if method == "replace" { @new_separator(call, place) } else { none }
+  if replacement is none and method is not "strip" | "lstrip" | "rstrip" { return none }
+  match @form_at(Place { ..place, node: owner }) {
+    :attribute(column, "str") => column
+
+    // `str(p_bar).replace(".", ",")` is for printing, and may be joined to any other text.
+    :call(inner)
+      if inner.arguments is [value]
+        and @form_at(Place { ..place, node: inner.callee }) is :variable("str")
+        and replacement != "," => value
+    else => owner
+  }
+}
+
+// Returns the text in `re.sub(",", ".", text)`, if that only tidies it.
+fn Checker.substituted(self, place: Place, given: [Operand]) -> Operand? {
+  :call(call) = @form_at(place) else return none
+  if @new_separator(call, place) is none { none } else { copy given.get(2) }
+}
+
+// Returns what a call puts in, if it only swaps or removes separators. Its pattern may be a regular
+// expression, such as `[.\s]+`.
+fn Checker.new_separator(self, call: Call, place: Place) -> Text? {
+  pattern = (try @text_argument(call, place, 0, "pat")).replace(`\s`, " ")
+  replacement = try @text_argument(call, place, 1, "repl")
+  is_tidying = pattern.char_list().any(is_separator)
+    and pattern.char_list().all(c => is_separator(c) or c is '\\' | '[' | ']' | '|' | '+' | '*')
+    and replacement.char_list().all(is_separator)
+  if is_tidying { replacement } else { none }
+}
+
+// Spreadsheets group digits with a space that doesn't break.
+fn is_separator(c: Char) -> Bool { c is ',' | '.' | '\u{a0}' | '\u{202f}' or c.is_space() }
+
+// Returns an argument that's written out as a text.
+fn Checker.text_argument(self, call: Call, place: Place, position: Size, name: Str) -> Text? {
+  keyword =
+    call.keywords.first_where(each => @name_at(Place { ..place, node: each.name }) == "{name}")
+  node = try (call.arguments.get(position) else keyword?.value)
+  if @form_at(Place { ..place, node }) is :text(text) { text } else { none }
+}
