@@ -1182,6 +1182,52 @@ test "stripping a text or replacing its decimal comma keeps the unit, and other 
     """
 }
 
+test "a relative tolerance or a step of 1e-5 isn't a conversion" {
+  code = """
+    a = abs(a_m - b_m) < 1e-5 * b_m
+    TOL = 1e-5
+    b = abs(a_psi - b_psi) < TOL * b_psi
+    def derivada(f, x):
+        h = 1e-5 * x
+        return (f(x + h) - f(x)) / h
+    c = abs(a_bar - b_bar) < 1e-5 * b_bar  # unitcheck: 1e-5 = 1
+    """
+  expect run_on_vessel(code, more_table: "conversion PA_PER_BAR = Pa/bar") == 0
+  expect Stdout.out == "0 clashes in 1 script\n"
+}
+
+test "but 1e-5 still converts pascals, and hides no other clash" {
+  code = """
+    p_bar = 1e-5 * p_pa
+    p_psi = 1e-5 * p_pa
+    perto = a_m3d < 1e-5 * b_bpd
+    """
+  expect run_on_vessel(code, more_table: "conversion PA_PER_BAR = Pa/bar\nsuffix _pa = Pa") == 1
+  expect Stdout.out == """
+    a.py:2: assigns bar to psi
+        p_psi = 1e-5 * p_pa
+      `p_psi` is psi
+        a.py:2: p_psi has the suffix _psi
+      `1e-5 * p_pa` is bar
+        a.py:2: 1e-5 is read as 1 / PA_PER_BAR
+        a.py:2: p_pa has the suffix _pa
+      suggestion: multiply `1e-5 * p_pa` by PSI_PER_BAR
+        that factor is exactly 129032000000000/8896443230521, or about 14.5038
+
+    a.py:3: compares bbl/d with m^3/d
+        perto = a_m3d < 1e-5 * b_bpd
+      `a_m3d` is m^3/d
+        a.py:3: a_m3d has the suffix _m3d
+      `1e-5 * b_bpd` is bbl/d
+        a.py:3: b_bpd has the suffix _bpd
+      suggestion: multiply `1e-5 * b_bpd` by 1 / BBL_PER_M3
+        that factor is exactly 9936705933/62500000000, or about 0.158987
+
+    2 clashes in 1 script
+
+    """
+}
+
 const clashing = "x = a_bar + b_psi\n"
 const clean = "x = a_bar + b_bar\n"
 
