@@ -175,3 +175,87 @@ test "a value of unknown unit may be converted on one path, by any number" {
   expect clashes("{function.replace("NUMBER", "1.1")}a_kpa = f(b_bar, c)")
     == ["4: assigns bar to kPa"]
 }
+
+// Each scales VALUE by a number, and sets that against GOAL.
+const scaling_routes: List<Text> = [
+  "GOAL = VALUE SCALED",
+  "abs(GOAL - GOAL) < 2 * VALUE SCALED",
+  "x = VALUE SCALED\nx + VALUE\nx + GOAL",
+  "VALUE SCALED + VALUE SCALED > GOAL",
+  "def f(x):\n h = x SCALED\n return x + h\nGOAL = f(VALUE)",
+  "def f(x): return x SCALED\nGOAL = f(VALUE)",
+  "VALUE SCALED / GOAL > 0.9",
+  "GOAL = VALUE SCALED * (1 - cut)",
+  "for x in [GOAL, VALUE SCALED]: total += x",
+]
+
+// Each whole conversion, and its inverse as someone might write it.
+const inverses: List<(Text, Text)> = [
+  ("100000", "1e-5"),
+  ("100000", "10 ** -5"),
+  ("24", "0.04167"),
+  ("24", "(1 / 24)"),
+  ("60", "0.0166667"),
+  ("3600", "2.778e-4"),
+  ("86400", "1.1574e-5"),
+]
+
+// Pairs that mean the same, with the whole number as N and its inverse as INVERSE.
+const spellings: List<(Text, Text)> = [
+  ("/ N", "* INVERSE"),
+  ("* N", "/ INVERSE"),
+  ("/ n", "* k"),
+  ("/ n", "* (1 / n)"),
+  ("* n", "/ k"),
+  ("/ n", "/ (1 / k)"),
+]
+
+const meetings: List<(Text, Text)> = [
+  ("m", "m"),
+  ("m", "ft"),
+  ("psi", "psi"),
+  ("bar", "bar"),
+  ("pa", "bar"),
+  ("bar", "pa"),
+  ("pa", "psi"),
+  ("m3d", "m3h"),
+  ("m3d", "m3d"),
+  ("s", "h"),
+]
+
+// A named number that's wrong is reported where it's given, in its own words.
+fn verdicts(code: Str) -> List<Text> {
+  clashes(code).map(clash => if clash.contains(": uses ") { "a wrong number" } else { clash })
+}
+
+test "multiplying by a whole conversion's inverse passes or clashes just as dividing by it does" {
+  route = "n = N; k = INVERSE\n{scaling_routes[each(0..scaling_routes.size)]}"
+  (plain, inverted) = spellings[each(0..spellings.size)]
+  for (whole, inverse) in inverses {
+    for (from, to) in meetings {
+      codes = [plain, inverted].map(
+        scaling => route
+          .replace("SCALED", scaling)
+          .replace("VALUE", "a_{from}")
+          .replace("GOAL", "b_{to}")
+          .replace("INVERSE", inverse)
+          .replace("N", whole)
+      )
+      expect (codes[1], verdicts(codes[1])) == (codes[1], verdicts(codes[0]))
+    }
+  }
+}
+
+test "a right line that divides by a constant's value may multiply by its inverse instead" {
+  (code, divisor, inverse) = each(
+    ("h_m = p_pa / rho_kg_m3 ?", "9.81", "0.102"),
+    ("h_m = p_kpa * 1000 / rho_kg_m3 ?", "9.80665", "0.10197"),
+    ("v_m3 = mass_kg ?", "1025", "9.756e-4"),
+  )
+
+  more = "constant RHO = 1025 kg/m^3"
+  expect clashes(code.replace("?", "/ {divisor}"), more) == []
+  expect clashes(code.replace("?", "* {inverse}"), more) == []
+  expect clashes(code.replace("?", each("* 0.11", "/ {inverse}")), more).size == 1
+  expect clashes("a_bar = b_bar * {inverse}", more) == []
+}
