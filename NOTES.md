@@ -20,6 +20,7 @@
 12. Reaching a script twice never repeats a clash or loses one.
 13. A number that scales a constant, the way a dictionary's key is written, or a decimal comma never hides a clash between bar and psi.
 14. An import that several scripts fit is followed or is an error, and is never dropped in silence.
+15. A right line is never reported just because a divisor is written as its inverse.
 
 ## Other rules
 Names
@@ -45,6 +46,8 @@ Numbers
 - A number stands for a constant, or for a conversion's inverse, if it's within 0.1% of it. A whole value has to be exact, and one near 1 has to be closer, so that 1.02 stays a margin.
 - Where two sides would clash, a bare factor that's just the ratio needed, by the same closeness, is the conversion, whether or not the table names it. So are several whose product is, as in `p_bar * 100 * 1000`. Any other number stays a plain factor, and a suggestion leaves it in.
 - A whole number that's read as a conversion is a plain count instead if neither side is then written with either of that conversion's two units. Where the sides still clash, the report is as for any other number, and `--units` follows the same rule. So `24 * stage_bar` is bar, while `daily_m3d = 24 * q_m3d` is reported. A unit that's another name for a rate, as `bpd` may be for bbl/d, counts as written with its divisor.
+- The inverse of a whole conversion, such as 1e-5 or 0.04167, is treated as that whole number is when it divides, bare or named.
+- Where two sides would clash, a bare factor that's a constant's inverse, as 0.102 is G's, is read as that if they then agree.
 - The first unit that a product meets and can agree with is its unit from then on. A function's product is one product in all the calls whose arguments give it the same unit.
 - Of a product's bare factors, only the six furthest from 1 can be read in these ways, and at most four at once.
 - A number that fits two constants with different units is unknown.

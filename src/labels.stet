@@ -133,6 +133,25 @@ pub fn of_number(known: UnitTable, number: Fraction) -> List<Label> {
   found
 }
 
+// Says whether a number is a conversion that's whole either way round, as 24 and 0.04167 are.
+pub fn is_whole_conversion(known: UnitTable, number: Fraction) -> Bool {
+  of_number(known, number).any(label => {
+    label.is_conversion
+      and (number.is_whole()
+        or number.inverse()?.is_whole() == true
+        or known.units.ratio(label.unit, Powers.one())?.is_whole() == true)
+  })
+}
+
+// Returns the unit that a number has if it's one over a constant, as 0.102 may be over G.
+pub fn inverse_constant(known: UnitTable, number: Fraction) -> Unit? {
+  constant = try known.constants.values().first_where(each => {
+    not each.is_conversion and each.value.inverse() is some(inverse) and stands_for(number, inverse)
+  })
+
+  constant.unit.inverse()
+}
+
 // Near 1 a match has to be closer, or a 2% margin would be taken for 1.0197 kgf/cm² per bar.
 pub fn stands_for(number: Fraction, exact: Fraction) -> Bool {
   if not is_written_for(number, exact) { return false }

@@ -26,7 +26,7 @@ fn Checker.as_constant(
   if readings.any(other => not @known.units.are_same(other.unit, label.unit)) { return @fresh() }
 
   fact = @fact(place, "{@excerpt(place)} {label.reason}")
-  may_be_count = is_bare and value.is_whole() and readings.any(other => other.is_conversion)
+  may_be_count = is_bare and labels.is_whole_conversion(@known, value)
   numeral = Numeral { value, unit: label.unit, fact, depth: @scopes[@current].depth, may_be_count }
   @solver.open(numeral, @solver.evidence.note(fact))
 }
@@ -110,7 +110,14 @@ fn Checker.fold(edit self, left: Number, operator: Operator, right: Number, plac
   }
 
   is_bare = left.own is none and right.own is none
-  number.factor = @folded_factor(number, operator, is_bare, place)
+
+  // `1 / n` is whatever `n` turns out to be, turned over.
+  is_inverse = not number.factor.unknowns.is_one()
+    and (number.value == right.value?.inverse() or number.value == left.value?.inverse())
+  if not is_inverse {
+    number.factor = @folded_factor(number, operator, is_bare, place)
+  }
+
   number.is_scaled = number.constants is not none
     and number.own?.unknowns.is_one() != true
     and (is_number(:number(left)) or is_number(:number(right)))
@@ -192,8 +199,10 @@ fn Checker.named_number(edit self, number: Number, place: Place) -> Value {
   value = number.value else return :quantity(own)
   if labels.of_number(@known, value).is_empty() { return :quantity(own) }
 
-  // As a factor, `k = 14.5038` is the table's conversion. But `n = 24` could be anything.
-  factor = if value.is_whole() { own } else { @noted(number.factor, place) }
+  // As a factor, `k = 14.5038` is the table's conversion. But `n = 24` could be anything, and so
+  // could `TOL = 1e-5`, unless it's made of the table's names.
+  is_inverse = labels.is_whole_conversion(@known, value) and not number.factor.numerals.is_one()
+  factor = if value.is_whole() or is_inverse { own } else { @noted(number.factor, place) }
   :number(Number { value, factor, own })
 }
 

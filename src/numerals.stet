@@ -408,7 +408,7 @@ fn Solver.explains(self, known: UnitTable, sides: Mismatch, chosen: [Factor]) ->
   least = chosen.reversed().min_by(factor => factor.value.abs().to_float())?.value
     else return known.units.are_same(sides.left.unit, sides.right.unit)
   needed = root(@gap(sides, chosen), least)
-  exact = known.units.ratio(Powers.one(), needed) else return false
+  exact = known.units.ratio(Powers.one(), needed) else return @inverts(known, sides, chosen)
   var value = Fraction.whole(1)
   for factor in chosen {
     exponent = factor.value.over(least) else panic("an exponent in a product isn't zero")
@@ -416,6 +416,19 @@ fn Solver.explains(self, known: UnitTable, sides: Mismatch, chosen: [Factor]) ->
   }
 
   labels.stands_for(value, exact)
+}
+
+// Is `explains`, for sides of different kinds. One numeral then has to be a constant's inverse.
+fn Solver.inverts(self, known: UnitTable, sides: Mismatch, chosen: [Factor]) -> Bool {
+  for at, factor in chosen {
+    numeral = @readings[factor.key].numeral
+    unit = labels.inverse_constant(known, numeral.value) else continue
+    var rest = copy sides
+    rest.right.unit.multiply(unit.over(numeral.unit), factor.value)
+    if @explains(known, rest, chosen[..at] + chosen[at + 1..]) { return true }
+  }
+
+  false
 }
 
 // Returns the unit that these numerals have to bring, to turn the right side into the left.

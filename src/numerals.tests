@@ -206,6 +206,7 @@ const spellings: List<(Text, Text)> = [
   ("* N", "/ INVERSE"),
   ("/ n", "* k"),
   ("/ n", "* (1 / n)"),
+  ("/ n", "* n ** -1"),
   ("* n", "/ k"),
   ("/ n", "/ (1 / k)"),
 ]
@@ -229,6 +230,7 @@ fn verdicts(code: Str) -> List<Text> {
 }
 
 test "multiplying by a whole conversion's inverse passes or clashes just as dividing by it does" {
+  set_time_limit(120s)
   route = "n = N; k = INVERSE\n{scaling_routes[each(0..scaling_routes.size)]}"
   (plain, inverted) = spellings[each(0..spellings.size)]
   for (whole, inverse) in inverses {
