@@ -1,9 +1,7 @@
 # Notes
 
 ## Open questions
-- Should a symbolic link in a folder be able to lead out of it? For now it can't, so that an inherited folder can't make the program read other files. Such a link whose name ends in `.py` is a script that can't be read, unless the link itself is named too, or a folder that holds both it and its file.
-- Should a link to a folder be searched? For now it's only searched if it's named. Below a named folder it's passed over in silence, so the scripts behind it go unchecked.
-- Is a script that's linked into two folders one script? For now it is, by a hard link too. So if each folder has its own `limits.py`, the script is checked against just one of them.
+None.
 
 ## Rules that must always hold
 1. Adding or comparing different units is always reported, even when both measure pressure, and whether the values came through cleaning steps, a loop or neither.
@@ -133,6 +131,7 @@ Scripts
 Folders
 - Anything but a folder is a script if its name ends in `.py`, in lower case, even if it begins with a dot. So a broken link or a pipe with such a name is a script that can't be read.
 - A folder that can't be listed is an error like a script that can't be read, unless it's skipped anyway.
+- A link whose name ends in `.py` and that leads out of its folder is a script that can't be read, unless the link itself is named too, or a folder that holds both it and its file. Either of those also clears the error for a link with no dot in its name. If that link is named with a slash after it, it has to be spelled from the same start as its folder.
 - A named folder whose scripts were all reached earlier isn't an error. One whose scripts are all in skipped folders is.
 
 Known limits
@@ -144,6 +143,7 @@ Known limits
 - Bar times a percentage is kPa. So after a right line with `1 - bsw / 100` in it, that 100 may be read as the conversion in `p_kpa = p_bar * bsw`, or be called wrong-way in `p_bar = p_kpa * bsw`.
 - Rule 6 has one exception. If another call has made the 100 in `def scaled(p): return p * 100` a conversion from bar, then converting a loop's item to bar, as suggested, makes `scaled(x)` kPa, and its line may still clash.
 - The line that made a number a plain factor isn't cited for a cube. After `x = (d_ft * 12) ** 3` and `x + v_ft3`, a clash of x with in³ leaves out the second line.
+- A script that's linked into two folders is one script, by a hard link too. So if each folder has its own `limits.py`, the script is checked against just one of them.
 - All the scripts are held in memory together, at 3 to 5 GB for a million lines. So a folder with a whole Python installation in it, which has no `pyvenv.cfg`, can run out of memory.
 - A `case` pattern isn't compared with its subject, even if it's a labeled name or a declared number.
 - These values are unknown, so a clash through one is missed:

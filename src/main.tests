@@ -1383,10 +1383,43 @@ test "a link may lead to a script anywhere in the named folder, but not out of i
 test "a link to a folder is only searched if it's named" {
   write("fpso/s.py", clean)
   write("comum/t.py", clashing)
+  write("fpso/.antigos/t.py", clashing)
   file_details.make_symlink(".", "fpso/aqui")
-  file_details.make_symlink("../comum", "fpso/comum")
+  file_details.make_symlink(".antigos", "fpso/antigos")
+  file_details.make_symlink("../comum", "fpso/comum.old")
   expect run_on_files("fpso") == 0 and Stdout.out == "0 clashes in 1 script\n" and Log.lines == []
-  expect run_on_files("fpso/comum") == 1 and Stdout.out == clashing_report(["fpso/comum/t.py"])
+  expect run_on_files("fpso/comum.old") == 1
+  expect Stdout.out == clashing_report(["fpso/comum.old/t.py"])
+}
+
+const blind_link = "the link can't be followed, and may hide a folder of scripts"
+
+test "a link that can't be followed, and has no dot in its name, is an error" {
+  write("fpso/s.py", clean)
+  write("comum/t.py", clean)
+  target: Path = each("../comum", "../comum/t.py", "gone", "comum")
+  file_details.make_symlink(target, "fpso/comum")
+  expect run_on_files("fpso") == 2 and Stdout.out == "0 clashes in 1 script\n"
+  expect Log.lines == ["unitcheck: fpso/comum: {blind_link}"]
+  expect run_on_files("fpso comum") == 2
+}
+
+test "but it isn't if it's named too, or another operand can follow it" {
+  write("rig/fpso/s.py", clean)
+  write("rig/comum/t.py", clashing)
+  file_details.make_symlink("../comum", "rig/fpso/comum")
+  other = each("/here/rig/fpso/comum", "rig/fpso/comum/", "./rig/fpso//comum/./", "rig")
+  expect run_on_files(each("rig/fpso {other}", "{other} rig/fpso")) == 1 and Log.lines == []
+  expect Stdout.out.ends_with("1 clash in 2 scripts\n")
+}
+
+test "a folder that has just such a link isn't said to be empty, and a broken one is named once" {
+  write("fpso/dados.csv", "1;2\n")
+  file_details.make_symlink("gone", "fpso/comum")
+  expect run_on_files("fpso") == 2 and Log.lines == ["unitcheck: fpso/comum: {blind_link}"]
+  write("fpso/s.py", clean)
+  expect run_on_files("fpso fpso/comum") == 2
+  expect Log.lines == ["unitcheck: fpso/comum: no such file or folder"]
 }
 
 test "a script that's reached twice is checked once, with its first spelling" {

@@ -12,16 +12,42 @@ pub data ScriptFile { location: Location, import_paths: Paths, link_count: Size 
 pub data Found { scripts: List<ScriptFile>, problems: List<Text> }
 
 // `reached` has a script as many times as it was reached.
-type Search { reached: List<Location> = [], problems: List<Text> = [] }
+type Search {
+  reached: List<Location> = [],
+  problems: List<Text> = [],
+  open_links: Set<Identity>,           // those that are named, or that have been followed
+  blind_links: Set<Identity> = Set(),  // the others, each of which is a problem
+}
 
 pub fn find(operands: [cli.File]) -> Found {
-  var search = Search {}
+  var search = Search.of(operands, Set.of(operands.flat_map(names_of)))
+
+  // A link that leads out of one named folder may have been followed from a later one.
+  if search.blind_links.has_any(search.open_links) {
+    search = Search.of(operands, search.open_links)
+  }
+
+  Found { scripts: each_once(search.reached.map(look_up)), problems: search.problems }
+}
+
+// Looking up `fpso/comum/` goes through that link, so there it's only known by its spelling.
+fn names_of(operand: cli.File) -> List<Identity> {
+  [identity(operand.path(), follow: false), spelling(operand.text())].filter_map(each => copy each)
+}
+
+fn spelling(path: Str) -> Identity {
+  root = if path.starts_with("/") { "/" } else { "" }
+  :spelled("{root}{path.split('/').filter(name => name is not "" | ".").join("/")}")
+}
+
+fn Search.of(operands: [cli.File], take open_links: Set<Identity>) -> Search {
+  var search = Search { open_links }
   for operand in operands {
     named = Location { path: operand.path(), shown: operand.text() }
     if is_folder(named.path) { search.add_folder(named) } else { search.reached.push(named) }
   }
 
-  Found { scripts: each_once(search.reached.map(look_up)), problems: search.problems }
+  search
 }
 
 // What can't be looked up is taken for a script, and reading it then says what's wrong.
@@ -62,10 +88,24 @@ fn Search.scripts_in(edit self, top: Location, folder: Str) -> List<Text> {
       if not is_hidden { scripts.append(@scripts_in(top, below)) }
     } else if is_script {
       scripts.push(below)
+    } else if details is some(link) and link.kind == :link and not name.has('.') {
+      @add_link(top.inside(below), :on_disk(link.device, link.inode))
     }
   }
 
   scripts
+}
+
+// A link is never searched from its folder. But if it can't be followed, there's no telling whether
+// its scripts are checked.
+fn Search.add_link(edit self, link: Location, entry: Identity) {
+  is_open = @open_links.has(entry) or @open_links.has(spelling(link.shown))
+  if is_open or identity(link.path, follow: true) is not none {
+    @open_links.add(entry)
+  } else {
+    @blind_links.add(entry)
+    @problems.push("{link.shown}: the link can't be followed, and may hide a folder of scripts")
+  }
 }
 
 // A link can't lead out of the folder that this is called on, so call it on the named one.

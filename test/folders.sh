@@ -34,6 +34,20 @@ test "$(cat report errors)" = '0 clashes in 1 script'
 echo 'a_bar + b_bar' | { echo 'a_bar + b_psi' | run /dev/fd/3 /dev/stdin; } 3<&0
 test "$(tail -n 1 report)" = '1 clash in 2 scripts'
 
+# A link out of the folder may hide scripts, so it's an error until it's named too.
+mkdir elsewhere
+echo 'a_bar + b_psi' > elsewhere/t.py
+ln -s ../elsewhere odd/shared
+run odd
+test "$status" = 2
+grep -qF "unitcheck: odd/shared: the link can't be followed" errors
+for link in "$PWD/odd/shared" odd/shared/ ./odd/shared/.; do
+  run odd "$link"
+  test "$status" = 1
+  test ! -s errors
+  test "$(tail -n 1 report)" = '1 clash in 2 scripts'
+done
+
 # Each of 10,000 scripts imports a limit from an earlier one, and has a leftover beside it.
 mkdir -p $(seq -f 'fpso/p%g/sub' 0 99)
 echo 'top = 3  # unitcheck: top = bar' > fpso/s0.py
