@@ -35,5 +35,10 @@ check 300 'def f0(p, cut): return p * (1 - cut)' 'def fNEXT(p, cut): return fTHI
 check 20000 'x0 = a_bar' 'xNEXT = xTHIS * 1.5  # unitcheck: xNEXT = bar, 1.5 = 1' 'xTHIS + b_psi'
 check 20000 'x = 0' 'x = x + yTHIS * 2  # unitcheck: x = bar, 2 = 1' 'x + b_psi'
 check 2000 'if c: x = 0' 'elif cTHIS: x = yTHIS  # unitcheck: x = bar' 'x + b_psi'
+echo 'constant TOP = 400 bar' >> units
+check 10000 'x0 = 0.9 * TOP' 'xNEXT = xTHIS * 0.5 + 0.NEXT * TOP' 'xTHIS + b_psi'
+check 5000 'xs = [' '0.NEXT * TOP,' '0.5 * TOP]\nxs[i] + b_psi'
+check 300 'def f0(p): return p > 0.9 * TOP' 'def fNEXT(p): return fTHIS(p), p < TOP / 2' 'fTHIS(b_psi)'
+check 10000 'd_bar = {' '"kTHIS": float(yTHIS.replace(",", ".")) * 1e-5,' '}\nd_bar["k0"] + b_psi'
 awk 'BEGIN { for (i = 0; i < 20000; i++) print "name p" i " = bar" }' >> units
 check 20000 'x = 0' 'x = x + pTHIS' 'x + b_psi'
