@@ -1,7 +1,8 @@
 # Notes
 
 ## Open questions
-None.
+- Should two named margins on a constant be checked, as in `whp_bar > K * J * MAWP`? Rule 13 asks for it, but it's also one of the reviews' other findings, which are to be known limits. For now it's a known limit, and so is `K * MAWP` after `K = 2 ** 0.5`. Both pass with a labeled name too.
+- Is `limites_psi = {"P-1": a_bar}` a store by key? For now it is, and is reported, though it too is among those other findings.
 
 ## Rules that must always hold
 1. Adding or comparing different units is always reported, even when both measure pressure, and whether the values came through cleaning steps, a loop or neither.
@@ -135,6 +136,8 @@ Folders
 - A named folder whose scripts were all reached earlier isn't an error. One whose scripts are all in skipped folders is.
 
 Known limits
+- Against another kind of quantity, nothing checks what a constant's numbers supply, so `p_psi = 1030 * G * LDA / 1e5` passes though it's in bar.
+- A tolerance of `1e-5 * b_bar` against bar is reported until its number is declared, and the advice would make it 100%.
 - Two water cuts or margins in one product pass, as in `oil_m3d = liq_bpd * (1 - bsw) * (1 - loss)`, since the product alone makes neither a ratio. Declaring either of them as 1 settles it.
 - A value may be the conversion if the number that it meets is that conversion, so `daily_m3d = q_m3h * (24 - stopped)` passes, and so does the wrong `p_kpa = p_bar * (100 + margin) / 100`. Declaring the value or the number settles it.
 - A constant's value isn't checked. `G = 32.174` passes, and is taken as the table's m/s².
@@ -150,7 +153,8 @@ Known limits
   - A factor that meets no bare number, as in `x_psi = p_bar * factor`, or a margin that nothing makes a ratio, as in `a_bar * (1 + margin) / b_psi > 1`. A water cut beside a named margin may be one too.
   - A column of a function's parameter, if it only meets its number in the caller, or the other way round.
   - What's appended to an attribute or an outer variable, as in `self.ps.append(p_bar)`.
-  - A fixed position of a parameter, as in `def drop(xs): return xs[-1] - xs[0]`.
+  - A fixed position of an unlabeled parameter, as in `def drop(xs): return xs[-1] - xs[0]`, or a key of one that doesn't move with a loop.
+  - A list of several numbers times a constant or a labeled name, as in `np.array([0.8, 0.9]) * MAWP`, and what a dictionary comprehension stores.
   - An unlabeled column or key, after `df["x"] = df["p_bar"]`.
   - An object or a function that's passed as an argument, as to `map` or `apply`, and what's passed by `*args`.
   - A decimal comma that's replaced in another way, as by `replace(COMMA, ".")`, `translate` or `locale.atof`.
@@ -159,3 +163,24 @@ Known limits
   - A ratio that has two named numbers in it, or one that's named in the ratio's own function, as in `k = 1.1; return p * k / top > 1`.
   - A product of an array in which just some members have a count, as in `np.array([24 * a_bar, b_bar]) * k`.
 - These right scripts are reported: one `ZERO` or `EPSILON` that meets two units, `if metric:` choosing both a value and its limit, `if unit == "psi" and p > top_psi` in a loop over mixed items, and `row[i]` beside `row[i + 1]` in a loop.
+
+Known limits that the reviews found. REVIEWS.md has an input for each, under the number given.
+- An import may be lost or go astray:
+  - Between scripts that import each other, depending on their order, which is an exception to rule 12 (2).
+  - In a package that's named as `.` from inside it, and imports by its own name (3).
+  - For a function that's named like its module, through its package (4).
+  - `limites.py` is taken before `limites/__init__.py` beside it, and `import *` ignores `__all__` (5).
+- A call isn't checked if its function has a fallback in an `except` or an `else` (8), or is a method of an attribute that's only set further down its class (9). Nor is one after `with W() as w`, on what may be `None`, of a `namedtuple` or of an object with `__call__`.
+- A generator that yields pairs hides a clash between them, and gets reports when it's right (11).
+- A dataclass's arguments go to the wrong fields after a `ClassVar`, a `field(init=False)` or an inherited field that's given a new default (12).
+- These hide a missing conversion: two named margins in one product, and a named factor with pi or a root in it (16). `200 * PSI_PER_BAR` fits any unit.
+- A unit is lost through `map`, `filter`, `np.around`, `np.nanstd`, `df[["p_bar"]]`, a parameter that's annotated with its class, and a subclass's limit that its base's method compares. `max(b_psi, *ps_bar)`, `np.interp` by keywords and `ds_ft = np.arange(10) * step_m` pass.
+- These right scripts are reported:
+  - A length that's given a conversion's value, as in `diam = 0.3048`, and is then a factor (13).
+  - `.add(...)` on an object of unknown class, which is taken for a sum (14).
+  - Two columns whose keys move with one loop, or two open slices of a record, in different units (15). A helper that replaces their decimal commas doesn't part them.
+  - A variable that has one unit under one tag and another under another, one class that averages two units, and two subclasses that each set their base's `limit = None`.
+  - The daily mean `sum(horarias_m3h) / 24`, and `set(limites_psi) - set(pressoes_bar)`.
+- The table reads `lbf/100 ft^2` as lbf·ft²/100 (17). A table that declares nothing passes every script, as does one whose lines end in a lone carriage return. A no-break space after a suffix or a name becomes part of it.
+- A mistyped `# Unitcheck:` is ignored, and a `._s.py` that macOS leaves behind is a script that can't be read.
+- Memory can run out on a few scripts that call each other heavily, such as sympy's solvers (7), or on some thousands of `append` lines (18).

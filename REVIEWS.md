@@ -1,4 +1,5 @@
 # Reviews
+Bugs 1, 6 and 10 have since been fixed, as have the first item of 5 and the tolerance in 13. NOTES.md has what's still open, as known limits.
 
 ## 2027-01-07, at 208a54f
 Tried, with examples/units.txt: about 165 small scripts and folders with a known answer, on imports, classes, cleaning steps, declarations and advice. Also folders with links, odd and non-UTF-8 names, repeats and one project inside another, a script from a pipe, and about 30 folders of real Python packages. Searching, ordering and counting a folder's scripts were right each time. Most of the bugs are in following imports. Reading the table wasn't tried beyond `name` lines.
