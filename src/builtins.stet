@@ -241,8 +241,8 @@ fn Checker.call_method(
   place: Place,
 ) -> Value {
   given = arguments.positional
-  if @tidied(place) is not none { return @parsed(owner) }
-  if name == "sub" and @substituted(place, given) is some(text) { return @parsed(text) }
+  if @tidied(place) is not none { return @tidy(owner, place) }
+  if name == "sub" and @substituted(place, given) is some(text) { return @tidy(text, place) }
   if @call_by_key(owner, name, given, place) is some(value) { return value }
   if @rearrange(owner, name, given) is some(removed) { return removed }
   is_addition = name is "append" | "insert" | "extend"

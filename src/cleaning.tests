@@ -211,3 +211,19 @@ test "a water cut with a decimal comma is still one value" {
   read = each("float(row['cut'].strip())", "df.cut.str.replace(',', '.').astype(float)")
   expect clashes("{read} < 0.5\na_m3d = b_bpd * {read}") == ["2: assigns bbl/d to m^3/d"]
 }
+
+test "some rows of a column keep their unit when they're tidied, even before that's known" {
+  rows =
+    each("p[1:].str.strip()", "p.iloc[1:].str.replace(',', '.')", "p.iloc[1:].replace(',', '.')")
+  expect clashes("\ndef clean(p): return {rows}\nclean(a_bar) > b_psi")
+    == ["3: compares psi with bar"]
+}
+
+test "any two steps keep a parameter's unit" {
+  outer = steps[each(0..steps.size)]
+  for inner in steps {
+    code =
+      "\ndef clean(p): return {outer.replace("$", inner.replace("$", "p"))}\nclean(a_bar) > b_psi"
+    expect (code, clashes(code)) == (code, ["3: compares psi with bar"])
+  }
+}

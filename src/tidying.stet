@@ -20,6 +20,18 @@ fn Checker.tidied(self, place: Place) -> Node? {
   }
 }
 
+// Returns the value of the call at `place`. A slice that it tidies is a field of a line, unless
+// it's some rows of a column, as in `column[1:].str.strip()` or
+// `column.iloc[1:].replace(",", ".")`.
+fn Checker.tidy(edit self, text: Operand, place: Place) -> Value {
+  is_column = @form_at(place) is :call(call)
+    and @form(call.callee) is :attribute(owner, _)
+    and @form(owner) is :attribute(_, "str")
+  is_rows =
+    @form_at(text.place) is :slice(whole, _) and @form(whole) is :attribute(_, "iloc" | "loc")
+  if is_column or is_rows { @as_array(text.value) } else { @parsed(text) }
+}
+
 // Returns the text in `re.sub(",", ".", text)`, if that only tidies it.
 fn Checker.substituted(self, place: Place, given: [Operand]) -> Operand? {
   :call(call) = @form_at(place) else return none
