@@ -81,11 +81,11 @@ const blank_names: List<Text> = ["inf", "nan", "NA", "NaT"]
 // Says whether this code is infinity or a missing value, which is the same in every unit.
 fn Checker.is_blank(self, place: Place) -> Bool {
   match @form_at(place) {
-    :negative(inner) => @is_blank(Place { ..place, node: inner })
+    :negative(inner) => @is_blank(place.child(inner))
     :imported(_, name) | :attribute(_, name) => blank_names.has(name)
-    :call(call) => @name_at(Place { ..place, node: call.callee }) == "float"
+    :call(call) => @name_at(place.child(call.callee)) == "float"
       and call.arguments is [argument]
-      and @form_at(Place { ..place, node: argument }) is :text(text)
+      and @form_at(place.child(argument)) is :text(text)
       and text.lower_ascii().trim_chars("-") is "inf" | "infinity" | "nan"
     else => false
   }

@@ -206,7 +206,7 @@ fn Checker.call_routine(edit self, id: RoutineId, arguments: Arguments, place: P
   :checked(signature) = copy @routines[id].progress else {
     // A recursive call comes before the function's units are solved, so it has just the labels.
     for at, parameter in copy @routines[id].function.parameters {
-      name = Place { script: @routines[id].name.script, node: parameter.name }
+      name = @routines[id].name.child(parameter.name)
       if passed[at] is some(argument) { @require_label(:pass, name, argument) }
     }
 
@@ -248,13 +248,13 @@ fn Checker.call_routine(edit self, id: RoutineId, arguments: Arguments, place: P
 
 // Returns the argument or the default for each parameter.
 fn Checker.match_arguments(edit self, id: RoutineId, arguments: Arguments) -> List<Operand?> {
-  (function, script) = (@routines[id].function, @routines[id].name.script)
+  (function, definition) = (@routines[id].function, @routines[id].name)
   var passed = @routines[id].defaults
   for at, argument in arguments.positional.first_items(function.positional_count) {
     passed[at] = argument
   }
 
-  names = function.parameters.map(parameter => @name_at(Place { script, node: parameter.name }))
+  names = function.parameters.map(parameter => @name_at(definition.child(parameter.name)))
   for (name, argument) in arguments.keywords {
     if names.find(@name_at(name)) is some(at) {
       passed[at] = argument

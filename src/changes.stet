@@ -140,7 +140,7 @@ fn Checker.as_own_list(self, operand: Operand, place: Place) -> Value {
     if @may_be_gone(member) { member } else { Operand { ..member, list: place } }
   })
 
-  if operand.value is :tuple(_) { :tuple(members) } else { :bag(members) }
+  with_members(operand.value, members)
 }
 
 fn Checker.is_local(self, node: Node) -> Bool {

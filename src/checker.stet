@@ -115,23 +115,13 @@ fn Checker.run_scripts(edit self) {
 fn Checker.script(self) -> Size { @scopes[@current].script }
 fn Checker.place(self, node: Node) -> Place { Place { script: @script(), node } }
 fn Checker.form(self, node: Node) -> Form { @form_at(@place(node)) }
-
-fn Checker.form_at(self, place: Place) -> Form {
-  @sources[place.script].script.expressions[place.node].form
-}
-
-fn Checker.span_at(self, place: Place) -> Span {
-  @sources[place.script].script.expressions[place.node].span
-}
-
-fn Checker.position(self, place: Place) -> (Size, Size, Size) {
-  (place.script, @span_at(place).line, @span_at(place).column)
-}
+fn Checker.form_at(self, place: Place) -> Form { place.expression(@sources).form }
+fn Checker.span_at(self, place: Place) -> Span { place.expression(@sources).span }
 
 fn Checker.fresh(edit self) -> Quantity { @solver.fresh(@scopes[@current].depth) }
 
 fn Checker.name_at(self, place: Place) -> Text? {
-  match @sources[place.script].script.expressions[place.node].form {
+  match place.expression(@sources).form {
     :variable(name) | :attribute(_, name) | :text(name) => name
     else => none
   }
@@ -254,11 +244,7 @@ fn with_quantities(value: Value, change: fn(Quantity) -> Quantity) -> Value {
       own: number.own.map(change),
       constants: number.constants.map(product => Frozen.of(change(product))),
     })
-    :tuple(members) => :tuple(members.map(member => Operand {
-      ..member,
-      value: with_quantities(member.value, change),
-    }))
-    :bag(members) => :bag(members.map(member => Operand {
+    :tuple(members) | :bag(members) => with_members(value, members.map(member => Operand {
       ..member,
       value: with_quantities(member.value, change),
     }))
@@ -374,5 +360,5 @@ fn Checker.report(
 fn Checker.wrong_way(edit self, sides: Mismatch, counts: [Int]) -> WrongWay? {
   found = @solver.wrong_ways(@known, sides, counts)
     .filter_map(use => WrongWay { place: use.place, is_divisor: try use.is_divisor })
-  found.max_by(way => @position(way.place))
+  found.max_by(way => way.place.position(@sources))
 }

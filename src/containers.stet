@@ -9,13 +9,18 @@ fn members_of(value: Value) -> List<Operand>? {
   }
 }
 
+// Returns a list of the same kind as this one, with other members.
+fn with_members(list: Value, take members: List<Operand>) -> Value {
+  if list is :tuple(_) { :tuple(members) } else { :bag(members) }
+}
+
 // Keeps two levels, enough for a list of rows. Otherwise `x = (x, x)` could double on every line.
 fn shallow(operand: Operand) -> Operand {
   flat = (members_of(operand.value) else return operand).map(member => {
     if members_of(member.value) is none { member } else { Operand { ..member, value: :unknown } }
   })
 
-  Operand { ..operand, value: if operand.value is :tuple(_) { :tuple(flat) } else { :bag(flat) } }
+  Operand { ..operand, value: with_members(operand.value, flat) }
 }
 
 fn tuple_of(members: [Operand]) -> Value { :tuple(members.map(shallow)) }
@@ -232,5 +237,5 @@ fn Checker.is_labeled(self, place: Place) -> Bool { @label_at(place) is not none
 fn Checker.stored_list(edit self, list: Value, members: [Operand], place: Place) -> Value {
   if @any_number(members) is some(value) { return value }
   kept = members.map(member => Operand { ..member, value: @stored(member.value, place) })
-  if list is :tuple(_) { :tuple(kept) } else { :bag(kept) }
+  with_members(list, kept)
 }

@@ -163,11 +163,11 @@ fn Checker.as_written(self, operand: Operand) -> Value {
 fn Checker.written_value(self, place: Place) -> Fraction? {
   match @form_at(place) {
     :number(digits) => Fraction.parse(digits)
-    :negative(node) => @written_value(Place { ..place, node })?.negated()
+    :negative(node) => @written_value(place.child(node))?.negated()
     :binary(left, operator, right) => exact_result(
-      try @written_value(Place { ..place, node: left }),
+      try @written_value(place.child(left)),
       operator,
-      @written_value(Place { ..place, node: right }),
+      @written_value(place.child(right)),
     )
     else => none
   }

@@ -73,12 +73,12 @@ fn Checker.read_behind(self, place: Place) -> Place? {
     _ if @fields.reads.has(place) => return place
     :negative(node) => [node]
     :binary(left, :multiply | :divide, right) => {
-      others = [left, right].filter(node => not @is_unitless_literal(Place { ..place, node }))
+      others = [left, right].filter(node => not @is_unitless_literal(place.child(node)))
       if others.size == 1 { others } else { [] }
     }
     :call(_) if @tidied(place) is some(text) => [text]
     :call(call) => {
-      callee = Place { ..place, node: call.callee }
+      callee = place.child(call.callee)
       if not keeps_unit(try method_named(try @name_at(callee))) { return none }
       owners: List<Node> = if @form_at(callee) is :attribute(owner, _) { [owner] } else { [] }
       owners + call.arguments.first_items(1)
@@ -86,7 +86,7 @@ fn Checker.read_behind(self, place: Place) -> Place? {
     else => []
   }
 
-  inner.filter_map(node => @read_behind(Place { ..place, node })).first()
+  inner.filter_map(node => @read_behind(place.child(node))).first()
 }
 
 fn keeps_unit(step: Builtin) -> Bool { step is not :operates(_, _) | :scales(_) }
@@ -120,7 +120,7 @@ fn Checker.portable(edit self, operand: Operand) -> Operand? {
 fn Checker.note_encounter(edit self, place: Place, encounter: Encounter) {
   path = (@fields.reads.get(place) else panic("it's the read of a field")).path
   is_first = @fields.encounters.get(path) is not some(other)
-    or @position(encounter.number.place) < @position(other.number.place)
+    or encounter.number.place.position(@sources) < other.number.place.position(@sources)
   if is_first { @fields.encounters[path] = encounter }
 }
 

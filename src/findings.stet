@@ -2,7 +2,7 @@
 import ./declarations { Declaration }
 import ./fraction { Fraction }
 import ./solver { Quantity }
-import ./syntax { Node, Script }
+import ./syntax { Expression, Node, Script }
 import ./unit_table { UnitTable }
 import ./units { Unit }
 
@@ -22,6 +22,22 @@ pub data UnclearImport { script: Size, line: Size, module: Text, fits: List<Size
 
 // An expression in one of the sources.
 pub data Place { script: Size, node: Node }
+
+// Returns the place of an expression inside this one, which may not be in the script that's being
+// checked.
+pub fn Place.child(self, node: Node) -> Place { Place { script: @script, node } }
+
+pub fn Place.expression(self, sources: [Source]) -> read Expression {
+  from sources
+
+  sources[@script].script.expressions[@node]
+}
+
+// Orders places by their script, their line and their column.
+pub fn Place.position(self, sources: [Source]) -> (Size, Size, Size) {
+  span = @expression(sources).span
+  (@script, span.line, span.column)
+}
 
 // What a script does that needs two units to be the same.
 pub table Action | verb: Str              | preposition: Str {

@@ -25,8 +25,7 @@ fn Checker.traced_members(edit self, members: [Operand], walk: Walk) -> List<Ope
 fn Checker.traced(edit self, member: Operand, position: Size, walk: Walk) -> Operand {
   if members_of(member.value) is some(inner) {
     members = inner.map(each => @traced(each, position, walk))
-    value: Value = if member.value is :tuple(_) { :tuple(members) } else { :bag(members) }
-    return Operand { value, place: member.place }
+    return Operand { value: with_members(member.value, members), place: member.place }
   }
 
   :quantity(quantity) = member.value else return copy member

@@ -24,8 +24,7 @@ fn Checker.is_labeled_key(self, key: Place) -> Bool {
 // Says whether this code is a labeled name or key, or is anything that's under one.
 fn Checker.is_under_label(self, place: Place) -> Bool {
   :item(container, index) = @form_at(place) else return @is_labeled(place)
-  @is_labeled_key(Place { ..place, node: index })
-    or @is_under_label(Place { ..place, node: container })
+  @is_labeled_key(place.child(index)) or @is_under_label(place.child(container))
 }
 
 // Says whether a value as a whole has its unit from a label. A frame hasn't if it only got one from

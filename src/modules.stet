@@ -48,5 +48,5 @@ fn Checker.import_all(edit self, module: Str, place: Place) {
 }
 
 fn Checker.is_import(self, place: Place) -> Bool {
-  @sources[place.script].script.expressions[place.node].form is :module(_) | :imported(_, _)
+  place.expression(@sources).form is :module(_) | :imported(_, _)
 }

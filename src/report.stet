@@ -33,13 +33,13 @@ pub fn of_findings(known: UnitTable, sources: [Source], analysis: Analysis) -> L
 
   clashes = analysis.clashes.map(clash => (clash.at, writer.clash(clash)))
   factors = analysis.wrong_factors.map(wrong => (wrong.variable.place, writer.wrong_factor(wrong)))
-  (clashes + factors).sorted_by(((place, _)) => writer.position(place)).map(((_, text)) => text)
+  (clashes + factors).sorted_by(((place, _)) => place.position(sources)).map(((_, text)) => text)
 }
 
 // Returns a line for each variable, in the order of the scripts' lines.
 pub fn of_variables(known: UnitTable, sources: [Source], analysis: Analysis) -> Text {
   writer = Writer { known, sources, evidence: analysis.solver.evidence }
-  variables = analysis.variables.sorted_by(variable => writer.position(variable.place))
+  variables = analysis.variables.sorted_by(variable => variable.place.position(sources))
   paragraph(Set.of(variables.map(variable => writer.variable(variable))).keys())
 }
 
@@ -120,7 +120,7 @@ fn Writer.factor(self, steps: [Step], beside: Place) -> Text {
 // Returns a spelling of the number that's still bare if it's written beside this code. After
 // `p_bar > 1  # unitcheck: 1 = psi`, the 1 of `1 / PSI_PER_BAR` would be psi too.
 fn Writer.undeclared(self, number: Str, beside: Place) -> Text {
-  span = @sources[beside.script].script.expressions[beside.node].span
+  span = beside.expression(@sources).span
   for line in span.line..=span.end_line {
     unit = @declared.get((beside.script, line, "{number}")) else continue
     if number == "1" and unit.is_one() { continue }
@@ -173,21 +173,16 @@ fn Writer.lines_behind(self, reason: Reason) -> List<Text> {
   })
 }
 
-fn Writer.position(self, place: Place) -> (Size, Size, Size) {
-  span = @sources[place.script].script.expressions[place.node].span
-  (place.script, span.line, span.column)
-}
-
 fn Writer.location(self, place: Place) -> Text {
-  "{@sources[place.script].path}:{@position(place).1}"
+  "{@sources[place.script].path}:{place.expression(@sources).span.line}"
 }
 
 fn Writer.line_of(self, place: Place) -> Str {
-  @sources[place.script].script.lines[@position(place).1 - 1].trim()
+  @sources[place.script].script.lines[place.expression(@sources).span.line - 1].trim()
 }
 
 fn Writer.code(self, place: Place) -> Text {
-  script = @sources[place.script].script
-  expression = script.expressions[place.node]
-  if expression.form is :variable(name) { name } else { script.excerpt(expression.span) }
+  expression = place.expression(@sources)
+  if expression.form is :variable(name) { return name }
+  @sources[place.script].script.excerpt(expression.span)
 }

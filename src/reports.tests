@@ -36,12 +36,12 @@ pub fn reports(known: UnitTable, scripts: [Script]) -> List<Report> {
     analysis.clashes = [clash]
     (place, text) = (clash.remedy.place, report.of_findings(known, sources, analysis)[0])
     script = sources[place.script].script
-    span = script.expressions[place.node].span
+    span = place.expression(sources).span
     suggestion = read_suggestion(text, script.excerpt(span), sources[place.script].path, span)
     turn = clash.wrong_way.map(factor => Turn {
       is_divisor: text.ends_with("multiply by it instead of dividing\n"),
       path: sources[factor.place.script].path,
-      span: sources[factor.place.script].script.expressions[factor.place.node].span,
+      span: factor.place.expression(sources).span,
     })
 
     found.push(Report { ..read_report(text), blamed: span, suggestion, turn })

@@ -87,7 +87,7 @@ fn Checker.add_stand_ins(edit self, edit found: StandIns) -> Bool {
     added.push(candidate)
   }
 
-  for stand_in in added.sorted_by(each => @position(each.meeting.number.place)) {
+  for stand_in in added.sorted_by(each => each.meeting.number.place.position(@sources)) {
     @rule(stand_in, edit found)
   }
 
@@ -124,7 +124,7 @@ fn Checker.rule(edit self, stand_in: StandIn, edit found: StandIns) {
   var first = @purity(number, stand_in.meeting.reason)
   for (place, _) in places {
     purity = found.places.get(place) else panic("it has been ruled")
-    if @position(purity.number) < @position(first.number) { first = purity }
+    if purity.number.position(@sources) < first.number.position(@sources) { first = purity }
   }
 
   found.calls[stand_in.occasion] = first

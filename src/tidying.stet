@@ -5,16 +5,16 @@ part of checker
 // Returns the code whose text a method's call only tidies.
 fn Checker.tidied(self, place: Place) -> Node? {
   :call(call) = @form_at(place) else return none
-  :attribute(owner, method) = @form_at(Place { ..place, node: call.callee }) else return none
+  :attribute(owner, method) = @form_at(place.child(call.callee)) else return none
   replacement = if method == "replace" { @new_separator(call, place) } else { none }
   if replacement is none and method is not "strip" | "lstrip" | "rstrip" { return none }
-  match @form_at(Place { ..place, node: owner }) {
+  match @form_at(place.child(owner)) {
     :attribute(column, "str") => column
 
     // `str(p_bar).replace(".", ",")` is for printing, and may be joined to any other text.
     :call(inner)
       if inner.arguments is [value]
-        and @form_at(Place { ..place, node: inner.callee }) is :variable("str")
+        and @form_at(place.child(inner.callee)) is :variable("str")
         and replacement != "," => value
     else => owner
   }
@@ -54,8 +54,7 @@ fn is_separator(c: Char) -> Bool { c is ',' | '.' | '\u{a0}' | '\u{202f}' or c.i
 
 // Returns an argument that's written out as a text.
 fn Checker.text_argument(self, call: Call, place: Place, position: Size, name: Str) -> Text? {
-  keyword =
-    call.keywords.first_where(each => @name_at(Place { ..place, node: each.name }) == "{name}")
+  keyword = call.keywords.first_where(each => @name_at(place.child(each.name)) == "{name}")
   node = try (call.arguments.get(position) else keyword?.value)
-  if @form_at(Place { ..place, node }) is :text(text) { text } else { none }
+  if @form_at(place.child(node)) is :text(text) { text } else { none }
 }

@@ -180,7 +180,7 @@ fn Checker.assign_variable(edit self, name: Str, place: Place, operand: Operand)
 // Says whether this code just multiplies or divides a variable by a number.
 fn Checker.scales(self, place: Place, name: Str) -> Bool {
   :binary(left, :multiply | :divide, right) = @form_at(place) else return false
-  forms = [left, right].map(node => @form_at(Place { ..place, node }))
+  forms = [left, right].map(node => @form_at(place.child(node)))
   forms.has(:variable(name)) and forms.any(form => form is :number(_))
 }
 
