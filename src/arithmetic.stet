@@ -64,7 +64,11 @@ fn Checker.calculate(
   // `1 + 0.001 * LDA` mustn't stand in for a conversion, any more than a named number may.
   if [left, right].any(each => @is_scaled_amount(each.value))
       and (left.value, right.value, result) is (:number(a), :number(b), :quantity(sum)) {
-    @note_number(sum, :number(Number { value: exact_result(a.value, operator, b.value) }), place)
+    return @in_place_of(
+      :number(Number { value: exact_result(a.value, operator, b.value) }),
+      sum,
+      place,
+    )
   }
 
   result

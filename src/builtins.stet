@@ -251,7 +251,7 @@ fn Checker.call_method(
     list = if name == "extend" { added } else { Operand { ..added, value: tuple_of([added]) } }
     if @is_labeled(owner.place) {
       @require_same(:assign, owner, list)
-      @note_given_to(owner.place, list)
+      @note_store(:under(owner.place), list)
     } else {
       @update(owner.place.node, @joined([owner, list]))
     }

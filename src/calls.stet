@@ -20,7 +20,7 @@ type Progress = waiting | checking | checked(Signature)
 type Signature {
   parameters: List<Operand>,
   result: Value,
-  numbers: List<WrongFactor>,
+  numbers: List<StoredNumber>,
   ratios: List<Suspect>,
   scope: ScopeId,
 }
@@ -63,7 +63,7 @@ fn Checker.check_routine(edit self, id: RoutineId) {
 // Each of `lists` is what the parameter at its position holds, if that isn't left to solve for.
 fn Checker.run_routine(edit self, id: RoutineId, lists: [Operand?]) -> Signature {
   (function, name, parent) = (@routines[id].function, @routines[id].name, @routines[id].parent)
-  (caller, noted) = (@current, @possible_factors.size)
+  (caller, noted) = (@current, @numbers.noted.size)
   outside = replace(edit @suspects, [])
   @current = @new_scope(Scope {
     script: name.script,
@@ -138,7 +138,7 @@ fn Checker.result_of(edit self, name: Place, results: [Operand]) -> Value {
   expected = Operand { value, place: name }
   for result in results {
     @require_same(:give_back, expected, result)
-    @note_given_to(name, result)
+    @note_store(:under(name), result)
   }
 
   expected.value
@@ -224,18 +224,13 @@ fn Checker.call_routine(edit self, id: RoutineId, arguments: Arguments, place: P
   are_first = passed.map(argument => @is_made_pure(argument))
   for at in List.filled_by(passed.size, at => at).sorted_by(at => not are_first[at]) {
     (parameter, argument) = (signature.parameters[at], passed[at] else continue)
-    value = @instantiate(parameter.value, place, edit renaming)
-    @require_same(:pass, Operand { ..parameter, value }, argument)
+    target = Operand { ..parameter, value: @instantiate(parameter.value, place, edit renaming) }
+    @require_same(:pass, target, argument)
+    @note_holder(target.value, argument, is_variable: false)
 
-    // A default has been noted where its function is defined.
-    if @routines[id].defaults[at]?.place != argument.place {
-      @note_given_to(parameter.place, argument)
-    }
-
-    @note_holder(value, argument, is_variable: false)
-    if not @is_labeled(parameter.place) and quantity_of(value) is some(quantity) {
-      @note_number(quantity, argument.value, argument.place)
-    }
+    // A labeled parameter's default has been noted where its function is defined.
+    is_noted = @routines[id].defaults[at]?.place == argument.place and @is_labeled(target.place)
+    if not is_noted { @note_store(:argument(target), argument) }
   }
 
   @follow_lists(id, passed)

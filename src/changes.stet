@@ -5,15 +5,14 @@ part of checker
 // Does `container[index] = operand`. An unlabeled array may be converted in place.
 fn Checker.assign_item(edit self, container: Node, index: Node, place: Place, operand: Operand) {
   whole = @evaluate(container)
-  if @form(index) is :text(key) { @note_conversion(key, @place(index), operand.value) }
   target = Operand { value: @item(whole, index, place), place }
   if @fields.reads.get(place) is some(field) { @note_given(copy field.key, operand.value) }
   @renew_field(place, operand)
-  column = @column_named(whole, index)
-  is_keyed = @is_labeled_key(@place(index)) or column is not none
-  if column is some(key) { @note_declared_ratio(key, place, operand) }
-  if not is_keyed { @note_given_to(whole.place, operand) }
-  if is_keyed or @is_under_label(whole.place) { return @require_same(:assign, target, operand) }
+  store = @store_at(whole, index, target)
+  @note_store(store, operand)
+  if store is not :under(_) or @is_under_label(whole.place) {
+    return @require_same(:assign, target, operand)
+  }
 
   members = members_of(whole.value) else {
     if @mismatch(target, operand) is not none { @update(container, :unknown) }
@@ -36,6 +35,16 @@ fn Checker.assign_item(edit self, container: Node, index: Node, place: Place, op
   @update(container, @joined(lists))
 }
 
+// A key's own label comes before that of the whole.
+fn Checker.store_at(self, whole: Operand, index: Node, target: Operand) -> Store {
+  if @is_labeled_key(@place(index)) {
+    return :assignment(Operand { ..target, place: @place(index) })
+  }
+
+  if @column_named(whole, index) is some(key) { return :column(key, target.place) }
+  :under(whole.place)
+}
+
 // A loop that stores what it has made of a member converts all the members like that one.
 fn Checker.unconverted(edit self, members: [Operand], stored: Value) -> List<Operand> {
   behind = @solver.evidence.behind(quantity_of(stored)?.reason)
@@ -55,7 +64,7 @@ fn Checker.assign_slice(
 ) {
   is_whole = bounds.all(bound => @form(bound) is :nothing)
   before = @evaluate(target)
-  @note_given_to(@place(container), operand)
+  @note_store(:under(@place(container)), operand)
   if not is_whole or not @is_local(container) or @is_labeled(@place(container)) {
     return @require_same(:assign, before, operand)
   }

@@ -1,7 +1,7 @@
 // Walks through the scripts, and tells the solver which units have to be the same.
 part arithmetic, builtins, calls, catalog, changes, cleaning, constants, containers, declared
-part fields, flow, inventory, items, keys, literals, modules, numbers, objects, passes, ratios
-part stand_ins, tidying, variables
+part factors, fields, flow, inventory, items, keys, literals, modules, numbers, objects, passes
+part ratios, stand_ins, tidying, variables
 
 import ./evidence { Fact, Reason }
 import ./findings {
@@ -48,14 +48,13 @@ type Checker {
   reached: Map<Place, LabelId?> = Map(),  // what's declared of each attribute, by its latest owner
   solver: Solver = Solver(),
   clashes: Map<(Place, Place, Place, Place, Text), Clash> = Map(),
-  possible_factors: List<WrongFactor> = [],
+  numbers: StoredNumbers = StoredNumbers {},
   suspects: List<Suspect> = [],  // the ratios that wait for their unit, in the current function
   clashed_ratios: List<Suspect> = [],
   stand_ins: StandIns = StandIns {},
   made_pure: Set<Int> = Set(),  // the unknowns in those
   survey: Survey? = none,  // if this run is only to find more of them
   marked: Set<Int> = Set(),  // the unknowns that have met a value that's straight from its label
-  given_numbers: Set<Int> = Set(),  // the unknowns that have been given a number other than zero
   labeled_wholes: Set<Int> = Set(),  // the unknowns that have been given a labeled value
   entries: Map<Place, List<Operand>> = Map(),  // what each `{…}` has under its unlabeled keys
   fields: Fields = Fields {},
@@ -90,7 +89,6 @@ pub fn analyze(known: UnitTable, sources: [Source], lists_variables: Bool = fals
     checker.run_scripts()
   }
 
-  checker.note_declared_numbers()
   wrong_factors = checker.wrong_factors()
   for _, clash in checker.clashes {
     checker.solver.open_asides(known.units, clash.left.quantity, clash.right.quantity)
@@ -287,8 +285,9 @@ fn Checker.require_same(
 fn Checker.require_label(edit self, action: Action, place: Place, operand: Operand) {
   name = @name_at(place) else return
   value = @labeled(name, place) else return @note_given(name, operand.value)
-  @require_same(action, Operand { value, place }, operand)
-  @note_conversion(name, place, operand.value)
+  target = Operand { value, place }
+  @require_same(action, target, operand)
+  @note_store(:assignment(target), operand)
 }
 
 // Gives the two the same unit, or returns why they can't have it.

@@ -47,9 +47,7 @@ fn Checker.guess_for(edit self, number: Number) -> Quantity {
 // Returns what an unlabeled variable holds once it's given a scaled constant.
 fn Checker.named_constant(edit self, number: Number, place: Place) -> Value {
   :number(noted) = @noted_value(:number(number), place) else panic("it stays a number")
-  own = @guess_for(noted)
-  @note_number(own, :number(number), place)
-  :quantity(own)
+  @in_place_of(:number(number), @guess_for(noted), place)
 }
 
 // Returns a quantity that has its unit, if that's known or guessed.

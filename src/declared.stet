@@ -172,19 +172,3 @@ fn Checker.written_value(self, place: Place) -> Fraction? {
     else => none
   }
 }
-
-// Notes each declared number once, in case its unit makes it a conversion.
-fn Checker.note_declared_numbers(edit self) {
-  for script, source in @sources {
-    for declaration in source.declarations {
-      place = Place { script, node: declaration.nodes[0] }
-      value = @written_value(place) else continue
-      quantity = @from_label(declaration.subject, labels.of_comment(declaration, script), place)
-      @possible_factors.push(WrongFactor {
-        variable: Side { place, quantity },
-        value,
-        is_declared: true,
-      })
-    }
-  }
-}

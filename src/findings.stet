@@ -77,12 +77,7 @@ pub fn Clash.headline(self, known: UnitTable) -> Text {
 
 // A variable that's given the number `value`, and that the script uses as a conversion which has
 // another value. `margin = 1.1` is one if the script then says `a_psi = a_bar * margin`.
-pub data WrongFactor {
-  variable: Side,
-  value: Fraction,
-  is_named: Bool = false,  // whether its name says that it's a conversion, as BAR_TO_KPA does
-  is_declared: Bool = false,
-}
+pub data WrongFactor { variable: Side, value: Fraction }
 
 pub fn WrongFactor.headline(self, known: UnitTable) -> Text {
   number = @value.rounded_text() else @value.exact_text()

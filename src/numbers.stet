@@ -195,9 +195,9 @@ fn Checker.named_number(edit self, number: Number, place: Place) -> Value {
   if number.is_scaled { return @named_constant(number, place) }
   if number.own is not none { return @noted_value(:number(number), place) }
   own = @fresh()
-  @note_number(own, :number(number), place)
-  value = number.value else return :quantity(own)
-  if labels.of_number(@known, value).is_empty() { return :quantity(own) }
+  held = @in_place_of(:number(number), own, place)
+  value = number.value else return held
+  if labels.of_number(@known, value).is_empty() { return held }
 
   // As a factor, `k = 14.5038` is the table's conversion. But `n = 24` could be anything, and so
   // could `TOL = 1e-5`, unless it's made of the table's names.
@@ -208,126 +208,11 @@ fn Checker.named_number(edit self, number: Number, place: Place) -> Value {
 
 fn is_bare(value: Value) -> Bool { value is :number(Number { own: none, .. }) }
 
-// Returns the value of a number that has to be right if it's used as a conversion.
-fn Checker.checked_value(self, given: Value) -> Fraction? {
-  :number(number) = given else return none
-  if is_bare(given) or @is_scaled_amount(given) { number.value } else { none }
-}
-
-// Notes that an unknown has been given this value, in case it's solved as a conversion.
-fn Checker.note_number(edit self, quantity: Quantity, given: Value, place: Place) {
-  is_number = match given {
-    :number(number) => number.value?.is_zero() == false
-    :quantity(other) => @holds_number(other)
-    else => false
-  }
-
-  if is_number and lone_unknown(quantity) is some(key) { @given_numbers.add(key) }
-  if is_number and quantity.identity is some(identity) { @given_numbers.add(identity) }
-  if @checked_value(given) is some(value) {
-    @possible_factors.push(WrongFactor { variable: Side { place, quantity }, value })
-  }
-}
-
-// Returns each number that has been noted from this position on, and whose unit is still unknown.
-fn Checker.unsolved_numbers(edit self, start: Size) -> List<WrongFactor> {
-  var unsolved = List<WrongFactor>(), seen = Set<(Place, List<Int>)>()
-  for factor in copy @possible_factors[start..] {
-    unknowns = @solver.resolve(factor.variable.quantity).unknowns.exponents.keys().sorted()
-    if unknowns.is_empty() or seen.has((factor.variable.place, unknowns)) { continue }
-    seen.add((factor.variable.place, unknowns))
-    unsolved.push(factor)
-  }
-
-  unsolved
-}
-
-// Notes this call's copy of each number whose unit has to do with its arguments or its result.
-fn Checker.note_numbers_in_call(edit self, numbers: [WrongFactor], edit renaming: Renaming) {
-  for factor in numbers {
-    unknowns = @solver.resolve(factor.variable.quantity).unknowns.exponents
-    if not unknowns.any((key, _) => renaming.copies.has(key)) { continue }
-    quantity = @solver.instantiate(factor.variable.quantity, edit renaming)
-    @possible_factors.push(WrongFactor { ..factor, variable: Side { ..factor.variable, quantity } })
-  }
-}
-
 // Returns one unknown for any of these, if they're all bare numbers. A list of them may be long, so
 // only the first that could be a factor is noted.
 fn Checker.any_number(edit self, numbers: [Operand]) -> Value? {
   if numbers.is_empty() or not numbers.all(number => is_bare(number.value)) { return none }
   quantity = @fresh()
-  if numbers.first_where(number => whole_number(number.value) != 0) is some(first) {
-    @note_number(quantity, first.value, first.place)
-  }
-
-  :quantity(quantity)
-}
-
-// Notes the number that a script gives to a name such as PSI_PER_BAR.
-fn Checker.note_conversion(edit self, name: Str, place: Place, assigned: Value) {
-  label = @label_of(name, place) else return
-  if label.is_declared {
-    for leaf in leaves_of(Operand { value: assigned, place }) {
-      @note_declared_ratio(name, place, Operand { ..leaf, place })
-    }
-  } else if label.names_factor() and assigned is :number(Number { value: some(value), .. }) {
-    quantity = @from_label(name, label, place)
-    @possible_factors.push(WrongFactor {
-      variable: Side { place, quantity },
-      value,
-      is_named: label.is_conversion,
-    })
-  }
-}
-
-// Notes the bare numbers that are given to the name at `place`, if it's declared as a ratio.
-fn Checker.note_declared_ratio(edit self, name: Str, place: Place, given: Operand) {
-  for leaf in leaves_of(given) {
-    value = @checked_value(leaf.value) else continue
-    label = @label_of(name, place) else return
-    if not label.is_declared or not @known.is_uneven(label.unit) { return }
-    variable = Side { place: leaf.place, quantity: @from_label(name, label, place) }
-    @possible_factors.push(WrongFactor { variable, value, is_declared: true })
-  }
-}
-
-fn Checker.note_given_to(edit self, place: Place, given: Operand) {
-  if @name_at(place) is some(name) { @note_declared_ratio(name, place, given) }
-}
-
-// Solving would otherwise hide a clash, by making any nearby number the missing conversion.
-fn Checker.wrong_factors(edit self) -> List<WrongFactor> {
-  var wrong = List<WrongFactor>()
-  var seen = Set<(Place, Text)>()
-  for factor in copy @possible_factors {
-    settled = @solver.as_ratio(@known.units, factor.variable.quantity)
-    if factor.value.is_zero() or not settled.unknowns.is_one() { continue }
-    quantity = @solver.by_itself(@known, settled)
-    if not @known.is_uneven(quantity.unit)
-        or @known.is_value_of(factor.value.abs(), quantity.unit) {
-      continue
-    }
-
-    // In `a_pa = a_bar * 100 * 1000 * margin`, the conversion is in the other numbers.
-    if not settled.numerals.is_one() {
-      (place, alone) =
-        (factor.variable.place, @as_plain_factor(factor.value, factor.variable.place))
-      if @solver.reconcile(@known, settled, alone, @fact(place)) is none { continue }
-    }
-
-    // A real ratio may have any value, unless its name or the table says that it's a conversion.
-    is_real = @is_marked(factor.variable.quantity) or @has_suffix(settled)
-    is_free = is_real
-      and (factor.is_declared or not (factor.is_named or labels.is_listed(@known, quantity.unit)))
-    if is_free { continue }
-
-    // Each pass of a loop finds the same one again.
-    key = (factor.variable.place, factor.value.exact_text())
-    if seen.has(key) { continue }
-    seen.add(key)
-    wrong.push(WrongFactor { ..factor, variable: Side { ..factor.variable, quantity } })
-  }
-
-  wrong
+  first = numbers.first_where(each => whole_number(each.value) != 0) else return :quantity(quantity)
+  @in_place_of(first.value, quantity, first.place)
 }

@@ -183,11 +183,6 @@ fn Checker.pass_mark(edit self, from: Quantity, to: Quantity) {
   if lone_unknown(to) is some(key) and @is_marked(from) { @marked.add(key) }
 }
 
-// After `k = 100`, `k > 1` only compares two numbers, whatever k converts.
-fn Checker.holds_number(self, quantity: Quantity) -> Bool {
-  lone_unknown(quantity) is some(key) and @given_numbers.has(key)
-}
-
 fn lone_unknown(quantity: Quantity) -> Int? {
   if quantity.unknowns.exponents.size != 1 or not quantity.unit.is_one() { return none }
   only = quantity.unknowns.exponents.entry_list()[0]
@@ -203,20 +198,16 @@ fn Checker.recheck_ratios(edit self) {
 // number is a ratio's last unknown, it's checked as the conversion that's missing.
 fn Checker.finish_ratios(edit self) {
   @recheck_ratios()
-  var numbers = Map<Int, WrongFactor>()
-  for factor in reverse @possible_factors {
-    if lone_unknown(factor.variable.quantity) is some(key) { numbers[key] = factor }
-  }
-
+  numbers = @numbers.by_unknown()
   for suspect in replace(edit @suspects, []) {
     var ratio = @solver.settle(suspect.quantity)
     if ratio.unknowns.exponents.size > 1 { ratio = @solver.by_guess(ratio) }
     [unknown] = ratio.unknowns.exponents.entry_list() else continue
-    factor = numbers.get(unknown.key) else continue
+    number = numbers.get(unknown.key) else continue
     rest = @noted(Quantity { ..ratio, unknowns: Powers.one() }, suspect.meeting.ratio)
     if not @has_to_be_pure(rest, suspect.meeting.number) { continue }
     quantity = rest.raised(unknown.value.negated().inverse() else panic("an exponent isn't zero"))
-    @possible_factors.push(WrongFactor { ..factor, variable: Side { ..factor.variable, quantity } })
+    @note_again(number, quantity)
   }
 }
 

@@ -103,7 +103,7 @@ fn Checker.is_ruled(edit self, stand_in: StandIn, found: StandIns) -> Bool {
 // Of its equals, only a call's copies count. Any other may be a limit that it was compared with.
 fn Checker.is_named_number(self, stand_in: StandIn) -> Bool {
   stand_in.aliases.any((identity, _) => {
-    @given_numbers.has(identity) and (identity < 0 or identity == stand_in.meeting.identity)
+    @numbers.holders.has(identity) and (identity < 0 or identity == stand_in.meeting.identity)
   })
 }
 

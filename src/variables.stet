@@ -140,9 +140,10 @@ fn Checker.assign_variable(edit self, name: Str, place: Place, operand: Operand)
   }
 
   if not hides_label(operand.value) and @labeled(name, place) is some(value) {
-    @require_same(:assign, Operand { value, place }, operand)
-    @sight(Operand { value, place })
-    @note_conversion(name, place, operand.value)
+    target = Operand { value, place }
+    @require_same(:assign, target, operand)
+    @sight(target)
+    @note_store(:assignment(target), operand)
     return @bind(name, Operand { value: :unknown, place })
   }
 
@@ -193,11 +194,7 @@ fn Checker.assign_shared(edit self, owner: ScopeId, name: Str, place: Place, ope
 
   target = Operand { value: @as_ruled(@read_from(owner, name, place), place), place }
   @sight(target)
-  @note_conversion(name, place, operand.value)
-  if not @is_labeled(place) and quantity_of(target.value) is some(quantity) {
-    @note_number(quantity, operand.value, place)
-  }
-
+  @note_store(:assignment(target), operand)
   @require_same(:assign, target, operand)
 }
 
