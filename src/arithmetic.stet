@@ -47,12 +47,14 @@ fn Checker.calculate(
   right: Operand,
   place: Place,
 ) -> Value {
-  if left.value is :number(a) and right.value is :number(b) {
-    is_sum = operator is :add | :subtract | :remainder
-    if not is_sum or (a.own is none and b.own is none) { return @fold(a, operator, b, place) }
-  }
+  :number(a) = left.value else return @by_units(left, operator, right)
+  :number(b) = right.value else return @by_units(left, operator, right)
+  if can_fold(a, operator, b) { return @fold(a, operator, b, place) }
+  @noted_sum(@by_units(left, operator, right), a, operator, b, place)
+}
 
-  result = match operator {
+fn Checker.by_units(edit self, left: Operand, operator: Operator, right: Operand) -> Value {
+  match operator {
     :add => @combine_all(:add, [left, right])
     :subtract => @combine_all(:subtract, [left, right])
     :remainder => @combine_all(:remainder, [left, right])
@@ -60,18 +62,6 @@ fn Checker.calculate(
     :divide | :floor_divide => @product(left.value, right.value, -1)
     :power => @power(left.value, if right.value is :number(number) { number.value } else { none })
   }
-
-  // `1 + 0.001 * LDA` mustn't stand in for a conversion, any more than a named number may.
-  if [left, right].any(each => @is_scaled_amount(each.value))
-      and (left.value, right.value, result) is (:number(a), :number(b), :quantity(sum)) {
-    return @in_place_of(
-      :number(Number { value: exact_result(a.value, operator, b.value) }),
-      sum,
-      place,
-    )
-  }
-
-  result
 }
 
 // `+` and `*` may join or repeat lists. Any other operator only takes a list as an array.
@@ -137,11 +127,11 @@ fn Checker.combine_all(edit self, action: Action, operands: [Operand], at: Place
   if @meet_numbers(action, operands) is some(pure) { return pure }
   first = measured.first() else return :unknown
   :number(number) = first.value else return @as_sum(first.value, operands)
-  if not number.is_scaled and operands.all(operand => operand.value is :number(_)) {
+  if not is_scaled(first.value) and operands.all(operand => operand.value is :number(_)) {
     return :number(Number { ..number, value: none })
   }
 
-  :quantity(number.own else panic("it was measured"))
+  :quantity(number.own() else panic("it was measured"))
 }
 
 // Returns the unit that a value brings to a product.

@@ -66,7 +66,9 @@ fn builtin_named(name: Str) -> Builtin? {
 }
 
 // As a factor it has no unit, but like a bare number it may stand for an amount of anything.
-fn Checker.pure_number(edit self) -> Value { :number(Number { value: none, own: @fresh() }) }
+fn Checker.pure_number(edit self) -> Value {
+  :number(Number { value: none, kind: :named(@fresh()) })
+}
 
 // What `from math import *` brings, besides functions that are known by name anyway.
 const library_numbers: List<Text> = ["pi", "e", "tau"]

@@ -1,7 +1,7 @@
 // Walks through the scripts, and tells the solver which units have to be the same.
 part arithmetic, builtins, calls, catalog, changes, cleaning, constants, containers, declared
-part factors, fields, flow, inventory, items, keys, literals, modules, numbers, objects, passes
-part ratios, stand_ins, tidying, variables
+part factors, fields, flow, folding, inventory, items, keys, literals, modules, numbers, objects
+part passes, ratios, stand_ins, tidying, variables
 
 import ./evidence { Fact, Reason }
 import ./findings {
@@ -227,7 +227,7 @@ fn Checker.evaluate_all(edit self, nodes: [Node]) -> List<Operand> {
 fn quantity_of(value: Value) -> Quantity? {
   match value {
     :quantity(quantity) => quantity
-    :number(number) => number.own
+    :number(number) => number.own()
     else => none
   }
 }
@@ -236,12 +236,7 @@ fn quantity_of(value: Value) -> Quantity? {
 fn with_quantities(value: Value, change: fn(Quantity) -> Quantity) -> Value {
   match value {
     :quantity(quantity) => :quantity(change(quantity))
-    :number(number) => :number(Number {
-      ..number,
-      factor: change(number.factor),
-      own: number.own.map(change),
-      constants: number.constants.map(product => Frozen.of(change(product))),
-    })
+    :number(number) => :number(number.with_quantities(change))
     :tuple(members) | :bag(members) => with_members(value, members.map(member => Operand {
       ..member,
       value: with_quantities(member.value, change),

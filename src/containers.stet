@@ -70,10 +70,7 @@ fn Checker.stands_for(edit self, kept: Operand, added: Operand) -> Bool {
 
 // Says whether two values are already known to have the same unit.
 fn Checker.are_alike(edit self, first: Value, second: Value) -> Bool {
-  if first is :number(a) and second is :number(b) and a.own is none and b.own is none {
-    return true
-  }
-
+  if is_bare(first) and is_bare(second) { return true }
   (some(a), some(b)) = (quantity_of(first), quantity_of(second)) else return first == second
   (left, right) = (@solver.settle(a), @solver.settle(b))
   left.unknowns == right.unknowns and @known.units.are_same(left.unit, right.unit)

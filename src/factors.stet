@@ -107,7 +107,7 @@ fn Checker.note_again(edit self, number: StoredNumber, take quantity: Quantity) 
 // Returns the value of a number that has to be right if it's used as a conversion.
 fn Checker.checked_value(self, given: Value) -> Fraction? {
   :number(number) = given else return none
-  if is_bare(given) or @is_scaled_amount(given) { number.value } else { none }
+  if number.kind is :bare or number.is_scaled_amount(@known) { number.value } else { none }
 }
 
 // After `k = 100`, `k > 1` only compares two numbers, whatever k converts.

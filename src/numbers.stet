@@ -1,4 +1,4 @@
-// Bare numbers. One takes the unit of whatever it's added to, compared with or stored in. As a
+// Numbers. A bare one takes the unit of whatever it's added to, compared with or stored in. As a
 // factor it has no unit, unless it's the value of one of the table's constants, as 14.5038 is, or
 // the solver finds that it's a conversion or a count.
 part of checker
@@ -6,10 +6,65 @@ part of checker
 type Number {
   value: Fraction?,                              // none if it isn't an exact fraction
   factor: Quantity = Quantity.of(Powers.one()),  // what it brings to a product
-  own: Quantity? = none,                         // its unit outside a product, if it has a name
-  // if it has a constant with a unit in it by name, its factor with no number read as another
-  constants: Frozen<Quantity>? = none,
-  is_scaled: Bool = false,  // whether it has a number in it too, so that `own` is just guessed
+  kind: NumberKind = :bare,
+}
+
+// The kind gives a number's unit outside a product. `constants` is its factor, with none of its
+// bare numbers read as a constant. A conversion or a pure number isn't a constant here.
+type NumberKind =
+  | bare                                                  // 0.9, or 200 * PSI_PER_BAR
+  | named(own: Quantity)                                  // PSI_PER_BAR, math.pi, or a variable
+  | constant(own: Quantity, constants: Frozen<Quantity>)  // MAWP, or RHO * G
+  | scaled(guess: Quantity, constants: Frozen<Quantity>)  // 0.9 * MAWP, or 1030 * G
+
+fn Number.own(self) -> read Quantity? {
+  match @kind {
+    :bare => none
+    :named(own) | :constant(own, _) | :scaled(own, _) => own
+  }
+}
+
+fn Number.constants(self) -> Frozen<Quantity>? {
+  match @kind {
+    :bare | :named(_) => none
+    :constant(_, constants) | :scaled(_, constants) => constants
+  }
+}
+
+// Says whether a number could stand for an amount of anything, as `math.pi` and `len(xs)` could.
+fn Number.acts_as_bare(self) -> Bool {
+  match @kind {
+    :bare | :scaled(_, _) => true
+    :named(_) | :constant(_, _) =>
+      @value is none and @factor.unknowns.is_one() and @factor.unit.is_one()
+  }
+}
+
+// Says whether a number has constants in it, and their units don't cancel in kind.
+fn Number.is_amount(self, known: UnitTable) -> Bool {
+  @kind is :constant(_, _) | :scaled(_, _)
+    and not known.units.are_convertible(@factor.unit, Powers.one())
+}
+
+// Says whether a scaled constant could only be a ratio by what its numbers supply. It's then
+// checked against a ratio, or as a conversion, as a bare number is.
+fn Number.is_scaled_amount(self, known: UnitTable) -> Bool {
+  @kind is :scaled(_, _) and @is_amount(known)
+}
+
+fn is_bare(value: Value) -> Bool { value is :number(Number { kind: :bare, .. }) }
+fn is_scaled(value: Value) -> Bool { value is :number(Number { kind: :scaled(_, _), .. }) }
+
+fn Number.with_quantities(self, change: fn(Quantity) -> Quantity) -> Number {
+  factor = change(@factor)
+  kind: NumberKind = match @kind {
+    :bare => :bare
+    :named(own) => :named(change(own))
+    :constant(own, constants) => :constant(change(own), Frozen.of(change(constants)))
+    :scaled(guess, constants) => :scaled(change(guess), Frozen.of(change(constants)))
+  }
+
+  Number { value: @value, factor, kind }
 }
 
 // Returns what a number brings to a product, if it's the value of one of the table's constants.
@@ -93,120 +148,30 @@ fn Checker.is_conversion(edit self, operand: Operand) -> Bool {
     and labels.of_number(@known, value.abs()).any(label => label.is_conversion)
 }
 
-// With a bare number in it the result is bare too, so `200 * PSI_PER_BAR` may be a pressure. But
-// if it also has a constant in it, as `0.9 * MAWP` has, it's a scaled constant.
-fn Checker.fold(edit self, left: Number, operator: Operator, right: Number, place: Place) -> Value {
-  var number = Number {
-    value: exact_result(left.value, operator, right.value),
-    factor: @operate(left.factor, operator, right.factor, right.value)
-      else Quantity.of(Powers.one()),
-    own: @operate(left.own, operator, right.own, right.value),
-    constants: @constants_in(left, operator, right, place).map(product => Frozen.of(product)),
-  }
-
-  // `0.9 * MAWP / TEST` is a ratio like any other, if one is in psi and the other in bar.
-  if @is_amount(left) and @is_amount(right) and @known.is_uneven(number.factor.unit) {
-    return :quantity(number.factor)
-  }
-
-  is_bare = left.own is none and right.own is none
-
-  // `1 / n` is whatever `n` turns out to be, turned over.
-  is_inverse = not number.factor.unknowns.is_one()
-    and (number.value == right.value?.inverse() or number.value == left.value?.inverse())
-  if not is_inverse {
-    number.factor = @folded_factor(number, operator, is_bare, place)
-  }
-
-  number.is_scaled = number.constants is not none
-    and number.own?.unknowns.is_one() != true
-    and (is_number(:number(left)) or is_number(:number(right)))
-  if number.is_scaled { number.own = @guess_for(number) }
-  :number(number)
-}
-
-// Returns what the result of some arithmetic brings to a product, which may go by its value.
-fn Checker.folded_factor(
-  edit self,
-  number: Number,
-  operator: Operator,
-  is_bare: Bool,
-  place: Place,
-) -> Quantity {
-  var factor = number.factor
-  value = number.value else return factor
-
-  // `G / 10` converts kgf/cm² to bar, but it's just by chance that `0.3 * MAWP` is LDA's value.
-  is_readable = number.constants is none
-    or (not value.is_whole() and labels.of_number(@known, value).any(label => label.is_conversion))
-  if is_readable and @as_constant(value, place, is_bare) is some(constant) {
-    // The 24 in `1 / 24` may still be a count.
-    is_same = not value.is_whole() and factor.unit == constant.unit and constant.unknowns.is_one()
-    if is_same {
-      for fact in @solver.evidence.facts(constant.reason) {
-        @solver.note_echo(factor.numerals, fact)
-      }
-    }
-
-    factor = if is_same {
-      Quantity { ..constant, numerals: factor.numerals, uses: factor.uses }
-    } else {
-      constant
-    }
-  } else if operator is not :multiply | :divide
-      and factor.unknowns.is_one()
-      and factor.unit.is_one() {
-    // `10 ** 3` is one number, while either part of `0.9 * 100` may be the conversion.
-    factor = @as_plain_factor(value, place)
-  }
-
-  factor
-}
-
-fn Checker.operate(
-  edit self,
-  left: Quantity?,
-  operator: Operator,
-  right: Quantity?,
-  right_value: Fraction?,
-) -> Quantity? {
-  match operator {
-    :multiply => @solver.product(try left, try right, Fraction.whole(1))
-    :divide | :floor_divide => @solver.product(try left, try right, Fraction.whole(-1))
-    :power => (try left).raised(try right_value)
-    :add | :subtract | :remainder => none
+// Returns what an unlabeled variable holds once it's given this number.
+fn Checker.stored_number(edit self, number: Number, place: Place) -> Value {
+  match number.kind {
+    :bare => @stored_bare(number, place)
+    :named(_) | :constant(_, _) => @noted_value(:number(number), place)
+    :scaled(_, _) => @stored_scaled(number, place)
   }
 }
 
-fn exact_result(left: Fraction?, operator: Operator, right: Fraction?) -> Fraction? {
-  (a, b) = (try left, try right)
-  match operator {
-    :add => a.plus(b)
-    :subtract => a.minus(b)
-    :multiply => a.times(b)
-    :divide => a.over(b)
-    :power => a.power(b)
-    :floor_divide | :remainder => none
-  }
-}
-
-// Returns what an unlabeled variable holds once it's given this number: an unknown to solve for.
-fn Checker.named_number(edit self, number: Number, place: Place) -> Value {
-  if number.is_scaled { return @named_constant(number, place) }
-  if number.own is not none { return @noted_value(:number(number), place) }
+// The variable's unit is an unknown to solve for. It stays a number if the table has its value.
+fn Checker.stored_bare(edit self, number: Number, place: Place) -> Value {
   own = @fresh()
   held = @in_place_of(:number(number), own, place)
   value = number.value else return held
   if labels.of_number(@known, value).is_empty() { return held }
-
-  // As a factor, `k = 14.5038` is the table's conversion. But `n = 24` could be anything, and so
-  // could `TOL = 1e-5`, unless it's made of the table's names.
-  is_inverse = labels.is_whole_conversion(@known, value) and not number.factor.numerals.is_one()
-  factor = if value.is_whole() or is_inverse { own } else { @noted(number.factor, place) }
-  :number(Number { value, factor, own })
+  factor = if @may_be_anything(value, number.factor) { own } else { @noted(number.factor, place) }
+  :number(Number { value, factor, kind: :named(own) })
 }
 
-fn is_bare(value: Value) -> Bool { value is :number(Number { own: none, .. }) }
+// As a factor, `k = 14.5038` is the table's conversion. But `n = 24` could be anything, and so
+// could `TOL = 1e-5`, unless it's made of the table's names.
+fn Checker.may_be_anything(self, value: Fraction, factor: Quantity) -> Bool {
+  value.is_whole() or (labels.is_whole_conversion(@known, value) and not factor.numerals.is_one())
+}
 
 // Returns one unknown for any of these, if they're all bare numbers. A list of them may be long, so
 // only the first that could be a factor is noted.

@@ -112,7 +112,7 @@ fn whole_number(value: Value) -> Int? {
 }
 
 fn Checker.counter(edit self, position: Int) -> Value {
-  :number(Number { value: Fraction.whole(position), own: @fresh() })
+  :number(Number { value: Fraction.whole(position), kind: :named(@fresh()) })
 }
 
 // Keeps each mixed item in a row of its own, beside what the other lists have at its position.

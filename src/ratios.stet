@@ -30,7 +30,7 @@ fn Checker.meet_numbers(edit self, action: Action, operands: [Operand]) -> Value
   var latest: Operand? = none, waiting = List<Operand>(), first: Value? = none
   for operand in operands {
     if operand.value is :unknown { continue }
-    if leaves_of(operand).all(member => is_number(member.value)) {
+    if leaves_of(operand).all(member => member.value is :number(number) and number.acts_as_bare()) {
       if latest is some(value) { _ = @meet(action, value, operand, is_number_first: false) }
       waiting.push(operand)
       continue
@@ -55,12 +55,10 @@ fn first_bare_number(operands: [Operand]) -> Operand? {
     .first_where(each => is_bare(each.value) and whole_number(each.value) != 0)
 }
 
-// Besides a bare number, that's one such as `math.pi`, `len(xs)` or a scaled constant.
-fn is_number(value: Value) -> Bool {
-  :number(number) = value else return false
-  number.own is none
-    or number.is_scaled
-    or (number.value is none and number.factor.unknowns.is_one() and number.factor.unit.is_one())
+// Zero is the same in every unit, and a scaled constant that's a ratio has a unit to compare.
+fn Checker.can_clash_with_ratio(self, value: Value) -> Bool {
+  :number(number) = value else panic("a ratio only meets numbers")
+  whole_number(value) != 0 and (not is_scaled(value) or number.is_amount(@known))
 }
 
 // Either may be a list, but two lists needn't meet member by member.
@@ -72,9 +70,7 @@ fn Checker.meet(
   is_number_first: Bool,
 ) -> Value? {
   if [values, numbers].all(each => members_of(each.value) is not none) { return none }
-  nonzero = leaves_of(numbers)
-    .filter(number => whole_number(number.value) != 0)
-    .filter(number => not is_scaled(number.value) or @is_scaled_amount(number.value))
+  nonzero = leaves_of(numbers).filter(number => @can_clash_with_ratio(number.value))
   var pure: Value? = none
   for ratio in leaves_of(values) {
     :quantity(quantity) = ratio.value else continue
@@ -227,9 +223,9 @@ fn Checker.ratios_for_calls(edit self, take outside: List<Suspect>) -> List<Susp
     unit = "{quantity.unknowns.written(key => "?{key}")} {@known.units.written(quantity.unit)}"
 
     // Each call has its own copy of a bare factor, though, and may read it in its own way.
-    is_scaled = not quantity.numerals.is_one()
-    call = if is_scaled { suspect.calls.0 } else { none }
-    key = (suspect.meeting.ratio, suspect.meeting.number.place, unit, is_scaled, call)
+    has_bare_factor = not quantity.numerals.is_one()
+    call = if has_bare_factor { suspect.calls.0 } else { none }
+    key = (suspect.meeting.ratio, suspect.meeting.number.place, unit, has_bare_factor, call)
     if own.has(key) { continue }
     identity = identity_of(suspect.quantity)
     own[key] = Suspect { ..suspect, quantity: Quantity { ..quantity, identity } }

@@ -57,8 +57,13 @@ fn Checker.labeled(edit self, name: Str, place: Place) -> Value? {
   quantity = @from_label(name, try @label_of(name, place), place)
   constant = @known.constants.get(name) else return :quantity(quantity)
   has_unit = not constant.is_conversion and not quantity.unit.is_one()
-  constants = if has_unit { some(Frozen.of(quantity)) } else { none }
-  :number(Number { value: constant.value, factor: quantity, own: quantity, constants })
+  kind: NumberKind = if has_unit {
+    :constant(quantity, Frozen.of(quantity))
+  } else {
+    :named(quantity)
+  }
+
+  :number(Number { value: constant.value, factor: quantity, kind })
 }
 
 // Returns the nearest scope that has this variable, or else the script's outermost.
@@ -207,7 +212,7 @@ fn Checker.bind(edit self, name: Str, take operand: Operand) {
 fn Checker.stored(edit self, value: Value, place: Place) -> Value {
   match value {
     :unknown => :quantity(@fresh())
-    :number(number) => @named_number(number, place)
+    :number(number) => @stored_number(number, place)
     :tuple(members) | :bag(members) => @stored_list(value, members, place)
     else => @noted_value(value, place)
   }
