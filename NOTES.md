@@ -102,7 +102,7 @@ The exceptions are described under [Known limits](#known-limits).
 
 ### Calls and cleaning steps
 - A function is solved afresh for each call. A recursive call, or a call of a function that's in none of the scripts, is checked only by labels.
-- The usual builtins, and functions and methods of math, numpy and pandas, are known. src/builtins.stet and src/cleaning.stet list them. `log`, `exp` and `sin` accept any unit. `np` and `pd` are those libraries even if their import isn't seen.
+- The usual builtins, and functions and methods of math, numpy and pandas, are known. src/library.stet lists them. `log`, `exp` and `sin` accept any unit. `np` and `pd` are those libraries even if their import isn't seen.
 - A step that only drops, fills, orders, selects, smooths or repackages values keeps the unit, as does a mean, sum, minimum or maximum after `rolling`, `resample` or `groupby`. A `count` has an unknown unit.
 - `strip`, `lstrip` and `rstrip` keep the unit, whatever they strip. So does a `replace` or a `re.sub` that only swaps or removes commas, points or white space, if both its texts are written out. That also goes for a column's `.str`, and for `str(x)` unless a comma is put in, as for printing. Any other change to a text leaves its unit unknown.
 - The key of `df.loc[rows, "whp_bar"]` is a label, whether it's read or assigned.

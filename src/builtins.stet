@@ -1,69 +1,6 @@
-// What Python's own functions, and those of math, numpy and pandas, do to units.
+// What Python's own functions, and those of math, numpy and pandas, do to units. library.stet has
+// their names.
 part of checker
-
-const libraries: List<Text> = ["math", "cmath", "statistics", "numpy", "pandas", "scipy", "pylab"]
-
-type Builtin =
-  | copies_list
-  | keeps_unit
-  | parses
-  | cleans(Parameters)
-  | concatenates
-  | appends
-  | clips
-  | operates(Action, Parameters)
-  | scales(Operator)
-  | sums
-  | adds_members
-  | sorts
-  | compares_members
-  | compares_all
-  | adds_all
-  | spans_two
-  | tests_two
-  | chooses
-  | interpolates
-  | root(Int)
-  | square
-  | power
-  | pure_number
-  | zip
-  | enumerate
-
-fn builtin_named(name: Str) -> Builtin? {
-  match name {
-    "list" | "tuple" | "set" | "reversed" | "tolist" => :copies_list
-    "sorted" => :sorts
-    "abs" | "fabs" | "round" | "floor" | "ceil" | "trunc" | "copysign" => :keeps_unit
-    "int" | "float" => :parses
-    "absolute" | "float32" | "float64" => :keeps_unit
-    "array" | "asarray" | "astype" | "copy" | "values" => :keeps_unit
-    "diff" | "percentile" => :compares_members
-    "Series" | "to_numeric" => :cleans(fillers)
-    "nan_to_num" => :cleans("_ nan posinf neginf")
-    "clip" => :clips
-    "sum" => :sums
-    "fsum" | "nansum" | "cumsum" | "mean" | "nanmean" | "average" => :adds_members
-    "median" | "std" | "stdev" => :adds_members
-    "min" | "max" | "amin" | "amax" | "nanmin" | "nanmax" => :compares_all
-    "minimum" | "maximum" | "fmin" | "fmax" | "range" | "arange" => :compares_all
-    "hypot" | "add" | "subtract" => :adds_all
-    "linspace" => :spans_two
-    "isclose" | "allclose" | "atan2" | "arctan2" => :tests_two
-    "where" => :chooses
-    "interp" => :interpolates
-    "sqrt" => :root(2)
-    "cbrt" => :root(3)
-    "square" => :square
-    "pow" | "power" => :power
-
-    // Empirical correlations take logarithms of pressures, so these arguments aren't checked.
-    "len" | "sin" | "cos" | "tan" | "exp" | "log" | "log2" | "log10" => :pure_number
-    "zip" => :zip
-    "enumerate" => :enumerate
-    else => none
-  }
-}
 
 // As a factor it has no unit, but like a bare number it may stand for an amount of anything.
 fn Checker.pure_number(edit self) -> Value {
@@ -103,89 +40,133 @@ fn Checker.call_builtin(edit self, called: Builtin?, arguments: Arguments, place
   builtin = called else return :unknown
   given = arguments.positional
   if builtin is :copies_list and given.is_empty() { return :bag([]) }
-  data_names = if builtin is :cleans(_) | :clips | :appends { "* data arg a x arr" } else { "" }
-  first = given.first() else @arguments_for(arguments, data_names).first() else return :unknown
-  has_key = @keyword(arguments, "key") is not none
+  data = given.first() else @data_by_keyword(builtin, arguments) else return :unknown
   match builtin {
-    :copies_list => slice_of(first.value)
-    :keeps_unit => @as_array(first.value)
-    :parses => @parsed(first)
-    :cleans(parameters) => @require_of_arguments(:choose, first, arguments, parameters)
-
-    // Along another axis, the parts stay columns of their own.
-    :concatenates if given.size > 1 or @keyword(arguments, "axis") is not none => :unknown
-    :concatenates => @as_array(first.value)
-    :appends if not @arguments_for(arguments, "_ axis").is_empty() => :unknown
-    :appends => @as_array(@joined([first] + @arguments_for(arguments, "values")))
-    :clips => @require_of_arguments(:compare, first, arguments, "lower upper * a_min a_max min max")
-    :operates(action, parameters) => {
-      value = @require_of_arguments(action, first, arguments, parameters)
-      if action is :compare { :unknown } else { value }
-    }
-    :scales(operator) => {
-      other = @arguments_for(arguments, "other").first() else return :unknown
-      arrays = @as_arrays([first, other])
-      if arrays.any(array => members_of(array.value) is not none) { return :unknown }
-      @binary(arrays[0], operator, arrays[1], place)
-    }
-    :sums | :adds_members => {
-      total = Operand { ..first, value: @combine_members(:add, first, place) }
-      starts = @arguments_for(arguments, if builtin is :sums { "start" } else { "* initial" })
-      if starts.is_empty() { total.value } else { @combine_all(:add, [total] + starts) }
-    }
-    :sorts => {
-      // Rows are sorted by their first field, which may be a name that settles the order.
-      members = members_of(first.value) else []
-      if not has_key {
-        _ = @combine_all(:compare, columns_of(members)?.first() else members, place)
-      }
-
-      slice_of(first.value)
-    }
-    :compares_members if has_key or @is_along_later_axis(arguments) => @as_array(first.value)
-    :compares_members => @combine_members(:compare, first, place)
-    :compares_all if given.size == 1 => {
-      value = if has_key {
-        @element_of(first.value)
-      } else {
-        @combine_members(:compare, first, place)
-      }
-
-      @or_else(Operand { ..first, value }, @arguments_for(arguments, "* default"))
-    }
-    :compares_all if has_key => @common_to(given)
-    :compares_all => @combine_arrays(:compare, given)
+    :copies_list => slice_of(data.value)
+    :keeps_unit => @as_array(data.value)
+    :parses => @parsed(data)
+    :cleans(parameters) => @require_of_arguments(:choose, data, arguments, parameters)
+    :concatenates => @concatenated(data, arguments)
+    :appends => @appended(data, arguments)
+    :clips => @require_of_arguments(:compare, data, arguments, :limits)
+    :operates(action) => @operated(action, data, arguments, :operand)
+    :tests_range => @operated(:compare, data, arguments, :bounds)
+    :scales(operator) => @scaled(data, operator, arguments, place)
+    :sums => @summed(data, @arguments_for(arguments, :start), place)
+    :adds_members => @summed(data, @arguments_for(arguments, :initial), place)
+    :sorts => @sorted(data, arguments, place)
+    :compares_members => @compare_members(data, arguments, place)
+    :compares_all => @compare_all(arguments, place)
     :adds_all => @combine_arrays(:add, given)
     :spans_two => @combine_all(:compare, given.first_items(2))
-    :tests_two => {
-      _ = @combine_arrays(:compare, given.first_items(2))
-      @require_if_known(:compare, first, @arguments_for(arguments, "* abs_tol atol"))
-      :unknown
-    }
+    :tests_two => @test_two(arguments)
     :chooses => @one_of(given[1..])
-    :interpolates => {
-      _ = @combine_arrays(:compare, given.first_items(2))
-      values = given.get(2) else return :unknown
-      @or_else(
-        Operand { ..values, value: @as_array(values.value) },
-        @arguments_for(arguments, "_ _ left right"),
-      )
-    }
-    :root(degree) => @raise(first, Fraction.whole(degree).inverse(), place)
-    :square => @raise(first, Fraction.whole(2), place)
-    :power => @raise(
-      first,
-      if given.get(1) is some(exponent) and @as_written(exponent) is :number(number) {
-        number.value
-      } else {
-        none
-      },
-      place,
-    )
+    :interpolates => @interpolated(arguments)
+    :root(degree) => @raise(data, Fraction.whole(degree).inverse(), place)
+    :square => @raise(data, Fraction.whole(2), place)
+    :power => @raise(data, @exponent_in(arguments), place)
     :pure_number => @pure_number()
     :zip => @zipped(given, place)
-    :enumerate => @enumerated(first, @arguments_for(arguments, "start").first(), place)
+    :enumerate => @enumerated(data, @arguments_for(arguments, :start).first(), place)
   }
+}
+
+fn Checker.data_by_keyword(self, builtin: Builtin, arguments: Arguments) -> Operand? {
+  if builtin is not :cleans(_) | :clips | :appends { return none }
+  @arguments_for(arguments, :the_data).first()
+}
+
+// Along another axis, the parts stay columns of their own.
+fn Checker.concatenated(edit self, parts: Operand, arguments: Arguments) -> Value {
+  has_axis = arguments.positional.size > 1 or @keyword(arguments, "axis") is not none
+  if has_axis { :unknown } else { @as_array(parts.value) }
+}
+
+fn Checker.appended(edit self, data: Operand, arguments: Arguments) -> Value {
+  if not @arguments_for(arguments, :axis_of_append).is_empty() { return :unknown }
+  @as_array(@joined([data] + @arguments_for(arguments, :appended)))
+}
+
+fn Checker.operated(
+  edit self,
+  action: Action,
+  data: Operand,
+  arguments: Arguments,
+  parameters: Parameters,
+) -> Value {
+  value = @require_of_arguments(action, data, arguments, parameters)
+  if action is :compare { :unknown } else { value }
+}
+
+fn Checker.scaled(
+  edit self,
+  data: Operand,
+  operator: Operator,
+  arguments: Arguments,
+  place: Place,
+) -> Value {
+  other = @arguments_for(arguments, :other).first() else return :unknown
+  arrays = @as_arrays([data, other])
+  if arrays.any(array => members_of(array.value) is not none) { return :unknown }
+  @binary(arrays[0], operator, arrays[1], place)
+}
+
+fn Checker.summed(edit self, list: Operand, starts: [Operand], place: Place) -> Value {
+  total = Operand { ..list, value: @combine_members(:add, list, place) }
+  if starts.is_empty() { total.value } else { @combine_all(:add, [total] + starts) }
+}
+
+// Rows are sorted by their first member, which may be a name that settles the order.
+fn Checker.sorted(edit self, list: Operand, arguments: Arguments, place: Place) -> Value {
+  if not @has_sort_key(arguments) {
+    members = members_of(list.value) else []
+    _ = @combine_all(:compare, columns_of(members)?.first() else members, place)
+  }
+
+  slice_of(list.value)
+}
+
+// With `key=`, it isn't the values themselves that are compared.
+fn Checker.has_sort_key(self, arguments: Arguments) -> Bool {
+  @keyword(arguments, "key") is not none
+}
+
+fn Checker.compare_members(edit self, list: Operand, arguments: Arguments, place: Place) -> Value {
+  if @has_sort_key(arguments) or @is_along_later_axis(arguments) { return @as_array(list.value) }
+  @combine_members(:compare, list, place)
+}
+
+// Does `max(a, b)`, or `max(xs, default=x)`.
+fn Checker.compare_all(edit self, arguments: Arguments, place: Place) -> Value {
+  given = arguments.positional
+  has_key = @has_sort_key(arguments)
+  [list] = given else {
+    return if has_key { @common_to(given) } else { @combine_arrays(:compare, given) }
+  }
+
+  value = if has_key { @element_of(list.value) } else { @combine_members(:compare, list, place) }
+  @or_else(Operand { ..list, value }, @arguments_for(arguments, :default))
+}
+
+fn Checker.test_two(edit self, arguments: Arguments) -> Value {
+  given = arguments.positional
+  _ = @combine_arrays(:compare, given.first_items(2))
+  @require_if_known(:compare, given[0], @arguments_for(arguments, :tolerance))
+  :unknown
+}
+
+// Does `np.interp(x, xs, values)`.
+fn Checker.interpolated(edit self, arguments: Arguments) -> Value {
+  given = arguments.positional
+  _ = @combine_arrays(:compare, given.first_items(2))
+  values = given.get(2) else return :unknown
+  array = Operand { ..values, value: @as_array(values.value) }
+  @or_else(array, @arguments_for(arguments, :outside_values))
+}
+
+fn Checker.exponent_in(self, arguments: Arguments) -> Fraction? {
+  :number(number) = @as_written(try arguments.positional.get(1)) else return none
+  number.value
 }
 
 // A slice that's one number is a field of a line of text.
@@ -232,43 +213,4 @@ fn Checker.combine_members(edit self, action: Action, list: Operand, place: Plac
 fn Checker.raise(edit self, base: Operand, exponent: Fraction?, place: Place) -> Value {
   array = Operand { ..base, value: @as_array(base.value) }
   @binary(array, :power, Operand { value: :number(Number { value: exponent }), place }, place)
-}
-
-// Calls a method of a list, a dictionary or an array.
-fn Checker.call_method(
-  edit self,
-  owner: Operand,
-  name: Str,
-  arguments: Arguments,
-  place: Place,
-) -> Value {
-  given = arguments.positional
-  if @tidied(place) is not none { return @tidy(owner, place) }
-  if name == "sub" and @substituted(place, given) is some(text) { return @tidy(text, place) }
-  if @call_by_key(owner, name, given, place) is some(value) { return value }
-  if @rearrange(owner, name, given) is some(removed) { return removed }
-  is_addition = name is "append" | "insert" | "extend"
-    or (name == "add" and members_of(owner.value) is not none)
-  if is_addition and given.last() is some(added) {
-    list = if name == "extend" { added } else { Operand { ..added, value: tuple_of([added]) } }
-    if @is_labeled(owner.place) {
-      @require_same(:assign, owner, list)
-      @note_store(:under(owner.place), list)
-    } else {
-      @update(owner.place.node, @joined([owner, list]))
-    }
-
-    return :unknown
-  }
-
-  // In `stats.mean(ps_bar)` the data is the argument, so the owner is a module.
-  step = @step_of(name, arguments)
-  if step is some(:keeps_unit | :copies_list | :adds_members | :compares_members)
-      and given.first() is some(data)
-      and @has_known_unit(data.value)
-      and not @has_known_unit(owner.value) {
-    return :unknown
-  }
-
-  @call_builtin(step, Arguments { ..arguments, positional: [owner] + given }, place)
 }

@@ -151,53 +151,21 @@ fn Checker.labeled_result(edit self, place: Place) -> Value? {
 }
 
 fn Checker.call(edit self, call: Call, place: Place) -> Value {
-  var owner: Operand? = none
-  callee = if @form(call.callee) is :attribute(node, name) {
-    evaluated = @evaluate_owner(@tidied(place) else node, name)
-    owner = evaluated
-    @attribute(evaluated.value, name, @place(call.callee))
-  } else {
-    @evaluate(call.callee).value
-  }
-
+  callee = @evaluate_callee(call, place)
   var arguments = Arguments { positional: @evaluate_all(call.arguments), keywords: [] }
   _ = @evaluate_all(call.unpacked)
   for keyword in call.keywords {
     arguments.keywords.push((@place(keyword.name), @evaluate(keyword.value)))
   }
 
-  result = match callee {
+  result = match callee.value {
     :function(id) => @call_routine(id, arguments, place)
     :method(id) => @call_bound(id, arguments, place)
     :class(class) => @construct(class, arguments, place)
-    else => @call_unseen(callee, @name_at(@place(call.callee)), owner, arguments, place)
+    else => @call_unseen(callee, arguments, place)
   }
 
-  @labeled_result(@place(call.callee)) else result
-}
-
-// Of a function that's in none of the scripts, only the names in the call say anything.
-fn Checker.call_unseen(
-  edit self,
-  callee: Value,
-  called: Text?,
-  owner: Operand?,
-  arguments: Arguments,
-  place: Place,
-) -> Value {
-  for (name, argument) in arguments.keywords { @require_label(:pass, name, argument) }
-  if callee is :library(name) {
-    return @call_builtin(library_function_named(name), arguments, place)
-  }
-
-  name = called else return :unknown
-
-  // A builtin that cleans is never a method, so its owner is pandas or numpy by another name.
-  if owner is some(receiver) and builtin_named(name) is not some(:cleans(_)) {
-    @call_method(receiver, name, arguments, place)
-  } else {
-    @call_builtin(builtin_named(name), arguments, place)
-  }
+  @labeled_result(callee.place) else result
 }
 
 fn Checker.call_routine(edit self, id: RoutineId, arguments: Arguments, place: Place) -> Value {

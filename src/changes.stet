@@ -101,31 +101,36 @@ fn Checker.remove_member(edit self, list: Operand, position: Int?) -> Value {
   @common_to(members)
 }
 
-// Calls a method that takes members out of a list or reorders them. Returns none for any other.
-fn Checker.rearrange(edit self, list: Operand, method: Str, given: [Operand]) -> Value? {
-  if method == "pop" {
-    return @remove_member(
-      list,
-      if given is [index] { whole_number(@as_written(index)) } else { some(-1) },
-    )
-  }
+fn Checker.pop_member(edit self, list: Operand, given: [Operand]) -> Value {
+  position = if given is [index] { whole_number(@as_written(index)) } else { some(-1) }
+  @remove_member(list, position)
+}
 
-  members = try members_of(list.value)
-  match method {
-    "remove" => {
-      name = @name_at((try given.first()).place)
-      at = members.find_where(member => name is not none and @name_at(member.place) == name)
-      _ = @remove_member(list, at)
-    }
-    "clear" => {
-      @forget(members)
-      @update(list.place.node, :bag([]))
-    }
-    "reverse" | "sort" => @update(list.place.node, :bag(members))
-    else => {}
-  }
+// Does `list.remove(removed)`, which is only followed exactly if a member has the same name.
+fn Checker.remove_by_name(edit self, list: Operand, removed: Operand) {
+  members = members_of(list.value) else return
+  name = @name_at(removed.place)
+  at = members.find_where(member => name is not none and @name_at(member.place) == name)
+  _ = @remove_member(list, at)
+}
 
-  none
+fn Checker.clear(edit self, list: Operand) {
+  @forget(members_of(list.value) else return)
+  @update(list.place.node, :bag([]))
+}
+
+fn Checker.reorder(edit self, list: Operand) {
+  @update(list.place.node, :bag(members_of(list.value) else return))
+}
+
+fn Checker.append_member(edit self, list: Operand, member: Operand) {
+  @extend_list(list, Operand { ..member, value: tuple_of([member]) })
+}
+
+fn Checker.extend_list(edit self, list: Operand, added: Operand) {
+  if not @is_labeled(list.place) { return @update(list.place.node, @joined([list, added])) }
+  @require_same(:assign, list, added)
+  @note_store(:under(list.place), added)
 }
 
 // Python counts a negative position from the end.

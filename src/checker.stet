@@ -1,7 +1,7 @@
 // Walks through the scripts, and tells the solver which units have to be the same.
 part arithmetic, builtins, calls, catalog, changes, cleaning, constants, containers, declared
-part factors, fields, flow, folding, inventory, items, keys, literals, modules, numbers, objects
-part passes, ratios, stand_ins, tidying, variables
+part factors, fields, flow, folding, inventory, items, keys, library, literals, modules, numbers
+part objects, passes, ratios, stand_ins, tidying, variables
 
 import ./evidence { Fact, Reason }
 import ./findings {

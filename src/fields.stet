@@ -79,7 +79,7 @@ fn Checker.read_behind(self, place: Place) -> Place? {
     :call(_) if @tidied(place) is some(text) => [text]
     :call(call) => {
       callee = place.child(call.callee)
-      if not keeps_unit(try method_named(try @name_at(callee))) { return none }
+      if not keeps_unit(try builtin_named(:method, try @name_at(callee))) { return none }
       owners: List<Node> = if @form_at(callee) is :attribute(owner, _) { [owner] } else { [] }
       owners + call.arguments.first_items(1)
     }
@@ -89,7 +89,7 @@ fn Checker.read_behind(self, place: Place) -> Place? {
   inner.filter_map(node => @read_behind(place.child(node))).first()
 }
 
-fn keeps_unit(step: Builtin) -> Bool { step is not :operates(_, _) | :scales(_) }
+fn keeps_unit(step: Builtin) -> Bool { step is not :operates(_) | :tests_range | :scales(_) }
 
 // Notes that each operand whose value is just unknown meets the first bare number among them.
 fn Checker.meet_unknowns(edit self, operands: [Operand]) {

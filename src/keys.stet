@@ -56,27 +56,23 @@ fn Checker.keyed(edit self, whole: Operand, key: Str, place: Place) -> Value {
   :unknown
 }
 
-// Calls a method that reads or stores by key. Returns none for any other.
-fn Checker.call_by_key(
+// Says whether the first argument of `get` or `pop` leads to a label, and so isn't a list's
+// position.
+fn Checker.is_key_of(self, whole: Operand, key: Operand) -> Bool {
+  @form_at(key.place) is :text(_) or @is_labeled_whole(whole.value)
+}
+
+// Does `whole.get(key, default)`, or the same with `pop` or `setdefault`.
+fn Checker.read_by_key(
   edit self,
-  owner: Operand,
-  method: Str,
-  given: [Operand],
+  whole: Operand,
+  key: Operand,
+  defaults: [Operand],
   place: Place,
-) -> Value? {
-  first = try given.first()
-  if method == "update" and @form_at(first.place) is :dictionary(_) {
-    @give_whole(:assign, owner, first)
-    return :unknown
-  }
-
-  if method is not "get" | "pop" | "setdefault" { return none }
-  :text(key) = @form_at(first.place) else {
-    return if @is_labeled_whole(owner.value) { @or_else(owner, given[1..]) } else { none }
-  }
-
-  value = @keyed(owner, key, place)
+) -> Value {
+  :text(name) = @form_at(key.place) else return @or_else(whole, defaults)
+  value = @keyed(whole, name, place)
   if value is :unknown { return value }
-  labeled = if @is_labeled(first.place) { first.place } else { owner.place }
-  @or_else(Operand { value, place: labeled }, given[1..])
+  labeled = if @is_labeled(key.place) { key.place } else { whole.place }
+  @or_else(Operand { value, place: labeled }, defaults)
 }
