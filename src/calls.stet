@@ -64,7 +64,7 @@ fn Checker.check_routine(edit self, id: RoutineId) {
 fn Checker.run_routine(edit self, id: RoutineId, lists: [Operand?]) -> Signature {
   (function, name, parent) = (@routines[id].function, @routines[id].name, @routines[id].parent)
   (caller, noted) = (@current, @numbers.noted.size)
-  outside = replace(edit @suspects, [])
+  outside = replace(edit @ratios.waiting, [])
   @current = @new_scope(Scope {
     script: name.script,
     depth: @scopes[parent].depth + 1,
@@ -106,8 +106,8 @@ fn Checker.follow_lists(edit self, id: RoutineId, passed: [Operand?]) {
   places = lists.flat_map(
     list => (members_of(list?.value else :unknown) else []).map(member => member.place)
   )
-  if places.is_empty() or @followed.has((id, places)) { return }
-  @followed.add((id, places))
+  if places.is_empty() or @mixed.followed.has((id, places)) { return }
+  @mixed.followed.add((id, places))
   (sighted, progress) = (@sightings.size, replace(edit @routines[id].progress, :checking))
   _ = @run_routine(id, lists)
   @routines[id].progress = progress
@@ -193,7 +193,7 @@ fn Checker.call_routine(edit self, id: RoutineId, arguments: Arguments, place: P
   for at in List.filled_by(passed.size, at => at).sorted_by(at => not are_first[at]) {
     (parameter, argument) = (signature.parameters[at], passed[at] else continue)
     target = Operand { ..parameter, value: @instantiate(parameter.value, place, edit renaming) }
-    @require_same(:pass, target, argument)
+    @give(:pass, target, argument)
     @note_holder(target.value, argument, is_variable: false)
 
     // A labeled parameter's default has been noted where its function is defined.

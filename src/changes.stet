@@ -11,7 +11,7 @@ fn Checker.assign_item(edit self, container: Node, index: Node, place: Place, op
   store = @store_at(whole, index, target)
   @note_store(store, operand)
   if store is not :under(_) or @is_under_label(whole.place) {
-    return @require_same(:assign, target, operand)
+    return @give(:assign, target, operand)
   }
 
   members = members_of(whole.value) else {
@@ -66,7 +66,7 @@ fn Checker.assign_slice(
   before = @evaluate(target)
   @note_store(:under(@place(container)), operand)
   if not is_whole or not @is_local(container) or @is_labeled(@place(container)) {
-    return @require_same(:assign, before, operand)
+    return @give(:assign, before, operand)
   }
 
   @forget(members_of(before.value) else [])
@@ -129,7 +129,7 @@ fn Checker.append_member(edit self, list: Operand, member: Operand) {
 
 fn Checker.extend_list(edit self, list: Operand, added: Operand) {
   if not @is_labeled(list.place) { return @update(list.place.node, @joined([list, added])) }
-  @require_same(:assign, list, added)
+  @give(:assign, list, added)
   @note_store(:under(list.place), added)
 }
 
@@ -141,10 +141,12 @@ fn index_in(members: [Operand], position: Int?) -> Size? {
 
 // The list may have other names, which `update` doesn't reach.
 fn Checker.forget(edit self, members: [Operand]) {
-  @replaced.extend(members.map(member => (member.place, member.list)))
+  @mixed.replaced.extend(members.map(member => (member.place, member.list)))
 }
 
-fn Checker.may_be_gone(self, member: Operand) -> Bool { @replaced.has((member.place, member.list)) }
+fn Checker.may_be_gone(self, member: Operand) -> Bool {
+  @mixed.replaced.has((member.place, member.list))
+}
 
 // Returns what an assignment at `place` stores. A list is a new one, unless it's only being
 // renamed.

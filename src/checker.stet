@@ -40,35 +40,38 @@ type Value =
 // made that list, which tells it from the same member of a copy.
 type Operand { value: Value, place: Place, list: Place? = none }
 
+// One run through the scripts.
 type Checker {
+  // These are the same in every run.
   known: read UnitTable,
   sources: [Source],
   catalog: read Catalog,
   declared: read Declared,
-  reached: Map<Place, LabelId?> = Map(),  // what's declared of each attribute, by its latest owner
-  solver: Solver = Solver(),
-  clashes: Map<(Place, Place, Place, Place, Text), Clash> = Map(),
-  numbers: StoredNumbers = StoredNumbers {},
-  suspects: List<Suspect> = [],  // the ratios that wait for their unit, in the current function
-  clashed_ratios: List<Suspect> = [],
-  stand_ins: StandIns = StandIns {},
-  made_pure: Set<Int> = Set(),  // the unknowns in those
-  survey: Survey? = none,  // if this run is only to find more of them
-  marked: Set<Int> = Set(),  // the unknowns that have met a value that's straight from its label
-  labeled_wholes: Set<Int> = Set(),  // the unknowns that have been given a labeled value
-  entries: Map<Place, List<Operand>> = Map(),  // what each `{…}` has under its unlabeled keys
-  fields: Fields = Fields {},
-  sightings: List<Sighting> = [],
-  items: List<Item> = [],
-  literals: Map<SlotId, Literal> = Map(),  // what passes have assigned
-  replaced: Set<(Place, Place?)> = Set(),  // members that may no longer be in their list
-  slots: List<Slot> = [],
-  routines: List<Routine> = [],
-  // each function, with the mixed items it was given
-  followed: Set<(RoutineId, List<Place>)> = Set(),
+
+  // These are the scripts' own state, as far as they've been walked.
+  current: ScopeId = 0,
   scopes: List<Scope> = [],
   modules: Map<Size, ScopeId> = Map(),  // the outermost scope of each script that has begun
-  current: ScopeId = 0,
+  slots: List<Slot> = [],
+  routines: List<Routine> = [],
+  reached: Map<Place, LabelId?> = Map(),  // what's declared of each attribute, by its latest owner
+
+  // Each of these serves one group of rules, whose file has its type.
+  numbers: StoredNumbers = StoredNumbers {},
+  ratios: Ratios = Ratios {},
+  dictionaries: Dictionaries = Dictionaries {},
+  fields: Fields = Fields {},
+  mixed: MixedLists = MixedLists {},
+
+  // These are for water cuts and margins, which may take several runs to find.
+  stand_ins: StandIns = StandIns {},  // what the earlier runs have found
+  made_pure: Set<Int> = Set(),        // this run's unknowns in those
+  survey: Survey? = none,             // if this run is only to find more of them
+
+  // These are what the run has found.
+  solver: Solver = Solver(),
+  clashes: Map<(Place, Place, Place, Place, Text), Clash> = Map(),
+  sightings: List<Sighting> = [],
 }
 
 pub data Analysis {
@@ -254,8 +257,11 @@ fn Checker.noted(edit self, quantity: Quantity, place: Place) -> Quantity {
   Quantity { ..quantity, reason: @solver.evidence.note(@fact(place), quantity.reason) }
 }
 
-// Every rule about units comes down to this one: the two have to be the same, or they clash. `at`
-// is where that happens, if `right` is a member of a list that was built somewhere else.
+// Reports a clash unless the two can have the same unit. `at` is where that happens, if `right` is
+// a member of a list that was built somewhere else.
+//
+// Most rules come down to this one. `paths_agree` and `check_ratio` use `mismatch` and `report`
+// themselves, and factors.stet reports a wrong conversion.
 fn Checker.require_same(
   edit self,
   action: Action,
@@ -263,17 +269,27 @@ fn Checker.require_same(
   right: Operand,
   at: Place? = none,
 ) {
-  if action is :assign | :pass { @give_whole(action, left, right) }
-  if members_of(right.value) is some(members) {
-    if quantity_of(left.value) is none { return }
-    if @as_guessed(left.value) is none {
-      return @require_same(action, left, Operand { ..right, value: @element_of(right.value) }, at)
-    }
-
+  if @members_to_meet(left, right) is some(members) {
     for member in members { @require_same(action, left, member, at else right.place) }
   } else if @mismatch(left, right) is some(sides) {
     @report(action, left, right, sides, at else right.place)
   }
+}
+
+// Is `require_same` for a value that's assigned or passed, which may be a dictionary or hold some.
+fn Checker.give(edit self, action: Action, target: Operand, given: Operand, at: Place? = none) {
+  @follow_dictionary(action, target, given)
+  members = @members_to_meet(target, given) else return @require_same(action, target, given, at)
+  for member in members { @give(action, target, member, at else given.place) }
+}
+
+// If `list` is one, returns what has to agree with `single` in its place. An unknown only takes a
+// unit that all the members share.
+fn Checker.members_to_meet(edit self, single: Operand, list: Operand) -> List<Operand>? {
+  members = try members_of(list.value)
+  if quantity_of(single.value) is none { return [] }
+  if @as_guessed(single.value) is not none { return members }
+  [Operand { ..list, value: @element_of(list.value) }]
 }
 
 // If the name at `place` has a label, requires that unit of `operand`.
@@ -281,7 +297,7 @@ fn Checker.require_label(edit self, action: Action, place: Place, operand: Opera
   name = @name_at(place) else return
   value = @labeled(name, place) else return @note_given(name, operand.value)
   target = Operand { value, place }
-  @require_same(action, target, operand)
+  @give(action, target, operand)
   @note_store(:assignment(target), operand)
 }
 

@@ -160,7 +160,7 @@ fn Checker.watched_value(edit self, place: Place) -> Value {
     reason,
   }
 
-  @suspects.push(Suspect { meeting: Frozen.of(meeting), quantity })
+  @ratios.waiting.push(Suspect { meeting: Frozen.of(meeting), quantity })
   :quantity(quantity)
 }
 

@@ -34,12 +34,12 @@ fn Checker.traced(edit self, member: Operand, position: Size, walk: Walk) -> Ope
   // What an earlier loop made of an item still leads back to that item.
   var item = Item { place: member.place, quantity, position, walk }, exponent = Fraction.whole(1)
   if @trace_at(member.place, quantity) is some(earlier) {
-    item = Item { ..@items[earlier.item], position, walk }
+    item = Item { ..@mixed.items[earlier.item], position, walk }
     exponent = earlier.exponent
   }
 
-  @items.push(item)
-  trace = Trace { item: @items.size - 1, exponent }
+  @mixed.items.push(item)
+  trace = Trace { item: @mixed.items.size - 1, exponent }
   Operand {
     value: :quantity(Quantity { ..@noted(quantity, walk.target), trace }),
     place: walk.target,
@@ -49,7 +49,7 @@ fn Checker.traced(edit self, member: Operand, position: Size, walk: Walk) -> Ope
 // Code outside a loop isn't about one of its items, even if it got its unit from one.
 fn Checker.trace_at(self, place: Place, quantity: Quantity) -> Trace? {
   trace = try quantity.trace
-  walk = @items[trace.item].walk
+  walk = @mixed.items[trace.item].walk
   is_inside = place.script == walk.target.script and walk.span.contains(@span_at(place))
   if is_inside { trace } else { none }
 }
@@ -62,7 +62,7 @@ fn Checker.in_terms_of_items(edit self, clash: Clash, counts: [Int]) -> Clash {
   right = @trace_at(clash.right.place, clash.right.quantity)
   var is_left_odd = right is none
   if left is some(a) and right is some(b) {
-    (first, second) = (@items[a.item], @items[b.item])
+    (first, second) = (@mixed.items[a.item], @mixed.items[b.item])
     if first.place == second.place { return clash }
     is_left_odd = first.walk == second.walk and first.position > second.position
   }
@@ -73,7 +73,7 @@ fn Checker.in_terms_of_items(edit self, clash: Clash, counts: [Int]) -> Clash {
   (other, arriving) = if is_left_odd { (sides.1, sides.0) } else { sides }
   root = odd.exponent.inverse() else panic("a trace's exponent isn't zero")
   remedy = Remedy {
-    place: @items[odd.item].place,
+    place: @mixed.items[odd.item].place,
     from: arriving.quantity.unit.raised(root),
     to: other.quantity.unit.raised(root),
   }
@@ -85,7 +85,7 @@ fn Checker.in_terms_of_items(edit self, clash: Clash, counts: [Int]) -> Clash {
 
 // A side that still has its item's unit is named as that item.
 fn Checker.as_item(edit self, side: Side, trace: Trace?, at: Place, counts: [Int]) -> Side {
-  item = copy @items[(trace else return side).item]
+  item = copy @mixed.items[(trace else return side).item]
   own = @solver.without_counts(item.quantity, counts)
   if not @are_alike(:quantity(own), :quantity(side.quantity)) { return side }
 

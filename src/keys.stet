@@ -1,6 +1,11 @@
 // Dictionaries. What's under a key has the key's label, or else the dictionary's.
 part of checker
 
+type Dictionaries {
+  entries: Map<Place, List<Operand>> = Map(),  // what each `{…}` has under its unlabeled keys
+  labeled: Set<Int> = Set(),                   // the unknowns that have been given a labeled value
+}
+
 fn Checker.dictionary(edit self, entries: [Keyword], place: Place) -> Value {
   var unlabeled = List<Operand>()
   for entry in entries {
@@ -13,7 +18,7 @@ fn Checker.dictionary(edit self, entries: [Keyword], place: Place) -> Value {
     }
   }
 
-  if not unlabeled.is_empty() { @entries[place] = unlabeled }
+  if not unlabeled.is_empty() { @dictionaries.entries[place] = unlabeled }
   :unknown
 }
 
@@ -31,21 +36,23 @@ fn Checker.is_under_label(self, place: Place) -> Bool {
 // some columns, as in `for name in names: df[name] > top_bar`, and its other columns may differ.
 fn Checker.is_labeled_whole(self, value: Value) -> Bool {
   :quantity(quantity) = value else return false
-  if lone_unknown(quantity) is some(key) { return @labeled_wholes.has(key) }
+  if lone_unknown(quantity) is some(key) { return @dictionaries.labeled.has(key) }
   quantity.unknowns.is_one()
     and (quantity.is_marked or @solver.evidence.has_declaration(quantity.reason))
 }
 
 // Follows a dictionary into what it's assigned to or passed for.
-fn Checker.give_whole(edit self, action: Action, target: Operand, given: Operand) {
+fn Checker.follow_dictionary(edit self, action: Action, target: Operand, given: Operand) {
   if target.value is :quantity(quantity)
       and lone_unknown(quantity) is some(key)
       and @is_labeled_whole(given.value) {
-    @labeled_wholes.add(key)
+    @dictionaries.labeled.add(key)
   }
 
   if action is :assign and @is_labeled_whole(target.value) {
-    for entry in copy @entries.get(given.place) else [] { @require_same(action, target, entry) }
+    for entry in copy @dictionaries.entries.get(given.place) else [] {
+      @give(action, target, entry)
+    }
   }
 }
 

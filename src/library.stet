@@ -212,7 +212,7 @@ fn Checker.call_method(
     "get" | "pop" | "setdefault" if given.first() is some(key) and @is_key_of(owner, key) =>
       return @read_by_key(owner, key, given[1..], place)
     "update" if given.first() is some(entries) and @form_at(entries.place) is :dictionary(_) =>
-      @give_whole(:assign, owner, entries)
+      @follow_dictionary(:assign, owner, entries)
 
     // These are a list's or a set's.
     "pop" => return @pop_member(owner, given)

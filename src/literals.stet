@@ -23,7 +23,7 @@ fn Checker.literal_at(self, place: Place) -> Literal? {
 // Returns the literal that a pass has given to a variable.
 fn Checker.held_literal(self, node: Node) -> Literal? {
   :variable(name) = @form(node) else return @literal_at(@place(node))
-  @literals.get(try @scopes[@current].lookup(name))
+  @mixed.literals.get(try @scopes[@current].lookup(name))
 }
 
 // Returns whether a condition holds in this pass, or none if it might go either way.

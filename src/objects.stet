@@ -164,7 +164,7 @@ fn Checker.is_property(self, class: ScopeId, name: Str) -> Bool {
 fn Checker.set_property(edit self, class: ScopeId, name: Str, place: Place, operand: Operand) {
   setter = @routine_of(class, "{name}.setter") else {
     value = @member(class, name, place, is_of_instance: true)
-    return @require_same(:assign, Operand { value, place }, operand)
+    return @give(:assign, Operand { value, place }, operand)
   }
 
   @require_label(:assign, place, operand)

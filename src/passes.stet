@@ -2,6 +2,13 @@
 // checked as if it were written out, with a pass for each.
 part of checker
 
+type MixedLists {
+  items: List<Item> = [],                           // those that passes have been given
+  literals: Map<SlotId, Literal> = Map(),           // what passes have assigned
+  replaced: Set<(Place, Place?)> = Set(),           // members that may no longer be in their list
+  followed: Set<(RoutineId, List<Place>)> = Set(),  // each function, with the items it was given
+}
+
 // One of the `count` passes of a loop. `entries` has what it has read from lists of unknown unit.
 type Pass { walk: Walk, count: Size, is_first: Bool, entries: List<(Powers, Quantity)> = [] }
 

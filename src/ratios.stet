@@ -2,6 +2,12 @@
 // take the unit bar/psi and hide the clash, so against such a ratio a bare number is a pure number.
 part of checker
 
+type Ratios {
+  waiting: List<Suspect> = [],  // those whose unit is still unknown, in the current function
+  clashed: List<Suspect> = [],
+  marked: Set<Int> = Set(),  // the unknowns that have met a value that's straight from its label
+}
+
 // A bare number that's compared with the code at `ratio`, or is in a sum or a difference with it.
 // The last three fields describe that code's value before any solving.
 type Meeting {
@@ -101,7 +107,7 @@ fn Checker.check_ratio(edit self, suspect: Suspect) -> Value? {
   guessed = @solver.as_ratio(@known.units, ratio)
   if not guessed.unknowns.is_one() or not @has_to_be_pure(guessed, meeting.number) {
     if not ratio.unknowns.is_one() {
-      @suspects.push(suspect)
+      @ratios.waiting.push(suspect)
     } else if ratio.unit.is_one() {
       @settle_percentage(ratio, meeting)
     }
@@ -116,7 +122,7 @@ fn Checker.check_ratio(edit self, suspect: Suspect) -> Value? {
   (left, right) = if meeting.is_number_first { (pure, measured) } else { (measured, pure) }
   sides = try @mismatch(left, right)
   @report(meeting.action, left, right, sides, right.place, ratio: meeting.ratio)
-  @clashed_ratios.push(suspect)
+  @ratios.clashed.push(suspect)
   pure.value
 }
 
@@ -172,11 +178,11 @@ fn Checker.has_suffix(edit self, ratio: Quantity) -> Bool {
 
 // Says whether a value comes straight from a name that labels it, or has met one that does.
 fn Checker.is_marked(self, quantity: Quantity) -> Bool {
-  quantity.is_marked or (lone_unknown(quantity) is some(key) and @marked.has(key))
+  quantity.is_marked or (lone_unknown(quantity) is some(key) and @ratios.marked.has(key))
 }
 
 fn Checker.pass_mark(edit self, from: Quantity, to: Quantity) {
-  if lone_unknown(to) is some(key) and @is_marked(from) { @marked.add(key) }
+  if lone_unknown(to) is some(key) and @is_marked(from) { @ratios.marked.add(key) }
 }
 
 fn lone_unknown(quantity: Quantity) -> Int? {
@@ -187,7 +193,7 @@ fn lone_unknown(quantity: Quantity) -> Int? {
 
 // Checks the waiting ratios again. Those whose unit is still unknown go on waiting.
 fn Checker.recheck_ratios(edit self) {
-  for suspect in replace(edit @suspects, []) { _ = @check_ratio(suspect) }
+  for suspect in replace(edit @ratios.waiting, []) { _ = @check_ratio(suspect) }
 }
 
 // A margin mustn't hide a clash, as it would in `margin * a_bar / b_psi > 1`. So where a named
@@ -195,7 +201,7 @@ fn Checker.recheck_ratios(edit self) {
 fn Checker.finish_ratios(edit self) {
   @recheck_ratios()
   numbers = @numbers.by_unknown()
-  for suspect in replace(edit @suspects, []) {
+  for suspect in replace(edit @ratios.waiting, []) {
     var ratio = @solver.settle(suspect.quantity)
     if ratio.unknowns.exponents.size > 1 { ratio = @solver.by_guess(ratio) }
     [unknown] = ratio.unknowns.exponents.entry_list() else continue
@@ -212,10 +218,10 @@ fn Checker.finish_ratios(edit self) {
 fn Checker.ratios_for_calls(edit self, take outside: List<Suspect>) -> List<Suspect> {
   @recheck_ratios()
   var own = Map<(Place, Place, Text, Bool, Place?), Suspect>()
-  for suspect in replace(edit @suspects, outside) {
+  for suspect in replace(edit @ratios.waiting, outside) {
     quantity = @solver.settle(suspect.quantity)
     if @solver.unknowns_deeper_than(quantity, @scopes[@current].depth - 1).is_empty() {
-      @suspects.push(suspect)
+      @ratios.waiting.push(suspect)
       continue
     }
 

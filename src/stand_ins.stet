@@ -52,7 +52,7 @@ type StandIn {
 // Returns none if this first run can stand as it is.
 fn Checker.find_stand_ins(self) -> StandIns? {
   var found = StandIns { watched: @fields.watched() }, has_any = false
-  if found.watched.is_empty() and not @clashed_ratios.any(each => each.meeting.was_unknown) {
+  if found.watched.is_empty() and not @ratios.clashed.any(each => each.meeting.was_unknown) {
     return none
   }
 
@@ -78,7 +78,7 @@ fn Checker.find_stand_ins(self) -> StandIns? {
 // Returns false if there are no more. One whose unit depends on another's is left to the next
 // survey, since it may be a real ratio once that other is pure.
 fn Checker.add_stand_ins(edit self, edit found: StandIns) -> Bool {
-  candidates = (copy @clashed_ratios).filter_map(suspect => @as_stand_in(suspect))
+  candidates = (copy @ratios.clashed).filter_map(suspect => @as_stand_in(suspect))
   var taken = Set<Identity>(), added = List<StandIn>()
   for candidate in candidates.sorted_by(each => each.factors.size) {
     is_dependent = candidate.factors.any(key => taken.has(key) and not candidate.aliases.has(key))

@@ -135,7 +135,7 @@ fn Checker.assign(edit self, target: Node, operand: Operand) {
     :item(container, index) => @assign_item(container, index, place, operand)
     :slice(container, bounds) => @assign_slice(target, container, bounds, operand)
     :attribute(owner, name) => @assign_attribute(@evaluate(owner), name, place, operand)
-    else => @require_same(:assign, @evaluate(target), operand)
+    else => @give(:assign, @evaluate(target), operand)
   }
 }
 
@@ -146,7 +146,7 @@ fn Checker.assign_variable(edit self, name: Str, place: Place, operand: Operand)
 
   if not hides_label(operand.value) and @labeled(name, place) is some(value) {
     target = Operand { value, place }
-    @require_same(:assign, target, operand)
+    @give(:assign, target, operand)
     @sight(target)
     @note_store(:assignment(target), operand)
     return @bind(name, Operand { value: :unknown, place })
@@ -161,7 +161,7 @@ fn Checker.assign_variable(edit self, name: Str, place: Place, operand: Operand)
   literal = if @is_in_pass() { @literal_of(operand) } else { none }
   if @scopes[@current].lookup(name) is some(slot)
       and @slots[slot] is :holds(held)
-      and literal == @literals.get(slot) {
+      and literal == @mixed.literals.get(slot) {
     if held.value == operand.value { return }
     if held.value is :quantity(before) and operand.value is :quantity(after) {
       Quantity { numerals, uses, is_marked, .. } = after
@@ -180,7 +180,7 @@ fn Checker.assign_variable(edit self, name: Str, place: Place, operand: Operand)
   if not @is_import(operand.place) { @sight(stored) }
   slot = @new_slot(:holds(stored))
   @scopes[@current].bind(name, slot)
-  if literal is some(assigned) { @literals[slot] = assigned }
+  if literal is some(assigned) { @mixed.literals[slot] = assigned }
 }
 
 // Says whether this code just multiplies or divides a variable by a number.
@@ -200,7 +200,7 @@ fn Checker.assign_shared(edit self, owner: ScopeId, name: Str, place: Place, ope
   target = Operand { value: @as_ruled(@read_from(owner, name, place), place), place }
   @sight(target)
   @note_store(:assignment(target), operand)
-  @require_same(:assign, target, operand)
+  @give(:assign, target, operand)
 }
 
 fn Checker.bind(edit self, name: Str, take operand: Operand) {
