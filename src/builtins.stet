@@ -169,10 +169,10 @@ fn Checker.exponent_in(self, arguments: Arguments) -> Fraction? {
   number.value
 }
 
-// A slice that's one number is a field of a line of text.
+// A slice that's one number is one part of a line of text.
 fn Checker.parsed(edit self, text: Operand) -> Value {
   value = @as_array(text.value)
-  if @form_at(text.place) is :slice(_, _) { @field_of(value) } else { value }
+  if @form_at(text.place) is :slice(_, _) { @record_part(value) } else { value }
 }
 
 // With `axis=1`, each of a list's members is taken by itself.

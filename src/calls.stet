@@ -194,7 +194,7 @@ fn Checker.call_routine(edit self, id: RoutineId, arguments: Arguments, place: P
     (parameter, argument) = (signature.parameters[at], passed[at] else continue)
     target = Operand { ..parameter, value: @instantiate(parameter.value, place, edit renaming) }
     @give(:pass, target, argument)
-    @note_holder(target.value, argument, is_variable: false)
+    @note_cell_holder(target.value, argument, is_variable: false)
 
     // A labeled parameter's default has been noted where its function is defined.
     is_noted = @routines[id].defaults[at]?.place == argument.place and @is_labeled(target.place)

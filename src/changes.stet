@@ -6,8 +6,8 @@ part of checker
 fn Checker.assign_item(edit self, container: Node, index: Node, place: Place, operand: Operand) {
   whole = @evaluate(container)
   target = Operand { value: @item(whole, index, place), place }
-  if @fields.reads.get(place) is some(field) { @note_given(copy field.key, operand.value) }
-  @renew_field(place, operand)
+  if @cells.reads.get(place) is some(cell) { @note_cell_value(copy cell.key, operand.value) }
+  @renew_cell(place, operand)
   store = @store_at(whole, index, target)
   @note_store(store, operand)
   if store is not :under(_) or @is_under_label(whole.place) {
@@ -86,7 +86,7 @@ fn Checker.delete(edit self, target: Node) {
 // Returns the member that's removed. In a loop, there's no telling how many are.
 fn Checker.remove_member(edit self, list: Operand, position: Int?) -> Value {
   members = members_of(list.value) else {
-    return if list.value is :quantity(_) { @field_of(list.value) } else { :unknown }
+    return if list.value is :quantity(_) { @record_part(list.value) } else { :unknown }
   }
 
   is_exact = list.value is :tuple(_) and @scopes[@current].loops.is_empty()

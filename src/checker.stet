@@ -1,6 +1,6 @@
 // Walks through the scripts, and tells the solver which units have to be the same.
-part arithmetic, builtins, calls, catalog, changes, cleaning, constants, containers, declared
-part factors, fields, flow, folding, inventory, items, keys, library, literals, modules, numbers
+part arithmetic, builtins, calls, catalog, cells, changes, cleaning, constants, containers
+part declared, factors, flow, folding, inventory, items, keys, library, literals, modules, numbers
 part objects, passes, ratios, stand_ins, tidying, variables
 
 import ./evidence { Fact, Reason }
@@ -60,7 +60,7 @@ type Checker {
   numbers: StoredNumbers = StoredNumbers {},
   ratios: Ratios = Ratios {},
   dictionaries: Dictionaries = Dictionaries {},
-  fields: Fields = Fields {},
+  cells: Cells = Cells {},
   mixed: MixedLists = MixedLists {},
 
   // These are for water cuts and margins, which may take several runs to find.
@@ -295,7 +295,7 @@ fn Checker.members_to_meet(edit self, single: Operand, list: Operand) -> List<Op
 // If the name at `place` has a label, requires that unit of `operand`.
 fn Checker.require_label(edit self, action: Action, place: Place, operand: Operand) {
   name = @name_at(place) else return
-  value = @labeled(name, place) else return @note_given(name, operand.value)
+  value = @labeled(name, place) else return @note_cell_value(name, operand.value)
   target = Operand { value, place }
   @give(action, target, operand)
   @note_store(:assignment(target), operand)
@@ -304,7 +304,7 @@ fn Checker.require_label(edit self, action: Action, place: Place, operand: Opera
 // Gives the two the same unit, or returns why they can't have it.
 fn Checker.mismatch(edit self, left: Operand, right: Operand) -> Mismatch? {
   expected = try quantity_of(left.value)
-  found = @tied_to(try quantity_of(right.value), expected, right.place)
+  found = @tied_as_equal(try quantity_of(right.value), expected, right.place)
   fact = @fact(right.place)
   if @solver.try_guesses(@known.units, expected, found, fact) is some(guessed)
       and @reconcile(guessed.left, guessed.right, fact) is some(sides) {

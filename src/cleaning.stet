@@ -23,7 +23,7 @@ fn Checker.require_of_arguments(
   }
 }
 
-// Says whether an index selects rows, as in xs[xs > 0], and so can't name one field of a record.
+// Says whether an index selects rows, as in xs[xs > 0], and so can't name one part of a record.
 fn Checker.is_mask(self, index: Node) -> Bool {
   match @form(index) {
     :comparison(_) | :equality(_) => true

@@ -125,18 +125,18 @@ fn Checker.common_to(edit self, members: [Operand]) -> Value {
   common
 }
 
-// Returns one field of what may be a record. Its fields share a unit only if that unit is known.
-fn Checker.field_of(edit self, value: Value) -> Value {
+// Returns one part of what may be a record. Its parts share a unit only if that unit is known.
+fn Checker.record_part(edit self, value: Value) -> Value {
   if quantity_of(value) is none { return @element_of(value) }
   if @has_known_unit(value) { value } else { :unknown }
 }
 
 fn Checker.item(edit self, whole: Operand, index: Node, place: Place) -> Value {
   if @form(index) is :text(key) { return @keyed(whole, key, place) }
-  if @form(index) is :number(digits) { @note_field(whole, digits, place) }
+  if @form(index) is :number(digits) { @note_cell(whole, digits, place) }
   (container, position) = (whole.value, @evaluate(index).value)
   if @column_named(whole, index) is some(key) { return @keyed(whole, key, place) }
-  if @column_at(whole, index) is some(key) { @note_field(whole, key, place) }
+  if @column_at(whole, index) is some(key) { @note_cell(whole, key, place) }
   level = @loop_of(index)
   if container is :tuple(members)
       and (whole_number(position) else @position_of(index)) is some(at) {
@@ -148,7 +148,7 @@ fn Checker.item(edit self, whole: Operand, index: Node, place: Place) -> Value {
   }
 
   if level is some(moving) { return @entry_of(container, moving) }
-  if @is_mask(index) { @element_of(container) } else { @field_of(container) }
+  if @is_mask(index) { @element_of(container) } else { @record_part(container) }
 }
 
 // Returns the labeled key of df.loc[rows, "whp_bar"].
@@ -180,9 +180,10 @@ fn slice_of(container: Value) -> Value {
 // Returns just the members that are selected, if the bounds are fixed.
 fn Checker.slice(edit self, container: Value, bounds: [Node]) -> Value {
   :tuple(members) = container else {
-    // `line[8:16]` may be one field of a record, as `row[1]` may.
-    is_field = container is :quantity(_) and bounds[..2].all(bound => @form(bound) is :number(_))
-    return if is_field { @field_of(container) } else { container }
+    // `line[8:16]` may be one part of a record, as `row[1]` may.
+    is_record_part =
+      container is :quantity(_) and bounds[..2].all(bound => @form(bound) is :number(_))
+    return if is_record_part { @record_part(container) } else { container }
   }
 
   var fixed: List<Int> = [0, members.size, 1]
@@ -224,8 +225,8 @@ fn Checker.unpack(edit self, targets: [Node], operand: Operand) {
     return
   }
 
-  field = Operand { ..operand, value: @field_of(operand.value) }
-  for target in targets { @assign(target, field) }
+  unpacked = Operand { ..operand, value: @record_part(operand.value) }
+  for target in targets { @assign(target, unpacked) }
 }
 
 fn Checker.is_labeled(self, place: Place) -> Bool { @label_at(place) is not none }

@@ -53,7 +53,7 @@ pub fn Solver.without_counts(edit self, product: Quantity, counts: [Int]) -> Qua
   needed = plain.numerals.exponents.keys().map(key => @readings[key].numeral.fact)
   facts = counts.map(key => @readings[key].numeral.fact).filter(fact => not needed.has(fact))
   tied = @evidence.asides(plain.reason)
-    .filter(key => facts.has(@readings[@tied_to(key)].numeral.fact))
+    .filter(key => facts.has(@readings[@representative(key)].numeral.fact))
     .map(key => @readings[key].numeral.fact)
   for fact in Set.of(facts + tied) {
     for each in [fact] + (copy @echoes.get(fact) else []) {
@@ -78,7 +78,7 @@ pub fn Solver.note_echo(edit self, numerals: Powers, fact: Fact) {
 }
 
 // Returns the numeral that stands for this one, as one does for both in `24 * a + 24 * b`.
-fn Solver.tied_to(self, key: Int) -> Int {
+fn Solver.representative(self, key: Int) -> Int {
   var last = key
   while @readings[last].correction?.numerals.exponents.keys().first() is some(next) { last = next }
   last

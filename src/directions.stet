@@ -82,11 +82,11 @@ fn Solver.note_agreement(edit self, sides: Mismatch) {
 
 // Returns each factor that would make the sides agree if it were turned over.
 pub fn Solver.wrong_ways(edit self, known: UnitTable, sides: Mismatch, counts: [Int]) -> List<Use> {
-  suspects = @suspects(sides.left, counts) + @suspects(sides.right, counts)
+  uses = @turnable_uses(sides.left, counts) + @turnable_uses(sides.right, counts)
 
   // Turning over a factor that just some of a list's members have wouldn't mend them all.
-  partial = suspects.filter(use => use.is_partial).map(use => use.place)
-  suspects.filter(use => not partial.has(use.place) and @try_turning(known, sides, use.place))
+  partial = uses.filter(use => use.is_partial).map(use => use.place)
+  uses.filter(use => not partial.has(use.place) and @try_turning(known, sides, use.place))
 }
 
 // Says whether the sides would agree with the factor at `place` turned over. Their numerals might
@@ -109,15 +109,15 @@ fn Solver.try_turning(edit self, known: UnitTable, sides: Mismatch, place: Place
 }
 
 // Beside another bare number, one that isn't the table's may well be the 100 of a percentage.
-fn Solver.suspects(self, product: Quantity, counts: [Int]) -> List<Use> {
+fn Solver.turnable_uses(self, product: Quantity, counts: [Int]) -> List<Use> {
   bare = product.numerals.exponents.keys()
     .map(key => @readings[key].numeral.use)
     .filter(use => use is not some(key) or (@uses[key].is_bare and not @has_agreed(key)))
   product.uses.exponents.keys().filter_map(key => {
     is_count = counts.any(count => @readings[count].numeral.use == key)
-    is_suspect =
+    is_turnable =
       @uses[key].is_partial or (@uses[key].is_conversion and not is_count) or bare == [some(key)]
-    if is_suspect and not @has_agreed(key) { @uses[key] } else { none }
+    if is_turnable and not @has_agreed(key) { @uses[key] } else { none }
   })
 }
 

@@ -23,7 +23,7 @@ fn Checker.new_slot(edit self, take slot: Slot) -> SlotId {
 
 // Returns what a slot of `owner` holds when it's read at `place`. This doesn't recurse, since a
 // script may set one variable under thousands of `if`s.
-fn Checker.settle(edit self, slot: SlotId, owner: ScopeId, place: Place) -> Operand {
+fn Checker.read_slot(edit self, slot: SlotId, owner: ScopeId, place: Place) -> Operand {
   var pending: List<SlotId> = [slot]
   while pending.last() is some(next) {
     :one_of(options) = copy @slots[next] else {
@@ -31,11 +31,11 @@ fn Checker.settle(edit self, slot: SlotId, owner: ScopeId, place: Place) -> Oper
       continue
     }
 
-    unsettled = options.filter(option => @slots[option] is :one_of(_))
-    pending.extend(unsettled)
-    if not unsettled.is_empty() { continue }
+    unmerged = options.filter(option => @slots[option] is :one_of(_))
+    pending.extend(unmerged)
+    if not unmerged.is_empty() { continue }
 
-    var operand = @merge(options.map(option => @settled(option)))
+    var operand = @merge(options.map(option => @held_in(option)))
       else Operand { value: :unknown, place }
     if operand.value is :unknown {
       operand.value = :quantity(@solver.fresh(@scopes[owner].depth))
@@ -44,11 +44,11 @@ fn Checker.settle(edit self, slot: SlotId, owner: ScopeId, place: Place) -> Oper
     @slots[next] = :holds(operand)
   }
 
-  @settled(slot)
+  @held_in(slot)
 }
 
-fn Checker.settled(self, slot: SlotId) -> Operand {
-  :holds(operand) = @slots[slot] else panic("the slot has been settled")
+fn Checker.held_in(self, slot: SlotId) -> Operand {
+  :holds(operand) = @slots[slot] else panic("its paths have been merged")
   operand
 }
 
@@ -166,7 +166,7 @@ fn Checker.carry_over(edit self, path: Bindings, heads: Bindings) {
   for name, head in heads {
     :holds(read_first) = copy @slots[head] else continue
     left_last =
-      @settle(path.get(name) else panic("the loop bound this name"), @current, read_first.place)
+      @read_slot(path.get(name) else panic("the loop bound this name"), @current, read_first.place)
     _ = @paths_agree(read_first, left_last)
   }
 }

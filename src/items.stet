@@ -8,7 +8,7 @@ type Item { place: Place, quantity: Quantity, position: Size, walk: Walk }
 // A loop's variable, and the whole of its code.
 type Walk { target: Place, span: Span }
 
-// Returns the members with a trace on each one, or on each field, whose unit isn't shared.
+// Returns the members with a trace on each one, or on each column, whose unit isn't shared.
 fn Checker.traced_members(edit self, members: [Operand], walk: Walk) -> List<Operand> {
   if not @are_mixed(members) { return copy members }
   if columns_of(members) is some(columns) {

@@ -59,7 +59,7 @@ fn Checker.follow_dictionary(edit self, action: Action, target: Operand, given: 
 fn Checker.keyed(edit self, whole: Operand, key: Str, place: Place) -> Value {
   if @labeled(key, place) is some(value) { return value }
   if @is_labeled_whole(whole.value) { return whole.value }
-  @note_field(whole, key, place)
+  @note_cell(whole, key, place)
   :unknown
 }
 

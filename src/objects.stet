@@ -73,7 +73,7 @@ fn Checker.evaluate_owner(edit self, node: Node, name: Str) -> Operand {
 
 fn Checker.attribute_of(edit self, owner: Operand, name: Str, place: Place) -> Value {
   value = @attribute(owner.value, name, place)
-  if value is :unknown { @note_field(owner, name, place) }
+  if value is :unknown { @note_cell(owner, name, place) }
   value
 }
 
@@ -179,8 +179,8 @@ fn Checker.assign_attribute(edit self, owner: Operand, name: Str, place: Place, 
     :module(id) => @assign_member(id, name, place, operand)
     else => {
       @require_label(:assign, place, operand)
-      @note_field(owner, name, place)
-      @renew_field(place, operand)
+      @note_cell(owner, name, place)
+      @renew_cell(place, operand)
     }
   }
 }

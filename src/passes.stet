@@ -16,7 +16,7 @@ type Pass { walk: Walk, count: Size, is_first: Bool, entries: List<(Powers, Quan
 // first pass of those around it, and otherwise takes just its first item.
 const max_nested_passes = 1000
 
-// Says whether these items, or the same field of these rows, may have different units.
+// Says whether these items, or the same column of these rows, may have different units.
 fn Checker.are_mixed(edit self, members: [Operand]) -> Bool {
   if members.size < 2 { return false }
   if columns_of(members) is some(columns) { return columns.any(column => @are_mixed(column)) }
@@ -135,7 +135,7 @@ fn Checker.zipped(edit self, lists: [Operand], place: Place) -> Value {
         and (at == lead or (is_ordered and list.value is :tuple(_))) {
       columns.push(members)
     } else {
-      columns.push(List.filled(count, Operand { ..list, value: @field_of(list.value) }))
+      columns.push(List.filled(count, Operand { ..list, value: @record_part(list.value) }))
     }
   }
 

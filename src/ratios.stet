@@ -9,7 +9,7 @@ type Ratios {
 }
 
 // A bare number that's compared with the code at `ratio`, or is in a sum or a difference with it.
-// The last three fields describe that code's value before any solving.
+// `was_unknown`, `identity` and `reason` describe that code's value before any solving.
 type Meeting {
   action: Action,
   ratio: Place,
@@ -101,7 +101,7 @@ fn Checker.meet(
 // Returns the number as a pure one if they clash. While the unit is unknown, the check waits.
 fn Checker.check_ratio(edit self, suspect: Suspect) -> Value? {
   if @is_marked(suspect.quantity) or @holds_number(suspect.quantity) { return none }
-  @meet_held_field(suspect)
+  @meet_held_cell(suspect)
   (meeting, number) = (suspect.meeting, suspect.meeting.number.place)
   ratio = @solver.settle(suspect.quantity)
   guessed = @solver.as_ratio(@known.units, ratio)

@@ -51,7 +51,7 @@ type StandIn {
 
 // Returns none if this first run can stand as it is.
 fn Checker.find_stand_ins(self) -> StandIns? {
-  var found = StandIns { watched: @fields.watched() }, has_any = false
+  var found = StandIns { watched: @cells.watched() }, has_any = false
   if found.watched.is_empty() and not @ratios.clashed.any(each => each.meeting.was_unknown) {
     return none
   }
@@ -144,7 +144,7 @@ fn Checker.as_stand_in(edit self, suspect: Suspect) -> StandIn? {
   factors = ties.filter_map(tie => factor_in(tie, aliases))
   if not factors.any(factor => aliases.has(factor)) { return none }
   for alias, _ in aliases {
-    if @watch_of(alias)?.key is some(key) and @is_given(key, suspect.quantity) { return none }
+    if @watch_of(alias)?.key is some(key) and @is_cell_value(key, suspect.quantity) { return none }
   }
 
   StandIn { meeting: suspect.meeting, occasion: suspect.occasion(), aliases, factors }
@@ -283,7 +283,12 @@ fn Checker.tied(edit self, take quantity: Quantity, take tie: Tie) -> Quantity {
 }
 
 // Returns `found`, which a survey ties to the value that it's about to be set equal to.
-fn Checker.tied_to(edit self, take found: Quantity, expected: Quantity, place: Place) -> Quantity {
+fn Checker.tied_as_equal(
+  edit self,
+  take found: Quantity,
+  expected: Quantity,
+  place: Place,
+) -> Quantity {
   if @survey is none { return found }
   (some(first), some(second)) = (identity_of(expected), identity_of(found)) else return found
   @tied(found, :same(first, second, @fact(place)))

@@ -20,7 +20,7 @@ fn Checker.tidied(self, place: Place) -> Node? {
   }
 }
 
-// Returns the value of the call at `place`. A slice that it tidies is a field of a line, unless
+// Returns the value of the call at `place`. A slice that it tidies is one part of a line, unless
 // it's some rows of a column, as in `column[1:].str.strip()` or
 // `column.iloc[1:].replace(",", ".")`.
 fn Checker.tidy(edit self, text: Operand, place: Place) -> Value {

@@ -85,7 +85,7 @@ fn Checker.read_variable(edit self, name: Str, place: Place) -> Value {
 
 fn Checker.read_from(edit self, owner: ScopeId, name: Str, place: Place) -> Value {
   slot = @slot_in(owner, name, place)
-  value = @settle(slot, owner, place).value
+  value = @read_slot(slot, owner, place).value
   if hides_label(value) { return value }
   if @labeled(name, place) is some(labeled) { return labeled }
   if owner != @current { @scopes[@current].captures[(owner, name)] = slot }
@@ -121,8 +121,8 @@ fn Checker.recheck(edit self, captures: Captures) {
     if owner != @current { @scopes[@current].captures[(owner, name)] = slot }
     latest = @scopes[owner].lookup(name) else continue
     if latest == slot { continue }
-    captured = @settled(slot)
-    _ = @paths_agree(captured, @settle(latest, owner, captured.place))
+    captured = @held_in(slot)
+    _ = @paths_agree(captured, @read_slot(latest, owner, captured.place))
   }
 }
 
@@ -176,7 +176,7 @@ fn Checker.assign_variable(edit self, name: Str, place: Place, operand: Operand)
   }
 
   stored = Operand { value: @stored(@as_own_list(operand, place), place), place }
-  @note_holder(stored.value, operand, is_variable: true)
+  @note_cell_holder(stored.value, operand, is_variable: true)
   if not @is_import(operand.place) { @sight(stored) }
   slot = @new_slot(:holds(stored))
   @scopes[@current].bind(name, slot)
