@@ -1,34 +1,14 @@
 // Does what a report suggests, and works out in plain numbers whether the value is then right.
 import ./checker
+import ./measures { Measure, pairs }
 import ./report
 import ./reports { Report, Script, reports }
 import ./samples { clashes, sample_table, source }
 
-// `size` is in pascals, or in cubic metres per day.
-table Measure | is_rate: Bool | size: F64 {
-  pa          | false         | 1.0
-  kpa         | false         | 1000.0
-  bar         | false         | 100000.0
-  psi         | false         | 6894.757293168
-  m3d         | true          | 1.0
-  m3h         | true          | 24.0
-  bpd         | true          | 0.158987294928
-}
-
-fn pairs() -> List<(Measure, Measure)> {
-  Measure.all.flat_map(from => {
-    Measure.all.filter(to => to != from and to.is_rate == from.is_rate).map(to => (from, to))
-  })
-}
+const tried: List<Measure> = [:pa, :kpa, :bar, :psi, :m3d, :m3h, :bpd]
 
 fn reports_of(code: Str) -> List<Report> {
   reports(sample_table(), [Script { path: "a.py", lines: code.lines().map(line => "{line}") }])
-}
-
-// Returns the number that a report says to multiply by.
-fn suggested_number(found: Report) -> F64? {
-  (above, below) = (try found.suggestion).exact.cut('/')
-  (try above.to_float()) / (try (below else "1").to_float())
 }
 
 fn is_near(a: F64, b: F64) -> Bool { (a / b - 1.0).abs() < 0.001 }
@@ -87,7 +67,7 @@ const routes: List<Text> = [
 
 test "after the advice for a wrong-way conversion, the value is right and there's no report" {
   route = "k = 14.5038\n{routes[each(0..routes.size)]}"
-  for (from, to) in pairs() {
+  for (from, to) in pairs(tried) {
     script = route.replace("FROM", "a_{from.name}").replace("GOAL", "b_{to.name}")
     line = (script.lines().find_where(each => each.contains("FACTOR")) else panic("it has one")) + 1
     for factor in factors_for(to.size / from.size) {
@@ -98,7 +78,7 @@ test "after the advice for a wrong-way conversion, the value is right and there'
       scale = if is_turned {
         factor.turned().scale()
       } else {
-        factor.scale() * (suggested_number(found) else 1.0)
+        factor.scale() * (found.suggested_number() else 1.0)
       }
 
       expect (code, is_near(scale, from.size / to.size)) == (code, true)

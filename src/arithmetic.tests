@@ -1,15 +1,12 @@
-import ./samples
-
-// The imports share the first line, so they don't move the line numbers.
-fn clashes(code: Str) -> List<Text> { samples.clashes("import numpy as np, pandas as pd; {code}") }
+import ./samples { library_clashes }
 
 test "a list that meets an array, or is put in order, has its members checked" {
-  expect clashes("gauges = [a_bar, b_bar]\ndf['line_psi'] - gauges")
+  expect library_clashes("gauges = [a_bar, b_bar]\ndf['line_psi'] - gauges")
     == ["2: subtracts bar from psi"]
-  expect clashes("pd.concat([df['a_bar'], df['b_psi']]) > limit_bar")
+  expect library_clashes("pd.concat([df['a_bar'], df['b_psi']]) > limit_bar")
     == ["1: compares psi with bar"]
-  expect clashes("highest = sorted([a_bar, b_psi])[-1]") == ["1: compares psi with bar"]
-  expect clashes("volumes_m3 = np.array(areas_m2) * [a_m, b_m]") == []
+  expect library_clashes("highest = sorted([a_bar, b_psi])[-1]") == ["1: compares psi with bar"]
+  expect library_clashes("volumes_m3 = np.array(areas_m2) * [a_m, b_m]") == []
 }
 
 type Suffix = bar | psi | m
@@ -60,35 +57,36 @@ test "however values are held, they clash with just those of another unit that t
   members = "a_{units[0].name}, b_{units[1].name}"
   opening = "xs = {holders[Int(holder) % holders.size].replace("$", members)}\n"
   meeting = meetings[Int(use) % meetings.size].replace("?", "c_{units[2].name}")
-  expect clashes("{opening}{meeting}").is_empty() == units.all(unit => unit == units[0])
-  expect clashes("{opening}{orderings[Int(use) % orderings.size]}").is_empty()
+  expect library_clashes("{opening}{meeting}").is_empty() == units.all(unit => unit == units[0])
+  expect library_clashes("{opening}{orderings[Int(use) % orderings.size]}").is_empty()
     == (units[0] == units[1])
 }
 
 test "a list in a quotient is an array, and in a product it may be one or be repeated" {
   list = each("[a_m, b_m]", "[v for v in vs_m]")
   quotient = each("t_s = $ / cs_ft", "t_s = cs_ft / $")
-  expect clashes(quotient.replace("$", list)) == clashes(quotient.replace("$", "vs_m"))
-  expect clashes("as_m2 = {list} * cs_m\nds_m = {list} * n_days") == []
-  expect clashes("ds_ft = {each("[a_m] * n_days", "{list} * n", "24 * {list}")}") != []
+  expect library_clashes(quotient.replace("$", list))
+    == library_clashes(quotient.replace("$", "vs_m"))
+  expect library_clashes("as_m2 = {list} * cs_m\nds_m = {list} * n_days") == []
+  expect library_clashes("ds_ft = {each("[a_m] * n_days", "{list} * n", "24 * {list}")}") != []
 }
 
 test "a row of mixed units may meet another row, a bare number or something unknown" {
   row = each("[a_bar, b_m]", "np.array([a_bar, b_m])")
   use = each("xs - np.array([c_bar, d_m])", "xs > 0", "xs - ys", "sorted(xs, key=f)", "xs * 2")
-  expect clashes("xs = {row}\n{use}") == []
-  expect clashes("xs = np.array([a_bar, b_psi]) * factors\nxs > limit_bar") == []
-  expect clashes("rows = [('p', a_bar), ('d', b_m)]\nsorted(rows); rows.sort()") == []
+  expect library_clashes("xs = {row}\n{use}") == []
+  expect library_clashes("xs = np.array([a_bar, b_psi]) * factors\nxs > limit_bar") == []
+  expect library_clashes("rows = [('p', a_bar), ('d', b_m)]\nsorted(rows); rows.sort()") == []
 }
 
 test "stacked columns only meet along the first axis" {
   call = each("np.diff($, ?)", "np.percentile($, 90, ?)", "np.sort($, ?)", "np.max($, ?)")
-  expect clashes(call.replace("$", "[as_bar, bs_m]").replace("?", "axis=1")) == []
-  expect clashes(call.replace("$", "[as_bar, bs_m]").replace("?", "axis=0")).size == 1
+  expect library_clashes(call.replace("$", "[as_bar, bs_m]").replace("?", "axis=1")) == []
+  expect library_clashes(call.replace("$", "[as_bar, bs_m]").replace("?", "axis=0")).size == 1
 }
 
 test "what numpy appends is checked" {
-  expect clashes("top = np.append(a_bar, b_psi).max()") == ["1: compares psi with bar"]
+  expect library_clashes("top = np.append(a_bar, b_psi).max()") == ["1: compares psi with bar"]
 }
 
 test "an appended array is reported just as a concatenated one" (units: [Suffix; 3], use: u8) {
@@ -104,7 +102,7 @@ test "an appended array is reported just as a concatenated one" (units: [Suffix;
     ("np.append($, ?, axis=1)", "np.concatenate([$, ?], axis=1)"),
   ] {
     found = [appended, joined].map(call => {
-      clashes("xs = {call.replace("$", first).replace("?", second)}\n{code}")
+      library_clashes("xs = {call.replace("$", first).replace("?", second)}\n{code}")
     })
 
     expect (appended, found[0]) == (appended, found[1])
@@ -130,14 +128,14 @@ test "a % never ties two values together through a left side of unknown unit" (u
   for opening in ["from config import FMT", "FMT = read()", "pass"] {
     for printing in printings {
       code = printing.replace("$", "a_{units[0].name}").replace("?", "b_{units[1].name}")
-      expect (code, clashes("{opening}\n{code}")) == (code, [])
+      expect (code, library_clashes("{opening}\n{code}")) == (code, [])
     }
   }
 }
 
 test "a remainder is still checked where that gives its left side no unit" {
-  expect clashes("a_m % x\nx + b_ft") == ["2: adds ft to m"]
-  expect clashes("(x * a_m) % (x * b_ft)") == ["1: takes a remainder by ?*ft of ?*m"]
-  expect clashes("100 % a_m + b_ft") == ["1: adds ft to m"]
-  expect clashes("y = x % 60\nx + a_s\ny + b_m") == ["3: adds m to s"]
+  expect library_clashes("a_m % x\nx + b_ft") == ["2: adds ft to m"]
+  expect library_clashes("(x * a_m) % (x * b_ft)") == ["1: takes a remainder by ?*ft of ?*m"]
+  expect library_clashes("100 % a_m + b_ft") == ["1: adds ft to m"]
+  expect library_clashes("y = x % 60\nx + a_s\ny + b_m") == ["3: adds m to s"]
 }

@@ -1,9 +1,4 @@
-import ./samples
-
-// The imports share the first line, so they don't move the line numbers.
-fn clashes(code: Str) -> List<Text> {
-  samples.clashes("import re, numpy as np, pandas as pd; {code}")
-}
+import ./samples { library_clashes }
 
 // `$` stands for the data, and `?` for another value that needs its unit.
 const steps: List<Text> = [
@@ -121,57 +116,63 @@ test "after any cleaning, a column clashes with just the values in another unit"
   }
 
   use = uses[Int(used) % uses.size].replace("$", "x").replace("?", "v_{other}")
-  found = clashes("{opening}\n{use}")
+  found = library_clashes("{opening}\n{use}")
   expect found.size == if own == other or is_counted { 0 } else { 1 }
   expect found.all(clash => clash.starts_with("4: "))
 }
 
 test "each step keeps the unit, and each use checks it" {
   for step in steps {
-    expect clashes("a_psi = {step.replace("$", "b_bar")}") == ["1: assigns bar to psi"]
+    expect library_clashes("a_psi = {step.replace("$", "b_bar")}") == ["1: assigns bar to psi"]
   }
 
   for use in uses {
-    expect clashes(use.replace("$", "a_bar").replace("?", "b_psi")).size == 1
-    expect clashes(use.replace("$", "a_bar").replace("?", "b_bar")) == []
+    expect library_clashes(use.replace("$", "a_bar").replace("?", "b_psi")).size == 1
+    expect library_clashes(use.replace("$", "a_bar").replace("?", "b_bar")) == []
   }
 }
 
 test "a method is worded like its operator, and the value that it's given is the one that arrives" {
-  expect clashes("a_bar.sub(b_psi) + c_m") == ["1: subtracts psi from bar", "1: adds m to bar"]
-  expect clashes("a_bar.between(b_psi, c_bar) + d_m") == ["1: compares psi with bar"]
-  expect clashes("a_bar.clip(b_psi, c_bar)") == ["1: compares psi with bar"]
-  expect clashes("import operator; operator.add(a_bar, b_psi)") == ["1: adds psi to bar"]
-  expect clashes("a_bar.fillna(b_psi)") == ["1: may give psi in place of bar"]
-  expect clashes("sum([a_bar, b_bar], c_psi)") == ["1: adds psi to bar"]
+  expect library_clashes("a_bar.sub(b_psi) + c_m")
+    == ["1: subtracts psi from bar", "1: adds m to bar"]
+  expect library_clashes("a_bar.between(b_psi, c_bar) + d_m") == ["1: compares psi with bar"]
+  expect library_clashes("a_bar.clip(b_psi, c_bar)") == ["1: compares psi with bar"]
+  expect library_clashes("import operator; operator.add(a_bar, b_psi)") == ["1: adds psi to bar"]
+  expect library_clashes("a_bar.fillna(b_psi)") == ["1: may give psi in place of bar"]
+  expect library_clashes("sum([a_bar, b_bar], c_psi)") == ["1: adds psi to bar"]
 }
 
 test "only a labeled column of loc has a unit, which an assignment needs too" {
-  expect clashes("df.loc[{each("ok", ":", "1:3")}, 'p_bar'] = a_psi") == ["1: assigns psi to bar"]
-  expect clashes("df.at[i, 'p_bar'] + a_psi") == ["1: adds psi to bar"]
-  expect clashes("df.loc[ok, 'p'] + a_psi; df.loc[ok, ['p_bar', 'd_m']] + a_psi") == []
-  expect clashes("df.loc[a_m > b_ft, 'p_bar']") == ["1: compares ft with m"]
+  expect library_clashes("df.loc[{each("ok", ":", "1:3")}, 'p_bar'] = a_psi")
+    == ["1: assigns psi to bar"]
+  expect library_clashes("df.at[i, 'p_bar'] + a_psi") == ["1: adds psi to bar"]
+  expect library_clashes("df.loc[ok, 'p'] + a_psi; df.loc[ok, ['p_bar', 'd_m']] + a_psi") == []
+  expect library_clashes("df.loc[a_m > b_ft, 'p_bar']") == ["1: compares ft with m"]
 }
 
 test "an index that may name a record's field keeps only a unit that's known" {
-  expect clashes("a_bar.loc[ok] + b_psi") == ["1: adds psi to bar"]
-  expect clashes("row.loc[first] + a_bar; row.loc[second] + b_m") == []
+  expect library_clashes("a_bar.loc[ok] + b_psi") == ["1: adds psi to bar"]
+  expect library_clashes("row.loc[first] + a_bar; row.loc[second] + b_m") == []
 }
 
 test "what isn't the data, or an amount of it, says nothing of its unit" {
-  expect clashes("a_bar.rolling(3).{each("count", "var", "size")}() + b_m") == []
-  expect clashes("a_bar.{each("gt(0)", "isna()", "agg('count')")}.sum() + b_m") == []
-  expect clashes("np.sum(a_bar, axis); np.sum(b_m, axis); a_bar.sum(axis); b_m.sum(axis)") == []
-  expect clashes("pd.concat([a_bar, b_m], axis=1).mean(); a_bar.reset_index().iloc[0] + b_m") == []
-  expect clashes("\nfor depth, part in a_bar.groupby(ds_m):\n depth > b_m") == []
+  expect library_clashes("a_bar.rolling(3).{each("count", "var", "size")}() + b_m") == []
+  expect library_clashes("a_bar.{each("gt(0)", "isna()", "agg('count')")}.sum() + b_m") == []
+  expect library_clashes("np.sum(a_bar, axis); np.sum(b_m, axis); a_bar.sum(axis); b_m.sum(axis)")
+    == []
+  expect library_clashes(
+    "pd.concat([a_bar, b_m], axis=1).mean(); a_bar.reset_index().iloc[0] + b_m"
+  ) == []
+  expect library_clashes("\nfor depth, part in a_bar.groupby(ds_m):\n depth > b_m") == []
 }
 
 test "a call that only has a step's name isn't one" {
   call = each("head($)", "pump.head($)", "curve.interpolate($)", "pattern.sub(blank, $)")
-  expect clashes(
+  expect library_clashes(
     "import pump; a_m = {call.replace("$", "q_m3h")}; b_ft = {call.replace("$", "q_bpd")}"
   ) == []
-  expect clashes("a_bar = float(line.replace('P', '')); b_m = float(line.replace('D', ''))") == []
+  expect library_clashes("a_bar = float(line.replace('P', '')); b_m = float(line.replace('D', ''))")
+    == []
 }
 
 const separators: List<Text> = ["','", "'.'", "' '", "', '", "'\\xa0'"]
@@ -189,33 +190,34 @@ test "a replacement keeps the unit just if it only swaps or removes commas, poin
     for after in separators + other_texts + ["''"] {
       is_kept = separators.has(before) and (separators.has(after) or after == "''")
       code = "\n{route.replace("ARGUMENTS", "{before}, {after}")}\nx > b_psi"
-      expect (code, clashes(code).size) == (code, if is_kept { 1 } else { 0 })
+      expect (code, library_clashes(code).size) == (code, if is_kept { 1 } else { 0 })
     }
   }
 }
 
 test "any other change to a text leaves its unit unknown" {
   change = each("upper()", "split(',')", "zfill(5)", "removesuffix('0')", "format(n)")
-  expect clashes("a_bar.{each("", "str.")}{change} > b_psi") == []
+  expect library_clashes("a_bar.{each("", "str.")}{change} > b_psi") == []
   other =
     each(".len()", "[0]", ".get(0)", ".pad(5)", ".replace(a, b)", ".replace(pat='0', repl='')")
-  expect clashes("a_bar.str{other} > b_psi") == []
+  expect library_clashes("a_bar.str{other} > b_psi") == []
 }
 
 test "tidying ties no two fields of a line together, nor two numbers that are being printed" {
-  expect clashes("a_bar = float(line[:8].replace(',', '.')); b_m = float(line[8:].strip())") == []
-  expect clashes("str(a_bar).replace('.', ',') + gap + str(b_m).replace('.', ',')") == []
+  expect library_clashes("a_bar = float(line[:8].replace(',', '.')); b_m = float(line[8:].strip())")
+    == []
+  expect library_clashes("str(a_bar).replace('.', ',') + gap + str(b_m).replace('.', ',')") == []
 }
 
 test "a water cut with a decimal comma is still one value" {
   read = each("float(row['cut'].strip())", "df.cut.str.replace(',', '.').astype(float)")
-  expect clashes("{read} < 0.5\na_m3d = b_bpd * {read}") == ["2: assigns bbl/d to m^3/d"]
+  expect library_clashes("{read} < 0.5\na_m3d = b_bpd * {read}") == ["2: assigns bbl/d to m^3/d"]
 }
 
 test "some rows of a column keep their unit when they're tidied, even before that's known" {
   rows =
     each("p[1:].str.strip()", "p.iloc[1:].str.replace(',', '.')", "p.iloc[1:].replace(',', '.')")
-  expect clashes("\ndef clean(p): return {rows}\nclean(a_bar) > b_psi")
+  expect library_clashes("\ndef clean(p): return {rows}\nclean(a_bar) > b_psi")
     == ["3: compares psi with bar"]
 }
 
@@ -224,6 +226,6 @@ test "any two steps keep a parameter's unit" {
   for inner in steps {
     code =
       "\ndef clean(p): return {outer.replace("$", inner.replace("$", "p"))}\nclean(a_bar) > b_psi"
-    expect (code, clashes(code)) == (code, ["3: compares psi with bar"])
+    expect (code, library_clashes(code)) == (code, ["3: compares psi with bar"])
   }
 }

@@ -1,3 +1,4 @@
+import ./measures { Measure, pairs }
 import ./samples { clashes }
 
 test "a wrong number under a conversion's name is reported" {
@@ -9,15 +10,7 @@ test "a wrong number under a conversion's name is reported" {
     == ["1: uses 14.7 as the conversion psi/bar"]
 }
 
-// `size` is in pascals or metres.
-table Measure | size: F64 | is_pressure: Bool {
-  pa          | 1.0       | true
-  kpa         | 1000.0    | true
-  bar         | 100000.0  | true
-  psi         | 6894.757  | true
-  m           | 1.0       | false
-  ft          | 0.3048    | false
-}
+const tried: List<Measure> = [:pa, :kpa, :bar, :psi, :m, :ft]
 
 // Each gives the number `?` the name `$`.
 const namings: List<Text> = [
@@ -31,16 +24,13 @@ const namings: List<Text> = [
   "def f():\n global $\n $ = ?",
 ]
 
-test "wherever a conversion is named and given a number, just a wrong one is reported" (
-  from: Measure,
-  to: Measure,
-  way: u8,
-) {
-  if from == to or from.is_pressure != to.is_pressure { return }
+test "wherever a conversion is named and given a number, just a wrong one is reported" {
+  (from, to) = pairs(tried)[each(0..pairs(tried).size)]
+  naming = namings[each(0..namings.size)]
   names: List<Text> = ["{from.name}_to_{to.name}", "{to.name}_per_{from.name}"]
   ratio = from.size / to.size
   for name in names + names.map(name => name.upper_ascii()) {
-    code = namings[Int(way) % namings.size].replace("$", name)
+    code = naming.replace("$", name)
     expect clashes(code.replace("?", "{ratio}")) == []
     for wrong in [1.0 / ratio, ratio * 10.0, ratio * 1.01] {
       expect clashes(code.replace("?", "{wrong}")).size == 1
@@ -123,15 +113,13 @@ test "however a number reaches a product, it only passes for a conversion that i
 
 test "a named number only passes for its own conversion, whether or not the table lists that" {
   route = "import numpy as np\n{routes[each(0..routes.size)]}"
-  for from in Measure.all {
-    for to in Measure.all.filter(other => other != from and other.is_pressure == from.is_pressure) {
-      (value, goal, ratio) = ("a_{from.name}", "b_{to.name}", from.size / to.size)
-      for use in ["{value} * k > {goal}", "{goal} / {value} > k"] {
-        script = route.replace("$", use)
-        expect (script, clashes(script.replace("?", "{ratio}"))) == (script, [])
-        for wrong in [1.1, 1.0, ratio * 1.01] {
-          expect (script, clashes(script.replace("?", "{wrong}")).is_empty()) == (script, false)
-        }
+  for (from, to) in pairs(tried) {
+    (value, goal, ratio) = ("a_{from.name}", "b_{to.name}", from.size / to.size)
+    for use in ["{value} * k > {goal}", "{goal} / {value} > k"] {
+      script = route.replace("$", use)
+      expect (script, clashes(script.replace("?", "{ratio}"))) == (script, [])
+      for wrong in [1.1, 1.0, ratio * 1.01] {
+        expect (script, clashes(script.replace("?", "{wrong}")).is_empty()) == (script, false)
       }
     }
   }

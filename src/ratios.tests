@@ -1,16 +1,9 @@
 // Ratios that meet numbers, checked against a model that knows each unit's size as a float.
+import ./measures { Measure }
 import ./reports { Script, reports }
 import ./samples { clashes, sample_table }
 
-// `size` is in pascals, or in cubic metres per day.
-table Measure | is_rate: Bool | size: F64 {
-  kpa         | false         | 1000.0
-  bar         | false         | 100000.0
-  psi         | false         | 6894.757293168
-  m3d         | true          | 1.0
-  m3h         | true          | 24.0
-  bpd         | true          | 0.158987294928
-}
+const tried: List<Measure> = [:kpa, :bar, :psi, :m3d, :m3h, :bpd]
 
 // Each sets ABOVE over BELOW against NUMBER, just once.
 const meetings: List<Text> = [
@@ -41,8 +34,8 @@ const meetings: List<Text> = [
 test "a ratio of two units only passes against zero or its conversion, and the advice mends it" {
   meeting = "import numpy as np\n{meetings[each(0..meetings.size)]}"
   known = sample_table()
-  for above in Measure.all {
-    for below in Measure.all.filter(other => other.is_rate == above.is_rate) {
+  for above in tried {
+    for below in above.alike(tried) {
       code = meeting.replace("ABOVE", "a_{above.name}").replace("BELOW", "b_{below.name}")
       conversion = below.size / above.size
       for number in [0.0, conversion, 0.9, 1.0, 60.0, conversion * 1.01, 1.0 / conversion] {
@@ -53,8 +46,7 @@ test "a ratio of two units only passes against zero or its conversion, and the a
         expect (lines, found.size) == (lines, if is_right { 0 } else { 1 })
 
         suggestion = found.first()?.suggestion else continue
-        (top, bottom) = suggestion.exact.cut('/')
-        factor = (top.to_float() else 0.0) / ((bottom else "1").to_float() else 0.0)
+        factor = found[0].suggested_number() else 0.0
         expect (factor * conversion - 1.0).abs() < 0.000001
         after = reports(sample_table(suggestion.conversion else ""), suggestion.applied([script]))
         expect (lines, after.map(report => report.text)) == (lines, [])

@@ -51,6 +51,12 @@ pub fn reports(known: UnitTable, scripts: [Script]) -> List<Report> {
   found + report.of_findings(known, sources, analysis).map(text => read_report(text))
 }
 
+// Returns the number that it says to multiply by.
+pub fn Report.suggested_number(self) -> F64? {
+  (above, below) = (try @suggestion).exact.cut('/')
+  (try above.to_float()) / (try (below else "1").to_float())
+}
+
 fn between(text: Str, before: Str, after: Str) -> Text? {
   "{(try text.cut_text(before).1).cut_text(after).0}"
 }

@@ -36,3 +36,9 @@ pub fn clashes(code: Str, more_table: Str = "") -> List<Text> {
     + analysis.wrong_factors.map(wrong => (wrong.variable.place, wrong.headline(known)))
   found.map(((place, headline)) => "{parsed.script.expressions[place.node].span.line}: {headline}")
 }
+
+// Is `clashes`, after the usual imports. They share the first line, so the others keep their
+// numbers.
+pub fn library_clashes(code: Str) -> List<Text> {
+  clashes("import math, re, numpy as np, pandas as pd; {code}")
+}

@@ -1,18 +1,11 @@
 // Water cuts and margins in drawn scripts. The model takes each as a pure number, so a line is
 // wrong just if its two units differ, and it knows each unit's size as a float.
 import sim
-import ./reports { Report, Script, reports }
+import ./measures { Measure }
+import ./reports { Script, reports }
 import ./samples { clashes, sample_table }
 
-// `size` is in pascals, or in cubic metres per day.
-table Measure | is_rate: Bool | size: F64 {
-  kpa         | false         | 1000.0
-  bar         | false         | 100000.0
-  psi         | false         | 6894.757293168
-  m3d         | true          | 1.0
-  m3h         | true          | 24.0
-  bpd         | true          | 0.158987294928
-}
+const tried: List<Measure> = [:kpa, :bar, :psi, :m3d, :m3h, :bpd]
 
 const opening = """
   import numpy as np
@@ -59,8 +52,8 @@ const products: List<Text> = [
 data Line { code: Text, factor: F64? = none }
 
 fn draw_product(code: Str) -> Line {
-  from = sim.one_of(Measure.all)
-  to = sim.one_of(Measure.all.filter(other => other.is_rate == from.is_rate))
+  from = sim.one_of(tried)
+  to = sim.one_of(from.alike(tried))
   Line {
     code: code.replace("FROM", "a_{from.name}").replace("GOAL", "b_{to.name}"),
     factor: if from == to { none } else { from.size / to.size },
@@ -99,11 +92,6 @@ fn draw_lines(
   (setup + lines).map(line => Line { ..line, code: line.code.replace("/ 100", divisor) })
 }
 
-fn suggested_number(found: Report) -> F64? {
-  (above, below) = (try found.suggestion).exact.cut('/')
-  (try above.to_float()) / (try (below else "1").to_float())
-}
-
 // Returns what's amiss, unless just the wrong lines are reported and each one's advice mends it.
 fn complaint(lines: [Line]) -> Text? {
   script = Script { path: "a.py", lines: lines.map(line => line.code) }
@@ -114,7 +102,7 @@ fn complaint(lines: [Line]) -> Text? {
   for each in found {
     factor = lines[each.at.number - 1].factor else panic("the line is wrong")
     suggestion = each.suggestion else return "no conversion is suggested{shown}"
-    if ((suggested_number(each) else 0.0) / factor - 1.0).abs() > 0.000001 {
+    if ((each.suggested_number() else 0.0) / factor - 1.0).abs() > 0.000001 {
       return "wrong factor{shown}"
     }
 
