@@ -1,26 +1,35 @@
-// These tests run the real main, with the real Python, on a fake disk.
-import file_details
+// Runs the real main, with the real Python, on a fake disk. The tests here are of the command as a
+// whole. Each rule's tests are in that rule's file, and use `run` or `run_script` too.
 import system { FakeDisk, FakeEnv, FakeLog, FakeStdout }
-import ./samples
+import ./samples { example_table, vessel_table }
 
-fn disk() -> FakeDisk {
-  var made = FakeDisk.new()
-  made.files["units"] = copy samples.table_bytes
-  made.files["good.py"] = copy "a_m = b_m\n".bytes
-  made.files["old.py"] = copy "x = 1\nprint 'old'\n".bytes
-  made
+pub data Run { exit: u8, out: Text, errors: List<Text> }
+
+// Runs the program on the disk that its caller provides.
+pub fn run(arguments: Str) -> Run {
+  with Env = FakeEnv.new(), Log = FakeLog.new(), Stdout, Console = FakeStdout.new() {
+    Env.arguments = arguments.words().map(word => "{word}")
+    exit = main()
+    Run { exit, out: Stdout.out.utf8() else panic("a report is UTF-8"), errors: Log.lines }
+  }
 }
 
-with Env = FakeEnv.new(),
-  Fs, Disk, FileInfo, FileControl = disk(),
-  Log = FakeLog.new(),
-  Stdout, Console = FakeStdout.new()
-
-fn run(arguments: Str, code: Str = "") -> u8 {
-  Fs.files["a.py"] = copy code.bytes
-  Env.arguments = arguments.words().map(word => "{word}")
-  main()
+// Returns a disk that has just this table, in the file `units`.
+pub fn disk_with(table_text: Str) -> FakeDisk {
+  var disk = FakeDisk.new()
+  disk.files["units"] = copy table_text.bytes
+  disk
 }
+
+// Is `run`, on a disk of its own that has this code in a.py.
+pub fn run_script(code: Str, table_text: Str = example_table, options: Str = "") -> Run {
+  with Fs, Disk, FileInfo, FileControl = disk_with(table_text) {
+    Fs.write_file("a.py", code)
+    run("--table units {options} a.py")
+  }
+}
+
+with Fs, Disk, FileInfo, FileControl = disk_with(example_table)
 
 test "a clash comes with the lines that established both sides" {
   code = """
@@ -30,8 +39,11 @@ test "a clash comes with the lines that established both sides" {
     if limit < alarm_psi:
         print(inlet > limit)
     """
-  expect run("--table units a.py good.py", code) == 1
-  expect Stdout.out == """
+  Fs.write_file("a.py", code)
+  Fs.write_file("good.py", "a_m = b_m\n")
+  ran = run("--table units a.py good.py")
+  expect ran.exit == 1
+  expect ran.out == """
     a.py:5: compares psi with bar
         print(inlet > limit)
       `inlet` is bar
@@ -49,56 +61,74 @@ test "a clash comes with the lines that established both sides" {
 }
 
 test "a clean script exits with 0" {
-  expect run("-t units good.py a.py") == 0 and Stdout.out == "0 clashes in 2 scripts\n"
+  Fs.write_file("a.py", "")
+  Fs.write_file("good.py", "a_m = b_m\n")
+  ran = run("-t units good.py a.py")
+  expect ran.exit == 0 and ran.out == "0 clashes in 2 scripts\n"
 }
 
 test "a script that can't be read never passes, and the others are still checked" {
-  expect run("-t units old.py missing.py a.py", "a_m + b_s") == 2
-  expect Log.lines[0].starts_with("unitcheck: old.py:2: Missing parentheses")
-  expect Log.lines[1] == "unitcheck: missing.py: no such file or folder"
-  expect Stdout.out.ends_with("1 clash in 1 script\n")
+  Fs.write_file("old.py", "x = 1\nprint 'old'\n")
+  Fs.write_file("a.py", "a_m + b_s")
+  ran = run("-t units old.py missing.py a.py")
+  expect ran.exit == 2
+  expect ran.errors[0].starts_with("unitcheck: old.py:2: Missing parentheses")
+  expect ran.errors[1] == "unitcheck: missing.py: no such file or folder"
+  expect ran.out.ends_with("1 clash in 1 script\n")
 }
 
 test "a bad table stops the check" {
-  expect run("-t a.py good.py", "unit m\nunit m") == 2 and Stdout.out == ""
-  expect Log.lines == ["unitcheck: a.py:2: the unit m is declared twice"]
+  Fs.write_file("units", "unit m\nunit m")
+  Fs.write_file("good.py", "a_m = b_m\n")
+  ran = run("-t units good.py")
+  expect ran.exit == 2 and ran.out == ""
+  expect ran.errors == ["unitcheck: units:2: the unit m is declared twice"]
 }
 
-test "a table and a script are both required" { expect run(each("good.py", "-t units")) == 2 }
+test "a table and a script are both required" {
+  Fs.write_file("good.py", "a_m = b_m\n")
+  expect run(each("good.py", "-t units")).exit == 2
+}
 
 test "a script can't send control characters to the terminal" {
-  expect run("-t units a.py", "a_m + b_s  # \x1b[2J") == 1 and not Stdout.out.has(0x1b)
+  ran = run_script("a_m + b_s  # \x1b[2J")
+  expect ran.exit == 1 and not ran.out.has(0x1b)
 }
 
 test "with no known conversion, the report says what the table lacks or that there's none" {
-  expect run("-t units a.py", "a_pa + b_kpa\na_m + b_bar\na_bar ** 0.5 + b_pa ** 0.5") == 1
-  expect Stdout.out.contains("add `conversion NAME = Pa/kPa` to the table, and multiply `b_kpa`")
-  expect Stdout.out.contains("that factor is exactly 1000\n")
-  expect Stdout.out.contains("no conversion exists, since these measure different things")
-  expect Stdout.out.contains("multiply `b_pa ** 0.5` by 1 / PA_PER_BAR ** (1 / 2)\n")
+  ran = run_script("a_pa + b_kpa\na_m + b_bar\na_bar ** 0.5 + b_pa ** 0.5")
+  expect ran.exit == 1
+  expect ran.out.contains("add `conversion NAME = Pa/kPa` to the table, and multiply `b_kpa`")
+  expect ran.out.contains("that factor is exactly 1000\n")
+  expect ran.out.contains("no conversion exists, since these measure different things")
+  expect ran.out.contains("multiply `b_pa ** 0.5` by 1 / PA_PER_BAR ** (1 / 2)\n")
 }
 
 test "a conversion that's suggested for a root is one that the table takes" {
-  expect run("-t units a.py", "a_pa ** 0.5 + b_kpa ** 0.5\na_pa ** 1.852 + b_kpa ** 1.852") == 1
+  ran = run_script("a_pa ** 0.5 + b_kpa ** 0.5\na_pa ** 1.852 + b_kpa ** 1.852")
+  expect ran.exit == 1
   advice = "add `conversion NAME = Pa/kPa` to the table, and multiply"
-  expect Stdout.out.contains("{advice} `b_kpa ** 0.5` by NAME ** (1 / 2)\n")
-  expect Stdout.out.contains("{advice} `b_kpa ** 1.852` by NAME ** (463 / 250)\n")
+  expect ran.out.contains("{advice} `b_kpa ** 0.5` by NAME ** (1 / 2)\n")
+  expect ran.out.contains("{advice} `b_kpa ** 1.852` by NAME ** (463 / 250)\n")
 }
 
 test "a conversion isn't suggested for the table if a plain factor would become it" {
-  expect run("-t units a.py", "a_psi + 0.9 * b_kpa * 6.895") == 1
-  expect Stdout.out.contains("  suggestion: multiply `0.9 * b_kpa * 6.895` by 0.145038\n")
+  ran = run_script("a_psi + 0.9 * b_kpa * 6.895")
+  expect ran.exit == 1
+  expect ran.out.contains("  suggestion: multiply `0.9 * b_kpa * 6.895` by 0.145038\n")
 }
 
 test "but it is if that number is already read as it, or isn't a factor" {
-  expect run("-t units a.py", "{each("a_kpa = a_bar * 100", "a_bar > 100")}\nb_kpa + b_bar") == 1
-  expect Stdout.out.contains("add `conversion NAME = kPa/bar` to the table")
+  ran = run_script("{each("a_kpa = a_bar * 100", "a_bar > 100")}\nb_kpa + b_bar")
+  expect ran.exit == 1
+  expect ran.out.contains("add `conversion NAME = kPa/bar` to the table")
 }
 
 test "evidence is followed through a call" {
   code = "def head(depth):\n  p = depth * rho_kg_m3 * G\n  return p\n\nx = head(a_m)\nx > top_bar"
-  expect run("-t units a.py", code) == 1
-  expect Stdout.out.lines()[2..10] == [
+  ran = run_script(code)
+  expect ran.exit == 1
+  expect ran.out.lines()[2..10] == [
     "  `x` is Pa",
     "    a.py:2: p = depth * rho_kg_m3 * G",
     "    a.py:2: G is declared on line 56 of the table",
@@ -111,8 +141,9 @@ test "evidence is followed through a call" {
 }
 
 test "a wrong conversion is reported with the lines that make it one" {
-  expect run("-t units a.py", "k = 14.7\na_psi = a_bar * k") == 1
-  expect Stdout.out == """
+  ran = run_script("k = 14.7\na_psi = a_bar * k")
+  expect ran.exit == 1
+  expect ran.out == """
     a.py:1: uses 14.7 as the conversion psi/bar
         k = 14.7
       `k` is psi/bar
@@ -139,8 +170,9 @@ test "--units lists what was inferred, and a variable with too little evidence s
     root = double(limit + top_bar) ** 0.5
     k = 14.5038
     """
-  expect run("-t units --units a.py", code) == 0
-  expect Stdout.out == """
+  ran = run_script(code, options: "--units")
+  expect ran.exit == 0
+  expect ran.out == """
     a.py:2: x is set by each call: m^2, bar
     a.py:3: y is set by each call: m^2, bar
     a.py:5: limit is bar
@@ -155,38 +187,6 @@ test "--units lists what was inferred, and a variable with too little evidence s
     """
 }
 
-// The table that the engineers use. It names fewer conversions than the example does.
-const vessel_table = """
-  unit kg
-  unit m
-  unit s
-  unit in = 0.0254 m
-  unit min = 60 s
-  unit h = 60 min
-  unit d = 24 h
-  unit Pa = kg/(m*s^2)
-  unit kPa = 1000 Pa
-  unit bar = 100 kPa
-  unit psi = 0.45359237 * 9.80665 kg*m/(s^2*in^2)
-  unit bbl = 42 * 231 in^3
-  suffix _m = m
-  suffix _kpa = kPa
-  suffix _bar = bar
-  suffix _psi = psi
-  suffix _m3d = m^3/d
-  suffix _m3h = m^3/h
-  suffix _bpd = bbl/d
-  conversion PSI_PER_BAR = psi/bar
-  conversion BBL_PER_M3 = bbl/m^3
-  conversion HOURS_PER_DAY = h/d
-  conversion SECONDS_PER_MINUTE = s/min
-  """
-
-fn run_on_vessel(code: Str, options: Str = "", more_table: Str = "") -> u8 {
-  Fs.files["vessel"] = concat([vessel_table, "\n", more_table])
-  run("--table vessel {options} a.py", code)
-}
-
 test "a cleaned column keeps its unit, and a count doesn't" {
   code = """
     import pandas as pd
@@ -195,8 +195,9 @@ test "a cleaned column keeps its unit, and a count doesn't" {
     alarm = whp.max() > rating_psi
     enough = df["whp_bar"].count() > df["line_psi"].count()
     """
-  expect run_on_vessel(code) == 1
-  expect Stdout.out == """
+  ran = run_script(code, vessel_table())
+  expect ran.exit == 1
+  expect ran.out == """
     a.py:4: compares psi with bar
         alarm = whp.max() > rating_psi
       `whp.max()` is bar
@@ -217,8 +218,9 @@ test "a column that's filled or selected is checked, by an operator or a method"
     drop = df["whp_bar"].fillna(0).to_numpy() - line_psi
     high = df.loc[ok, "whp_bar"].gt(rating_psi)
     """
-  expect run_on_vessel(code) == 1
-  expect Stdout.out == """
+  ran = run_script(code, vessel_table())
+  expect ran.exit == 1
+  expect ran.out == """
     a.py:1: subtracts psi from bar
         drop = df["whp_bar"].fillna(0).to_numpy() - line_psi
       `df["whp_bar"].fillna(0).to_numpy()` is bar
@@ -249,8 +251,9 @@ test "a loop that adds different units names the items, and cites its own line" 
     for loss in losses:
         total += loss
     """
-  expect run_on_vessel(code) == 1
-  expect Stdout.out == """
+  ran = run_script(code, vessel_table())
+  expect ran.exit == 1
+  expect ran.out == """
     a.py:4: adds psi to bar
         total += loss
       `choke_bar` is bar
@@ -278,7 +281,8 @@ test "a loop may print mixed items, compare them with a number or convert each" 
     for p, factor in [(choke_bar, PSI_PER_BAR), (riser_psi, 1)]:
         total_psi += p * factor
     """
-  expect run_on_vessel(code) == 0 and Stdout.out == "0 clashes in 1 script\n"
+  ran = run_script(code, vessel_table())
+  expect ran.exit == 0 and ran.out == "0 clashes in 1 script\n"
 }
 
 test "the odd item is the one to convert, on either side and through a power" {
@@ -295,29 +299,33 @@ test "the odd item is the one to convert, on either side and through a power" {
     "pass\nmax(1 / x for x in losses)",
   )
 
-  expect run("-t units a.py", "losses = [choke_bar, riser_psi]; total = 0\n{code}") == 1
-  expect Stdout.out.starts_with("a.py:3: ") and Stdout.out.ends_with("\n1 clash in 1 script\n")
-  expect Stdout.out.contains("suggestion: multiply `riser_psi` by 1 / PSI_PER_BAR\n")
-  expect Stdout.out.contains(": {code.lines().first_where(line => line.contains("for")) else ""}\n")
+  ran = run_script("losses = [choke_bar, riser_psi]; total = 0\n{code}")
+  expect ran.exit == 1
+  expect ran.out.starts_with("a.py:3: ") and ran.out.ends_with("\n1 clash in 1 script\n")
+  expect ran.out.contains("suggestion: multiply `riser_psi` by 1 / PSI_PER_BAR\n")
+  expect ran.out.contains(": {code.lines().first_where(line => line.contains("for")) else ""}\n")
 }
 
 test "the odd item is the one to convert, even if a function compares it with another argument" {
   code = "def plus(a, b): return a + b\nfor x in [choke_bar, riser_psi]:\n  plus(x, limit_bar)"
-  expect run("-t units a.py", code) == 1
-  expect Stdout.out.contains("suggestion: multiply `riser_psi` by 1 / PSI_PER_BAR\n")
+  ran = run_script(code)
+  expect ran.exit == 1
+  expect ran.out.contains("suggestion: multiply `riser_psi` by 1 / PSI_PER_BAR\n")
 }
 
 test "the later item is the odd one, even if the first gave the other argument its unit" {
   code = "def plus(a, b): return a + b\nfor x in [a_bar, k * PSI_PER_BAR]:\n  plus(x, k)"
-  expect run("-t units a.py", code) == 1
-  expect Stdout.out.contains("suggestion: multiply `k * PSI_PER_BAR` by 1 / PSI_PER_BAR\n")
+  ran = run_script(code)
+  expect ran.exit == 1
+  expect ran.out.contains("suggestion: multiply `k * PSI_PER_BAR` by 1 / PSI_PER_BAR\n")
 }
 
 test "after its loop a total is named as itself, and the loop's variable has no one unit" {
   code = "total = 0\nfor x in [a_bar, b_m]:\n  total += x\ntotal + c_psi"
-  expect run("-t units --units a.py", code) == 1
-  expect Stdout.out.starts_with("a.py:1: total is bar\na.py:2: x is unknown\n")
-  expect Stdout.out.contains("  `total` is bar\n")
+  ran = run_script(code, options: "--units")
+  expect ran.exit == 1
+  expect ran.out.starts_with("a.py:1: total is bar\na.py:2: x is unknown\n")
+  expect ran.out.contains("  `total` is bar\n")
 }
 
 test "a number that's just the ratio needed is the conversion" {
@@ -328,12 +336,14 @@ test "a number that's just the ratio needed is the conversion" {
     rate = test_m3h * 150.96
     total_bpd = rate + export_bpd
     """
-  expect run_on_vessel(code) == 0 and Stdout.out == "0 clashes in 1 script\n"
+  ran = run_script(code, vessel_table())
+  expect ran.exit == 0 and ran.out == "0 clashes in 1 script\n"
 }
 
 test "a later clash cites the line that made a number a conversion" {
-  expect run("-t units a.py", "x = p_bar * 100\nx + a_kpa\nx + b_bar") == 1
-  expect Stdout.out.lines()[2..8] == [
+  ran = run_script("x = p_bar * 100\nx + a_kpa\nx + b_bar")
+  expect ran.exit == 1
+  expect ran.out.lines()[2..8] == [
     "  `x` is kPa",
     "    a.py:1: x = p_bar * 100",
     "    a.py:1: 100 is read as the conversion kPa/bar",
@@ -345,24 +355,28 @@ test "a later clash cites the line that made a number a conversion" {
 
 test "a clash cites the line that kept a number from being the conversion, if it could have been" {
   (number, is_cited) = each(("100", true), ("50 * 2", true), ("0.9", false), ("3", false))
-  expect run("-t units a.py", "x = p_bar * {number}\nx + a_bar\nx + b_kpa") == 1
-  expect Stdout.out.contains("    a.py:2: x + a_bar\n") == is_cited
+  ran = run_script("x = p_bar * {number}\nx + a_bar\nx + b_kpa")
+  expect ran.exit == 1
+  expect ran.out.contains("    a.py:2: x + a_bar\n") == is_cited
 }
 
 test "so does a later clash of a sum that had that one" {
-  expect run("-t units a.py", "x = p_bar * 100\nx + a_bar\ny = x + b_kpa\ny + a_m") == 1
-  expect Stdout.out.lines().count(line => line == "    a.py:2: x + a_bar") == 2
+  ran = run_script("x = p_bar * 100\nx + a_bar\ny = x + b_kpa\ny + a_m")
+  expect ran.exit == 1
+  expect ran.out.lines().count(line => line == "    a.py:2: x + a_bar") == 2
 }
 
 test "a clash cites the line that tied one number to another's conversion" {
   code = "x = a_bar * 100\ny = b_bar * 100\nx + y\nx + a_kpa\ny + a_m"
-  expect run("-t units a.py", code) == 1
-  expect Stdout.out.contains("  `y` is kPa\n") and Stdout.out.contains("    a.py:3: x + y\n")
+  ran = run_script(code)
+  expect ran.exit == 1
+  expect ran.out.contains("  `y` is kPa\n") and ran.out.contains("    a.py:3: x + y\n")
 }
 
 test "a count cites the line of a conversion that was read along with it" {
   code = "x = a_psi\nx *= 6.895\ny = a_kpa * 24\nx + y\ny + a_m"
-  expect run("-t units a.py", code) == 1 and Stdout.out.contains("    a.py:2: x *= 6.895\n")
+  ran = run_script(code)
+  expect ran.exit == 1 and ran.out.contains("    a.py:2: x *= 6.895\n")
 }
 
 test "a whole number may be a count" {
@@ -371,7 +385,8 @@ test "a whole number may be a count" {
     pump_bar = 24 * stage_bar
     q_m3d = q_m3h * 24
     """
-  expect run_on_vessel(code) == 0 and Stdout.out == "0 clashes in 1 script\n"
+  ran = run_script(code, vessel_table())
+  expect ran.exit == 0 and ran.out == "0 clashes in 1 script\n"
 }
 
 test "a margin stays in the suggestion, and a rate per day isn't converted again" {
@@ -379,8 +394,9 @@ test "a margin stays in the suggestion, and a rate per day isn't converted again
     limit_psi = 0.9 * rating_bar
     daily_m3d = 24 * q_m3d
     """
-  expect run_on_vessel(code) == 1
-  expect Stdout.out == """
+  ran = run_script(code, vessel_table())
+  expect ran.exit == 1
+  expect ran.out == """
     a.py:1: assigns bar to psi
         limit_psi = 0.9 * rating_bar
       `limit_psi` is psi
@@ -406,15 +422,17 @@ test "a margin stays in the suggestion, and a rate per day isn't converted again
 }
 
 test "a number that's found to be a count is no longer cited as a conversion" {
-  expect run("-t units --units a.py", "x = 60 * joint_m\nx + a_m\nx + b_ft") == 1
-  expect Stdout.out.starts_with("a.py:1: x is m\n")
-  expect Stdout.out.contains("a.py:1: 60 is read as a count\n")
-  expect not Stdout.out.contains("SECONDS_PER_MINUTE")
+  ran = run_script("x = 60 * joint_m\nx + a_m\nx + b_ft", options: "--units")
+  expect ran.exit == 1
+  expect ran.out.starts_with("a.py:1: x is m\n")
+  expect ran.out.contains("a.py:1: 60 is read as a count\n")
+  expect not ran.out.contains("SECONDS_PER_MINUTE")
 }
 
 test "scaling a variable isn't evidence for its unit, though the number may convert it" {
-  expect run("-t units --units a.py", "p = a_bar\np *= 2\np + b_psi\np *= 100\np + c_kpa") == 1
-  expect not Stdout.out.contains("a.py:2") and Stdout.out.ends_with("\n1 clash in 1 script\n")
+  ran = run_script("p = a_bar\np *= 2\np + b_psi\np *= 100\np + c_kpa", options: "--units")
+  expect ran.exit == 1
+  expect not ran.out.contains("a.py:2") and ran.out.ends_with("\n1 clash in 1 script\n")
 }
 
 test "a bare number that goes the wrong way is named, with its own line" {
@@ -423,8 +441,9 @@ test "a bare number that goes the wrong way is named, with its own line" {
     p = line_bar / 100
     total = riser_kpa + p
     """
-  expect run_on_vessel(code) == 1
-  expect Stdout.out == """
+  ran = run_script(code, vessel_table())
+  expect ran.exit == 1
+  expect ran.out == """
     a.py:1: assigns bar to kPa
         p_kpa = p_bar / 100
       `p_kpa` is kPa
@@ -453,8 +472,9 @@ test "so is one of the table's conversions, but not one bare number of several" 
     q_m3d = 0.9 * q_bpd * BBL_PER_M3
     limit_kpa = rating_bar * 90 / 100
     """
-  expect run_on_vessel(code) == 1
-  expect Stdout.out == """
+  ran = run_script(code, vessel_table())
+  expect ran.exit == 1
+  expect ran.out == """
     a.py:1: assigns bar^2/psi to psi
         p_psi = p_bar / 14.5038
       `p_psi` is psi
@@ -493,8 +513,9 @@ test "a whole number is a count even where the sides still clash" {
     head = 24 * stage_bar
     q_bpd = 24 * q_m3h
     """
-  expect run_on_vessel(code, "--units") == 1
-  expect Stdout.out == """
+  ran = run_script(code, vessel_table(), "--units")
+  expect ran.exit == 1
+  expect ran.out == """
     a.py:1: pump_psi is psi
     a.py:2: head is bar
     a.py:3: q_bpd is bbl/d
@@ -528,8 +549,9 @@ test "a ratio of two units of one kind clashes with a bare number" {
     high = whp_bar / rating_psi > 0.9
     margin = 1 - whp_bar / rating_psi
     """
-  expect run_on_vessel(code) == 1
-  expect Stdout.out == """
+  ran = run_script(code, vessel_table())
+  expect ran.exit == 1
+  expect ran.out == """
     a.py:1: compares a pure number with bar/psi
         high = whp_bar / rating_psi > 0.9
       `whp_bar / rating_psi` is bar/psi
@@ -576,8 +598,9 @@ test "a ratio passes if it's converted or real, or meets zero or its own convers
     suffix _m3 = m^3
     suffix _scf_bbl = scf/bbl
     """
-  expect run_on_vessel(code, more_table: gas) == 0
-  expect Stdout.out == "0 clashes in 1 script\n"
+  ran = run_script(code, vessel_table(gas))
+  expect ran.exit == 0
+  expect ran.out == "0 clashes in 1 script\n"
 }
 
 test "a named number has to be right even if the table lacks its conversion" {
@@ -586,8 +609,9 @@ test "a named number has to be right even if the table lacks its conversion" {
     p_kpa = p_bar * k
     KPA_PER_BAR = 1000
     """
-  expect run_on_vessel(code) == 1
-  expect Stdout.out == """
+  ran = run_script(code, vessel_table())
+  expect ran.exit == 1
+  expect ran.out == """
     a.py:1: uses 1.1 as the conversion kPa/bar
         k = 1.1
       `k` is kPa/bar
@@ -615,8 +639,9 @@ test "printing isn't reported, and what's appended is" {
     print(FMT % q_m3d)
     top = np.append(a_bar, b_psi).max()
     """
-  expect run_on_vessel(code) == 1
-  expect Stdout.out == """
+  ran = run_script(code, vessel_table())
+  expect ran.exit == 1
+  expect ran.out == """
     a.py:5: compares psi with bar
         top = np.append(a_bar, b_psi).max()
       `a_bar` is bar
@@ -632,10 +657,13 @@ test "printing isn't reported, and what's appended is" {
 }
 
 test "a conversion that's written as 1 is refused" {
-  Fs.files["vessel"] = copy vessel_table.replace("= psi/bar", "= 1 psi/bar").bytes
-  expect run("--table vessel a.py", "p_psi = p_bar * PSI_PER_BAR") == 2 and Stdout.out == ""
-  expect Log.lines
-    == ["unitcheck: vessel:20: the units make this 129032000000000/8896443230521 psi/bar"]
+  ran = run_script(
+    "p_psi = p_bar * PSI_PER_BAR",
+    vessel_table().replace("= psi/bar", "= 1 psi/bar"),
+  )
+  expect ran.exit == 2 and ran.out == ""
+  expect ran.errors
+    == ["unitcheck: units:20: the units make this 129032000000000/8896443230521 psi/bar"]
 }
 
 test "a water cut isn't blamed for a missing conversion, and a right line isn't reported" {
@@ -643,8 +671,9 @@ test "a water cut isn't blamed for a missing conversion, and a right line isn't 
     oleo_m3d = liq_bpd * (1 - bsw)
     saida_m3d = entrada_m3d * (1 - bsw)
     """
-  expect run_on_vessel(code) == 1
-  expect Stdout.out == """
+  ran = run_script(code, vessel_table())
+  expect ran.exit == 1
+  expect ran.out == """
     a.py:1: assigns bbl/d to m^3/d
         oleo_m3d = liq_bpd * (1 - bsw)
       `oleo_m3d` is m^3/d
@@ -665,8 +694,9 @@ test "a water cut is a pure number on the lines before its bare number too" {
     agua_m3d = liq_bpd * bsw / 100
     oleo_m3d = liq_bpd * (1 - bsw / 100)
     """
-  expect run_on_vessel(code) == 1
-  expect Stdout.out == """
+  ran = run_script(code, vessel_table())
+  expect ran.exit == 1
+  expect ran.out == """
     a.py:1: assigns bbl/d to m^3/d
         agua_m3d = liq_bpd * bsw / 100
       `agua_m3d` is m^3/d
@@ -696,8 +726,9 @@ test "a margin isn't blamed for a missing conversion" {
   code = """
     alto = p_bar > limite_psi * (1 + tol)
     """
-  expect run_on_vessel(code) == 1
-  expect Stdout.out == """
+  ran = run_script(code, vessel_table())
+  expect ran.exit == 1
+  expect ran.out == """
     a.py:1: compares psi with bar
         alto = p_bar > limite_psi * (1 + tol)
       `p_bar` is bar
@@ -718,8 +749,9 @@ test "a water cut that's only compared with a number is a pure number too" {
     if bsw > 0.5:
         agua_m3d = liq_bpd * bsw
     """
-  expect run_on_vessel(code) == 1
-  expect Stdout.out == """
+  ran = run_script(code, vessel_table())
+  expect ran.exit == 1
+  expect ran.out == """
     a.py:2: assigns bbl/d to m^3/d
         agua_m3d = liq_bpd * bsw
       `agua_m3d` is m^3/d
@@ -743,8 +775,9 @@ test "meeting a bare number doesn't make a value a pure number by itself" {
     liquido = liq_bpd * (1 - perda)
     x_psi = p_bar * fator
     """
-  expect run_on_vessel(code, "--units") == 0
-  expect Stdout.out == """
+  ran = run_script(code, vessel_table(), "--units")
+  expect ran.exit == 0
+  expect ran.out == """
     a.py:1: oleo_m3d is m^3/d
     a.py:2: p is bar
     a.py:3: topo_bar is bar
@@ -763,8 +796,9 @@ test "a ratio of labeled values is converted itself, and a named number is a wro
     margem = 0.1
     teste_psi = p_bar * (1 + margem)
     """
-  expect run_on_vessel(code) == 1
-  expect Stdout.out == """
+  ran = run_script(code, vessel_table())
+  expect ran.exit == 1
+  expect ran.out == """
     a.py:2: subtracts m^3/bbl from a pure number
         seco = 1 - bsw
       `1` is a pure number
@@ -796,8 +830,9 @@ test "a function's water cut is reported on the calling line" {
     a_m3d = oleo(liq_bpd, corte)
     b_m3d = oleo(liq_m3d, corte)
     """
-  expect run_on_vessel(code) == 1
-  expect Stdout.out == """
+  ran = run_script(code, vessel_table())
+  expect ran.exit == 1
+  expect ran.out == """
     a.py:3: assigns bbl/d to m^3/d
         a_m3d = oleo(liq_bpd, corte)
       `a_m3d` is m^3/d
@@ -822,8 +857,9 @@ test "a function that compares with a margin is reported on the calling line" {
     alto(p_bar, limite_psi, folga)
     alto(p_bar, limite_bar, folga)
     """
-  expect run_on_vessel(code) == 1
-  expect Stdout.out == """
+  ran = run_script(code, vessel_table())
+  expect ran.exit == 1
+  expect ran.out == """
     a.py:3: passes psi for bar
         alto(p_bar, limite_psi, folga)
       `limite` is bar
@@ -845,8 +881,9 @@ test "a water cut in a column doesn't hide a missing conversion" {
   code = """
     df["oleo_m3d"] = df["liq_bpd"] * (1 - df["bsw"])
     """
-  expect run_on_vessel(code) == 1
-  expect Stdout.out == """
+  ran = run_script(code, vessel_table())
+  expect ran.exit == 1
+  expect ran.out == """
     a.py:1: assigns bbl/d to m^3/d
         df["oleo_m3d"] = df["liq_bpd"] * (1 - df["bsw"])
       `df["oleo_m3d"]` is m^3/d
@@ -872,8 +909,9 @@ test "the table declares a column and an attribute" {
     if pico > poco.pmta:
         print("alarme")
     """
-  expect run_on_vessel(code, more_table: names) == 1
-  expect Stdout.out == """
+  ran = run_script(code, vessel_table(names))
+  expect ran.exit == 1
+  expect ran.out == """
     a.py:2: compares psi with bar
         if pico > poco.pmta:
       `pico` is bar
@@ -898,8 +936,9 @@ test "the table declares a pure number" {
     fe = 0.87
     oleo_m3d = liq_bpd * (1 - bsw) * fe
     """
-  expect run_on_vessel(code, "--units", names) == 1
-  expect Stdout.out == """
+  ran = run_script(code, vessel_table(names), "--units")
+  expect ran.exit == 1
+  expect ran.out == """
     a.py:1: fe is a pure number
     a.py:2: oleo_m3d is m^3/d
 
@@ -920,14 +959,18 @@ test "the table declares a pure number" {
 }
 
 test "a name that the table declares twice stops the check" {
-  expect run_on_vessel("x = whp", more_table: "name whp = bar\nname \"whp\" = psi") == 2
-  expect Stdout.out == "" and Log.lines == ["unitcheck: vessel:25: the name whp is declared twice"]
+  ran = run_script("x = whp", vessel_table("name whp = bar\nname \"whp\" = psi"))
+  expect ran.exit == 2
+  expect ran.out == "" and ran.errors == ["unitcheck: units:25: the name whp is declared twice"]
 }
 
 test "a script whose comment is refused never passes, and the others are still checked" {
-  expect run("-t units a.py good.py", "q = ler()\nmes = q * 31  # unitcheck: 30 = d\n") == 2
-  expect Stdout.out == "0 clashes in 1 script\n"
-  expect Log.lines.size == 1 and Log.lines[0].starts_with("unitcheck: a.py:2: 30 isn't a number")
+  Fs.write_file("a.py", "q = ler()\nmes = q * 31  # unitcheck: 30 = d\n")
+  Fs.write_file("good.py", "a_m = b_m\n")
+  ran = run("-t units a.py good.py")
+  expect ran.exit == 2
+  expect ran.out == "0 clashes in 1 script\n"
+  expect ran.errors.size == 1 and ran.errors[0].starts_with("unitcheck: a.py:2: 30 isn't a number")
 }
 
 test "a declared number has its unit on its own line, and on no other" {
@@ -935,8 +978,9 @@ test "a declared number has its unit on its own line, and on no other" {
     alta = p_bar > 5000  # unitcheck: 5000 = psi
     outra = p_bar > 5000
     """
-  expect run_on_vessel(code) == 1
-  expect Stdout.out == """
+  ran = run_script(code, vessel_table())
+  expect ran.exit == 1
+  expect ran.out == """
     a.py:1: compares psi with bar
         alta = p_bar > 5000  # unitcheck: 5000 = psi
       `p_bar` is bar
@@ -956,8 +1000,9 @@ test "a number that's declared as a conversion has to be that conversion" {
     a_psi = a_bar * 14.5038  # unitcheck: 14.5038 = psi/bar
     b_psi = b_bar * 14.7  # unitcheck: 14.7 = psi/bar
     """
-  expect run_on_vessel(code) == 1
-  expect Stdout.out == """
+  ran = run_script(code, vessel_table())
+  expect ran.exit == 1
+  expect ran.out == """
     a.py:2: uses 14.7 as the conversion psi/bar
         b_psi = b_bar * 14.7  # unitcheck: 14.7 = psi/bar
       `14.7` is psi/bar
@@ -988,8 +1033,9 @@ test "a comment outranks the table's name, which outranks a suffix" {
         p = ler()
         P = ler()
     """
-  expect run_on_vessel(code, "--units", names) == 0
-  expect Stdout.out == """
+  ran = run_script(code, vessel_table(names), "--units")
+  expect ran.exit == 0
+  expect ran.out == """
     a.py:1: mes_m3 is m^3
     a.py:2: dia is m^3
     a.py:3: fundo_bar is bar
@@ -1014,8 +1060,9 @@ test "a declared parameter is checked in each call of just its function" {
     a_m3d = oleo(teste_bpd, 0.87)
     b_bpd = dobro(teste_bpd)
     """
-  expect run_on_vessel(code) == 1
-  expect Stdout.out == """
+  ran = run_script(code, vessel_table())
+  expect ran.exit == 1
+  expect ran.out == """
     a.py:7: passes bbl/d for m^3/d
         a_m3d = oleo(teste_bpd, 0.87)
       `liq` is m^3/d
@@ -1044,8 +1091,9 @@ test "a constant that's scaled by a number clashes with another unit of its kind
     lim_bar = MAWP / 2
     p_psi = RHO * G * LDA / 1e5
     """
-  expect run_on_vessel(code, more_table: vessel_constants) == 1
-  expect Stdout.out == """
+  ran = run_script(code, vessel_table(vessel_constants))
+  expect ran.exit == 1
+  expect ran.out == """
     a.py:1: compares psi with bar
         alto = whp_bar > 0.9 * MAWP
       `whp_bar` is bar
@@ -1090,16 +1138,18 @@ test "it passes in its own unit, and numbers may supply what another kind needs"
     c = whp_bar > 0.9 * MAWP / 14.5038
     fundo_bar = RHO * G * LDA / 1e5
     """
-  expect run_on_vessel(code, more_table: vessel_constants) == 0
-  expect Stdout.out == "0 clashes in 1 script\n"
+  ran = run_script(code, vessel_table(vessel_constants))
+  expect ran.exit == 0
+  expect ran.out == "0 clashes in 1 script\n"
 }
 
 test "a scaled constant is cited through a variable, and is unknown until it meets its kind" {
   code = "lim = 0.9 * MAWP\nok = whp_psi < lim\nalto = whp_bar > lim\ngrad = 1030 * G / 1e5"
-  expect run_on_vessel(code, "--units", vessel_constants) == 1
-  expect Stdout.out.contains("a.py:1: lim is psi\n")
-  expect Stdout.out.contains("a.py:4: grad is unknown\n")
-  expect Stdout.out.contains("""
+  ran = run_script(code, vessel_table(vessel_constants), "--units")
+  expect ran.exit == 1
+  expect ran.out.contains("a.py:1: lim is psi\n")
+  expect ran.out.contains("a.py:4: grad is unknown\n")
+  expect ran.out.contains("""
       `lim` is psi
         a.py:1: lim = 0.9 * MAWP
         a.py:1: MAWP is declared on line 26 of the table
@@ -1116,8 +1166,9 @@ test "what's read or stored by key has the dictionary's unit, unless the key has
     c = whp_psi > limites_psi["P-1"]
     d = whp_bar > limites_psi["topo_bar"]
     """
-  expect run_on_vessel(code) == 1
-  expect Stdout.out == """
+  ran = run_script(code, vessel_table())
+  expect ran.exit == 1
+  expect ran.out == """
     a.py:2: compares psi with bar
         a = whp_bar > limites_psi["P-1"]
       `whp_bar` is bar
@@ -1157,8 +1208,9 @@ test "stripping a text or replacing its decimal comma keeps the unit, and other 
     c = float(row["p_psi"].replace(".", "").replace(",", ".")) > top_psi
     coluna_psi = coluna_bar.replace("bar", "psi")
     """
-  expect run_on_vessel(code) == 1
-  expect Stdout.out == """
+  ran = run_script(code, vessel_table())
+  expect ran.exit == 1
+  expect ran.out == """
     a.py:1: compares psi with bar
         a = float(row["p_bar"].strip().replace(",", ".")) > top_psi
       `float(row["p_bar"].strip().replace(",", "."))` is bar
@@ -1192,8 +1244,9 @@ test "a relative tolerance or a step of 1e-5 isn't a conversion" {
         return (f(x + h) - f(x)) / h
     c = abs(a_bar - b_bar) < 1e-5 * b_bar  # unitcheck: 1e-5 = 1
     """
-  expect run_on_vessel(code, more_table: "conversion PA_PER_BAR = Pa/bar") == 0
-  expect Stdout.out == "0 clashes in 1 script\n"
+  ran = run_script(code, vessel_table("conversion PA_PER_BAR = Pa/bar"))
+  expect ran.exit == 0
+  expect ran.out == "0 clashes in 1 script\n"
 }
 
 test "but 1e-5 still converts pascals, and hides no other clash" {
@@ -1202,8 +1255,9 @@ test "but 1e-5 still converts pascals, and hides no other clash" {
     p_psi = 1e-5 * p_pa
     perto = a_m3d < 1e-5 * b_bpd
     """
-  expect run_on_vessel(code, more_table: "conversion PA_PER_BAR = Pa/bar\nsuffix _pa = Pa") == 1
-  expect Stdout.out == """
+  ran = run_script(code, vessel_table("conversion PA_PER_BAR = Pa/bar\nsuffix _pa = Pa"))
+  expect ran.exit == 1
+  expect ran.out == """
     a.py:2: assigns bar to psi
         p_psi = 1e-5 * p_pa
       `p_psi` is psi
@@ -1226,456 +1280,4 @@ test "but 1e-5 still converts pascals, and hides no other clash" {
     2 clashes in 1 script
 
     """
-}
-
-const clashing = "x = a_bar + b_psi\n"
-const clean = "x = a_bar + b_bar\n"
-
-fn write(path: Str, code: Str) { Fs.write_file(path, code) }
-
-// Starts with empty output, so that a test can compare several runs.
-fn run_on_files(operands: Str) -> u8 {
-  write("units.txt", vessel_table)
-  Stdout.out = ""
-  Log.lines = []
-  Env.arguments = "--table units.txt {operands}".words().map(word => "{word}")
-  main()
-}
-
-// Returns the whole report for scripts that each hold `clashing`.
-fn clashing_report(paths: [Str]) -> Text {
-  paragraphs = paths.map(path => """
-    {path}:1: adds psi to bar
-        x = a_bar + b_psi
-      `a_bar` is bar
-        {path}:1: a_bar has the suffix _bar
-      `b_psi` is psi
-        {path}:1: b_psi has the suffix _psi
-      suggestion: multiply `b_psi` by 1 / PSI_PER_BAR
-        that factor is exactly 8896443230521/129032000000000, or about 0.0689476
-
-
-    """)
-  clashes = paths.size.with_noun("clash", "clashes")
-  "{paragraphs.join("")}{clashes} in {paths.size.with_noun("script", "scripts")}\n"
-}
-
-const limit_script = "TOPO = 5000  # unitcheck: TOPO = psi\n"
-
-// Returns the whole report for a script whose second line compares with `limit_script`'s TOPO.
-fn alarm_report(alarm: Str, limits: Str) -> Text {
-  """
-    {alarm}:2: compares psi with bar
-        alto = whp_bar > TOPO
-      `whp_bar` is bar
-        {alarm}:2: whp_bar has the suffix _bar
-      `TOPO` is psi
-        {limits}:1: TOPO is declared in the comment
-      suggestion: multiply `TOPO` by 1 / PSI_PER_BAR
-        that factor is exactly 8896443230521/129032000000000, or about 0.0689476
-
-    1 clash in 2 scripts
-
-    """
-}
-
-test "a folder's scripts are found at any depth and import each other, and the rest is passed over" {
-  write("fpso/comum/limites.py", limit_script)
-  write("fpso/pocos/norte/alarme.py", "from comum.limites import TOPO\nalto = whp_bar > TOPO\n")
-  write("fpso/dados.csv", "poco;whp\n7-LL-1;182,0\n")
-  write("fpso/pocos/alarme.py.bak", clashing)
-  expect run_on_files("fpso") == 1 and Log.lines == []
-  expect Stdout.out == alarm_report("fpso/pocos/norte/alarme.py", "fpso/comum/limites.py")
-}
-
-test "a folder's scripts take its place, in the byte order of their paths" {
-  for path in ["z.py", "fpso/a_b.py", "fpso/a/b.py", "fpso/a.py", "fpso/Z.py"] {
-    write(path, clashing)
-  }
-
-  expect run_on_files("z.py {each("fpso", "fpso/", "fpso//")}") == 1
-  expect Stdout.out
-    == clashing_report(["z.py", "fpso/Z.py", "fpso/a.py", "fpso/a/b.py", "fpso/a_b.py"])
-}
-
-test "a name that isn't UTF-8 is ordered by its own bytes" {
-  latin = "fpso/{system.decode_file_name([0xe2])}.py"
-  for path in ["fpso/€.py", latin[..], "fpso/â.py"] { write(path, clashing) }
-  expect run_on_files("fpso") == 1
-  expect Stdout.out == clashing_report(["fpso/â.py", "fpso/\u{fffd}.py", "fpso/€.py"])
-}
-
-test "the working folder is shown as it was named" {
-  Fs.files = Map()
-  write("s.py", clean)
-  write("sub/t.py", "q = a_m3d * 2\n")
-  expect run_on_files("--units .") == 0
-  expect Stdout.out == "./s.py:1: x is bar\n./sub/t.py:1: q is m^3/d\n\n0 clashes in 2 scripts\n"
-}
-
-test "a hidden folder and a virtual environment are skipped, but not a folder that's called venv" {
-  write("fpso/s.py", clean)
-  write("fpso/venv/t.py", clean)
-  write("fpso/.ipynb_checkpoints/s.py", clashing)
-  write("fpso/amb/pyvenv.cfg", "version = 3.11.7\n")
-  write("fpso/amb/lib/x.py", clashing)
-  expect run_on_files("fpso") == 0 and Stdout.out == "0 clashes in 2 scripts\n"
-}
-
-test "a folder that's named is searched even if it would be skipped" {
-  folder = each(".antigos", "amb")
-  write("amb/pyvenv.cfg", "version = 3.11.7\n")
-  write("{folder}/s.py", clashing)
-  write("{folder}/.git/t.py", clashing)
-  expect run_on_files(folder) == 1 and Stdout.out == clashing_report(["{folder}/s.py"])
-}
-
-test "only its ending makes a file a script, unless it's named" {
-  for path in ["fpso/.s.py", "fpso/d.py/t.py", "fpso/U.PY", "fpso/happy", "fpso/v.pyc"] {
-    write(path, clashing)
-  }
-
-  expect run_on_files("fpso fpso/happy") == 1 and Log.lines == []
-  expect Stdout.out == clashing_report(["fpso/.s.py", "fpso/d.py/t.py", "fpso/happy"])
-}
-
-test "a folder with no script to check is an error, and the rest is still checked" {
-  write("planilhas/{each("dados.csv", ".antigos/s.py")}", "1;2\n")
-  write("s.py", clean)
-  expect run_on_files("planilhas s.py") == 2 and Stdout.out == "0 clashes in 1 script\n"
-  expect Log.lines == ["unitcheck: planilhas: the folder has no script to check"]
-}
-
-test "what can't be read in a folder never passes, and the rest is still checked" {
-  for path in ["fpso/a/s.py", "fpso/b.py"] { write(path, clean) }
-  denied = each("fpso/a", "fpso/a/s.py")
-  Fs.denied = [denied]
-  expect run_on_files("fpso/") == 2 and Stdout.out == "0 clashes in 1 script\n"
-  expect Log.lines == ["unitcheck: {denied}: access is denied"]
-}
-
-test "a folder that can't be read isn't said to be empty" {
-  write("fpso/a/s.py", clean)
-  denied = each("fpso", "fpso/a")
-  Fs.denied = [denied]
-  expect run_on_files("fpso") == 2 and Log.lines == ["unitcheck: {denied}: access is denied"]
-}
-
-test "a folder that's skipped needn't be readable" {
-  for path in ["fpso/s.py", "fpso/.git/s.py", "fpso/amb/pyvenv.cfg", "fpso/amb/lib/s.py"] {
-    write(path, clean)
-  }
-
-  Fs.denied = ["fpso/.git", "fpso/amb/lib"]
-  expect run_on_files("fpso") == 0 and Log.lines == []
-}
-
-test "a link may lead to a script anywhere in the named folder, but not out of it" {
-  write("fpso/antigo.txt", clashing)
-  write("fpso/pocos/dados.csv", "1;2\n")
-  write("fora.py", clashing)
-  file_details.make_symlink("../antigo.txt", "fpso/pocos/s.py")
-  file_details.make_symlink("../fora.py", "fpso/t.py")
-  expect run_on_files("fpso") == 2 and Stdout.out == clashing_report(["fpso/pocos/s.py"])
-  expect Log.lines == ["unitcheck: fpso/t.py: access is denied"]
-}
-
-test "a link to a folder is only searched if it's named" {
-  write("fpso/s.py", clean)
-  write("comum/t.py", clashing)
-  write("fpso/.antigos/t.py", clashing)
-  file_details.make_symlink(".", "fpso/aqui")
-  file_details.make_symlink(".antigos", "fpso/antigos")
-  file_details.make_symlink("../comum", "fpso/comum.old")
-  expect run_on_files("fpso") == 0 and Stdout.out == "0 clashes in 1 script\n" and Log.lines == []
-  expect run_on_files("fpso/comum.old") == 1
-  expect Stdout.out == clashing_report(["fpso/comum.old/t.py"])
-}
-
-const blind_link = "the link can't be followed, and may hide a folder of scripts"
-
-test "a link that can't be followed, and has no dot in its name, is an error" {
-  write("fpso/s.py", clean)
-  write("comum/t.py", clean)
-  target: Path = each("../comum", "../comum/t.py", "gone", "comum")
-  file_details.make_symlink(target, "fpso/comum")
-  expect run_on_files("fpso") == 2 and Stdout.out == "0 clashes in 1 script\n"
-  expect Log.lines == ["unitcheck: fpso/comum: {blind_link}"]
-  expect run_on_files("fpso comum") == 2
-}
-
-test "but it isn't if it's named too, or another operand can follow it" {
-  write("rig/fpso/s.py", clean)
-  write("rig/comum/t.py", clashing)
-  file_details.make_symlink("../comum", "rig/fpso/comum")
-  other = each("/here/rig/fpso/comum", "rig/fpso/comum/", "./rig/fpso//comum/./", "rig")
-  expect run_on_files(each("rig/fpso {other}", "{other} rig/fpso")) == 1 and Log.lines == []
-  expect Stdout.out.ends_with("1 clash in 2 scripts\n")
-}
-
-test "a folder that has just such a link isn't said to be empty, and a broken one is named once" {
-  write("fpso/dados.csv", "1;2\n")
-  file_details.make_symlink("gone", "fpso/comum")
-  expect run_on_files("fpso") == 2 and Log.lines == ["unitcheck: fpso/comum: {blind_link}"]
-  write("fpso/s.py", clean)
-  expect run_on_files("fpso fpso/comum") == 2
-  expect Log.lines == ["unitcheck: fpso/comum: no such file or folder"]
-}
-
-test "a script that's reached twice is checked once, with its first spelling" {
-  write("fpso/comum/limites.py", limit_script)
-  write("fpso/pocos/alarme.py", "from comum.limites import TOPO\nalto = whp_bar > TOPO\n")
-  expect run_on_files("./fpso/comum/limites.py fpso fpso/pocos") == 1 and Log.lines == []
-  expect Stdout.out == alarm_report("fpso/pocos/alarme.py", "./fpso/comum/limites.py")
-}
-
-test "it keeps its first place, however it's reached again, and a copy is another script" {
-  for path in ["fpso/a.py", "fpso/b.py"] { write(path, clashing) }
-  file_details.make_symlink("fpso/b.py", "link.py")
-  file_details.make_symlink("fpso", "link")
-  file_details.make_hard_link("fpso/b.py", "hard.py")
-  first =
-    each("fpso/b.py", "fpso/../fpso//b.py", "/here/fpso/b.py", "link.py", "link/b.py", "hard.py")
-  expect run_on_files("{first} fpso fpso/b.py") == 1
-  expect Stdout.out == clashing_report([first, "fpso/a.py"])
-}
-
-test "an import is followed though one of its ends was first reached by another spelling" {
-  write("fpso/limites.py", limit_script)
-  write("fpso/alarme.py", "from .limites import TOPO\nalto = whp_bar > TOPO\n")
-  expect run_on_files("/here/fpso/limites.py fpso") == 1
-  expect Stdout.out == alarm_report("fpso/alarme.py", "/here/fpso/limites.py")
-  expect run_on_files("../here/fpso/alarme.py fpso") == 1
-  expect Stdout.out == alarm_report("../here/fpso/alarme.py", "fpso/limites.py")
-}
-
-test "a link that comes first doesn't change what its script imports" {
-  write("fpso/limites.py", "TOPO = a_bar\n")
-  write("fpso/v3/limites.py", limit_script)
-  script: Path = each("v3/alarme.py", "v3/pocos/alarme.py")
-  write("fpso/{script}", "from limites import TOPO\nalto = whp_bar > TOPO\n")
-  file_details.make_symlink(script, "fpso/atalho.py")
-  expect run_on_files("fpso") == 1
-  expect Stdout.out
-    == alarm_report("fpso/atalho.py", "fpso/v3/limites.py").replace("2 scripts", "3 scripts")
-}
-
-test "a link out of a folder is followed if another operand reaches it" {
-  write("fpso/antigo.txt", clashing)
-  write("fpso/pocos/dados.csv", "1;2\n")
-  file_details.make_symlink("../antigo.txt", "fpso/pocos/s.py")
-  expect run_on_files("fpso/pocos {each("./fpso", "./fpso/pocos/s.py")}") == 1 and Log.lines == []
-  expect Stdout.out == clashing_report(["fpso/pocos/s.py"])
-}
-
-test "a script that can't be read is named once, and never passes" {
-  write("fpso/s.py", clean)
-  write("fpso/t.py", "x = (\n")
-  file_details.make_symlink("gone.py", "fpso/u.py")
-  expect run_on_files("fpso ./fpso a.py b.py a.py") == 2
-  expect Stdout.out == "0 clashes in 1 script\n"
-  expect Log.lines == [
-    "unitcheck: fpso/t.py:1: '(' was never closed",
-    "unitcheck: fpso/u.py: no such file or folder",
-    "unitcheck: a.py: no such file or folder",
-    "unitcheck: b.py: no such file or folder",
-  ]
-}
-
-const psi_check = "def acima(p_psi): return p_psi > 5000\n"
-
-test "a backup copy, or a script that's named like a standard module, hides no clash" {
-  for path in ["fpso/__init__.py", "fpso/util/math.py"] { write(path, "") }
-  for path in ["fpso/limites.py", "fpso/old/fpso/limites.py"] { write(path, psi_check) }
-  write("fpso/alarme.py", "from fpso.limites import acima\nalto = acima(whp_bar)\n")
-  write("fpso/pocos/s.py", "import math\nx = math.fabs(a_bar) + b_psi\n")
-  expect run_on_files("fpso") == 1 and Log.lines == []
-  expect Stdout.out == """
-    fpso/alarme.py:2: passes bar for psi
-        alto = acima(whp_bar)
-      `p_psi` is psi
-        fpso/limites.py:1: p_psi has the suffix _psi
-      `whp_bar` is bar
-        fpso/alarme.py:2: whp_bar has the suffix _bar
-      suggestion: multiply `whp_bar` by PSI_PER_BAR
-        that factor is exactly 129032000000000/8896443230521, or about 14.5038
-
-    fpso/pocos/s.py:2: adds psi to bar
-        x = math.fabs(a_bar) + b_psi
-      `math.fabs(a_bar)` is bar
-        fpso/pocos/s.py:2: a_bar has the suffix _bar
-      `b_psi` is psi
-        fpso/pocos/s.py:2: b_psi has the suffix _psi
-      suggestion: multiply `b_psi` by 1 / PSI_PER_BAR
-        that factor is exactly 8896443230521/129032000000000, or about 0.0689476
-
-    2 clashes in 6 scripts
-
-    """
-}
-
-test "an import that several scripts fit is an error, and every script is still checked" {
-  for path in ["fpso/comum/limites.py", "fpso/backup/limites.py"] { write(path, psi_check) }
-  write("fpso/pocos/alarme.py", "from limites import acima\nalto = acima(whp_bar)\n")
-  expect run_on_files("fpso") == 2 and Stdout.out == "0 clashes in 3 scripts\n"
-  expect Log.lines == [
-    "unitcheck: fpso/pocos/alarme.py:1: several scripts fit the import of limites: "
-      + "fpso/backup/limites.py, fpso/comum/limites.py",
-  ]
-}
-
-test "a disk that fails at any one call gives an error or the right report" {
-  paths = ["fpso/a.py", "fpso/b/c.py"]
-  for path in paths { write(path, clashing) }
-  write("units.txt", vessel_table)
-  Env.arguments = ["--table", "units.txt", "fpso", "./fpso/a.py"]
-  passed = each(0..=80)
-  Fs.failing_calls = [passed]
-  exit = main()
-  expect exit == if Log.lines.is_empty() { 1 } else { 2 }
-  if exit == 1 {
-    expect Stdout.out == clashing_report(paths.map(path => path[..]))
-  }
-
-  if passed == 80 { expect not Fs.failing_calls.is_empty() }  // No call was left untried.
-}
-
-// These sort on both sides of a slash, and have both reasons to be skipped between them.
-const folder_names: List<Text> = ["a", "a-b", "a_b", "B", ".a", "a.py.d"]
-const file_names: List<Text> = ["a.py", "b.py", "__init__.py", ".a.py", "a.py~", "pyvenv.cfg"]
-
-const import_lines: List<Text> = [
-  "from a import top",
-  "from b import *",
-  "from .b import top",
-  "from ..a import top",
-  "from a.b import top",
-  "from . import top",
-]
-
-type Choice = Int where 0 <= it < 6
-type DrawnFolder = List<Choice> where it.size <= 2
-type DrawnFile { folder: DrawnFolder, name: Choice, import_line: Choice, is_metric: Bool }
-type DrawnFiles = List<DrawnFile> where it.size <= 12
-
-fn DrawnFile.names(self) -> List<Text> {
-  @folder.map(choice => folder_names[choice]) + [file_names[@name]]
-}
-
-// Each script clashes with a `top` in the other unit, if its import leads to one.
-fn write_drawn(files: [DrawnFile]) {
-  Fs.files = Map()
-  for file in files {
-    suffix = if file.is_metric { "bar" } else { "psi" }
-    code = "{import_lines[file.import_line]}\nx = top + a_{suffix}\ntop = b_{suffix}\n"
-    write("fpso/{file.names().join("/")}", code)
-  }
-}
-
-// Works out from the drawn files alone which scripts the folder fpso stands for.
-fn scripts_of(files: [DrawnFile]) -> List<Text> {
-  all = Set.of(files.map(file => file.names()))
-  scripts = all.filter(names => {
-    is_skipped = any depth in 1..names.size {
-      names[depth - 1].starts_with(".") or all.has(names[..depth] + ["pyvenv.cfg"])
-    }
-
-    names[names.size - 1].ends_with(".py") and not is_skipped
-  })
-
-  scripts.map(names => "fpso/{names.join("/")}").sorted()
-}
-
-test "a drawn folder gets the report of its scripts, named one by one" (files: DrawnFiles) {
-  write_drawn(files)
-  scripts = scripts_of(files)
-  by_folder = (run_on_files("--units fpso"), Stdout.out, Log.lines)
-  if scripts.is_empty() {
-    expect (by_folder.0, by_folder.1) == (2, "0 clashes in 0 scripts\n") and Log.lines.size == 1
-    return
-  }
-
-  expect Log.lines.all(line => line.contains(".py:1: several scripts fit the import of "))
-  expect Stdout.out.ends_with(" in {scripts.size.with_noun("script", "scripts")}\n")
-  expect by_folder == (run_on_files("--units {scripts.join(" ")}"), Stdout.out, Log.lines)
-}
-
-const spellings: List<Text> = ["", "./", "/here/", "../here/", "fpso/../", "/here/./"]
-
-test "reaching a drawn script twice changes only how it's shown" (
-  files: DrawnFiles,
-  position: u8,
-  spelling: Choice,
-) {
-  write_drawn(files)
-  scripts = scripts_of(files)
-  if scripts.is_empty() { return }
-  (script, prefix) = (scripts[Int(position) % scripts.size], spellings[spelling])
-  once = (run_on_files("--units fpso"), Stdout.out)
-  expect once == (run_on_files("--units fpso {prefix}{script} {prefix}fpso"), Stdout.out)
-
-  others = scripts.filter(other => other != script).join(" ")
-  moved = (run_on_files("--units {script} {others}"), Stdout.out)
-  exit = run_on_files("--units {prefix}{script} fpso")
-  expect moved == (exit, Stdout.out.replace("{prefix}{script}", script))
-}
-
-// Where a drawn module or its importer may be.
-const places: List<Text> = ["fpso", "fpso/a", "fpso/a/b", "fpso/a/b/c", "fpso/old", "fpso/old/a"]
-
-// Each copy of the module has a `top` in the unit of its place.
-const place_units: List<Text> = ["m", "kPa", "bar", "psi", "m^3/d", "m^3/h"]
-
-table Module | dotted: Str     | is_known: Bool {
-  plain      | "limites"       | false
-  packaged   | "comum.limites" | false
-  standard   | "statistics"    | true
-  unchecked  | "json.limites"  | true
-  library    | "scipy"         | true
-}
-
-// Each imports MODULE on its second line, and reads its `top`.
-const import_forms: List<(Text, Text)> = [
-  ("import MODULE", "MODULE.top"),
-  ("import os, MODULE as m", "m.top"),
-  ("from MODULE import top, low", "top"),
-  ("from MODULE import *", "top"),
-  ("from PARENT import LAST", "LAST.top"),
-]
-
-test "an import leads to the nearest script, a known module or the only fit, or else is an error" (
-  has_copy: [Bool; 6],
-  importer: Choice,
-  module: Module,
-  is_package: Bool,
-  has_inits: Bool,
-) {
-  (statement, top) = import_forms[each(0..import_forms.size)]
-  (parent, last) = module.dotted.cut('.')
-  if last is none and statement.contains("PARENT") { return }
-  Fs.files = Map()
-  copies = List.filled_by(6, at => at).filter(at => has_copy[at])
-  ending = "{module.dotted.replace(".", "/")}{if is_package { "/__init__" } else { "" }}.py"
-  for at in copies {
-    write("{places[at]}/{ending}", "top = 1  # unitcheck: top = {place_units[at]}\n")
-    if has_inits and last is not none { write("{places[at]}/{parent}/__init__.py", "") }
-  }
-
-  path = "{places[importer]}/s.py"
-  code = "\n{statement}\n{top} + a_bpd\n".replace("MODULE", module.dotted)
-  write(path, code.replace("PARENT", parent).replace("LAST", last else ""))
-  exit = run_on_files("fpso")
-
-  above = copies.filter(at => path.starts_with("{places[at]}/")).max_by(at => places[at].size)
-  elsewhere: List<Int> = if module.is_known { [] } else { copies }
-  if (above else if elsewhere is [only] { some(only) } else { none }) is some(at) {
-    expect (exit, Log.lines.size) == (1, 0)
-    expect Stdout.out.starts_with("{path}:3: adds bbl/d to {place_units[at]}\n")
-  } else if elsewhere.is_empty() {
-    expect (exit, Log.lines.size) == (0, 0)
-  } else {
-    fits = elsewhere.map(at => "{places[at]}/{ending}").sorted().join(", ")
-    message = "{path}:2: several scripts fit the import of {module.dotted}: {fits}"
-    expect (exit, Log.lines) == (2, ["unitcheck: {message}"])
-  }
 }

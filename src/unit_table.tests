@@ -52,8 +52,9 @@ test "a mistake in the table is refused with its line" {
 }
 
 test "a damaged table is read or refused, with no panic" (position: u16, byte: u8) {
-  var bytes = copy samples.table_bytes
-  bytes[Int(position) % samples.table_bytes.size] = byte
+  var bytes = copy samples.example_table.bytes
+  at = Int(position) % bytes.size
+  bytes[at] = byte
   _ = UnitTable.parse(bytes.utf8_lossy()) catch _ {}
 }
 
