@@ -1,9 +1,10 @@
 // Does what a report suggests, and works out in plain numbers whether the value is then right.
 import ./checker
+import ./main { run_script }
 import ./measures { Measure, pairs }
 import ./report
 import ./reports { Report, Script, reports }
-import ./samples { clashes, sample_table, source }
+import ./samples { clashes, sample_table, source, vessel_table }
 
 const tried: List<Measure> = [:pa, :kpa, :bar, :psi, :m3d, :m3h, :bpd]
 
@@ -199,4 +200,76 @@ test "a factor isn't turned over if another call would read a function's number 
   expect turn("{function}\nb_kpa = f(b_bar)\nc_kpa = {wrong}") == "PSI_PER_BAR:3 divide"
   expect turn("{function}\nb_kpa = f(b_bar)\nc_bar = {wrong}") == "none"
   expect turn("{function}\nb_bar = f(b_bar)\nc_kpa = {wrong}") == "none"
+}
+
+test "a bare number that goes the wrong way is named, with its own line" {
+  code = """
+    p_kpa = p_bar / 100
+    p = line_bar / 100
+    total = riser_kpa + p
+    """
+  ran = run_script(code, vessel_table())
+  expect ran.exit == 1
+  expect ran.out == """
+    a.py:1: assigns bar to kPa
+        p_kpa = p_bar / 100
+      `p_kpa` is kPa
+        a.py:1: p_kpa has the suffix _kpa
+      `p_bar / 100` is bar
+        a.py:1: p_bar has the suffix _bar
+      suggestion: `100` on a.py:1 goes the wrong way: multiply by it instead of dividing
+
+    a.py:3: adds bar to kPa
+        total = riser_kpa + p
+      `riser_kpa` is kPa
+        a.py:3: riser_kpa has the suffix _kpa
+      `p` is bar
+        a.py:2: p = line_bar / 100
+        a.py:2: line_bar has the suffix _bar
+      suggestion: `100` on a.py:2 goes the wrong way: multiply by it instead of dividing
+
+    2 clashes in 1 script
+
+    """
+}
+
+test "so is one of the table's conversions, but not one bare number of several" {
+  code = """
+    p_psi = p_bar / 14.5038
+    q_m3d = 0.9 * q_bpd * BBL_PER_M3
+    limit_kpa = rating_bar * 90 / 100
+    """
+  ran = run_script(code, vessel_table())
+  expect ran.exit == 1
+  expect ran.out == """
+    a.py:1: assigns bar^2/psi to psi
+        p_psi = p_bar / 14.5038
+      `p_psi` is psi
+        a.py:1: p_psi has the suffix _psi
+      `p_bar / 14.5038` is bar^2/psi
+        a.py:1: 14.5038 is read as PSI_PER_BAR
+        a.py:1: p_bar has the suffix _bar
+      suggestion: `14.5038` on a.py:1 goes the wrong way: multiply by it instead of dividing
+
+    a.py:2: assigns bbl^2/(m^3*d) to m^3/d
+        q_m3d = 0.9 * q_bpd * BBL_PER_M3
+      `q_m3d` is m^3/d
+        a.py:2: q_m3d has the suffix _m3d
+      `0.9 * q_bpd * BBL_PER_M3` is bbl^2/(m^3*d)
+        a.py:2: BBL_PER_M3 is declared on line 21 of the table
+        a.py:2: q_bpd has the suffix _bpd
+      suggestion: `BBL_PER_M3` on a.py:2 goes the wrong way: divide by it instead of multiplying
+
+    a.py:3: assigns bar to kPa
+        limit_kpa = rating_bar * 90 / 100
+      `limit_kpa` is kPa
+        a.py:3: limit_kpa has the suffix _kpa
+      `rating_bar * 90 / 100` is bar
+        a.py:3: rating_bar has the suffix _bar
+      suggestion: multiply `rating_bar * 90 / 100` by 100
+        that factor is exactly 100
+
+    3 clashes in 1 script
+
+    """
 }

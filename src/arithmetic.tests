@@ -1,4 +1,5 @@
-import ./samples { library_clashes }
+import ./main { run_script }
+import ./samples { library_clashes, vessel_table }
 
 test "a list that meets an array, or is put in order, has its members checked" {
   expect library_clashes("gauges = [a_bar, b_bar]\ndf['line_psi'] - gauges")
@@ -138,4 +139,29 @@ test "a remainder is still checked where that gives its left side no unit" {
   expect library_clashes("(x * a_m) % (x * b_ft)") == ["1: takes a remainder by ?*ft of ?*m"]
   expect library_clashes("100 % a_m + b_ft") == ["1: adds ft to m"]
   expect library_clashes("y = x % 60\nx + a_s\ny + b_m") == ["3: adds m to s"]
+}
+
+test "printing isn't reported, and what's appended is" {
+  code = """
+    import numpy as np
+    from config import FMT
+    print(FMT % p_bar)
+    print(FMT % q_m3d)
+    top = np.append(a_bar, b_psi).max()
+    """
+  ran = run_script(code, vessel_table())
+  expect ran.exit == 1
+  expect ran.out == """
+    a.py:5: compares psi with bar
+        top = np.append(a_bar, b_psi).max()
+      `a_bar` is bar
+        a.py:5: a_bar has the suffix _bar
+      `b_psi` is psi
+        a.py:5: b_psi has the suffix _psi
+      suggestion: multiply `b_psi` by 1 / PSI_PER_BAR
+        that factor is exactly 8896443230521/129032000000000, or about 0.0689476
+
+    1 clash in 1 script
+
+    """
 }

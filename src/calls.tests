@@ -1,3 +1,4 @@
+import ./main { run_script }
 import ./samples { clashes }
 
 test "an argument has to suit its parameter" {
@@ -70,4 +71,20 @@ test "a local variable hides an outer one" {
 test "an inner function that's returned doesn't tie its maker to one unit" {
   code = "def make(k):\n return lambda x: x + k\nmake(a_m)(b_m)\nmake(a_bar)(b_bar)"
   expect clashes(code) == []
+}
+
+test "evidence is followed through a call" {
+  code = "def head(depth):\n  p = depth * rho_kg_m3 * G\n  return p\n\nx = head(a_m)\nx > top_bar"
+  ran = run_script(code)
+  expect ran.exit == 1
+  expect ran.out.lines()[2..10] == [
+    "  `x` is Pa",
+    "    a.py:2: p = depth * rho_kg_m3 * G",
+    "    a.py:2: G is declared on line 56 of the table",
+    "    a.py:2: rho_kg_m3 has the suffix _kg_m3",
+    "    a.py:3: return p",
+    "    a.py:5: x = head(a_m)",
+    "    a.py:5: a_m has the suffix _m",
+    "  `top_bar` is bar",
+  ]
 }

@@ -1,4 +1,5 @@
-import ./samples { library_clashes }
+import ./main { run_script }
+import ./samples { library_clashes, vessel_table }
 
 // `$` stands for the data, and `?` for another value that needs its unit.
 const steps: List<Text> = [
@@ -228,4 +229,94 @@ test "any two steps keep a parameter's unit" {
       "\ndef clean(p): return {outer.replace("$", inner.replace("$", "p"))}\nclean(a_bar) > b_psi"
     expect (code, library_clashes(code)) == (code, ["3: compares psi with bar"])
   }
+}
+
+test "a cleaned column keeps its unit, and a count doesn't" {
+  code = """
+    import pandas as pd
+    df = pd.read_csv("well.csv")
+    whp = df["whp_bar"].dropna().rolling(3).mean()
+    alarm = whp.max() > rating_psi
+    enough = df["whp_bar"].count() > df["line_psi"].count()
+    """
+  ran = run_script(code, vessel_table())
+  expect ran.exit == 1
+  expect ran.out == """
+    a.py:4: compares psi with bar
+        alarm = whp.max() > rating_psi
+      `whp.max()` is bar
+        a.py:3: whp = df["whp_bar"].dropna().rolling(3).mean()
+        a.py:3: whp_bar has the suffix _bar
+      `rating_psi` is psi
+        a.py:4: rating_psi has the suffix _psi
+      suggestion: multiply `rating_psi` by 1 / PSI_PER_BAR
+        that factor is exactly 8896443230521/129032000000000, or about 0.0689476
+
+    1 clash in 1 script
+
+    """
+}
+
+test "a column that's filled or selected is checked, by an operator or a method" {
+  code = """
+    drop = df["whp_bar"].fillna(0).to_numpy() - line_psi
+    high = df.loc[ok, "whp_bar"].gt(rating_psi)
+    """
+  ran = run_script(code, vessel_table())
+  expect ran.exit == 1
+  expect ran.out == """
+    a.py:1: subtracts psi from bar
+        drop = df["whp_bar"].fillna(0).to_numpy() - line_psi
+      `df["whp_bar"].fillna(0).to_numpy()` is bar
+        a.py:1: whp_bar has the suffix _bar
+      `line_psi` is psi
+        a.py:1: line_psi has the suffix _psi
+      suggestion: multiply `line_psi` by 1 / PSI_PER_BAR
+        that factor is exactly 8896443230521/129032000000000, or about 0.0689476
+
+    a.py:2: compares psi with bar
+        high = df.loc[ok, "whp_bar"].gt(rating_psi)
+      `df.loc[ok, "whp_bar"]` is bar
+        a.py:2: whp_bar has the suffix _bar
+      `rating_psi` is psi
+        a.py:2: rating_psi has the suffix _psi
+      suggestion: multiply `rating_psi` by 1 / PSI_PER_BAR
+        that factor is exactly 8896443230521/129032000000000, or about 0.0689476
+
+    2 clashes in 1 script
+
+    """
+}
+
+test "stripping a text or replacing its decimal comma keeps the unit, and other changes don't" {
+  code = """
+    a = float(row["p_bar"].strip().replace(",", ".")) > top_psi
+    b = df["p_bar"].str.replace(",", ".").astype(float) > top_psi
+    c = float(row["p_psi"].replace(".", "").replace(",", ".")) > top_psi
+    coluna_psi = coluna_bar.replace("bar", "psi")
+    """
+  ran = run_script(code, vessel_table())
+  expect ran.exit == 1
+  expect ran.out == """
+    a.py:1: compares psi with bar
+        a = float(row["p_bar"].strip().replace(",", ".")) > top_psi
+      `float(row["p_bar"].strip().replace(",", "."))` is bar
+        a.py:1: p_bar has the suffix _bar
+      `top_psi` is psi
+        a.py:1: top_psi has the suffix _psi
+      suggestion: multiply `top_psi` by 1 / PSI_PER_BAR
+        that factor is exactly 8896443230521/129032000000000, or about 0.0689476
+
+    a.py:2: compares psi with bar
+        b = df["p_bar"].str.replace(",", ".").astype(float) > top_psi
+      `df["p_bar"].str.replace(",", ".").astype(float)` is bar
+        a.py:2: p_bar has the suffix _bar
+      `top_psi` is psi
+        a.py:2: top_psi has the suffix _psi
+      suggestion: multiply `top_psi` by 1 / PSI_PER_BAR
+        that factor is exactly 8896443230521/129032000000000, or about 0.0689476
+
+    2 clashes in 1 script
+
+    """
 }

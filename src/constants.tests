@@ -1,6 +1,7 @@
 // Constants that are scaled by numbers, against labeled names of the same units.
+import ./main { run_script }
 import ./reports { Script, reports }
-import ./samples { clashes, sample_table }
+import ./samples { clashes, sample_table, vessel_table }
 
 const constants = """
   constant MAWP = 5000 psi
@@ -129,4 +130,84 @@ test "a constant may be a ratio, but a pure one or a conversion only scales its 
   expect clashes("a_m3 / b_m3 > 0.9 * CUT", more).size == 1
   expect clashes("a_m3 / b_bbl > 0.9 * CUT", more).size == 1
   expect clashes("a_pct > 20 * SAFETY; a_psi > 200 * PSI_PER_BAR", more) == []
+}
+
+const vessel_constants = """
+  conversion PA_PER_BAR = Pa/bar
+  constant G = 9.80665 m/s^2
+  constant MAWP = 5000 psi
+  constant RHO = 1025 kg/m^3
+  constant LDA = 1500 m
+  """
+
+test "a constant that's scaled by a number clashes with another unit of its kind" {
+  code = """
+    alto = whp_bar > 0.9 * MAWP
+    lim_bar = MAWP / 2
+    p_psi = RHO * G * LDA / 1e5
+    """
+  ran = run_script(code, vessel_table(vessel_constants))
+  expect ran.exit == 1
+  expect ran.out == """
+    a.py:1: compares psi with bar
+        alto = whp_bar > 0.9 * MAWP
+      `whp_bar` is bar
+        a.py:1: whp_bar has the suffix _bar
+      `0.9 * MAWP` is psi
+        a.py:1: MAWP is declared on line 26 of the table
+      suggestion: multiply `0.9 * MAWP` by 1 / PSI_PER_BAR
+        that factor is exactly 8896443230521/129032000000000, or about 0.0689476
+
+    a.py:2: assigns psi to bar
+        lim_bar = MAWP / 2
+      `lim_bar` is bar
+        a.py:2: lim_bar has the suffix _bar
+      `MAWP / 2` is psi
+        a.py:2: MAWP is declared on line 26 of the table
+      suggestion: multiply `MAWP / 2` by 1 / PSI_PER_BAR
+        that factor is exactly 8896443230521/129032000000000, or about 0.0689476
+
+    a.py:3: assigns bar to psi
+        p_psi = RHO * G * LDA / 1e5
+      `p_psi` is psi
+        a.py:3: p_psi has the suffix _psi
+      `RHO * G * LDA / 1e5` is bar
+        a.py:3: 1e5 is read as PA_PER_BAR
+        a.py:3: G is declared on line 25 of the table
+        a.py:3: LDA is declared on line 28 of the table
+        a.py:3: RHO is declared on line 27 of the table
+      suggestion: multiply `RHO * G * LDA / 1e5` by PSI_PER_BAR
+        that factor is exactly 129032000000000/8896443230521, or about 14.5038
+
+    3 clashes in 1 script
+
+    """
+}
+
+test "it passes in its own unit, and numbers may supply what another kind needs" {
+  code = """
+    GRAD = 1025 * G / 1e5
+    p_bar = GRAD * h_m
+    a = whp_psi > 0.9 * MAWP
+    b = whp_bar > 0.9 * MAWP / PSI_PER_BAR
+    c = whp_bar > 0.9 * MAWP / 14.5038
+    fundo_bar = RHO * G * LDA / 1e5
+    """
+  ran = run_script(code, vessel_table(vessel_constants))
+  expect ran.exit == 0
+  expect ran.out == "0 clashes in 1 script\n"
+}
+
+test "a scaled constant is cited through a variable, and is unknown until it meets its kind" {
+  code = "lim = 0.9 * MAWP\nok = whp_psi < lim\nalto = whp_bar > lim\ngrad = 1030 * G / 1e5"
+  ran = run_script(code, vessel_table(vessel_constants), "--units")
+  expect ran.exit == 1
+  expect ran.out.contains("a.py:1: lim is psi\n")
+  expect ran.out.contains("a.py:4: grad is unknown\n")
+  expect ran.out.contains("""
+      `lim` is psi
+        a.py:1: lim = 0.9 * MAWP
+        a.py:1: MAWP is declared on line 26 of the table
+      suggestion: multiply `lim` by 1 / PSI_PER_BAR
+    """)
 }

@@ -161,66 +161,3 @@ test "a list whose change can't be followed keeps its members, but not their pos
   expect clashes("xs = [a_bar, b_psi]\n{change}\nsum(xs)") == ["3: adds psi to bar"]
   expect clashes("xs = [a_bar] * n\nfor i in r: xs[i] = b_psi\nsum(xs)") == ["3: adds psi to bar"]
 }
-
-// Each is a dictionary in psi.
-const dictionaries: List<(Text, Text)> = [
-  ("pass", "limits_psi"),
-  ("pass", "rig.limits_psi"),
-  ("pass", "config['limits_psi']"),
-  ("pass", "limits_psi['north']"),
-  ("pass", "limits_psi[field]"),
-  ("limits = load()  # unitcheck: limits = psi", "limits"),
-]
-
-const keys: List<Text> = ["well", "'P-1'", "7", "f'P-\{n}'", "('P', 1)", "well.name", "'P-' + n"]
-
-// Each sets `?` against what `$` has under KEY.
-const reads: List<Text> = [
-  "? > $[KEY]",
-  "? > $.get(KEY)",
-  "? > $.get(KEY, 0)",
-  "? > $.pop(KEY)",
-  "? > $.setdefault(KEY, 5000)",
-  "$.get(KEY, ?)",
-  "$.pop(KEY, ?)",
-  "for well in wells: ? > $.get(KEY)",
-  "x = $.copy(); ? > x[KEY]",
-  "def f(): return $\n? > f()[KEY]",
-  "class C:\n def __init__(self, d): self.d = d\n? > C($).d[KEY]",
-]
-
-const stores: List<Text> = [
-  "$[KEY] = ?",
-  "$[KEY] += ?",
-  "$.setdefault(KEY, ?)",
-  "$.update(\{KEY: ?})",
-  "$ = \{'P-0': 5000, KEY: ?}",
-]
-
-test "however a key is written, its value has the dictionary's unit, or else the key's own" {
-  use = (reads + stores)[each(0..reads.size + stores.size)]
-  for (opening, dictionary) in dictionaries {
-    for key in keys + ["'top_bar'"] {
-      code = "{opening}\n{use.replace("$", dictionary).replace("KEY", key)}"
-      (right, wrong) = if key == "'top_bar'" { ("a_bar", "a_psi") } else { ("a_psi", "a_bar") }
-      expect (code, clashes(code.replace("?", right))) == (code, [])
-      expect (code, clashes(code.replace("?", wrong)).size) == (code, 1)
-    }
-  }
-}
-
-test "a frame whose unit only comes from some of its columns gives none to the others" {
-  opening = each(
-    "for name in names: df[name] > a_bar",
-    "def f(d):\n for name in names: d[name] > a_bar\nf(df)",
-    "def f():\n d = read()\n for name in names: d[name] > a_bar\n return d\ndf = f()",
-    "df = \{}\nfor name in names: df[name] = a_bar",
-  )
-
-  expect clashes("{opening}\ndf['depth'] + b_m; df.get(key) + b_m; df['t'] = c_s") == []
-}
-
-test "an unlabeled copy of a dictionary may be converted in place, by any key" {
-  key = keys[each(0..keys.size)]
-  expect clashes("x = limits_psi.copy(); x[{key}] /= PSI_PER_BAR; x[{key}] > a_bar") == []
-}

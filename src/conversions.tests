@@ -1,4 +1,5 @@
 import ./labels
+import ./main { run_script }
 import ./samples { clashes, sample_table }
 
 fn unit_of(known: UnitTable, name: Str) -> Unit {
@@ -50,4 +51,33 @@ test "every suggestion has the exact ratio, and applying it removes the clash" {
 
   // The ordered pairs of 4 pressures, 3 times, 3 rates, and 2 lengths, areas and volumes.
   expect suggested == 12 + 6 + 6 + 2 + 2 + 2
+}
+
+test "with no known conversion, the report says what the table lacks or that there's none" {
+  ran = run_script("a_pa + b_kpa\na_m + b_bar\na_bar ** 0.5 + b_pa ** 0.5")
+  expect ran.exit == 1
+  expect ran.out.contains("add `conversion NAME = Pa/kPa` to the table, and multiply `b_kpa`")
+  expect ran.out.contains("that factor is exactly 1000\n")
+  expect ran.out.contains("no conversion exists, since these measure different things")
+  expect ran.out.contains("multiply `b_pa ** 0.5` by 1 / PA_PER_BAR ** (1 / 2)\n")
+}
+
+test "a conversion that's suggested for a root is one that the table takes" {
+  ran = run_script("a_pa ** 0.5 + b_kpa ** 0.5\na_pa ** 1.852 + b_kpa ** 1.852")
+  expect ran.exit == 1
+  advice = "add `conversion NAME = Pa/kPa` to the table, and multiply"
+  expect ran.out.contains("{advice} `b_kpa ** 0.5` by NAME ** (1 / 2)\n")
+  expect ran.out.contains("{advice} `b_kpa ** 1.852` by NAME ** (463 / 250)\n")
+}
+
+test "a conversion isn't suggested for the table if a plain factor would become it" {
+  ran = run_script("a_psi + 0.9 * b_kpa * 6.895")
+  expect ran.exit == 1
+  expect ran.out.contains("  suggestion: multiply `0.9 * b_kpa * 6.895` by 0.145038\n")
+}
+
+test "but it is if that number is already read as it, or isn't a factor" {
+  ran = run_script("{each("a_kpa = a_bar * 100", "a_bar > 100")}\nb_kpa + b_bar")
+  expect ran.exit == 1
+  expect ran.out.contains("add `conversion NAME = kPa/bar` to the table")
 }

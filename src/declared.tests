@@ -1,6 +1,7 @@
 // What the checker makes of declarations.
+import ./main { run_script }
 import ./reports { Script, reports }
-import ./samples { clashes, sample_table }
+import ./samples { clashes, sample_table, vessel_table }
 
 fn report_on(code: Str, more_table: Str = "") -> Text {
   script = Script { path: "a.py", lines: code.lines().map(line => "{line}") }
@@ -276,4 +277,167 @@ test "a declared number is compared by an equality too" {
   expect report_on(commented.replace("$", "a_bar")).contains(": 5000 is declared in the comment")
   expect clashes(commented.replace("$", "a_bar")).size == 1
   expect clashes(commented.replace("$", "a_psi")) == []
+}
+
+test "the table declares a column and an attribute" {
+  names = """
+    name "PT-1201 #2" = bar  # the wellhead
+    name pmta = psi
+    """
+  code = """
+    pico = df["PT-1201 #2"].dropna().max()
+    if pico > poco.pmta:
+        print("alarme")
+    """
+  ran = run_script(code, vessel_table(names))
+  expect ran.exit == 1
+  expect ran.out == """
+    a.py:2: compares psi with bar
+        if pico > poco.pmta:
+      `pico` is bar
+        a.py:1: pico = df["PT-1201 #2"].dropna().max()
+        a.py:1: PT-1201 #2 is declared on line 24 of the table
+      `poco.pmta` is psi
+        a.py:2: pmta is declared on line 25 of the table
+      suggestion: multiply `poco.pmta` by 1 / PSI_PER_BAR
+        that factor is exactly 8896443230521/129032000000000, or about 0.0689476
+
+    1 clash in 1 script
+
+    """
+}
+
+test "the table declares a pure number" {
+  names = """
+    name bsw = 1
+    name fe = 1
+    """
+  code = """
+    fe = 0.87
+    oleo_m3d = liq_bpd * (1 - bsw) * fe
+    """
+  ran = run_script(code, vessel_table(names), "--units")
+  expect ran.exit == 1
+  expect ran.out == """
+    a.py:1: fe is a pure number
+    a.py:2: oleo_m3d is m^3/d
+
+    a.py:2: assigns bbl/d to m^3/d
+        oleo_m3d = liq_bpd * (1 - bsw) * fe
+      `oleo_m3d` is m^3/d
+        a.py:2: oleo_m3d has the suffix _m3d
+      `liq_bpd * (1 - bsw) * fe` is bbl/d
+        a.py:2: bsw is declared on line 24 of the table
+        a.py:2: fe is declared on line 25 of the table
+        a.py:2: liq_bpd has the suffix _bpd
+      suggestion: multiply `liq_bpd * (1 - bsw) * fe` by 1 / BBL_PER_M3
+        that factor is exactly 9936705933/62500000000, or about 0.158987
+
+    1 clash in 1 script
+
+    """
+}
+
+test "a declared number has its unit on its own line, and on no other" {
+  code = """
+    alta = p_bar > 5000  # unitcheck: 5000 = psi
+    outra = p_bar > 5000
+    """
+  ran = run_script(code, vessel_table())
+  expect ran.exit == 1
+  expect ran.out == """
+    a.py:1: compares psi with bar
+        alta = p_bar > 5000  # unitcheck: 5000 = psi
+      `p_bar` is bar
+        a.py:1: p_bar has the suffix _bar
+      `5000` is psi
+        a.py:1: 5000 is declared in the comment
+      suggestion: multiply `5000` by 1 / PSI_PER_BAR
+        that factor is exactly 8896443230521/129032000000000, or about 0.0689476
+
+    1 clash in 1 script
+
+    """
+}
+
+test "a number that's declared as a conversion has to be that conversion" {
+  code = """
+    a_psi = a_bar * 14.5038  # unitcheck: 14.5038 = psi/bar
+    b_psi = b_bar * 14.7  # unitcheck: 14.7 = psi/bar
+    """
+  ran = run_script(code, vessel_table())
+  expect ran.exit == 1
+  expect ran.out == """
+    a.py:2: uses 14.7 as the conversion psi/bar
+        b_psi = b_bar * 14.7  # unitcheck: 14.7 = psi/bar
+      `14.7` is psi/bar
+        a.py:2: 14.7 is declared in the comment
+      that conversion is exactly 129032000000000/8896443230521, or about 14.5038
+
+    1 clash in 1 script
+
+    """
+}
+
+test "a comment outranks the table's name, which outranks a suffix" {
+  names = """
+    suffix _m3 = m^3
+    name p = bar
+    name fator_m = 1
+    name unused = psi
+    """
+  code = """
+    mes_m3 = q_m3d * 30  # unitcheck: 30 = d
+    dia = q_m3h * 24  # um dia  # unitcheck: 24 = h
+    fundo_bar = 0.0981 * prof_m  # unitcheck: 0.0981 = bar/m  # agua doce
+    # velho = q_m3d * 31  # unitcheck: 31 = d
+    nota = "# unitcheck: nada"
+    p = ler()  # unitcheck: p = psi
+    fator_m = ler()
+    def f():
+        p = ler()
+        P = ler()
+    """
+  ran = run_script(code, vessel_table(names), "--units")
+  expect ran.exit == 0
+  expect ran.out == """
+    a.py:1: mes_m3 is m^3
+    a.py:2: dia is m^3
+    a.py:3: fundo_bar is bar
+    a.py:6: p is psi
+    a.py:7: fator_m is a pure number
+    a.py:9: p is bar
+    a.py:10: P is unknown
+
+    0 clashes in 1 script
+
+    """
+}
+
+test "a declared parameter is checked in each call of just its function" {
+  code = """
+    def oleo(liq, fe):  # unitcheck: liq = m^3/d, fe = 1
+        return liq * fe
+
+    def dobro(liq):
+        return 2 * liq
+
+    a_m3d = oleo(teste_bpd, 0.87)
+    b_bpd = dobro(teste_bpd)
+    """
+  ran = run_script(code, vessel_table())
+  expect ran.exit == 1
+  expect ran.out == """
+    a.py:7: passes bbl/d for m^3/d
+        a_m3d = oleo(teste_bpd, 0.87)
+      `liq` is m^3/d
+        a.py:1: liq is declared in the comment
+      `teste_bpd` is bbl/d
+        a.py:7: teste_bpd has the suffix _bpd
+      suggestion: multiply `teste_bpd` by 1 / BBL_PER_M3
+        that factor is exactly 9936705933/62500000000, or about 0.158987
+
+    1 clash in 1 script
+
+    """
 }

@@ -1,4 +1,5 @@
-import ./samples { clashes }
+import ./main { run_script }
+import ./samples { clashes, vessel_table }
 
 table Reading | code: Str {
   choke       | "choke_bar"
@@ -189,4 +190,88 @@ test "following a list into a function ends, even if it recurs or the calls fan 
   expect clashes("{losses}def f(xs): return f(xs + [a_m]) or f(xs[1:])\nf(losses)") == []
   calls = List.filled_by(40, n => "def f{n + 1}(xs): f{n}(xs); f{n}(xs)").join("\n")
   expect clashes("{losses}def f0(xs): sum(xs)\n{calls}\nf40(losses)") == ["2: adds psi to bar"]
+}
+
+test "a loop that adds different units names the items, and cites its own line" {
+  code = """
+    losses = [choke_bar, riser_psi]
+    total = 0
+    for loss in losses:
+        total += loss
+    """
+  ran = run_script(code, vessel_table())
+  expect ran.exit == 1
+  expect ran.out == """
+    a.py:4: adds psi to bar
+        total += loss
+      `choke_bar` is bar
+        a.py:1: losses = [choke_bar, riser_psi]
+        a.py:1: choke_bar has the suffix _bar
+        a.py:3: for loss in losses:
+      `riser_psi` is psi
+        a.py:1: losses = [choke_bar, riser_psi]
+        a.py:1: riser_psi has the suffix _psi
+        a.py:3: for loss in losses:
+      suggestion: multiply `riser_psi` by 1 / PSI_PER_BAR
+        that factor is exactly 8896443230521/129032000000000, or about 0.0689476
+
+    1 clash in 1 script
+
+    """
+}
+
+test "a loop may print mixed items, compare them with a number or convert each" {
+  code = """
+    for reading in [choke_bar, riser_psi, depth_m]:
+        if reading < 0:
+            print("bad sensor", reading)
+    total_psi = 0
+    for p, factor in [(choke_bar, PSI_PER_BAR), (riser_psi, 1)]:
+        total_psi += p * factor
+    """
+  ran = run_script(code, vessel_table())
+  expect ran.exit == 0 and ran.out == "0 clashes in 1 script\n"
+}
+
+test "the odd item is the one to convert, on either side and through a power" {
+  code = each(
+    "for x in losses:\n  x > limit_bar",
+    "for x in losses:\n  limit_bar < x",
+    "for x in losses:\n  x - limit_bar",
+    "for x in losses:\n  force = x * area_m2; total += force",
+    "for i in range(len(losses)):\n  total += losses[i]",
+    "for x in losses:\n  total_psi += x * PSI_PER_BAR",
+    "for y in [2 * x for x in losses]:\n  total += y",
+    "pass\nsum(abs(x) for x in losses)",
+    "pass\nsum(x ** 2 for x in losses)",
+    "pass\nmax(1 / x for x in losses)",
+  )
+
+  ran = run_script("losses = [choke_bar, riser_psi]; total = 0\n{code}")
+  expect ran.exit == 1
+  expect ran.out.starts_with("a.py:3: ") and ran.out.ends_with("\n1 clash in 1 script\n")
+  expect ran.out.contains("suggestion: multiply `riser_psi` by 1 / PSI_PER_BAR\n")
+  expect ran.out.contains(": {code.lines().first_where(line => line.contains("for")) else ""}\n")
+}
+
+test "the odd item is the one to convert, even if a function compares it with another argument" {
+  code = "def plus(a, b): return a + b\nfor x in [choke_bar, riser_psi]:\n  plus(x, limit_bar)"
+  ran = run_script(code)
+  expect ran.exit == 1
+  expect ran.out.contains("suggestion: multiply `riser_psi` by 1 / PSI_PER_BAR\n")
+}
+
+test "the later item is the odd one, even if the first gave the other argument its unit" {
+  code = "def plus(a, b): return a + b\nfor x in [a_bar, k * PSI_PER_BAR]:\n  plus(x, k)"
+  ran = run_script(code)
+  expect ran.exit == 1
+  expect ran.out.contains("suggestion: multiply `k * PSI_PER_BAR` by 1 / PSI_PER_BAR\n")
+}
+
+test "after its loop a total is named as itself, and the loop's variable has no one unit" {
+  code = "total = 0\nfor x in [a_bar, b_m]:\n  total += x\ntotal + c_psi"
+  ran = run_script(code, options: "--units")
+  expect ran.exit == 1
+  expect ran.out.starts_with("a.py:1: total is bar\na.py:2: x is unknown\n")
+  expect ran.out.contains("  `total` is bar\n")
 }

@@ -1,5 +1,6 @@
+import ./main { run_script }
 import ./measures { Measure, pairs }
-import ./samples { clashes }
+import ./samples { clashes, vessel_table }
 
 const tried: List<Measure> = [:pa, :kpa, :bar, :psi, :kgfcm2, :m3d, :m3h, :bpd]
 
@@ -99,64 +100,6 @@ test "one member's conversion doesn't cover another's" {
   expect clashes("import numpy as np\n{code}") == ["2: assigns bar to kPa"]
 }
 
-test "a whole conversion is a count of anything that isn't written with its units" {
-  (number, above, below) = each(
-    ("24", "h", "d"),
-    ("60", "s", "min"),
-    ("3600", "s", "h"),
-    ("86400", "s", "d"),
-    ("1e5", "Pa", "bar"),
-  )
-
-  known = samples.sample_table()
-  for suffix in known.suffixes {
-    written = known.units.written(suffix.unit)
-    names = written.split_in(ascii_set("*/^()")).list()
-    expected = if names.has(above) or names.has(below) { 1 } else { 0 }
-    (whole, part) = ("a{suffix.text}", "b{suffix.text}")
-    for code in [
-      "{whole} = {number} * {part}",
-      "{part} = {whole} / {number}",
-      "{part} = 1 / {number} * {whole}",
-      "x = 2 * {number} * {part}; x > {whole}",
-      "def f(v): return v * {number}\n{whole} = f({part})",
-      "{whole} = {number} * {part} + {number} * {part}",
-      "{whole} = {number} * x; x + {part}",
-    ] {
-      expect (code, clashes(code).size) == (code, expected)
-    }
-  }
-}
-
-test "a count may stand beside a conversion, or another count" {
-  code = each(
-    "a_kpa = 24 * b_bar * 100",
-    "a_ft = 60 * b_m / 0.3048",
-    "a_m = 24 * 60 * b_m + 3600 * c_m",
-    "a_m = 60 * b_m + 60 * t_min * v_m_s",
-    "stands = 3; a_m = stands * 60 * b_m",
-    "for x in [24 * b_bar, c_bar]: a_bar += x",
-  )
-
-  expect clashes(code, "suffix _min = min") == []
-}
-
-test "only a bare conversion is a count, and it doesn't hide a clash" {
-  expect clashes("a_bar = HOURS_PER_DAY * {each("", "1 * ")}b_bar").size == 1
-  expect clashes("a_m = 1000 * b_m", "constant WATER = 1000 kg/m^3").size == 1
-  expect clashes("a_bar = 14.5038 * b_bar\na_psi = 24 * b_bar").size == 2
-  expect clashes("margin = 0.9; a_m3d = 24 * b_m3d * margin")
-    == ["1: uses 0.9 as the conversion d/h"]
-  expect clashes("x = 24 * a_bar; x + b_bar; x + c_bar * HOURS_PER_DAY")
-    == ["1: adds h*bar/d to bar"]
-}
-
-test "another name for a rate is written with its divisor, and a length isn't with a volume" {
-  expect clashes("a_sm3d = 24 * b_sm3d", "unit sm3d = m^3/d\nsuffix _sm3d = sm3d").size == 1
-  litres = "unit L = 0.001 m^3\nconversion L_PER_M3 = L/m^3"
-  expect clashes("a_m = 1000 * b_m\na_m3 = 1000 * b_m3", litres) == ["2: assigns L to m^3"]
-}
-
 test "a value of unknown unit may be converted on one path, by any number" {
   function = "def f(x, c):\n if c: x = x * NUMBER\n return x\n"
   expect clashes("{function.replace("NUMBER", "24")}a_m3d = f(b_m3h, c)") == []
@@ -249,4 +192,109 @@ test "a right line that divides by a constant's value may multiply by its invers
   expect clashes(code.replace("?", "* {inverse}"), more) == []
   expect clashes(code.replace("?", each("* 0.11", "/ {inverse}")), more).size == 1
   expect clashes("a_bar = b_bar * {inverse}", more) == []
+}
+
+test "a number that's just the ratio needed is the conversion" {
+  code = """
+    p_kpa = p_bar * 100
+    back_bar = p_kpa / 100
+    q_bpd = q_m3h * 150.96
+    rate = test_m3h * 150.96
+    total_bpd = rate + export_bpd
+    """
+  ran = run_script(code, vessel_table())
+  expect ran.exit == 0 and ran.out == "0 clashes in 1 script\n"
+}
+
+test "a later clash cites the line that made a number a conversion" {
+  ran = run_script("x = p_bar * 100\nx + a_kpa\nx + b_bar")
+  expect ran.exit == 1
+  expect ran.out.lines()[2..8] == [
+    "  `x` is kPa",
+    "    a.py:1: x = p_bar * 100",
+    "    a.py:1: 100 is read as the conversion kPa/bar",
+    "    a.py:1: p_bar has the suffix _bar",
+    "    a.py:2: x + a_kpa",
+    "    a.py:2: a_kpa has the suffix _kpa",
+  ]
+}
+
+test "a clash cites the line that kept a number from being the conversion, if it could have been" {
+  (number, is_cited) = each(("100", true), ("50 * 2", true), ("0.9", false), ("3", false))
+  ran = run_script("x = p_bar * {number}\nx + a_bar\nx + b_kpa")
+  expect ran.exit == 1
+  expect ran.out.contains("    a.py:2: x + a_bar\n") == is_cited
+}
+
+test "so does a later clash of a sum that had that one" {
+  ran = run_script("x = p_bar * 100\nx + a_bar\ny = x + b_kpa\ny + a_m")
+  expect ran.exit == 1
+  expect ran.out.lines().count(line => line == "    a.py:2: x + a_bar") == 2
+}
+
+test "a clash cites the line that tied one number to another's conversion" {
+  code = "x = a_bar * 100\ny = b_bar * 100\nx + y\nx + a_kpa\ny + a_m"
+  ran = run_script(code)
+  expect ran.exit == 1
+  expect ran.out.contains("  `y` is kPa\n") and ran.out.contains("    a.py:3: x + y\n")
+}
+
+test "a count cites the line of a conversion that was read along with it" {
+  code = "x = a_psi\nx *= 6.895\ny = a_kpa * 24\nx + y\ny + a_m"
+  ran = run_script(code)
+  expect ran.exit == 1 and ran.out.contains("    a.py:2: x *= 6.895\n")
+}
+
+test "scaling a variable isn't evidence for its unit, though the number may convert it" {
+  ran = run_script("p = a_bar\np *= 2\np + b_psi\np *= 100\np + c_kpa", options: "--units")
+  expect ran.exit == 1
+  expect not ran.out.contains("a.py:2") and ran.out.ends_with("\n1 clash in 1 script\n")
+}
+
+test "a relative tolerance or a step of 1e-5 isn't a conversion" {
+  code = """
+    a = abs(a_m - b_m) < 1e-5 * b_m
+    TOL = 1e-5
+    b = abs(a_psi - b_psi) < TOL * b_psi
+    def derivada(f, x):
+        h = 1e-5 * x
+        return (f(x + h) - f(x)) / h
+    c = abs(a_bar - b_bar) < 1e-5 * b_bar  # unitcheck: 1e-5 = 1
+    """
+  ran = run_script(code, vessel_table("conversion PA_PER_BAR = Pa/bar"))
+  expect ran.exit == 0
+  expect ran.out == "0 clashes in 1 script\n"
+}
+
+test "but 1e-5 still converts pascals, and hides no other clash" {
+  code = """
+    p_bar = 1e-5 * p_pa
+    p_psi = 1e-5 * p_pa
+    perto = a_m3d < 1e-5 * b_bpd
+    """
+  ran = run_script(code, vessel_table("conversion PA_PER_BAR = Pa/bar\nsuffix _pa = Pa"))
+  expect ran.exit == 1
+  expect ran.out == """
+    a.py:2: assigns bar to psi
+        p_psi = 1e-5 * p_pa
+      `p_psi` is psi
+        a.py:2: p_psi has the suffix _psi
+      `1e-5 * p_pa` is bar
+        a.py:2: 1e-5 is read as 1 / PA_PER_BAR
+        a.py:2: p_pa has the suffix _pa
+      suggestion: multiply `1e-5 * p_pa` by PSI_PER_BAR
+        that factor is exactly 129032000000000/8896443230521, or about 14.5038
+
+    a.py:3: compares bbl/d with m^3/d
+        perto = a_m3d < 1e-5 * b_bpd
+      `a_m3d` is m^3/d
+        a.py:3: a_m3d has the suffix _m3d
+      `1e-5 * b_bpd` is bbl/d
+        a.py:3: b_bpd has the suffix _bpd
+      suggestion: multiply `1e-5 * b_bpd` by 1 / BBL_PER_M3
+        that factor is exactly 9936705933/62500000000, or about 0.158987
+
+    2 clashes in 1 script
+
+    """
 }

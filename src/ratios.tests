@@ -1,7 +1,8 @@
 // Ratios that meet numbers, checked against a model that knows each unit's size as a float.
+import ./main { run_script }
 import ./measures { Measure }
 import ./reports { Script, reports }
-import ./samples { clashes, sample_table }
+import ./samples { clashes, sample_table, vessel_table }
 
 const tried: List<Measure> = [:kpa, :bar, :psi, :m3d, :m3h, :bpd]
 
@@ -150,4 +151,63 @@ test "a ratio is real if it's read straight from a name that labels it" {
   expect clashes(code.replace("$", "gor_scf_per_bbl"), gas) == []
   expect clashes(code.replace("$", "scf_per_bbl"), gas).size == 1
   expect clashes("gor_scf_per_bbl * {each("2", "a_bar / b_psi")} > 500", gas).size == 1
+}
+
+test "a ratio of two units of one kind clashes with a bare number" {
+  code = """
+    high = whp_bar / rating_psi > 0.9
+    margin = 1 - whp_bar / rating_psi
+    """
+  ran = run_script(code, vessel_table())
+  expect ran.exit == 1
+  expect ran.out == """
+    a.py:1: compares a pure number with bar/psi
+        high = whp_bar / rating_psi > 0.9
+      `whp_bar / rating_psi` is bar/psi
+        a.py:1: rating_psi has the suffix _psi
+        a.py:1: whp_bar has the suffix _bar
+      `0.9` is a pure number
+        a.py:1: 0.9 is a bare number
+      suggestion: multiply `whp_bar / rating_psi` by PSI_PER_BAR
+        that factor is exactly 129032000000000/8896443230521, or about 14.5038
+
+    a.py:2: subtracts bar/psi from a pure number
+        margin = 1 - whp_bar / rating_psi
+      `1` is a pure number
+        a.py:2: 1 is a bare number
+      `whp_bar / rating_psi` is bar/psi
+        a.py:2: rating_psi has the suffix _psi
+        a.py:2: whp_bar has the suffix _bar
+      suggestion: multiply `whp_bar / rating_psi` by PSI_PER_BAR
+        that factor is exactly 129032000000000/8896443230521, or about 14.5038
+
+    2 clashes in 1 script
+
+    """
+}
+
+test "a ratio passes if it's converted or real, or meets zero or its own conversion" {
+  code = """
+    high = whp_bar * PSI_PER_BAR / rating_psi > 0.9
+    low = line_kpa / rating_bar / 100 < 0.2
+    flowing = whp_bar / rating_psi > 0
+    gassy = gas_scf / oil_bbl > 500
+    GOR = 600
+    lift_scf = oil_bbl * GOR
+    dry = cgr_m3_per_scf < 0.001
+    k = 100
+    p_kpa = p_bar * k
+    sane = gauge_psi / gauge_bar > 14.5038
+    enough = 24 * stage_bar / target_bar > 1
+    """
+  more_table = """
+    unit scf = 1728 in^3
+    suffix _scf = scf
+    suffix _bbl = bbl
+    suffix _m3 = m^3
+    suffix _scf_bbl = scf/bbl
+    """
+  ran = run_script(code, vessel_table(more_table))
+  expect ran.exit == 0
+  expect ran.out == "0 clashes in 1 script\n"
 }

@@ -1,9 +1,10 @@
 // Water cuts and margins in drawn scripts. The model takes each as a pure number, so a line is
 // wrong just if its two units differ, and it knows each unit's size as a float.
 import sim
+import ./main { run_script }
 import ./measures { Measure }
 import ./reports { Script, reports }
-import ./samples { clashes, sample_table }
+import ./samples { clashes, sample_table, vessel_table }
 
 const tried: List<Measure> = [:kpa, :bar, :psi, :m3d, :m3h, :bpd]
 
@@ -371,4 +372,237 @@ test "a water cut that's compared with a named limit isn't a named number itself
 test "a column that's made pure leaves the function that it's passed to free for other calls" {
   code = "def rest(x): return 1 - x\na_m3d = b_bpd * rest(df.cut)\nc_bar = rest(d_bar) + rest(w)"
   expect clashes(code) == ["2: assigns bbl/d to m^3/d"]
+}
+
+test "a water cut isn't blamed for a missing conversion, and a right line isn't reported" {
+  code = """
+    oleo_m3d = liq_bpd * (1 - bsw)
+    saida_m3d = entrada_m3d * (1 - bsw)
+    """
+  ran = run_script(code, vessel_table())
+  expect ran.exit == 1
+  expect ran.out == """
+    a.py:1: assigns bbl/d to m^3/d
+        oleo_m3d = liq_bpd * (1 - bsw)
+      `oleo_m3d` is m^3/d
+        a.py:1: oleo_m3d has the suffix _m3d
+      `liq_bpd * (1 - bsw)` is bbl/d
+        a.py:1: 1 is a bare number
+        a.py:1: liq_bpd has the suffix _bpd
+      suggestion: multiply `liq_bpd * (1 - bsw)` by 1 / BBL_PER_M3
+        that factor is exactly 9936705933/62500000000, or about 0.158987
+
+    1 clash in 1 script
+
+    """
+}
+
+test "a water cut is a pure number on the lines before its bare number too" {
+  code = """
+    agua_m3d = liq_bpd * bsw / 100
+    oleo_m3d = liq_bpd * (1 - bsw / 100)
+    """
+  ran = run_script(code, vessel_table())
+  expect ran.exit == 1
+  expect ran.out == """
+    a.py:1: assigns bbl/d to m^3/d
+        agua_m3d = liq_bpd * bsw / 100
+      `agua_m3d` is m^3/d
+        a.py:1: agua_m3d has the suffix _m3d
+      `liq_bpd * bsw / 100` is bbl/d
+        a.py:1: liq_bpd has the suffix _bpd
+        a.py:2: 1 is a bare number
+      suggestion: multiply `liq_bpd * bsw / 100` by 1 / BBL_PER_M3
+        that factor is exactly 9936705933/62500000000, or about 0.158987
+
+    a.py:2: assigns bbl/d to m^3/d
+        oleo_m3d = liq_bpd * (1 - bsw / 100)
+      `oleo_m3d` is m^3/d
+        a.py:2: oleo_m3d has the suffix _m3d
+      `liq_bpd * (1 - bsw / 100)` is bbl/d
+        a.py:2: 1 is a bare number
+        a.py:2: liq_bpd has the suffix _bpd
+      suggestion: multiply `liq_bpd * (1 - bsw / 100)` by 1 / BBL_PER_M3
+        that factor is exactly 9936705933/62500000000, or about 0.158987
+
+    2 clashes in 1 script
+
+    """
+}
+
+test "a margin isn't blamed for a missing conversion" {
+  code = """
+    alto = p_bar > limite_psi * (1 + tol)
+    """
+  ran = run_script(code, vessel_table())
+  expect ran.exit == 1
+  expect ran.out == """
+    a.py:1: compares psi with bar
+        alto = p_bar > limite_psi * (1 + tol)
+      `p_bar` is bar
+        a.py:1: p_bar has the suffix _bar
+      `limite_psi * (1 + tol)` is psi
+        a.py:1: 1 is a bare number
+        a.py:1: limite_psi has the suffix _psi
+      suggestion: multiply `limite_psi * (1 + tol)` by 1 / PSI_PER_BAR
+        that factor is exactly 8896443230521/129032000000000, or about 0.0689476
+
+    1 clash in 1 script
+
+    """
+}
+
+test "a water cut that's only compared with a number is a pure number too" {
+  code = """
+    if bsw > 0.5:
+        agua_m3d = liq_bpd * bsw
+    """
+  ran = run_script(code, vessel_table())
+  expect ran.exit == 1
+  expect ran.out == """
+    a.py:2: assigns bbl/d to m^3/d
+        agua_m3d = liq_bpd * bsw
+      `agua_m3d` is m^3/d
+        a.py:2: agua_m3d has the suffix _m3d
+      `liq_bpd * bsw` is bbl/d
+        a.py:1: 0.5 is a bare number
+        a.py:2: liq_bpd has the suffix _bpd
+      suggestion: multiply `liq_bpd * bsw` by 1 / BBL_PER_M3
+        that factor is exactly 9936705933/62500000000, or about 0.158987
+
+    1 clash in 1 script
+
+    """
+}
+
+test "meeting a bare number doesn't make a value a pure number by itself" {
+  code = """
+    oleo_m3d = liq_bpd * (1 - bsw) * (1 / BBL_PER_M3)
+    p = lida + 1
+    topo_bar = 2 * p
+    liquido = liq_bpd * (1 - perda)
+    x_psi = p_bar * fator
+    """
+  ran = run_script(code, vessel_table(), "--units")
+  expect ran.exit == 0
+  expect ran.out == """
+    a.py:1: oleo_m3d is m^3/d
+    a.py:2: p is bar
+    a.py:3: topo_bar is bar
+    a.py:4: liquido is unknown
+    a.py:5: x_psi is psi
+
+    0 clashes in 1 script
+
+    """
+}
+
+test "a ratio of labeled values is converted itself, and a named number is a wrong conversion" {
+  code = """
+    bsw = agua_m3d / liq_bpd
+    seco = 1 - bsw
+    margem = 0.1
+    teste_psi = p_bar * (1 + margem)
+    """
+  ran = run_script(code, vessel_table())
+  expect ran.exit == 1
+  expect ran.out == """
+    a.py:2: subtracts m^3/bbl from a pure number
+        seco = 1 - bsw
+      `1` is a pure number
+        a.py:2: 1 is a bare number
+      `bsw` is m^3/bbl
+        a.py:1: bsw = agua_m3d / liq_bpd
+        a.py:1: agua_m3d has the suffix _m3d
+        a.py:1: liq_bpd has the suffix _bpd
+      suggestion: multiply `bsw` by BBL_PER_M3
+        that factor is exactly 62500000000/9936705933, or about 6.28981
+
+    a.py:3: uses 0.1 as the conversion psi/bar
+        margem = 0.1
+      `margem` is psi/bar
+        a.py:4: teste_psi = p_bar * (1 + margem)
+        a.py:4: p_bar has the suffix _bar
+        a.py:4: teste_psi has the suffix _psi
+      that conversion is exactly 129032000000000/8896443230521, or about 14.5038
+
+    2 clashes in 1 script
+
+    """
+}
+
+test "a function's water cut is reported on the calling line" {
+  code = """
+    def oleo(liq, bsw):
+        return liq * (1 - bsw)
+    a_m3d = oleo(liq_bpd, corte)
+    b_m3d = oleo(liq_m3d, corte)
+    """
+  ran = run_script(code, vessel_table())
+  expect ran.exit == 1
+  expect ran.out == """
+    a.py:3: assigns bbl/d to m^3/d
+        a_m3d = oleo(liq_bpd, corte)
+      `a_m3d` is m^3/d
+        a.py:3: a_m3d has the suffix _m3d
+      `oleo(liq_bpd, corte)` is bbl/d
+        a.py:2: return liq * (1 - bsw)
+        a.py:2: 1 is a bare number
+        a.py:3: a_m3d = oleo(liq_bpd, corte)
+        a.py:3: liq_bpd has the suffix _bpd
+      suggestion: multiply `oleo(liq_bpd, corte)` by 1 / BBL_PER_M3
+        that factor is exactly 9936705933/62500000000, or about 0.158987
+
+    1 clash in 1 script
+
+    """
+}
+
+test "a function that compares with a margin is reported on the calling line" {
+  code = """
+    def alto(p, limite, tol):
+        return p > limite * (1 + tol)
+    alto(p_bar, limite_psi, folga)
+    alto(p_bar, limite_bar, folga)
+    """
+  ran = run_script(code, vessel_table())
+  expect ran.exit == 1
+  expect ran.out == """
+    a.py:3: passes psi for bar
+        alto(p_bar, limite_psi, folga)
+      `limite` is bar
+        a.py:2: return p > limite * (1 + tol)
+        a.py:2: 1 is a bare number
+        a.py:3: alto(p_bar, limite_psi, folga)
+        a.py:3: p_bar has the suffix _bar
+      `limite_psi` is psi
+        a.py:3: limite_psi has the suffix _psi
+      suggestion: multiply `limite_psi` by 1 / PSI_PER_BAR
+        that factor is exactly 8896443230521/129032000000000, or about 0.0689476
+
+    1 clash in 1 script
+
+    """
+}
+
+test "a water cut in a column doesn't hide a missing conversion" {
+  code = """
+    df["oleo_m3d"] = df["liq_bpd"] * (1 - df["bsw"])
+    """
+  ran = run_script(code, vessel_table())
+  expect ran.exit == 1
+  expect ran.out == """
+    a.py:1: assigns bbl/d to m^3/d
+        df["oleo_m3d"] = df["liq_bpd"] * (1 - df["bsw"])
+      `df["oleo_m3d"]` is m^3/d
+        a.py:1: oleo_m3d has the suffix _m3d
+      `df["liq_bpd"] * (1 - df["bsw"])` is bbl/d
+        a.py:1: 1 is a bare number
+        a.py:1: liq_bpd has the suffix _bpd
+      suggestion: multiply `df["liq_bpd"] * (1 - df["bsw"])` by 1 / BBL_PER_M3
+        that factor is exactly 9936705933/62500000000, or about 0.158987
+
+    1 clash in 1 script
+
+    """
 }

@@ -1,4 +1,5 @@
-import ./samples { sample_table }
+import ./main { run_script }
+import ./samples { sample_table, vessel_table }
 
 fn value_of(name: Str) -> Text? { sample_table().constants.get(name)?.value.exact_text() }
 
@@ -88,4 +89,20 @@ test "a mistake in a name is refused with its line" {
   expect refusal(`name "p = m`) == "5: the name has no closing quote"
   expect refusal(each("name PT-1 = m", "name p", "name p = # m", "name = m", `name "a"b" = m`))
     .starts_with("5: ")
+}
+
+test "a conversion that's written as 1 is refused" {
+  ran = run_script(
+    "p_psi = p_bar * PSI_PER_BAR",
+    vessel_table().replace("= psi/bar", "= 1 psi/bar"),
+  )
+  expect ran.exit == 2 and ran.out == ""
+  expect ran.errors
+    == ["unitcheck: units:20: the units make this 129032000000000/8896443230521 psi/bar"]
+}
+
+test "a name that the table declares twice stops the check" {
+  ran = run_script("x = whp", vessel_table("name whp = bar\nname \"whp\" = psi"))
+  expect ran.exit == 2
+  expect ran.out == "" and ran.errors == ["unitcheck: units:25: the name whp is declared twice"]
 }
