@@ -1,4 +1,5 @@
-import ./samples { clashes, library_clashes }
+import ./main { run_script }
+import ./samples { clashes, library_clashes, pascals, vessel_table }
 
 test "min, max, sum and their like combine their arguments" {
   expect library_clashes(
@@ -130,4 +131,37 @@ test "a value that only looks like a module or a text is still checked" {
   expect library_clashes("line = '12 34'\nfloat(line[:2]) + a_bar > c_psi")
     == ["2: compares psi with bar"]
   expect library_clashes("a_bar.float() > c_psi") == ["1: compares psi with bar"]
+}
+
+test "a limit of clip and an absolute tolerance need the data's unit" {
+  code = """
+    import numpy as np
+    a = np.clip(whp_bar, 0, topo_psi)
+    b_m3d = np.interp(p_bar, ps_bar, qs_m3d)
+    c = np.isclose(a_psi, b_psi, atol=tol_bar)
+    """
+  ran = run_script(code, vessel_table(pascals))
+  expect ran.exit == 1
+  expect ran.out == """
+    a.py:2: compares psi with bar
+        a = np.clip(whp_bar, 0, topo_psi)
+      `whp_bar` is bar
+        a.py:2: whp_bar has the suffix _bar
+      `topo_psi` is psi
+        a.py:2: topo_psi has the suffix _psi
+      suggestion: multiply `topo_psi` by 1 / PSI_PER_BAR
+        that factor is exactly 8896443230521/129032000000000, or about 0.0689476
+
+    a.py:4: compares bar with psi
+        c = np.isclose(a_psi, b_psi, atol=tol_bar)
+      `a_psi` is psi
+        a.py:4: a_psi has the suffix _psi
+      `tol_bar` is bar
+        a.py:4: tol_bar has the suffix _bar
+      suggestion: multiply `tol_bar` by PSI_PER_BAR
+        that factor is exactly 129032000000000/8896443230521, or about 14.5038
+
+    2 clashes in 1 script
+
+    """
 }

@@ -1,6 +1,6 @@
 import ./labels
 import ./main { run_script }
-import ./samples { clashes, sample_table }
+import ./samples { clashes, pascals, sample_table, vessel_table }
 
 fn unit_of(known: UnitTable, name: Str) -> Unit {
   labels.of_value(known, name)?.unit else panic("the name has a suffix")
@@ -80,4 +80,34 @@ test "but it is if that number is already read as it, or isn't a factor" {
   ran = run_script("{each("a_kpa = a_bar * 100", "a_bar > 100")}\nb_kpa + b_bar")
   expect ran.exit == 1
   expect ran.out.contains("add `conversion NAME = kPa/bar` to the table")
+}
+
+test "a conversion that the table lacks is a line to add, and two kinds have none" {
+  code = """
+    x = a_pa + b_kpa
+    y = prof_m + whp_bar
+    """
+  ran = run_script(code, vessel_table(pascals))
+  expect ran.exit == 1
+  expect ran.out == """
+    a.py:1: adds kPa to Pa
+        x = a_pa + b_kpa
+      `a_pa` is Pa
+        a.py:1: a_pa has the suffix _pa
+      `b_kpa` is kPa
+        a.py:1: b_kpa has the suffix _kpa
+      suggestion: add `conversion NAME = Pa/kPa` to the table, and multiply `b_kpa` by NAME
+        that factor is exactly 1000
+
+    a.py:2: adds bar to m
+        y = prof_m + whp_bar
+      `prof_m` is m
+        a.py:2: prof_m has the suffix _m
+      `whp_bar` is bar
+        a.py:2: whp_bar has the suffix _bar
+      no conversion exists, since these measure different things
+
+    2 clashes in 1 script
+
+    """
 }

@@ -1,4 +1,5 @@
-import ./samples { clashes }
+import ./main { run_script }
+import ./samples { clashes, pascals, vessel_table }
 
 test "a unit that's set in a branch is known after it" {
   expect clashes("if c:\n p = a_bar\nelse:\n p = 0\np + b_psi") == ["5: adds psi to bar"]
@@ -109,4 +110,37 @@ test "a path is joined to the others just if it goes on" {
   found = clashes("def f():\n p = a_psi\n if c:\n  p = a_bar\n  {ending}\n p + b_psi")
   expect found.is_empty() != goes_on
   expect clashes("sys.exit(a_bar > b_psi)") == ["1: compares psi with bar"]
+}
+
+test "a choice and a result are each reported in their own words" {
+  code = """
+    p = a_bar if metrico else b_psi
+    def fundo_bar():
+        return c_psi
+    """
+  ran = run_script(code, vessel_table(pascals))
+  expect ran.exit == 1
+  expect ran.out == """
+    a.py:1: may give psi in place of bar
+        p = a_bar if metrico else b_psi
+      `a_bar` is bar
+        a.py:1: a_bar has the suffix _bar
+      `b_psi` is psi
+        a.py:1: b_psi has the suffix _psi
+      suggestion: multiply `b_psi` by 1 / PSI_PER_BAR
+        that factor is exactly 8896443230521/129032000000000, or about 0.0689476
+
+    a.py:3: returns psi as bar
+        return c_psi
+      `fundo_bar` is bar
+        a.py:2: fundo_bar has the suffix _bar
+      `c_psi` is psi
+        a.py:3: return c_psi
+        a.py:3: c_psi has the suffix _psi
+      suggestion: multiply `c_psi` by 1 / PSI_PER_BAR
+        that factor is exactly 8896443230521/129032000000000, or about 0.0689476
+
+    2 clashes in 1 script
+
+    """
 }

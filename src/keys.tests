@@ -1,6 +1,6 @@
 // Dictionaries, and the columns of a frame.
 import ./main { run_script }
-import ./samples { clashes, vessel_table }
+import ./samples { clashes, pascals, vessel_table }
 
 // Each is a dictionary in psi.
 const dictionaries: List<(Text, Text)> = [
@@ -107,4 +107,40 @@ test "what's read or stored by key has the dictionary's unit, unless the key has
     3 clashes in 1 script
 
     """
+}
+
+test "a dictionary's entries are stored by key, and a key's label outlasts re.sub" {
+  code = """
+    import re
+    limites_psi = \{"P-1": a_bar, "P-2": 4800, "teste_bar": b_bar}
+    alto = float(re.sub(",", ".", row["p_bar"])) > topo_psi
+    """
+  ran = run_script(code, vessel_table(pascals))
+  expect ran.exit == 1
+  expect ran.out == """
+    a.py:2: assigns bar to psi
+        limites_psi = \{"P-1": a_bar, "P-2": 4800, "teste_bar": b_bar}
+      `limites_psi` is psi
+        a.py:2: limites_psi has the suffix _psi
+      `a_bar` is bar
+        a.py:2: a_bar has the suffix _bar
+      suggestion: multiply `a_bar` by PSI_PER_BAR
+        that factor is exactly 129032000000000/8896443230521, or about 14.5038
+
+    a.py:3: compares psi with bar
+        alto = float(re.sub(",", ".", row["p_bar"])) > topo_psi
+      `float(re.sub(",", ".", row["p_bar"]))` is bar
+        a.py:3: p_bar has the suffix _bar
+      `topo_psi` is psi
+        a.py:3: topo_psi has the suffix _psi
+      suggestion: multiply `topo_psi` by 1 / PSI_PER_BAR
+        that factor is exactly 8896443230521/129032000000000, or about 0.0689476
+
+    2 clashes in 1 script
+
+    """
+}
+
+test "a frame with a suffix labels all its unlabeled columns" {
+  expect clashes("df_bar['tempo'] + a_s\ndf_bar['tempo_s'] + a_s") == ["1: adds s to bar"]
 }

@@ -1,5 +1,5 @@
 import ./main { run_script }
-import ./samples { clashes, vessel_table }
+import ./samples { clashes, pascals, vessel_table }
 
 table Reading | code: Str {
   choke       | "choke_bar"
@@ -274,4 +274,18 @@ test "after its loop a total is named as itself, and the loop's variable has no 
   expect ran.exit == 1
   expect ran.out.starts_with("a.py:1: total is bar\na.py:2: x is unknown\n")
   expect ran.out.contains("  `total` is bar\n")
+}
+
+test "an item may be converted in its list, or on a branch of its own" {
+  code = """
+    perdas = [choke_bar, riser_psi]
+    perdas[1] = perdas[1] / PSI_PER_BAR
+    total_bar = sum(perdas)
+    for p, unidade in [(a_bar, "bar"), (b_psi, "psi")]:
+        if unidade == "psi":
+            p = p / 14.5038
+        soma_bar += p
+    """
+  ran = run_script(code, vessel_table(pascals))
+  expect ran.exit == 0 and ran.out == "0 clashes in 1 script\n"
 }

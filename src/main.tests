@@ -77,6 +77,14 @@ test "a script that can't be read never passes, and the others are still checked
   expect ran.out.ends_with("1 clash in 1 script\n")
 }
 
+test "a script in Python 2 never passes, even if the others are clean" {
+  Fs.write_file("velho.py", "x = 1\nprint \"alarme\"\n")
+  Fs.write_file("s.py", "x = a_bar + b_bar\n")
+  ran = run("--table units velho.py s.py")
+  expect ran.exit == 2 and ran.out == "0 clashes in 1 script\n"
+  expect ran.errors.size == 1 and ran.errors[0].contains("velho.py:2")
+}
+
 test "a bad table stops the check" {
   Fs.write_file("units", "unit m\nunit m")
   Fs.write_file("good.py", "a_m = b_m\n")

@@ -1,6 +1,6 @@
 import ./main { run_script }
 import ./measures { Measure, pairs }
-import ./samples { clashes, vessel_table }
+import ./samples { clashes, pascals, vessel_table }
 
 const tried: List<Measure> = [:pa, :kpa, :bar, :psi, :kgfcm2, :m3d, :m3h, :bpd]
 
@@ -272,7 +272,7 @@ test "but 1e-5 still converts pascals, and hides no other clash" {
     p_psi = 1e-5 * p_pa
     perto = a_m3d < 1e-5 * b_bpd
     """
-  ran = run_script(code, vessel_table("conversion PA_PER_BAR = Pa/bar\nsuffix _pa = Pa"))
+  ran = run_script(code, vessel_table(pascals))
   expect ran.exit == 1
   expect ran.out == """
     a.py:2: assigns bar to psi

@@ -1,4 +1,5 @@
-import ./samples { clashes }
+import ./main { run_script }
+import ./samples { clashes, pascals, vessel_table }
 
 const well = """
   class Well:
@@ -86,4 +87,30 @@ test "however a base's method is called, its argument and its result are checked
   use = each(call.replace("$", other), "{call.replace("$", "1")} + {other}")
   found = clashes("{class} def {each("f", "g")}(self): {use}")
   expect found.size == if other == "x_bar" { 0 } else { 1 }
+}
+
+test "an attribute cites the line of the method that set it" {
+  code = """
+    class Poco:
+        def __init__(self):
+            self.topo = pmta_psi
+        def alto(self, whp_bar):
+            return whp_bar > self.topo
+    """
+  ran = run_script(code, vessel_table(pascals))
+  expect ran.exit == 1
+  expect ran.out == """
+    a.py:5: compares psi with bar
+        return whp_bar > self.topo
+      `whp_bar` is bar
+        a.py:5: whp_bar has the suffix _bar
+      `self.topo` is psi
+        a.py:3: self.topo = pmta_psi
+        a.py:3: pmta_psi has the suffix _psi
+      suggestion: multiply `self.topo` by 1 / PSI_PER_BAR
+        that factor is exactly 8896443230521/129032000000000, or about 0.0689476
+
+    1 clash in 1 script
+
+    """
 }

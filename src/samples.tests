@@ -34,6 +34,8 @@ const vessel_lines = """
   conversion SECONDS_PER_MINUTE = s/min
   """
 
+pub const pascals = "conversion PA_PER_BAR = Pa/bar\nsuffix _pa = Pa"  // more for that table
+
 pub fn vessel_table(more: Str = "") -> Text { "{vessel_lines}\n{more}" }
 
 // `more` is added at the end of the table.
